@@ -1,0 +1,17 @@
+# Notes
+
+## Open questions about the spec
+- **What is a "free list"?** Here it is the spec's pool: blocks of one size, with the vacant ones on a list. There's no part that splits and merges blocks of any size.
+- **Which "operations" can differ between trees?** Every tree can allocate, free and reset. Three more are promised only when all of its blocks have them: `reuse_at_once`, `rewind` and `detect_overruns`.
+- **What does a stack do when a block is freed out of order?** It accepts the block, and reuses the space once all the blocks above it are freed too. Refusing would be no use behind a fallback, where the caller doesn't choose the part.
+- **What is alignment measured from?** From the region's first byte, since Stet doesn't show addresses.
+- **Does the bookkeeping belong in the region?** It's kept beside it, so that a stray write in the region can't mislead the allocator.
+
+## Rules that must always hold
+1. No two blocks that I hold share a byte, and each lies in the room of the part that supplied it.
+2. A block that I free returns to the part that supplied it, and no other part changes.
+3. A fallback is tried only after its first choice refuses, and I'm refused only when every part that could serve me is.
+4. Every block has the alignment that I declared. A tree that can't deliver that is rejected before any allocation is made.
+5. Freeing a block twice, or using it after it's freed, is refused and harms no other block.
+6. A guarded block whose guard bytes were changed is never freed as if it were sound.
+7. The usage counts say what really happened, for every part.
