@@ -1,0 +1,51 @@
+// Hands out spans of any size, one above another. They may be freed in any order, but a span's
+// space only comes back once all those above it are freed too.
+import ./span { Span }
+
+// The serial is 0 once the span is freed.
+type Frame { serial: Size, start: Size, size: Size }
+
+pub type Stack {
+  start: Size,
+  end: Size,
+  alignment: Size,
+  top: Size,
+  // The first `depth` frames are in use, and the last of those is never a freed one.
+  frames: List<Frame>,
+  depth: Size = 0,
+}
+
+// The stack has the bytes from start up to end, and can record max_spans spans at a time.
+pub fn Stack.new(start: Size, end: Size, alignment: Size, max_spans: Size) -> Stack {
+  require alignment.is_power_of_two(), start <= end, (end - start) % alignment == 0
+
+  frame_count = min(max_spans, (end - start) / alignment)
+  frames = List.filled(frame_count, Frame { serial: 0, start: 0, size: 0 })
+  Stack { start, end, alignment, top: start, frames }
+}
+
+pub fn Stack.allocate(edit self, size: Size, serial: Size) -> Span? {
+  // An empty span still takes up space, so that no two spans start at the same byte.
+  footprint = (max(size, 1) + @alignment - 1) & ~(@alignment - 1)
+  if footprint > @end - @top or @depth >= @frames.size { return none }
+
+  span = Span { slot: @depth, serial, start: @top, size }
+  @frames[@depth] = Frame { serial, start: @top, size }
+  @depth += 1
+  @top += footprint
+  span
+}
+
+pub fn Stack.holds(self, span: Span) -> Bool {
+  span.slot < @depth
+    and @frames[span.slot] == Frame { serial: span.serial, start: span.start, size: span.size }
+}
+
+// The span has to be one that the stack holds.
+pub fn Stack.free(edit self, span: Span) {
+  @frames[span.slot].serial = 0
+  while @depth > 0 and @frames[@depth - 1].serial == 0 {
+    @depth -= 1
+    @top = @frames[@depth].start
+  }
+}

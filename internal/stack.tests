@@ -1,0 +1,42 @@
+fn must(span: Span?) -> Span { span else panic("the stack refused") }
+
+test "spans are placed one above another, each rounded up to the alignment" {
+  var stack = Stack.new(32, 96, 16, 99)
+  expect stack.allocate(1, 1)?.start == 32
+  expect stack.allocate(0, 2)?.start == 48
+  expect stack.allocate(33, 3) is none
+  expect stack.allocate(32, 3)?.start == 64
+  expect stack.allocate(0, 4) is none
+}
+
+test "space that's freed out of order comes back with the spans above it" {
+  var stack = Stack.new(0, 48, 16, 99)
+  bottom = must(stack.allocate(16, 1))
+  middle = must(stack.allocate(16, 2))
+  top = must(stack.allocate(16, 3))
+
+  stack.free(middle)
+  expect not stack.holds(middle) and stack.allocate(1, 4) is none
+
+  stack.free(top)
+  expect stack.holds(bottom) and stack.allocate(32, 4)?.start == 16
+}
+
+test "a freed span isn't mistaken for the one that takes its place" {
+  var stack = Stack.new(0, 16, 16, 99)
+  first = must(stack.allocate(8, 1))
+  stack.free(first)
+  second = must(stack.allocate(8, 2))
+  expect second.start == first.start and stack.holds(second) and not stack.holds(first)
+}
+
+test "a stack refuses a span that it can't record" {
+  var stack = Stack.new(0, 1024, 16, 1)
+  expect stack.allocate(1, 1) is not none
+  expect stack.allocate(1, 2) is none
+}
+
+test "the largest size is refused without overflow" {
+  var stack = Stack.new(0, 1024, 16, 99)
+  expect stack.allocate(1 << 56, 1) is none
+}
