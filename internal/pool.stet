@@ -1,0 +1,49 @@
+// Hands out blocks of one size, and keeps the freed ones on a free list.
+import ./span { Span }
+
+// A vacant slot has a serial of 0, and holds the next slot on the free list in place of a size.
+type Slot { serial: Size, size_or_next: Size }
+
+pub type Pool {
+  start: Size,
+  block_size: Size,
+  slots: List<Slot>,
+  // The slots from here on are vacant without being on the free list, so a new pool needn't link
+  // them.
+  first_unused: Size = 0,
+  // The head of the free list. The number of slots marks its end.
+  first_freed: Size,
+}
+
+pub fn Pool.new(start: Size, block_size: Size, block_count: Size) -> Pool {
+  slots = List.filled(block_count, Slot { serial: 0, size_or_next: 0 })
+  Pool { start, block_size, slots, first_freed: block_count }
+}
+
+// The size has to fit in a block. The block that was freed last goes first, since it's the
+// likeliest to be in the cache.
+pub fn Pool.allocate(edit self, size: Size, serial: Size) -> Span? {
+  var slot = @first_freed
+  if slot < @slots.size {
+    @first_freed = @slots[slot].size_or_next
+  } else {
+    if @first_unused >= @slots.size { return none }
+    slot = @first_unused
+    @first_unused += 1
+  }
+
+  @slots[slot] = Slot { serial, size_or_next: size }
+  Span { slot, serial, start: @start + slot * @block_size, size }
+}
+
+pub fn Pool.holds(self, span: Span) -> Bool {
+  span.slot < @first_unused
+    and @slots[span.slot] == Slot { serial: span.serial, size_or_next: span.size }
+    and span.start == @start + span.slot * @block_size
+}
+
+// The span has to be one that the pool holds.
+pub fn Pool.free(edit self, span: Span) {
+  @slots[span.slot] = Slot { serial: 0, size_or_next: @first_freed }
+  @first_freed = span.slot
+}

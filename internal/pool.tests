@@ -1,0 +1,30 @@
+fn must(span: Span?) -> Span { span else panic("the pool refused") }
+
+test "a pool hands out each of its blocks, and then refuses" {
+  var pool = Pool.new(100, 24, 3)
+  expect pool.allocate(24, 1)?.start == 100
+  expect pool.allocate(0, 2)?.start == 124
+  expect pool.allocate(5, 3)?.start == 148
+  expect pool.allocate(5, 4) is none
+}
+
+test "freed blocks are reused at once, the latest first" {
+  var pool = Pool.new(0, 8, 3)
+  first = must(pool.allocate(8, 1))
+  second = must(pool.allocate(8, 2))
+  pool.free(first)
+  pool.free(second)
+  expect pool.allocate(8, 3)?.start == second.start
+  expect pool.allocate(8, 4)?.start == first.start
+  expect pool.allocate(8, 5)?.start == 16
+  expect pool.allocate(8, 6) is none
+}
+
+test "a freed span isn't mistaken for the one that takes its block" {
+  var pool = Pool.new(0, 8, 1)
+  first = must(pool.allocate(8, 1))
+  pool.free(first)
+  expect not pool.holds(first)
+  second = must(pool.allocate(8, 2))
+  expect pool.holds(second) and not pool.holds(first)
+}
