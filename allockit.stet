@@ -1,3 +1,46 @@
 // Builds one checked allocator over a single byte region, from a tree of parts.
 
 pub module
+
+import ./internal/misfit
+import ./internal/tree
+
+pub type Kind = tree.Kind
+
+pub type StackSource = tree.StackSource
+
+pub type Source = tree.Source
+
+pub type Shape = tree.Shape
+
+pub type Part = tree.Part
+pub type Room = tree.Room
+pub type Misfit = misfit.Misfit
+
+// Hands out blocks of any size, one above another. A freed block's space comes back once all the
+// blocks above it are freed too. Each block that the stack could hold needs 24 bytes of
+// bookkeeping, which max_blocks can limit.
+pub fn stack(
+  room: Room,
+  alignment: Size = 16,
+  max_blocks: Size = Size.largest(),
+  name: Str = "",
+) -> Part {
+  Part { name, shape: :supply(:stack(StackSource { alignment, max_blocks }), room) }
+}
+
+// A free list of equal blocks, which serves any size up to block_size. Its alignment is the largest
+// power of two that divides block_size.
+pub fn pool(block_size: Size, room: Room, name: Str = "") -> Part {
+  Part { name, shape: :supply(:pool(block_size), room) }
+}
+
+// Sends sizes up to and including the threshold to `small`, and the rest to `large`.
+pub fn split(threshold: Size, take small: Part, take large: Part, name: Str = "") -> Part {
+  Part { name, shape: :split(threshold, small, large) }
+}
+
+// Asks `second` only when `first` refuses.
+pub fn fallback(take first: Part, take second: Part, name: Str = "") -> Part {
+  Part { name, shape: :fallback(first, second) }
+}

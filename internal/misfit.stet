@@ -1,0 +1,13 @@
+// Why the builder rejected a tree. Each Text is the name of the part at fault.
+pub type Misfit = duplicate_name(Text) | bad_alignment(Text) | zero_size(Text) | never_used(Text)
+
+Misfit is Shown {
+  fn text(self) -> Text {
+    match self {
+      :duplicate_name(name) => "two parts are named '{name}'"
+      :bad_alignment(name) => "the alignment of '{name}' isn't a power of two"
+      :zero_size(name) => "'{name}' has a size of 0"
+      :never_used(name) => "'{name}' can't serve any size that would be sent to it"
+    }
+  }
+}

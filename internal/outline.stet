@@ -1,0 +1,76 @@
+// Flattens a tree into lists. There's only one path from the root to each part, so all that the
+// parts above it do comes down to the range of sizes that they let through.
+import ./misfit { Misfit }
+import ./tree { Kind, Part, Room, Source }
+
+// The request sizes from low to high, including both.
+pub data Sizes { low: Int, high: Int }
+
+pub fn Sizes.has(self, size: Int) -> Bool { @low <= size <= @high }
+pub fn Sizes.is_empty(self) -> Bool { @low > @high }
+pub fn Sizes.up_to(self, limit: Int) -> Sizes { Sizes { low: @low, high: min(@high, limit) } }
+pub fn Sizes.above(self, limit: Int) -> Sizes { Sizes { low: max(@low, limit + 1), high: @high } }
+
+// Any part. The leaves under it are those from first_leaf up to end_leaf.
+pub data Node {
+  name: Text,
+  kind: Kind,
+  depth: Size,
+  sizes: Sizes,
+  first_leaf: Size,
+  end_leaf: Size,
+}
+
+// A stack or a pool.
+pub data Leaf { name: Text, source: Source, room: Room, sizes: Sizes }
+
+// Both lists are in the order that the tree was written, which is the order to try the leaves in.
+pub data Outline { nodes: List<Node> = [], leaves: List<Leaf> = [] }
+
+pub fn Outline.of(root: Part) -> Outline fails Misfit {
+  var outline = Outline {}
+  outline.add(root, 0, Sizes { low: 0, high: Size.largest() })
+
+  var names = Set<Text>()
+  for node in outline.nodes {
+    if names.has(node.name) { fail :duplicate_name(node.name) }
+    names.add(node.name)
+  }
+
+  outline
+}
+
+fn Outline.add(edit self, part: Part, depth: Size, sizes: Sizes) fails Misfit {
+  index = @nodes.size
+  kind = part.kind()
+  name = if part.name.is_empty() { "{kind.name} #{index + 1}" } else { part.name }
+  if sizes.is_empty() { fail :never_used(name) }
+  @nodes.push(Node { name, kind, depth, sizes, first_leaf: @leaves.size, end_leaf: @leaves.size })
+
+  match part.shape {
+    :supply(source, room) => {
+      check_source(name, source)
+      @leaves.push(Leaf { name, source, room, sizes })
+    }
+    :split(threshold, small, large) => {
+      @add(small, depth + 1, sizes.up_to(threshold))
+      @add(large, depth + 1, sizes.above(threshold))
+    }
+    :fallback(first, second) => {
+      @add(first, depth + 1, sizes)
+      @add(second, depth + 1, sizes)
+    }
+  }
+
+  @nodes[index].end_leaf = @leaves.size
+}
+
+fn check_source(name: Str, source: Source) fails Misfit {
+  match source {
+    :stack(stack) => {
+      if not stack.alignment.is_power_of_two() { fail :bad_alignment(name) }
+      if stack.max_blocks == 0 { fail :zero_size(name) }
+    }
+    :pool(block_size) => if block_size == 0 { fail :zero_size(name) }
+  }
+}

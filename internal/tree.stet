@@ -1,0 +1,25 @@
+// An allocator as its user describes it. Nothing here has been checked yet.
+
+// How much of the region a stack or a pool gets. The fixed rooms are set aside first, and the rest
+// is divided among the shares in proportion.
+pub type Room = bytes(Size) | share(u32)
+
+// The name is empty if the user gave none.
+pub data Part { name: Text, shape: Shape }
+
+pub type Shape = supply(Source, Room) | split(Size, Part, Part) | fallback(Part, Part)
+
+// The two kinds of part that have bytes of their own.
+pub type Source = stack(StackSource) | pool(Size)
+pub data StackSource { alignment: Size, max_blocks: Size }
+
+pub type Kind = stack | pool | split | fallback
+
+pub fn Part.kind(self) -> Kind {
+  match @shape {
+    :supply(:stack(_), _) => :stack
+    :supply(:pool(_), _) => :pool
+    :split(_, _, _) => :split
+    :fallback(_, _) => :fallback
+  }
+}
