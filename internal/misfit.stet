@@ -1,5 +1,11 @@
 // Why the builder rejected a tree. Each Text is the name of the part at fault.
-pub type Misfit = duplicate_name(Text) | bad_alignment(Text) | zero_size(Text) | never_used(Text)
+pub type Misfit =
+  | duplicate_name(Text)
+  | bad_alignment(Text)
+  | zero_size(Text)
+  | never_used(Text)
+  | region_too_small(Text)
+  | no_room(Text)
 
 Misfit is Shown {
   fn text(self) -> Text {
@@ -8,6 +14,8 @@ Misfit is Shown {
       :bad_alignment(name) => "the alignment of '{name}' isn't a power of two"
       :zero_size(name) => "'{name}' has a size of 0"
       :never_used(name) => "'{name}' can't serve any size that would be sent to it"
+      :region_too_small(name) => "the region runs out before '{name}' has its bytes"
+      :no_room(name) => "'{name}' has no room for even one block"
     }
   }
 }

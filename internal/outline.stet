@@ -24,6 +24,14 @@ pub data Node {
 // A stack or a pool.
 pub data Leaf { name: Text, source: Source, room: Room, sizes: Sizes }
 
+// The unit that the leaf's room is used in.
+pub fn Leaf.grain(self) -> Size {
+  match @source {
+    :stack(stack) => stack.alignment
+    :pool(block_size) => block_size
+  }
+}
+
 // Both lists are in the order that the tree was written, which is the order to try the leaves in.
 pub data Outline { nodes: List<Node> = [], leaves: List<Leaf> = [] }
 

@@ -1,0 +1,77 @@
+// Divides the region among an outline's leaves.
+import ./misfit { Misfit }
+import ./outline { Leaf, Sizes }
+
+// A leaf and its room, which is the bytes from start up to end.
+pub data Placed { leaf: Leaf, start: Size, end: Size }
+
+// The sizes that reach the leaf, and that it could serve if it were empty.
+pub fn Placed.sizes(self) -> Sizes {
+  largest = match @leaf.source {
+    :stack(_) => @end - @start
+    :pool(block_size) => block_size
+  }
+
+  @leaf.sizes.up_to(largest)
+}
+
+// Each room is a whole number of its leaf's grains, so an alignment that divides every grain needs
+// no padding between the rooms.
+pub fn divide(leaves: [Leaf], region_size: Size) -> List<Placed> fails Misfit {
+  claim if succeeds { result.map(placed => placed.leaf) == leaves }
+  claim if succeeds {
+    every placed in result { placed.start < placed.end <= region_size }
+  }
+
+  claim if succeeds {
+    every later in 0..result.size {
+      every earlier in 0..later { result[earlier].end <= result[later].start }
+    }
+  }
+
+  capacities = capacities_of(leaves, region_size)
+  var places = List<Placed>(), start = 0
+  for index, leaf in leaves {
+    invariant start == capacities[..index].sum()
+
+    if capacities[index] == 0 { fail :no_room(leaf.name) }
+    placed = Placed { leaf, start, end: start + capacities[index] }
+    if placed.sizes().is_empty() { fail :never_used(leaf.name) }
+    places.push(placed)
+    start = placed.end
+  }
+
+  places
+}
+
+fn capacities_of(leaves: [Leaf], region_size: Size) -> List<Size> fails Misfit {
+  claim if succeeds { result.size == leaves.size and result.sum() <= region_size }
+
+  var capacities = List<Size>.filled(leaves.size, 0), spare = region_size, shares = 0
+  for index, leaf in leaves {
+    invariant capacities.sum() + spare <= region_size
+
+    match leaf.room {
+      :bytes(bytes) => {
+        capacities[index] = bytes.round_down(leaf.grain())
+        if capacities[index] > spare { fail :region_too_small(leaf.name) }
+        spare -= capacities[index]
+      }
+      :share(share) => shares += share
+    }
+  }
+
+  // What one share loses to rounding is left for the shares after it.
+  for index, leaf in leaves {
+    invariant capacities.sum() + spare <= region_size
+
+    :share(share) = leaf.room else continue
+    if share == 0 { fail :no_room(leaf.name) }
+    portion = spare.mul_div(share, shares, :floor) else panic("a share is at most the total")
+    capacities[index] = portion.round_down(leaf.grain())
+    spare -= capacities[index]
+    shares -= share
+  }
+
+  capacities
+}

@@ -1,0 +1,39 @@
+import ../allockit { Part, fallback, pool, split, stack }
+import ./outline { Outline }
+
+fn rooms(root: Part, region_size: Size) -> List<(Int, Int)> {
+  divide(Outline.of(root).leaves, region_size).map(placed => (Int(placed.start), Int(placed.end)))
+}
+
+test "fixed rooms are set aside first, and the shares divide the rest" {
+  root = fallback(pool(16, :share(1)), fallback(stack(:bytes(256)), pool(16, :share(3))))
+  expect rooms(root, 1280) == [(0, 256), (256, 512), (512, 1280)]
+}
+
+test "a room is rounded down to whole blocks, and later shares get what's left" {
+  expect rooms(pool(48, :bytes(100)), 96) == [(0, 96)]
+  expect rooms(fallback(pool(400, :share(1)), pool(8, :share(1))), 1000) == [(0, 400), (400, 1000)]
+}
+
+test "the largest shares divide the largest region without overflow" {
+  most = pool(8, :share(0xffff_ffff))
+  expect rooms(fallback(most, most), 1 << 56) == [(0, 1 << 55), (1 << 55, 1 << 56)]
+}
+
+test "fixed rooms have to fit in the region" {
+  root = fallback(stack(:bytes(64)), pool(16, :bytes(64), name: "last"))
+  expect rooms(root, 128) == [(0, 64), (64, 128)]
+  expect rooms(root, 127) fails :region_too_small("last")
+}
+
+test "every leaf needs room for a block" {
+  expect rooms(pool(64, :bytes(63)), 1000) fails :no_room("pool #1")
+  expect rooms(pool(64, :share(1)), each(0, 63)) fails :no_room("pool #1")
+  expect rooms(pool(64, :share(0)), 1000) fails :no_room("pool #1")
+}
+
+test "a leaf that's too small for every size it's sent is rejected" {
+  small = pool(64, :share(1))
+  expect rooms(split(64, small, pool(64, :share(1))), 1000) fails :never_used("pool #3")
+  expect rooms(split(64, small, stack(:bytes(64))), 1000) fails :never_used("stack #3")
+}
