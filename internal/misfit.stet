@@ -6,6 +6,10 @@ pub type Misfit =
   | never_used(Text)
   | region_too_small(Text)
   | no_room(Text)
+  | bad_declared_alignment(Size)
+  // The number is the best alignment that the part can deliver.
+  | misaligned(Text, Size)
+  | unserved_size(Size)
 
 Misfit is Shown {
   fn text(self) -> Text {
@@ -16,6 +20,9 @@ Misfit is Shown {
       :never_used(name) => "'{name}' can't serve any size that would be sent to it"
       :region_too_small(name) => "the region runs out before '{name}' has its bytes"
       :no_room(name) => "'{name}' has no room for even one block"
+      :bad_declared_alignment(declared) => "the declared alignment {declared} isn't a power of two"
+      :misaligned(name, best) => "'{name}' can only deliver an alignment of {best}"
+      :unserved_size(size) => "no part could ever serve a request of size {size}"
     }
   }
 }

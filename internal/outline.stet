@@ -32,6 +32,9 @@ pub fn Leaf.grain(self) -> Size {
   }
 }
 
+// Whether all of the leaf's blocks have this alignment, given that its room starts with it.
+pub fn Leaf.delivers(self, alignment: Int) -> Bool { alignment > 0 and @grain() % alignment == 0 }
+
 // Both lists are in the order that the tree was written, which is the order to try the leaves in.
 pub data Outline { nodes: List<Node> = [], leaves: List<Leaf> = [] }
 

@@ -1,0 +1,63 @@
+// Checks that a tree's parts fit together, and works out what the whole can promise.
+import ./layout { Placed, divide }
+import ./misfit { Misfit }
+import ./outline { Leaf, Node, Outline }
+import ./tree { Part }
+
+// What the user declares. A tree that can't promise all of it is rejected.
+pub data Needs { alignment: Size = 1, max_size: Size = 0 }
+
+pub data Promises {
+  // Every block's offset is a multiple of this.
+  alignment: Size,
+  // An empty allocator serves every size up to this, and none above it is ever served.
+  max_size: Size,
+}
+
+pub data Plan { nodes: List<Node>, places: List<Placed>, promises: Promises }
+
+pub fn Plan.of(root: Part, region_size: Size, needs: Needs) -> Plan fails Misfit {
+  claim if succeeds { result.promises.alignment >= needs.alignment }
+  claim if succeeds {
+    every placed in result.places {
+      placed.leaf.delivers(needs.alignment) and placed.leaf.delivers(result.promises.alignment)
+    }
+  }
+
+  if not needs.alignment.is_power_of_two() { fail :bad_declared_alignment(needs.alignment) }
+  outline = Outline.of(root)
+  for leaf in outline.leaves {
+    if not leaf.delivers(needs.alignment) { fail :misaligned(leaf.name, best_alignment([leaf], 1)) }
+  }
+
+  places = divide(outline.leaves, region_size)
+  max_size = largest_served(places)
+  if max_size < needs.max_size { fail :unserved_size(max_size + 1) }
+
+  alignment = best_alignment(outline.leaves, needs.alignment)
+  Plan { nodes: outline.nodes, places, promises: Promises { alignment, max_size } }
+}
+
+// Doubles an alignment for as long as every leaf delivers it.
+fn best_alignment(leaves: [Leaf], known: Size) -> Size {
+  require known > 0
+
+  var alignment = known
+  while alignment < Size.largest() and leaves.all(leaf => leaf.delivers(alignment * 2)) {
+    alignment *= 2
+  }
+
+  alignment
+}
+
+// A size that nothing serves is a mistake if a larger one is served, as when a splitter sends sizes
+// up to 64 to a pool of 32. Those requests would be refused however much room there was.
+fn largest_served(places: [Placed]) -> Size fails Misfit {
+  var first_unserved = 0
+  for sizes in places.map(placed => placed.sizes()).sorted_by(sizes => sizes.low) {
+    if sizes.low > first_unserved { fail :unserved_size(first_unserved) }
+    first_unserved = max(first_unserved, sizes.high + 1)
+  }
+
+  first_unserved - 1
+}

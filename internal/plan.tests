@@ -1,0 +1,40 @@
+import ../allockit { fallback, pool, split, stack }
+
+fn promises(root: Part, needs: Needs = Needs {}) -> Promises { Plan.of(root, 4096, needs).promises }
+
+test "the whole has the alignment of its weakest leaf" {
+  expect promises(pool(64, :share(1))).alignment == 64
+  expect promises(pool(7, :share(1))).alignment == 1
+  expect promises(fallback(stack(:bytes(64), alignment: 32), pool(48, :share(1)))).alignment == 16
+  expect promises(split(8, pool(8, :share(1)), stack(:share(1)))).alignment == 8
+}
+
+test "a tree that can't deliver the declared alignment is rejected" {
+  root = fallback(stack(:bytes(64)), pool(24, :share(1), name: "odd"))
+  expect promises(root, Needs { alignment: 8 }).alignment == 8
+  expect promises(root, Needs { alignment: 16 }) fails :misaligned("odd", 8)
+  expect promises(root, Needs { alignment: 32 }) fails :misaligned("stack #2", 16)
+}
+
+test "the declared alignment has to be a power of two" {
+  declared = each(0, 3, 24)
+  root = pool(24, :share(1))
+  expect promises(root, Needs { alignment: declared }) fails :bad_declared_alignment(_)
+}
+
+test "the largest size is the most that any leaf can serve" {
+  root = fallback(stack(:bytes(512)), pool(64, :share(1)))
+  expect promises(root, Needs { max_size: 512 }).max_size == 512
+  expect promises(root, Needs { max_size: 513 }) fails :unserved_size(513)
+}
+
+test "a gap in the sizes is rejected, unless a fallback covers it" {
+  gapped = split(64, pool(32, :share(1)), pool(128, :share(1)))
+  expect promises(gapped) fails :unserved_size(33)
+  expect promises(fallback(gapped, pool(63, :share(1)))) fails :unserved_size(64)
+  expect promises(fallback(gapped, pool(64, :share(1)))).max_size == 128
+}
+
+test "a misfit says what's wrong" {
+  expect "{Misfit.misaligned("odd", 8)}" == "'odd' can only deliver an alignment of 8"
+}
