@@ -2,7 +2,13 @@
 
 pub module
 
+part allocator
+
+import ./internal/dispatch { Table }
 import ./internal/misfit
+import ./internal/plan { Plan }
+import ./internal/span { Span }
+import ./internal/supplier { Supplier }
 import ./internal/tree
 
 pub type Kind = tree.Kind
@@ -16,6 +22,8 @@ pub type Shape = tree.Shape
 pub type Part = tree.Part
 pub type Room = tree.Room
 pub type Misfit = misfit.Misfit
+pub type Needs = plan.Needs
+pub type Promises = plan.Promises
 
 // Hands out blocks of any size, one above another. A freed block's space comes back once all the
 // blocks above it are freed too. Each block that the stack could hold needs 24 bytes of

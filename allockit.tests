@@ -1,0 +1,83 @@
+fn Allocator.must_allocate(edit self, size: Size) -> Block {
+  @allocate(size) else panic("the allocator refused {size} bytes")
+}
+
+// Allocates a block, and says where it came from.
+fn Allocator.next_supplier(edit self, size: Size) -> Text {
+  block = @allocate(size) else return "nobody"
+  @supplier_of(block)
+}
+
+// A stack of 64 bytes, which falls back to two blocks of 32 and one of 128.
+fn stack_then_pools() -> Allocator {
+  pools = split(32, pool(32, :bytes(64), name: "small"), pool(128, :share(1), name: "large"))
+  build(fallback(stack(:bytes(64), name: "stack"), pools), 256, Needs { alignment: 16 })
+}
+
+test "the pools are used only once the stack refuses" {
+  var allocator = stack_then_pools()
+  suppliers = [40, 32, 16, 33, 33, 0, 0].map(size => allocator.next_supplier(size))
+  expect suppliers == ["stack", "small", "stack", "large", "nobody", "small", "nobody"]
+}
+
+test "a freed block returns to its own part, though an earlier one could take its size" {
+  var allocator = stack_then_pools()
+  _ = allocator.must_allocate(64)
+  spilled = allocator.must_allocate(100)
+  allocator.free(spilled)
+  expect allocator.next_supplier(16) == "small"
+  expect allocator.must_allocate(128).offset == spilled.offset
+}
+
+test "the first choice is used again as soon as it has room" {
+  var allocator = stack_then_pools()
+  filler = allocator.must_allocate(64)
+  expect allocator.next_supplier(8) == "small"
+  allocator.free(filler)
+  expect allocator.next_supplier(8) == "stack"
+}
+
+test "a size above the promised one is refused" {
+  var allocator = stack_then_pools()
+  expect allocator.promises.max_size == 128
+  expect allocator.allocate(each(129, 5000, Size.largest())) is none
+}
+
+test "a block keeps what's written to it" {
+  var allocator = stack_then_pools()
+  first = allocator.must_allocate(5)
+  second = allocator.must_allocate(5)
+  allocator.bytes(first).copy_from("hello")
+  allocator.bytes(second).fill('x')
+  expect allocator.bytes(first).utf8() == "hello"
+}
+
+test "a freed block can't be used or freed, even after its bytes are reused" {
+  var allocator = stack_then_pools()
+  size = each(16, 100)
+  stale = allocator.must_allocate(size)
+  allocator.free(stale)
+  expect allocator.free(stale) fails :not_held
+
+  fresh = allocator.must_allocate(size)
+  expect fresh.offset == stale.offset
+  expect allocator.free(stale) fails :not_held
+  expect allocator.bytes(stale) fails :not_held
+  expect allocator.supplier_of(stale) fails :not_held
+  expect allocator.holds(fresh)
+}
+
+test "a block from another allocator is refused" {
+  var mine = build(pool(16, :share(1)), 64, id: 1), twin = build(pool(16, :share(1)), 64, id: 2)
+  own = mine.must_allocate(8)
+  expect mine.free(twin.must_allocate(8)) fails :not_held
+  expect mine.holds(own)
+
+  // This one has the same id, and a part that the other lacks.
+  var larger = stack_then_pools(), smaller = build(pool(16, :share(1)), 64)
+  expect smaller.free(larger.must_allocate(100)) fails :not_held
+}
+
+test "a misaligned tree gives no allocator" {
+  expect build(pool(24, :share(1)), 240, Needs { alignment: 16 }) fails :misaligned("pool #1", 8)
+}

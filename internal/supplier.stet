@@ -1,0 +1,41 @@
+// A leaf at run time.
+import ./layout { Placed }
+import ./pool { Pool }
+import ./span { Span }
+import ./stack { Stack }
+
+type Store = stack(Stack) | pool(Pool)
+
+pub type Supplier { pub readonly placed: Placed, store: Store }
+
+pub fn Supplier.new(take placed: Placed) -> Supplier {
+  store: Store = match placed.leaf.source {
+    :stack(stack) => :stack(Stack.new(placed.start, placed.end, stack.alignment, stack.max_blocks))
+    :pool(size) => :pool(Pool.new(placed.start, size, (placed.end - placed.start) / size))
+  }
+
+  Supplier { placed, store }
+}
+
+// The size has to be one that the leaf serves.
+pub fn Supplier.allocate(edit self, size: Size, serial: Size) -> Span? {
+  match edit @store {
+    :stack(stack) => stack.allocate(size, serial)
+    :pool(pool) => pool.allocate(size, serial)
+  }
+}
+
+pub fn Supplier.holds(self, span: Span) -> Bool {
+  match @store {
+    :stack(stack) => stack.holds(span)
+    :pool(pool) => pool.holds(span)
+  }
+}
+
+// The span has to be one that the supplier holds.
+pub fn Supplier.free(edit self, span: Span) {
+  match edit @store {
+    :stack(stack) => stack.free(span)
+    :pool(pool) => pool.free(span)
+  }
+}
