@@ -1,0 +1,107 @@
+// Runs random trees and random calls through both the package and the model.
+import allockit { Allocator, Block, Needs, Part, build, fallback, pool, split, stack }
+import random { Rng }
+import ./model { Model }
+
+// The sizes are few and the rooms are small, so that parts often fill up and ranges often touch.
+const sizes: List<Size> = [4, 8, 16, 24, 32, 48, 64]
+const max_room = 200
+const region_size = 8 * max_room
+
+fn pick(edit rng: Rng, choices: [Size]) -> Size { choices[rng.below(choices.size)] }
+
+// The name is the path from the root.
+fn random_tree(edit rng: Rng, name: Str = "r") -> Part {
+  room = rng.below(max_room + 1)
+  match if name.size > 3 { rng.below(2) } else { rng.below(5) } {
+    0 => stack(:bytes(room), pick(edit rng, [1, 8, 16, 32]), pick(edit rng, [2, 999, 999]), name)
+    1 => pool(pick(edit rng, sizes), :bytes(room), name)
+    2 => {
+      threshold = pick(edit rng, sizes)
+      split(threshold, random_tree(edit rng, "{name}0"), random_tree(edit rng, "{name}1"), name)
+    }
+    else => fallback(random_tree(edit rng, "{name}0"), random_tree(edit rng, "{name}1"), name)
+  }
+}
+
+// Returns the largest size that the model serves, or none if it has a gap or an idle leaf.
+fn largest_size_if_sound(model: Model) -> Int? {
+  servers = List.filled_by(max_room + 1, size => model.could_serve(size))
+  used = Set.of(servers.flatten())
+  largest = try servers.find_last_where(names => not names.is_empty())
+  has_gap = servers[..largest].any(names => names.is_empty())
+  if has_gap or model.leaf_names().any(name => not used.has(name)) { none } else { largest }
+}
+
+test "a tree is accepted exactly when it has no gap and no idle leaf" (seed: Int) {
+  var rng = random.new(seed)
+  root = random_tree(edit rng)
+  largest = some(Int(build(root, region_size).promises.max_size)) catch _ { none }
+  expect largest == largest_size_if_sound(Model.of(root))
+}
+
+type Held { id: Int, block: Block }
+
+type Run {
+  allocator: Allocator,
+  model: Model,
+  held: List<Held> = [],
+  freed: List<Block> = [],
+  next_id: Int = 0,
+}
+
+fn Run.new(edit rng: Rng) -> Run {
+  loop {
+    root = random_tree(edit rng)
+    needs = Needs { alignment: pick(edit rng, [1, 1, 4, 8, 16]) }
+    allocator = build(root, region_size, needs) catch _ { continue }
+    expect allocator.promises.alignment % needs.alignment == 0
+    return Run { allocator, model: Model.of(root) }
+  }
+}
+
+fn Run.allocate(edit self, size: Size) {
+  @next_id += 1
+  expected = @model.allocate(@next_id, size)
+  block = @allocator.allocate(size) else {
+    expect expected is none
+    return
+  }
+
+  expect expected == @allocator.supplier_of(block)
+  expect block.size == size and block.offset % @allocator.promises.alignment == 0
+  expect @held.all(other => are_apart(block, other.block))
+  @allocator.bytes(block).fill(u8.wrap(@next_id))
+  @held.push(Held { id: @next_id, block })
+}
+
+fn are_apart(a: Block, b: Block) -> Bool {
+  a.offset != b.offset and (a.offset + a.size <= b.offset or b.offset + b.size <= a.offset)
+}
+
+fn Run.free(edit self, index: Int) {
+  Held { id, block } = @held.remove(index)
+  expect @allocator.bytes(block).all(byte => byte == u8.wrap(id))
+  @allocator.free(block)
+  @model.free(id)
+  @freed.push(block)
+}
+
+fn Run.step(edit self, edit rng: Rng) {
+  match rng.below(20) {
+    0..=4 => @allocate(pick(edit rng, sizes) + rng.below(3) - 1)
+    5..=9 => @allocate(rng.below(@allocator.promises.max_size + 2))
+    10..=13 => if not @held.is_empty() { @free(rng.below(@held.size)) }
+    14..=17 => if not @held.is_empty() { @free(@held.size - 1) }
+    else => if rng.choice(@freed) is some(stale) { expect @allocator.free(stale) fails :not_held }
+  }
+}
+
+test "every request goes where a walk of the tree would send it" (seed: Int) {
+  var rng = random.new(seed)
+  var run = Run.new(edit rng)
+  for _ in 0..150 {
+    run.step(edit rng)
+    expect run.held.all(held => run.allocator.holds(held.block))
+  }
+}

@@ -1,0 +1,83 @@
+// A slow and plain allocator, which walks the tree for every request. It only decides who serves a
+// request, and shares no code with the package. Its trees have only fixed rooms.
+import allockit { Part }
+
+type Rule = stack(Int, Int) | pool(Int) | split(Int) | fallback
+
+// A stack keeps a freed entry until those above it are freed too.
+type Entry { id: Int, footprint: Int, is_freed: Bool = false }
+
+pub type Model {
+  name: Text,
+  rule: Rule,
+  children: List<Model> = [],
+  room: Int = 0,
+  entries: List<Entry> = [],
+}
+
+pub fn Model.of(part: Part) -> Model {
+  name = part.name
+  match part.shape {
+    :supply(:stack(stack), :bytes(room)) => Model {
+      name,
+      rule: :stack(stack.alignment, stack.max_blocks),
+      room,
+    }
+    :supply(:pool(block_size), :bytes(room)) => Model { name, rule: :pool(block_size), room }
+    :supply(_, :share(_)) => panic("the model has no shares")
+    :split(threshold, small, large) => Model {
+      name,
+      rule: :split(threshold),
+      children: [Model.of(small), Model.of(large)],
+    }
+    :fallback(first, second) => Model {
+      name,
+      rule: :fallback,
+      children: [Model.of(first), Model.of(second)],
+    }
+  }
+}
+
+// Returns the name of the stack or the pool that serves the request.
+pub fn Model.allocate(edit self, id: Int, size: Int) -> Text? {
+  match @rule {
+    :stack(alignment, max_blocks) => if @entries.size < max_blocks {
+      @push(id, max(size, 1).round_up(alignment))
+    } else {
+      none
+    }
+    :pool(block_size) => if size <= block_size { @push(id, block_size) } else { none }
+    :split(threshold) => @children[if size <= threshold { 0 } else { 1 }].allocate(id, size)
+    :fallback => @children[0].allocate(id, size) else @children[1].allocate(id, size)
+  }
+}
+
+fn Model.push(edit self, id: Int, footprint: Int) -> Text? {
+  if @entries.sum(entry => entry.footprint) + footprint > @room { return none }
+  @entries.push(Entry { id, footprint })
+  @name
+}
+
+pub fn Model.free(edit self, id: Int) {
+  for edit child in @children { child.free(id) }
+  for edit entry in @entries {
+    if entry.id == id { entry.is_freed = true }
+  }
+
+  if @rule is :pool(_) { @entries.retain(entry => not entry.is_freed) }
+  while @entries.last()?.is_freed == true { _ = @entries.pop() }
+}
+
+// The stacks and pools that would serve a size, if they were empty and all before them were full.
+pub fn Model.could_serve(self, size: Int) -> List<Text> {
+  match @rule {
+    :stack(alignment, _) => if max(size, 1).round_up(alignment) <= @room { [@name] } else { [] }
+    :pool(block_size) => if size <= block_size <= @room { [@name] } else { [] }
+    :split(threshold) => @children[if size <= threshold { 0 } else { 1 }].could_serve(size)
+    :fallback => @children.flat_map(child => child.could_serve(size))
+  }
+}
+
+pub fn Model.leaf_names(self) -> List<Text> {
+  if @children.is_empty() { [@name] } else { @children.flat_map(child => child.leaf_names()) }
+}
