@@ -18,11 +18,14 @@ Block is Equal
 pub type Fault =
   // The block was freed already, or came from another allocator.
   | not_held
+  // The guard byte at this offset in the region was changed.
+  | overrun(Size)
 
 Fault is Shown {
   fn text(self) -> Text {
     match self {
       :not_held => "the block was freed already, or came from another allocator"
+      :overrun(offset) => "the guard byte at offset {offset} was overwritten"
     }
   }
 }
@@ -54,25 +57,41 @@ pub fn build(root: Part, region_size: Size, needs: Needs = Needs {}, id: u32 = 0
 pub fn Allocator.allocate(edit self, size: Size) -> Block? {
   serial = @last_serial + 1
   block = try @table.dispatch(size, leaf => {
-    span = try @suppliers[leaf].allocate(size, serial)
-    Block { offset: span.start, size, serial, slot: span.slot, supplier: u32(leaf), owner: @id }
+    edit supplier = @suppliers[leaf]
+    padding = supplier.padding()
+    span = try supplier.allocate(size + 2 * padding, serial)
+    if padding > 0 { write_guards(edit @memory, span, padding) }
+    offset = span.start + padding
+    Block { offset, size, serial, slot: span.slot, supplier: u32(leaf), owner: @id }
   })
 
   @last_serial = serial
   block
 }
 
-// Returns a block to the part that supplied it.
+// Returns a block to the part that supplied it. One whose guards are damaged stays allocated, so
+// that it can be looked at.
 pub fn Allocator.free(edit self, block: Block) fails Fault {
+  @check(block)
+  edit supplier = @suppliers[block.supplier]
+  supplier.free(block.span(supplier.padding()))
+}
+
+// Makes the checks that `free` does, without freeing the block.
+pub fn Allocator.check(self, block: Block) fails Fault {
   if not @holds(block) { fail :not_held }
-  @suppliers[block.supplier].free(block.span())
+  padding = @suppliers[block.supplier].padding()
+  if padding > 0 and find_damage(@memory, block.span(padding), padding) is some(offset) {
+    fail :overrun(offset)
+  }
 }
 
 // Whether the block came from this allocator, and hasn't been freed.
 pub fn Allocator.holds(self, block: Block) -> Bool {
   block.owner == @id
     and @suppliers.get(block.supplier) is some(supplier)
-    and supplier.holds(block.span())
+    and block.offset >= supplier.padding()
+    and supplier.holds(block.span(supplier.padding()))
 }
 
 // The block's own bytes, to read or to change in place.
@@ -81,12 +100,17 @@ pub fn Allocator.bytes(self, block: Block) -> edit [u8] fails Fault {
   @memory[block.offset..block.offset + block.size]
 }
 
+// The whole region, for code that works with offsets. Nothing keeps a write here inside its block,
+// which is what guards are for. The bookkeeping is elsewhere, so no write can damage that.
+pub fn Allocator.region(self) -> edit [u8] { @memory[..] }
+
 // The name of the stack or the pool that supplied a block.
 pub fn Allocator.supplier_of(self, block: Block) -> Str fails Fault {
   if not @holds(block) { fail :not_held }
   @suppliers[block.supplier].placed.leaf.name
 }
 
-fn Block.span(self) -> Span {
-  Span { slot: @slot, serial: @serial, start: @offset, size: @size }
+// The block with its guard bytes.
+fn Block.span(self, padding: Size) -> Span {
+  Span { slot: @slot, serial: @serial, start: @offset - padding, size: @size + 2 * padding }
 }

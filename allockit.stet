@@ -5,22 +5,19 @@ pub module
 part allocator
 
 import ./internal/dispatch { Table }
+import ./internal/guard { find_damage, write_guards }
 import ./internal/misfit
 import ./internal/plan { Plan }
 import ./internal/span { Span }
 import ./internal/supplier { Supplier }
 import ./internal/tree
 
-pub type Kind = tree.Kind
-
-pub type StackSource = tree.StackSource
-
-pub type Source = tree.Source
-
-pub type Shape = tree.Shape
-
 pub type Part = tree.Part
 pub type Room = tree.Room
+pub type Kind = tree.Kind
+pub type Shape = tree.Shape
+pub type Source = tree.Source
+pub type StackSource = tree.StackSource
 pub type Misfit = misfit.Misfit
 pub type Needs = plan.Needs
 pub type Promises = plan.Promises
@@ -51,4 +48,11 @@ pub fn split(threshold: Size, take small: Part, take large: Part, name: Str = ""
 // Asks `second` only when `first` refuses.
 pub fn fallback(take first: Part, take second: Part, name: Str = "") -> Part {
   Part { name, shape: :fallback(first, second) }
+}
+
+// Puts `width` guard bytes on each side of every block from `inner`, and checks them when the block
+// is freed. The parts inside see a request that's larger by twice the width. The block starts
+// `width` bytes in, so a width that isn't a multiple of an alignment loses that alignment.
+pub fn guard(take inner: Part, width: Size = 16, name: Str = "") -> Part {
+  Part { name, shape: :guard(width, inner) }
 }

@@ -76,8 +76,51 @@ test "a block from another allocator is refused" {
   // This one has the same id, and a part that the other lacks.
   var larger = stack_then_pools(), smaller = build(pool(16, :share(1)), 64)
   expect smaller.free(larger.must_allocate(100)) fails :not_held
+
+  // Its first block starts before the end of this one's first guard.
+  var guarded = build(guard(stack(:share(1))), 64)
+  expect guarded.free(smaller.must_allocate(8)) fails :not_held
 }
 
 test "a misaligned tree gives no allocator" {
   expect build(pool(24, :share(1)), 240, Needs { alignment: 16 }) fails :misaligned("pool #1", 8)
+}
+
+test "a write to any guard byte is caught, and the block stays allocated" {
+  width = each(1, 7, 8, 13, 16, 24)
+  inner = each(stack(:share(1)), pool(64, :share(1)))
+  var allocator = build(guard(inner, width), 256)
+  block = allocator.must_allocate(each(0, 5))
+  allocator.bytes(block).fill(0)
+
+  for distance in 0..width {
+    for at in [block.offset - 1 - distance, block.offset + block.size + distance] {
+      saved = replace(edit allocator.region()[at], 0)
+      expect allocator.check(block) fails :overrun(offset) and offset == at
+      expect allocator.free(block) fails :overrun(_)
+      allocator.region()[at] = saved
+    }
+  }
+
+  allocator.free(block)
+}
+
+test "guards are written afresh when a block is reused" {
+  var allocator = build(guard(pool(64, :share(1))), 64)
+  for size in [32, 3, 32] {
+    block = allocator.must_allocate(size)
+    allocator.bytes(block).fill(0)
+    allocator.free(block)
+    expect not allocator.holds(block)
+  }
+}
+
+test "overwriting the whole region can't mislead the allocator" {
+  var allocator = stack_then_pools()
+  blocks = [64, 32, 32, 128].map(size => allocator.must_allocate(size))
+  allocator.free(blocks[1])
+  allocator.region().fill(0xff)
+  expect allocator.free(blocks[1]) fails :not_held
+  expect allocator.must_allocate(32).offset == blocks[1].offset
+  expect allocator.allocate(1) is none
 }

@@ -12,7 +12,7 @@ pub fn Placed.sizes(self) -> Sizes {
     :pool(block_size) => block_size
   }
 
-  @leaf.sizes.up_to(largest)
+  @leaf.sizes.up_to(largest - 2 * @leaf.padding)
 }
 
 // Each room is a whole number of its leaf's grains, so an alignment that divides every grain needs

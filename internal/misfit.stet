@@ -7,7 +7,7 @@ pub type Misfit =
   | region_too_small(Text)
   | no_room(Text)
   | bad_declared_alignment(Size)
-  // The number is the best alignment that the part can deliver.
+  // The number is the best alignment that the leaf can deliver, with any guards above it.
   | misaligned(Text, Size)
   | unserved_size(Size)
 
@@ -21,7 +21,7 @@ Misfit is Shown {
       :region_too_small(name) => "the region runs out before '{name}' has its bytes"
       :no_room(name) => "'{name}' has no room for even one block"
       :bad_declared_alignment(declared) => "the declared alignment {declared} isn't a power of two"
-      :misaligned(name, best) => "'{name}' can only deliver an alignment of {best}"
+      :misaligned(name, best) => "blocks from '{name}' can only have an alignment of {best}"
       :unserved_size(size) => "no part could ever serve a request of size {size}"
     }
   }

@@ -1,9 +1,9 @@
 // Flattens a tree into lists. There's only one path from the root to each part, so all that the
-// parts above it do comes down to the range of sizes that they let through.
+// parts above it do comes down to a range of sizes and a number of guard bytes.
 import ./misfit { Misfit }
 import ./tree { Kind, Part, Room, Source }
 
-// The request sizes from low to high, including both.
+// The request sizes from low to high, including both. They never count guard bytes.
 pub data Sizes { low: Int, high: Int }
 
 pub fn Sizes.has(self, size: Int) -> Bool { @low <= size <= @high }
@@ -21,8 +21,8 @@ pub data Node {
   end_leaf: Size,
 }
 
-// A stack or a pool.
-pub data Leaf { name: Text, source: Source, room: Room, sizes: Sizes }
+// A stack or a pool. The guards above it add `padding` bytes to each side of a block.
+pub data Leaf { name: Text, source: Source, room: Room, sizes: Sizes, padding: Size }
 
 // The unit that the leaf's room is used in.
 pub fn Leaf.grain(self) -> Size {
@@ -33,14 +33,16 @@ pub fn Leaf.grain(self) -> Size {
 }
 
 // Whether all of the leaf's blocks have this alignment, given that its room starts with it.
-pub fn Leaf.delivers(self, alignment: Int) -> Bool { alignment > 0 and @grain() % alignment == 0 }
+pub fn Leaf.delivers(self, alignment: Int) -> Bool {
+  alignment > 0 and @grain() % alignment == 0 and @padding % alignment == 0
+}
 
 // Both lists are in the order that the tree was written, which is the order to try the leaves in.
 pub data Outline { nodes: List<Node> = [], leaves: List<Leaf> = [] }
 
 pub fn Outline.of(root: Part) -> Outline fails Misfit {
   var outline = Outline {}
-  outline.add(root, 0, Sizes { low: 0, high: Size.largest() })
+  outline.add(root, 0, Sizes { low: 0, high: Size.largest() }, 0)
 
   var names = Set<Text>()
   for node in outline.nodes {
@@ -51,7 +53,7 @@ pub fn Outline.of(root: Part) -> Outline fails Misfit {
   outline
 }
 
-fn Outline.add(edit self, part: Part, depth: Size, sizes: Sizes) fails Misfit {
+fn Outline.add(edit self, part: Part, depth: Size, sizes: Sizes, padding: Size) fails Misfit {
   index = @nodes.size
   kind = part.kind()
   name = if part.name.is_empty() { "{kind.name} #{index + 1}" } else { part.name }
@@ -61,15 +63,19 @@ fn Outline.add(edit self, part: Part, depth: Size, sizes: Sizes) fails Misfit {
   match part.shape {
     :supply(source, room) => {
       check_source(name, source)
-      @leaves.push(Leaf { name, source, room, sizes })
+      @leaves.push(Leaf { name, source, room, sizes, padding })
     }
     :split(threshold, small, large) => {
-      @add(small, depth + 1, sizes.up_to(threshold))
-      @add(large, depth + 1, sizes.above(threshold))
+      @add(small, depth + 1, sizes.up_to(threshold - 2 * padding), padding)
+      @add(large, depth + 1, sizes.above(threshold - 2 * padding), padding)
     }
     :fallback(first, second) => {
-      @add(first, depth + 1, sizes)
-      @add(second, depth + 1, sizes)
+      @add(first, depth + 1, sizes, padding)
+      @add(second, depth + 1, sizes, padding)
+    }
+    :guard(width, inner) => {
+      if width == 0 { fail :zero_size(name) }
+      @add(inner, depth + 1, sizes, Size.of(padding + width) else fail :no_room(name))
     }
   }
 

@@ -1,4 +1,4 @@
-import ../allockit { fallback, pool, split, stack }
+import ../allockit { fallback, guard, pool, split, stack }
 
 fn promises(root: Part, needs: Needs = Needs {}) -> Promises { Plan.of(root, 4096, needs).promises }
 
@@ -14,6 +14,27 @@ test "a tree that can't deliver the declared alignment is rejected" {
   expect promises(root, Needs { alignment: 8 }).alignment == 8
   expect promises(root, Needs { alignment: 16 }) fails :misaligned("odd", 8)
   expect promises(root, Needs { alignment: 32 }) fails :misaligned("stack #2", 16)
+}
+
+test "a guard shifts its blocks, and so limits their alignment" {
+  inner = pool(64, :share(1), name: "inner")
+  expect promises(guard(inner, 4), Needs { alignment: 16 }) fails :misaligned("inner", 4)
+  expect promises(guard(guard(inner, 4), 12), Needs { alignment: 16 }).alignment == 16
+}
+
+test "guard bytes count toward the sizes that the parts inside see" {
+  expect promises(guard(pool(64, :share(1)), 8)).max_size == 48
+  expect promises(guard(pool(64, :share(1)), 32)).max_size == 0
+  expect promises(guard(pool(64, :share(1)), 33)) fails :never_used("pool #2")
+  expect promises(split(64, guard(pool(64, :share(1)), 8), stack(:share(1)))) fails :unserved_size(
+    49
+  )
+  expect promises(guard(split(64, pool(64, :share(1)), pool(128, :share(1))), 8)).max_size == 112
+}
+
+test "a guard's width is checked" {
+  expect promises(guard(stack(:share(1)), 0)) fails :zero_size("guard #1")
+  expect promises(guard(guard(stack(:share(1))), Size.largest())) fails :no_room("guard #2")
 }
 
 test "the declared alignment has to be a power of two" {
@@ -36,5 +57,5 @@ test "a gap in the sizes is rejected, unless a fallback covers it" {
 }
 
 test "a misfit says what's wrong" {
-  expect "{Misfit.misaligned("odd", 8)}" == "'odd' can only deliver an alignment of 8"
+  expect "{Misfit.misaligned("odd", 8)}" == "blocks from 'odd' can only have an alignment of 8"
 }

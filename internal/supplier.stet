@@ -17,7 +17,9 @@ pub fn Supplier.new(take placed: Placed) -> Supplier {
   Supplier { placed, store }
 }
 
-// The size has to be one that the leaf serves.
+pub fn Supplier.padding(self) -> Size { @placed.leaf.padding }
+
+// The size includes the guard bytes, and has to be one that the leaf serves.
 pub fn Supplier.allocate(edit self, size: Size, serial: Size) -> Span? {
   match edit @store {
     :stack(stack) => stack.allocate(size, serial)

@@ -7,13 +7,17 @@ pub type Room = bytes(Size) | share(u32)
 // The name is empty if the user gave none.
 pub data Part { name: Text, shape: Shape }
 
-pub type Shape = supply(Source, Room) | split(Size, Part, Part) | fallback(Part, Part)
+pub type Shape =
+  | supply(Source, Room)
+  | split(Size, Part, Part)
+  | fallback(Part, Part)
+  | guard(Size, Part)
 
 // The two kinds of part that have bytes of their own.
 pub type Source = stack(StackSource) | pool(Size)
 pub data StackSource { alignment: Size, max_blocks: Size }
 
-pub type Kind = stack | pool | split | fallback
+pub type Kind = stack | pool | split | fallback | guard
 
 pub fn Part.kind(self) -> Kind {
   match @shape {
@@ -21,5 +25,6 @@ pub fn Part.kind(self) -> Kind {
     :supply(:pool(_), _) => :pool
     :split(_, _, _) => :split
     :fallback(_, _) => :fallback
+    :guard(_, _) => :guard
   }
 }

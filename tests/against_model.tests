@@ -1,5 +1,5 @@
 // Runs random trees and random calls through both the package and the model.
-import allockit { Allocator, Block, Needs, Part, build, fallback, pool, split, stack }
+import allockit { Allocator, Block, Needs, Part, build, fallback, guard, pool, split, stack }
 import random { Rng }
 import ./model { Model }
 
@@ -13,13 +13,14 @@ fn pick(edit rng: Rng, choices: [Size]) -> Size { choices[rng.below(choices.size
 // The name is the path from the root.
 fn random_tree(edit rng: Rng, name: Str = "r") -> Part {
   room = rng.below(max_room + 1)
-  match if name.size > 3 { rng.below(2) } else { rng.below(5) } {
+  match if name.size > 3 { rng.below(2) } else { rng.below(6) } {
     0 => stack(:bytes(room), pick(edit rng, [1, 8, 16, 32]), pick(edit rng, [2, 999, 999]), name)
     1 => pool(pick(edit rng, sizes), :bytes(room), name)
     2 => {
       threshold = pick(edit rng, sizes)
       split(threshold, random_tree(edit rng, "{name}0"), random_tree(edit rng, "{name}1"), name)
     }
+    3 => guard(random_tree(edit rng, "{name}0"), pick(edit rng, [1, 4, 8, 16]), name)
     else => fallback(random_tree(edit rng, "{name}0"), random_tree(edit rng, "{name}1"), name)
   }
 }

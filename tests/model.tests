@@ -2,7 +2,7 @@
 // request, and shares no code with the package. Its trees have only fixed rooms.
 import allockit { Part }
 
-type Rule = stack(Int, Int) | pool(Int) | split(Int) | fallback
+type Rule = stack(Int, Int) | pool(Int) | split(Int) | fallback | guard(Int)
 
 // A stack keeps a freed entry until those above it are freed too.
 type Entry { id: Int, footprint: Int, is_freed: Bool = false }
@@ -35,6 +35,7 @@ pub fn Model.of(part: Part) -> Model {
       rule: :fallback,
       children: [Model.of(first), Model.of(second)],
     }
+    :guard(width, inner) => Model { name, rule: :guard(width), children: [Model.of(inner)] }
   }
 }
 
@@ -49,6 +50,7 @@ pub fn Model.allocate(edit self, id: Int, size: Int) -> Text? {
     :pool(block_size) => if size <= block_size { @push(id, block_size) } else { none }
     :split(threshold) => @children[if size <= threshold { 0 } else { 1 }].allocate(id, size)
     :fallback => @children[0].allocate(id, size) else @children[1].allocate(id, size)
+    :guard(width) => @children[0].allocate(id, width + size + width)
   }
 }
 
@@ -75,6 +77,7 @@ pub fn Model.could_serve(self, size: Int) -> List<Text> {
     :pool(block_size) => if size <= block_size <= @room { [@name] } else { [] }
     :split(threshold) => @children[if size <= threshold { 0 } else { 1 }].could_serve(size)
     :fallback => @children.flat_map(child => child.could_serve(size))
+    :guard(width) => @children[0].could_serve(width + size + width)
   }
 }
 
