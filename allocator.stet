@@ -20,12 +20,16 @@ pub type Fault =
   | not_held
   // The guard byte at this offset in the region was changed.
   | overrun(Size)
+  | not_promised(Operation)
+  | foreign_mark
 
 Fault is Shown {
   fn text(self) -> Text {
     match self {
       :not_held => "the block was freed already, or came from another allocator"
       :overrun(offset) => "the guard byte at offset {offset} was overwritten"
+      :not_promised(operation) => "this allocator doesn't promise {operation.name}"
+      :foreign_mark => "the mark came from another allocator"
     }
   }
 }

@@ -2,7 +2,7 @@
 
 pub module
 
-part allocator
+part allocator, marks
 
 import ./internal/dispatch { Table }
 import ./internal/guard { find_damage, write_guards }
@@ -14,6 +14,7 @@ import ./internal/tree
 
 pub type Part = tree.Part
 pub type Room = tree.Room
+pub type Operation = tree.Operation
 pub type Kind = tree.Kind
 pub type Shape = tree.Shape
 pub type Source = tree.Source

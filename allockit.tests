@@ -124,3 +124,51 @@ test "overwriting the whole region can't mislead the allocator" {
   expect allocator.must_allocate(32).offset == blocks[1].offset
   expect allocator.allocate(1) is none
 }
+
+fn two_guarded_stacks() -> Allocator {
+  stacks = fallback(stack(:bytes(96), name: "near"), stack(:share(1), name: "far"))
+  build(guard(stacks), 1024, Needs { operations: [:rewind] })
+}
+
+test "a rewind frees the blocks since its mark, in every stack" {
+  var allocator = two_guarded_stacks()
+  kept = allocator.must_allocate(16)
+  mark = allocator.mark()
+  later = [16, 16, 16].map(size => allocator.must_allocate(size))
+  expect later.map(block => allocator.supplier_of(block)) == ["near", "far", "far"]
+
+  allocator.rewind(mark)
+  expect allocator.holds(kept) and later.all(block => not allocator.holds(block))
+  expect allocator.must_allocate(16).offset == later[0].offset
+}
+
+test "a mark still works after the blocks below it were freed" {
+  var allocator = two_guarded_stacks()
+  early = allocator.must_allocate(16)
+  mark = allocator.mark()
+  allocator.free(early)
+  late = allocator.must_allocate(16)
+  allocator.rewind(mark)
+  expect not allocator.holds(late)
+}
+
+test "a rewind over a damaged guard frees nothing" {
+  var allocator = two_guarded_stacks()
+  start = allocator.mark()
+  blocks = [16, 16, 16, 16, 16].map(size => allocator.must_allocate(size))
+  after = allocator.mark()
+  allocator.free(blocks[3])
+  allocator.region()[blocks[2].offset + 16] = 0
+
+  expect allocator.rewind(start) fails :overrun(offset) and offset == blocks[2].offset + 16
+  allocator.rewind(after)  // The damaged block isn't one that this would free.
+  expect blocks.map(block => allocator.holds(block)) == [true, true, true, false, true]
+}
+
+test "a rewind needs a tree of stacks, and a mark of its own" {
+  mark = two_guarded_stacks().mark()
+  var mixed = stack_then_pools(), other = build(stack(:share(1)), 64, id: 7)
+  expect mixed.mark() fails :not_promised(:rewind)
+  expect mixed.rewind(mark) fails :not_promised(:rewind)
+  expect other.rewind(mark) fails :foreign_mark
+}

@@ -1,3 +1,5 @@
+import ./tree { Operation }
+
 // Why the builder rejected a tree. Each Text is the name of the part at fault.
 pub type Misfit =
   | duplicate_name(Text)
@@ -10,6 +12,7 @@ pub type Misfit =
   // The number is the best alignment that the leaf can deliver, with any guards above it.
   | misaligned(Text, Size)
   | unserved_size(Size)
+  | missing_operation(Text, Operation)
 
 Misfit is Shown {
   fn text(self) -> Text {
@@ -23,6 +26,7 @@ Misfit is Shown {
       :bad_declared_alignment(declared) => "the declared alignment {declared} isn't a power of two"
       :misaligned(name, best) => "blocks from '{name}' can only have an alignment of {best}"
       :unserved_size(size) => "no part could ever serve a request of size {size}"
+      :missing_operation(name, operation) => "'{name}' doesn't offer {operation.name}"
     }
   }
 }

@@ -1,7 +1,7 @@
 // Flattens a tree into lists. There's only one path from the root to each part, so all that the
 // parts above it do comes down to a range of sizes and a number of guard bytes.
 import ./misfit { Misfit }
-import ./tree { Kind, Part, Room, Source }
+import ./tree { Kind, Operation, Part, Room, Source }
 
 // The request sizes from low to high, including both. They never count guard bytes.
 pub data Sizes { low: Int, high: Int }
@@ -35,6 +35,14 @@ pub fn Leaf.grain(self) -> Size {
 // Whether all of the leaf's blocks have this alignment, given that its room starts with it.
 pub fn Leaf.delivers(self, alignment: Int) -> Bool {
   alignment > 0 and @grain() % alignment == 0 and @padding % alignment == 0
+}
+
+pub fn Leaf.offers(self, operation: Operation) -> Bool {
+  match operation {
+    :reuse_at_once => @source is :pool(_)
+    :rewind => @source is :stack(_)
+    :detect_overruns => @padding > 0
+  }
 }
 
 // Both lists are in the order that the tree was written, which is the order to try the leaves in.

@@ -2,16 +2,17 @@
 import ./layout { Placed, divide }
 import ./misfit { Misfit }
 import ./outline { Leaf, Node, Outline }
-import ./tree { Part }
+import ./tree { Operation, Part }
 
 // What the user declares. A tree that can't promise all of it is rejected.
-pub data Needs { alignment: Size = 1, max_size: Size = 0 }
+pub data Needs { alignment: Size = 1, max_size: Size = 0, operations: List<Operation> = [] }
 
 pub data Promises {
   // Every block's offset is a multiple of this.
   alignment: Size,
   // An empty allocator serves every size up to this, and none above it is ever served.
   max_size: Size,
+  operations: List<Operation>,
 }
 
 pub data Plan { nodes: List<Node>, places: List<Placed>, promises: Promises }
@@ -28,6 +29,9 @@ pub fn Plan.of(root: Part, region_size: Size, needs: Needs) -> Plan fails Misfit
   outline = Outline.of(root)
   for leaf in outline.leaves {
     if not leaf.delivers(needs.alignment) { fail :misaligned(leaf.name, best_alignment([leaf], 1)) }
+    for operation in needs.operations {
+      if not leaf.offers(operation) { fail :missing_operation(leaf.name, operation) }
+    }
   }
 
   places = divide(outline.leaves, region_size)
@@ -35,7 +39,8 @@ pub fn Plan.of(root: Part, region_size: Size, needs: Needs) -> Plan fails Misfit
   if max_size < needs.max_size { fail :unserved_size(max_size + 1) }
 
   alignment = best_alignment(outline.leaves, needs.alignment)
-  Plan { nodes: outline.nodes, places, promises: Promises { alignment, max_size } }
+  operations = Operation.all.filter(operation => outline.leaves.all(leaf => leaf.offers(operation)))
+  Plan { nodes: outline.nodes, places, promises: Promises { alignment, max_size, operations } }
 }
 
 // Doubles an alignment for as long as every leaf delivers it.

@@ -56,6 +56,25 @@ test "a gap in the sizes is rejected, unless a fallback covers it" {
   expect promises(fallback(gapped, pool(64, :share(1)))).max_size == 128
 }
 
+test "the whole promises the operations that all of its leaves offer" {
+  a_stack = stack(:share(1))
+  a_pool = pool(64, :share(1))
+  expect promises(fallback(a_stack, a_stack)).operations == [:rewind]
+  expect promises(fallback(guard(a_pool), a_pool)).operations == [:reuse_at_once]
+  expect promises(fallback(guard(a_stack), guard(a_pool))).operations == [:detect_overruns]
+  expect promises(guard(a_stack)).operations == [:rewind, :detect_overruns]
+  expect promises(fallback(a_stack, a_pool)).operations == []
+}
+
+test "a tree that lacks a declared operation is rejected" {
+  root = guard(fallback(stack(:share(1), name: "a"), pool(64, :share(1), name: "b")))
+  expect promises(root, Needs { operations: [:detect_overruns] }).operations == [:detect_overruns]
+  expect promises(root, Needs { operations: [:rewind] }) fails :missing_operation("b", :rewind)
+  expect promises(root, Needs {
+    operations: [:detect_overruns, :reuse_at_once],
+  }) fails :missing_operation("a", :reuse_at_once)
+}
+
 test "a misfit says what's wrong" {
   expect "{Misfit.misaligned("odd", 8)}" == "blocks from 'odd' can only have an alignment of 8"
 }

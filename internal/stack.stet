@@ -49,3 +49,23 @@ pub fn Stack.free(edit self, span: Span) {
     @top = @frames[@depth].start
   }
 }
+
+// The highest span that hasn't been freed.
+pub fn Stack.newest(self) -> Span? {
+  if @depth == 0 { none } else { @span_at(@depth - 1) }
+}
+
+// Visits the spans that are held and are newer than a serial, newest first.
+pub fn Stack.each_after<E>(self, serial: Size, visit: fn(Span) fails E) fails E {
+  for slot in reverse 0..@depth {
+    span = @span_at(slot)
+    if span.serial == 0 { continue }
+    if span.serial <= serial { return }
+    visit(span)
+  }
+}
+
+fn Stack.span_at(self, slot: Size) -> Span {
+  frame = @frames[slot]
+  Span { slot, serial: frame.serial, start: frame.start, size: frame.size }
+}

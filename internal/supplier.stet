@@ -41,3 +41,8 @@ pub fn Supplier.free(edit self, span: Span) {
     :pool(pool) => pool.free(span)
   }
 }
+
+pub fn Supplier.as_stack(self) -> read Stack {
+  :stack(stack) = @store else panic("only a tree of stacks promises rewind")
+  stack
+}

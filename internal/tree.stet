@@ -28,3 +28,12 @@ pub fn Part.kind(self) -> Kind {
     :guard(_, _) => :guard
   }
 }
+
+// What a tree can promise only if each of its stacks and pools does.
+pub type Operation =
+  // A freed block's space can be used again at once, whatever the order. This takes pools.
+  | reuse_at_once
+  // One call frees every block that was allocated since a mark. This takes stacks.
+  | rewind
+  // A write just outside any block is caught. This takes a guard above each stack and pool.
+  | detect_overruns

@@ -1,5 +1,5 @@
 // Runs random trees and random calls through both the package and the model.
-import allockit { Allocator, Block, Needs, Part, build, fallback, guard, pool, split, stack }
+import allockit { Allocator, Block, Mark, Needs, Part, build, fallback, guard, pool, split, stack }
 import random { Rng }
 import ./model { Model }
 
@@ -48,6 +48,7 @@ type Run {
   model: Model,
   held: List<Held> = [],
   freed: List<Block> = [],
+  marks: List<(Mark, Int)> = [],  // Each has the last id before it.
   next_id: Int = 0,
 }
 
@@ -88,12 +89,31 @@ fn Run.free(edit self, index: Int) {
   @freed.push(block)
 }
 
+fn Run.mark_or_rewind(edit self, edit rng: Rng) {
+  if not @allocator.promises.operations.has(:rewind) { return }
+  @marks.push((@allocator.mark(), @next_id))
+  (mark, last_id) = @marks[rng.below(@marks.size)]
+  @allocator.rewind(mark)
+  @forget_after(last_id)
+}
+
+fn Run.forget_after(edit self, last_id: Int) {
+  for gone in @held.filter(held => held.id > last_id) {
+    expect not @allocator.holds(gone.block)
+    @model.free(gone.id)
+    @freed.push(gone.block)
+  }
+
+  @held.retain(held => held.id <= last_id)
+}
+
 fn Run.step(edit self, edit rng: Rng) {
-  match rng.below(20) {
+  match rng.below(21) {
     0..=4 => @allocate(pick(edit rng, sizes) + rng.below(3) - 1)
     5..=9 => @allocate(rng.below(@allocator.promises.max_size + 2))
     10..=13 => if not @held.is_empty() { @free(rng.below(@held.size)) }
     14..=17 => if not @held.is_empty() { @free(@held.size - 1) }
+    18 => @mark_or_rewind(edit rng)
     else => if rng.choice(@freed) is some(stale) { expect @allocator.free(stale) fails :not_held }
   }
 }

@@ -1,0 +1,31 @@
+// Freeing many blocks in one call.
+part of allockit
+
+// A moment in an allocator's life. It never goes stale, and may be rewound to any number of times.
+pub type Mark { last_serial: Size, owner: u32 }
+
+pub fn Allocator.mark(self) -> Mark fails Fault {
+  if not @promises.operations.has(:rewind) { fail :not_promised(:rewind) }
+  Mark { last_serial: @last_serial, owner: @id }
+}
+
+// Frees every block that was allocated since the mark. If one has a damaged guard, none is freed.
+pub fn Allocator.rewind(edit self, mark: Mark) fails Fault {
+  if not @promises.operations.has(:rewind) { fail :not_promised(:rewind) }
+  if mark.owner != @id { fail :foreign_mark }
+
+  for supplier in @suppliers {
+    if supplier.padding() == 0 { continue }
+    supplier.as_stack().each_after(mark.last_serial, span => {
+      if find_damage(@memory, span, supplier.padding()) is some(offset) {
+        fail Fault.overrun(offset)
+      }
+    })
+  }
+
+  for edit supplier in @suppliers {
+    while supplier.as_stack().newest() is some(span) and span.serial > mark.last_serial {
+      supplier.free(span)
+    }
+  }
+}
