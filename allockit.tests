@@ -172,3 +172,25 @@ test "a rewind needs a tree of stacks, and a mark of its own" {
   expect mixed.rewind(mark) fails :not_promised(:rewind)
   expect other.rewind(mark) fails :foreign_mark
 }
+
+test "a reset frees everything, and old blocks stay dead when their bytes are reused" {
+  var allocator = stack_then_pools()
+  sizes = [64, 32, 32, 128]
+  before = sizes.map(size => allocator.must_allocate(size))
+  allocator.free(before[1])
+  allocator.reset()
+  expect before.all(block => not allocator.holds(block))
+
+  after = sizes.map(size => allocator.must_allocate(size))
+  expect after.map(block => block.offset) == before.map(block => block.offset)
+  expect before.all(block => not allocator.holds(block))
+}
+
+test "a reset recovers a block whose guard is damaged" {
+  var allocator = build(guard(pool(64, :share(1))), 64)
+  block = allocator.must_allocate(8)
+  allocator.region()[block.offset + 8] = 0
+  expect allocator.free(block) fails :overrun(_)
+  allocator.reset()
+  allocator.free(allocator.must_allocate(8))
+}

@@ -29,3 +29,9 @@ pub fn Allocator.rewind(edit self, mark: Mark) fails Fault {
     }
   }
 }
+
+// Frees every block, in any tree. It doesn't check guards, so it's the way to recover from an
+// overrun.
+pub fn Allocator.reset(edit self) {
+  for edit supplier in @suppliers { supplier.reset() }
+}

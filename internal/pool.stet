@@ -47,3 +47,8 @@ pub fn Pool.free(edit self, span: Span) {
   @slots[span.slot] = Slot { serial: 0, size_or_next: @first_freed }
   @first_freed = span.slot
 }
+
+pub fn Pool.reset(edit self) {
+  @first_unused = 0
+  @first_freed = @slots.size
+}

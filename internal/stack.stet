@@ -50,6 +50,11 @@ pub fn Stack.free(edit self, span: Span) {
   }
 }
 
+pub fn Stack.reset(edit self) {
+  @depth = 0
+  @top = @start
+}
+
 // The highest span that hasn't been freed.
 pub fn Stack.newest(self) -> Span? {
   if @depth == 0 { none } else { @span_at(@depth - 1) }

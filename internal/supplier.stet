@@ -42,6 +42,13 @@ pub fn Supplier.free(edit self, span: Span) {
   }
 }
 
+pub fn Supplier.reset(edit self) {
+  match edit @store {
+    :stack(stack) => stack.reset()
+    :pool(pool) => pool.reset()
+  }
+}
+
 pub fn Supplier.as_stack(self) -> read Stack {
   :stack(stack) = @store else panic("only a tree of stacks promises rewind")
   stack

@@ -108,12 +108,16 @@ fn Run.forget_after(edit self, last_id: Int) {
 }
 
 fn Run.step(edit self, edit rng: Rng) {
-  match rng.below(21) {
+  match rng.below(22) {
     0..=4 => @allocate(pick(edit rng, sizes) + rng.below(3) - 1)
     5..=9 => @allocate(rng.below(@allocator.promises.max_size + 2))
     10..=13 => if not @held.is_empty() { @free(rng.below(@held.size)) }
     14..=17 => if not @held.is_empty() { @free(@held.size - 1) }
     18 => @mark_or_rewind(edit rng)
+    19 => if rng.below(5) == 0 {
+      @allocator.reset()
+      @forget_after(0)
+    }
     else => if rng.choice(@freed) is some(stale) { expect @allocator.free(stale) fails :not_held }
   }
 }
