@@ -38,6 +38,7 @@ pub unique type Allocator {
   pub readonly promises: Promises,
   id: u32,
   memory: List<u8>,
+  nodes: List<Node>,
   table: Table,
   suppliers: List<Supplier>,
   last_serial: Size = 0,
@@ -52,6 +53,7 @@ pub fn build(root: Part, region_size: Size, needs: Needs = Needs {}, id: u32 = 0
     promises: checked.promises,
     id,
     memory: List.filled(region_size, u8(0)),
+    nodes: checked.nodes,
     table: Table.new(checked.places.map(placed => placed.sizes())),
     suppliers: checked.places.map(placed => Supplier.new(placed)),
   }

@@ -2,11 +2,13 @@
 
 pub module
 
-part allocator, marks
+part allocator, marks, usage
 
+import unicode
 import ./internal/dispatch { Table }
 import ./internal/guard { find_damage, write_guards }
 import ./internal/misfit
+import ./internal/outline { Node }
 import ./internal/plan { Plan }
 import ./internal/span { Span }
 import ./internal/supplier { Supplier }

@@ -194,3 +194,19 @@ test "a reset recovers a block whose guard is damaged" {
   allocator.reset()
   allocator.free(allocator.must_allocate(8))
 }
+
+test "every part has its counts" {
+  var allocator = stack_then_pools()
+  allocator.free(allocator.must_allocate(60))
+  for size in [40, 20, 100, 100, 500] { _ = allocator.allocate(size) }
+
+  expect allocator.usage_of("large")?.refusals == 2 and allocator.usage_of("nothing") is none
+  expect allocator.report().lines() == [
+    "part         allocations  refusals  frees  live  live bytes  high water  capacity",
+    "fallback #1            4         2      1     3         160         224       256",
+    "  stack                2         4      1     1          40          64        64",
+    "  split #3             2         2      0     2         120         160       192",
+    "    small              1         0      0     1          20          32        64",
+    "    large              1         2      0     1         100         128       128",
+  ]
+}

@@ -1,5 +1,5 @@
 // The leaves that are asked, in order, if all of them refuse.
-fn asked(table: Table, size: Size) -> List<Int> {
+fn asked(edit table: Table, size: Size) -> List<Int> {
   var leaves = List<Int>()
   _ = table.dispatch<Int>(size, leaf => {
     leaves.push(leaf)
@@ -10,7 +10,7 @@ fn asked(table: Table, size: Size) -> List<Int> {
 }
 
 test "the first leaf to answer ends the search" {
-  table =
+  var table =
     Table.new([Sizes { low: 0, high: 8 }, Sizes { low: 0, high: 64 }, Sizes { low: 9, high: 64 }])
   expect table.dispatch(8, leaf => some(leaf)) == 0
   expect table.dispatch(9, leaf => some(leaf)) == 1
@@ -20,14 +20,15 @@ test "the first leaf to answer ends the search" {
 
 test "the direct lookup and the search meet without a gap" {
   edge = each(4095, 4096, 4097)
-  table = Table.new([Sizes { low: 0, high: edge }, Sizes { low: edge + 1, high: Size.largest() }])
-  expect asked(table, edge) == [0] and asked(table, edge + 1) == [1]
-  expect asked(table, Size.largest()) == [1]
+  var table =
+    Table.new([Sizes { low: 0, high: edge }, Sizes { low: edge + 1, high: Size.largest() }])
+  expect asked(edit table, edge) == [0] and asked(edit table, edge + 1) == [1]
+  expect asked(edit table, Size.largest()) == [1]
 }
 
 test "a size is offered to just the leaves that serve it, in order" (ranges: List<(u16, u16)>) {
   served = ranges.map(((low, more)) => Sizes { low, high: Int(low) + more })
-  table = Table.new(served)
+  var table = Table.new(served)
   for edges in served {
     for size in [max(edges.low - 1, 0), edges.low, edges.high, edges.high + 1] {
       var expected = List<Int>()
@@ -35,7 +36,7 @@ test "a size is offered to just the leaves that serve it, in order" (ranges: Lis
         if sizes.low <= size <= sizes.high { expected.push(leaf) }
       }
 
-      expect asked(table, size) == expected
+      expect asked(edit table, size) == expected
     }
   }
 }

@@ -13,6 +13,7 @@ pub type Pool {
   first_unused: Size = 0,
   // The head of the free list. The number of slots marks its end.
   first_freed: Size,
+  most_used_before_reset: Size = 0,
 }
 
 pub fn Pool.new(start: Size, block_size: Size, block_count: Size) -> Pool {
@@ -49,6 +50,11 @@ pub fn Pool.free(edit self, span: Span) {
 }
 
 pub fn Pool.reset(edit self) {
+  @most_used_before_reset = max(@most_used_before_reset, @first_unused)
   @first_unused = 0
   @first_freed = @slots.size
 }
+
+// An unused slot is taken only when the free list is empty, so their count is the most that were
+// held at once.
+pub fn Pool.high_water(self) -> Size { max(@most_used_before_reset, @first_unused) * @block_size }

@@ -13,6 +13,7 @@ pub type Stack {
   // The first `depth` frames are in use, and the last of those is never a freed one.
   frames: List<Frame>,
   depth: Size = 0,
+  highest_top: Size,
 }
 
 // The stack has the bytes from start up to end, and can record max_spans spans at a time.
@@ -21,7 +22,7 @@ pub fn Stack.new(start: Size, end: Size, alignment: Size, max_spans: Size) -> St
 
   frame_count = min(max_spans, (end - start) / alignment)
   frames = List.filled(frame_count, Frame { serial: 0, start: 0, size: 0 })
-  Stack { start, end, alignment, top: start, frames }
+  Stack { start, end, alignment, top: start, frames, highest_top: start }
 }
 
 pub fn Stack.allocate(edit self, size: Size, serial: Size) -> Span? {
@@ -33,6 +34,7 @@ pub fn Stack.allocate(edit self, size: Size, serial: Size) -> Span? {
   @frames[@depth] = Frame { serial, start: @top, size }
   @depth += 1
   @top += footprint
+  @highest_top = max(@highest_top, @top)
   span
 }
 
@@ -54,6 +56,8 @@ pub fn Stack.reset(edit self) {
   @depth = 0
   @top = @start
 }
+
+pub fn Stack.high_water(self) -> Size { @highest_top - @start }
 
 // The highest span that hasn't been freed.
 pub fn Stack.newest(self) -> Span? {

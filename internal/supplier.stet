@@ -6,7 +6,12 @@ import ./stack { Stack }
 
 type Store = stack(Stack) | pool(Pool)
 
-pub type Supplier { pub readonly placed: Placed, store: Store }
+pub type Supplier {
+  pub readonly placed: Placed,
+  store: Store,
+  pub readonly live_blocks: Int = 0,
+  live_span_bytes: Int = 0,
+}
 
 pub fn Supplier.new(take placed: Placed) -> Supplier {
   store: Store = match placed.leaf.source {
@@ -21,10 +26,14 @@ pub fn Supplier.padding(self) -> Size { @placed.leaf.padding }
 
 // The size includes the guard bytes, and has to be one that the leaf serves.
 pub fn Supplier.allocate(edit self, size: Size, serial: Size) -> Span? {
-  match edit @store {
-    :stack(stack) => stack.allocate(size, serial)
-    :pool(pool) => pool.allocate(size, serial)
+  span = match edit @store {
+    :stack(stack) => try stack.allocate(size, serial)
+    :pool(pool) => try pool.allocate(size, serial)
   }
+
+  @live_blocks += 1
+  @live_span_bytes += size
+  span
 }
 
 pub fn Supplier.holds(self, span: Span) -> Bool {
@@ -40,12 +49,27 @@ pub fn Supplier.free(edit self, span: Span) {
     :stack(stack) => stack.free(span)
     :pool(pool) => pool.free(span)
   }
+
+  @live_blocks -= 1
+  @live_span_bytes -= span.size
 }
 
 pub fn Supplier.reset(edit self) {
   match edit @store {
     :stack(stack) => stack.reset()
     :pool(pool) => pool.reset()
+  }
+
+  @live_blocks = 0
+  @live_span_bytes = 0
+}
+
+pub fn Supplier.live_bytes(self) -> Int { @live_span_bytes - 2 * @padding() * @live_blocks }
+
+pub fn Supplier.high_water(self) -> Size {
+  match @store {
+    :stack(stack) => stack.high_water()
+    :pool(pool) => pool.high_water()
   }
 }
 

@@ -73,8 +73,24 @@ fn Run.allocate(edit self, size: Size) {
   expect expected == @allocator.supplier_of(block)
   expect block.size == size and block.offset % @allocator.promises.alignment == 0
   expect @held.all(other => are_apart(block, other.block))
+  expect @is_in_room_of_supplier(block)
   @allocator.bytes(block).fill(u8.wrap(@next_id))
   @held.push(Held { id: @next_id, block })
+}
+
+// The rooms lie side by side, in the order that the tree was written.
+fn Run.is_in_room_of_supplier(self, block: Block) -> Bool {
+  name = @allocator.supplier_of(block)
+  var start = 0
+  for used in @model.usage().filter(used => used.kind is :stack | :pool) {
+    if used.name == name {
+      return start <= block.offset <= start + used.capacity - block.size
+    }
+
+    start += used.capacity
+  }
+
+  false
 }
 
 fn are_apart(a: Block, b: Block) -> Bool {
@@ -122,11 +138,12 @@ fn Run.step(edit self, edit rng: Rng) {
   }
 }
 
-test "every request goes where a walk of the tree would send it" (seed: Int) {
+test "every request goes where a walk of the tree would send it, and is counted there" (seed: Int) {
   var rng = random.new(seed)
   var run = Run.new(edit rng)
   for _ in 0..150 {
     run.step(edit rng)
     expect run.held.all(held => run.allocator.holds(held.block))
+    expect run.allocator.usage() == run.model.usage()
   }
 }
