@@ -1,0 +1,42 @@
+// Keeps messages in a small stack that falls back to pools divided by size. It then makes three
+// mistakes, to show how each is caught.
+import allockit { Allocator, Block, Needs, Part, build, fallback, guard, pool, split, stack }
+
+data OutOfMemory { size: Size }
+
+fn message_tree(guard_width: Size) -> Part {
+  small = pool(32, :share(1), name: "small")
+  large = guard(pool(256, :share(3), name: "large"), guard_width, name: "guarded")
+  pools = split(32, small, large, name: "by size")
+  fallback(stack(:bytes(64), name: "scratch"), pools, name: "messages")
+}
+
+fn keep(edit allocator: Allocator, message: Str) -> Block {
+  block = allocator.allocate(message.size) else fail OutOfMemory { size: message.size }
+  allocator.bytes(block).copy_from(message)
+  Console.print("{allocator.supplier_of(block)} has \"{message}\" at offset {block.offset}")
+  block
+}
+
+fn main() {
+  needs = Needs { alignment: 16, max_size: 200 }
+  var allocator = build(message_tree(guard_width: 16), 4096, needs)
+  promises = allocator.promises
+  Console.print("Sizes up to {promises.max_size}, aligned to {promises.alignment}\n")
+
+  _ = keep(edit allocator, "The first few messages fit in the scratch stack.")
+  _ = keep(edit allocator, "This one too.")
+  short = keep(edit allocator, "Now it's full.")
+  long = keep(edit allocator, "A longer message goes to the guarded pool.")
+  allocator.free(short)
+  Console.print("\n{allocator.report()}")
+
+  allocator.free(short) catch e { Console.print("Freeing twice: {e}") }
+
+  allocator.region()[long.offset + long.size] = 0
+  allocator.free(long) catch e { Console.print("Writing past the end: {e}") }
+
+  _ = build(message_tree(guard_width: 4), 4096, needs) catch e {
+    Console.print("Narrowing the guard: {e}")
+  }
+}
