@@ -1,0 +1,79 @@
+// Times the allocator. Each line is for an allocation together with its free.
+import allockit { Allocator, Block, Part, build, fallback, guard, pool, split, stack }
+import random
+
+const rounds = 20_000_000
+const region_size = 1 << 30
+const size_count = 50_021  // Too many for a branch predictor to learn.
+
+// Pools of 16, 32, 64, 128 and 256 bytes.
+fn pools() -> Part {
+  var root = pool(256, :share(256))
+  for size in [u32(128), 64, 32, 16] { root = split(size, pool(size, :share(size)), root) }
+  root
+}
+
+fn must_allocate(edit allocator: Allocator, size: Size) -> Block {
+  allocator.allocate(size) else panic("the benchmark ran out of room")
+}
+
+fn report(title: Str, start: MonotonicTime, count: Int) {
+  nanoseconds = (Clock.monotonic() - start).float_seconds() * 1e9 / F64(count)
+  Console.print("{title.pad_end(48)}{nanoseconds.to_fixed(1).pad_start(6)} ns")
+}
+
+// Keeps `live` blocks of random sizes, and replaces one after another.
+fn churn(title: Str, root: Part, sizes: [Size], live: Size) {
+  var allocator = build(root, region_size)
+  var blocks = List.filled_by(live, i => must_allocate(edit allocator, sizes[i % sizes.size]))
+  start = Clock.monotonic()
+  for round in 0..rounds {
+    edit block = blocks[round & (live - 1)]
+    allocator.free(block)
+    block = must_allocate(edit allocator, sizes[round % size_count])
+  }
+
+  report(title, start, rounds)
+}
+
+// The same work on Stet's own heap, which also has to clear the bytes.
+fn churn_heap(title: Str, sizes: [Size], live: Size) {
+  var blocks = List.filled_by(live, i => List.filled(sizes[i % sizes.size], u8(0)))
+  start = Clock.monotonic()
+  for round in 0..rounds {
+    blocks[round & (live - 1)] = List.filled(sizes[round % size_count], u8(0))
+  }
+
+  report(title, start, rounds)
+}
+
+fn frames(title: Str, sizes: [Size]) {
+  var allocator = build(stack(:share(1)), region_size)
+  mark = allocator.mark()
+  start = Clock.monotonic()
+  for round in 0..rounds {
+    _ = must_allocate(edit allocator, sizes[round % size_count])
+    if round % 1000 == 999 { allocator.rewind(mark) }
+  }
+
+  report(title, start, rounds)
+}
+
+fn main() {
+  var rng = random.new(1)
+  sizes: List<Size> = List.filled_by(size_count, _ => 1 + rng.below(224))
+
+  churn("one pool, 1,024 live", pool(256, :share(1)), sizes, 1 << 10)
+  churn("five pools, 1,024 live", pools(), sizes, 1 << 10)
+  churn("five pools, 1,048,576 live", pools(), sizes, 1 << 20)
+  churn(
+    "a stack and then five pools, 1,024 live",
+    fallback(stack(:bytes(4096)), pools()),
+    sizes,
+    1 << 10,
+  )
+  churn("five guarded pools, 1,024 live", guard(pools(), 8), sizes, 1 << 10)
+  frames("a stack, rewound every 1,000 blocks", sizes)
+  churn_heap("Stet's heap, 1,024 live", sizes, 1 << 10)
+  churn_heap("Stet's heap, 1,048,576 live", sizes, 1 << 20)
+}
