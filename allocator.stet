@@ -6,8 +6,8 @@ part of allockit
 pub type Block {
   pub readonly offset: Size,
   pub readonly size: Size,
-  serial: Size,
-  slot: Size,
+  serial: Int,
+  slot: Int,
   supplier: u32,
   owner: u32,
 }
@@ -41,7 +41,7 @@ pub unique type Allocator {
   nodes: List<Node>,
   table: Table,
   suppliers: List<Supplier>,
-  last_serial: Size = 0,
+  last_serial: Int = 0,
 }
 
 // Checks the tree, and gives it a region of zeros. Two allocators that have handed out the very
@@ -96,7 +96,6 @@ pub fn Allocator.check(self, block: Block) fails Fault {
 pub fn Allocator.holds(self, block: Block) -> Bool {
   block.owner == @id
     and @suppliers.get(block.supplier) is some(supplier)
-    and block.offset >= supplier.padding()
     and supplier.holds(block.span(supplier.padding()))
 }
 

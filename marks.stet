@@ -2,7 +2,7 @@
 part of allockit
 
 // A moment in an allocator's life. It never goes stale, and may be rewound to any number of times.
-pub type Mark { last_serial: Size, owner: u32 }
+pub type Mark { last_serial: Int, owner: u32 }
 
 pub fn Allocator.mark(self) -> Mark fails Fault {
   if not @promises.operations.has(:rewind) { fail :not_promised(:rewind) }

@@ -3,19 +3,43 @@ import ./span { Span }
 
 // It's neither 0, 0xff nor valid in UTF-8, so that the commonest stray writes change it.
 const guard_byte: u8 = 0xfd
+const guard_word: u64 = 0xfdfd_fdfd_fdfd_fdfd
 
 pub fn write_guards(edit memory: [u8], span: Span, padding: Size) {
   end = span.start + span.size
-  memory[span.start..span.start + padding].fill(guard_byte)
-  memory[end - padding..end].fill(guard_byte)
+  paint(edit memory[span.start..span.start + padding])
+  paint(edit memory[end - padding..end])
 }
 
 // Returns the offset of the first guard byte that has been changed.
 pub fn find_damage(memory: [u8], span: Span, padding: Size) -> Size? {
-  first_changed(memory, span.start, padding)
-    else first_changed(memory, span.start + span.size - padding, padding)
+  after = span.start + span.size - padding
+  if first_changed(memory[span.start..span.start + padding]) is some(at) { return span.start + at }
+  after + try first_changed(memory[after..after + padding])
 }
 
-fn first_changed(memory: [u8], start: Size, count: Size) -> Size? {
-  start + try memory[start..start + count].find_where(byte => byte != guard_byte)
+// Guards are short, so a few words beat a call of `fill`.
+inline fn paint(edit bytes: [u8]) {
+  claim every byte in bytes { byte == guard_byte }
+
+  var at = 0
+  while at + 8 <= bytes.size {
+    bytes.store_le64(at, guard_word)
+    at += 8
+  }
+
+  for edit byte in bytes[at..] { byte = guard_byte }
+}
+
+inline fn first_changed(bytes: [u8]) -> Int? {
+  claim result == bytes.find_where(byte => byte != guard_byte)
+
+  var at = 0
+  while at + 8 <= bytes.size and bytes.load_le64(at) == guard_word { at += 8 }
+  while at < bytes.size {
+    if bytes[at] != guard_byte { return at }
+    at += 1
+  }
+
+  none
 }

@@ -2,7 +2,7 @@
 import ./span { Span }
 
 // A vacant slot has a serial of 0, and holds the next slot on the free list in place of a size.
-type Slot { serial: Size, size_or_next: Size }
+type Slot { serial: Int, size_or_next: Int }
 
 pub type Pool {
   start: Size,
@@ -10,9 +10,9 @@ pub type Pool {
   slots: List<Slot>,
   // The slots from here on are vacant without being on the free list, so a new pool needn't link
   // them.
-  first_unused: Size = 0,
+  first_unused: Int = 0,
   // The head of the free list. The number of slots marks its end.
-  first_freed: Size,
+  first_freed: Int,
   most_used_before_reset: Size = 0,
 }
 
@@ -23,7 +23,7 @@ pub fn Pool.new(start: Size, block_size: Size, block_count: Size) -> Pool {
 
 // The size has to fit in a block. The block that was freed last goes first, since it's the
 // likeliest to be in the cache.
-pub fn Pool.allocate(edit self, size: Size, serial: Size) -> Span? {
+pub fn Pool.allocate(edit self, size: Int, serial: Int) -> Span? {
   var slot = @first_freed
   if slot < @slots.size {
     @first_freed = @slots[slot].size_or_next

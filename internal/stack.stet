@@ -3,17 +3,17 @@
 import ./span { Span }
 
 // The serial is 0 once the span is freed.
-type Frame { serial: Size, start: Size, size: Size }
+type Frame { serial: Int, start: Int, size: Int }
 
 pub type Stack {
   start: Size,
   end: Size,
   alignment: Size,
-  top: Size,
+  top: Int,
   // The first `depth` frames are in use, and the last of those is never a freed one.
   frames: List<Frame>,
-  depth: Size = 0,
-  highest_top: Size,
+  depth: Int = 0,
+  highest_top: Int,
 }
 
 // The stack has the bytes from start up to end, and can record max_spans spans at a time.
@@ -25,7 +25,7 @@ pub fn Stack.new(start: Size, end: Size, alignment: Size, max_spans: Size) -> St
   Stack { start, end, alignment, top: start, frames, highest_top: start }
 }
 
-pub fn Stack.allocate(edit self, size: Size, serial: Size) -> Span? {
+pub fn Stack.allocate(edit self, size: Int, serial: Int) -> Span? {
   // An empty span still takes up space, so that no two spans start at the same byte.
   footprint = (max(size, 1) + @alignment - 1) & ~(@alignment - 1)
   if footprint > @end - @top or @depth >= @frames.size { return none }
@@ -65,7 +65,7 @@ pub fn Stack.newest(self) -> Span? {
 }
 
 // Visits the spans that are held and are newer than a serial, newest first.
-pub fn Stack.each_after<E>(self, serial: Size, visit: fn(Span) fails E) fails E {
+pub fn Stack.each_after<E>(self, serial: Int, visit: fn(Span) fails E) fails E {
   for slot in reverse 0..@depth {
     span = @span_at(slot)
     if span.serial == 0 { continue }

@@ -25,7 +25,7 @@ pub fn Supplier.new(take placed: Placed) -> Supplier {
 pub fn Supplier.padding(self) -> Size { @placed.leaf.padding }
 
 // The size includes the guard bytes, and has to be one that the leaf serves.
-pub fn Supplier.allocate(edit self, size: Size, serial: Size) -> Span? {
+pub fn Supplier.allocate(edit self, size: Int, serial: Int) -> Span? {
   span = match edit @store {
     :stack(stack) => try stack.allocate(size, serial)
     :pool(pool) => try pool.allocate(size, serial)
