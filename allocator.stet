@@ -11,6 +11,7 @@ pub type Block {
   supplier: u32,
   owner: u32,
 }
+  claim @serial > 0 and @slot >= 0
 
 Block is Equal
 
@@ -43,6 +44,7 @@ pub unique type Allocator {
   suppliers: List<Supplier>,
   last_serial: Int = 0,
 }
+  claim @last_serial >= 0
 
 // Checks the tree, and gives it a region of zeros. Two allocators that have handed out the very
 // same block can only tell their blocks apart if they have different ids.
@@ -61,6 +63,8 @@ pub fn build(root: Part, region_size: Size, needs: Needs = Needs {}, id: u32 = 0
 
 // Returns none if every part that serves this size refuses. The block's bytes aren't cleared.
 pub fn Allocator.allocate(edit self, size: Size) -> Block? {
+  claim never allocates
+
   serial = @last_serial + 1
   block = try @table.dispatch(size, leaf => {
     edit supplier = @suppliers[leaf]
@@ -78,6 +82,23 @@ pub fn Allocator.allocate(edit self, size: Size) -> Block? {
 // Returns a block to the part that supplied it. One whose guards are damaged stays allocated, so
 // that it can be looked at.
 pub fn Allocator.free(edit self, block: Block) fails Fault {
+  claim never allocates
+  claim succeeds == ((old self).holds(block) and (old self).has_sound_guards(block))
+  claim if fails { identical(self, old self) }
+
+  // Its own supplier takes it back, and nothing happens to any other part or block.
+  claim if succeeds {
+    not @holds(block)
+      and @suppliers[block.supplier].live_blocks == old @suppliers[block.supplier].live_blocks - 1
+  }
+
+  claim @suppliers.size == old @suppliers.size and @memory == old @memory
+  claim every leaf, supplier in @suppliers {
+    leaf == block.supplier or identical(supplier, (old @suppliers)[leaf])
+  }
+
+  claim every other: Block { other == block or @holds(other) == (old self).holds(other) }
+
   @check(block)
   edit supplier = @suppliers[block.supplier]
   supplier.free(block.span(supplier.padding()))
@@ -113,6 +134,13 @@ pub fn Allocator.region(self) -> edit [u8] { @memory[..] }
 pub fn Allocator.supplier_of(self, block: Block) -> Str fails Fault {
   if not @holds(block) { fail :not_held }
   @suppliers[block.supplier].placed.leaf.name
+}
+
+spec fn Allocator.has_sound_guards(self, block: Block) -> Bool {
+  padding = @suppliers[block.supplier].padding()
+  end = block.offset + block.size
+  (every at in block.offset - padding..block.offset { @memory[at] == guard_byte })
+    and every at in end..end + padding { @memory[at] == guard_byte }
 }
 
 // The block with its guard bytes.

@@ -6,7 +6,7 @@ part allocator, marks, usage
 
 import unicode
 import ./internal/dispatch { Table }
-import ./internal/guard { find_damage, write_guards }
+import ./internal/guard { find_damage, guard_byte, write_guards }
 import ./internal/misfit
 import ./internal/outline { Node }
 import ./internal/plan { Plan }

@@ -11,6 +11,9 @@ pub fn Allocator.mark(self) -> Mark fails Fault {
 
 // Frees every block that was allocated since the mark. If one has a damaged guard, none is freed.
 pub fn Allocator.rewind(edit self, mark: Mark) fails Fault {
+  claim never allocates
+  claim if fails { identical(self, old self) }
+
   if not @promises.operations.has(:rewind) { fail :not_promised(:rewind) }
   if mark.owner != @id { fail :foreign_mark }
 
@@ -33,5 +36,14 @@ pub fn Allocator.rewind(edit self, mark: Mark) fails Fault {
 // Frees every block, in any tree. It doesn't check guards, so it's the way to recover from an
 // overrun.
 pub fn Allocator.reset(edit self) {
-  for edit supplier in @suppliers { supplier.reset() }
+  claim never allocates
+  claim every block: Block { not @holds(block) }
+
+  for leaf, edit supplier in @suppliers {
+    invariant every done in @suppliers[..leaf] {
+      every span: Span { span.slot < 0 or not done.holds(span) }
+    }
+
+    supplier.reset()
+  }
 }

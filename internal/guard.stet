@@ -2,7 +2,7 @@
 import ./span { Span }
 
 // It's neither 0, 0xff nor valid in UTF-8, so that the commonest stray writes change it.
-const guard_byte: u8 = 0xfd
+pub const guard_byte: u8 = 0xfd
 const guard_word: u64 = 0xfdfd_fdfd_fdfd_fdfd
 
 pub fn write_guards(edit memory: [u8], span: Span, padding: Size) {

@@ -15,6 +15,7 @@ pub type Pool {
   first_freed: Int,
   most_used_before_reset: Size = 0,
 }
+  claim @first_unused <= @slots.size
 
 pub fn Pool.new(start: Size, block_size: Size, block_count: Size) -> Pool {
   slots = List.filled(block_count, Slot { serial: 0, size_or_next: 0 })

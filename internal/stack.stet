@@ -15,6 +15,7 @@ pub type Stack {
   depth: Int = 0,
   highest_top: Int,
 }
+  claim 0 <= @depth <= @frames.size
 
 // The stack has the bytes from start up to end, and can record max_spans spans at a time.
 pub fn Stack.new(start: Size, end: Size, alignment: Size, max_spans: Size) -> Stack {
