@@ -50,6 +50,15 @@ pub unique type Allocator {
 // same block can only tell their blocks apart if they have different ids.
 pub fn build(root: Part, region_size: Size, needs: Needs = Needs {}, id: u32 = 0) -> Allocator
     fails Misfit {
+  claim if not root.can_align(needs.alignment, 0) { fails }
+  claim if succeeds {
+    result.promises.alignment >= needs.alignment and root.can_align(result.promises.alignment, 0)
+  }
+
+  claim if succeeds {
+    result.memory.size == region_size and result.has_sound_rooms()
+  }
+
   checked = Plan.of(root, region_size, needs)
   Allocator {
     promises: checked.promises,
@@ -134,6 +143,15 @@ pub fn Allocator.region(self) -> edit [u8] { @memory[..] }
 pub fn Allocator.supplier_of(self, block: Block) -> Str fails Fault {
   if not @holds(block) { fail :not_held }
   @suppliers[block.supplier].placed.leaf.name
+}
+
+// Each room is inside the region, starts with the promised alignment, and is apart from the others.
+spec fn Allocator.has_sound_rooms(self) -> Bool {
+  every leaf, supplier in @suppliers {
+    supplier.placed.start < supplier.placed.end <= @memory.size
+      and supplier.placed.start % @promises.alignment == 0
+      and every earlier in 0..leaf { @suppliers[earlier].placed.end <= supplier.placed.start }
+  }
 }
 
 spec fn Allocator.has_sound_guards(self, block: Block) -> Bool {

@@ -1,6 +1,6 @@
 // Divides the region among an outline's leaves.
 import ./misfit { Misfit }
-import ./outline { Leaf, Sizes }
+import ./outline { Leaf, Sizes, all_deliver }
 
 // A leaf and its room, which is the bytes from start up to end.
 pub data Placed { leaf: Leaf, start: Size, end: Size }
@@ -29,10 +29,23 @@ pub fn divide(leaves: [Leaf], region_size: Size) -> List<Placed> fails Misfit {
     }
   }
 
+  claim if succeeds {
+    every alignment: Int {
+      if alignment > 0 and all_deliver(leaves, alignment) {
+        every placed in result { placed.start % alignment == 0 }
+      }
+    }
+  }
+
   capacities = capacities_of(leaves, region_size)
   var places = List<Placed>(), start = 0
   for index, leaf in leaves {
     invariant start == capacities[..index].sum()
+    invariant every alignment: Int {
+      if alignment > 0 and all_deliver(leaves, alignment) {
+        start % alignment == 0 and every placed in places { placed.start % alignment == 0 }
+      }
+    }
 
     if capacities[index] == 0 { fail :no_room(leaf.name) }
     placed = Placed { leaf, start, end: start + capacities[index] }
@@ -46,6 +59,11 @@ pub fn divide(leaves: [Leaf], region_size: Size) -> List<Placed> fails Misfit {
 
 fn capacities_of(leaves: [Leaf], region_size: Size) -> List<Size> fails Misfit {
   claim if succeeds { result.size == leaves.size and result.sum() <= region_size }
+  claim if succeeds {
+    every index, leaf in leaves {
+      result[index] == 0 or (leaf.grain() > 0 and result[index] % leaf.grain() == 0)
+    }
+  }
 
   var capacities = List<Size>.filled(leaves.size, 0), spare = region_size, shares = 0
   for index, leaf in leaves {

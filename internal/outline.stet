@@ -37,6 +37,10 @@ pub fn Leaf.delivers(self, alignment: Int) -> Bool {
   alignment > 0 and @grain() % alignment == 0 and @padding % alignment == 0
 }
 
+pub spec fn all_deliver(leaves: [Leaf], alignment: Int) -> Bool {
+  every leaf in leaves { leaf.delivers(alignment) }
+}
+
 pub fn Leaf.offers(self, operation: Operation) -> Bool {
   match operation {
     :reuse_at_once => @source is :pool(_)
@@ -49,6 +53,12 @@ pub fn Leaf.offers(self, operation: Operation) -> Bool {
 pub data Outline { nodes: List<Node> = [], leaves: List<Leaf> = [] }
 
 pub fn Outline.of(root: Part) -> Outline fails Misfit {
+  claim if succeeds {
+    every alignment: Int {
+      root.can_align(alignment, 0) == all_deliver(result.leaves, alignment)
+    }
+  }
+
   var outline = Outline {}
   outline.add(root, 0, Sizes { low: 0, high: Size.largest() }, 0)
 
@@ -62,6 +72,13 @@ pub fn Outline.of(root: Part) -> Outline fails Misfit {
 }
 
 fn Outline.add(edit self, part: Part, depth: Size, sizes: Sizes, padding: Size) fails Misfit {
+  claim if succeeds {
+    every alignment: Int {
+      all_deliver(@leaves, alignment)
+        == (all_deliver(old @leaves, alignment) and part.can_align(alignment, padding))
+    }
+  }
+
   index = @nodes.size
   kind = part.kind()
   name = if part.name.is_empty() { "{kind.name} #{index + 1}" } else { part.name }

@@ -18,10 +18,15 @@ pub data Promises {
 pub data Plan { nodes: List<Node>, places: List<Placed>, promises: Promises }
 
 pub fn Plan.of(root: Part, region_size: Size, needs: Needs) -> Plan fails Misfit {
+  claim if succeeds { root.can_align(needs.alignment, 0) }
+  claim if succeeds { root.can_align(result.promises.alignment, 0) }
   claim if succeeds { result.promises.alignment >= needs.alignment }
   claim if succeeds {
     every placed in result.places {
-      placed.leaf.delivers(needs.alignment) and placed.leaf.delivers(result.promises.alignment)
+      placed.leaf.delivers(needs.alignment)
+        and placed.leaf.delivers(result.promises.alignment)
+        and placed.start % needs.alignment == 0
+        and placed.start % result.promises.alignment == 0
     }
   }
 

@@ -37,3 +37,15 @@ pub type Operation =
   | rewind
   // A write just outside any block is caught. This takes a guard above each stack and pool.
   | detect_overruns
+
+// Whether each block from this part has an alignment, if its room starts with that alignment and
+// the guards above it shift it by `shift` bytes.
+pub spec fn Part.can_align(self, alignment: Int, shift: Int) -> Bool {
+  alignment > 0 and match @shape {
+    :supply(:stack(stack), _) => stack.alignment % alignment == 0 and shift % alignment == 0
+    :supply(:pool(block_size), _) => block_size % alignment == 0 and shift % alignment == 0
+    :split(_, a, b) | :fallback(a, b) =>
+      a.can_align(alignment, shift) and b.can_align(alignment, shift)
+    :guard(width, inner) => inner.can_align(alignment, shift + width)
+  }
+}
