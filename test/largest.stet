@@ -1,0 +1,46 @@
+// Runs trees and regions far larger than the other tests do.
+import allockit { Block, Needs, Part, build, fallback, guard, pool, split, stack }
+
+fn ensure(condition: Bool, what: Str) {
+  if not condition { panic("expected that {what}") }
+}
+
+// Pages that are never written cost no memory.
+fn offsets_beyond_4_gib() {
+  root = fallback(pool(1 << 30, :bytes(4 << 30)), guard(stack(:share(1), max_blocks: 8)))
+  var allocator = build(root, (4 << 30) + 4096, Needs { alignment: 16 })
+  blocks = List.filled_by(5, _ => allocator.allocate(100) else panic("refused"))
+  ensure(blocks[4].offset == (4 << 30) + 16, "the fifth block is just past 4 GiB")
+  allocator.bytes(blocks[4]).fill(1)
+  for block in blocks { allocator.free(block) }
+}
+
+fn a_million_blocks() {
+  var allocator = build(fallback(stack(:share(1)), pool(16, :share(1))), 16_000_000)
+  for _ in 0..2 {
+    var blocks = List<Block>()
+    while allocator.allocate(16) is some(block) { blocks.push(block) }
+    ensure(blocks.size == 1_000_000, "every byte of the region is used")
+    for block in blocks { allocator.free(block) }
+  }
+}
+
+// Every pool serves the smallest sizes, so this is the shape with the largest table.
+fn a_chain_of_2000_fallbacks() {
+  var root = pool(16 * 2000, :bytes(16 * 2000))
+  for n in reverse 1..2000 { root = fallback(pool(16 * n, :bytes(16 * n)), root) }
+
+  var allocator = build(root, 1 << 25)
+  for n in 0..2000 {
+    ensure(allocator.allocate(1)?.offset == 8 * n * (n + 1), "the pools are tried in order")
+  }
+
+  usage = allocator.usage()
+  ensure(usage.size == 3999 and usage[0].allocations == 2000, "every part is counted")
+}
+
+fn main() {
+  offsets_beyond_4_gib()
+  a_million_blocks()
+  a_chain_of_2000_fallbacks()
+}
