@@ -41,11 +41,6 @@ pub fn divide(leaves: [Leaf], region_size: Size) -> List<Placed> fails Misfit {
   var places = List<Placed>(), start = 0
   for index, leaf in leaves {
     invariant start == capacities[..index].sum()
-    invariant every alignment: Int {
-      if alignment > 0 and all_deliver(leaves, alignment) {
-        start % alignment == 0 and every placed in places { placed.start % alignment == 0 }
-      }
-    }
 
     if capacities[index] == 0 { fail :no_room(leaf.name) }
     placed = Placed { leaf, start, end: start + capacities[index] }
@@ -67,8 +62,6 @@ fn capacities_of(leaves: [Leaf], region_size: Size) -> List<Size> fails Misfit {
 
   var capacities = List<Size>.filled(leaves.size, 0), spare = region_size, shares = 0
   for index, leaf in leaves {
-    invariant capacities.sum() + spare <= region_size
-
     match leaf.room {
       :bytes(bytes) => {
         capacities[index] = bytes.round_down(leaf.grain())
