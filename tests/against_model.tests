@@ -1,7 +1,7 @@
 // Runs random trees and random calls through both the package and the model.
 import allockit { Allocator, Block, Mark, Needs, Part, build, fallback, guard, pool, split, stack }
 import random { Rng }
-import ./model { Model }
+import ./model { Model, Spot }
 
 // The sizes are few and the rooms are small, so that parts often fill up and ranges often touch.
 const sizes: List<Size> = [4, 8, 16, 24, 32, 48, 64]
@@ -41,11 +41,14 @@ test "a tree is accepted exactly when it has no gap and no idle leaf" (seed: Int
   expect largest == largest_size_if_sound(Model.of(root))
 }
 
-type Held { id: Int, block: Block }
+const guard_byte: u8 = 0xfd
+
+type Held { id: Int, block: Block, spot: Spot }
 
 type Run {
   allocator: Allocator,
   model: Model,
+  image: List<u8>,  // What the region should hold.
   held: List<Held> = [],
   freed: List<Block> = [],
   marks: List<(Mark, Int)> = [],  // Each has the last id before it.
@@ -53,13 +56,23 @@ type Run {
 }
 
 fn Run.new(edit rng: Rng) -> Run {
+  needs_rewind = rng.below(4) == 0
   loop {
     root = random_tree(edit rng)
     needs = Needs { alignment: pick(edit rng, [1, 1, 4, 8, 16]) }
     allocator = build(root, region_size, needs) catch _ { continue }
     expect allocator.promises.alignment % needs.alignment == 0
-    return Run { allocator, model: Model.of(root) }
+
+    // Few random trees have several stacks and no pool, so some runs wait for one.
+    can_rewind = allocator.promises.operations.has(:rewind)
+    if needs_rewind and (not can_rewind or root.shape is :supply(_, _)) { continue }
+    return Run.of(allocator, root)
   }
+}
+
+fn Run.of(take allocator: Allocator, root: Part) -> Run {
+  image = List.filled(allocator.region().size, u8(0))
+  Run { allocator, model: Model.of(root), image }
 }
 
 fn Run.allocate(edit self, size: Size) {
@@ -70,12 +83,15 @@ fn Run.allocate(edit self, size: Size) {
     return
   }
 
-  expect expected == @allocator.supplier_of(block)
+  spot = expected else panic("the model refused")
+  expect spot.supplier == @allocator.supplier_of(block) and spot.offset == block.offset
   expect block.size == size and block.offset % @allocator.promises.alignment == 0
   expect @held.all(other => are_apart(block, other.block))
   expect @is_in_room_of_supplier(block)
   @allocator.bytes(block).fill(u8.wrap(@next_id))
-  @held.push(Held { id: @next_id, block })
+  @image[block.offset - spot.padding..block.offset + size + spot.padding].fill(guard_byte)
+  @image[block.offset..block.offset + size].fill(u8.wrap(@next_id))
+  @held.push(Held { id: @next_id, block, spot })
 }
 
 // The rooms lie side by side, in the order that the tree was written.
@@ -97,8 +113,34 @@ fn are_apart(a: Block, b: Block) -> Bool {
   a.offset != b.offset and (a.offset + a.size <= b.offset or b.offset + b.size <= a.offset)
 }
 
+// The offsets of a block's guard bytes, from the lowest.
+fn Held.guards(self) -> List<Int> {
+  padding = @spot.padding
+  List.filled_by(2 * padding, i => @block.offset - padding + i + Int(i >= padding) * @block.size)
+}
+
+fn Run.write(edit self, at: Int, byte: u8) {
+  @allocator.region()[at] = byte
+  @image[at] = byte
+}
+
+fn Run.overrun(edit self, edit rng: Rng) {
+  held = rng.choice(@held) else return
+  at = rng.choice(held.guards()) else return
+  @write(at, guard_byte ^ (u8(1) << rng.below(8)))
+}
+
+fn Run.damage(self, held: Held) -> List<Int> {
+  held.guards().filter(at => @image[at] != guard_byte)
+}
+
 fn Run.free(edit self, index: Int) {
-  Held { id, block } = @held.remove(index)
+  for at in @damage(@held[index]) {
+    expect @allocator.free(@held[index].block) fails :overrun(offset) and offset == at
+    @write(at, guard_byte)
+  }
+
+  Held { id, block, .. } = @held.remove(index)
   expect @allocator.bytes(block).all(byte => byte == u8.wrap(id))
   @allocator.free(block)
   @model.free(id)
@@ -109,6 +151,16 @@ fn Run.mark_or_rewind(edit self, edit rng: Rng) {
   if not @allocator.promises.operations.has(:rewind) { return }
   @marks.push((@allocator.mark(), @next_id))
   (mark, last_id) = @marks[rng.below(@marks.size)]
+
+  // Damage is reported a stack at a time, and from the newest block in each.
+  for name in @model.leaf_names() {
+    doomed = @held.filter(held => held.id > last_id and held.spot.supplier == name)
+    for at in doomed.reversed().flat_map(held => @damage(held)) {
+      expect @allocator.rewind(mark) fails :overrun(offset) and offset == at
+      @write(at, guard_byte)
+    }
+  }
+
   @allocator.rewind(mark)
   @forget_after(last_id)
 }
@@ -124,7 +176,7 @@ fn Run.forget_after(edit self, last_id: Int) {
 }
 
 fn Run.step(edit self, edit rng: Rng) {
-  match rng.below(22) {
+  match rng.below(24) {
     0..=4 => @allocate(pick(edit rng, sizes) + rng.below(3) - 1)
     5..=9 => @allocate(rng.below(@allocator.promises.max_size + 2))
     10..=13 => if not @held.is_empty() { @free(rng.below(@held.size)) }
@@ -133,7 +185,9 @@ fn Run.step(edit self, edit rng: Rng) {
     19 => if rng.below(5) == 0 {
       @allocator.reset()
       @forget_after(0)
+      @model.forget_order()
     }
+    20..=21 => @overrun(edit rng)
     else => if rng.choice(@freed) is some(stale) { expect @allocator.free(stale) fails :not_held }
   }
 }
@@ -145,5 +199,55 @@ test "every request goes where a walk of the tree would send it, and is counted 
     run.step(edit rng)
     expect run.held.all(held => run.allocator.holds(held.block))
     expect run.allocator.usage() == run.model.usage()
+  }
+
+  expect run.allocator.region() == run.image
+}
+
+test "with the same id, another allocator's block is held only if it's the very same" (seed: Int) {
+  var rng = random.new(seed)
+  var run = Run.new(edit rng), other = Run.new(edit rng)
+  for _ in 0..12 {
+    size = rng.below(9)
+    run.allocate(size)
+    other.allocate(size + rng.below(2))
+  }
+
+  for foreign in other.held {
+    expect run.allocator.holds(foreign.block) == run.held.any(held => held.block == foreign.block)
+  }
+}
+
+// These two are bench/server.stet's loads, in smaller regions and with fewer requests.
+test "a server's buffers go where the model puts them" {
+  var pools =
+    split(2048, pool(2048, :bytes(1 << 14), "2048"), pool(4096, :bytes(1 << 16), "4096"), "large")
+  pools = guard(pools, name: "guarded")
+  for size in [1024, 512, 256, 128, 64, 32, 16] {
+    pools = split(size, pool(size, :bytes(size * 40), "{size}"), pools, "from {size}")
+  }
+
+  root = fallback(stack(:bytes(4096), name: "stack"), pools, "root")
+  var run = Run.of(build(root, 1 << 18), root), rng = random.new(1)
+  for _ in 0..3000 {
+    run.allocate(if rng.below(5) < 4 { 1 + rng.below(128) } else { 129 + rng.below(3872) })
+    if run.held.size > 100 {
+      run.free(if rng.below(10) == 0 { rng.below(100) } else { 70 })
+    }
+  }
+
+  expect run.allocator.usage() == run.model.usage() and run.allocator.region() == run.image
+}
+
+test "a server's scratch blocks go where the model puts them" {
+  spill = guard(stack(:bytes(1 << 16), name: "spill"), name: "guarded")
+  root = fallback(stack(:bytes(1 << 14), name: "first"), spill, "root")
+  var run = Run.of(build(root, 1 << 17), root), rng = random.new(2)
+  for _ in 0..5 {
+    (mark, last_id) = (run.allocator.mark(), run.next_id)
+    for _ in 0..200 { run.allocate(1 + rng.below(512)) }
+    run.allocator.rewind(mark)
+    run.forget_after(last_id)
+    expect run.allocator.usage() == run.model.usage() and run.allocator.region() == run.image
   }
 }

@@ -1,18 +1,24 @@
-// A slow and plain allocator, which walks the tree for every request. It only decides who serves a
-// request and counts that, and shares no code with the package. Its trees have only fixed rooms.
+// A slow and plain allocator, which walks the tree for every request. It decides who serves a
+// request and where, counts that, and shares no code with the package. Its trees have only fixed
+// rooms.
 import allockit { Kind, Part, Usage }
 
 type Rule = stack(Int, Int) | pool(Int) | split(Int) | fallback | guard(Int)
 
 // A stack keeps a freed entry until those above it are freed too.
-type Entry { id: Int, footprint: Int, is_freed: Bool = false }
+type Entry { id: Int, start: Int, footprint: Int, is_freed: Bool = false }
+
+// Where a block went. It has `padding` guard bytes on each side.
+pub data Spot { supplier: Text, offset: Int, padding: Int }
 
 pub type Model {
   name: Text,
   rule: Rule,
   children: List<Model> = [],
+  start: Int = 0,
   room: Int = 0,
   entries: List<Entry> = [],
+  vacant: List<Int> = [],  // The starts of a pool's freed blocks, in the order they were freed.
   allocations: Int = 0,
   refusals: Int = 0,
   frees: Int = 0,
@@ -21,6 +27,24 @@ pub type Model {
 }
 
 pub fn Model.of(part: Part) -> Model {
+  var model = Model.unplaced(part)
+  _ = model.place(0)
+  model
+}
+
+// Lays the rooms side by side, and returns where the last one ends.
+fn Model.place(edit self, start: Int) -> Int {
+  @start = start
+  var end = start + match @rule {
+    :stack(grain, _) | :pool(grain) => @room.round_down(grain)
+    else => 0
+  }
+
+  for edit child in @children { end = child.place(end) }
+  end
+}
+
+fn Model.unplaced(part: Part) -> Model {
   name = part.name
   match part.shape {
     :supply(:stack(stack), :bytes(room)) => Model {
@@ -33,39 +57,38 @@ pub fn Model.of(part: Part) -> Model {
     :split(threshold, small, large) => Model {
       name,
       rule: :split(threshold),
-      children: [Model.of(small), Model.of(large)],
+      children: [Model.unplaced(small), Model.unplaced(large)],
     }
     :fallback(first, second) => Model {
       name,
       rule: :fallback,
-      children: [Model.of(first), Model.of(second)],
+      children: [Model.unplaced(first), Model.unplaced(second)],
     }
-    :guard(width, inner) => Model { name, rule: :guard(width), children: [Model.of(inner)] }
+    :guard(width, inner) => Model { name, rule: :guard(width), children: [Model.unplaced(inner)] }
   }
 }
 
-// Returns the name of the stack or the pool that serves the request.
-pub fn Model.allocate(edit self, id: Int, size: Int, guard_bytes: Int = 0) -> Text? {
-  supplier = @serve(id, size + guard_bytes, size)
-  if supplier is none {
+pub fn Model.allocate(edit self, id: Int, size: Int, guard_bytes: Int = 0) -> Spot? {
+  spot = @serve(id, size + guard_bytes, size)
+  if spot is none {
     @refusals += 1
   } else {
     @allocations += 1
     @asked_sizes[id] = size
   }
 
-  supplier
+  spot
 }
 
-fn Model.serve(edit self, id: Int, size: Int, asked: Int) -> Text? {
+fn Model.serve(edit self, id: Int, size: Int, asked: Int) -> Spot? {
   extra = size - asked
   match @rule {
     :stack(alignment, max_blocks) => if @entries.size < max_blocks {
-      @push(id, max(size, 1).round_up(alignment))
+      @push(id, max(size, 1).round_up(alignment), extra / 2)
     } else {
       none
     }
-    :pool(block_size) => if size <= block_size { @push(id, block_size) } else { none }
+    :pool(block_size) => if size <= block_size { @push(id, block_size, extra / 2) } else { none }
     :split(threshold) => @children[if size <= threshold { 0 } else { 1 }].allocate(id, asked, extra)
     :fallback =>
       @children[0].allocate(id, asked, extra) else @children[1].allocate(id, asked, extra)
@@ -73,11 +96,13 @@ fn Model.serve(edit self, id: Int, size: Int, asked: Int) -> Text? {
   }
 }
 
-fn Model.push(edit self, id: Int, footprint: Int) -> Text? {
-  if @entries.sum(entry => entry.footprint) + footprint > @room { return none }
-  @entries.push(Entry { id, footprint })
-  @high_water = max(@high_water, @entries.sum(entry => entry.footprint))
-  @name
+fn Model.push(edit self, id: Int, footprint: Int, padding: Int) -> Spot? {
+  used = @entries.sum(entry => entry.footprint)
+  if used + footprint > @room { return none }
+  start = @vacant.pop() else (@start + used)
+  @entries.push(Entry { id, start, footprint })
+  @high_water = max(@high_water, used + footprint)
+  Spot { supplier: @name, offset: start + padding, padding }
 }
 
 pub fn Model.free(edit self, id: Int) {
@@ -87,8 +112,17 @@ pub fn Model.free(edit self, id: Int) {
     if entry.id == id { entry.is_freed = true }
   }
 
-  if @rule is :pool(_) { @entries.retain(entry => not entry.is_freed) }
+  if @rule is :pool(_) and @entries.find_where(entry => entry.is_freed) is some(at) {
+    @vacant.push(@entries.remove(at).start)
+  }
+
   while @entries.last()?.is_freed == true { _ = @entries.pop() }
+}
+
+// After a reset, a pool starts again from its first block.
+pub fn Model.forget_order(edit self) {
+  @vacant.clear()
+  for edit child in @children { child.forget_order() }
 }
 
 // The stacks and pools that would serve a size, if they were empty and all before them were full.
