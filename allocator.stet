@@ -7,11 +7,11 @@ pub type Block {
   pub readonly offset: Size,
   pub readonly size: Size,
   serial: Int,
-  slot: Int,
+  slot: Size,
   supplier: u32,
   owner: u32,
 }
-  claim @serial > 0 and @slot >= 0
+  claim @serial > 0
 
 Block is Equal
 
@@ -71,17 +71,16 @@ pub fn build(root: Part, region_size: Size, needs: Needs = Needs {}, id: u32 = 0
 }
 
 // Returns none if every part that serves this size refuses. The block's bytes aren't cleared.
-pub fn Allocator.allocate(edit self, size: Size) -> Block? {
+pub inline fn Allocator.allocate(edit self, size: Size) -> Block? {
   claim never allocates
 
   serial = @last_serial + 1
   block = try @table.dispatch(size, leaf => {
     edit supplier = @suppliers[leaf]
     padding = supplier.padding()
-    span = try supplier.allocate(size + 2 * padding, serial)
+    span = try supplier.allocate(size, serial)
     if padding > 0 { write_guards(edit @memory, span, padding) }
-    offset = span.start + padding
-    Block { offset, size, serial, slot: span.slot, supplier: u32(leaf), owner: @id }
+    Block { offset: span.offset, size, serial, slot: span.slot, supplier: u32(leaf), owner: @id }
   })
 
   @last_serial = serial
@@ -90,7 +89,7 @@ pub fn Allocator.allocate(edit self, size: Size) -> Block? {
 
 // Returns a block to the part that supplied it. One whose guards are damaged stays allocated, so
 // that it can be looked at.
-pub fn Allocator.free(edit self, block: Block) fails Fault {
+pub inline fn Allocator.free(edit self, block: Block) fails Fault {
   claim never allocates
   claim succeeds == ((old self).holds(block) and (old self).has_sound_guards(block))
   claim if fails { identical(self, old self) }
@@ -109,28 +108,27 @@ pub fn Allocator.free(edit self, block: Block) fails Fault {
   claim every other: Block { other == block or @holds(other) == (old self).holds(other) }
 
   @check(block)
-  edit supplier = @suppliers[block.supplier]
-  supplier.free(block.span(supplier.padding()))
+  @suppliers[block.supplier].free(block.span())
 }
 
 // Makes the checks that `free` does, without freeing the block.
-pub fn Allocator.check(self, block: Block) fails Fault {
+pub inline fn Allocator.check(self, block: Block) fails Fault {
   if not @holds(block) { fail :not_held }
   padding = @suppliers[block.supplier].padding()
-  if padding > 0 and find_damage(@memory, block.span(padding), padding) is some(offset) {
+  if padding > 0 and find_damage(@memory, block.span(), padding) is some(offset) {
     fail :overrun(offset)
   }
 }
 
 // Whether the block came from this allocator, and hasn't been freed.
-pub fn Allocator.holds(self, block: Block) -> Bool {
+pub inline fn Allocator.holds(self, block: Block) -> Bool {
   block.owner == @id
     and @suppliers.get(block.supplier) is some(supplier)
-    and supplier.holds(block.span(supplier.padding()))
+    and supplier.holds(block.span())
 }
 
 // The block's own bytes, to read or to change in place.
-pub fn Allocator.bytes(self, block: Block) -> edit [u8] fails Fault {
+pub inline fn Allocator.bytes(self, block: Block) -> edit [u8] fails Fault {
   if not @holds(block) { fail :not_held }
   @memory[block.offset..block.offset + block.size]
 }
@@ -161,7 +159,6 @@ spec fn Allocator.has_sound_guards(self, block: Block) -> Bool {
     and every at in end..end + padding { @memory[at] == guard_byte }
 }
 
-// The block with its guard bytes.
-fn Block.span(self, padding: Size) -> Span {
-  Span { slot: @slot, serial: @serial, start: @offset - padding, size: @size + 2 * padding }
+fn Block.span(self) -> Span {
+  Span { slot: @slot, serial: @serial, offset: @offset, size: @size }
 }

@@ -41,7 +41,7 @@ pub fn Allocator.reset(edit self) {
 
   for leaf, edit supplier in @suppliers {
     invariant every done in @suppliers[..leaf] {
-      every span: Span { span.slot < 0 or not done.holds(span) }
+      every span: Span { not done.holds(span) }
     }
 
     supplier.reset()

@@ -36,7 +36,7 @@ fn Allocator.usage_at(self, node: Node) -> Usage {
     refusals,
     frees: requests - refusals - live_blocks,
     live_blocks,
-    live_bytes: leaves.sum(leaf => leaf.live_bytes()),
+    live_bytes: leaves.sum(leaf => leaf.live_bytes),
     high_water: leaves.sum(leaf => Int(leaf.high_water())),
     capacity: leaves.sum(leaf => leaf.placed.end - leaf.placed.start),
   }

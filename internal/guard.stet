@@ -1,4 +1,4 @@
-// Guard bytes lie on both sides of a block, at the two ends of its span.
+// Guard bytes lie on both sides of a block.
 import ./span { Span }
 
 // It's neither 0, 0xff nor valid in UTF-8, so that the commonest stray writes change it.
@@ -6,15 +6,15 @@ pub const guard_byte: u8 = 0xfd
 const guard_word: u64 = 0xfdfd_fdfd_fdfd_fdfd
 
 pub fn write_guards(edit memory: [u8], span: Span, padding: Size) {
-  end = span.start + span.size
-  paint(edit memory[span.start..span.start + padding])
-  paint(edit memory[end - padding..end])
+  end = span.offset + span.size
+  paint(edit memory[span.offset - padding..span.offset])
+  paint(edit memory[end..end + padding])
 }
 
 // Returns the offset of the first guard byte that has been changed.
 pub fn find_damage(memory: [u8], span: Span, padding: Size) -> Size? {
-  after = span.start + span.size - padding
-  if first_changed(memory[span.start..span.start + padding]) is some(at) { return span.start + at }
+  (before, after) = (span.offset - padding, span.offset + span.size)
+  if first_changed(memory[before..span.offset]) is some(at) { return before + at }
   after + try first_changed(memory[after..after + padding])
 }
 

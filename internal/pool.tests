@@ -2,9 +2,9 @@ fn must(span: Span?) -> Span { span else panic("the pool refused") }
 
 test "a pool hands out each of its blocks, and then refuses" {
   var pool = Pool.new(100, 24, 3)
-  expect pool.allocate(24, 1)?.start == 100
-  expect pool.allocate(0, 2)?.start == 124
-  expect pool.allocate(5, 3)?.start == 148
+  expect pool.allocate(24, 1)?.offset == 100
+  expect pool.allocate(0, 2)?.offset == 124
+  expect pool.allocate(5, 3)?.offset == 148
   expect pool.allocate(5, 4) is none
 }
 
@@ -14,9 +14,9 @@ test "freed blocks are reused at once, the latest first" {
   second = must(pool.allocate(8, 2))
   pool.free(first)
   pool.free(second)
-  expect pool.allocate(8, 3)?.start == second.start
-  expect pool.allocate(8, 4)?.start == first.start
-  expect pool.allocate(8, 5)?.start == 16
+  expect pool.allocate(8, 3)?.offset == second.offset
+  expect pool.allocate(8, 4)?.offset == first.offset
+  expect pool.allocate(8, 5)?.offset == 16
   expect pool.allocate(8, 6) is none
 }
 

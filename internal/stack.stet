@@ -3,62 +3,77 @@
 import ./span { Span }
 
 // The serial is 0 once the span is freed.
-type Frame { serial: Int, start: Int, size: Int }
+type Frame { serial: Int, offset: Size, size: Size }
 
 pub type Stack {
   start: Size,
-  end: Size,
+  room: Size,
   alignment: Size,
-  top: Int,
+  padding: Size,
+  // How much of the room is above the highest span.
+  spare: Size,
   // The first `depth` frames are in use, and the last of those is never a freed one.
   frames: List<Frame>,
-  depth: Int = 0,
-  highest_top: Int,
-}
-  claim 0 <= @depth <= @frames.size
+  depth: Size = 0,
+  // This is only brought up to date as the stack shrinks, which saves work in each allocation.
+  least_spare: Size,
+} where depth <= frames.size
 
-// The stack has the bytes from start up to end, and can record max_spans spans at a time.
-pub fn Stack.new(start: Size, end: Size, alignment: Size, max_spans: Size) -> Stack {
+// The stack has the bytes from start up to end, and can record max_spans spans at a time. It leaves
+// `padding` bytes on each side of a span.
+pub fn Stack.new(
+  start: Size,
+  end: Size,
+  alignment: Size,
+  max_spans: Size,
+  padding: Size = 0,
+) -> Stack {
   require alignment.is_power_of_two(), start <= end, (end - start) % alignment == 0
 
-  frame_count = min(max_spans, (end - start) / alignment)
-  frames = List.filled(frame_count, Frame { serial: 0, start: 0, size: 0 })
-  Stack { start, end, alignment, top: start, frames, highest_top: start }
+  room = end - start
+  frames = List.filled(min(max_spans, room / alignment), Frame { serial: 0, offset: 0, size: 0 })
+  Stack { start, room, alignment, padding, spare: room, frames, least_spare: room }
 }
 
-pub fn Stack.allocate(edit self, size: Int, serial: Int) -> Span? {
-  // An empty span still takes up space, so that no two spans start at the same byte.
-  footprint = (max(size, 1) + @alignment - 1) & ~(@alignment - 1)
-  if footprint > @end - @top or @depth >= @frames.size { return none }
+pub inline fn Stack.allocate(edit self, size: Size, serial: Int) -> Span? {
+  // A full stack is asked again and again, so this quick test comes first.
+  if size > @spare { return none }
 
-  span = Span { slot: @depth, serial, start: @top, size }
-  @frames[@depth] = Frame { serial, start: @top, size }
+  // An empty span still takes up space, so that no two spans start at the same byte.
+  left = (@spare - max(size + 2 * @padding, 1)) & -@alignment
+  if left < 0 or @depth >= @frames.size { return none }
+
+  span = Span { slot: @depth, serial, offset: @start + @room - @spare + @padding, size }
+  @frames[@depth] = Frame { serial, offset: span.offset, size }
   @depth += 1
-  @top += footprint
-  @highest_top = max(@highest_top, @top)
+  @spare = left
   span
 }
 
-pub fn Stack.holds(self, span: Span) -> Bool {
+pub inline fn Stack.holds(self, span: Span) -> Bool {
   span.slot < @depth
-    and @frames[span.slot] == Frame { serial: span.serial, start: span.start, size: span.size }
+    and @frames[span.slot] == Frame { serial: span.serial, offset: span.offset, size: span.size }
 }
 
 // The span has to be one that the stack holds.
-pub fn Stack.free(edit self, span: Span) {
+pub inline fn Stack.free(edit self, span: Span) {
   @frames[span.slot].serial = 0
-  while @depth > 0 and @frames[@depth - 1].serial == 0 {
-    @depth -= 1
-    @top = @frames[@depth].start
-  }
+  var depth: Size = @depth
+  while depth > 0 and @frames[depth - 1].serial == 0 { depth -= 1 }
+  @shrink_to(depth)
 }
 
-pub fn Stack.reset(edit self) {
-  @depth = 0
-  @top = @start
+pub fn Stack.reset(edit self) { @shrink_to(0) }
+
+// Gives back the space of the frames from this one up.
+inline fn Stack.shrink_to(edit self, depth: Size) {
+  if depth >= @depth { return }
+  @least_spare = min(@least_spare, @spare)
+  @spare = @start + @room + @padding - @frames[depth].offset
+  @depth = depth
 }
 
-pub fn Stack.high_water(self) -> Size { @highest_top - @start }
+pub fn Stack.high_water(self) -> Size { @room - min(@least_spare, @spare) }
 
 // The highest span that hasn't been freed.
 pub fn Stack.newest(self) -> Span? {
@@ -77,5 +92,5 @@ pub fn Stack.each_after<E>(self, serial: Int, visit: fn(Span) fails E) fails E {
 
 fn Stack.span_at(self, slot: Size) -> Span {
   frame = @frames[slot]
-  Span { slot, serial: frame.serial, start: frame.start, size: frame.size }
+  Span { slot, serial: frame.serial, offset: frame.offset, size: frame.size }
 }

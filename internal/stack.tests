@@ -2,10 +2,10 @@ fn must(span: Span?) -> Span { span else panic("the stack refused") }
 
 test "spans are placed one above another, each rounded up to the alignment" {
   var stack = Stack.new(32, 96, 16, 99)
-  expect stack.allocate(1, 1)?.start == 32
-  expect stack.allocate(0, 2)?.start == 48
+  expect stack.allocate(1, 1)?.offset == 32
+  expect stack.allocate(0, 2)?.offset == 48
   expect stack.allocate(33, 3) is none
-  expect stack.allocate(32, 3)?.start == 64
+  expect stack.allocate(32, 3)?.offset == 64
   expect stack.allocate(0, 4) is none
 }
 
@@ -19,7 +19,7 @@ test "space that's freed out of order comes back with the spans above it" {
   expect not stack.holds(middle) and stack.allocate(1, 4) is none
 
   stack.free(top)
-  expect stack.holds(bottom) and stack.allocate(32, 4)?.start == 16
+  expect stack.holds(bottom) and stack.allocate(32, 4)?.offset == 16
 }
 
 test "a freed span isn't mistaken for the one that takes its place" {
@@ -27,7 +27,7 @@ test "a freed span isn't mistaken for the one that takes its place" {
   first = must(stack.allocate(8, 1))
   stack.free(first)
   second = must(stack.allocate(8, 2))
-  expect second.start == first.start and stack.holds(second) and not stack.holds(first)
+  expect second.offset == first.offset and stack.holds(second) and not stack.holds(first)
 }
 
 test "a stack refuses a span that it can't record" {

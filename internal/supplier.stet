@@ -10,13 +10,15 @@ pub type Supplier {
   pub readonly placed: Placed,
   store: Store,
   pub readonly live_blocks: Int = 0,
-  live_span_bytes: Int = 0,
+  pub readonly live_bytes: Int = 0,
 }
 
 pub fn Supplier.new(take placed: Placed) -> Supplier {
+  padding = placed.leaf.padding
   store: Store = match placed.leaf.source {
-    :stack(stack) => :stack(Stack.new(placed.start, placed.end, stack.alignment, stack.max_blocks))
-    :pool(size) => :pool(Pool.new(placed.start, size, (placed.end - placed.start) / size))
+    :stack(stack) =>
+      :stack(Stack.new(placed.start, placed.end, stack.alignment, stack.max_blocks, padding))
+    :pool(size) => :pool(Pool.new(placed.start + padding, size, (placed.end - placed.start) / size))
   }
 
   Supplier { placed, store }
@@ -24,19 +26,19 @@ pub fn Supplier.new(take placed: Placed) -> Supplier {
 
 pub fn Supplier.padding(self) -> Size { @placed.leaf.padding }
 
-// The size includes the guard bytes, and has to be one that the leaf serves.
-pub fn Supplier.allocate(edit self, size: Int, serial: Int) -> Span? {
+// The size has to be one that the leaf serves.
+pub inline fn Supplier.allocate(edit self, size: Size, serial: Int) -> Span? {
   span = match edit @store {
     :stack(stack) => try stack.allocate(size, serial)
     :pool(pool) => try pool.allocate(size, serial)
   }
 
   @live_blocks += 1
-  @live_span_bytes += size
+  @live_bytes += size
   span
 }
 
-pub fn Supplier.holds(self, span: Span) -> Bool {
+pub inline fn Supplier.holds(self, span: Span) -> Bool {
   match @store {
     :stack(stack) => stack.holds(span)
     :pool(pool) => pool.holds(span)
@@ -44,14 +46,14 @@ pub fn Supplier.holds(self, span: Span) -> Bool {
 }
 
 // The span has to be one that the supplier holds.
-pub fn Supplier.free(edit self, span: Span) {
+pub inline fn Supplier.free(edit self, span: Span) {
   match edit @store {
     :stack(stack) => stack.free(span)
     :pool(pool) => pool.free(span)
   }
 
   @live_blocks -= 1
-  @live_span_bytes -= span.size
+  @live_bytes -= span.size
 }
 
 pub fn Supplier.reset(edit self) {
@@ -61,10 +63,8 @@ pub fn Supplier.reset(edit self) {
   }
 
   @live_blocks = 0
-  @live_span_bytes = 0
+  @live_bytes = 0
 }
-
-pub fn Supplier.live_bytes(self) -> Int { @live_span_bytes - 2 * @padding() * @live_blocks }
 
 pub fn Supplier.high_water(self) -> Size {
   match @store {
