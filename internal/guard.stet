@@ -1,20 +1,53 @@
 // Guard bytes lie on both sides of a block.
+import hint
 import ./span { Span }
 
 // It's neither 0, 0xff nor valid in UTF-8, so that the commonest stray writes change it.
 pub const guard_byte: u8 = 0xfd
 const guard_word: u64 = 0xfdfd_fdfd_fdfd_fdfd
 
-pub fn write_guards(edit memory: [u8], span: Span, padding: Size) {
-  end = span.offset + span.size
-  paint(edit memory[span.offset - padding..span.offset])
-  paint(edit memory[end..end + padding])
+// The default width. It's written and checked inline, with no loop.
+const usual_padding = 16
+const usual_guard = [guard_byte; usual_padding]
+
+pub inline fn write_guards(edit memory: [u8], span: Span, padding: Size) {
+  if padding != usual_padding {
+    return write_any_guards(edit memory, span.offset, span.size, padding)
+  }
+
+  edit padded = memory[span.offset - usual_padding..span.offset + span.size + usual_padding]
+  padded[..usual_padding].copy_from(usual_guard)
+  padded[span.size + usual_padding..].copy_from(usual_guard)
 }
 
 // Returns the offset of the first guard byte that has been changed.
-pub fn find_damage(memory: [u8], span: Span, padding: Size) -> Size? {
-  (before, after) = (span.offset - padding, span.offset + span.size)
-  if first_changed(memory[before..span.offset]) is some(at) { return before + at }
+pub inline fn find_damage(memory: [u8], span: Span, padding: Size) -> Size? {
+  if padding == usual_padding {
+    padded = memory[span.offset - usual_padding..span.offset + span.size + usual_padding]
+    changed = changed_bits(padded, 0) | changed_bits(padded, span.size + usual_padding)
+    if changed == 0 { return none }
+  }
+
+  find_any_damage(memory, span.offset, span.size, padding)
+}
+
+// Has the bits that differ in either word of a usual guard.
+inline fn changed_bits(memory: [u8], at: Int) -> u64 {
+  require 0 <= at, at + usual_padding <= memory.size
+
+  (memory.load_le64(at) ^ guard_word) | (memory.load_le64(at + 8) ^ guard_word)
+}
+
+fn write_any_guards(edit memory: [u8], offset: Size, size: Size, padding: Size) {
+  hint.no_inline()
+  paint(edit memory[offset - padding..offset])
+  paint(edit memory[offset + size..offset + size + padding])
+}
+
+fn find_any_damage(memory: [u8], offset: Size, size: Size, padding: Size) -> Size? {
+  hint.no_inline()
+  (before, after) = (offset - padding, offset + size)
+  if first_changed(memory[before..offset]) is some(at) { return before + at }
   after + try first_changed(memory[after..after + padding])
 }
 
