@@ -18,19 +18,14 @@ pub fn Allocator.rewind(edit self, mark: Mark) fails Fault {
   if mark.owner != @id { fail :foreign_mark }
 
   for supplier in @suppliers {
-    if supplier.padding() == 0 { continue }
+    padding = supplier.padding()
+    if padding == 0 { continue }
     supplier.as_stack().each_after(mark.last_serial, span => {
-      if find_damage(@memory, span, supplier.padding()) is some(offset) {
-        fail Fault.overrun(offset)
-      }
+      if find_damage(@memory, span, padding) is some(offset) { fail Fault.overrun(offset) }
     })
   }
 
-  for edit supplier in @suppliers {
-    while supplier.as_stack().newest() is some(span) and span.serial > mark.last_serial {
-      supplier.free(span)
-    }
-  }
+  for edit supplier in @suppliers { supplier.rewind(mark.last_serial) }
 }
 
 // Frees every block, in any tree. It doesn't check guards, so it's the way to recover from an

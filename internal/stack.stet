@@ -75,22 +75,34 @@ inline fn Stack.shrink_to(edit self, depth: Size) {
 
 pub fn Stack.high_water(self) -> Size { @room - min(@least_spare, @spare) }
 
-// The highest span that hasn't been freed.
-pub fn Stack.newest(self) -> Span? {
-  if @depth == 0 { none } else { @span_at(@depth - 1) }
-}
-
 // Visits the spans that are held and are newer than a serial, newest first.
-pub fn Stack.each_after<E>(self, serial: Int, visit: fn(Span) fails E) fails E {
-  for slot in reverse 0..@depth {
-    span = @span_at(slot)
-    if span.serial == 0 { continue }
-    if span.serial <= serial { return }
-    visit(span)
+pub inline fn Stack.each_after<E>(self, serial: Int, visit: fn(Span) fails E) fails E {
+  for slot, frame in reverse @frames[..@depth] {
+    if frame.serial > serial {
+      visit(Span { slot, serial: frame.serial, offset: frame.offset, size: frame.size })
+    } else if frame.serial != 0 {
+      return
+    }
   }
 }
 
-fn Stack.span_at(self, slot: Size) -> Span {
-  frame = @frames[slot]
-  Span { slot, serial: frame.serial, offset: frame.offset, size: frame.size }
+// Frees all the spans that are newer than a serial, and returns their number and their total size.
+pub fn Stack.rewind(edit self, serial: Int) -> (Int, Int) {
+  var depth: Size = @depth, freed_already = 0, bytes = 0
+  while depth > 0 {
+    frame = @frames[depth - 1]
+    if frame.serial > serial {
+      bytes += frame.size
+    } else if frame.serial == 0 {
+      freed_already += 1
+    } else {
+      break
+    }
+
+    depth -= 1
+  }
+
+  spans = @depth - depth - freed_already
+  @shrink_to(depth)
+  (spans, bytes)
 }

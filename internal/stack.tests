@@ -40,3 +40,14 @@ test "the largest size is refused without overflow" {
   var stack = Stack.new(0, 1024, 16, 99)
   expect stack.allocate(1 << 56, 1) is none
 }
+
+test "a rewind counts only the spans that were still held, and leaves no freed one on top" {
+  var stack = Stack.new(0, 1024, 16, 99)
+  spans = [1, 2, 3, 4, 5].map(serial => must(stack.allocate(serial * 10, serial)))
+  stack.free(spans[1])
+  stack.free(spans[3])
+
+  expect stack.rewind(2) == (2, 80)
+  expect stack.holds(spans[0]) and stack.high_water() == 192
+  expect stack.allocate(1, 6)?.offset == spans[1].offset
+}

@@ -56,6 +56,17 @@ pub inline fn Supplier.free(edit self, span: Span) {
   @live_bytes -= span.size
 }
 
+// Frees all the spans that are newer than a serial.
+pub fn Supplier.rewind(edit self, serial: Int) {
+  if edit @store is :stack(stack) {
+    (spans, bytes) = stack.rewind(serial)
+    @live_blocks -= spans
+    @live_bytes -= bytes
+  } else {
+    panic("only a tree of stacks promises rewind")
+  }
+}
+
 pub fn Supplier.reset(edit self) {
   match edit @store {
     :stack(stack) => stack.reset()
