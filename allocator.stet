@@ -60,12 +60,13 @@ pub fn build(root: Part, region_size: Size, needs: Needs = Needs {}, id: u32 = 0
   }
 
   checked = Plan.of(root, region_size, needs)
+  starts_with_stack = checked.places[0].leaf.source is :stack(_)
   Allocator {
     promises: checked.promises,
     id,
     memory: List.filled(region_size, u8(0)),
     nodes: checked.nodes,
-    table: Table.new(checked.places.map(placed => placed.sizes())),
+    table: Table.new(checked.places.map(placed => placed.sizes()), starts_with_stack),
     suppliers: checked.places.map(placed => Supplier.new(placed)),
   }
 }
@@ -75,12 +76,12 @@ pub inline fn Allocator.allocate(edit self, size: Size) -> Block? {
   claim never allocates
 
   serial = @last_serial + 1
-  block = try @table.dispatch(size, leaf => {
+  block = try @table.dispatch(size, @suppliers.size, leaf => {
     edit supplier = @suppliers[leaf]
     padding = supplier.padding()
     span = try supplier.allocate(size, serial)
     if padding > 0 { write_guards(edit @memory, span, padding) }
-    Block { offset: span.offset, size, serial, slot: span.slot, supplier: u32(leaf), owner: @id }
+    Block { offset: span.offset, size, serial, slot: span.slot, supplier: leaf, owner: @id }
   })
 
   @last_serial = serial

@@ -1,7 +1,7 @@
 // The leaves that are asked, in order, if all of them refuse.
-fn asked(edit table: Table, size: Size) -> List<Int> {
+fn asked(edit table: Table, size: Size, leaf_count: Size = 2) -> List<Int> {
   var leaves = List<Int>()
-  _ = table.dispatch<Int>(size, leaf => {
+  _ = table.dispatch<Int>(size, leaf_count, leaf => {
     leaves.push(leaf)
     none
   })
@@ -12,10 +12,10 @@ fn asked(edit table: Table, size: Size) -> List<Int> {
 test "the first leaf to answer ends the search" {
   var table =
     Table.new([Sizes { low: 0, high: 8 }, Sizes { low: 0, high: 64 }, Sizes { low: 9, high: 64 }])
-  expect table.dispatch(8, leaf => some(leaf)) == 0
-  expect table.dispatch(9, leaf => some(leaf)) == 1
-  expect table.dispatch(9, leaf => if leaf == 2 { some(leaf) } else { none }) == 2
-  expect table.dispatch(65, leaf => some(leaf)) is none
+  expect table.dispatch(8, 3, leaf => some(leaf)) == 0
+  expect table.dispatch(9, 3, leaf => some(leaf)) == 1
+  expect table.dispatch(9, 3, leaf => if leaf == 2 { some(leaf) } else { none }) == 2
+  expect table.dispatch(65, 3, leaf => some(leaf)) is none
 }
 
 test "the direct lookup and the search meet without a gap" {
@@ -27,8 +27,10 @@ test "the direct lookup and the search meet without a gap" {
 }
 
 test "a size is offered to just the leaves that serve it, in order" (ranges: List<(u16, u16)>) {
-  served = ranges.map(((low, more)) => Sizes { low, high: Int(low) + more })
-  var table = Table.new(served)
+  var served = ranges.map(((low, more)) => Sizes { low, high: Int(low) + more })
+  has_front = not served.is_empty() and each(false, true)
+  if has_front { served[0].low = 0 }
+  var table = Table.new(served, has_front)
   for edges in served {
     for size in [max(edges.low - 1, 0), edges.low, edges.high, edges.high + 1] {
       var expected = List<Int>()
@@ -36,7 +38,7 @@ test "a size is offered to just the leaves that serve it, in order" (ranges: Lis
         if sizes.low <= size <= sizes.high { expected.push(leaf) }
       }
 
-      expect asked(edit table, size) == expected
+      expect asked(edit table, size, served.size) == expected
     }
   }
 }
