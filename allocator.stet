@@ -76,10 +76,10 @@ pub inline fn Allocator.allocate(edit self, size: Size) -> Block? {
   claim never allocates
 
   serial = @last_serial + 1
-  block = try @table.dispatch(size, @suppliers.size, leaf => {
+  block = try @table.dispatch(size, @suppliers.size, (leaf, is_front) => {
     edit supplier = @suppliers[leaf]
     padding = supplier.padding()
-    span = try supplier.allocate(size, serial)
+    span = try supplier.allocate(size, serial, is_front)
     if padding > 0 { write_guards(edit @memory, span, padding) }
     Block { offset: span.offset, size, serial, slot: span.slot, supplier: leaf, owner: @id }
   })
@@ -131,7 +131,11 @@ pub inline fn Allocator.holds(self, block: Block) -> Bool {
 // The block's own bytes, to read or to change in place.
 pub inline fn Allocator.bytes(self, block: Block) -> edit [u8] fails Fault {
   if not @holds(block) { fail :not_held }
-  @memory[block.offset..block.offset + block.size]
+
+  // This one test takes the place of the slice's three.
+  end = block.offset + block.size
+  if end > @memory.size { panic("a block that's held is inside the region") }
+  @memory[block.offset..end]
 }
 
 // The whole region, for code that works with offsets. Nothing keeps a write here inside its block,

@@ -20,7 +20,7 @@ pub fn Allocator.rewind(edit self, mark: Mark) fails Fault {
   for supplier in @suppliers {
     padding = supplier.padding()
     if padding == 0 { continue }
-    supplier.as_stack().each_after(mark.last_serial, span => {
+    supplier.stack.each_after(mark.last_serial, span => {
       if find_damage(@memory, span, padding) is some(offset) { fail Fault.overrun(offset) }
     })
   }

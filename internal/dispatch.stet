@@ -59,13 +59,14 @@ fn search(classes: [Class], size: Size) -> Size {
 
 // Offers a request to each leaf that serves its size, in order, and returns the first answer. The
 // caller passes the number of leaves, so that one test both ends the search and checks its index.
+// `ask` is given a leaf, and whether that's the front.
 pub inline fn Table.dispatch<Answer>(
   edit self,
   size: Size,
   leaf_count: Size,
-  ask: fn(u32) -> Answer?,
+  ask: fn(u32, Bool) -> Answer?,
 ) -> Answer? {
-  if size < @front_limit and ask(0) is some(answer) {
+  if size < @front_limit and ask(0, true) is some(answer) {
     @front_answers += 1
     return answer
   }
@@ -75,7 +76,7 @@ pub inline fn Table.dispatch<Answer>(
     @routes[at].visits += 1
     leaf = @routes[at].leaf
     if leaf >= leaf_count { return none }
-    if ask(leaf) is some(answer) { return answer }
+    if ask(leaf, false) is some(answer) { return answer }
     at += 1
   }
 }

@@ -1,7 +1,7 @@
 // The leaves that are asked, in order, if all of them refuse.
 fn asked(edit table: Table, size: Size, leaf_count: Size = 2) -> List<Int> {
   var leaves = List<Int>()
-  _ = table.dispatch<Int>(size, leaf_count, leaf => {
+  _ = table.dispatch<Int>(size, leaf_count, (leaf, _) => {
     leaves.push(leaf)
     none
   })
@@ -12,10 +12,10 @@ fn asked(edit table: Table, size: Size, leaf_count: Size = 2) -> List<Int> {
 test "the first leaf to answer ends the search" {
   var table =
     Table.new([Sizes { low: 0, high: 8 }, Sizes { low: 0, high: 64 }, Sizes { low: 9, high: 64 }])
-  expect table.dispatch(8, 3, leaf => some(leaf)) == 0
-  expect table.dispatch(9, 3, leaf => some(leaf)) == 1
-  expect table.dispatch(9, 3, leaf => if leaf == 2 { some(leaf) } else { none }) == 2
-  expect table.dispatch(65, 3, leaf => some(leaf)) is none
+  expect table.dispatch(8, 3, (leaf, _) => some(leaf)) == 0
+  expect table.dispatch(9, 3, (leaf, _) => some(leaf)) == 1
+  expect table.dispatch(9, 3, (leaf, _) => if leaf == 2 { some(leaf) } else { none }) == 2
+  expect table.dispatch(65, 3, (leaf, _) => some(leaf)) is none
 }
 
 test "the direct lookup and the search meet without a gap" {

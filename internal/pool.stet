@@ -39,6 +39,9 @@ pub inline fn Pool.allocate(edit self, size: Size, serial: Int) -> Span? {
   Span { slot, serial, offset: @first_offset + slot * @block_size, size }
 }
 
+// Whether the slot has been used since the last reset.
+pub inline fn Pool.has_slot(self, slot: Size) -> Bool { slot < @first_unused }
+
 pub inline fn Pool.holds(self, span: Span) -> Bool {
   span.slot < @first_unused
     and @slots[span.slot] == Slot { serial: span.serial, size_or_next: span.size }

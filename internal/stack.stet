@@ -5,8 +5,10 @@ import ./span { Span }
 // The serial is 0 once the span is freed.
 type Frame { serial: Int, offset: Size, size: Size }
 
+// The `where` spares an allocation the guards on its offset and its frame.
 pub type Stack {
-  start: Size,
+  // The offset that a span would have if it started at the end of the room.
+  end_offset: Size,
   room: Size,
   alignment: Size,
   padding: Size,
@@ -17,7 +19,7 @@ pub type Stack {
   depth: Size = 0,
   // This is only brought up to date as the stack shrinks, which saves work in each allocation.
   least_spare: Size,
-} where depth <= frames.size
+} where depth <= frames.size and spare <= end_offset and alignment.is_power_of_two()
 
 // The stack has the bytes from start up to end, and can record max_spans spans at a time. It leaves
 // `padding` bytes on each side of a span.
@@ -32,7 +34,15 @@ pub fn Stack.new(
 
   room = end - start
   frames = List.filled(min(max_spans, room / alignment), Frame { serial: 0, offset: 0, size: 0 })
-  Stack { start, room, alignment, padding, spare: room, frames, least_spare: room }
+  Stack {
+    end_offset: end + padding,
+    room,
+    alignment,
+    padding,
+    spare: room,
+    frames,
+    least_spare: room,
+  }
 }
 
 pub inline fn Stack.allocate(edit self, size: Size, serial: Int) -> Span? {
@@ -40,13 +50,13 @@ pub inline fn Stack.allocate(edit self, size: Size, serial: Int) -> Span? {
   if size > @spare { return none }
 
   // An empty span still takes up space, so that no two spans start at the same byte.
-  left = (@spare - max(size + 2 * @padding, 1)) & -@alignment
+  left = @spare - max(size + 2 * @padding, 1)
   if left < 0 or @depth >= @frames.size { return none }
 
-  span = Span { slot: @depth, serial, offset: @start + @room - @spare + @padding, size }
+  span = Span { slot: @depth, serial, offset: @end_offset - @spare, size }
   @frames[@depth] = Frame { serial, offset: span.offset, size }
   @depth += 1
-  @spare = left
+  @spare = left & ~(@alignment - 1)
   span
 }
 
@@ -69,7 +79,7 @@ pub fn Stack.reset(edit self) { @shrink_to(0) }
 inline fn Stack.shrink_to(edit self, depth: Size) {
   if depth >= @depth { return }
   @least_spare = min(@least_spare, @spare)
-  @spare = @start + @room + @padding - @frames[depth].offset
+  @spare = @end_offset - @frames[depth].offset
   @depth = depth
 }
 
