@@ -1,4 +1,4 @@
-// Times the allocator. Each line is for an allocation together with its free.
+// Times the allocator. Each line but the last is for an allocation together with its free.
 import allockit { Allocator, Block, Part, build, fallback, guard, pool, split, stack }
 import random
 
@@ -59,6 +59,18 @@ fn frames(title: Str, sizes: [Size]) {
   report(title, start, rounds)
 }
 
+// A small allocator that's built, used a few times and dropped.
+fn short_lives(title: Str, sizes: [Size]) {
+  lives = 20_000
+  start = Clock.monotonic()
+  for life in 0..lives {
+    var allocator = build(fallback(stack(:bytes(256)), pool(256, :share(1))), 4096)
+    for size in sizes[life..life + 8] { _ = must_allocate(edit allocator, size) }
+  }
+
+  report(title, start, lives)
+}
+
 fn main() {
   var rng = random.new(1)
   sizes: List<Size> = List.filled_by(size_count, _ => 1 + rng.below(224))
@@ -76,4 +88,5 @@ fn main() {
   frames("a stack, rewound every 1,000 blocks", sizes)
   churn_heap("Stet's heap, 1,024 live", sizes, 1 << 10)
   churn_heap("Stet's heap, 1,048,576 live", sizes, 1 << 20)
+  short_lives("a 4 KiB allocator, built and used 8 times", sizes)
 }

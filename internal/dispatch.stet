@@ -6,7 +6,8 @@
 // stack at the head of a tree, which either serves most requests or is quick to refuse them.
 import ./outline { Sizes }
 
-// Sizes up to this find their routes by one lookup, and larger ones by a binary search.
+// Sizes up to this find their routes by one lookup, if they aren't in the last class. The others
+// take a binary search.
 const largest_direct_size = 4096
 
 // `leaf` is the number of leaves in a route that refuses.
@@ -37,7 +38,13 @@ pub fn Table.new(served: [Sizes], has_front: Bool = false) -> Table {
     table.classes.push(Class { smallest, first_route, end_route: table.routes.size })
   }
 
-  table.direct = List.filled_by(largest_direct_size + 1, size => u32(search(table.classes, size)))
+  // The last class has no end, and is usually the sizes that nothing serves.
+  for at in 1..table.classes.size {
+    end = min(table.classes[at].smallest, largest_direct_size + 1)
+    if end == table.direct.size { break }
+    table.direct.grow_to(end, u32(table.classes[at - 1].first_route))
+  }
+
   table
 }
 

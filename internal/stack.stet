@@ -33,7 +33,9 @@ pub fn Stack.new(
   require alignment.is_power_of_two(), start <= end, (end - start) % alignment == 0
 
   room = end - start
-  frames = List.filled(min(max_spans, room / alignment), Frame { serial: 0, offset: 0, size: 0 })
+  least_footprint = max(2 * padding, 1).round_up(alignment)
+  frames =
+    List.filled(min(max_spans, room / least_footprint), Frame { serial: 0, offset: 0, size: 0 })
   Stack {
     end_offset: end + padding,
     room,

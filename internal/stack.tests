@@ -51,3 +51,11 @@ test "a rewind counts only the spans that were still held, and leaves no freed o
   expect stack.holds(spans[0]) and stack.high_water() == 192
   expect stack.allocate(1, 6)?.offset == spans[1].offset
 }
+
+test "a stack has a frame for each of the empty spans that fit" {
+  (padding, count) = each((0, 12), (1, 12), (8, 12), (9, 6), (16, 6), (17, 4))
+  var stack = Stack.new(0, 192, 16, 99, padding)
+  expect stack.frames.size == count
+  for serial in 1..=count { expect stack.allocate(0, serial) is not none }
+  expect stack.spare == 0
+}
