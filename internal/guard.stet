@@ -22,6 +22,8 @@ pub inline fn write_guards(edit memory: [u8], span: Span, padding: Size) {
 
 // Returns the offset of the first guard byte that has been changed.
 pub inline fn find_damage(memory: [u8], span: Span, padding: Size) -> Size? {
+  claim (result is none) == are_intact(memory, span.offset, span.size, padding)
+
   if padding == usual_padding {
     padded = memory[span.offset - usual_padding..span.offset + span.size + usual_padding]
     changed = changed_bits(padded, 0) | changed_bits(padded, span.size + usual_padding)
@@ -31,9 +33,15 @@ pub inline fn find_damage(memory: [u8], span: Span, padding: Size) -> Size? {
   find_any_damage(memory, span.offset, span.size, padding)
 }
 
+spec fn are_intact(memory: [u8], offset: Int, size: Int, padding: Int) -> Bool {
+  (every at in offset - padding..offset { memory[at] == guard_byte })
+    and every at in offset + size..offset + size + padding { memory[at] == guard_byte }
+}
+
 // Has the bits that differ in either word of a usual guard.
 inline fn changed_bits(memory: [u8], at: Int) -> u64 {
   require 0 <= at, at + usual_padding <= memory.size
+  claim (result == 0) == every i in at..at + usual_padding { memory[i] == guard_byte }
 
   (memory.load_le64(at) ^ guard_word) | (memory.load_le64(at + 8) ^ guard_word)
 }
@@ -45,6 +53,8 @@ fn write_any_guards(edit memory: [u8], offset: Size, size: Size, padding: Size) 
 }
 
 fn find_any_damage(memory: [u8], offset: Size, size: Size, padding: Size) -> Size? {
+  claim (result is none) == are_intact(memory, offset, size, padding)
+
   hint.no_inline()
   (before, after) = (offset - padding, offset + size)
   if first_changed(memory[before..offset]) is some(at) { return before + at }

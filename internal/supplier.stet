@@ -58,6 +58,8 @@ pub fn Supplier.rewind(edit self, serial: Int) {
 }
 
 pub fn Supplier.reset(edit self) {
+  claim every span: Span { not @holds(span) }
+
   @pool.reset()
   @stack.reset()
   @live_blocks = 0
