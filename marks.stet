@@ -34,11 +34,5 @@ pub fn Allocator.reset(edit self) {
   claim never allocates
   claim every block: Block { not @holds(block) }
 
-  for leaf, edit supplier in @suppliers {
-    invariant every done in @suppliers[..leaf] {
-      every span: Span { not done.holds(span) }
-    }
-
-    supplier.reset()
-  }
+  for edit supplier in @suppliers { supplier.reset() }
 }

@@ -40,6 +40,7 @@ pub fn divide(leaves: [Leaf], region_size: Size) -> List<Placed> fails Misfit {
   capacities = capacities_of(leaves, region_size)
   var places = List<Placed>(), start = 0
   for index, leaf in leaves {
+    // The rooms so far fill the region up to `start`, which is why this one fits after them.
     invariant start == capacities[..index].sum()
 
     if capacities[index] == 0 { fail :no_room(leaf.name) }
