@@ -70,15 +70,19 @@ If a program has several allocators, give each its own `id`, as in `build(tree, 
 
 The bookkeeping is beside the region, and is reserved by `build`. It's 16 bytes for each of a pool's blocks, and 24 for each block that a stack could hold. For a large stack, or one with a small alignment, limit that with `stack(room, max_blocks: n)`. The table can grow with the square of the number of parts, and takes about 32 MB for a chain of 2,000 fallbacks.
 
-bench/main.stet gave these times for an allocation and its free, with random sizes up to 224 bytes, on a Xeon server.
+bench/main.stet gave these best times for an allocation and its free, with random sizes up to 224 bytes, on a Xeon server.
 
 | Allocator | Time |
 |-|-|
-| Five pools, with 1,024 live blocks | 17 ns |
-| Five pools, with a million | 21 ns |
-| A stack and then five pools | 21 ns |
-| Five guarded pools | 28 ns |
-| Stet's own heap, which also clears the bytes, with 1,024 and with a million | 23 and 50 ns |
+| Five pools, with 1,024 live blocks | 11 ns |
+| Five pools, with a million | 18 ns |
+| A stack and then five pools | 11 ns |
+| Five pools, with guards of 8 bytes | 16 ns |
+| Stet's own heap, which also clears the bytes, with 1,024 and with a million | 16 and 23 ns |
+
+A stack that's the tree's first part is asked before any lookup, and guards of the default width are the quickest to write and check.
+
+bench/server.stet times two larger loads, including the work of drawing their sizes. A server's buffers, with 100,000 live in a stack and nine pools, take about 45 ns a request and 70 MB. Over half of that time is spent waiting for memory, mostly when a long-lived block is read and freed. Scratch blocks, in two stacks that are rewound after every 200, take about 7 ns.
 
 ## What's proved
 
@@ -92,4 +96,4 @@ These proofs are about calls that return. Indexes and sums are checked at run ti
 
 ## What's only tested
 
-Random trees and calls are compared with a plain allocator that walks the tree (tests/). That's the check that a fallback is tried only after its first choice refuses, that a block names the part that supplied it, that blocks are aligned, apart and inside their rooms, that freed space is used again, that a stale block stays refused, that `rewind` frees the right blocks, that sound trees are accepted, and that the usage counts are right. The sizes of shares, the promised operations and the writing of guards are tested by examples.
+Random trees and calls are compared with a plain allocator that walks the tree (tests/). So are small copies of bench/server.stet's two loads. That's the check that a fallback is tried only after its first choice refuses, that a block names the part that supplied it and has the offset that it should, that blocks are aligned, apart and inside their rooms, that freed space is used again, that a stale block stays refused, that `rewind` frees the right blocks and stops at a damaged guard, that guards are written and an overrun names the right byte, that sound trees are accepted, and that the usage counts are right. The sizes of shares and the promised operations are tested by examples.
