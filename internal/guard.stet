@@ -1,5 +1,4 @@
 // Guard bytes lie on both sides of a block.
-import hint
 import ./span { Span }
 
 // It's neither 0, 0xff nor valid in UTF-8, so that the commonest stray writes change it.
@@ -47,7 +46,6 @@ inline fn changed_bits(memory: [u8], at: Int) -> u64 {
 }
 
 fn write_any_guards(edit memory: [u8], offset: Size, size: Size, padding: Size) {
-  hint.no_inline()
   paint(edit memory[offset - padding..offset])
   paint(edit memory[offset + size..offset + size + padding])
 }
@@ -55,7 +53,6 @@ fn write_any_guards(edit memory: [u8], offset: Size, size: Size, padding: Size) 
 fn find_any_damage(memory: [u8], offset: Size, size: Size, padding: Size) -> Size? {
   claim (result is none) == are_intact(memory, offset, size, padding)
 
-  hint.no_inline()
   (before, after) = (offset - padding, offset + size)
   if first_changed(memory[before..offset]) is some(at) { return before + at }
   after + try first_changed(memory[after..after + padding])
