@@ -1,44 +1,65 @@
 // Runs random trees and random calls through both the package and the model.
-import allockit { Allocator, Block, Mark, Needs, Part, build, fallback, guard, pool, split, stack }
+import allockit {
+  Allocator, Block, Mark, Needs, Part, Room, build, fallback, guard, pool, split, stack,
+}
 import random { Rng }
 import ./model { Model, Spot }
 
-// The sizes are few and the rooms are small, so that parts often fill up and ranges often touch.
-const sizes: List<Size> = [4, 8, 16, 24, 32, 48, 64]
-const max_room = 200
-const region_size = 8 * max_room
+// The sizes are few and the rooms hold only a few blocks, so that parts often fill up and ranges
+// often touch.
+type Scale { sizes: List<Size>, max_room: Size }
+
+const small = Scale { sizes: [4, 8, 16, 24, 32, 48, 64], max_room: 200 }
+
+// These lie on both sides of 4,096, where the table changes from a lookup to a search.
+const large = Scale { sizes: [64, 4095, 4096, 4097, 4128, 5000, 8192], max_room: 20_000 }
 
 fn pick(edit rng: Rng, choices: [Size]) -> Size { choices[rng.below(choices.size)] }
 
+fn Scale.room(self, edit rng: Rng) -> Room {
+  if rng.below(3) > 0 { return :bytes(rng.below(@max_room + 1)) }
+  :share(u32(pick(edit rng, [0, 1, 1, 1, 2, 2, 3, 3, 7, 0xffff_ffff])))
+}
+
+// Half of the regions can hold any tree's fixed rooms.
+fn Scale.region_size(self, edit rng: Rng) -> Size {
+  if rng.below(2) == 0 { 8 * @max_room } else { rng.below(4 * @max_room) }
+}
+
 // The name is the path from the root.
-fn random_tree(edit rng: Rng, name: Str = "r") -> Part {
-  room = rng.below(max_room + 1)
+fn Scale.tree(self, edit rng: Rng, name: Str = "r") -> Part {
+  room = @room(edit rng)
   match if name.size > 3 { rng.below(2) } else { rng.below(6) } {
-    0 => stack(:bytes(room), pick(edit rng, [1, 8, 16, 32]), pick(edit rng, [2, 999, 999]), name)
-    1 => pool(pick(edit rng, sizes), :bytes(room), name)
-    2 => {
-      threshold = pick(edit rng, sizes)
-      split(threshold, random_tree(edit rng, "{name}0"), random_tree(edit rng, "{name}1"), name)
-    }
-    3 => guard(random_tree(edit rng, "{name}0"), pick(edit rng, [1, 4, 8, 16]), name)
-    else => fallback(random_tree(edit rng, "{name}0"), random_tree(edit rng, "{name}1"), name)
+    0 => stack(room, pick(edit rng, [1, 8, 16, 32]), pick(edit rng, [2, 999, 999]), name)
+    1 => pool(pick(edit rng, @sizes), room, name)
+    2 => split(pick(edit rng, @sizes), @tree(edit rng, "{name}0"), @tree(edit rng, "{name}1"), name)
+    3 => guard(@tree(edit rng, "{name}0"), pick(edit rng, [1, 4, 8, 16]), name)
+    else => fallback(@tree(edit rng, "{name}0"), @tree(edit rng, "{name}1"), name)
   }
 }
 
-// Returns the largest size that the model serves, or none if it has a gap or an idle leaf.
+// Returns the largest size that the model serves, or none if it has a gap or an idle leaf. It tries
+// every small size, and those beside each limit.
 fn largest_size_if_sound(model: Model) -> Int? {
-  servers = List.filled_by(max_room + 1, size => model.could_serve(size))
-  used = Set.of(servers.flatten())
-  largest = try servers.find_last_where(names => not names.is_empty())
-  has_gap = servers[..largest].any(names => names.is_empty())
+  var sizes = List.filled_by(small.max_room + 1, size => size)
+  for limit in model.limits() { sizes.extend([limit, limit + 1]) }
+
+  used = Set.of(sizes.flat_map(size => model.could_serve(size)))
+  largest = try sizes.filter(size => not model.could_serve(size).is_empty()).max()
+  has_gap = sizes.any(size => size < largest and model.could_serve(size).is_empty())
   if has_gap or model.leaf_names().any(name => not used.has(name)) { none } else { largest }
 }
 
-test "a tree is accepted exactly when it has no gap and no idle leaf" (seed: Int) {
+test "a tree is accepted exactly when it fits, and has no gap and no idle leaf" (seed: Int) {
   var rng = random.new(seed)
-  root = random_tree(edit rng)
-  largest = some(Int(build(root, region_size).promises.max_size)) catch _ { none }
-  expect largest == largest_size_if_sound(Model.of(root))
+  for scale in [small, large] {
+    (root, region_size) = (scale.tree(edit rng), scale.region_size(edit rng))
+    largest = some(Int(build(root, region_size).promises.max_size)) catch _ { none }
+    expect largest == match Model.of(root, region_size) {
+      some(model) => largest_size_if_sound(model)
+      none => none
+    }
+  }
 }
 
 const guard_byte: u8 = 0xfd
@@ -55,12 +76,12 @@ type Run {
   next_id: Int = 0,
 }
 
-fn Run.new(edit rng: Rng) -> Run {
+fn Run.new(scale: Scale, edit rng: Rng) -> Run {
   needs_rewind = rng.below(4) == 0
   loop {
-    root = random_tree(edit rng)
+    root = scale.tree(edit rng)
     needs = Needs { alignment: pick(edit rng, [1, 1, 4, 8, 16]) }
-    allocator = build(root, region_size, needs) catch _ { continue }
+    allocator = build(root, scale.region_size(edit rng), needs) catch _ { continue }
     expect allocator.promises.alignment % needs.alignment == 0
 
     // Few random trees have several stacks and no pool, so some runs wait for one.
@@ -72,7 +93,8 @@ fn Run.new(edit rng: Rng) -> Run {
 
 fn Run.of(take allocator: Allocator, root: Part) -> Run {
   image = List.filled(allocator.region().size, u8(0))
-  Run { allocator, model: Model.of(root), image }
+  model = Model.of(root, image.size) else panic("the model's rooms don't fit")
+  Run { allocator, model, image }
 }
 
 fn Run.allocate(edit self, size: Size) {
@@ -175,9 +197,9 @@ fn Run.forget_after(edit self, last_id: Int) {
   @held.retain(held => held.id <= last_id)
 }
 
-fn Run.step(edit self, edit rng: Rng) {
-  match rng.below(24) {
-    0..=4 => @allocate(pick(edit rng, sizes) + rng.below(3) - 1)
+fn Run.step(edit self, scale: Scale, edit rng: Rng) {
+  match rng.below(26) {
+    0..=4 => @allocate(pick(edit rng, scale.sizes) + rng.below(3) - 1)
     5..=9 => @allocate(rng.below(@allocator.promises.max_size + 2))
     10..=13 => if not @held.is_empty() { @free(rng.below(@held.size)) }
     14..=17 => if not @held.is_empty() { @free(@held.size - 1) }
@@ -188,15 +210,16 @@ fn Run.step(edit self, edit rng: Rng) {
       @model.forget_order()
     }
     20..=21 => @overrun(edit rng)
+    22..=23 => if rng.choice(@model.limits()) is some(limit) { @allocate(limit + rng.below(2)) }
     else => if rng.choice(@freed) is some(stale) { expect @allocator.free(stale) fails :not_held }
   }
 }
 
-test "every request goes where a walk of the tree would send it, and is counted there" (seed: Int) {
+fn compare_with_model(scale: Scale, seed: Int) {
   var rng = random.new(seed)
-  var run = Run.new(edit rng)
+  var run = Run.new(scale, edit rng)
   for _ in 0..150 {
-    run.step(edit rng)
+    run.step(scale, edit rng)
     expect run.held.all(held => run.allocator.holds(held.block))
     expect run.allocator.usage() == run.model.usage()
   }
@@ -204,9 +227,17 @@ test "every request goes where a walk of the tree would send it, and is counted 
   expect run.allocator.region() == run.image
 }
 
+test "every request goes where a walk of the tree would send it, and is counted there" (seed: Int) {
+  compare_with_model(small, seed)
+}
+
+test "a size that's searched for goes where a walk would send it too" (seed: Int) {
+  compare_with_model(large, seed)
+}
+
 test "with the same id, another allocator's block is held only if it's the very same" (seed: Int) {
   var rng = random.new(seed)
-  var run = Run.new(edit rng), other = Run.new(edit rng)
+  var run = Run.new(small, edit rng), other = Run.new(small, edit rng)
   for _ in 0..12 {
     size = rng.below(9)
     run.allocate(size)

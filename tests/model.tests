@@ -1,6 +1,5 @@
 // A slow and plain allocator, which walks the tree for every request. It decides who serves a
-// request and where, counts that, and shares no code with the package. Its trees have only fixed
-// rooms.
+// request and where, counts that, and shares no code with the package.
 import allockit { Kind, Part, Usage }
 
 type Rule = stack(Int, Int) | pool(Int) | split(Int) | fallback | guard(Int)
@@ -17,6 +16,7 @@ pub type Model {
   children: List<Model> = [],
   start: Int = 0,
   room: Int = 0,
+  share: Int? = none,  // It's none for a fixed room.
   entries: List<Entry> = [],
   vacant: List<Int> = [],  // The starts of a pool's freed blocks, in the order they were freed.
   allocations: Int = 0,
@@ -26,20 +26,41 @@ pub type Model {
   asked_sizes: Map<Int, Int> = Map(),  // By the id of each block that this part has out.
 }
 
-pub fn Model.of(part: Part) -> Model {
+// Returns none if the fixed rooms don't fit in the region.
+pub fn Model.of(part: Part, region_size: Int) -> Model? {
   var model = Model.unplaced(part)
+  var spare = region_size - model.place(0), shares = model.shares()
+  if spare < 0 { return none }
+  model.share_out(edit spare, edit shares)
   _ = model.place(0)
   model
+}
+
+fn Model.shares(self) -> Int { (@share else 0) + @children.sum(child => child.shares()) }
+
+// Each share in turn takes its fraction of what's still spare.
+fn Model.share_out(edit self, edit spare: Int, edit shares: Int) {
+  if @share is some(share) and share > 0 {
+    @room = spare * share / shares
+    spare -= @capacity()
+    shares -= share
+  }
+
+  for edit child in @children { child.share_out(edit spare, edit shares) }
+}
+
+// The bytes that are this part's own, and not its children's.
+fn Model.capacity(self) -> Int {
+  match @rule {
+    :stack(grain, _) | :pool(grain) => @room.round_down(grain)
+    else => 0
+  }
 }
 
 // Lays the rooms side by side, and returns where the last one ends.
 fn Model.place(edit self, start: Int) -> Int {
   @start = start
-  var end = start + match @rule {
-    :stack(grain, _) | :pool(grain) => @room.round_down(grain)
-    else => 0
-  }
-
+  var end = start + @capacity()
   for edit child in @children { end = child.place(end) }
   end
 }
@@ -47,13 +68,17 @@ fn Model.place(edit self, start: Int) -> Int {
 fn Model.unplaced(part: Part) -> Model {
   name = part.name
   match part.shape {
-    :supply(:stack(stack), :bytes(room)) => Model {
-      name,
-      rule: :stack(stack.alignment, stack.max_blocks),
-      room,
+    :supply(source, room) => {
+      rule: Rule = match source {
+        :stack(stack) => :stack(stack.alignment, stack.max_blocks)
+        :pool(block_size) => :pool(block_size)
+      }
+
+      match room {
+        :bytes(bytes) => Model { name, rule, room: bytes }
+        :share(share) => Model { name, rule, share: Int(share) }
+      }
     }
-    :supply(:pool(block_size), :bytes(room)) => Model { name, rule: :pool(block_size), room }
-    :supply(_, :share(_)) => panic("the model has no shares")
     :split(threshold, small, large) => Model {
       name,
       rule: :split(threshold),
@@ -133,6 +158,18 @@ pub fn Model.could_serve(self, size: Int) -> List<Text> {
     :split(threshold) => @children[if size <= threshold { 0 } else { 1 }].could_serve(size)
     :fallback => @children.flat_map(child => child.could_serve(size))
     :guard(width) => @children[0].could_serve(width + size + width)
+  }
+}
+
+// The sizes at which could_serve may answer differently for one more byte.
+pub fn Model.limits(self) -> List<Int> {
+  inner = @children.flat_map(child => child.limits())
+  match @rule {
+    :stack(_, _) => [@capacity()]
+    :pool(block_size) => [block_size]
+    :split(threshold) => inner + [threshold]
+    :fallback => inner
+    :guard(width) => inner.map(limit => limit - 2 * width).filter(limit => limit >= 0)
   }
 }
 
