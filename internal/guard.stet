@@ -10,6 +10,9 @@ const usual_padding = 16
 const usual_guard = [guard_byte; usual_padding]
 
 pub inline fn write_guards(edit memory: [u8], span: Span, padding: Size) {
+  claim are_intact(memory, span.offset, span.size, padding)
+  claim differ_only_in_guards(old memory, memory, span.offset, span.size, padding)
+
   if padding != usual_padding {
     return write_any_guards(edit memory, span.offset, span.size, padding)
   }
@@ -32,9 +35,15 @@ pub inline fn find_damage(memory: [u8], span: Span, padding: Size) -> Size? {
   find_any_damage(memory, span.offset, span.size, padding)
 }
 
-spec fn are_intact(memory: [u8], offset: Int, size: Int, padding: Int) -> Bool {
+pub spec fn are_intact(memory: [u8], offset: Int, size: Int, padding: Int) -> Bool {
   (every at in offset - padding..offset { memory[at] == guard_byte })
     and every at in offset + size..offset + size + padding { memory[at] == guard_byte }
+}
+
+pub spec fn differ_only_in_guards(a: [u8], b: [u8], offset: Int, size: Int, padding: Int) -> Bool {
+  a.size == b.size and every at in 0..a.size {
+    a[at] == b[at] or offset - padding <= at < offset or 0 <= at - (offset + size) < padding
+  }
 }
 
 // Has the bits that differ in either word of a usual guard.
@@ -46,6 +55,9 @@ inline fn changed_bits(memory: [u8], at: Int) -> u64 {
 }
 
 fn write_any_guards(edit memory: [u8], offset: Size, size: Size, padding: Size) {
+  claim are_intact(memory, offset, size, padding)
+  claim differ_only_in_guards(old memory, memory, offset, size, padding)
+
   paint(edit memory[offset - padding..offset])
   paint(edit memory[offset + size..offset + size + padding])
 }
