@@ -6,12 +6,11 @@ part of allockit
 pub type Block {
   pub readonly offset: Size,
   pub readonly size: Size,
-  serial: Int,
+  serial: Serial,
   slot: Size,
   supplier: u32,
   owner: u32,
 }
-  claim @serial > 0
 
 Block is Equal
 

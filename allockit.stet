@@ -10,7 +10,7 @@ import ./internal/guard { find_damage, guard_byte, write_guards }
 import ./internal/misfit
 import ./internal/outline { Node }
 import ./internal/plan { Plan }
-import ./internal/span { Span }
+import ./internal/span { Serial, Span }
 import ./internal/supplier { Supplier }
 import ./internal/tree
 

@@ -1,6 +1,6 @@
 // Hands out spans of any size, one above another. They may be freed in any order, but a span's
 // space only comes back once all those above it are freed too.
-import ./span { Span }
+import ./span { Serial, Span }
 
 // The serial is 0 once the span is freed.
 type Frame { serial: Int, offset: Size, size: Size }
@@ -47,7 +47,7 @@ pub fn Stack.new(
   }
 }
 
-pub inline fn Stack.allocate(edit self, size: Size, serial: Int) -> Span? {
+pub inline fn Stack.allocate(edit self, size: Size, serial: Serial) -> Span? {
   // A full stack is asked again and again, so this quick test comes first.
   if size > @spare { return none }
 

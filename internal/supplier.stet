@@ -1,7 +1,7 @@
 // A leaf at run time.
 import ./layout { Placed }
 import ./pool { Pool }
-import ./span { Span }
+import ./span { Serial, Span }
 import ./stack { Stack }
 
 // A leaf has both a pool and a stack, and the one that it doesn't use has no room. That one holds
@@ -31,7 +31,7 @@ pub fn Supplier.new(take placed: Placed) -> Supplier {
 pub fn Supplier.padding(self) -> Size { @placed.leaf.padding }
 
 // The size has to be one that the leaf serves. A front is known to be a stack.
-pub inline fn Supplier.allocate(edit self, size: Size, serial: Int, is_front: Bool) -> Span? {
+pub inline fn Supplier.allocate(edit self, size: Size, serial: Serial, is_front: Bool) -> Span? {
   from_pool = if is_front { none } else { @pool.allocate(size, serial) }
   span = try (from_pool else @stack.allocate(size, serial))
   @live_blocks += 1
@@ -43,8 +43,9 @@ pub inline fn Supplier.holds(self, span: Span) -> Bool {
   if @pool.has_slot(span.slot) { @pool.holds(span) } else { @stack.holds(span) }
 }
 
-// The span has to be one that the supplier holds.
 pub inline fn Supplier.free(edit self, span: Span) {
+  proved require @holds(span)
+
   if @pool.has_slot(span.slot) { @pool.free(span) } else { @stack.free(span) }
   @live_blocks -= 1
   @live_bytes -= span.size
