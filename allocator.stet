@@ -44,6 +44,7 @@ pub unique type Allocator {
   last_serial: Int = 0,
 }
   claim @last_serial >= 0
+  claim every supplier in @suppliers { supplier.stack.newest() <= @last_serial }
 
 // Checks the tree, and gives it a region of zeros. Two allocators that have handed out the very
 // same block can only tell their blocks apart if they have different ids.
@@ -76,6 +77,8 @@ pub inline fn Allocator.allocate(edit self, size: Size) -> Block? {
 
   serial = @last_serial + 1
   block = try @table.dispatch(size, @suppliers.size, (leaf, is_front) => {
+    invariant identical(@suppliers, old @suppliers)
+
     edit supplier = @suppliers[leaf]
     padding = supplier.padding()
     span = try supplier.allocate(size, serial, is_front)

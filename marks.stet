@@ -3,6 +3,7 @@ part of allockit
 
 // A moment in an allocator's life. It never goes stale, and may be rewound to any number of times.
 pub type Mark { last_serial: Int, owner: u32 }
+  claim @last_serial >= 0
 
 pub fn Allocator.mark(self) -> Mark fails Fault {
   if not @promises.operations.has(:rewind) { fail :not_promised(:rewind) }

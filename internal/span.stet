@@ -8,3 +8,7 @@ pub data Span {
   offset: Size,
   size: Size,
 }
+
+// The bytes that a span takes up with its guards. An empty one still takes one, so that no two
+// spans start at the same byte.
+pub spec fn footprint(size: Int, padding: Int) -> Int { max(padding + size + padding, 1) }

@@ -1,6 +1,6 @@
 // Hands out spans of any size, one above another. They may be freed in any order, but a span's
 // space only comes back once all those above it are freed too.
-import ./span { Serial, Span }
+import ./span { Serial, Span, footprint }
 
 // The serial is 0 once the span is freed.
 type Frame { serial: Int, offset: Size, size: Size }
@@ -8,10 +8,10 @@ type Frame { serial: Int, offset: Size, size: Size }
 // The `where` spares an allocation the guards on its offset and its frame.
 pub type Stack {
   // The offset that a span would have if it started at the end of the room.
-  end_offset: Size,
-  room: Size,
-  alignment: Size,
-  padding: Size,
+  pub readonly end_offset: Size,
+  pub readonly room: Size,
+  pub readonly alignment: Size,
+  pub readonly padding: Size,
   // How much of the room is above the highest span.
   spare: Size,
   // The first `depth` frames are in use, and the last of those is never a freed one.
@@ -19,7 +19,24 @@ pub type Stack {
   depth: Size = 0,
   // This is only brought up to date as the stack shrinks, which saves work in each allocation.
   least_spare: Size,
+  pub readonly max_spans: ProofOnly<Size>,
 } where depth <= frames.size and spare <= end_offset and alignment.is_power_of_two()
+  claim @spare <= @room <= @end_offset and @least_spare <= @room and @room % @alignment == 0
+  // Each span, and then the spare room, starts at the first aligned place above the span before it.
+  claim every slot in 0..@depth { @is_place_of(slot, @frames[slot].offset) }
+  claim @is_place_of(@depth, @end_offset - @spare)
+  claim @depth == 0 or @frames[@depth - 1].serial > 0
+  claim every slot in 0..@depth {
+    @frames[slot].serial >= 0 and @end_of(slot) <= @end_offset - @spare
+  }
+  // A higher span is a newer one.
+  claim every upper in 0..@depth {
+    every lower in 0..upper {
+      @end_of(lower) <= @frames[upper].offset
+        and (@frames[upper].serial == 0 or @frames[lower].serial < @frames[upper].serial)
+    }
+  }
+  claim @frames.size == min(@max_spans, @room / @least_footprint())
 
 // The stack has the bytes from start up to end, and can record max_spans spans at a time. It leaves
 // `padding` bytes on each side of a span.
@@ -31,6 +48,11 @@ pub fn Stack.new(
   padding: Size = 0,
 ) -> Stack {
   require alignment.is_power_of_two(), start <= end, (end - start) % alignment == 0
+  claim result.end_offset == end + padding and result.room == end - start
+  claim result.alignment == alignment
+    and result.padding == padding
+    and result.max_spans == max_spans
+  claim result.is_empty() and result.most_used() == 0
 
   room = end - start
   least_footprint = max(2 * padding, 1).round_up(alignment)
@@ -44,10 +66,26 @@ pub fn Stack.new(
     spare: room,
     frames,
     least_spare: room,
+    max_spans: proof_only(max_spans),
   }
 }
 
 pub inline fn Stack.allocate(edit self, size: Size, serial: Serial) -> Span? {
+  proved require @newest() < serial
+  claim @has_room_of(old self) and @newest() <= serial
+  claim (result is not none) == (old self).has_room_for(size)
+  claim if result is none { identical(self, old self) }
+  claim if result is some(span) {
+    span.size == size and span.serial == serial and @holds(span) and not (old self).holds(span)
+  }
+
+  claim every other: Span { other == result or @holds(other) == (old self).holds(other) }
+  claim if result is not none { @held_count() == (old self).held_count() + 1 }
+  claim if result is not none { @held_bytes() == (old self).held_bytes() + size }
+  claim @most_used() == max((old self).most_used(), @used())
+
+  proof frames_suffice(self)
+
   // A full stack is asked again and again, so this quick test comes first.
   if size > @spare { return none }
 
@@ -67,25 +105,47 @@ pub inline fn Stack.holds(self, span: Span) -> Bool {
     and @frames[span.slot] == Frame { serial: span.serial, offset: span.offset, size: span.size }
 }
 
-// The span has to be one that the stack holds.
 pub inline fn Stack.free(edit self, span: Span) {
-  @frames[span.slot].serial = 0
-  var depth: Size = @depth
+  proved require @holds(span)
+  claim @has_room_of(old self) and @most_used() == (old self).most_used()
+  claim every other: Span { @holds(other) == (other != span and (old self).holds(other)) }
+  claim @held_count() == (old self).held_count() - 1
+  claim @held_bytes() == (old self).held_bytes() - span.size
+  claim @newest() <= (old self).newest()
+
+  if span.slot + 1 < @depth {
+    @frames[span.slot].serial = 0
+    return
+  }
+
+  var depth: Size = span.slot
   while depth > 0 and @frames[depth - 1].serial == 0 { depth -= 1 }
   @shrink_to(depth)
 }
 
-pub fn Stack.reset(edit self) { @shrink_to(0) }
+pub fn Stack.reset(edit self) {
+  claim @has_room_of(old self) and @most_used() == (old self).most_used() and @is_empty()
+
+  @shrink_to(0)
+}
 
 // Gives back the space of the frames from this one up.
 inline fn Stack.shrink_to(edit self, depth: Size) {
+  proved require depth <= @depth and (depth == 0 or @frames[depth - 1].serial > 0)
+  claim @has_room_of(old self) and @most_used() == (old self).most_used()
+  claim @depth == depth and @frames == old @frames
+
   if depth >= @depth { return }
   @least_spare = min(@least_spare, @spare)
   @spare = @end_offset - @frames[depth].offset
   @depth = depth
 }
 
-pub fn Stack.high_water(self) -> Size { @room - min(@least_spare, @spare) }
+pub fn Stack.high_water(self) -> Size {
+  claim result == @most_used()
+
+  @room - min(@least_spare, @spare)
+}
 
 // Visits the spans that are held and are newer than a serial, newest first.
 pub inline fn Stack.each_after<E>(self, serial: Int, visit: fn(Span) fails E) fails E {
@@ -100,6 +160,16 @@ pub inline fn Stack.each_after<E>(self, serial: Int, visit: fn(Span) fails E) fa
 
 // Frees all the spans that are newer than a serial, and returns their number and their total size.
 pub fn Stack.rewind(edit self, serial: Int) -> (Int, Int) {
+  proved require serial >= 0
+  claim @has_room_of(old self) and @most_used() == (old self).most_used()
+  claim every span: Span {
+    @holds(span) == (span.serial <= serial and (old self).holds(span))
+  }
+
+  claim @held_count() == (old self).held_count() - result.0
+  claim @held_bytes() == (old self).held_bytes() - result.1
+  claim @newest() <= (old self).newest()
+
   var depth: Size = @depth, freed_already = 0, bytes = 0
   while depth > 0 {
     frame = @frames[depth - 1]
@@ -117,4 +187,81 @@ pub fn Stack.rewind(edit self, serial: Int) -> (Int, Int) {
   spans = @depth - depth - freed_already
   @shrink_to(depth)
   (spans, bytes)
+}
+
+pub spec fn Stack.is_empty(self) -> Bool { @depth == 0 }
+pub spec fn Stack.used(self) -> Int { @room - @spare }
+pub spec fn Stack.most_used(self) -> Int { max(@room - @least_spare, @used()) }
+pub spec fn Stack.held_count(self) -> Int { @frames[..@depth].count(frame => frame.serial > 0) }
+
+pub spec fn Stack.held_bytes(self) -> Int {
+  @frames[..@depth].sum(frame => if frame.serial > 0 { frame.size } else { 0 })
+}
+
+pub spec fn Stack.has_room_for(self, size: Int) -> Bool {
+  footprint(size, @padding) <= @spare and @depth < @max_spans
+}
+
+// The highest serial that it holds.
+pub spec fn Stack.newest(self) -> Int {
+  if @depth == 0 { 0 } else { @frames[@depth - 1].serial }
+}
+
+pub spec fn Stack.has_room_of(self, other: Stack) -> Bool {
+  @end_offset == other.end_offset
+    and @room == other.room
+    and @alignment == other.alignment
+    and @padding == other.padding
+    and @max_spans == other.max_spans
+}
+
+// The offset that a span would have if it started where this frame's ends.
+spec fn Stack.end_of(self, slot: Int) -> Int {
+  require 0 <= slot < @frames.size
+
+  @frames[slot].offset + footprint(@frames[slot].size, @padding)
+}
+
+spec fn Stack.is_place_of(self, slot: Int, offset: Int) -> Bool {
+  require 0 <= slot <= @frames.size
+
+  @end_offset - @room <= offset
+    and (@end_offset - offset) % @alignment == 0
+    and if slot == 0 {
+      offset == @end_offset - @room
+    } else {
+      0 <= offset - @end_of(slot - 1) < @alignment
+    }
+}
+
+spec fn Stack.least_footprint(self) -> Int { footprint(0, @padding).round_up(@alignment) }
+
+// A stack runs out of frames before it runs out of room only if max_spans limits them.
+proof fn frames_suffice(stack: Stack) {
+  claim if footprint(0, stack.padding) <= stack.spare and stack.depth < stack.max_spans {
+    stack.depth < stack.frames.size
+  }
+
+  least = stack.least_footprint()
+  takes_least_footprints(stack, stack.depth, stack.end_offset - stack.spare)
+  if footprint(0, stack.padding) <= stack.spare {
+    multiples_differ(stack.spare, least, stack.alignment)
+    prove (stack.depth + 1) * least <= stack.room
+  }
+}
+
+proof fn takes_least_footprints(stack: Stack, slot: Int, offset: Int) {
+  require 0 <= slot <= stack.depth, stack.is_place_of(slot, offset)
+  claim stack.end_offset - stack.room + slot * stack.least_footprint() <= offset
+
+  if slot > 0 {
+    below = stack.frames[slot - 1].offset
+    takes_least_footprints(stack, slot - 1, below)
+    multiples_differ(offset - below, stack.least_footprint(), stack.alignment)
+  }
+}
+
+proof fn multiples_differ(a: Int, b: Int, step: Int) {
+  require step > 0, a % step == 0, b % step == 0
+  claim a >= b or a + step <= b
 }

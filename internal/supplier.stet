@@ -32,6 +32,10 @@ pub fn Supplier.padding(self) -> Size { @placed.leaf.padding }
 
 // The size has to be one that the leaf serves. A front is known to be a stack.
 pub inline fn Supplier.allocate(edit self, size: Size, serial: Serial, is_front: Bool) -> Span? {
+  proved require @stack.newest() < serial
+  claim @stack.newest() <= serial
+  claim if result is none { identical(self, old self) }
+
   from_pool = if is_front { none } else { @pool.allocate(size, serial) }
   span = try (from_pool else @stack.allocate(size, serial))
   @live_blocks += 1
@@ -53,6 +57,8 @@ pub inline fn Supplier.free(edit self, span: Span) {
 
 // Frees all of a stack's spans that are newer than a serial.
 pub fn Supplier.rewind(edit self, serial: Int) {
+  proved require serial >= 0
+
   (spans, bytes) = @stack.rewind(serial)
   @live_blocks -= spans
   @live_bytes -= bytes
