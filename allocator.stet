@@ -44,7 +44,7 @@ pub unique type Allocator {
   last_serial: Int = 0,
 }
   claim @last_serial >= 0
-  claim every supplier in @suppliers { supplier.stack.newest() <= @last_serial }
+  claim every supplier in @suppliers { supplier.last_serial <= @last_serial }
 
 // Checks the tree, and gives it a region of zeros. Two allocators that have handed out the very
 // same block can only tell their blocks apart if they have different ids.

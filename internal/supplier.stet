@@ -12,9 +12,20 @@ pub type Supplier {
   pub readonly live_bytes: Int = 0,
   pub readonly stack: Stack,
   pub readonly placed: Placed,
+  pub readonly last_serial: ProofOnly<Int> = proof_only(0),
 }
+  claim @keeps_to_its_room()
+  claim @live_blocks == @pool.held_count() + @stack.held_count()
+  claim @live_bytes == @pool.held_bytes() + @stack.held_bytes()
+  claim @stack.newest() <= @last_serial
+  claim every span: Span { not @holds(span) or span.serial <= @last_serial }
+  claim every method {
+    @placed == old @placed and @most_used() == max((old self).most_used(), @used())
+  }
 
 pub fn Supplier.new(take placed: Placed) -> Supplier {
+  claim result.placed == placed and result.last_serial == 0 and result.most_used() == 0
+
   padding = placed.leaf.padding
   match placed.leaf.source {
     :stack(source) => {
@@ -32,14 +43,18 @@ pub fn Supplier.padding(self) -> Size { @placed.leaf.padding }
 
 // The size has to be one that the leaf serves. A front is known to be a stack.
 pub inline fn Supplier.allocate(edit self, size: Size, serial: Serial, is_front: Bool) -> Span? {
-  proved require @stack.newest() < serial
-  claim @stack.newest() <= serial
+  proved require @last_serial < serial
+  claim if @is_stack() or not is_front { (result is not none) == (old self).has_room_for(size) }
   claim if result is none { identical(self, old self) }
+  claim if result is some(span) {
+    span.size == size and span.serial == serial and @has_added(span, old self)
+  }
 
   from_pool = if is_front { none } else { @pool.allocate(size, serial) }
   span = try (from_pool else @stack.allocate(size, serial))
   @live_blocks += 1
   @live_bytes += size
+  @last_serial = proof_only(serial)
   span
 }
 
@@ -49,6 +64,8 @@ pub inline fn Supplier.holds(self, span: Span) -> Bool {
 
 pub inline fn Supplier.free(edit self, span: Span) {
   proved require @holds(span)
+  claim every other: Span { @holds(other) == (other != span and (old self).holds(other)) }
+  claim @live_blocks == old @live_blocks - 1 and @live_bytes == old @live_bytes - span.size
 
   if @pool.has_slot(span.slot) { @pool.free(span) } else { @stack.free(span) }
   @live_blocks -= 1
@@ -58,6 +75,11 @@ pub inline fn Supplier.free(edit self, span: Span) {
 // Frees all of a stack's spans that are newer than a serial.
 pub fn Supplier.rewind(edit self, serial: Int) {
   proved require serial >= 0
+  claim if @is_stack() {
+    every span: Span {
+      @holds(span) == (span.serial <= serial and (old self).holds(span))
+    }
+  }
 
   (spans, bytes) = @stack.rewind(serial)
   @live_blocks -= spans
@@ -73,4 +95,48 @@ pub fn Supplier.reset(edit self) {
   @live_bytes = 0
 }
 
-pub fn Supplier.high_water(self) -> Size { @pool.high_water() + @stack.high_water() }
+pub fn Supplier.high_water(self) -> Size {
+  claim result == @most_used()
+
+  @pool.high_water() + @stack.high_water()
+}
+
+pub spec fn Supplier.is_stack(self) -> Bool { @placed.leaf.source is :stack(_) }
+
+// The bytes of its room that can't be handed out now, and the most that there have been.
+pub spec fn Supplier.used(self) -> Int { @pool.held_count() * @pool.block_size + @stack.used() }
+
+pub spec fn Supplier.most_used(self) -> Int {
+  @pool.most_held() * @pool.block_size + @stack.most_used()
+}
+
+pub spec fn Supplier.has_room_for(self, size: Int) -> Bool {
+  if @is_stack() { @stack.has_room_for(size) } else { @live_blocks < @pool.block_count() }
+}
+
+// Whether it holds just what it did before, and this span too.
+pub spec fn Supplier.has_added(self, span: Span, before: Supplier) -> Bool {
+  not before.holds(span)
+    and @last_serial == span.serial
+    and @live_blocks == before.live_blocks + 1
+    and @live_bytes == before.live_bytes + span.size
+    and every other: Span { @holds(other) == (other == span or before.holds(other)) }
+}
+
+// The numbers that the pool and the stack keep for themselves are those of the leaf's room.
+spec fn Supplier.keeps_to_its_room(self) -> Bool {
+  room = @placed.end - @placed.start
+  match @placed.leaf.source {
+    :stack(source) => @pool.block_count() == 0
+      and @stack.end_offset == @placed.end + @placed.leaf.padding
+      and @stack.room == room
+      and @stack.padding == @placed.leaf.padding
+      and @stack.alignment == source.alignment
+      and @stack.max_spans == source.max_blocks
+    :pool(size) => @stack.room == 0
+      and @pool.first_offset == @placed.start + @placed.leaf.padding
+      and @pool.block_size == size
+      and size > 0
+      and @pool.block_count() == room / size
+  }
+}
