@@ -45,6 +45,7 @@ pub unique type Allocator {
 }
   claim @last_serial >= 0
   claim every supplier in @suppliers { supplier.last_serial <= @last_serial }
+  claim @table.is_for(@suppliers)
 
 // Checks the tree, and gives it a region of zeros. Two allocators that have handed out the very
 // same block can only tell their blocks apart if they have different ids.
@@ -75,19 +76,16 @@ pub fn build(root: Part, region_size: Size, needs: Needs = Needs {}, id: u32 = 0
 pub inline fn Allocator.allocate(edit self, size: Size) -> Block? {
   claim never allocates
 
+  // It comes from the first part that can serve it, and is refused only if none can.
+  spec first = (old @suppliers).find_where(supplier => supplier.can_serve(size))
+  claim if result is some(block) { first == Int(block.supplier) } else { first is none }
+
   serial = @last_serial + 1
-  block = try @table.dispatch(size, @suppliers.size, (leaf, is_front) => {
-    invariant identical(@suppliers, old @suppliers)
-
-    edit supplier = @suppliers[leaf]
-    padding = supplier.padding()
-    span = try supplier.allocate(size, serial, is_front)
-    if padding > 0 { write_guards(edit @memory, span, padding) }
-    Block { offset: span.offset, size, serial, slot: span.slot, supplier: leaf, owner: @id }
-  })
-
+  (leaf, span) = try @table.dispatch(edit @suppliers, size, serial)
   @last_serial = serial
-  block
+  padding = @suppliers[leaf].padding()
+  if padding > 0 { write_guards(edit @memory, span, padding) }
+  Block { offset: span.offset, size, serial, slot: span.slot, supplier: leaf, owner: @id }
 }
 
 // Returns a block to the part that supplied it. One whose guards are damaged stays allocated, so

@@ -5,15 +5,22 @@
 // The first leaf can be a front, which is asked before the lookup and has no routes. That suits a
 // stack at the head of a tree, which either serves most requests or is quick to refuse them.
 import ./outline { Sizes }
+import ./span { Serial, Span }
+import ./supplier { Supplier }
 
 // Sizes up to this find their routes by one lookup, if they aren't in the last class. The others
 // take a binary search.
 const largest_direct_size = 4096
 
-// `leaf` is the number of leaves in a route that refuses.
-type Route { leaf: u32, visits: Int = 0 }
+type Route {
+  leaf: u32,  // This is the number of leaves in a route that refuses.
+  visits: Int = 0,
+  // A request of these sizes comes here if no leaf before first_untried has served it.
+  sizes: ProofOnly<Sizes>,
+  first_untried: ProofOnly<Int>,
+}
 
-type Class { smallest: Size, first_route: Size, end_route: Size }
+type Class { sizes: Sizes, first_route: Size, end_route: Size }
 
 pub type Table {
   classes: List<Class>,
@@ -21,34 +28,52 @@ pub type Table {
   routes: List<Route>,
   front_limit: Int,  // The front serves the sizes below this. It's 0 if there's no front.
   front_answers: Int = 0,
+  pub readonly served: ProofOnly<List<Sizes>>,
+  pub readonly has_front: ProofOnly<Bool>,
 }
+  claim if @has_front {
+    @served.size > 0 and @served[0].low == 0 and @front_limit == @served[0].high + 1
+  } else {
+    @front_limit == 0
+  }
+  claim are_linked(@routes, @served)
+  claim every class in @classes { class.is_run_of(@routes, Int(@has_front), @served.size) }
+  claim cover_every_size(@classes)
+  claim every size, at in @direct { is_start(@routes, at, size, Int(@has_front)) }
 
-// `served` has the sizes that each leaf serves. A front's have to start at 0.
+// `served` has the sizes that each leaf serves.
 pub fn Table.new(served: [Sizes], has_front: Bool = false) -> Table {
-  front_limit = if has_front { served[0].high + 1 } else { 0 }
-  var table = Table { classes: [], direct: [], routes: [], front_limit }
-  for smallest in class_starts(served) {
-    first_route = table.routes.size
-    for leaf, sizes in served {
-      if leaf == 0 and has_front { continue }
-      if sizes.has(smallest) { table.routes.push(Route { leaf: u32(leaf) }) }
-    }
+  require not has_front or (served.size > 0 and served[0].low == 0)
+  claim result.served == served and result.has_front == has_front
 
-    table.routes.push(Route { leaf: u32(served.size) })
-    table.classes.push(Class { smallest, first_route, end_route: table.routes.size })
+  starts = class_starts(served)
+  var classes = List<Class>(), routes = List<Route>()
+  for index in 0..starts.size {
+    invariant classes.size == index and are_linked(routes, served)
+    invariant every at, class in classes { class.sizes == class_at(starts, at) }
+    invariant every class in classes { class.is_run_of(routes, Int(has_front), served.size) }
+
+    classes.push(add_routes(edit routes, served, Int(has_front), class_at(starts, index)))
   }
 
-  // The last class has no end, and is usually the sizes that nothing serves.
-  for at in 1..table.classes.size {
-    end = min(table.classes[at].smallest, largest_direct_size + 1)
-    if end == table.direct.size { break }
-    table.direct.grow_to(end, u32(table.classes[at - 1].first_route))
+  Table {
+    direct: direct_lookup(classes),
+    classes,
+    routes,
+    front_limit: if has_front { served[0].high + 1 } else { 0 },
+    served: proof_only(served),
+    has_front: proof_only(has_front),
   }
-
-  table
 }
 
 fn class_starts(served: [Sizes]) -> List<Size> {
+  claim result.size > 0 and result[0] == 0
+  claim every later in 0..result.size {
+    every earlier in 0..later { result[earlier] < result[later] }
+  }
+
+  claim every sizes in served { has_edges(result, sizes) }
+
   var starts: List<Size> = [0]
   for sizes in served {
     starts.push(sizes.low)
@@ -60,30 +85,133 @@ fn class_starts(served: [Sizes]) -> List<Size> {
   starts
 }
 
-fn search(classes: [Class], size: Size) -> Size {
-  classes[classes.partition_point(class => class.smallest <= size) - 1].first_route
+fn class_at(starts: [Size], index: Size) -> Sizes {
+  require index < starts.size
+
+  Sizes {
+    low: starts[index],
+    high: if index + 1 < starts.size { starts[index + 1] - 1 } else { Size.largest() },
+  }
 }
 
-// Offers a request to each leaf that serves its size, in order, and returns the first answer. The
-// caller passes the number of leaves, so that one test both ends the search and checks its index.
-// `ask` is given a leaf, and whether that's the front.
-pub inline fn Table.dispatch<Answer>(
+// Adds a class's run of routes, to the leaves from first_leaf on.
+fn add_routes(edit routes: List<Route>, served: [Sizes], first_leaf: Size, sizes: Sizes) -> Class {
+  proved require first_leaf <= served.size and are_linked(routes, served)
+  proved require every each in served { each.covers(sizes) or each.misses(sizes) }
+  claim (old routes).is_prefix_of(routes) and are_linked(routes, served)
+  claim result.sizes == sizes and result.is_run_of(routes, first_leaf, served.size)
+
+  first_route = routes.size
+  var untried: Size = first_leaf
+  while untried <= served.size {
+    invariant untried <= served.size + 1 and (old routes).is_prefix_of(routes)
+    invariant untried
+      == if routes.size == first_route { first_leaf } else { routes[routes.size - 1].leaf + 1 }
+    invariant every at in first_route..routes.size {
+      routes[at].sizes == sizes
+        and routes[at].skips_to_next_server(served)
+        and routes[at].first_untried
+          == if at == first_route { first_leaf } else { routes[at - 1].leaf + 1 }
+    }
+
+    leaf = next_server(served, untried, sizes)
+    routes.push(Route {
+      leaf: u32(leaf),
+      sizes: proof_only(sizes),
+      first_untried: proof_only(untried),
+    })
+
+    untried = leaf + 1
+  }
+
+  Class { sizes, first_route, end_route: routes.size }
+}
+
+// Returns the number of leaves if there's none.
+fn next_server(served: [Sizes], from: Size, sizes: Sizes) -> Size {
+  require from <= served.size
+  claim from <= result <= served.size and (result == served.size or served[result].covers(sizes))
+  claim every leaf in from..result { not served[leaf].covers(sizes) }
+
+  for leaf in from..served.size {
+    if served[leaf].covers(sizes) { return leaf }
+  }
+
+  served.size
+}
+
+// It leaves out the last class, which has no end and is usually the sizes that nothing serves.
+fn direct_lookup(classes: [Class]) -> List<u32> {
+  proved require cover_every_size(classes)
+  claim every size, at in result {
+    any class in classes { class.sizes.has(size) and class.first_route == at }
+  }
+
+  var direct = List<u32>()
+  for index in 0..classes.size - 1 {
+    invariant direct.size >= min(classes[index].sizes.low, largest_direct_size + 1)
+
+    class = classes[index]
+    direct.grow_to(min(class.sizes.high, largest_direct_size) + 1, u32(class.first_route))
+  }
+
+  direct
+}
+
+fn search(classes: [Class], size: Size) -> Size {
+  proved require cover_every_size(classes)
+  claim any class in classes { class.sizes.has(size) and class.first_route == result }
+
+  classes[classes.partition_point(class => class.sizes.low <= size) - 1].first_route
+}
+
+// Offers a request to each leaf that serves its size, in order, and returns the first that has
+// room, with its span.
+pub inline fn Table.dispatch(
   edit self,
+  edit suppliers: List<Supplier>,
   size: Size,
-  leaf_count: Size,
-  ask: fn(u32, Bool) -> Answer?,
-) -> Answer? {
-  if size < @front_limit and ask(0, true) is some(answer) {
+  serial: Serial,
+) -> (u32, Span)? {
+  proved require @is_for(suppliers)
+  proved require every supplier in suppliers { supplier.last_serial < serial }
+  claim @served == old @served
+    and @has_front == old @has_front
+    and suppliers.size == old suppliers.size
+  claim if result is none {
+    identical(suppliers, old suppliers)
+      and every supplier in suppliers { not supplier.can_serve(size) }
+  }
+
+  claim if result is some((leaf, span)) {
+    leaf < suppliers.size
+      and (old suppliers)[leaf].can_serve(size)
+      and (every earlier in 0..leaf { not (old suppliers)[earlier].can_serve(size) })
+      and (every other, supplier in suppliers {
+        other == leaf or identical(supplier, (old suppliers)[other])
+      })
+      and suppliers[leaf].has_added(span, (old suppliers)[leaf])
+      and span.size == size
+      and span.serial == serial
+  }
+
+  if size < @front_limit and suppliers[0].allocate(size, serial, is_front: true) is some(span) {
     @front_answers += 1
-    return answer
+    return (0, span)
   }
 
   var at: Int = if size < @direct.size { @direct[size] } else { search(@classes, size) }
   loop {
+    invariant identical(suppliers, old suppliers) and differ_only_in_visits(@routes, old @routes)
+    invariant 0 <= at < @routes.size and @routes[at].sizes.has(size)
+    invariant every tried, supplier in suppliers {
+      tried >= @routes[at].first_untried or not supplier.can_serve(size)
+    }
+
     @routes[at].visits += 1
     leaf = @routes[at].leaf
-    if leaf >= leaf_count { return none }
-    if ask(leaf, false) is some(answer) { return answer }
+    if leaf >= suppliers.size { return none }
+    if suppliers[leaf].allocate(size, serial, is_front: false) is some(span) { return (leaf, span) }
     at += 1
   }
 }
@@ -94,10 +222,66 @@ pub inline fn Table.dispatch<Answer>(
 pub fn Table.requests_reaching(self, leaf: Size, sizes: Sizes) -> Int {
   var total = if leaf == 0 { @front_answers } else { 0 }
   for class in @classes {
-    if not sizes.has(class.smallest) { continue }
+    if not sizes.covers(class.sizes) { continue }
     routes = @routes[class.first_route..class.end_route]
     total += routes[routes.partition_point(route => route.leaf < leaf)].visits
   }
 
   total
+}
+
+pub spec fn Table.is_for(self, suppliers: [Supplier]) -> Bool {
+  @served.size == suppliers.size
+    and (every leaf, supplier in suppliers { supplier.placed.sizes() == @served[leaf] })
+    and (not @has_front or suppliers[0].is_stack())
+}
+
+spec fn Route.skips_to_next_server(self, served: [Sizes]) -> Bool {
+  0 <= @first_untried <= @leaf <= served.size
+    and (every skipped in @first_untried..Int(@leaf) { served[skipped].misses(@sizes) })
+    and (@leaf == served.size or served[@leaf].covers(@sizes))
+}
+
+// Each route that leads to a leaf is followed by the one to take if that leaf refuses.
+spec fn are_linked(routes: [Route], served: [Sizes]) -> Bool {
+  every at, route in routes {
+    route.skips_to_next_server(served)
+      and if route.leaf < served.size {
+        at + 1 < routes.size
+          and routes[at + 1].sizes == route.sizes
+          and routes[at + 1].first_untried == route.leaf + 1
+      }
+  }
+}
+
+spec fn Class.is_run_of(self, routes: [Route], first_leaf: Int, leaf_count: Int) -> Bool {
+  @first_route < @end_route <= routes.size
+    and routes[@first_route].first_untried == first_leaf
+    and routes[@end_route - 1].leaf == leaf_count
+    and every at in @first_route..@end_route { routes[at].sizes == @sizes }
+}
+
+spec fn is_start(routes: [Route], at: Int, size: Int, first_leaf: Int) -> Bool {
+  0 <= at < routes.size
+    and routes[at].sizes.low <= size <= routes[at].sizes.high
+    and routes[at].first_untried == first_leaf
+}
+
+spec fn cover_every_size(classes: [Class]) -> Bool {
+  classes.size > 0
+    and classes[0].sizes.low == 0
+    and classes[classes.size - 1].sizes.high == Size.largest()
+    and every at in 1..classes.size { classes[at].sizes.low == classes[at - 1].sizes.high + 1 }
+}
+
+spec fn has_edges(starts: [Int], sizes: Sizes) -> Bool {
+  starts.has(sizes.low) and (sizes.high >= Size.largest() or starts.has(sizes.high + 1))
+}
+
+spec fn differ_only_in_visits(a: [Route], b: [Route]) -> Bool {
+  a.size == b.size and every at in 0..a.size {
+    a[at].leaf == b[at].leaf
+      and a[at].sizes == b[at].sizes
+      and a[at].first_untried == b[at].first_untried
+  }
 }

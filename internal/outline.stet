@@ -8,6 +8,8 @@ pub data Sizes { low: Int, high: Int }
 
 pub fn Sizes.has(self, size: Int) -> Bool { @low <= size <= @high }
 pub fn Sizes.is_empty(self) -> Bool { @low > @high }
+pub fn Sizes.covers(self, other: Sizes) -> Bool { @low <= other.low and other.high <= @high }
+pub spec fn Sizes.misses(self, other: Sizes) -> Bool { @high < other.low or other.high < @low }
 pub fn Sizes.up_to(self, limit: Int) -> Sizes { Sizes { low: @low, high: min(@high, limit) } }
 pub fn Sizes.above(self, limit: Int) -> Sizes { Sizes { low: max(@low, limit + 1), high: @high } }
 

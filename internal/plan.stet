@@ -30,6 +30,13 @@ pub fn Plan.of(root: Part, region_size: Size, needs: Needs) -> Plan fails Misfit
     }
   }
 
+  claim if succeeds {
+    every later, placed in result.places {
+      placed.start < placed.end <= region_size
+        and every earlier in 0..later { result.places[earlier].end <= placed.start }
+    }
+  }
+
   if not needs.alignment.is_power_of_two() { fail :bad_declared_alignment(needs.alignment) }
   outline = Outline.of(root)
   for leaf in outline.leaves {

@@ -41,10 +41,10 @@ pub fn Supplier.new(take placed: Placed) -> Supplier {
 
 pub fn Supplier.padding(self) -> Size { @placed.leaf.padding }
 
-// The size has to be one that the leaf serves. A front is known to be a stack.
 pub inline fn Supplier.allocate(edit self, size: Size, serial: Serial, is_front: Bool) -> Span? {
-  proved require @last_serial < serial
-  claim if @is_stack() or not is_front { (result is not none) == (old self).has_room_for(size) }
+  proved require @last_serial < serial and @placed.sizes().has(size)
+  proved require @is_stack() or not is_front
+  claim (result is not none) == (old self).has_room_for(size)
   claim if result is none { identical(self, old self) }
   claim if result is some(span) {
     span.size == size and span.serial == serial and @has_added(span, old self)
@@ -114,9 +114,14 @@ pub spec fn Supplier.has_room_for(self, size: Int) -> Bool {
   if @is_stack() { @stack.has_room_for(size) } else { @live_blocks < @pool.block_count() }
 }
 
+pub spec fn Supplier.can_serve(self, size: Size) -> Bool {
+  @placed.sizes().has(size) and @has_room_for(size)
+}
+
 // Whether it holds just what it did before, and this span too.
 pub spec fn Supplier.has_added(self, span: Span, before: Supplier) -> Bool {
   not before.holds(span)
+    and @placed == before.placed
     and @last_serial == span.serial
     and @live_blocks == before.live_blocks + 1
     and @live_bytes == before.live_bytes + span.size
