@@ -42,10 +42,21 @@ pub unique type Allocator {
   table: Table,
   suppliers: List<Supplier>,
   last_serial: Int = 0,
+  places: ProofOnly<List<Placed>>,
 }
   claim @last_serial >= 0
   claim every supplier in @suppliers { supplier.last_serial <= @last_serial }
   claim @table.is_for(@suppliers)
+  claim are_sound_rooms(@places, @memory.size, @promises.alignment)
+  claim @suppliers.size == @places.size
+  claim every leaf, supplier in @suppliers { supplier.placed == @places[leaf] }
+  // The rooms never move, and a block that has been freed is never held again.
+  claim every method except [bytes, region] {
+    @places == old @places and identical(@promises, old @promises)
+  }
+  claim every method except [bytes, region] {
+    every block: Block { not (old self).is_stale(block) or @is_stale(block) }
+  }
 
 // Checks the tree, and gives it a region of zeros. Two allocators that have handed out the very
 // same block can only tell their blocks apart if they have different ids.
@@ -56,8 +67,10 @@ pub fn build(root: Part, region_size: Size, needs: Needs = Needs {}, id: u32 = 0
     result.promises.alignment >= needs.alignment and root.can_align(result.promises.alignment, 0)
   }
 
+  claim if succeeds { result.promises.alignment % needs.alignment == 0 }
+  claim if succeeds { result.memory.size == region_size }
   claim if succeeds {
-    result.memory.size == region_size and result.has_sound_rooms()
+    every block: Block { not result.holds(block) }
   }
 
   checked = Plan.of(root, region_size, needs)
@@ -69,6 +82,7 @@ pub fn build(root: Part, region_size: Size, needs: Needs = Needs {}, id: u32 = 0
     nodes: checked.nodes,
     table: Table.new(checked.places.map(placed => placed.sizes()), starts_with_stack),
     suppliers: checked.places.map(placed => Supplier.new(placed)),
+    places: proof_only(checked.places),
   }
 }
 
@@ -80,12 +94,55 @@ pub inline fn Allocator.allocate(edit self, size: Size) -> Block? {
   spec first = (old @suppliers).find_where(supplier => supplier.can_serve(size))
   claim if result is some(block) { first == Int(block.supplier) } else { first is none }
 
+  // The block is new, it names the one part that changed, and no other block comes or goes.
+  claim if result is some(block) {
+    block.size == size
+      and not (old self).holds(block)
+      and block.serial > old @last_serial
+      and every leaf, supplier in @suppliers {
+        leaf == block.supplier or identical(supplier, (old @suppliers)[leaf])
+      }
+  }
+
+  claim every other: Block {
+    @holds(other) == (other == result or (old self).holds(other))
+  }
+
+  claim if result is none {
+    identical(@suppliers, old @suppliers) and @memory == old @memory
+  }
+
+  // Its guards are whole, and they're the only bytes that are written.
+  claim if result is some(block) {
+    @has_sound_guards(block)
+      and differ_only_in_guards(old @memory, @memory, block.offset, size, @padding_of(block))
+  }
+
+  claim if result is some(block) { block.offset % @promises.alignment == 0 }
+  claim if result is some(block) { @is_in_its_room(block) }
+  claim every other: Block {
+    if result is some(block) and (old self).holds(other) { @are_apart(block, other) }
+  }
+
   serial = @last_serial + 1
   (leaf, span) = try @table.dispatch(edit @suppliers, size, serial)
   @last_serial = serial
   padding = @suppliers[leaf].padding()
   if padding > 0 { write_guards(edit @memory, span, padding) }
-  Block { offset: span.offset, size, serial, slot: span.slot, supplier: leaf, owner: @id }
+  block = Block { offset: span.offset, size, serial, slot: span.slot, supplier: leaf, owner: @id }
+  prove every other: Block { @holds(other) == (other == block or (old self).holds(other)) } by {
+    adds_no_other((old @suppliers)[leaf], @suppliers[leaf], span, other.span())
+  }
+
+  proof block_is_aligned(self, block)
+  proof block_is_in_its_room(self, block)
+  prove every other: Block {
+    if other != block and @holds(other) { @are_apart(block, other) }
+  } by {
+    blocks_are_apart(self, block, other)
+  }
+
+  block
 }
 
 // Returns a block to the part that supplied it. One whose guards are damaged stays allocated, so
@@ -97,7 +154,7 @@ pub inline fn Allocator.free(edit self, block: Block) fails Fault {
 
   // Its own supplier takes it back, and nothing happens to any other part or block.
   claim if succeeds {
-    not @holds(block)
+    @is_stale(block)
       and @suppliers[block.supplier].live_blocks == old @suppliers[block.supplier].live_blocks - 1
   }
 
@@ -114,6 +171,8 @@ pub inline fn Allocator.free(edit self, block: Block) fails Fault {
 
 // Makes the checks that `free` does, without freeing the block.
 pub inline fn Allocator.check(self, block: Block) fails Fault {
+  claim succeeds == (@holds(block) and @has_sound_guards(block))
+
   if not @holds(block) { fail :not_held }
   padding = @suppliers[block.supplier].padding()
   if padding > 0 and find_damage(@memory, block.span(), padding) is some(offset) {
@@ -144,24 +203,11 @@ pub fn Allocator.region(self) -> edit [u8] { @memory[..] }
 
 // The name of the stack or the pool that supplied a block.
 pub fn Allocator.supplier_of(self, block: Block) -> Str fails Fault {
+  claim succeeds == @holds(block)
+  claim if succeeds { result == @places[block.supplier].leaf.name }
+
   if not @holds(block) { fail :not_held }
   @suppliers[block.supplier].placed.leaf.name
-}
-
-// Each room is inside the region, starts with the promised alignment, and is apart from the others.
-spec fn Allocator.has_sound_rooms(self) -> Bool {
-  every leaf, supplier in @suppliers {
-    supplier.placed.start < supplier.placed.end <= @memory.size
-      and supplier.placed.start % @promises.alignment == 0
-      and every earlier in 0..leaf { @suppliers[earlier].placed.end <= supplier.placed.start }
-  }
-}
-
-spec fn Allocator.has_sound_guards(self, block: Block) -> Bool {
-  padding = @suppliers[block.supplier].padding()
-  end = block.offset + block.size
-  (every at in block.offset - padding..block.offset { @memory[at] == guard_byte })
-    and every at in end..end + padding { @memory[at] == guard_byte }
 }
 
 fn Block.span(self) -> Span {

@@ -2,16 +2,19 @@
 
 pub module
 
-part allocator, marks, usage
+part allocator, marks, rules, usage
 
 import unicode
 import ./internal/dispatch { Table }
-import ./internal/guard { find_damage, guard_byte, write_guards }
+import ./internal/guard { are_intact, differ_only_in_guards, find_damage, write_guards }
+import ./internal/layout { Placed }
 import ./internal/misfit
 import ./internal/outline { Node }
 import ./internal/plan { Plan }
-import ./internal/span { Serial, Span }
-import ./internal/supplier { Supplier }
+import ./internal/span { Serial, Span, footprint }
+import ./internal/supplier {
+  Supplier, adds_no_other, span_is_aligned, span_is_in_room, spans_are_apart,
+}
 import ./internal/tree
 
 pub type Part = tree.Part

@@ -22,6 +22,10 @@ pub fn Plan.of(root: Part, region_size: Size, needs: Needs) -> Plan fails Misfit
   claim if succeeds { root.can_align(result.promises.alignment, 0) }
   claim if succeeds { result.promises.alignment >= needs.alignment }
   claim if succeeds {
+    needs.alignment > 0 and result.promises.alignment % needs.alignment == 0
+  }
+
+  claim if succeeds {
     every placed in result.places {
       placed.leaf.delivers(needs.alignment)
         and placed.leaf.delivers(result.promises.alignment)
@@ -58,6 +62,7 @@ pub fn Plan.of(root: Part, region_size: Size, needs: Needs) -> Plan fails Misfit
 // Doubles an alignment for as long as every leaf delivers it.
 fn best_alignment(leaves: [Leaf], known: Size) -> Size {
   require known > 0
+  claim result % known == 0
 
   var alignment = known
   while alignment < Size.largest() and leaves.all(leaf => leaf.delivers(alignment * 2)) {

@@ -1,7 +1,7 @@
 // A leaf at run time.
 import ./layout { Placed }
 import ./pool { Pool }
-import ./span { Serial, Span }
+import ./span { Serial, Span, footprint }
 import ./stack { Stack }
 
 // A leaf has both a pool and a stack, and the one that it doesn't use has no room. That one holds
@@ -18,13 +18,18 @@ pub type Supplier {
   claim @live_blocks == @pool.held_count() + @stack.held_count()
   claim @live_bytes == @pool.held_bytes() + @stack.held_bytes()
   claim @stack.newest() <= @last_serial
-  claim every span: Span { not @holds(span) or span.serial <= @last_serial }
+  claim every span: Span {
+    if @holds(span) {
+      span.serial <= @last_serial and @placed.sizes().has(span.size)
+    }
+  }
   claim every method {
     @placed == old @placed and @most_used() == max((old self).most_used(), @used())
   }
 
 pub fn Supplier.new(take placed: Placed) -> Supplier {
   claim result.placed == placed and result.last_serial == 0 and result.most_used() == 0
+  claim result.live_blocks == 0 and every span: Span { not result.holds(span) }
 
   padding = placed.leaf.padding
   match placed.leaf.source {
@@ -144,4 +149,33 @@ spec fn Supplier.keeps_to_its_room(self) -> Bool {
       and size > 0
       and @pool.block_count() == room / size
   }
+}
+
+pub proof fn span_is_in_room(supplier: Supplier, span: Span) {
+  require supplier.holds(span)
+
+  spec start = span.offset - supplier.padding()
+  claim supplier.placed.start <= start
+    and start + footprint(span.size, supplier.padding()) <= supplier.placed.end
+}
+
+pub proof fn spans_are_apart(supplier: Supplier, a: Span, b: Span) {
+  require supplier.holds(a), supplier.holds(b), a != b
+  claim a.offset + footprint(a.size, supplier.padding()) <= b.offset
+    or b.offset + footprint(b.size, supplier.padding()) <= a.offset
+}
+
+pub proof fn span_is_aligned(supplier: Supplier, span: Span, alignment: Size) {
+  require supplier.holds(span),
+    supplier.placed.leaf.delivers(alignment),
+    supplier.placed.start % alignment == 0
+  claim span.offset % alignment == 0
+
+  prove (span.offset - supplier.padding() - supplier.placed.start) % supplier.placed.leaf.grain()
+    == 0
+}
+
+pub proof fn adds_no_other(before: Supplier, after: Supplier, span: Span, other: Span) {
+  require after.has_added(span, before)
+  claim after.holds(other) == (other == span or before.holds(other))
 }

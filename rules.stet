@@ -1,0 +1,79 @@
+// What's true of the blocks that any allocator holds, whatever calls led to it.
+part of allockit
+
+// A block and its guards lie in the room of the part that it names as its supplier.
+pub proof fn block_is_in_its_room(allocator: Allocator, block: Block) {
+  require allocator.holds(block)
+  claim allocator.is_in_its_room(block)
+
+  span_is_in_room(allocator.suppliers[block.supplier], block.span())
+}
+
+pub proof fn block_is_aligned(allocator: Allocator, block: Block) {
+  require allocator.holds(block)
+  claim block.offset % allocator.promises.alignment == 0
+
+  span_is_aligned(allocator.suppliers[block.supplier], block.span(), allocator.promises.alignment)
+}
+
+pub proof fn blocks_are_apart(allocator: Allocator, a: Block, b: Block) {
+  require allocator.holds(a), allocator.holds(b), a != b
+  claim allocator.are_apart(a, b)
+
+  if a.supplier == b.supplier {
+    spans_are_apart(allocator.suppliers[a.supplier], a.span(), b.span())
+  } else {
+    block_is_in_its_room(allocator, a)
+    block_is_in_its_room(allocator, b)
+  }
+}
+
+// `bytes` lends a place, so it can't have claims of its own.
+pub proof fn only_a_held_block_has_bytes(allocator: Allocator, block: Block) {
+  claim (allocator.bytes(block) succeeds) == allocator.holds(block)
+  claim if allocator.holds(block) {
+    allocator.bytes(block) == allocator.memory[block.offset..block.offset + block.size]
+  }
+
+  if allocator.holds(block) { block_is_in_its_room(allocator, block) }
+}
+
+spec fn Allocator.is_in_its_room(self, block: Block) -> Bool {
+  room = @places[block.supplier]
+  room.start <= @start_of(block) and @end_of(block) <= room.end <= @memory.size
+}
+
+// Whether two blocks share no byte, counting their guards.
+spec fn Allocator.are_apart(self, a: Block, b: Block) -> Bool {
+  @end_of(a) <= @start_of(b) or @end_of(b) <= @start_of(a)
+}
+
+// Where a block starts and ends, counting its guards.
+spec fn Allocator.start_of(self, block: Block) -> Int { block.offset - @padding_of(block) }
+
+spec fn Allocator.end_of(self, block: Block) -> Int {
+  @start_of(block) + footprint(block.size, @padding_of(block))
+}
+
+spec fn Allocator.padding_of(self, block: Block) -> Int {
+  @suppliers[block.supplier].placed.leaf.padding
+}
+
+spec fn Allocator.has_sound_guards(self, block: Block) -> Bool {
+  are_intact(@memory, block.offset, block.size, @padding_of(block))
+}
+
+// A block that has been freed. Its serial is used up, so it can't be handed out again.
+spec fn Allocator.is_stale(self, block: Block) -> Bool {
+  block.serial <= @last_serial and not @holds(block)
+}
+
+// Each room is inside the region, can give its blocks the alignment, and is apart from the others.
+spec fn are_sound_rooms(places: [Placed], region_size: Int, alignment: Size) -> Bool {
+  alignment > 0 and every leaf, placed in places {
+    placed.start < placed.end <= region_size
+      and placed.leaf.delivers(alignment)
+      and placed.start % alignment == 0
+      and every earlier in 0..leaf { places[earlier].end <= placed.start }
+  }
+}
