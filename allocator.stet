@@ -50,9 +50,15 @@ pub unique type Allocator {
   claim are_sound_rooms(@places, @memory.size, @promises.alignment)
   claim @suppliers.size == @places.size
   claim every leaf, supplier in @suppliers { supplier.placed == @places[leaf] }
+  claim every operation in @promises.operations {
+    every placed in @places { placed.leaf.offers(operation) }
+  }
   // The rooms never move, and a block that has been freed is never held again.
   claim every method except [bytes, region] {
-    @places == old @places and identical(@promises, old @promises)
+    @places == old @places
+      and @id == old @id
+      and @last_serial >= old @last_serial
+      and identical(@promises, old @promises)
   }
   claim every method except [bytes, region] {
     every block: Block { not (old self).is_stale(block) or @is_stale(block) }
@@ -129,7 +135,7 @@ pub inline fn Allocator.allocate(edit self, size: Size) -> Block? {
   @last_serial = serial
   padding = @suppliers[leaf].padding()
   if padding > 0 { write_guards(edit @memory, span, padding) }
-  block = Block { offset: span.offset, size, serial, slot: span.slot, supplier: leaf, owner: @id }
+  block = Block.of(span, leaf, @id)
   prove every other: Block { @holds(other) == (other == block or (old self).holds(other)) } by {
     adds_no_other((old @suppliers)[leaf], @suppliers[leaf], span, other.span())
   }
@@ -208,6 +214,17 @@ pub fn Allocator.supplier_of(self, block: Block) -> Str fails Fault {
 
   if not @holds(block) { fail :not_held }
   @suppliers[block.supplier].placed.leaf.name
+}
+
+fn Block.of(span: Span, supplier: u32, owner: u32) -> Block {
+  Block {
+    offset: span.offset,
+    size: span.size,
+    serial: span.serial,
+    slot: span.slot,
+    supplier,
+    owner,
+  }
 }
 
 fn Block.span(self) -> Span {

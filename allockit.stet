@@ -13,7 +13,7 @@ import ./internal/outline { Node }
 import ./internal/plan { Plan }
 import ./internal/span { Serial, Span, footprint }
 import ./internal/supplier {
-  Supplier, adds_no_other, span_is_aligned, span_is_in_room, spans_are_apart,
+  Supplier, adds_no_other, keeps_only_older, span_is_aligned, span_is_in_room, spans_are_apart,
 }
 import ./internal/tree
 

@@ -6,6 +6,14 @@ pub type Mark { last_serial: Int, owner: u32 }
   claim @last_serial >= 0
 
 pub fn Allocator.mark(self) -> Mark fails Fault {
+  claim succeeds == @promises.operations.has(:rewind)
+
+  // No block so far is after the mark, and `allocate` gives each later one a higher serial.
+  claim if succeeds { result.last_serial == @last_serial and result.owner == @id }
+  claim if succeeds {
+    every block: Block { not (@holds(block) and block.is_after(result)) }
+  }
+
   if not @promises.operations.has(:rewind) { fail :not_promised(:rewind) }
   Mark { last_serial: @last_serial, owner: @id }
 }
@@ -14,19 +22,65 @@ pub fn Allocator.mark(self) -> Mark fails Fault {
 pub fn Allocator.rewind(edit self, mark: Mark) fails Fault {
   claim never allocates
   claim if fails { identical(self, old self) }
+  claim succeeds == (old self).can_rewind_to(mark)
+  claim @memory == old @memory
+  claim if succeeds {
+    every block: Block {
+      @holds(block) == ((old self).holds(block) and not block.is_after(mark))
+    }
+  }
 
   if not @promises.operations.has(:rewind) { fail :not_promised(:rewind) }
   if mark.owner != @id { fail :foreign_mark }
 
-  for supplier in @suppliers {
-    padding = supplier.padding()
-    if padding == 0 { continue }
-    supplier.stack.each_after(mark.last_serial, span => {
-      if find_damage(@memory, span, padding) is some(offset) { fail Fault.overrun(offset) }
-    })
+  if @find_damage_after(mark) is some(offset) { fail :overrun(offset) }
+
+  for leaf, edit supplier in @suppliers {
+    invariant @suppliers.size == old @suppliers.size
+    invariant every done in 0..leaf {
+      @suppliers[done].has_rewound(mark.last_serial, (old @suppliers)[done])
+    }
+
+    invariant every later in leaf..@suppliers.size {
+      identical(@suppliers[later], (old @suppliers)[later])
+    }
+
+    supplier.rewind(mark.last_serial)
   }
 
-  for edit supplier in @suppliers { supplier.rewind(mark.last_serial) }
+  prove every block: Block {
+    if block.supplier < @suppliers.size {
+      @holds(block) == ((old self).holds(block) and not block.is_after(mark))
+    }
+  } by {
+    keeps_only_older(
+      (old @suppliers)[block.supplier],
+      @suppliers[block.supplier],
+      mark.last_serial,
+      block.span(),
+    )
+  }
+}
+
+fn Allocator.find_damage_after(self, mark: Mark) -> Size? {
+  proved require @promises.operations.has(:rewind)
+  claim (result is none) == @is_intact_after(mark)
+
+  for leaf, supplier in @suppliers {
+    invariant every block: Block {
+      if block.supplier < leaf and @holds(block) and block.is_after(mark) {
+        @has_sound_guards(block)
+      }
+    }
+
+    if supplier.padding() == 0 { continue }
+    if supplier.stack.find_damage_after(mark.last_serial, @memory) is some(offset) {
+      proof stack_is_intact(self, mark, leaf)
+      return offset
+    }
+  }
+
+  none
 }
 
 // Frees every block, in any tree. It doesn't check guards, so it's the way to recover from an
@@ -34,6 +88,41 @@ pub fn Allocator.rewind(edit self, mark: Mark) fails Fault {
 pub fn Allocator.reset(edit self) {
   claim never allocates
   claim every block: Block { not @holds(block) }
+  claim @memory == old @memory
 
   for edit supplier in @suppliers { supplier.reset() }
+}
+
+spec fn Block.is_after(self, mark: Mark) -> Bool { @serial > mark.last_serial }
+
+spec fn Allocator.can_rewind_to(self, mark: Mark) -> Bool {
+  @promises.operations.has(:rewind) and mark.owner == @id and @is_intact_after(mark)
+}
+
+spec fn Allocator.is_intact_after(self, mark: Mark) -> Bool {
+  every block: Block {
+    if @holds(block) and block.is_after(mark) { @has_sound_guards(block) }
+  }
+}
+
+proof fn stack_is_intact(allocator: Allocator, mark: Mark, leaf: Size) {
+  require leaf < allocator.suppliers.size, allocator.suppliers[leaf].is_stack()
+
+  spec stack = allocator.suppliers[leaf].stack
+  claim if allocator.is_intact_after(mark) {
+    stack.is_intact_after(mark.last_serial, allocator.memory)
+  }
+
+  prove every span: Span {
+    if allocator.is_intact_after(mark) and stack.holds(span) and span.serial > mark.last_serial {
+      are_intact(allocator.memory, span.offset, span.size, stack.padding)
+    }
+  } by {
+    block_is_intact(allocator, mark, Block.of(span, u32(leaf), allocator.id))
+  }
+}
+
+proof fn block_is_intact(allocator: Allocator, mark: Mark, block: Block) {
+  require allocator.is_intact_after(mark), allocator.holds(block), block.is_after(mark)
+  claim allocator.has_sound_guards(block)
 }

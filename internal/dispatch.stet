@@ -36,7 +36,7 @@ pub type Table {
   } else {
     @front_limit == 0
   }
-  claim are_linked(@routes, @served)
+  claim @served.size < 1 << 32 and are_linked(@routes, @served)
   claim every class in @classes { class.is_run_of(@routes, Int(@has_front), @served.size) }
   claim cover_every_size(@classes)
   claim every size, at in @direct { is_start(@routes, at, size, Int(@has_front)) }

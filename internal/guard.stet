@@ -36,8 +36,8 @@ pub inline fn find_damage(memory: [u8], span: Span, padding: Size) -> Size? {
 }
 
 pub spec fn are_intact(memory: [u8], offset: Int, size: Int, padding: Int) -> Bool {
-  (every at in offset - padding..offset { memory[at] == guard_byte })
-    and every at in offset + size..offset + size + padding { memory[at] == guard_byte }
+  (every at in offset - padding..offset { memory.get(at) == guard_byte })
+    and every at in offset + size..offset + size + padding { memory.get(at) == guard_byte }
 }
 
 pub spec fn differ_only_in_guards(a: [u8], b: [u8], offset: Int, size: Int, padding: Int) -> Bool {

@@ -41,6 +41,13 @@ pub fn Plan.of(root: Part, region_size: Size, needs: Needs) -> Plan fails Misfit
     }
   }
 
+  claim if succeeds {
+    every operation: Operation {
+      result.promises.operations.has(operation)
+        == every placed in result.places { placed.leaf.offers(operation) }
+    }
+  }
+
   if not needs.alignment.is_power_of_two() { fail :bad_declared_alignment(needs.alignment) }
   outline = Outline.of(root)
   for leaf in outline.leaves {

@@ -1,5 +1,6 @@
 // Hands out spans of any size, one above another. They may be freed in any order, but a span's
 // space only comes back once all those above it are freed too.
+import ./guard { are_intact, find_damage }
 import ./span { Serial, Span, footprint }
 
 // The serial is 0 once the span is freed.
@@ -147,15 +148,28 @@ pub fn Stack.high_water(self) -> Size {
   @room - min(@least_spare, @spare)
 }
 
-// Visits the spans that are held and are newer than a serial, newest first.
-pub inline fn Stack.each_after<E>(self, serial: Int, visit: fn(Span) fails E) fails E {
-  for slot, frame in reverse @frames[..@depth] {
+// Checks the guards of the spans that are newer than a serial, newest first.
+pub fn Stack.find_damage_after(self, serial: Int, memory: [u8]) -> Size? {
+  require serial >= 0
+  claim (result is none) == @is_intact_after(serial, memory)
+
+  for slot in reverse 0..@depth {
+    invariant every above in slot..@depth {
+      frame = @frames[above]
+      frame.serial <= serial or are_intact(memory, frame.offset, frame.size, @padding)
+    }
+
+    frame = @frames[slot]
     if frame.serial > serial {
-      visit(Span { slot, serial: frame.serial, offset: frame.offset, size: frame.size })
+      span = Span { slot, serial: frame.serial, offset: frame.offset, size: frame.size }
+      prove @holds(span)
+      if find_damage(memory, span, @padding) is some(offset) { return offset }
     } else if frame.serial != 0 {
-      return
+      break
     }
   }
+
+  none
 }
 
 // Frees all the spans that are newer than a serial, and returns their number and their total size.
@@ -200,6 +214,14 @@ pub spec fn Stack.held_bytes(self) -> Int {
 
 pub spec fn Stack.has_room_for(self, size: Int) -> Bool {
   footprint(size, @padding) <= @spare and @depth < @max_spans
+}
+
+pub spec fn Stack.is_intact_after(self, serial: Int, memory: [u8]) -> Bool {
+  every span: Span {
+    if @holds(span) and span.serial > serial {
+      are_intact(memory, span.offset, span.size, @padding)
+    }
+  }
 }
 
 // The highest serial that it holds.

@@ -80,11 +80,7 @@ pub inline fn Supplier.free(edit self, span: Span) {
 // Frees all of a stack's spans that are newer than a serial.
 pub fn Supplier.rewind(edit self, serial: Int) {
   proved require serial >= 0
-  claim if @is_stack() {
-    every span: Span {
-      @holds(span) == (span.serial <= serial and (old self).holds(span))
-    }
-  }
+  claim if @is_stack() { @has_rewound(serial, old self) }
 
   (spans, bytes) = @stack.rewind(serial)
   @live_blocks -= spans
@@ -133,6 +129,12 @@ pub spec fn Supplier.has_added(self, span: Span, before: Supplier) -> Bool {
     and every other: Span { @holds(other) == (other == span or before.holds(other)) }
 }
 
+pub spec fn Supplier.has_rewound(self, serial: Int, before: Supplier) -> Bool {
+  @placed == before.placed and @last_serial == before.last_serial and every span: Span {
+    @holds(span) == (span.serial <= serial and before.holds(span))
+  }
+}
+
 // The numbers that the pool and the stack keep for themselves are those of the leaf's room.
 spec fn Supplier.keeps_to_its_room(self) -> Bool {
   room = @placed.end - @placed.start
@@ -178,4 +180,9 @@ pub proof fn span_is_aligned(supplier: Supplier, span: Span, alignment: Size) {
 pub proof fn adds_no_other(before: Supplier, after: Supplier, span: Span, other: Span) {
   require after.has_added(span, before)
   claim after.holds(other) == (other == span or before.holds(other))
+}
+
+pub proof fn keeps_only_older(before: Supplier, after: Supplier, serial: Int, span: Span) {
+  require after.has_rewound(serial, before)
+  claim after.holds(span) == (span.serial <= serial and before.holds(span))
 }
