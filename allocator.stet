@@ -42,12 +42,14 @@ pub unique type Allocator {
   table: Table,
   suppliers: List<Supplier>,
   last_serial: Int = 0,
+  root: ProofOnly<Part>,
   places: ProofOnly<List<Placed>>,
 }
   claim @last_serial >= 0
   claim every supplier in @suppliers { supplier.last_serial <= @last_serial }
   claim @table.is_for(@suppliers)
   claim are_sound_rooms(@places, @memory.size, @promises.alignment)
+  claim are_leaves_of(@root, @places.map(placed => placed.leaf))
   claim @suppliers.size == @places.size
   claim every leaf, supplier in @suppliers { supplier.placed == @places[leaf] }
   claim every operation in @promises.operations {
@@ -55,7 +57,8 @@ pub unique type Allocator {
   }
   // The rooms never move, and a block that has been freed is never held again.
   claim every method except [bytes, region] {
-    @places == old @places
+    identical(@root, old @root)
+      and @places == old @places
       and @id == old @id
       and @last_serial >= old @last_serial
       and identical(@promises, old @promises)
@@ -74,20 +77,36 @@ pub fn build(root: Part, region_size: Size, needs: Needs = Needs {}, id: u32 = 0
   }
 
   claim if succeeds { result.promises.alignment % needs.alignment == 0 }
-  claim if succeeds { result.memory.size == region_size }
+  claim if succeeds {
+    identical(result.root, root) and result.memory.size == region_size
+  }
+
   claim if succeeds {
     every block: Block { not result.holds(block) }
   }
 
   checked = Plan.of(root, region_size, needs)
   starts_with_stack = checked.places[0].leaf.source is :stack(_)
+  table = Table.new(checked.places.map(placed => placed.sizes()), starts_with_stack)
+  suppliers = checked.places.map(placed => Supplier.new(placed))
+  prove every leaf, supplier in suppliers {
+    supplier.placed == checked.places[leaf] and supplier.last_serial == 0
+  }
+
+  prove table.is_for(suppliers)
+  prove are_sound_rooms(checked.places, region_size, checked.promises.alignment)
+  prove every operation in checked.promises.operations {
+    every placed in checked.places { placed.leaf.offers(operation) }
+  }
+
   Allocator {
     promises: checked.promises,
     id,
     memory: List.filled(region_size, u8(0)),
     nodes: checked.nodes,
-    table: Table.new(checked.places.map(placed => placed.sizes()), starts_with_stack),
-    suppliers: checked.places.map(placed => Supplier.new(placed)),
+    table,
+    suppliers,
+    root: proof_only(root),
     places: proof_only(checked.places),
   }
 }
@@ -96,7 +115,11 @@ pub fn build(root: Part, region_size: Size, needs: Needs = Needs {}, id: u32 = 0
 pub inline fn Allocator.allocate(edit self, size: Size) -> Block? {
   claim never allocates
 
-  // It comes from the first part that can serve it, and is refused only if none can.
+  // It comes from the part that a walk of the tree would choose, and is refused if there's none.
+  spec chosen = (old @root).walk(size, (old self).rooms_for(size), 0)
+  claim if result is some(block) { chosen == Int(block.supplier) } else { chosen is none }
+
+  // So no part is passed over that could have served it.
   spec first = (old @suppliers).find_where(supplier => supplier.can_serve(size))
   claim if result is some(block) { first == Int(block.supplier) } else { first is none }
 
@@ -130,6 +153,7 @@ pub inline fn Allocator.allocate(edit self, size: Size) -> Block? {
     if result is some(block) and (old self).holds(other) { @are_apart(block, other) }
   }
 
+  proof walk_finds_first_leaf(@root, @places.map(placed => placed.leaf), size, @rooms_for(size))
   serial = @last_serial + 1
   (leaf, span) = try @table.dispatch(edit @suppliers, size, serial)
   @last_serial = serial

@@ -10,6 +10,7 @@ import ./internal/guard { are_intact, differ_only_in_guards, find_damage, write_
 import ./internal/layout { Placed }
 import ./internal/misfit
 import ./internal/outline { Node }
+import ./internal/paths { are_leaves_of, walk_finds_first_leaf }
 import ./internal/plan { Plan }
 import ./internal/span { Serial, Span, footprint }
 import ./internal/supplier {

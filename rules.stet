@@ -38,6 +38,11 @@ pub proof fn only_a_held_block_has_bytes(allocator: Allocator, block: Block) {
   if allocator.holds(block) { block_is_in_its_room(allocator, block) }
 }
 
+// Whether each stack and pool would accept a request, if it were asked.
+spec fn Allocator.rooms_for(self, size: Size) -> [Bool] {
+  @suppliers.map(supplier => supplier.has_room_for(size))
+}
+
 spec fn Allocator.is_in_its_room(self, block: Block) -> Bool {
   room = @places[block.supplier]
   room.start <= @start_of(block) and @end_of(block) <= room.end <= @memory.size

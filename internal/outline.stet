@@ -1,6 +1,7 @@
 // Flattens a tree into lists. There's only one path from the root to each part, so all that the
 // parts above it do comes down to a range of sizes and a number of guard bytes.
 import ./misfit { Misfit }
+import ./paths { TreePath, are_leaves_of, follow }
 import ./tree { Kind, Operation, Part, Room, Source }
 
 // The request sizes from low to high, including both. They never count guard bytes.
@@ -61,6 +62,8 @@ pub fn Outline.of(root: Part) -> Outline fails Misfit {
     }
   }
 
+  claim if succeeds { are_leaves_of(root, result.leaves) }
+
   var outline = Outline {}
   outline.add(root, 0, Sizes { low: 0, high: Size.largest() }, 0)
 
@@ -79,6 +82,15 @@ fn Outline.add(edit self, part: Part, depth: Size, sizes: Sizes, padding: Size) 
       all_deliver(@leaves, alignment)
         == (all_deliver(old @leaves, alignment) and part.can_align(alignment, padding))
     }
+  }
+
+  spec path = TreePath { first: old @leaves.size, low: sizes.low, high: sizes.high, padding }
+  claim if succeeds {
+    @leaves.size == path.first + part.leaf_count()
+      and (old @leaves).is_prefix_of(@leaves)
+      and every leaf in path.first..@leaves.size {
+        follow(part, path, leaf).describes(@leaves[leaf])
+      }
   }
 
   index = @nodes.size

@@ -2,6 +2,7 @@
 import ./layout { Placed, divide }
 import ./misfit { Misfit }
 import ./outline { Leaf, Node, Outline }
+import ./paths { are_leaves_of }
 import ./tree { Operation, Part }
 
 // What the user declares. A tree that can't promise all of it is rejected.
@@ -46,6 +47,10 @@ pub fn Plan.of(root: Part, region_size: Size, needs: Needs) -> Plan fails Misfit
       result.promises.operations.has(operation)
         == every placed in result.places { placed.leaf.offers(operation) }
     }
+  }
+
+  claim if succeeds {
+    are_leaves_of(root, result.places.map(placed => placed.leaf))
   }
 
   if not needs.alignment.is_power_of_two() { fail :bad_declared_alignment(needs.alignment) }

@@ -112,7 +112,8 @@ pub spec fn Supplier.most_used(self) -> Int {
 }
 
 pub spec fn Supplier.has_room_for(self, size: Int) -> Bool {
-  if @is_stack() { @stack.has_room_for(size) } else { @live_blocks < @pool.block_count() }
+  if @is_stack() { return @stack.has_room_for(size) }
+  footprint(size, @placed.leaf.padding) <= @pool.block_size and @live_blocks < @pool.block_count()
 }
 
 pub spec fn Supplier.can_serve(self, size: Size) -> Bool {

@@ -49,3 +49,27 @@ pub spec fn Part.can_align(self, alignment: Int, shift: Int) -> Bool {
     :guard(width, inner) => inner.can_align(alignment, shift + width)
   }
 }
+
+// The stacks and pools are numbered in the order that the tree was written. This is the one that
+// a request should go to, if this part's numbers start at `first`. `has_room` says which of them
+// would accept the request if it were asked.
+pub spec fn Part.walk(self, size: Int, has_room: [Bool], first: Int) -> Int? {
+  match @shape {
+    :supply(_, _) => if has_room.get(first) == true { first } else { none }
+    :split(threshold, small, _) if size <= threshold => small.walk(size, has_room, first)
+    :split(_, small, large) => large.walk(size, has_room, first + small.leaf_count())
+    :fallback(a, b) =>
+      a.walk(size, has_room, first) else b.walk(size, has_room, first + a.leaf_count())
+    :guard(width, inner) => inner.walk(width + size + width, has_room, first)
+  }
+}
+
+pub spec fn Part.leaf_count(self) -> Int {
+  claim result >= 1
+
+  match @shape {
+    :supply(_, _) => 1
+    :split(_, a, b) | :fallback(a, b) => a.leaf_count() + b.leaf_count()
+    :guard(_, inner) => inner.leaf_count()
+  }
+}
