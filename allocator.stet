@@ -50,6 +50,7 @@ pub unique type Allocator {
   claim @table.is_for(@suppliers)
   claim are_sound_rooms(@places, @memory.size, @promises.alignment)
   claim are_leaves_of(@root, @places.map(placed => placed.leaf))
+  claim are_nodes_of(@root, @nodes, @places.map(placed => placed.leaf))
   claim @suppliers.size == @places.size
   claim every leaf, supplier in @suppliers { supplier.placed == @places[leaf] }
   claim every operation in @promises.operations {
@@ -66,6 +67,7 @@ pub unique type Allocator {
   claim every method except [bytes, region] {
     every block: Block { not (old self).is_stale(block) or @is_stale(block) }
   }
+  claim every method except [allocate, bytes, region] { @table.history == old @table.history }
 
 // Checks the tree, and gives it a region of zeros. Two allocators that have handed out the very
 // same block can only tell their blocks apart if they have different ids.
@@ -78,7 +80,9 @@ pub fn build(root: Part, region_size: Size, needs: Needs = Needs {}, id: u32 = 0
 
   claim if succeeds { result.promises.alignment % needs.alignment == 0 }
   claim if succeeds {
-    identical(result.root, root) and result.memory.size == region_size
+    identical(result.root, root)
+      and result.memory.size == region_size
+      and result.table.history.is_empty()
   }
 
   claim if succeeds {
@@ -118,6 +122,11 @@ pub inline fn Allocator.allocate(edit self, size: Size) -> Block? {
   // It comes from the part that a walk of the tree would choose, and is refused if there's none.
   spec chosen = (old @root).walk(size, (old self).rooms_for(size), 0)
   claim if result is some(block) { chosen == Int(block.supplier) } else { chosen is none }
+
+  claim @table.history
+    == old @table.history + [
+      Request { size, leaf: if result is some(block) { block.supplier } else { @suppliers.size } },
+    ]
 
   // So no part is passed over that could have served it.
   spec first = (old @suppliers).find_where(supplier => supplier.can_serve(size))

@@ -10,8 +10,9 @@ import ./internal/guard { are_intact, differ_only_in_guards, find_damage, write_
 import ./internal/layout { Placed }
 import ./internal/misfit
 import ./internal/outline { Node }
-import ./internal/paths { are_leaves_of, walk_finds_first_leaf }
+import ./internal/paths { are_leaves_of, are_nodes_of, walk_finds_first_leaf }
 import ./internal/plan { Plan }
+import ./internal/requests { Request, reaching_falls_by_those_served }
 import ./internal/span { Serial, Span, footprint }
 import ./internal/supplier {
   Supplier, adds_no_other, keeps_only_older, span_is_aligned, span_is_in_room, spans_are_apart,

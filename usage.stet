@@ -17,14 +17,33 @@ pub data Usage {
 }
 
 // Has an entry for every part, in the order that the tree was written.
-pub fn Allocator.usage(self) -> List<Usage> { @nodes.map(node => @usage_at(node)) }
+pub fn Allocator.usage(self) -> List<Usage> {
+  claim result.size == @nodes.size
+  claim every index, used in result { @is_usage_of(@nodes[index], used) }
 
-pub fn Allocator.usage_of(self, name: Str) -> Usage? {
-  @usage_at(try @nodes.first_where(node => node.name == name))
+  List.filled_by(@nodes.size, index => @usage_at(index))
 }
 
-fn Allocator.usage_at(self, node: Node) -> Usage {
-  requests = @table.requests_reaching(node.first_leaf, node.sizes)
+pub fn Allocator.usage_of(self, name: Str) -> Usage? {
+  claim (result is not none) == any node in @nodes { node.name == name }
+  claim if result is some(used) {
+    any node in @nodes { node.name == name and @is_usage_of(node, used) }
+  }
+
+  @usage_at(try @nodes.find_where(node => node.name == name))
+}
+
+fn Allocator.usage_at(self, index: Size) -> Usage {
+  require index < @nodes.size
+  claim @is_usage_of(@nodes[index], result)
+
+  node = @nodes[index]
+  prove node.agrees_with(@places.map(placed => placed.leaf), Size.largest())
+  prove @table.can_count(node.sizes)
+  proof reaching_falls_by_those_served(
+    @table.history, @table.served, node.first_leaf, node.end_leaf, node.sizes,
+  )
+  asked = @table.requests_reaching(node.first_leaf, node.sizes)
   refusals = @table.requests_reaching(node.end_leaf, node.sizes)
   leaves = @suppliers[node.first_leaf..node.end_leaf]
   live_blocks = leaves.sum(leaf => leaf.live_blocks)
@@ -32,14 +51,30 @@ fn Allocator.usage_at(self, node: Node) -> Usage {
     name: node.name,
     kind: node.kind,
     depth: node.depth,
-    allocations: requests - refusals,
+    allocations: asked - refusals,
     refusals,
-    frees: requests - refusals - live_blocks,
+    frees: asked - refusals - live_blocks,
     live_blocks,
     live_bytes: leaves.sum(leaf => leaf.live_bytes),
     high_water: leaves.sum(leaf => Int(leaf.high_water())),
     capacity: leaves.sum(leaf => leaf.placed.end - leaf.placed.start),
   }
+}
+
+// Each supplier claims that its live_blocks and live_bytes are those of the blocks that it holds.
+spec fn Allocator.is_usage_of(self, node: Node, used: Usage) -> Bool {
+  (first, end) = (node.first_leaf, node.end_leaf)
+  if not (first <= end <= @suppliers.size) { return false }
+  leaves = @suppliers[first..end]
+  used.name == node.name
+    and used.allocations == @table.history.count(request => first <= request.leaf < end)
+    and used.refusals
+      == @table.history.count(request => node.sizes.has(request.size) and request.leaf >= end)
+    and used.frees == used.allocations - used.live_blocks
+    and used.live_blocks == leaves.sum(leaf => leaf.live_blocks)
+    and used.live_bytes == leaves.sum(leaf => leaf.live_bytes)
+    and used.high_water == leaves.sum(leaf => leaf.most_used())
+    and used.capacity == leaves.sum(leaf => leaf.placed.end - leaf.placed.start)
 }
 
 // The usage as a table for people to read, with a line for each part.

@@ -5,6 +5,10 @@
 // The first leaf can be a front, which is asked before the lookup and has no routes. That suits a
 // stack at the head of a tree, which either serves most requests or is quick to refuse them.
 import ./outline { Sizes }
+import ./requests {
+  Request, are_served, reaching, reaching_adds_class, reaching_first_leaf, reaching_one_more,
+  reaching_skips,
+}
 import ./span { Serial, Span }
 import ./supplier { Supplier }
 
@@ -30,6 +34,7 @@ pub type Table {
   front_answers: Int = 0,
   pub readonly served: ProofOnly<List<Sizes>>,
   pub readonly has_front: ProofOnly<Bool>,
+  pub readonly history: ProofOnly<List<Request>> = proof_only([]),
 }
   claim if @has_front {
     @served.size > 0 and @served[0].low == 0 and @front_limit == @served[0].high + 1
@@ -40,11 +45,17 @@ pub type Table {
   claim every class in @classes { class.is_run_of(@routes, Int(@has_front), @served.size) }
   claim cover_every_size(@classes)
   claim every size, at in @direct { is_start(@routes, at, size, Int(@has_front)) }
+  claim are_in_order(@routes) and every route in @routes { route.first_untried >= Int(@has_front) }
+  claim every sizes in @served { is_edge(@classes, sizes.low) }
+  // The counts are those of the requests so far.
+  claim are_served(@history, @served)
+  claim @front_answers == if @has_front { @history.count(request => request.leaf == 0) } else { 0 }
+  claim have_counted(@routes, @history)
 
 // `served` has the sizes that each leaf serves.
 pub fn Table.new(served: [Sizes], has_front: Bool = false) -> Table {
   require not has_front or (served.size > 0 and served[0].low == 0)
-  claim result.served == served and result.has_front == has_front
+  claim result.served == served and result.has_front == has_front and result.history.is_empty()
 
   starts = class_starts(served)
   var classes = List<Class>(), routes = List<Route>()
@@ -52,6 +63,12 @@ pub fn Table.new(served: [Sizes], has_front: Bool = false) -> Table {
     invariant classes.size == index and are_linked(routes, served)
     invariant every at, class in classes { class.sizes == class_at(starts, at) }
     invariant every class in classes { class.is_run_of(routes, Int(has_front), served.size) }
+    invariant are_in_order(routes)
+    invariant every route in routes {
+      route.visits == 0
+        and route.first_untried >= Int(has_front)
+        and (index == starts.size or route.sizes.high < starts[index])
+    }
 
     classes.push(add_routes(edit routes, served, Int(has_front), class_at(starts, index)))
   }
@@ -98,17 +115,26 @@ fn class_at(starts: [Size], index: Size) -> Sizes {
 fn add_routes(edit routes: List<Route>, served: [Sizes], first_leaf: Size, sizes: Sizes) -> Class {
   proved require first_leaf <= served.size and are_linked(routes, served)
   proved require every each in served { each.covers(sizes) or each.misses(sizes) }
-  claim (old routes).is_prefix_of(routes) and are_linked(routes, served)
+  proved require are_in_order(routes) and every route in routes { route.sizes.high < sizes.low }
+  claim (old routes).is_prefix_of(routes) and are_linked(routes, served) and are_in_order(routes)
+  claim every at in old routes.size..routes.size {
+    routes[at].visits == 0 and routes[at].sizes == sizes and routes[at].first_untried >= first_leaf
+  }
+
   claim result.sizes == sizes and result.is_run_of(routes, first_leaf, served.size)
 
   first_route = routes.size
   var untried: Size = first_leaf
   while untried <= served.size {
     invariant untried <= served.size + 1 and (old routes).is_prefix_of(routes)
+    invariant are_in_order(routes)
     invariant untried
       == if routes.size == first_route { first_leaf } else { routes[routes.size - 1].leaf + 1 }
     invariant every at in first_route..routes.size {
       routes[at].sizes == sizes
+        and routes[at].visits == 0
+        and first_leaf <= routes[at].first_untried
+        and routes[at].leaf < untried
         and routes[at].skips_to_next_server(served)
         and routes[at].first_untried
           == if at == first_route { first_leaf } else { routes[at - 1].leaf + 1 }
@@ -195,39 +221,83 @@ pub inline fn Table.dispatch(
       and span.serial == serial
   }
 
+  claim @history
+    == old @history
+      + [Request { size, leaf: if result is some((leaf, _)) { leaf } else { suppliers.size } }]
+
   if size < @front_limit and suppliers[0].allocate(size, serial, is_front: true) is some(span) {
     @front_answers += 1
+    @history = proof_only(@history + [Request { size, leaf: 0 }])
+    proof front_visits_no_route(old self, size)
     return (0, span)
   }
 
   var at: Int = if size < @direct.size { @direct[size] } else { search(@classes, size) }
+  spec start = at
   loop {
-    invariant identical(suppliers, old suppliers) and differ_only_in_visits(@routes, old @routes)
-    invariant 0 <= at < @routes.size and @routes[at].sizes.has(size)
+    invariant identical(suppliers, old suppliers) and are_visited(old @routes, @routes, start, at)
+    invariant start <= at < @routes.size
+      and every passed in start..=at { @routes[passed].sizes.has(size) }
     invariant every tried, supplier in suppliers {
       tried >= @routes[at].first_untried or not supplier.can_serve(size)
     }
 
     @routes[at].visits += 1
     leaf = @routes[at].leaf
+    @history = proof_only(old @history + [Request { size, leaf }])
+    proof visits_count_request(old self, @routes, size, start, at)
     if leaf >= suppliers.size { return none }
     if suppliers[leaf].allocate(size, serial, is_front: false) is some(span) { return (leaf, span) }
     at += 1
   }
 }
 
-// Counts the requests of some sizes that no leaf before this one served. The sizes have to begin
-// and end where classes do, as those of each part of the tree do. For the first leaf, they have to
-// include all that it serves.
+// Counts the requests of some sizes that no leaf before this one served.
 pub fn Table.requests_reaching(self, leaf: Size, sizes: Sizes) -> Int {
-  var total = if leaf == 0 { @front_answers } else { 0 }
-  for class in @classes {
-    if not sizes.covers(class.sizes) { continue }
-    routes = @routes[class.first_route..class.end_route]
-    total += routes[routes.partition_point(route => route.leaf < leaf)].visits
+  proved require leaf <= @served.size and @can_count(sizes)
+  proved require leaf > 0 or not @has_front or sizes.covers(@served[0])
+  claim result == reaching(@history, leaf, sizes)
+
+  spec routed = max(leaf, Int(@has_front))
+  from_front = if leaf == 0 { @front_answers } else { 0 }
+  proof if leaf < routed { reaching_first_leaf(@history, @served, sizes) }
+  var total = 0
+  for index, class in @classes {
+    invariant total == reaching(
+      @history,
+      routed,
+      sizes.up_to(if index == 0 { -1 } else { @classes[index - 1].sizes.high }),
+    )
+
+    proof reaching_adds_class(@history, routed, sizes, class.sizes)
+    if sizes.covers(class.sizes) { total += @visits_from(class, leaf) }
   }
 
-  total
+  prove total == reaching(@history, routed, sizes)
+  from_front + total
+}
+
+// The visits to a class's first route that isn't to an earlier leaf than this one.
+fn Table.visits_from(self, class: Class, leaf: Size) -> Int {
+  proved require leaf <= @served.size and class.is_run_of(@routes, Int(@has_front), @served.size)
+  claim result == reaching(@history, max(leaf, Int(@has_front)), class.sizes)
+
+  at = class.first_route
+    + @routes[class.first_route..class.end_route].partition_point(route => route.leaf < leaf)
+  proof reaching_skips(
+    @history,
+    @served,
+    @routes[at].first_untried,
+    max(leaf, Int(@has_front)),
+    class.sizes,
+  )
+  @routes[at].visits
+}
+
+// Such sizes begin and end where classes do.
+pub spec fn Table.can_count(self, sizes: Sizes) -> Bool {
+  (any served in @served { served.low == sizes.low })
+    and (sizes.high == Size.largest() or any served in @served { served.low == sizes.high + 1 })
 }
 
 pub spec fn Table.is_for(self, suppliers: [Supplier]) -> Bool {
@@ -270,6 +340,7 @@ spec fn is_start(routes: [Route], at: Int, size: Int, first_leaf: Int) -> Bool {
 spec fn cover_every_size(classes: [Class]) -> Bool {
   classes.size > 0
     and classes[0].sizes.low == 0
+    and (every class in classes { 0 <= class.sizes.low <= class.sizes.high })
     and classes[classes.size - 1].sizes.high == Size.largest()
     and every at in 1..classes.size { classes[at].sizes.low == classes[at - 1].sizes.high + 1 }
 }
@@ -278,10 +349,64 @@ spec fn has_edges(starts: [Int], sizes: Sizes) -> Bool {
   starts.has(sizes.low) and (sizes.high >= Size.largest() or starts.has(sizes.high + 1))
 }
 
-spec fn differ_only_in_visits(a: [Route], b: [Route]) -> Bool {
-  a.size == b.size and every at in 0..a.size {
-    a[at].leaf == b[at].leaf
-      and a[at].sizes == b[at].sizes
-      and a[at].first_untried == b[at].first_untried
+spec fn is_edge(classes: [Class], size: Int) -> Bool {
+  every class in classes { class.sizes.high < size or size <= class.sizes.low }
+}
+
+spec fn are_in_order(routes: [Route]) -> Bool {
+  every later in 0..routes.size {
+    every earlier in 0..later {
+      routes[earlier].sizes.high < routes[later].sizes.low
+        or (routes[earlier].sizes == routes[later].sizes
+          and routes[earlier].leaf < routes[later].first_untried)
+    }
+  }
+}
+
+spec fn have_counted(routes: [Route], history: [Request]) -> Bool {
+  every route in routes {
+    route.visits == reaching(history, route.first_untried, route.sizes)
+  }
+}
+
+// The routes from start up to end have had one more visit, and nothing else has changed.
+spec fn are_visited(before: [Route], after: [Route], start: Int, end: Int) -> Bool {
+  before.size == after.size and every at in 0..after.size {
+    after[at].leaf == before[at].leaf
+      and after[at].sizes == before[at].sizes
+      and after[at].first_untried == before[at].first_untried
+      and after[at].visits == before[at].visits + Int(start <= at < end)
+  }
+}
+
+proof fn front_visits_no_route(table: Table, size: Size) {
+  require table.has_front
+
+  spec history = table.history + [Request { size, leaf: 0 }]
+  claim have_counted(table.routes, history)
+
+  prove every route in table.routes {
+    route.visits == reaching(history, route.first_untried, route.sizes)
+  } by {
+    reaching_one_more(table.history, Request { size, leaf: 0 }, route.first_untried, route.sizes)
+  }
+}
+
+proof fn visits_count_request(table: Table, routes: [Route], size: Size, start: Int, last: Int) {
+  require are_visited(table.routes, routes, start, last + 1), start <= last < routes.size
+  require is_start(table.routes, start, size, Int(table.has_front))
+  require every at in start..=last { routes[at].sizes.has(size) }
+
+  spec request = Request { size, leaf: routes[last].leaf }
+  claim have_counted(routes, table.history + [request])
+
+  prove every at, route in table.routes {
+    (start <= at <= last) == (route.sizes.has(size) and request.leaf >= route.first_untried)
+  }
+
+  prove every route in routes {
+    route.visits == reaching(table.history + [request], route.first_untried, route.sizes)
+  } by {
+    reaching_one_more(table.history, request, route.first_untried, route.sizes)
   }
 }

@@ -1,7 +1,7 @@
 // Flattens a tree into lists. There's only one path from the root to each part, so all that the
 // parts above it do comes down to a range of sizes and a number of guard bytes.
 import ./misfit { Misfit }
-import ./paths { TreePath, are_leaves_of, follow }
+import ./paths { TreePath, are_leaves_of, are_nodes_of, extent_of, extents, follow }
 import ./tree { Kind, Operation, Part, Room, Source }
 
 // The request sizes from low to high, including both. They never count guard bytes.
@@ -22,6 +22,15 @@ pub data Node {
   sizes: Sizes,
   first_leaf: Size,
   end_leaf: Size,
+}
+
+// A part's sizes include its leaves', and start where the first one's do. They end at `high`, or
+// just before some leaf's start.
+pub spec fn Node.agrees_with(self, leaves: [Leaf], high: Int) -> Bool {
+  @first_leaf < @end_leaf <= leaves.size
+    and (every leaf in @first_leaf..@end_leaf { @sizes.covers(leaves[leaf].sizes) })
+    and leaves[@first_leaf].sizes.low == @sizes.low
+    and (@sizes.high == high or any leaf in leaves { leaf.sizes.low == @sizes.high + 1 })
 }
 
 // A stack or a pool. The guards above it add `padding` bytes to each side of a block.
@@ -63,6 +72,7 @@ pub fn Outline.of(root: Part) -> Outline fails Misfit {
   }
 
   claim if succeeds { are_leaves_of(root, result.leaves) }
+  claim if succeeds { are_nodes_of(root, result.nodes, result.leaves) }
 
   var outline = Outline {}
   outline.add(root, 0, Sizes { low: 0, high: Size.largest() }, 0)
@@ -91,6 +101,16 @@ fn Outline.add(edit self, part: Part, depth: Size, sizes: Sizes, padding: Size) 
       and every leaf in path.first..@leaves.size {
         follow(part, path, leaf).describes(@leaves[leaf])
       }
+  }
+
+  claim if succeeds {
+    (old @nodes).is_prefix_of(@nodes)
+      and @leaves[path.first].sizes.low == sizes.low
+      and every at in old @nodes.size..@nodes.size { @nodes[at].agrees_with(@leaves, sizes.high) }
+  }
+
+  claim if succeeds {
+    @nodes[old @nodes.size..].map(node => extent_of(node)) == extents(part, path)
   }
 
   index = @nodes.size

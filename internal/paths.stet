@@ -1,6 +1,6 @@
 // Shows that trying a tree's leaves in order, each with its range of sizes, is the same as walking
 // the tree. Nothing here is compiled.
-import ./outline { Leaf }
+import ./outline { Leaf, Node }
 import ./tree { Part, Room, Source }
 
 // What the parts above a part come down to. The sizes from low to high reach it, with `padding`
@@ -59,6 +59,43 @@ pub spec fn are_leaves_of(root: Part, leaves: [Leaf]) -> Bool {
   opaque
   leaves.size == root.leaf_count()
     and every index, leaf in leaves { follow(root, TreePath {}, index).describes(leaf) }
+}
+
+// The sizes that reach a part, and the leaves under it.
+pub spec data Extent { low: Int, high: Int, first_leaf: Int, end_leaf: Int }
+
+pub spec fn extent_of(node: Node) -> Extent {
+  Extent {
+    low: node.sizes.low,
+    high: node.sizes.high,
+    first_leaf: node.first_leaf,
+    end_leaf: node.end_leaf,
+  }
+}
+
+// Has one for this part and one for each inside it, in the order that they were written.
+pub spec fn extents(part: Part, path: TreePath) -> [Extent] {
+  own = Extent {
+    low: path.low,
+    high: path.high,
+    first_leaf: path.first,
+    end_leaf: path.past(part).first,
+  }
+
+  match part.shape {
+    :supply(_, _) => [own]
+    :split(threshold, small, large) => [own]
+      + extents(small, path.up_to(threshold))
+      + extents(large, path.past(small).above(threshold))
+    :fallback(first, second) => [own] + extents(first, path) + extents(second, path.past(first))
+    :guard(width, inner) => [own] + extents(inner, path.guarded(width))
+  }
+}
+
+pub spec fn are_nodes_of(root: Part, nodes: [Node], leaves: [Leaf]) -> Bool {
+  opaque
+  nodes.map(node => extent_of(node)) == extents(root, TreePath {})
+    and every node in nodes { node.agrees_with(leaves, Size.largest()) }
 }
 
 pub proof fn walk_finds_first_leaf(root: Part, leaves: [Leaf], size: Size, has_room: [Bool]) {

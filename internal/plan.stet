@@ -2,7 +2,7 @@
 import ./layout { Placed, divide }
 import ./misfit { Misfit }
 import ./outline { Leaf, Node, Outline }
-import ./paths { are_leaves_of }
+import ./paths { are_leaves_of, are_nodes_of }
 import ./tree { Operation, Part }
 
 // What the user declares. A tree that can't promise all of it is rejected.
@@ -51,6 +51,10 @@ pub fn Plan.of(root: Part, region_size: Size, needs: Needs) -> Plan fails Misfit
 
   claim if succeeds {
     are_leaves_of(root, result.places.map(placed => placed.leaf))
+  }
+
+  claim if succeeds {
+    are_nodes_of(root, result.nodes, result.places.map(placed => placed.leaf))
   }
 
   if not needs.alignment.is_power_of_two() { fail :bad_declared_alignment(needs.alignment) }
