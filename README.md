@@ -86,14 +86,26 @@ bench/server.stet times two larger loads, including the work of drawing their si
 
 ## What's proved
 
-- `build` rejects any tree that has a stack, a pool or guards that can't deliver the declared alignment. The alignment that it promises is at least the declared one, and every part can deliver it.
-- The rooms lie inside the region, don't overlap, and start with that alignment.
-- `free` succeeds exactly when the block is held and its guard bytes are intact. The block is then no longer held, and the part that it names as its supplier has one block fewer. No other stack, pool, block or byte of the region changes.
-- A `free` or a `rewind` that fails changes nothing, and no block is held after a `reset`.
+These hold for every tree, after any calls.
+
+- **Building.** `build` rejects any tree that has a stack, a pool or guards that can't deliver the declared alignment, and promises a multiple of it. The rooms lie inside the region, don't overlap and never move.
+- **Who serves a request.** `allocate` uses the part that a walk of your tree would (`Part.walk` in internal/tree.stet). So a fallback serves a request only if its first choice can't, and a request is refused only if no part that it could reach can serve it.
+- **When a part refuses.** A pool refuses only if the size and its guards don't fit in a block, or all its blocks are held. A stack refuses only if they don't fit above its highest held block, or it has `max_blocks` blocks, counting freed ones below that.
+- **Where a block is.** A new block has the size that was asked for, and names the part that supplied it. Every held block has the promised alignment. With its guards, it lies in that part's room, and shares no byte with another held block or its guards. `bytes` gives just its own bytes.
+- **Guards.** `allocate` writes the whole of a block's guards, at any width, and no other byte.
+- **Freeing.** `free` and `check` succeed exactly when the block is held and its guards are intact. After a `free`, the part that supplied the block has one fewer, and no other stack, pool, block or byte changes. A block that has been freed is never held again.
+- **Rewinding.** `rewind` succeeds exactly when it's promised, the mark has this allocator's id, and the held blocks from after the mark have intact guards. It frees those blocks, and keeps all the others. A `free` or a `rewind` that fails changes nothing, and no block is held after a `reset`.
+- **Usage.** Each part's allocations and refusals count the requests that reached it and that it did or didn't serve. Its live blocks and bytes are those that it holds, and its frees are the rest of its allocations. Its high water adds up the most that each of its stacks and pools has used, and its capacity adds up their rooms.
 - `allocate`, `free`, `rewind` and `reset` never use the heap.
 
-These proofs are about calls that return. Indexes and sums are checked at run time where they aren't proved.
+## Where the proofs stop
+
+They're about calls that return, and don't show that a call ends or that `build` accepts a sound tree. Indexes and sums are checked at run time where they aren't proved.
 
 ## What's only tested
 
-Random trees and calls are compared with a plain allocator that walks the tree (tests/). So are small copies of bench/server.stet's two loads. That's the check that a fallback is tried only after its first choice refuses, that a block names the part that supplied it and has the offset that it should, that blocks are aligned, apart and inside their rooms, that freed space is used again, that a stale block stays refused, that `rewind` frees the right blocks and stops at a damaged guard, that guards are written and an overrun names the right byte, that sound trees are accepted, and that the usage counts are right. The sizes of shares and the promised operations are tested by examples.
+Random trees and calls are compared with a plain allocator that walks the tree (tests/). The trees have fixed rooms and shares, and sizes on both sides of 4,096, where the table changes from a lookup to a search. Small copies of bench/server.stet's two loads are compared too.
+
+That's the only check that `build` accepts just the trees that fit and have no gap or idle part, that each room has the size that it should, that `max_size` is right, that a pool reuses the block that was freed last, that an overrun names the right byte, and that each part has the right name, kind and depth in the usage.
+
+Examples test which `Misfit` or `Fault` is given, the rejection of a tree that lacks a declared size or operation, and the text of `report`.
