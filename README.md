@@ -97,10 +97,15 @@ These hold for every tree, after any calls.
 - **Rewinding.** `rewind` succeeds exactly when it's promised, the mark has this allocator's id, and the held blocks from after the mark have intact guards. It frees those blocks, and keeps all the others. A `free` or a `rewind` that fails changes nothing, and no block is held after a `reset`.
 - **Usage.** Each part's allocations and refusals count the requests that reached it and that it did or didn't serve. Its live blocks and bytes are those that it holds, and its frees are the rest of its allocations. Its high water adds up the most that each of its stacks and pools has used, and its capacity adds up their rooms.
 - `allocate`, `free`, `rewind` and `reset` never use the heap.
+- No index is out of range and no sum overflows, apart from what's listed below. The line `must only panic explicitly` in demo/main.stet asks for that proof.
 
 ## Where the proofs stop
 
-They're about calls that return, and don't show that a call ends or that `build` accepts a sound tree. Indexes and sums are checked at run time where they aren't proved.
+They're about calls that return, and don't show that a call ends or that `build` accepts a sound tree. These are checked at run time, and panic:
+
+- A count passes 2^63, or `build` runs out of memory or stack.
+- A tree has 2^31 stacks and pools, or its table has 2^32 routes.
+- A held block or its guards are outside the region, the table lacks a route or its first leaf, or a share is more than the total. Only a bug here could cause those.
 
 ## What's only tested
 
@@ -109,3 +114,5 @@ Random trees and calls are compared with a plain allocator that walks the tree (
 That's the only check that `build` accepts just the trees that fit and have no gap or idle part, that each room has the size that it should, that `max_size` is right, that a pool reuses the block that was freed last, that an overrun names the right byte, and that each part has the right name, kind and depth in the usage.
 
 Examples test which `Misfit` or `Fault` is given, the rejection of a tree that lacks a declared size or operation, and the text of `report`.
+
+test/caller.sh checks that a program with `must only panic explicitly` is told of no unproved guard, and has none of these proofs to repeat. `stet add` still counts the guards that only the claims rule out.

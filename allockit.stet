@@ -2,21 +2,9 @@
 
 pub module
 
-part allocator, marks, rules, usage
-
-import unicode
-import ./internal/dispatch { Table }
-import ./internal/guard { are_intact, differ_only_in_guards, find_damage, write_guards }
-import ./internal/layout { Placed }
+import ./internal/allocator as built
 import ./internal/misfit
-import ./internal/outline { Node }
-import ./internal/paths { are_leaves_of, are_nodes_of, walk_finds_first_leaf }
-import ./internal/plan { Plan }
-import ./internal/requests { Request, reaching_falls_by_those_served }
-import ./internal/span { Serial, Span, footprint }
-import ./internal/supplier {
-  Supplier, adds_no_other, keeps_only_older, span_is_aligned, span_is_in_room, spans_are_apart,
-}
+import ./internal/plan
 import ./internal/tree
 
 pub type Part = tree.Part
@@ -29,6 +17,21 @@ pub type StackSource = tree.StackSource
 pub type Misfit = misfit.Misfit
 pub type Needs = plan.Needs
 pub type Promises = plan.Promises
+pub type Allocator = built.Allocator
+pub type Block = built.Block
+pub type Fault = built.Fault
+pub type Mark = built.Mark
+pub type Usage = built.Usage
+
+// Checks the tree, and gives it a region of zeros. Two allocators that have handed out the very
+// same block can only tell their blocks apart if they have different ids.
+pub fn build(root: Part, region_size: Size, needs: Needs = Needs {}, id: u32 = 0) -> Allocator
+    fails Misfit {
+  claim if not root.can_align(needs.alignment, 0) { fails }
+  claim if succeeds { result.promises.alignment % needs.alignment == 0 }
+
+  built.build(root, region_size, needs, id)
+}
 
 // Hands out blocks of any size, one above another. A freed block's space comes back once all the
 // blocks above it are freed too. Each block that the stack could hold needs 24 bytes of

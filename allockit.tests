@@ -1,11 +1,11 @@
-fn Allocator.must_allocate(edit self, size: Size) -> Block {
-  @allocate(size) else panic("the allocator refused {size} bytes")
+fn must_allocate(edit allocator: Allocator, size: Size) -> Block {
+  allocator.allocate(size) else panic("the allocator refused {size} bytes")
 }
 
 // Allocates a block, and says where it came from.
-fn Allocator.next_supplier(edit self, size: Size) -> Text {
-  block = @allocate(size) else return "nobody"
-  @supplier_of(block)
+fn next_supplier(edit allocator: Allocator, size: Size) -> Text {
+  block = allocator.allocate(size) else return "nobody"
+  allocator.supplier_of(block)
 }
 
 // A stack of 64 bytes, which falls back to two blocks of 32 and one of 128.
@@ -16,25 +16,25 @@ fn stack_then_pools() -> Allocator {
 
 test "the pools are used only once the stack refuses" {
   var allocator = stack_then_pools()
-  suppliers = [40, 32, 16, 33, 33, 0, 0].map(size => allocator.next_supplier(size))
+  suppliers = [40, 32, 16, 33, 33, 0, 0].map(size => next_supplier(edit allocator, size))
   expect suppliers == ["stack", "small", "stack", "large", "nobody", "small", "nobody"]
 }
 
 test "a freed block returns to its own part, though an earlier one could take its size" {
   var allocator = stack_then_pools()
-  _ = allocator.must_allocate(64)
-  spilled = allocator.must_allocate(100)
+  _ = must_allocate(edit allocator, 64)
+  spilled = must_allocate(edit allocator, 100)
   allocator.free(spilled)
-  expect allocator.next_supplier(16) == "small"
-  expect allocator.must_allocate(128).offset == spilled.offset
+  expect next_supplier(edit allocator, 16) == "small"
+  expect must_allocate(edit allocator, 128).offset == spilled.offset
 }
 
 test "the first choice is used again as soon as it has room" {
   var allocator = stack_then_pools()
-  filler = allocator.must_allocate(64)
-  expect allocator.next_supplier(8) == "small"
+  filler = must_allocate(edit allocator, 64)
+  expect next_supplier(edit allocator, 8) == "small"
   allocator.free(filler)
-  expect allocator.next_supplier(8) == "stack"
+  expect next_supplier(edit allocator, 8) == "stack"
 }
 
 test "a size above the promised one is refused" {
@@ -45,8 +45,8 @@ test "a size above the promised one is refused" {
 
 test "a block keeps what's written to it" {
   var allocator = stack_then_pools()
-  first = allocator.must_allocate(5)
-  second = allocator.must_allocate(5)
+  first = must_allocate(edit allocator, 5)
+  second = must_allocate(edit allocator, 5)
   allocator.bytes(first).copy_from("hello")
   allocator.bytes(second).fill('x')
   expect allocator.bytes(first).utf8() == "hello"
@@ -55,11 +55,11 @@ test "a block keeps what's written to it" {
 test "a freed block can't be used or freed, even after its bytes are reused" {
   var allocator = stack_then_pools()
   size = each(16, 100)
-  stale = allocator.must_allocate(size)
+  stale = must_allocate(edit allocator, size)
   allocator.free(stale)
   expect allocator.free(stale) fails :not_held
 
-  fresh = allocator.must_allocate(size)
+  fresh = must_allocate(edit allocator, size)
   expect fresh.offset == stale.offset
   expect allocator.free(stale) fails :not_held
   expect allocator.bytes(stale) fails :not_held
@@ -69,17 +69,17 @@ test "a freed block can't be used or freed, even after its bytes are reused" {
 
 test "a block from another allocator is refused" {
   var mine = build(pool(16, :share(1)), 64, id: 1), twin = build(pool(16, :share(1)), 64, id: 2)
-  own = mine.must_allocate(8)
-  expect mine.free(twin.must_allocate(8)) fails :not_held
+  own = must_allocate(edit mine, 8)
+  expect mine.free(must_allocate(edit twin, 8)) fails :not_held
   expect mine.holds(own)
 
   // This one has the same id, and a part that the other lacks.
   var larger = stack_then_pools(), smaller = build(pool(16, :share(1)), 64)
-  expect smaller.free(larger.must_allocate(100)) fails :not_held
+  expect smaller.free(must_allocate(edit larger, 100)) fails :not_held
 
   // Its first block starts before the end of this one's first guard.
   var guarded = build(guard(stack(:share(1))), 64)
-  expect guarded.free(smaller.must_allocate(8)) fails :not_held
+  expect guarded.free(must_allocate(edit smaller, 8)) fails :not_held
 }
 
 test "a misaligned tree gives no allocator" {
@@ -90,7 +90,7 @@ test "a write to any guard byte is caught, and the block stays allocated" {
   width = each(1, 7, 8, 13, 16, 24)
   inner = each(stack(:share(1)), pool(64, :share(1)))
   var allocator = build(guard(inner, width), 256)
-  block = allocator.must_allocate(each(0, 5))
+  block = must_allocate(edit allocator, each(0, 5))
   allocator.bytes(block).fill(0)
 
   for distance in 0..width {
@@ -108,7 +108,7 @@ test "a write to any guard byte is caught, and the block stays allocated" {
 test "guards are written afresh when a block is reused" {
   var allocator = build(guard(pool(64, :share(1))), 64)
   for size in [32, 3, 32] {
-    block = allocator.must_allocate(size)
+    block = must_allocate(edit allocator, size)
     allocator.bytes(block).fill(0)
     allocator.free(block)
     expect not allocator.holds(block)
@@ -117,11 +117,11 @@ test "guards are written afresh when a block is reused" {
 
 test "overwriting the whole region can't mislead the allocator" {
   var allocator = stack_then_pools()
-  blocks = [64, 32, 32, 128].map(size => allocator.must_allocate(size))
+  blocks = [64, 32, 32, 128].map(size => must_allocate(edit allocator, size))
   allocator.free(blocks[1])
   allocator.region().fill(0xff)
   expect allocator.free(blocks[1]) fails :not_held
-  expect allocator.must_allocate(32).offset == blocks[1].offset
+  expect must_allocate(edit allocator, 32).offset == blocks[1].offset
   expect allocator.allocate(1) is none
 }
 
@@ -132,22 +132,22 @@ fn two_guarded_stacks() -> Allocator {
 
 test "a rewind frees the blocks since its mark, in every stack" {
   var allocator = two_guarded_stacks()
-  kept = allocator.must_allocate(16)
+  kept = must_allocate(edit allocator, 16)
   mark = allocator.mark()
-  later = [16, 16, 16].map(size => allocator.must_allocate(size))
+  later = [16, 16, 16].map(size => must_allocate(edit allocator, size))
   expect later.map(block => allocator.supplier_of(block)) == ["near", "far", "far"]
 
   allocator.rewind(mark)
   expect allocator.holds(kept) and later.all(block => not allocator.holds(block))
-  expect allocator.must_allocate(16).offset == later[0].offset
+  expect must_allocate(edit allocator, 16).offset == later[0].offset
 }
 
 test "a mark still works after the blocks below it were freed" {
   var allocator = two_guarded_stacks()
-  early = allocator.must_allocate(16)
+  early = must_allocate(edit allocator, 16)
   mark = allocator.mark()
   allocator.free(early)
-  late = allocator.must_allocate(16)
+  late = must_allocate(edit allocator, 16)
   allocator.rewind(mark)
   expect not allocator.holds(late)
 }
@@ -155,7 +155,7 @@ test "a mark still works after the blocks below it were freed" {
 test "a rewind over a damaged guard frees nothing" {
   var allocator = two_guarded_stacks()
   start = allocator.mark()
-  blocks = [16, 16, 16, 16, 16].map(size => allocator.must_allocate(size))
+  blocks = [16, 16, 16, 16, 16].map(size => must_allocate(edit allocator, size))
   after = allocator.mark()
   allocator.free(blocks[3])
   allocator.region()[blocks[2].offset + 16] = 0
@@ -176,28 +176,28 @@ test "a rewind needs a tree of stacks, and a mark of its own" {
 test "a reset frees everything, and old blocks stay dead when their bytes are reused" {
   var allocator = stack_then_pools()
   sizes = [64, 32, 32, 128]
-  before = sizes.map(size => allocator.must_allocate(size))
+  before = sizes.map(size => must_allocate(edit allocator, size))
   allocator.free(before[1])
   allocator.reset()
   expect before.all(block => not allocator.holds(block))
 
-  after = sizes.map(size => allocator.must_allocate(size))
+  after = sizes.map(size => must_allocate(edit allocator, size))
   expect after.map(block => block.offset) == before.map(block => block.offset)
   expect before.all(block => not allocator.holds(block))
 }
 
 test "a reset recovers a block whose guard is damaged" {
   var allocator = build(guard(pool(64, :share(1))), 64)
-  block = allocator.must_allocate(8)
+  block = must_allocate(edit allocator, 8)
   allocator.region()[block.offset + 8] = 0
   expect allocator.free(block) fails :overrun(_)
   allocator.reset()
-  allocator.free(allocator.must_allocate(8))
+  allocator.free(must_allocate(edit allocator, 8))
 }
 
 test "every part has its counts" {
   var allocator = stack_then_pools()
-  allocator.free(allocator.must_allocate(60))
+  allocator.free(must_allocate(edit allocator, 60))
   for size in [40, 20, 100, 100, 500] { _ = allocator.allocate(size) }
 
   expect allocator.usage_of("large")?.refusals == 2 and allocator.usage_of("nothing") is none

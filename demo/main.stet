@@ -1,5 +1,10 @@
 // Keeps messages in a small stack that falls back to pools divided by size. It then makes three
 // mistakes, to show how each is caught.
+
+// This covers the package too. It isn't in allockit.stet, where `stet add` would prove it all
+// again.
+must only panic explicitly
+
 import allockit { Allocator, Block, Needs, Part, build, fallback, guard, pool, split, stack }
 
 data OutOfMemory { size: Size }

@@ -54,6 +54,7 @@ pub type Table {
 
 // `served` has the sizes that each leaf serves.
 pub fn Table.new(served: [Sizes], has_front: Bool = false) -> Table {
+  require every sizes in served { 0 <= sizes.low <= sizes.high <= Size.largest() }
   require not has_front or (served.size > 0 and served[0].low == 0)
   claim result.served == served and result.has_front == has_front and result.history.is_empty()
 
@@ -84,6 +85,7 @@ pub fn Table.new(served: [Sizes], has_front: Bool = false) -> Table {
 }
 
 fn class_starts(served: [Sizes]) -> List<Size> {
+  proved require every sizes in served { 0 <= sizes.low <= sizes.high <= Size.largest() }
   claim result.size > 0 and result[0] == 0
   claim every later in 0..result.size {
     every earlier in 0..later { result[earlier] < result[later] }
@@ -142,7 +144,7 @@ fn add_routes(edit routes: List<Route>, served: [Sizes], first_leaf: Size, sizes
 
     leaf = next_server(served, untried, sizes)
     routes.push(Route {
-      leaf: u32(leaf),
+      leaf: u32.of(leaf) else panic("a tree has under 2^32 leaves"),
       sizes: proof_only(sizes),
       first_untried: proof_only(untried),
     })
@@ -178,7 +180,8 @@ fn direct_lookup(classes: [Class]) -> List<u32> {
     invariant direct.size >= min(classes[index].sizes.low, largest_direct_size + 1)
 
     class = classes[index]
-    direct.grow_to(min(class.sizes.high, largest_direct_size) + 1, u32(class.first_route))
+    first_route = u32.of(class.first_route) else panic("a table has under 2^32 routes")
+    direct.grow_to(min(class.sizes.high, largest_direct_size) + 1, first_route)
   }
 
   direct
@@ -193,7 +196,7 @@ fn search(classes: [Class], size: Size) -> Size {
 
 // Offers a request to each leaf that serves its size, in order, and returns the first that has
 // room, with its span.
-pub inline fn Table.dispatch(
+internal inline fn Table.dispatch(
   edit self,
   edit suppliers: List<Supplier>,
   size: Size,
@@ -205,14 +208,13 @@ pub inline fn Table.dispatch(
     and @has_front == old @has_front
     and suppliers.size == old suppliers.size
   claim if result is none {
-    identical(suppliers, old suppliers)
-      and every supplier in suppliers { not supplier.can_serve(size) }
+    identical(suppliers, old suppliers) and all_refuse(old suppliers, suppliers.size, size)
   }
 
   claim if result is some((leaf, span)) {
     leaf < suppliers.size
       and (old suppliers)[leaf].can_serve(size)
-      and (every earlier in 0..leaf { not (old suppliers)[earlier].can_serve(size) })
+      and all_refuse(old suppliers, leaf, size)
       and (every other, supplier in suppliers {
         other == leaf or identical(supplier, (old suppliers)[other])
       })
@@ -225,11 +227,14 @@ pub inline fn Table.dispatch(
     == old @history
       + [Request { size, leaf: if result is some((leaf, _)) { leaf } else { suppliers.size } }]
 
-  if size < @front_limit and suppliers[0].allocate(size, serial, is_front: true) is some(span) {
-    @front_answers += 1
-    @history = proof_only(@history + [Request { size, leaf: 0 }])
-    proof front_visits_no_route(old self, size)
-    return (0, span)
+  if size < @front_limit {
+    edit front = suppliers.get(0) else panic("a front is the first leaf")
+    if front.allocate(size, serial, is_front: true) is some(span) {
+      @front_answers += 1
+      @history = proof_only(@history + [Request { size, leaf: 0 }])
+      proof front_visits_no_route(old self, size)
+      return (0, span)
+    }
   }
 
   var at: Int = if size < @direct.size { @direct[size] } else { search(@classes, size) }
@@ -238,12 +243,14 @@ pub inline fn Table.dispatch(
     invariant identical(suppliers, old suppliers) and are_visited(old @routes, @routes, start, at)
     invariant start <= at < @routes.size
       and every passed in start..=at { @routes[passed].sizes.has(size) }
-    invariant every tried, supplier in suppliers {
-      tried >= @routes[at].first_untried or not supplier.can_serve(size)
-    }
+    invariant all_refuse(old suppliers, @routes[at].first_untried, size)
 
-    @routes[at].visits += 1
-    leaf = @routes[at].leaf
+    edit route = @routes.get(at) else panic("a run of routes ends with one that refuses")
+    route.visits += 1
+    leaf = route.leaf
+
+    // These steps keep the search short for an importer, who has to repeat it.
+    proof route_skips_only_refusers(old self, old suppliers, size, at)
     @history = proof_only(old @history + [Request { size, leaf }])
     proof visits_count_request(old self, @routes, size, start, at)
     if leaf >= suppliers.size { return none }
@@ -253,8 +260,9 @@ pub inline fn Table.dispatch(
 }
 
 // Counts the requests of some sizes that no leaf before this one served.
-pub fn Table.requests_reaching(self, leaf: Size, sizes: Sizes) -> Int {
+internal fn Table.requests_reaching(self, leaf: Size, sizes: Sizes) -> Int {
   proved require leaf <= @served.size and @can_count(sizes)
+  proved require @history.size <= Int.max_value()
   proved require leaf > 0 or not @has_front or sizes.covers(@served[0])
   claim result == reaching(@history, leaf, sizes)
 
@@ -408,5 +416,24 @@ proof fn visits_count_request(table: Table, routes: [Route], size: Size, start: 
     route.visits == reaching(table.history + [request], route.first_untried, route.sizes)
   } by {
     reaching_one_more(table.history, request, route.first_untried, route.sizes)
+  }
+}
+
+pub spec fn all_refuse(suppliers: [Supplier], end: Int, size: Size) -> Bool {
+  opaque
+  every leaf, supplier in suppliers { leaf >= end or not supplier.can_serve(size) }
+}
+
+proof fn route_skips_only_refusers(table: Table, suppliers: [Supplier], size: Size, at: Int) {
+  require table.is_for(suppliers), 0 <= at < table.routes.size
+
+  spec route = table.routes[at]
+
+  require route.sizes.has(size), all_refuse(suppliers, route.first_untried, size)
+
+  claim route.leaf <= suppliers.size and all_refuse(suppliers, route.leaf, size)
+  claim if suppliers.get(route.leaf) is some(supplier) {
+    supplier.placed.sizes().has(size)
+      and (supplier.has_room_for(size) or all_refuse(suppliers, route.leaf + 1, size))
   }
 }

@@ -9,7 +9,8 @@ const guard_word: u64 = 0xfdfd_fdfd_fdfd_fdfd
 const usual_padding = 16
 const usual_guard = [guard_byte; usual_padding]
 
-pub inline fn write_guards(edit memory: [u8], span: Span, padding: Size) {
+internal inline fn write_guards(edit memory: [u8], span: Span, padding: Size) {
+  proved require are_inside(memory, span.offset, span.size, padding)
   claim are_intact(memory, span.offset, span.size, padding)
   claim differ_only_in_guards(old memory, memory, span.offset, span.size, padding)
 
@@ -17,22 +18,36 @@ pub inline fn write_guards(edit memory: [u8], span: Span, padding: Size) {
     return write_any_guards(edit memory, span.offset, span.size, padding)
   }
 
+  ensure_inside(memory.size, span)
   edit padded = memory[span.offset - usual_padding..span.offset + span.size + usual_padding]
   padded[..usual_padding].copy_from(usual_guard)
   padded[span.size + usual_padding..].copy_from(usual_guard)
 }
 
 // Returns the offset of the first guard byte that has been changed.
-pub inline fn find_damage(memory: [u8], span: Span, padding: Size) -> Size? {
+internal inline fn find_damage(memory: [u8], span: Span, padding: Size) -> Size? {
+  proved require are_inside(memory, span.offset, span.size, padding)
   claim (result is none) == are_intact(memory, span.offset, span.size, padding)
 
   if padding == usual_padding {
+    ensure_inside(memory.size, span)
     padded = memory[span.offset - usual_padding..span.offset + span.size + usual_padding]
     changed = changed_bits(padded, 0) | changed_bits(padded, span.size + usual_padding)
     if changed == 0 { return none }
   }
 
   find_any_damage(memory, span.offset, span.size, padding)
+}
+
+// The claims rule this out, but a caller's check doesn't read them, and would report the range.
+inline fn ensure_inside(region_size: Size, span: Span) {
+  if span.offset < usual_padding or span.offset + span.size + usual_padding > region_size {
+    panic("a block's guards are inside the region")
+  }
+}
+
+spec fn are_inside(memory: [u8], offset: Int, size: Int, padding: Int) -> Bool {
+  padding <= offset and offset + size + padding <= memory.size
 }
 
 pub spec fn are_intact(memory: [u8], offset: Int, size: Int, padding: Int) -> Bool {
@@ -55,6 +70,7 @@ inline fn changed_bits(memory: [u8], at: Int) -> u64 {
 }
 
 fn write_any_guards(edit memory: [u8], offset: Size, size: Size, padding: Size) {
+  proved require are_inside(memory, offset, size, padding)
   claim are_intact(memory, offset, size, padding)
   claim differ_only_in_guards(old memory, memory, offset, size, padding)
 
@@ -63,6 +79,7 @@ fn write_any_guards(edit memory: [u8], offset: Size, size: Size, padding: Size) 
 }
 
 fn find_any_damage(memory: [u8], offset: Size, size: Size, padding: Size) -> Size? {
+  proved require are_inside(memory, offset, size, padding)
   claim (result is none) == are_intact(memory, offset, size, padding)
 
   (before, after) = (offset - padding, offset + size)

@@ -4,6 +4,7 @@ import ./outline { Leaf, Sizes, all_deliver }
 
 // A leaf and its room, which is the bytes from start up to end.
 pub data Placed { leaf: Leaf, start: Size, end: Size }
+  where start < end and (end - start) % leaf.grain() == 0
 
 // The sizes that reach the leaf, and that it could serve if it were empty.
 pub fn Placed.sizes(self) -> Sizes {
@@ -20,7 +21,9 @@ pub fn Placed.sizes(self) -> Sizes {
 pub fn divide(leaves: [Leaf], region_size: Size) -> List<Placed> fails Misfit {
   claim if succeeds { result.map(placed => placed.leaf) == leaves }
   claim if succeeds {
-    every placed in result { placed.start < placed.end <= region_size }
+    every placed in result {
+      placed.start < placed.end <= region_size and not placed.sizes().is_empty()
+    }
   }
 
   claim if succeeds {
@@ -63,19 +66,22 @@ fn capacities_of(leaves: [Leaf], region_size: Size) -> List<Size> fails Misfit {
 
   var capacities = List<Size>.filled(leaves.size, 0), spare = region_size, shares = 0
   for index, leaf in leaves {
+    invariant shares == shares_of(leaves[..index])
+
     match leaf.room {
       :bytes(bytes) => {
         capacities[index] = bytes.round_down(leaf.grain())
         if capacities[index] > spare { fail :region_too_small(leaf.name) }
         spare -= capacities[index]
       }
-      :share(share) => shares += share
+      :share(share) => shares = shares.checked_add(share) else panic("a tree has under 2^31 leaves")
     }
   }
 
   // What one share loses to rounding is left for the shares after it.
   for index, leaf in leaves {
     invariant capacities.sum() + spare <= region_size
+    invariant shares == shares_of(leaves[index..])
 
     :share(share) = leaf.room else continue
     if share == 0 { fail :no_room(leaf.name) }
@@ -86,4 +92,8 @@ fn capacities_of(leaves: [Leaf], region_size: Size) -> List<Size> fails Misfit {
   }
 
   capacities
+}
+
+spec fn shares_of(leaves: [Leaf]) -> Int {
+  leaves.sum(leaf => if leaf.room is :share(share) { share } else { 0 })
 }

@@ -12,7 +12,12 @@ pub fn Sizes.is_empty(self) -> Bool { @low > @high }
 pub fn Sizes.covers(self, other: Sizes) -> Bool { @low <= other.low and other.high <= @high }
 pub spec fn Sizes.misses(self, other: Sizes) -> Bool { @high < other.low or other.high < @low }
 pub fn Sizes.up_to(self, limit: Int) -> Sizes { Sizes { low: @low, high: min(@high, limit) } }
-pub fn Sizes.above(self, limit: Int) -> Sizes { Sizes { low: max(@low, limit + 1), high: @high } }
+
+pub fn Sizes.above(self, limit: Int) -> Sizes {
+  require limit <= Size.largest()
+
+  Sizes { low: max(@low, limit + 1), high: @high }
+}
 
 // Any part. The leaves under it are those from first_leaf up to end_leaf.
 pub data Node {
@@ -35,6 +40,10 @@ pub spec fn Node.agrees_with(self, leaves: [Leaf], high: Int) -> Bool {
 
 // A stack or a pool. The guards above it add `padding` bytes to each side of a block.
 pub data Leaf { name: Text, source: Source, room: Room, sizes: Sizes, padding: Size }
+  where sizes.low >= 0 and match source {
+    :stack(stack) => stack.alignment.is_power_of_two()
+    :pool(block_size) => block_size > 0
+  }
 
 // The unit that the leaf's room is used in.
 pub fn Leaf.grain(self) -> Size {
@@ -74,6 +83,8 @@ pub fn Outline.of(root: Part) -> Outline fails Misfit {
   claim if succeeds { are_leaves_of(root, result.leaves) }
   claim if succeeds { are_nodes_of(root, result.nodes, result.leaves) }
 
+  claim if succeeds { result.leaves.size > 0 and result.leaves[0].sizes.low == 0 }
+
   var outline = Outline {}
   outline.add(root, 0, Sizes { low: 0, high: Size.largest() }, 0)
 
@@ -87,6 +98,7 @@ pub fn Outline.of(root: Part) -> Outline fails Misfit {
 }
 
 fn Outline.add(edit self, part: Part, depth: Size, sizes: Sizes, padding: Size) fails Misfit {
+  proved require depth <= @nodes.size and sizes.low >= 0
   claim if succeeds {
     every alignment: Int {
       all_deliver(@leaves, alignment)
@@ -126,11 +138,23 @@ fn Outline.add(edit self, part: Part, depth: Size, sizes: Sizes, padding: Size) 
     }
     :split(threshold, small, large) => {
       @add(small, depth + 1, sizes.up_to(threshold - 2 * padding), padding)
+      spec half = self
       @add(large, depth + 1, sizes.above(threshold - 2 * padding), padding)
+      prove every at in index + 1..half.nodes.size {
+        @nodes[at].agrees_with(@leaves, sizes.high)
+      } by {
+        still_agrees(half.nodes[at], half.leaves, @leaves, threshold - 2 * padding, sizes.high)
+      }
     }
     :fallback(first, second) => {
       @add(first, depth + 1, sizes, padding)
+      spec half = self
       @add(second, depth + 1, sizes, padding)
+      prove every at in index + 1..half.nodes.size {
+        @nodes[at].agrees_with(@leaves, sizes.high)
+      } by {
+        still_agrees(half.nodes[at], half.leaves, @leaves, sizes.high, sizes.high)
+      }
     }
     :guard(width, inner) => {
       if width == 0 { fail :zero_size(name) }
@@ -138,7 +162,9 @@ fn Outline.add(edit self, part: Part, depth: Size, sizes: Sizes, padding: Size) 
     }
   }
 
+  prove every at in index + 1..@nodes.size { @nodes[at].agrees_with(@leaves, sizes.high) }
   @nodes[index].end_leaf = @leaves.size
+  prove @nodes[index].agrees_with(@leaves, sizes.high)
 }
 
 fn check_source(name: Str, source: Source) fails Misfit {
@@ -149,4 +175,10 @@ fn check_source(name: Str, source: Source) fails Misfit {
     }
     :pool(block_size) => if block_size == 0 { fail :zero_size(name) }
   }
+}
+
+proof fn still_agrees(node: Node, before: [Leaf], after: [Leaf], old_high: Int, high: Int) {
+  require node.agrees_with(before, old_high), before.is_prefix_of(after), before.size < after.size
+  require old_high == high or after[before.size].sizes.low == old_high + 1
+  claim node.agrees_with(after, high)
 }

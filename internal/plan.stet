@@ -1,7 +1,7 @@
 // Checks that a tree's parts fit together, and works out what the whole can promise.
 import ./layout { Placed, divide }
 import ./misfit { Misfit }
-import ./outline { Leaf, Node, Outline }
+import ./outline { Leaf, Node, Outline, all_deliver }
 import ./paths { are_leaves_of, are_nodes_of }
 import ./tree { Operation, Part }
 
@@ -57,28 +57,49 @@ pub fn Plan.of(root: Part, region_size: Size, needs: Needs) -> Plan fails Misfit
     are_nodes_of(root, result.nodes, result.places.map(placed => placed.leaf))
   }
 
-  if not needs.alignment.is_power_of_two() { fail :bad_declared_alignment(needs.alignment) }
-  outline = Outline.of(root)
-  for leaf in outline.leaves {
-    if not leaf.delivers(needs.alignment) { fail :misaligned(leaf.name, best_alignment([leaf], 1)) }
-    for operation in needs.operations {
-      if not leaf.offers(operation) { fail :missing_operation(leaf.name, operation) }
-    }
+  claim if succeeds {
+    result.places.size > 0 and result.places[0].leaf.sizes.low == 0
   }
 
+  claim if succeeds {
+    every placed in result.places { not placed.sizes().is_empty() }
+  }
+
+  if not needs.alignment.is_power_of_two() { fail :bad_declared_alignment(needs.alignment) }
+  outline = Outline.of(root)
+  check_needs(outline.leaves, needs)
+  prove root.can_align(needs.alignment, 0)
   places = divide(outline.leaves, region_size)
   max_size = largest_served(places)
   if max_size < needs.max_size { fail :unserved_size(max_size + 1) }
 
   alignment = best_alignment(outline.leaves, needs.alignment)
+  prove root.can_align(alignment, 0)
   operations = Operation.all.filter(operation => outline.leaves.all(leaf => leaf.offers(operation)))
   Plan { nodes: outline.nodes, places, promises: Promises { alignment, max_size, operations } }
 }
 
+fn check_needs(leaves: [Leaf], needs: Needs) fails Misfit {
+  claim if succeeds { all_deliver(leaves, needs.alignment) }
+  claim if succeeds {
+    every leaf in leaves {
+      every operation in needs.operations { leaf.offers(operation) }
+    }
+  }
+
+  for leaf in leaves {
+    if not leaf.delivers(needs.alignment) { fail :misaligned(leaf.name, best_alignment([leaf], 1)) }
+    for operation in needs.operations {
+      if not leaf.offers(operation) { fail :missing_operation(leaf.name, operation) }
+    }
+  }
+}
+
 // Doubles an alignment for as long as every leaf delivers it.
 fn best_alignment(leaves: [Leaf], known: Size) -> Size {
-  require known > 0
-  claim result % known == 0
+  require known > 0, leaves.size > 0
+  claim result >= known and result % known == 0
+  claim if all_deliver(leaves, known) { all_deliver(leaves, result) }
 
   var alignment = known
   while alignment < Size.largest() and leaves.all(leaf => leaf.delivers(alignment * 2)) {
@@ -91,8 +112,12 @@ fn best_alignment(leaves: [Leaf], known: Size) -> Size {
 // A size that nothing serves is a mistake if a larger one is served, as when a splitter sends sizes
 // up to 64 to a pool of 32. Those requests would be refused however much room there was.
 fn largest_served(places: [Placed]) -> Size fails Misfit {
+  proved require places.size > 0 and every placed in places { not placed.sizes().is_empty() }
+
   var first_unserved = 0
-  for sizes in places.map(placed => placed.sizes()).sorted_by(sizes => sizes.low) {
+  for index, sizes in places.map(placed => placed.sizes()).sorted_by(sizes => sizes.low) {
+    invariant Int(index > 0) <= first_unserved <= Size.largest() + 1
+
     if sizes.low > first_unserved { fail :unserved_size(first_unserved) }
     first_unserved = max(first_unserved, sizes.high + 1)
   }

@@ -19,6 +19,7 @@ pub type Pool {
   freed: ProofOnly<List<Size>> = proof_only([]),
 } where first_unused <= slots.size and first_offset + slots.size * block_size <= Size.largest()
   claim @most_used_before_reset <= @slots.size
+  claim every slot in @slots { slot.serial <= 0 or slot.size_or_next <= @block_size }
   // The free list has each vacant slot once, and no other.
   claim every slot in @freed { slot < @first_unused and @slots[slot].serial == 0 }
   claim every j in 0..@freed.size {
@@ -32,7 +33,8 @@ pub type Pool {
   }
 
 // `first_offset` is the start of the room, plus any guard bytes before a block.
-pub fn Pool.new(first_offset: Size, block_size: Size, block_count: Size) -> Pool {
+internal fn Pool.new(first_offset: Size, block_size: Size, block_count: Size) -> Pool {
+  proved require first_offset + block_count * block_size <= Size.largest()
   claim result.first_offset == first_offset and result.block_size == block_size
   claim result.block_count() == block_count and result.is_unused() and result.most_held() == 0
 
@@ -40,9 +42,9 @@ pub fn Pool.new(first_offset: Size, block_size: Size, block_count: Size) -> Pool
   Pool { first_offset, block_size, slots, first_freed: block_count }
 }
 
-// The size has to fit in a block. The block that was freed last goes first, since it's the
-// likeliest to be in the cache.
-pub inline fn Pool.allocate(edit self, size: Size, serial: Serial) -> Span? {
+// The block that was freed last goes first, since it's the likeliest to be in the cache.
+internal inline fn Pool.allocate(edit self, size: Size, serial: Serial) -> Span? {
+  proved require size <= @block_size or @block_count() == 0
   claim @has_room_of(old self)
   claim (result is none) == ((old self).held_count() == @block_count())
   claim if result is none { identical(self, old self) }
@@ -78,7 +80,7 @@ pub inline fn Pool.holds(self, span: Span) -> Bool {
     and span.offset == @first_offset + span.slot * @block_size
 }
 
-pub inline fn Pool.free(edit self, span: Span) {
+internal inline fn Pool.free(edit self, span: Span) {
   proved require @holds(span)
   claim @has_room_of(old self) and @most_held() == (old self).most_held()
   claim every other: Span { @holds(other) == (other != span and (old self).holds(other)) }
@@ -122,4 +124,16 @@ pub spec fn Pool.has_room_of(self, other: Pool) -> Bool {
   @first_offset == other.first_offset
     and @block_size == other.block_size
     and @slots.size == other.slots.size
+}
+
+pub proof fn pool_holds_no_more_than_it_uses(pool: Pool) {
+  claim 0 <= pool.held_bytes() <= pool.held_count() * pool.block_size
+
+  fit_in_blocks(pool.slots[..pool.first_unused], pool.block_size)
+}
+
+proof fn fit_in_blocks(slots: [Slot], block_size: Int) {
+  require every slot in slots { slot.serial <= 0 or slot.size_or_next <= block_size }
+  claim slots.sum(slot => if slot.serial > 0 { slot.size_or_next } else { 0 })
+    <= held_in(slots) * block_size
 }

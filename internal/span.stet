@@ -1,4 +1,4 @@
-// Numbers the allocations, so that a reused slot isn't taken for the block that had it before.
+// Numbers the requests, so that a reused slot isn't taken for the block that had it before.
 pub type Serial = Int where it > 0
 
 // A block as its stack or pool knows it. The offset and the size don't count guard bytes.

@@ -41,7 +41,7 @@ pub type Stack {
 
 // The stack has the bytes from start up to end, and can record max_spans spans at a time. It leaves
 // `padding` bytes on each side of a span.
-pub fn Stack.new(
+internal fn Stack.new(
   start: Size,
   end: Size,
   alignment: Size,
@@ -49,6 +49,7 @@ pub fn Stack.new(
   padding: Size = 0,
 ) -> Stack {
   require alignment.is_power_of_two(), start <= end, (end - start) % alignment == 0
+  proved require end + padding <= Size.largest()
   claim result.end_offset == end + padding and result.room == end - start
   claim result.alignment == alignment
     and result.padding == padding
@@ -71,7 +72,7 @@ pub fn Stack.new(
   }
 }
 
-pub inline fn Stack.allocate(edit self, size: Size, serial: Serial) -> Span? {
+internal inline fn Stack.allocate(edit self, size: Size, serial: Serial) -> Span? {
   proved require @newest() < serial
   claim @has_room_of(old self) and @newest() <= serial
   claim (result is not none) == (old self).has_room_for(size)
@@ -106,7 +107,7 @@ pub inline fn Stack.holds(self, span: Span) -> Bool {
     and @frames[span.slot] == Frame { serial: span.serial, offset: span.offset, size: span.size }
 }
 
-pub inline fn Stack.free(edit self, span: Span) {
+internal inline fn Stack.free(edit self, span: Span) {
   proved require @holds(span)
   claim @has_room_of(old self) and @most_used() == (old self).most_used()
   claim every other: Span { @holds(other) == (other != span and (old self).holds(other)) }
@@ -149,8 +150,10 @@ pub fn Stack.high_water(self) -> Size {
 }
 
 // Checks the guards of the spans that are newer than a serial, newest first.
-pub fn Stack.find_damage_after(self, serial: Int, memory: [u8]) -> Size? {
-  require serial >= 0
+internal fn Stack.find_damage_after(self, serial: Int, memory: [u8]) -> Size? {
+  proved require serial >= 0
+    and @padding <= @end_offset - @room
+    and @end_offset - @padding <= memory.size
   claim (result is none) == @is_intact_after(serial, memory)
 
   for slot in reverse 0..@depth {
@@ -173,7 +176,7 @@ pub fn Stack.find_damage_after(self, serial: Int, memory: [u8]) -> Size? {
 }
 
 // Frees all the spans that are newer than a serial, and returns their number and their total size.
-pub fn Stack.rewind(edit self, serial: Int) -> (Int, Int) {
+internal fn Stack.rewind(edit self, serial: Int) -> (Int, Int) {
   proved require serial >= 0
   claim @has_room_of(old self) and @most_used() == (old self).most_used()
   claim every span: Span {
@@ -186,6 +189,8 @@ pub fn Stack.rewind(edit self, serial: Int) -> (Int, Int) {
 
   var depth: Size = @depth, freed_already = 0, bytes = 0
   while depth > 0 {
+    invariant 0 <= bytes <= if depth < @depth { @end_offset - @frames[depth].offset } else { 0 }
+
     frame = @frames[depth - 1]
     if frame.serial > serial {
       bytes += frame.size
@@ -286,4 +291,20 @@ proof fn takes_least_footprints(stack: Stack, slot: Int, offset: Int) {
 proof fn multiples_differ(a: Int, b: Int, step: Int) {
   require step > 0, a % step == 0, b % step == 0
   claim a >= b or a + step <= b
+}
+
+pub proof fn stack_holds_no_more_than_it_uses(stack: Stack) {
+  claim stack.held_count() <= stack.used() and 0 <= stack.held_bytes() <= stack.used()
+
+  fit_below(stack, stack.depth, stack.end_offset - stack.spare)
+}
+
+proof fn fit_below(stack: Stack, slot: Int, offset: Int) {
+  require 0 <= slot <= stack.depth, stack.is_place_of(slot, offset)
+
+  spec below = offset - (stack.end_offset - stack.room)
+  claim slot <= below
+    and stack.frames[..slot].sum(frame => if frame.serial > 0 { frame.size } else { 0 }) <= below
+
+  if slot > 0 { fit_below(stack, slot - 1, stack.frames[slot - 1].offset) }
 }

@@ -1,8 +1,8 @@
 // A leaf at run time.
 import ./layout { Placed }
-import ./pool { Pool }
+import ./pool { Pool, pool_holds_no_more_than_it_uses }
 import ./span { Serial, Span, footprint }
-import ./stack { Stack }
+import ./stack { Stack, stack_holds_no_more_than_it_uses }
 
 // A leaf has both a pool and a stack, and the one that it doesn't use has no room. That one holds
 // nothing and refuses everything, so no call needs a separate test of which kind the leaf is.
@@ -28,6 +28,7 @@ pub type Supplier {
   }
 
 pub fn Supplier.new(take placed: Placed) -> Supplier {
+  require placed.end + placed.leaf.padding <= Size.largest()
   claim result.placed == placed and result.last_serial == 0 and result.most_used() == 0
   claim result.live_blocks == 0 and every span: Span { not result.holds(span) }
 
@@ -46,7 +47,12 @@ pub fn Supplier.new(take placed: Placed) -> Supplier {
 
 pub fn Supplier.padding(self) -> Size { @placed.leaf.padding }
 
-pub inline fn Supplier.allocate(edit self, size: Size, serial: Serial, is_front: Bool) -> Span? {
+internal inline fn Supplier.allocate(
+  edit self,
+  size: Size,
+  serial: Serial,
+  is_front: Bool,
+) -> Span? {
   proved require @last_serial < serial and @placed.sizes().has(size)
   proved require @is_stack() or not is_front
   claim (result is not none) == (old self).has_room_for(size)
@@ -57,6 +63,10 @@ pub inline fn Supplier.allocate(edit self, size: Size, serial: Serial, is_front:
 
   from_pool = if is_front { none } else { @pool.allocate(size, serial) }
   span = try (from_pool else @stack.allocate(size, serial))
+  proof pool_holds_no_more_than_it_uses(@pool)
+  proof stack_holds_no_more_than_it_uses(@stack)
+  prove @pool.held_count() * @pool.block_size <= Size.largest()
+  prove @live_bytes + size == @pool.held_bytes() + @stack.held_bytes()
   @live_blocks += 1
   @live_bytes += size
   @last_serial = proof_only(serial)
@@ -67,7 +77,7 @@ pub inline fn Supplier.holds(self, span: Span) -> Bool {
   if @pool.has_slot(span.slot) { @pool.holds(span) } else { @stack.holds(span) }
 }
 
-pub inline fn Supplier.free(edit self, span: Span) {
+internal inline fn Supplier.free(edit self, span: Span) {
   proved require @holds(span)
   claim every other: Span { @holds(other) == (other != span and (old self).holds(other)) }
   claim @live_blocks == old @live_blocks - 1 and @live_bytes == old @live_bytes - span.size
@@ -78,7 +88,7 @@ pub inline fn Supplier.free(edit self, span: Span) {
 }
 
 // Frees all of a stack's spans that are newer than a serial.
-pub fn Supplier.rewind(edit self, serial: Int) {
+internal fn Supplier.rewind(edit self, serial: Int) {
   proved require serial >= 0
   claim if @is_stack() { @has_rewound(serial, old self) }
 
@@ -122,6 +132,7 @@ pub spec fn Supplier.can_serve(self, size: Size) -> Bool {
 
 // Whether it holds just what it did before, and this span too.
 pub spec fn Supplier.has_added(self, span: Span, before: Supplier) -> Bool {
+  opaque
   not before.holds(span)
     and @placed == before.placed
     and @last_serial == span.serial
@@ -186,4 +197,12 @@ pub proof fn adds_no_other(before: Supplier, after: Supplier, span: Span, other:
 pub proof fn keeps_only_older(before: Supplier, after: Supplier, serial: Int, span: Span) {
   require after.has_rewound(serial, before)
   claim after.holds(span) == (span.serial <= serial and before.holds(span))
+}
+
+pub proof fn counts_fit_in_room(supplier: Supplier) {
+  claim 0 <= supplier.live_blocks <= supplier.used() and 0 <= supplier.live_bytes <= supplier.used()
+  claim supplier.used() <= supplier.most_used() <= supplier.placed.end - supplier.placed.start
+
+  pool_holds_no_more_than_it_uses(supplier.pool)
+  stack_holds_no_more_than_it_uses(supplier.stack)
 }

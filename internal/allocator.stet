@@ -1,5 +1,24 @@
 // The allocator that a tree is built into.
-part of allockit
+//
+// It's in this folder so that a helper with a `proved require` can be `internal`. If one were
+// `pub`, every program that imports the package would have to prove it again.
+part marks, rules, usage
+
+import unicode
+import ./dispatch { Table }
+import ./guard { are_intact, differ_only_in_guards, find_damage, write_guards }
+import ./layout { Placed }
+import ./misfit { Misfit }
+import ./outline { Node }
+import ./paths { are_leaves_of, are_nodes_of, walk_finds_first_leaf }
+import ./plan { Needs, Plan, Promises }
+import ./requests { Request, reaching_falls_by_those_served }
+import ./span { Serial, Span, footprint }
+import ./supplier {
+  Supplier, adds_no_other, counts_fit_in_room, keeps_only_older, span_is_aligned, span_is_in_room,
+  spans_are_apart,
+}
+import ./tree { Kind, Operation, Part }
 
 // Names some bytes of the region. It's a plain value, so it can be copied and stored anywhere. Each
 // use of it is checked, and none succeeds once it has been freed.
@@ -44,8 +63,8 @@ pub unique type Allocator {
   last_serial: Int = 0,
   root: ProofOnly<Part>,
   places: ProofOnly<List<Placed>>,
-}
-  claim @last_serial >= 0
+} where last_serial >= 0
+  claim @last_serial == @table.history.size
   claim every supplier in @suppliers { supplier.last_serial <= @last_serial }
   claim @table.is_for(@suppliers)
   claim are_sound_rooms(@places, @memory.size, @promises.alignment)
@@ -69,10 +88,7 @@ pub unique type Allocator {
   }
   claim every method except [allocate, bytes, region] { @table.history == old @table.history }
 
-// Checks the tree, and gives it a region of zeros. Two allocators that have handed out the very
-// same block can only tell their blocks apart if they have different ids.
-pub fn build(root: Part, region_size: Size, needs: Needs = Needs {}, id: u32 = 0) -> Allocator
-    fails Misfit {
+pub fn build(root: Part, region_size: Size, needs: Needs, id: u32) -> Allocator fails Misfit {
   claim if not root.can_align(needs.alignment, 0) { fails }
   claim if succeeds {
     result.promises.alignment >= needs.alignment and root.can_align(result.promises.alignment, 0)
@@ -90,14 +106,9 @@ pub fn build(root: Part, region_size: Size, needs: Needs = Needs {}, id: u32 = 0
   }
 
   checked = Plan.of(root, region_size, needs)
-  starts_with_stack = checked.places[0].leaf.source is :stack(_)
-  table = Table.new(checked.places.map(placed => placed.sizes()), starts_with_stack)
-  suppliers = checked.places.map(placed => Supplier.new(placed))
-  prove every leaf, supplier in suppliers {
-    supplier.placed == checked.places[leaf] and supplier.last_serial == 0
-  }
-
-  prove table.is_for(suppliers)
+  memory = List.filled(region_size, u8(0))
+  suppliers = suppliers_for(checked.places)
+  table = table_for(suppliers)
   prove are_sound_rooms(checked.places, region_size, checked.promises.alignment)
   prove every operation in checked.promises.operations {
     every placed in checked.places { placed.leaf.offers(operation) }
@@ -106,13 +117,36 @@ pub fn build(root: Part, region_size: Size, needs: Needs = Needs {}, id: u32 = 0
   Allocator {
     promises: checked.promises,
     id,
-    memory: List.filled(region_size, u8(0)),
+    memory,
     nodes: checked.nodes,
     table,
     suppliers,
     root: proof_only(root),
     places: proof_only(checked.places),
   }
+}
+
+fn suppliers_for(places: [Placed]) -> List<Supplier> {
+  proved require every placed in places { placed.end + placed.leaf.padding <= Size.largest() }
+  claim result.size == places.size
+  claim every leaf, supplier in result {
+    supplier.placed == places[leaf] and supplier.last_serial == 0
+  }
+
+  claim every supplier in result {
+    every span: Span { not supplier.holds(span) }
+  }
+
+  places.map(placed => Supplier.new(placed))
+}
+
+fn table_for(suppliers: [Supplier]) -> Table {
+  proved require suppliers.size > 0 and suppliers[0].placed.leaf.sizes.low == 0
+  proved require every supplier in suppliers { not supplier.placed.sizes().is_empty() }
+  claim result.is_for(suppliers) and result.history.size == 0
+
+  starts_with_stack = suppliers[0].placed.leaf.source is :stack(_)
+  Table.new(suppliers.map(supplier => supplier.placed.sizes()), starts_with_stack)
 }
 
 // Returns none if every part that serves this size refuses. The block's bytes aren't cleared.
@@ -163,10 +197,10 @@ pub inline fn Allocator.allocate(edit self, size: Size) -> Block? {
   }
 
   proof walk_finds_first_leaf(@root, @places.map(placed => placed.leaf), size, @rooms_for(size))
-  serial = @last_serial + 1
-  (leaf, span) = try @table.dispatch(edit @suppliers, size, serial)
-  @last_serial = serial
+  @last_serial += 1
+  (leaf, span) = try @table.dispatch(edit @suppliers, size, @last_serial)
   padding = @suppliers[leaf].padding()
+  proof span_is_in_room(@suppliers[leaf], span)
   if padding > 0 { write_guards(edit @memory, span, padding) }
   block = Block.of(span, leaf, @id)
   prove every other: Block { @holds(other) == (other == block or (old self).holds(other)) } by {
@@ -214,6 +248,7 @@ pub inline fn Allocator.check(self, block: Block) fails Fault {
 
   if not @holds(block) { fail :not_held }
   padding = @suppliers[block.supplier].padding()
+  proof block_is_in_its_room(self, block)
   if padding > 0 and find_damage(@memory, block.span(), padding) is some(offset) {
     fail :overrun(offset)
   }

@@ -1,5 +1,5 @@
 // What's true of the blocks that any allocator holds, whatever calls led to it.
-part of allockit
+part of allocator
 
 // A block and its guards lie in the room of the part that it names as its supplier.
 pub proof fn block_is_in_its_room(allocator: Allocator, block: Block) {

@@ -1,5 +1,5 @@
 // Freeing many blocks in one call.
-part of allockit
+part of allocator
 
 // A moment in an allocator's life. It never goes stale, and may be rewound to any number of times.
 pub type Mark { last_serial: Int, owner: u32 }

@@ -1,6 +1,6 @@
 // Usage counts for every part. They're worked out when asked for, from counts that the dispatch
 // table and the leaves keep, so that a deep tree costs no more to count than a shallow one.
-part of allockit
+part of allocator
 
 // A splitter's, a fallback's or a guard's counts cover all the parts inside it.
 pub data Usage {
@@ -46,7 +46,19 @@ fn Allocator.usage_at(self, index: Size) -> Usage {
   asked = @table.requests_reaching(node.first_leaf, node.sizes)
   refusals = @table.requests_reaching(node.end_leaf, node.sizes)
   leaves = @suppliers[node.first_leaf..node.end_leaf]
-  live_blocks = leaves.sum(leaf => leaf.live_blocks)
+  var live_blocks = 0, live_bytes = 0, high_water = 0, capacity = 0
+  for at, leaf in leaves {
+    // No total can overflow, since the rooms lie one after another.
+    invariant 0 <= capacity <= if at == 0 { 0 } else { leaves[at - 1].placed.end }
+    invariant 0 <= live_blocks <= capacity, 0 <= live_bytes <= capacity, 0 <= high_water <= capacity
+
+    proof counts_fit_in_room(leaf)
+    live_blocks += leaf.live_blocks
+    live_bytes += leaf.live_bytes
+    high_water += leaf.high_water()
+    capacity += leaf.placed.end - leaf.placed.start
+  }
+
   Usage {
     name: node.name,
     kind: node.kind,
@@ -55,9 +67,9 @@ fn Allocator.usage_at(self, index: Size) -> Usage {
     refusals,
     frees: asked - refusals - live_blocks,
     live_blocks,
-    live_bytes: leaves.sum(leaf => leaf.live_bytes),
-    high_water: leaves.sum(leaf => Int(leaf.high_water())),
-    capacity: leaves.sum(leaf => leaf.placed.end - leaf.placed.start),
+    live_bytes,
+    high_water,
+    capacity,
   }
 }
 

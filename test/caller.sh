@@ -1,0 +1,33 @@
+#!/bin/sh
+# Adds the package to a program that has `must only panic explicitly`. That program must be told of
+# no unproved guard, and must have none of the package's claims to prove.
+set -eu
+package=$PWD
+caller=$(mktemp -d)
+trap 'rm -rf "$caller"' EXIT
+cd "$caller"
+stet new . tool empty
+rm -f src/main.tests
+stet add "$package" local/allockit
+cat > src/main.stet <<'END'
+must only panic explicitly
+
+import local/allockit { build, guard, stack }
+
+fn main() {
+  var allocator = build(guard(stack(:share(1))), 4096)
+  mark = allocator.mark()
+  if allocator.allocate(Env.args().size) is some(block) {
+    allocator.bytes(block).fill('x')
+    allocator.check(block)
+    Console.print(allocator.supplier_of(block))
+    allocator.free(block)
+  }
+
+  allocator.rewind(mark)
+  allocator.reset()
+  Console.print(allocator.report())
+}
+END
+stet prove > report.txt 2>&1 || { cat report.txt; exit 1; }
+! grep -E 'unproved|claim' report.txt
