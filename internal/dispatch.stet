@@ -6,8 +6,7 @@
 // stack at the head of a tree, which either serves most requests or is quick to refuse them.
 import ./outline { Sizes }
 import ./requests {
-  Request, are_served, reaching, reaching_adds_class, reaching_first_leaf, reaching_one_more,
-  reaching_skips,
+  Request, are_served, reaching, reaching_adds_class, reaching_first_leaf, reaching_skips,
 }
 import ./span { Serial, Span }
 import ./supplier { Supplier }
@@ -61,15 +60,8 @@ pub fn Table.new(served: [Sizes], has_front: Bool = false) -> Table {
   starts = class_starts(served)
   var classes = List<Class>(), routes = List<Route>()
   for index in 0..starts.size {
-    invariant classes.size == index and are_linked(routes, served)
     invariant every at, class in classes { class.sizes == class_at(starts, at) }
     invariant every class in classes { class.is_run_of(routes, Int(has_front), served.size) }
-    invariant are_in_order(routes)
-    invariant every route in routes {
-      route.visits == 0
-        and route.first_untried >= Int(has_front)
-        and (index == starts.size or route.sizes.high < starts[index])
-    }
 
     classes.push(add_routes(edit routes, served, Int(has_front), class_at(starts, index)))
   }
@@ -128,8 +120,6 @@ fn add_routes(edit routes: List<Route>, served: [Sizes], first_leaf: Size, sizes
   first_route = routes.size
   var untried: Size = first_leaf
   while untried <= served.size {
-    invariant untried <= served.size + 1 and (old routes).is_prefix_of(routes)
-    invariant are_in_order(routes)
     invariant untried
       == if routes.size == first_route { first_leaf } else { routes[routes.size - 1].leaf + 1 }
     invariant every at in first_route..routes.size {
@@ -268,6 +258,8 @@ internal fn Table.requests_reaching(self, leaf: Size, sizes: Sizes) -> Int {
 
   spec routed = max(leaf, Int(@has_front))
   from_front = if leaf == 0 { @front_answers } else { 0 }
+
+  // The front's answers reach no route, so they're counted apart.
   proof if leaf < routed { reaching_first_leaf(@history, @served, sizes) }
   var total = 0
   for index, class in @classes {
@@ -277,11 +269,11 @@ internal fn Table.requests_reaching(self, leaf: Size, sizes: Sizes) -> Int {
       sizes.up_to(if index == 0 { -1 } else { @classes[index - 1].sizes.high }),
     )
 
+    // A class is wholly inside the sizes or wholly outside them.
     proof reaching_adds_class(@history, routed, sizes, class.sizes)
     if sizes.covers(class.sizes) { total += @visits_from(class, leaf) }
   }
 
-  prove total == reaching(@history, routed, sizes)
   from_front + total
 }
 
@@ -392,12 +384,6 @@ proof fn front_visits_no_route(table: Table, size: Size) {
 
   spec history = table.history + [Request { size, leaf: 0 }]
   claim have_counted(table.routes, history)
-
-  prove every route in table.routes {
-    route.visits == reaching(history, route.first_untried, route.sizes)
-  } by {
-    reaching_one_more(table.history, Request { size, leaf: 0 }, route.first_untried, route.sizes)
-  }
 }
 
 proof fn visits_count_request(table: Table, routes: [Route], size: Size, start: Int, last: Int) {
@@ -410,12 +396,6 @@ proof fn visits_count_request(table: Table, routes: [Route], size: Size, start: 
 
   prove every at, route in table.routes {
     (start <= at <= last) == (route.sizes.has(size) and request.leaf >= route.first_untried)
-  }
-
-  prove every route in routes {
-    route.visits == reaching(table.history + [request], route.first_untried, route.sizes)
-  } by {
-    reaching_one_more(table.history, request, route.first_untried, route.sizes)
   }
 }
 

@@ -36,7 +36,6 @@ pub fn Allocator.rewind(edit self, mark: Mark) fails Fault {
   if @find_damage_after(mark) is some(offset) { fail :overrun(offset) }
 
   for leaf, edit supplier in @suppliers {
-    invariant @suppliers.size == old @suppliers.size
     invariant every done in 0..leaf {
       @suppliers[done].has_rewound(mark.last_serial, (old @suppliers)[done])
     }

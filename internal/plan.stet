@@ -115,9 +115,7 @@ fn largest_served(places: [Placed]) -> Size fails Misfit {
   proved require places.size > 0 and every placed in places { not placed.sizes().is_empty() }
 
   var first_unserved = 0
-  for index, sizes in places.map(placed => placed.sizes()).sorted_by(sizes => sizes.low) {
-    invariant Int(index > 0) <= first_unserved <= Size.largest() + 1
-
+  for sizes in places.map(placed => placed.sizes()).sorted_by(sizes => sizes.low) {
     if sizes.low > first_unserved { fail :unserved_size(first_unserved) }
     first_unserved = max(first_unserved, sizes.high + 1)
   }

@@ -21,11 +21,6 @@ pub spec fn are_served(requests: [Request], served: [Sizes]) -> Bool {
   }
 }
 
-pub proof fn reaching_one_more(requests: [Request], request: Request, leaf: Int, sizes: Sizes) {
-  claim reaching(requests + [request], leaf, sizes)
-    == reaching(requests, leaf, sizes) + Int(sizes.has(request.size) and request.leaf >= leaf)
-}
-
 // The count is the same on both sides of leaves that serve none of the sizes.
 pub proof fn reaching_skips(
   requests: [Request],

@@ -269,12 +269,7 @@ proof fn frames_suffice(stack: Stack) {
     stack.depth < stack.frames.size
   }
 
-  least = stack.least_footprint()
   takes_least_footprints(stack, stack.depth, stack.end_offset - stack.spare)
-  if footprint(0, stack.padding) <= stack.spare {
-    multiples_differ(stack.spare, least, stack.alignment)
-    prove (stack.depth + 1) * least <= stack.room
-  }
 }
 
 proof fn takes_least_footprints(stack: Stack, slot: Int, offset: Int) {

@@ -184,9 +184,6 @@ pub proof fn span_is_aligned(supplier: Supplier, span: Span, alignment: Size) {
     supplier.placed.leaf.delivers(alignment),
     supplier.placed.start % alignment == 0
   claim span.offset % alignment == 0
-
-  prove (span.offset - supplier.padding() - supplier.placed.start) % supplier.placed.leaf.grain()
-    == 0
 }
 
 pub proof fn adds_no_other(before: Supplier, after: Supplier, span: Span, other: Span) {
