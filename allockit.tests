@@ -86,6 +86,15 @@ test "a misaligned tree gives no allocator" {
   expect build(pool(24, :share(1)), 240, Needs { alignment: 16 }) fails :misaligned("pool #1", 8)
 }
 
+test "a stack or a pool keeps its own alignment beside a part that has a lower one" {
+  aligned = each(stack(:share(1), alignment: 64), pool(192, :share(1)))
+
+  // The region has no byte to spare for padding.
+  var allocator = build(split(24, pool(24, :bytes(24)), aligned), 24 + 384)
+  for _ in 0..2 { expect must_allocate(edit allocator, 192).offset % 64 == 0 }
+  expect must_allocate(edit allocator, 24).offset % 8 == 0
+}
+
 test "a write to any guard byte is caught, and the block stays allocated" {
   width = each(1, 7, 8, 13, 16, 24)
   inner = each(stack(:share(1)), pool(64, :share(1)))
