@@ -40,6 +40,10 @@ pub fn divide(leaves: [Leaf], region_size: Size) -> List<Placed> fails Misfit {
     }
   }
 
+  claim if succeeds {
+    every placed in result { placed.leaf.is_aligned_at(placed.start) }
+  }
+
   capacities = capacities_of(leaves, region_size)
   var places = List<Placed>(), start = 0
   for index, leaf in leaves {

@@ -58,6 +58,13 @@ pub fn Leaf.delivers(self, alignment: Int) -> Bool {
   alignment > 0 and @grain() % alignment == 0 and @padding % alignment == 0
 }
 
+// Whether an offset has all the alignment that the leaf could promise if it were the only one.
+pub spec fn Leaf.is_aligned_at(self, offset: Int) -> Bool {
+  every alignment: Size {
+    if alignment.is_power_of_two() and @delivers(alignment) { offset % alignment == 0 }
+  }
+}
+
 pub spec fn all_deliver(leaves: [Leaf], alignment: Int) -> Bool {
   every leaf in leaves { leaf.delivers(alignment) }
 }

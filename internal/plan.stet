@@ -32,6 +32,7 @@ pub fn Plan.of(root: Part, region_size: Size, needs: Needs) -> Plan fails Misfit
         and placed.leaf.delivers(result.promises.alignment)
         and placed.start % needs.alignment == 0
         and placed.start % result.promises.alignment == 0
+        and placed.leaf.is_aligned_at(placed.start)
     }
   }
 

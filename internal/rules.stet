@@ -16,6 +16,20 @@ pub proof fn block_is_aligned(allocator: Allocator, block: Block) {
   span_is_aligned(allocator.suppliers[block.supplier], block.span(), allocator.promises.alignment)
 }
 
+// The other parts of the tree take nothing from the alignment of the one that supplied a block.
+pub proof fn block_has_its_suppliers_alignment(allocator: Allocator, block: Block) {
+  require allocator.holds(block)
+
+  spec leaf = allocator.places[block.supplier].leaf
+  claim leaf.is_aligned_at(block.offset)
+
+  prove every alignment: Size {
+    if alignment.is_power_of_two() and leaf.delivers(alignment) { block.offset % alignment == 0 }
+  } by {
+    span_is_aligned(allocator.suppliers[block.supplier], block.span(), alignment)
+  }
+}
+
 pub proof fn blocks_are_apart(allocator: Allocator, a: Block, b: Block) {
   require allocator.holds(a), allocator.holds(b), a != b
   claim allocator.are_apart(a, b)
@@ -79,6 +93,7 @@ spec fn are_sound_rooms(places: [Placed], region_size: Int, alignment: Size) -> 
     placed.start < placed.end <= region_size
       and placed.leaf.delivers(alignment)
       and placed.start % alignment == 0
+      and placed.leaf.is_aligned_at(placed.start)
       and every earlier in 0..leaf { places[earlier].end <= placed.start }
   }
 }

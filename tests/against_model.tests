@@ -108,6 +108,7 @@ fn Run.allocate(edit self, size: Size) {
   spot = expected else panic("the model refused")
   expect spot.supplier == @allocator.supplier_of(block) and spot.offset == block.offset
   expect block.size == size and block.offset % @allocator.promises.alignment == 0
+  expect block.offset % spot.alignment == 0
   expect @held.all(other => are_apart(block, other.block))
   expect @is_in_room_of_supplier(block)
   @allocator.bytes(block).fill(u8.wrap(@next_id))

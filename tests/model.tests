@@ -7,8 +7,9 @@ type Rule = stack(Int, Int) | pool(Int) | split(Int) | fallback | guard(Int)
 // A stack keeps a freed entry until those above it are freed too.
 type Entry { id: Int, start: Int, footprint: Int, is_freed: Bool = false }
 
-// Where a block went. It has `padding` guard bytes on each side.
-pub data Spot { supplier: Text, offset: Int, padding: Int }
+// Where a block went. It has `padding` guard bytes on each side, and `alignment` is what the
+// README's table says of its supplier inside those guards.
+pub data Spot { supplier: Text, offset: Int, padding: Int, alignment: Int }
 
 pub type Model {
   name: Text,
@@ -54,6 +55,15 @@ fn Model.capacity(self) -> Int {
   match @rule {
     :stack(grain, _) | :pool(grain) => @room.round_down(grain)
     else => 0
+  }
+}
+
+// The alignment of this part's blocks, if the guards above it shift them by some bytes.
+pub fn Model.alignment(self, shift: Int = 0) -> Int {
+  match @rule {
+    :stack(grain, _) | :pool(grain) => 1 << (grain | shift).trailing_zeros()
+    :split(_) | :fallback => min(@children[0].alignment(shift), @children[1].alignment(shift))
+    :guard(width) => @children[0].alignment(shift + width)
   }
 }
 
@@ -127,7 +137,7 @@ fn Model.push(edit self, id: Int, footprint: Int, padding: Int) -> Spot? {
   start = @vacant.pop() else (@start + used)
   @entries.push(Entry { id, start, footprint })
   @high_water = max(@high_water, used + footprint)
-  Spot { supplier: @name, offset: start + padding, padding }
+  Spot { supplier: @name, offset: start + padding, padding, alignment: @alignment(padding) }
 }
 
 pub fn Model.free(edit self, id: Int) {
