@@ -11,13 +11,14 @@
 1. No two blocks that I hold share a byte, and each lies in the room of the part that supplied it.
 2. A block that I free returns to the part that supplied it, and no other part changes.
 3. A fallback is tried only after its first choice refuses, and I'm refused only when every part that could serve me refuses.
-4. Every block has the alignment that I declared. A tree that can't deliver that is rejected before any allocation is made.
+4. Every block has the alignment that I declared. A tree that can't deliver that is rejected before any allocation is made. A stack or a pool keeps its own alignment, whatever parts are beside it.
 5. Freeing a block twice, or using it after it's freed, is refused and harms no other block.
 6. A guarded block whose guard bytes were changed is never freed as if it were sound.
 7. The usage counts say what really happened, for every part.
 
 ## Other rules
 - A room is rounded down to whole blocks, or to a stack's alignment. What a share loses that way goes to the shares after it, and what the last one loses is unused.
+- The rooms lie side by side from the region's first byte, with the highest alignment first. Those with the same alignment are in the order that they were written.
 - A part with no name is called by its kind and its position in the tree, as in "pool #4". Two parts can't have the same name.
 - A request for 0 bytes gets a block with an offset of its own, so it uses up space too.
 - The region starts as zeros, and a block's bytes aren't cleared when it's allocated or freed.

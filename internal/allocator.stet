@@ -7,7 +7,7 @@ part marks, rules, usage
 import unicode
 import ./dispatch { Table }
 import ./guard { are_intact, differ_only_in_guards, find_damage, write_guards }
-import ./layout { Placed }
+import ./layout { Placed, fit_in_region }
 import ./misfit { Misfit }
 import ./outline { Node }
 import ./paths { are_leaves_of, are_nodes_of, walk_finds_first_leaf }

@@ -16,28 +16,20 @@ pub fn Placed.sizes(self) -> Sizes {
   @leaf.sizes.up_to(largest - 2 * @leaf.padding)
 }
 
-// Each room is a whole number of its leaf's grains, so an alignment that divides every grain needs
-// no padding between the rooms.
+// The rooms are inside the region, and no two share a byte.
+pub spec fn fit_in_region(places: [Placed], region_size: Int) -> Bool {
+  places.sum(placed => placed.end - placed.start) <= region_size and every later, placed in places {
+    placed.start < placed.end <= region_size and every earlier in 0..later {
+      places[earlier].end <= placed.start or placed.end <= places[earlier].start
+    }
+  }
+}
+
 pub fn divide(leaves: [Leaf], region_size: Size) -> List<Placed> fails Misfit {
   claim if succeeds { result.map(placed => placed.leaf) == leaves }
+  claim if succeeds { fit_in_region(result, region_size) }
   claim if succeeds {
-    every placed in result {
-      placed.start < placed.end <= region_size and not placed.sizes().is_empty()
-    }
-  }
-
-  claim if succeeds {
-    every later in 0..result.size {
-      every earlier in 0..later { result[earlier].end <= result[later].start }
-    }
-  }
-
-  claim if succeeds {
-    every alignment: Int {
-      if alignment > 0 and all_deliver(leaves, alignment) {
-        every placed in result { placed.start % alignment == 0 }
-      }
-    }
+    every placed in result { not placed.sizes().is_empty() }
   }
 
   claim if succeeds {
@@ -45,19 +37,80 @@ pub fn divide(leaves: [Leaf], region_size: Size) -> List<Placed> fails Misfit {
   }
 
   capacities = capacities_of(leaves, region_size)
-  var places = List<Placed>(), start = 0
+  starts = starts_of(capacities, leaves.map(leaf => leaf.room_alignment()))
+  var places = List<Placed>()
   for index, leaf in leaves {
-    // The rooms so far fill the region up to `start`, which is why this one fits after them.
-    invariant start == capacities[..index].sum()
+    invariant places.sum(placed => placed.end - placed.start) == capacities[..index].sum()
+    invariant places.size == index
+    invariant every at, placed in places {
+      placed.leaf == leaves[at]
+        and placed.start == starts[at]
+        and placed.end == starts[at] + capacities[at]
+    }
+
+    invariant every placed in places { placed.leaf.is_aligned_at(placed.start) }
 
     if capacities[index] == 0 { fail :no_room(leaf.name) }
-    placed = Placed { leaf, start, end: start + capacities[index] }
+    placed = Placed { leaf, start: starts[index], end: starts[index] + capacities[index] }
+    proof room_alignment_suffices(leaf, placed.start)
     if placed.sizes().is_empty() { fail :never_used(leaf.name) }
     places.push(placed)
-    start = placed.end
   }
 
   places
+}
+
+// Lays the rooms side by side, from the highest alignment to the lowest. Each is a multiple of its
+// own alignment, and so of all the lower ones, which is why none needs padding before it.
+fn starts_of(capacities: [Size], alignments: [Size]) -> List<Size> {
+  proved require alignments.size == capacities.size and capacities.sum() <= Size.largest()
+  proved require every room, alignment in alignments {
+    alignment.is_power_of_two() and capacities[room] % alignment == 0
+  }
+
+  claim result.size == capacities.size
+  claim every room, start in result {
+    start % alignments[room] == 0 and start + capacities[room] <= capacities.sum()
+  }
+
+  claim every a in 0..result.size {
+    every b in 0..a {
+      result[a] + capacities[a] <= result[b] or result[b] + capacities[b] <= result[a]
+    }
+  }
+
+  var order = List.filled_by(capacities.size, room => room)
+  spec rooms = order
+  order.sort_by(room => -alignments[room])
+  prove is_permutation(rooms, order)
+  prove every room in order { 0 <= room < capacities.size }
+  prove every room in 0..capacities.size { rooms[room] == room and order.has(room) }
+  proof permutation_sum(rooms, order, room => capacities.get(room) else 0)
+  prove rooms.map(room => capacities.get(room) else 0) == capacities
+  prove order.sum(room => capacities.get(room) else 0) == capacities.sum()
+  var starts = List<Size>.filled(capacities.size, 0), end = 0
+  for at, room in order {
+    invariant end == order[..at].sum(done => capacities.get(done) else 0)
+    invariant every later in at..order.size { end % alignments[order[later]] == 0 }
+    invariant every done in order[..at] {
+      starts[done] % alignments[done] == 0 and starts[done] + capacities[done] <= end
+    }
+
+    invariant every a in order[..at] {
+      every b in order[..at] {
+        a == b or starts[a] + capacities[a] <= starts[b] or starts[b] + capacities[b] <= starts[a]
+      }
+    }
+
+    prove every later in at..order.size { capacities[room] % alignments[order[later]] == 0 } by {
+      lower_power_divides(alignments[order[later]], alignments[room], capacities[room])
+    }
+
+    starts[room] = end
+    end += capacities[room]
+  }
+
+  starts
 }
 
 fn capacities_of(leaves: [Leaf], region_size: Size) -> List<Size> fails Misfit {
@@ -100,4 +153,28 @@ fn capacities_of(leaves: [Leaf], region_size: Size) -> List<Size> fails Misfit {
 
 spec fn shares_of(leaves: [Leaf]) -> Int {
   leaves.sum(leaf => if leaf.room is :share(share) { share } else { 0 })
+}
+
+proof fn room_alignment_suffices(leaf: Leaf, start: Size) {
+  require start % leaf.room_alignment() == 0
+  claim leaf.is_aligned_at(start)
+
+  spec own = leaf.room_alignment()
+  prove every alignment: Size {
+    if alignment.is_power_of_two() and leaf.delivers(alignment) { start % alignment == 0 }
+  } by {
+    if alignment <= own {
+      lower_power_divides(alignment, own, start)
+    } else {
+      lower_power_divides(2 * own, alignment, leaf.grain())
+    }
+  }
+}
+
+proof fn lower_power_divides(low: Size, high: Size, n: Size) {
+  require low.is_power_of_two(), high.is_power_of_two(), low <= high, n % high == 0
+  claim n % low == 0
+
+  prove (high & (low - 1)) == 0 by bits
+  prove high % low == 0
 }

@@ -15,6 +15,12 @@ test "a room is rounded down to whole blocks, and later shares get what's left" 
   expect rooms(fallback(pool(400, :share(1)), pool(8, :share(1))), 1000) == [(0, 400), (400, 1000)]
 }
 
+test "the rooms go from the highest alignment to the lowest, and otherwise as they were written" {
+  rest = fallback(stack(:bytes(64), alignment: 32), pool(8, :bytes(8)))
+  expect rooms(fallback(pool(24, :bytes(24)), rest), 96) == [(64, 88), (0, 64), (88, 96)]
+  expect rooms(stack(:share(1), alignment: 1 << 56), 1 << 56) == [(0, 1 << 56)]
+}
+
 test "the largest shares divide the largest region without overflow" {
   most = pool(8, :share(0xffff_ffff))
   expect rooms(fallback(most, most), 1 << 56) == [(0, 1 << 55), (1 << 55, 1 << 56)]

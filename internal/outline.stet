@@ -53,6 +53,15 @@ pub fn Leaf.grain(self) -> Size {
   }
 }
 
+// What the leaf's room has to start at a multiple of: the largest power of two in its grain.
+pub fn Leaf.room_alignment(self) -> Size {
+  claim result.is_power_of_two() and @grain() % result == 0 and @grain() % (2 * result) != 0
+
+  var alignment: Size = 1
+  while @grain() % (2 * alignment) == 0 { alignment *= 2 }
+  alignment
+}
+
 // Whether all of the leaf's blocks have this alignment, given that its room starts with it.
 pub fn Leaf.delivers(self, alignment: Int) -> Bool {
   alignment > 0 and @grain() % alignment == 0 and @padding % alignment == 0

@@ -1,5 +1,5 @@
 // Checks that a tree's parts fit together, and works out what the whole can promise.
-import ./layout { Placed, divide }
+import ./layout { Placed, divide, fit_in_region }
 import ./misfit { Misfit }
 import ./outline { Leaf, Node, Outline, all_deliver }
 import ./paths { are_leaves_of, are_nodes_of }
@@ -36,13 +36,7 @@ pub fn Plan.of(root: Part, region_size: Size, needs: Needs) -> Plan fails Misfit
     }
   }
 
-  claim if succeeds {
-    every later, placed in result.places {
-      placed.start < placed.end <= region_size
-        and every earlier in 0..later { result.places[earlier].end <= placed.start }
-    }
-  }
-
+  claim if succeeds { fit_in_region(result.places, region_size) }
   claim if succeeds {
     every operation: Operation {
       result.promises.operations.has(operation)
@@ -98,8 +92,8 @@ fn check_needs(leaves: [Leaf], needs: Needs) fails Misfit {
 
 // Doubles an alignment for as long as every leaf delivers it.
 fn best_alignment(leaves: [Leaf], known: Size) -> Size {
-  require known > 0, leaves.size > 0
-  claim result >= known and result % known == 0
+  require known.is_power_of_two(), leaves.size > 0
+  claim result.is_power_of_two() and result >= known and result % known == 0
   claim if all_deliver(leaves, known) { all_deliver(leaves, result) }
 
   var alignment = known

@@ -89,11 +89,9 @@ spec fn Allocator.is_stale(self, block: Block) -> Bool {
 
 // Each room is inside the region, can give its blocks the alignment, and is apart from the others.
 spec fn are_sound_rooms(places: [Placed], region_size: Int, alignment: Size) -> Bool {
-  alignment > 0 and every leaf, placed in places {
-    placed.start < placed.end <= region_size
-      and placed.leaf.delivers(alignment)
+  alignment > 0 and fit_in_region(places, region_size) and every placed in places {
+    placed.leaf.delivers(alignment)
       and placed.start % alignment == 0
       and placed.leaf.is_aligned_at(placed.start)
-      and every earlier in 0..leaf { places[earlier].end <= placed.start }
   }
 }

@@ -46,10 +46,13 @@ fn Allocator.usage_at(self, index: Size) -> Usage {
   asked = @table.requests_reaching(node.first_leaf, node.sizes)
   refusals = @table.requests_reaching(node.end_leaf, node.sizes)
   leaves = @suppliers[node.first_leaf..node.end_leaf]
+  prove @suppliers.map(leaf => leaf.placed) == @places
+  prove @suppliers.sum(leaf => leaf.placed.end - leaf.placed.start) <= @memory.size
+  prove leaves.sum(leaf => leaf.placed.end - leaf.placed.start) <= @memory.size
   var live_blocks = 0, live_bytes = 0, high_water = 0, capacity = 0
   for at, leaf in leaves {
-    // No total can overflow, since the rooms lie one after another.
-    invariant 0 <= capacity <= if at == 0 { 0 } else { leaves[at - 1].placed.end }
+    // No total can overflow, since the rooms add up to no more than the region.
+    invariant capacity == leaves[..at].sum(done => done.placed.end - done.placed.start)
     invariant 0 <= live_blocks <= capacity, 0 <= live_bytes <= capacity, 0 <= high_water <= capacity
 
     proof counts_fit_in_room(leaf)

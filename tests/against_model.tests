@@ -117,19 +117,9 @@ fn Run.allocate(edit self, size: Size) {
   @held.push(Held { id: @next_id, block, spot })
 }
 
-// The rooms lie side by side, in the order that the tree was written.
 fn Run.is_in_room_of_supplier(self, block: Block) -> Bool {
-  name = @allocator.supplier_of(block)
-  var start = 0
-  for used in @model.usage().filter(used => used.kind is :stack | :pool) {
-    if used.name == name {
-      return start <= block.offset <= start + used.capacity - block.size
-    }
-
-    start += used.capacity
-  }
-
-  false
+  (start, end) = @model.room_of(@allocator.supplier_of(block)) else return false
+  start <= block.offset <= end - block.size
 }
 
 fn are_apart(a: Block, b: Block) -> Bool {

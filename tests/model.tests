@@ -30,10 +30,11 @@ pub type Model {
 // Returns none if the fixed rooms don't fit in the region.
 pub fn Model.of(part: Part, region_size: Int) -> Model? {
   var model = Model.unplaced(part)
-  var spare = region_size - model.place(0), shares = model.shares()
+  var spare = region_size - model.usage()[0].capacity, shares = model.shares()
   if spare < 0 { return none }
   model.share_out(edit spare, edit shares)
-  _ = model.place(0)
+  var end = 0
+  for power in reverse 0..=56 { model.place(1 << power, edit end) }
   model
 }
 
@@ -67,12 +68,20 @@ pub fn Model.alignment(self, shift: Int = 0) -> Int {
   }
 }
 
-// Lays the rooms side by side, and returns where the last one ends.
-fn Model.place(edit self, start: Int) -> Int {
-  @start = start
-  var end = start + @capacity()
-  for edit child in @children { end = child.place(end) }
-  end
+// Lays the rooms that have one alignment side by side, after those that were laid before.
+fn Model.place(edit self, alignment: Int, edit end: Int) {
+  if @children.is_empty() and @alignment() == alignment {
+    @start = end
+    end += @capacity()
+  }
+
+  for edit child in @children { child.place(alignment, edit end) }
+}
+
+// Where a part's own room starts and ends.
+pub fn Model.room_of(self, name: Str) -> (Int, Int)? {
+  if @name == name { return (@start, @start + @capacity()) }
+  @children.filter_map(child => child.room_of(name)).first()
 }
 
 fn Model.unplaced(part: Part) -> Model {
