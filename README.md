@@ -88,7 +88,7 @@ bench/server.stet times two larger loads, including the work of drawing their si
 
 These hold for every tree, after any calls.
 
-- **Building.** `build` rejects any tree that has a stack, a pool or guards that can't deliver the declared alignment, and promises a multiple of it. The rooms lie inside the region, don't overlap and never move.
+- **Building.** `build` rejects any tree that has a stack, a pool or guards that can't deliver the declared alignment, and promises a multiple of it. It promises just the operations that the table above gives, and never less than the declared operations or `max_size`. The rooms lie inside the region, don't overlap and never move.
 - **Who serves a request.** `allocate` uses the part that a walk of your tree would (`Part.walk` in internal/tree.stet). So a fallback serves a request only if its first choice can't, and a request is refused only if no part that it could reach can serve it.
 - **When a part refuses.** A pool refuses only if the size and its guards don't fit in a block, or all its blocks are held. A stack refuses only if they don't fit above its highest held block, or it has `max_blocks` blocks, counting freed ones below that.
 - **Where a block is.** A new block has the size that was asked for, and names the part that supplied it. Every held block has the promised alignment, and also the one that its own stack or pool has inside any guards. With its guards, it lies in that part's room, and shares no byte with another held block or its guards. `bytes` gives just its own bytes.
@@ -111,8 +111,8 @@ They're about calls that return, and don't show that a call ends or that `build`
 
 Random trees and calls are compared with a plain allocator that walks the tree (tests/). The trees have fixed rooms and shares, and sizes on both sides of 4,096, where the table changes from a lookup to a search. Small copies of bench/server.stet's two loads are compared too.
 
-That's the only check that `build` accepts just the trees that fit and have no gap or idle part, that each room has the size that it should, that `max_size` is right, that a pool reuses the block that was freed last, that an overrun names the right byte, and that each part has the right name, kind and depth in the usage.
+That's the only check that `build` accepts just the trees that fit, meet their needs and have no gap or idle part, that each room has the size and the place that it should, that `max_size` is right, that no higher alignment could be promised, that a pool reuses the block that was freed last, that an overrun names the right byte, and that each part has the right name, kind and depth in the usage.
 
-Examples test which `Misfit` or `Fault` is given, the rejection of a tree that lacks a declared size or operation, and the text of `report`.
+Examples test which `Misfit` or `Fault` is given, and the text of `report`.
 
 test/caller.sh checks that a program with `must only panic explicitly` is told of no unproved guard, and has none of these proofs to repeat. `stet add` still counts the guards that only the claims rule out.

@@ -29,6 +29,14 @@ pub fn build(root: Part, region_size: Size, needs: Needs = Needs {}, id: u32 = 0
     fails Misfit {
   claim if not root.can_align(needs.alignment, 0) { fails }
   claim if succeeds { result.promises.alignment % needs.alignment == 0 }
+  claim if succeeds {
+    every operation: Operation {
+      result.promises.operations.has(operation) == root.can_offer(operation)
+    }
+  }
+
+  claim if needs.operations.any(operation => not root.can_offer(operation)) { fails }
+  claim if succeeds { result.promises.max_size >= needs.max_size }
 
   built.build(root, region_size, needs, id)
 }

@@ -96,6 +96,14 @@ pub fn build(root: Part, region_size: Size, needs: Needs, id: u32) -> Allocator 
 
   claim if succeeds { result.promises.alignment % needs.alignment == 0 }
   claim if succeeds {
+    every operation: Operation {
+      result.promises.operations.has(operation) == root.can_offer(operation)
+    }
+  }
+
+  claim if needs.operations.any(operation => not root.can_offer(operation)) { fails }
+  claim if succeeds { result.promises.max_size >= needs.max_size }
+  claim if succeeds {
     identical(result.root, root)
       and result.memory.size == region_size
       and result.table.history.is_empty()

@@ -86,6 +86,10 @@ pub fn Leaf.offers(self, operation: Operation) -> Bool {
   }
 }
 
+pub spec fn all_offer(leaves: [Leaf], operation: Operation) -> Bool {
+  every leaf in leaves { leaf.offers(operation) }
+}
+
 // Both lists are in the order that the tree was written, which is the order to try the leaves in.
 pub data Outline { nodes: List<Node> = [], leaves: List<Leaf> = [] }
 
@@ -93,6 +97,12 @@ pub fn Outline.of(root: Part) -> Outline fails Misfit {
   claim if succeeds {
     every alignment: Int {
       root.can_align(alignment, 0) == all_deliver(result.leaves, alignment)
+    }
+  }
+
+  claim if succeeds {
+    every operation: Operation {
+      root.can_offer(operation) == all_offer(result.leaves, operation)
     }
   }
 
@@ -119,6 +129,14 @@ fn Outline.add(edit self, part: Part, depth: Size, sizes: Sizes, padding: Size) 
     every alignment: Int {
       all_deliver(@leaves, alignment)
         == (all_deliver(old @leaves, alignment) and part.can_align(alignment, padding))
+    }
+  }
+
+  claim if succeeds {
+    every operation: Operation {
+      all_offer(@leaves, operation)
+        == (all_offer(old @leaves, operation)
+          and (part.can_offer(operation) or (operation == :detect_overruns and padding > 0)))
     }
   }
 

@@ -39,6 +39,14 @@ pub fn Plan.of(root: Part, region_size: Size, needs: Needs) -> Plan fails Misfit
   claim if succeeds { fit_in_region(result.places, region_size) }
   claim if succeeds {
     every operation: Operation {
+      result.promises.operations.has(operation) == root.can_offer(operation)
+    }
+  }
+
+  claim if needs.operations.any(operation => not root.can_offer(operation)) { fails }
+  claim if succeeds { result.promises.max_size >= needs.max_size }
+  claim if succeeds {
+    every operation: Operation {
       result.promises.operations.has(operation)
         == every placed in result.places { placed.leaf.offers(operation) }
     }

@@ -50,6 +50,17 @@ pub spec fn Part.can_align(self, alignment: Int, shift: Int) -> Bool {
   }
 }
 
+// Whether each block from this part has an operation.
+pub spec fn Part.can_offer(self, operation: Operation) -> Bool {
+  match @shape {
+    :supply(:stack(_), _) => operation == :rewind
+    :supply(:pool(_), _) => operation == :reuse_at_once
+    :split(_, a, b) | :fallback(a, b) => a.can_offer(operation) and b.can_offer(operation)
+    :guard(width, inner) =>
+      (operation == :detect_overruns and width > 0) or inner.can_offer(operation)
+  }
+}
+
 // The stacks and pools are numbered in the order that the tree was written. This is the one that
 // a request should go to, if this part's numbers start at `first`. `has_room` says which of them
 // would accept the request if it were asked.

@@ -1,6 +1,7 @@
 // Runs random trees and random calls through both the package and the model.
 import allockit {
-  Allocator, Block, Mark, Needs, Part, Room, build, fallback, guard, pool, split, stack,
+  Allocator, Block, Mark, Needs, Operation, Part, Promises, Room, build, fallback, guard, pool,
+  split, stack,
 }
 import random { Rng }
 import ./model { Model, Spot }
@@ -58,6 +59,34 @@ test "a tree is accepted exactly when it fits, and has no gap and no idle leaf" 
     expect largest == match Model.of(root, region_size) {
       some(model) => largest_size_if_sound(model)
       none => none
+    }
+  }
+}
+
+test "a sound tree promises all that it can, and is accepted for just the needs that it meets" (
+  seed: Int,
+) {
+  var rng = random.new(seed)
+  for _ in 0..20 {
+    (root, region_size) = (small.tree(edit rng), small.region_size(edit rng))
+    model = Model.of(root, region_size) else continue
+    max_size = largest_size_if_sound(model) else continue
+    operations = Operation.all.filter(operation => model.offers(operation))
+    alignment = model.alignment()
+
+    most = Needs { alignment, max_size, operations }
+    for needs in [Needs {}, most] {
+      expect build(root, region_size, needs).promises
+        == Promises { alignment, max_size, operations }
+    }
+
+    expect build(root, region_size, Needs { alignment: 2 * alignment }) fails :misaligned(_, best)
+      and best == alignment
+    expect build(root, region_size, Needs { max_size: max_size + 1 }) fails :unserved_size(size)
+      and size == max_size + 1
+    for lacking in Operation.all.filter(operation => not model.offers(operation)) {
+      needs = Needs { operations: operations + [lacking] }
+      expect build(root, region_size, needs) fails :missing_operation(_, named) and named == lacking
     }
   }
 }

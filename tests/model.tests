@@ -1,6 +1,6 @@
 // A slow and plain allocator, which walks the tree for every request. It decides who serves a
 // request and where, counts that, and shares no code with the package.
-import allockit { Kind, Part, Usage }
+import allockit { Kind, Operation, Part, Usage }
 
 type Rule = stack(Int, Int) | pool(Int) | split(Int) | fallback | guard(Int)
 
@@ -65,6 +65,15 @@ pub fn Model.alignment(self, shift: Int = 0) -> Int {
     :stack(grain, _) | :pool(grain) => 1 << (grain | shift).trailing_zeros()
     :split(_) | :fallback => min(@children[0].alignment(shift), @children[1].alignment(shift))
     :guard(width) => @children[0].alignment(shift + width)
+  }
+}
+
+pub fn Model.offers(self, operation: Operation) -> Bool {
+  match @rule {
+    :stack(_, _) => operation == :rewind
+    :pool(_) => operation == :reuse_at_once
+    :guard(_) if operation == :detect_overruns => true
+    else => @children.all(child => child.offers(operation))
   }
 }
 
