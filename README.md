@@ -91,7 +91,7 @@ These hold for every tree, after any calls.
 - **Building.** `build` rejects any tree that has a stack, a pool or guards that can't deliver the declared alignment, and promises a multiple of it. It promises just the operations that the table above gives, and never less than the declared operations or `max_size`. The rooms lie inside the region, don't overlap and never move.
 - **Who serves a request.** `allocate` uses the part that a walk of your tree would (`Part.walk` in internal/tree.stet). So a fallback serves a request only if its first choice can't, and a request is refused only if no part that it could reach can serve it.
 - **When a part refuses.** A pool refuses only if the size and its guards don't fit in a block, or all its blocks are held. A stack refuses only if they don't fit above its highest held block, or it has `max_blocks` blocks, counting freed ones below that.
-- **Where a block is.** A new block has the size that was asked for, and names the part that supplied it. Every held block has the promised alignment, and also the one that its own stack or pool has inside any guards. With its guards, it lies in that part's room, and shares no byte with another held block or its guards. `bytes` gives just its own bytes.
+- **Where a block is.** A new block has the size that was asked for, and `supplier_of` gives the name of the part that supplied it, if you named that part. Every held block has the promised alignment, and also the one that its own stack or pool has inside any guards. With its guards, it lies in that part's room, and shares no byte with another held block or its guards. `bytes` gives just its own bytes.
 - **Guards.** `allocate` writes the whole of a block's guards, at any width, and no other byte.
 - **Freeing.** `free` and `check` succeed exactly when the block is held and its guards are intact. After a `free`, the part that supplied the block has one fewer, and no other stack, pool, block or byte changes. A block that has been freed is never held again.
 - **Rewinding.** `rewind` succeeds exactly when it's promised, the mark has this allocator's id, and the held blocks from after the mark have intact guards. It frees those blocks, and keeps all the others. A `free` or a `rewind` that fails changes nothing, and no block is held after a `reset`.

@@ -12,7 +12,7 @@ pub spec data TreePath {
   padding: Int = 0,
 }
 
-pub spec data PathEnd { source: Source, room: Room, path: TreePath }
+pub spec data PathEnd { name: Text, source: Source, room: Room, path: TreePath }
 
 spec fn TreePath.has(self, size: Int) -> Bool { @low <= size <= @high }
 
@@ -21,7 +21,7 @@ pub spec fn follow(part: Part, path: TreePath, leaf: Int) -> PathEnd {
   claim path.low <= result.path.low and result.path.high <= path.high
 
   match part.shape {
-    :supply(source, room) => PathEnd { source, room, path }
+    :supply(source, room) => PathEnd { name: part.name, source, room, path }
     :split(threshold, small, _) if leaf < path.past(small).first =>
       follow(small, path.up_to(threshold), leaf)
     :split(threshold, small, large) => follow(large, path.past(small).above(threshold), leaf)
@@ -48,7 +48,8 @@ spec fn TreePath.above(self, threshold: Int) -> TreePath {
 }
 
 pub spec fn PathEnd.describes(self, leaf: Leaf) -> Bool {
-  leaf.source == @source
+  (@name.is_empty() or leaf.name == @name)
+    and leaf.source == @source
     and leaf.room == @room
     and leaf.padding == @path.padding
     and leaf.sizes.low == @path.low
