@@ -1,6 +1,9 @@
 # Notes
 
 ## Open questions about the spec
+- **Should allocators tell each other's blocks apart without being given ids?** Today they all have id 0 by default, so a block or a mark that's passed to the wrong one can free that one's live blocks, with no error. That breaks rule 2 for such a caller. `build` could require an id, or draw one at random, for which each importer would have to grant `may use Random`. Either breaks every existing caller, so it's left to the owner.
+- **Should a guard be allowed to lower a stack's declared alignment?** Today `guard(stack(room, alignment: 64))` is accepted, and promises 16, the guard's width. It's rejected only if `Needs` asks for more. It could always be rejected, but then a narrow guard couldn't go on a default stack.
+- **Should a reset check guards?** Today it doesn't, so that it can recover from an overrun, and a program that only ever resets is never told of one. It could free everything and then report the damage.
 - **What is a "free list"?** Here it is the spec's pool: blocks of one size, with the vacant ones on a list. There's no part that splits and merges blocks of any size.
 - **Which "operations" can differ between trees?** Every tree can allocate, free and reset. Three more are promised only when all of its blocks have them: `reuse_at_once`, `rewind` and `detect_overruns`.
 - **What does a stack do when a block is freed out of order?** It accepts the block, and reuses the space once all the blocks above it are freed too. Refusing would be no use behind a fallback, where the caller doesn't choose the part.
@@ -13,7 +16,7 @@
 3. A fallback is tried only after its first choice refuses, and I'm refused only when every part that could serve me refuses.
 4. Every block has the alignment that I declared. A tree that can't deliver that is rejected before any allocation is made. A stack or a pool keeps its own alignment, whatever parts are beside it.
 5. Freeing a block twice, or using it after it's freed, is refused and harms no other block.
-6. A guarded block whose guard bytes were changed is never freed as if it were sound.
+6. A guarded block whose guard bytes were changed is never freed as if it were sound, except by a reset.
 7. The usage counts say what really happened, for every part.
 
 ## Other rules

@@ -64,11 +64,11 @@ Each part also takes a `name`, for reports and errors. A room is `:bytes(n)`, or
 | `reset()` | Frees every block, without checking guards. |
 | `usage()`, `usage_of(name)`, `report()` | Each part's allocations, refusals, frees, live blocks and bytes, high water and capacity. |
 
-If a program has several allocators, give each its own `id`, as in `build(tree, 4096, id: 2)`. Otherwise two that have handed out the very same block can't tell whose it is.
+If a program has several allocators, give each its own `id`, as in `build(tree, 4096, id: 2)`. Two with the same id, which is 0 by default, accept all of each other's marks, and any block that both have handed out, as their first blocks often are. A `free` or a `rewind` on the wrong one then frees that one's own blocks, with no error.
 
 ## Costs
 
-The bookkeeping is beside the region, and is reserved by `build`. It's 16 bytes for each of a pool's blocks, and 24 for each block that a stack could hold. For a large stack, or one with a small alignment, limit that with `stack(room, max_blocks: n)`. The table can grow with the square of the number of parts, and takes about 32 MB for a chain of 2,000 fallbacks.
+The bookkeeping is beside the region, and is reserved by `build`. It's 16 bytes for each of a pool's blocks, and 24 for each block that a stack could hold. For a large stack, or one with a small alignment, limit that with `stack(room, max_blocks: n)`. A stack of 2 GiB with an alignment of 1 reserves 48 GiB otherwise, and `build` panics if the system refuses. The table can grow with the square of the number of parts, and takes about 32 MB for a chain of 2,000 fallbacks. So can the time that `build` and `usage` take, which together is about 0.1 s for 4,096 pools and 5 s for 32,768.
 
 bench/main.stet gave these best times for an allocation and its free, with random sizes up to 224 bytes, on a Xeon server.
 

@@ -23,8 +23,8 @@ pub type Fault = built.Fault
 pub type Mark = built.Mark
 pub type Usage = built.Usage
 
-// Checks the tree, and gives it a region of zeros. Two allocators that have handed out the very
-// same block can only tell their blocks apart if they have different ids.
+// Checks the tree, and gives it a region of zeros. Give each of a program's allocators its own id,
+// or one may take another's block or mark for its own.
 pub fn build(root: Part, region_size: Size, needs: Needs = Needs {}, id: u32 = 0) -> Allocator
     fails Misfit {
   claim if not root.can_align(needs.alignment, 0) { fails }

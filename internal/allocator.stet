@@ -262,7 +262,7 @@ pub inline fn Allocator.check(self, block: Block) fails Fault {
   }
 }
 
-// Whether the block came from this allocator, and hasn't been freed.
+// Whether this allocator has handed out the very same block, and it hasn't been freed.
 pub inline fn Allocator.holds(self, block: Block) -> Bool {
   block.owner == @id
     and @suppliers.get(block.supplier) is some(supplier)
