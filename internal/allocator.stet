@@ -16,7 +16,7 @@ import ./requests { Request, reaching_falls_by_those_served }
 import ./span { Serial, Span, footprint }
 import ./supplier {
   Supplier, adds_no_other, counts_fit_in_room, keeps_only_older, span_is_aligned, span_is_in_room,
-  spans_are_apart,
+  spans_are_apart, unused_holds_no_span,
 }
 import ./tree { Kind, Operation, Part }
 
@@ -122,7 +122,7 @@ pub fn build(root: Part, region_size: Size, needs: Needs, id: u32) -> Allocator 
     every placed in checked.places { placed.leaf.offers(operation) }
   }
 
-  Allocator {
+  allocator = Allocator {
     promises: checked.promises,
     id,
     memory,
@@ -132,6 +132,12 @@ pub fn build(root: Part, region_size: Size, needs: Needs, id: u32) -> Allocator 
     root: proof_only(root),
     places: proof_only(checked.places),
   }
+
+  prove every block: Block { not allocator.holds(block) } by {
+    unused_holds_no_block(allocator, block)
+  }
+
+  allocator
 }
 
 fn suppliers_for(places: [Placed]) -> List<Supplier> {

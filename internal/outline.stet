@@ -125,6 +125,7 @@ pub fn Outline.of(root: Part) -> Outline fails Misfit {
 
 fn Outline.add(edit self, part: Part, depth: Size, sizes: Sizes, padding: Size) fails Misfit {
   proved require depth <= @nodes.size and sizes.low >= 0
+  claim if sizes.is_empty() { fails }
   claim if succeeds {
     every alignment: Int {
       all_deliver(@leaves, alignment)
@@ -174,6 +175,7 @@ fn Outline.add(edit self, part: Part, depth: Size, sizes: Sizes, padding: Size) 
       @add(small, depth + 1, sizes.up_to(threshold - 2 * padding), padding)
       spec half = self
       @add(large, depth + 1, sizes.above(threshold - 2 * padding), padding)
+      prove sizes.low <= threshold - 2 * padding < sizes.high
       prove every at in index + 1..half.nodes.size {
         @nodes[at].agrees_with(@leaves, sizes.high)
       } by {

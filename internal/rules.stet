@@ -52,6 +52,15 @@ pub proof fn only_a_held_block_has_bytes(allocator: Allocator, block: Block) {
   if allocator.holds(block) { block_is_in_its_room(allocator, block) }
 }
 
+proof fn unused_holds_no_block(allocator: Allocator, block: Block) {
+  require allocator.last_serial == 0
+  claim not allocator.holds(block)
+
+  if allocator.suppliers.get(block.supplier) is some(supplier) {
+    unused_holds_no_span(supplier, block.span())
+  }
+}
+
 // Whether each stack and pool would accept a request, if it were asked.
 spec fn Allocator.rooms_for(self, size: Size) -> [Bool] {
   @suppliers.map(supplier => supplier.has_room_for(size))

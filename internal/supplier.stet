@@ -186,6 +186,11 @@ pub proof fn span_is_aligned(supplier: Supplier, span: Span, alignment: Size) {
   claim span.offset % alignment == 0
 }
 
+pub proof fn unused_holds_no_span(supplier: Supplier, span: Span) {
+  require supplier.last_serial <= 0
+  claim not supplier.holds(span)
+}
+
 pub proof fn adds_no_other(before: Supplier, after: Supplier, span: Span, other: Span) {
   require after.has_added(span, before)
   claim after.holds(other) == (other == span or before.holds(other))
