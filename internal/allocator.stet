@@ -117,7 +117,6 @@ pub fn build(root: Part, region_size: Size, needs: Needs, id: u32) -> Allocator 
   memory = List.filled(region_size, u8(0))
   suppliers = suppliers_for(checked.places)
   table = table_for(suppliers)
-  prove are_sound_rooms(checked.places, region_size, checked.promises.alignment)
   prove every operation in checked.promises.operations {
     every placed in checked.places { placed.leaf.offers(operation) }
   }

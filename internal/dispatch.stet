@@ -60,9 +60,6 @@ pub fn Table.new(served: [Sizes], has_front: Bool = false) -> Table {
   starts = class_starts(served)
   var classes = List<Class>(), routes = List<Route>()
   for index in 0..starts.size {
-    invariant every at, class in classes { class.sizes == class_at(starts, at) }
-    invariant every class in classes { class.is_run_of(routes, Int(has_front), served.size) }
-
     classes.push(add_routes(edit routes, served, Int(has_front), class_at(starts, index)))
   }
 

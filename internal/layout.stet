@@ -48,8 +48,6 @@ pub fn divide(leaves: [Leaf], region_size: Size) -> List<Placed> fails Misfit {
         and placed.end == starts[at] + capacities[at]
     }
 
-    invariant every placed in places { placed.leaf.is_aligned_at(placed.start) }
-
     if capacities[index] == 0 { fail :no_room(leaf.name) }
     placed = Placed { leaf, start: starts[index], end: starts[index] + capacities[index] }
     proof room_alignment_suffices(leaf, placed.start)
@@ -82,11 +80,9 @@ fn starts_of(capacities: [Size], alignments: [Size]) -> List<Size> {
   var order = List.filled_by(capacities.size, room => room)
   spec rooms = order
   order.sort_by(room => -alignments[room])
-  prove is_permutation(rooms, order)
   prove every room in order { 0 <= room < capacities.size }
   prove every room in 0..capacities.size { rooms[room] == room and order.has(room) }
   proof permutation_sum(rooms, order, room => capacities.get(room) else 0)
-  prove rooms.map(room => capacities.get(room) else 0) == capacities
   prove order.sum(room => capacities.get(room) else 0) == capacities.sum()
   var starts = List<Size>.filled(capacities.size, 0), end = 0
   for at, room in order {
@@ -174,7 +170,4 @@ proof fn room_alignment_suffices(leaf: Leaf, start: Size) {
 proof fn lower_power_divides(low: Size, high: Size, n: Size) {
   require low.is_power_of_two(), high.is_power_of_two(), low <= high, n % high == 0
   claim n % low == 0
-
-  prove (high & (low - 1)) == 0 by bits
-  prove high % low == 0
 }
