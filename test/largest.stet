@@ -27,12 +27,16 @@ fn a_million_blocks() {
 
 // Every pool serves the smallest sizes, so this is the shape with the largest table.
 fn a_chain_of_2000_fallbacks() {
-  var root = pool(16 * 2000, :bytes(16 * 2000))
-  for n in reverse 1..2000 { root = fallback(pool(16 * n, :bytes(16 * n)), root) }
+  var root = pool(16 * 2000, :bytes(16 * 2000), "2000")
+  for n in reverse 1..2000 { root = fallback(pool(16 * n, :bytes(16 * n), "{n}"), root) }
 
   var allocator = build(root, 1 << 25)
-  for n in 0..2000 {
-    ensure(allocator.allocate(1)?.offset == 8 * n * (n + 1), "the pools are tried in order")
+  blocks = List.filled_by(2000, _ => allocator.allocate(1) else panic("refused"))
+  var start = 0
+  for n in List.filled_by(2000, at => at + 1).sorted_by(n => -n.trailing_zeros()) {
+    ensure(allocator.supplier_of(blocks[n - 1]) == "{n}", "the pools are tried in order")
+    ensure(blocks[n - 1].offset == start, "the rooms lie side by side, by falling alignment")
+    start += 16 * n
   }
 
   usage = allocator.usage()
