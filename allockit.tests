@@ -82,6 +82,18 @@ test "a block from another allocator is refused" {
   expect guarded.free(must_allocate(edit smaller, 8)) fails :not_held
 }
 
+test "an allocator doesn't free its own block when it's given another's at the same offset" {
+  root = pool(32, :bytes(128))
+  var first = build(root, 4096, id: 1), second = build(root, 4096, id: 2)
+  firsts = must_allocate(edit first, 32)
+  seconds = must_allocate(edit second, 32)
+  expect firsts.offset == 0 and seconds.offset == 0
+
+  expect second.free(firsts) fails :not_held
+  expect first.holds(firsts) and second.holds(seconds)
+  expect must_allocate(edit second, 32).offset == 32
+}
+
 test "a misaligned tree gives no allocator" {
   expect build(pool(24, :share(1)), 240, Needs { alignment: 16 }) fails :misaligned("pool #1", 8)
 }
@@ -180,6 +192,14 @@ test "a rewind needs a tree of stacks, and a mark of its own" {
   expect mixed.mark() fails :not_promised(:rewind)
   expect mixed.rewind(mark) fails :not_promised(:rewind)
   expect other.rewind(mark) fails :foreign_mark
+}
+
+test "a rewind to another allocator's mark frees nothing" {
+  var first = build(stack(:share(1)), 4096, id: 1), second = build(stack(:share(1)), 4096, id: 2)
+  mark = first.mark()
+  block = must_allocate(edit second, 10)
+  expect second.rewind(mark) fails :foreign_mark
+  expect second.holds(block)
 }
 
 test "a reset frees everything, and old blocks stay dead when their bytes are reused" {
