@@ -105,6 +105,7 @@ pub fn build(root: Part, region_size: Size, needs: Needs, id: u32) -> Allocator 
   claim if succeeds { result.promises.max_size >= needs.max_size }
   claim if succeeds {
     identical(result.root, root)
+      and result.id == id
       and result.memory.size == region_size
       and result.table.history.is_empty()
   }
@@ -182,6 +183,7 @@ pub inline fn Allocator.allocate(edit self, size: Size) -> Block? {
   // The block is new, it names the one part that changed, and no other block comes or goes.
   claim if result is some(block) {
     block.size == size
+      and block.owner == @id
       and not (old self).holds(block)
       and block.serial > old @last_serial
       and every leaf, supplier in @suppliers {

@@ -52,6 +52,13 @@ pub proof fn only_a_held_block_has_bytes(allocator: Allocator, block: Block) {
   if allocator.holds(block) { block_is_in_its_room(allocator, block) }
 }
 
+// A block or a mark has the id of the allocator that made it. `free`, `rewind` and the other calls
+// claim that they fail, and change nothing, in these cases.
+pub proof fn other_ids_are_refused(allocator: Allocator, block: Block, mark: Mark) {
+  claim if block.owner != allocator.id { not allocator.holds(block) }
+  claim if mark.owner != allocator.id { not allocator.can_rewind_to(mark) }
+}
+
 proof fn unused_holds_no_block(allocator: Allocator, block: Block) {
   require allocator.last_serial == 0
   claim not allocator.holds(block)

@@ -105,12 +105,12 @@ type Run {
   next_id: Int = 0,
 }
 
-fn Run.new(scale: Scale, edit rng: Rng) -> Run {
+fn Run.new(scale: Scale, edit rng: Rng, id: u32 = 1) -> Run {
   needs_rewind = rng.below(4) == 0
   loop {
     root = scale.tree(edit rng)
     needs = Needs { alignment: pick(edit rng, [1, 1, 4, 8, 16]) }
-    allocator = build(root, scale.region_size(edit rng), needs) catch _ { continue }
+    allocator = build(root, scale.region_size(edit rng), needs, id) catch _ { continue }
     expect allocator.promises.alignment % needs.alignment == 0
 
     // Few random trees have several stacks and no pool, so some runs wait for one.
@@ -235,13 +235,17 @@ fn Run.step(edit self, scale: Scale, edit rng: Rng) {
   }
 }
 
+fn Run.compare(self) {
+  expect @held.all(held => @allocator.holds(held.block))
+  expect @allocator.usage() == @model.usage()
+}
+
 fn compare_with_model(scale: Scale, seed: Int) {
   var rng = random.new(seed)
   var run = Run.new(scale, edit rng)
   for _ in 0..150 {
     run.step(scale, edit rng)
-    expect run.held.all(held => run.allocator.holds(held.block))
-    expect run.allocator.usage() == run.model.usage()
+    run.compare()
   }
 
   expect run.allocator.region() == run.image
@@ -267,6 +271,30 @@ test "with the same id, another allocator's block is held only if it's the very 
   for foreign in other.held {
     expect run.allocator.holds(foreign.block) == run.held.any(held => held.block == foreign.block)
   }
+}
+
+// Twins that get the same calls hand out blocks and marks that differ in nothing but the id.
+test "with another id, every block and mark is refused, and nothing changes" (seed: Int, id: u32) {
+  var rng = random.new(seed), twins_rng = random.new(seed)
+  var run = Run.new(small, edit rng, id)
+  var twin = Run.new(small, edit twins_rng, id ^ (u32(1) << each(0, 31)))
+  for _ in 0..40 {
+    run.step(small, edit rng)
+    twin.step(small, edit twins_rng)
+    for block in twin.held.map(held => held.block) + twin.freed {
+      expect not run.allocator.holds(block)
+      expect run.allocator.check(block) fails :not_held
+      expect run.allocator.bytes(block) fails :not_held
+      expect run.allocator.supplier_of(block) fails :not_held
+      expect run.allocator.free(block) fails :not_held
+    }
+
+    for (mark, _) in twin.marks { expect run.allocator.rewind(mark) fails :foreign_mark }
+    run.compare()
+    twin.compare()
+  }
+
+  expect run.allocator.region() == run.image and twin.allocator.region() == twin.image
 }
 
 // These two are bench/server.stet's loads, in smaller regions and with fewer requests.
