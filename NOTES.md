@@ -1,7 +1,6 @@
 # Notes
 
 ## Open questions about the spec
-- **Should allocators tell each other's blocks apart without being given ids?** Today they all have id 0 by default, so a block or a mark that's passed to the wrong one can free that one's live blocks, with no error. That breaks rule 2 for such a caller. `build` could require an id, or draw one at random, for which each importer would have to grant `may use Random`. Either breaks every existing caller, so it's left to the owner.
 - **Should a guard be allowed to lower a stack's declared alignment?** Today `guard(stack(room, alignment: 64))` is accepted, and promises 16, the guard's width. It's rejected only if `Needs` asks for more. It could always be rejected, but then a narrow guard couldn't go on a default stack.
 - **Should a reset check guards?** Today it doesn't, so that it can recover from an overrun, and a program that only ever resets is never told of one. It could free everything and then report the damage.
 - **What is a "free list"?** Here it is the spec's pool: blocks of one size, with the vacant ones on a list. There's no part that splits and merges blocks of any size.
@@ -18,6 +17,7 @@
 5. Freeing a block twice, or using it after it's freed, is refused and harms no other block.
 6. A guarded block whose guard bytes were changed is never freed as if it were sound, except by a reset.
 7. The usage counts say what really happened, for every part.
+8. An allocator refuses every block and mark from one with a different id, and nothing in either changes. I can't build one without giving it an id.
 
 ## Other rules
 - A room is rounded down to whole blocks, or to a stack's alignment. What a share loses that way goes to the shares after it, and what the last one loses is unused.

@@ -12,7 +12,7 @@ fn main() {
   small = pool(32, :share(1), name: "small")
   large = guard(pool(256, :share(3), name: "large"))
   tree = fallback(stack(:bytes(64), name: "scratch"), split(32, small, large))
-  var allocator = build(tree, 4096, Needs { alignment: 16, max_size: 200 })
+  var allocator = build(tree, 4096, Needs { alignment: 16, max_size: 200 }, id: 1)
 
   if allocator.allocate(100) is some(block) {
     allocator.bytes(block).fill('x')
@@ -64,7 +64,31 @@ Each part also takes a `name`, for reports and errors. A room is `:bytes(n)`, or
 | `reset()` | Frees every block, without checking guards. |
 | `usage()`, `usage_of(name)`, `report()` | Each part's allocations, refusals, frees, live blocks and bytes, high water and capacity. |
 
-If a program has several allocators, give each its own `id`, as in `build(tree, 4096, id: 2)`. Two with the same id, which is 0 by default, accept all of each other's marks, and any block that both have handed out, as their first blocks often are. A `free` or a `rewind` on the wrong one then frees that one's own blocks, with no error.
+## Ids
+
+`build` requires an `id`, which is a `u32`. An allocator refuses every block and mark from one with a different id.
+
+Two that are given the same id may still confuse them. They accept all of each other's marks, and any block that both have handed out, as their first blocks often are. A `free` or a `rewind` on the wrong one then frees that one's own blocks, with no error.
+
+So a program that builds an allocator for each connection should take all its ids from one counter, kept by the code that accepts the connections. Don't use a socket's number or a place in a table, since those are used again while an old connection's blocks may still be around.
+
+```stet
+import local/allockit { Allocator, build, stack }
+
+// It's unique because a copy would repeat the ids.
+unique type Ids { last: u32 = 0 }
+
+fn Ids.next(edit self) -> u32 {
+  @last = @last.checked_add(1) else panic("every allocator id has been used")
+  @last
+}
+
+fn allocator_for_connection(edit ids: Ids) -> Allocator {
+  build(stack(:share(1)), 4096, id: ids.next())
+}
+```
+
+That lasts for 2^32 - 1 connections. A program that could have more should use an id again only once the allocator that had it, and all its blocks and marks, are gone.
 
 ## Costs
 
@@ -94,6 +118,7 @@ These hold for every tree, after any calls.
 - **Where a block is.** A new block has the size that was asked for, and `supplier_of` gives the name of the part that supplied it, if you named that part. Every held block has the promised alignment, and also the one that its own stack or pool has inside any guards. With its guards, it lies in that part's room, and shares no byte with another held block or its guards. `bytes` gives just its own bytes.
 - **Guards.** `allocate` writes the whole of a block's guards, at any width, and no other byte.
 - **Freeing.** `free` and `check` succeed exactly when the block is held and its guards are intact. After a `free`, the part that supplied the block has one fewer, and no other stack, pool, block or byte changes. A block that has been freed is never held again.
+- **Ids.** A block or a mark carries the id that its allocator was given. One with a different id is never held or rewound to.
 - **Rewinding.** `rewind` succeeds exactly when it's promised, the mark has this allocator's id, and the held blocks from after the mark have intact guards. It frees those blocks, and keeps all the others. A `free` or a `rewind` that fails changes nothing, and no block is held after a `reset`.
 - **Usage.** Each part's allocations and refusals count the requests that reached it and that it did or didn't serve. Its live blocks and bytes are those that it holds, and its frees are the rest of its allocations. Its high water adds up the most that each of its stacks and pools has used, and its capacity adds up their rooms.
 - `allocate`, `free`, `rewind` and `reset` never use the heap.
@@ -115,4 +140,4 @@ That's the only check that `build` accepts just the trees that fit, meet their n
 
 Examples test which `Misfit` or `Fault` is given, and the text of `report`.
 
-test/caller.sh checks that a program with `must only panic explicitly` is told of no unproved guard, and has none of these proofs to repeat. `stet add` still counts the guards that only the claims rule out.
+test/no_id.sh checks that a program that gives no id doesn't compile. test/caller.sh checks that a program with `must only panic explicitly` is told of no unproved guard, and has none of these proofs to repeat. `stet add` still counts the guards that only the claims rule out.

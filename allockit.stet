@@ -24,8 +24,8 @@ pub type Mark = built.Mark
 pub type Usage = built.Usage
 
 // Checks the tree, and gives it a region of zeros. Give each of a program's allocators its own id,
-// or one may take another's block or mark for its own.
-pub fn build(root: Part, region_size: Size, needs: Needs = Needs {}, id: u32 = 0) -> Allocator
+// since two that share one may take each other's blocks and marks for their own.
+pub fn build(root: Part, region_size: Size, needs: Needs = Needs {}, id: u32) -> Allocator
     fails Misfit {
   claim if not root.can_align(needs.alignment, 0) { fails }
   claim if succeeds { result.promises.alignment % needs.alignment == 0 }

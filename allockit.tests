@@ -11,7 +11,7 @@ fn next_supplier(edit allocator: Allocator, size: Size) -> Text {
 // A stack of 64 bytes, which falls back to two blocks of 32 and one of 128.
 fn stack_then_pools() -> Allocator {
   pools = split(32, pool(32, :bytes(64), name: "small"), pool(128, :share(1), name: "large"))
-  build(fallback(stack(:bytes(64), name: "stack"), pools), 256, Needs { alignment: 16 })
+  build(fallback(stack(:bytes(64), name: "stack"), pools), 256, Needs { alignment: 16 }, id: 1)
 }
 
 test "the pools are used only once the stack refuses" {
@@ -74,11 +74,11 @@ test "a block from another allocator is refused" {
   expect mine.holds(own)
 
   // This one has the same id, and a part that the other lacks.
-  var larger = stack_then_pools(), smaller = build(pool(16, :share(1)), 64)
+  var larger = stack_then_pools(), smaller = build(pool(16, :share(1)), 64, id: 1)
   expect smaller.free(must_allocate(edit larger, 100)) fails :not_held
 
   // Its first block starts before the end of this one's first guard.
-  var guarded = build(guard(stack(:share(1))), 64)
+  var guarded = build(guard(stack(:share(1))), 64, id: 1)
   expect guarded.free(must_allocate(edit smaller, 8)) fails :not_held
 }
 
@@ -95,14 +95,15 @@ test "an allocator doesn't free its own block when it's given another's at the s
 }
 
 test "a misaligned tree gives no allocator" {
-  expect build(pool(24, :share(1)), 240, Needs { alignment: 16 }) fails :misaligned("pool #1", 8)
+  needs = Needs { alignment: 16 }
+  expect build(pool(24, :share(1)), 240, needs, id: 1) fails :misaligned("pool #1", 8)
 }
 
 test "a stack or a pool keeps its own alignment beside a part that has a lower one" {
   aligned = each(stack(:share(1), alignment: 64), pool(192, :share(1)))
 
   // The region has no byte to spare for padding.
-  var allocator = build(split(24, pool(24, :bytes(24)), aligned), 24 + 384)
+  var allocator = build(split(24, pool(24, :bytes(24)), aligned), 24 + 384, id: 1)
   for _ in 0..2 { expect must_allocate(edit allocator, 192).offset % 64 == 0 }
   expect must_allocate(edit allocator, 24).offset % 8 == 0
 }
@@ -110,7 +111,7 @@ test "a stack or a pool keeps its own alignment beside a part that has a lower o
 test "a write to any guard byte is caught, and the block stays allocated" {
   width = each(1, 7, 8, 13, 16, 24)
   inner = each(stack(:share(1)), pool(64, :share(1)))
-  var allocator = build(guard(inner, width), 256)
+  var allocator = build(guard(inner, width), 256, id: 1)
   block = must_allocate(edit allocator, each(0, 5))
   allocator.bytes(block).fill(0)
 
@@ -127,7 +128,7 @@ test "a write to any guard byte is caught, and the block stays allocated" {
 }
 
 test "guards are written afresh when a block is reused" {
-  var allocator = build(guard(pool(64, :share(1))), 64)
+  var allocator = build(guard(pool(64, :share(1))), 64, id: 1)
   for size in [32, 3, 32] {
     block = must_allocate(edit allocator, size)
     allocator.bytes(block).fill(0)
@@ -148,7 +149,7 @@ test "overwriting the whole region can't mislead the allocator" {
 
 fn two_guarded_stacks() -> Allocator {
   stacks = fallback(stack(:bytes(96), name: "near"), stack(:share(1), name: "far"))
-  build(guard(stacks), 1024, Needs { operations: [:rewind] })
+  build(guard(stacks), 1024, Needs { operations: [:rewind] }, id: 1)
 }
 
 test "a rewind frees the blocks since its mark, in every stack" {
@@ -216,7 +217,7 @@ test "a reset frees everything, and old blocks stay dead when their bytes are re
 }
 
 test "a reset recovers a block whose guard is damaged" {
-  var allocator = build(guard(pool(64, :share(1))), 64)
+  var allocator = build(guard(pool(64, :share(1))), 64, id: 1)
   block = must_allocate(edit allocator, 8)
   allocator.region()[block.offset + 8] = 0
   expect allocator.free(block) fails :overrun(_)

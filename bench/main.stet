@@ -24,7 +24,7 @@ fn report(title: Str, start: MonotonicTime, count: Int) {
 
 // Keeps `live` blocks of random sizes, and replaces one after another.
 fn churn(title: Str, root: Part, sizes: [Size], live: Size) {
-  var allocator = build(root, region_size)
+  var allocator = build(root, region_size, id: 1)
   var blocks = List.filled_by(live, i => must_allocate(edit allocator, sizes[i % sizes.size]))
   start = Clock.monotonic()
   for round in 0..rounds {
@@ -48,7 +48,7 @@ fn churn_heap(title: Str, sizes: [Size], live: Size) {
 }
 
 fn frames(title: Str, sizes: [Size]) {
-  var allocator = build(stack(:share(1)), region_size)
+  var allocator = build(stack(:share(1)), region_size, id: 1)
   mark = allocator.mark()
   start = Clock.monotonic()
   for round in 0..rounds {
@@ -64,7 +64,7 @@ fn short_lives(title: Str, sizes: [Size]) {
   lives = 20_000
   start = Clock.monotonic()
   for life in 0..lives {
-    var allocator = build(fallback(stack(:bytes(256)), pool(256, :share(1))), 4096)
+    var allocator = build(fallback(stack(:bytes(256)), pool(256, :share(1))), 4096, id: u32(life))
     for size in sizes[life..life + 8] { _ = must_allocate(edit allocator, size) }
   }
 

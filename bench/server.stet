@@ -38,7 +38,7 @@ fn usage_checksum(allocator: Allocator) -> Int {
 // Each new block takes the place of an old one: nine times in ten the oldest of a few short-lived
 // blocks, and otherwise any of the long-lived ones.
 fn buffers(requests: Int) -> Int {
-  var allocator = build(fallback(stack(:bytes(64 << 10)), pools()), 256 << 20)
+  var allocator = build(fallback(stack(:bytes(64 << 10)), pools()), 256 << 20, id: 1)
   var rng = random.new(1), checksum = 0, oldest = 0
   var blocks = List.filled_by(short_lived_count + long_lived_count, _ => {
     new_buffer(edit allocator, edit rng)
@@ -66,7 +66,7 @@ fn buffers(requests: Int) -> Int {
 }
 
 fn scratch(requests: Int) -> Int {
-  var allocator = build(fallback(stack(:bytes(16 << 10)), guard(stack(:share(1)))), 16 << 20)
+  var allocator = build(fallback(stack(:bytes(16 << 10)), guard(stack(:share(1)))), 16 << 20, id: 1)
   var rng = random.new(2), checksum = 0
   for _ in 0..requests / requests_per_mark {
     mark = allocator.mark()

@@ -25,7 +25,7 @@ fn keep(edit allocator: Allocator, message: Str) -> Block {
 
 fn main() {
   needs = Needs { alignment: 16, max_size: 200 }
-  var allocator = build(message_tree(guard_width: 16), 4096, needs)
+  var allocator = build(message_tree(guard_width: 16), 4096, needs, id: 1)
   promises = allocator.promises
   Console.print("Sizes up to {promises.max_size}, aligned to {promises.alignment}\n")
 
@@ -41,7 +41,7 @@ fn main() {
   allocator.region()[long.offset + long.size] = 0
   allocator.free(long) catch e { Console.print("Writing past the end: {e}") }
 
-  _ = build(message_tree(guard_width: 4), 4096, needs) catch e {
+  _ = build(message_tree(guard_width: 4), 4096, needs, id: 2) catch e {
     Console.print("Narrowing the guard: {e}")
   }
 }

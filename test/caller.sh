@@ -15,7 +15,7 @@ must only panic explicitly
 import local/allockit { build, guard, stack }
 
 fn main() {
-  var allocator = build(guard(stack(:share(1))), 4096)
+  var allocator = build(guard(stack(:share(1))), 4096, id: 1)
   mark = allocator.mark()
   if allocator.allocate(Env.args().size) is some(block) {
     allocator.bytes(block).fill('x')

@@ -8,7 +8,7 @@ fn ensure(condition: Bool, what: Str) {
 // Pages that are never written cost no memory.
 fn offsets_beyond_4_gib() {
   root = fallback(pool(1 << 30, :bytes(4 << 30)), guard(stack(:share(1), max_blocks: 8)))
-  var allocator = build(root, (4 << 30) + 4096, Needs { alignment: 16 })
+  var allocator = build(root, (4 << 30) + 4096, Needs { alignment: 16 }, id: 1)
   blocks = List.filled_by(5, _ => allocator.allocate(100) else panic("refused"))
   ensure(blocks[4].offset == (4 << 30) + 16, "the fifth block is just past 4 GiB")
   allocator.bytes(blocks[4]).fill(1)
@@ -16,7 +16,7 @@ fn offsets_beyond_4_gib() {
 }
 
 fn a_million_blocks() {
-  var allocator = build(fallback(stack(:share(1)), pool(16, :share(1))), 16_000_000)
+  var allocator = build(fallback(stack(:share(1)), pool(16, :share(1))), 16_000_000, id: 1)
   for _ in 0..2 {
     var blocks = List<Block>()
     while allocator.allocate(16) is some(block) { blocks.push(block) }
@@ -30,7 +30,7 @@ fn a_chain_of_2000_fallbacks() {
   var root = pool(16 * 2000, :bytes(16 * 2000), "2000")
   for n in reverse 1..2000 { root = fallback(pool(16 * n, :bytes(16 * n), "{n}"), root) }
 
-  var allocator = build(root, 1 << 25)
+  var allocator = build(root, 1 << 25, id: 1)
   blocks = List.filled_by(2000, _ => allocator.allocate(1) else panic("refused"))
   var start = 0
   for n in List.filled_by(2000, at => at + 1).sorted_by(n => -n.trailing_zeros()) {

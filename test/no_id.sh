@@ -25,5 +25,5 @@ for arguments in "4096" "4096, allockit.Needs { alignment: 16 }"; do
     exit 1
   fi
 
-  grep 'error: .*`id`' report.txt || { cat report.txt; exit 1; }
+  grep 'error: arg-count: .*`allockit.build`' report.txt || { cat report.txt; exit 1; }
 done

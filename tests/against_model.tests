@@ -55,7 +55,7 @@ test "a tree is accepted exactly when it fits, and has no gap and no idle leaf" 
   var rng = random.new(seed)
   for scale in [small, large] {
     (root, region_size) = (scale.tree(edit rng), scale.region_size(edit rng))
-    largest = some(Int(build(root, region_size).promises.max_size)) catch _ { none }
+    largest = some(Int(build(root, region_size, id: 1).promises.max_size)) catch _ { none }
     expect largest == match Model.of(root, region_size) {
       some(model) => largest_size_if_sound(model)
       none => none
@@ -76,17 +76,20 @@ test "a sound tree promises all that it can, and is accepted for just the needs 
 
     most = Needs { alignment, max_size, operations }
     for needs in [Needs {}, most] {
-      expect build(root, region_size, needs).promises
+      expect build(root, region_size, needs, id: 1).promises
         == Promises { alignment, max_size, operations }
     }
 
-    expect build(root, region_size, Needs { alignment: 2 * alignment }) fails :misaligned(_, best)
+    stricter = Needs { alignment: 2 * alignment }
+    expect build(root, region_size, stricter, id: 1) fails :misaligned(_, best)
       and best == alignment
-    expect build(root, region_size, Needs { max_size: max_size + 1 }) fails :unserved_size(size)
+    larger = Needs { max_size: max_size + 1 }
+    expect build(root, region_size, larger, id: 1) fails :unserved_size(size)
       and size == max_size + 1
     for lacking in Operation.all.filter(operation => not model.offers(operation)) {
       needs = Needs { operations: operations + [lacking] }
-      expect build(root, region_size, needs) fails :missing_operation(_, named) and named == lacking
+      expect build(root, region_size, needs, id: 1) fails :missing_operation(_, named)
+        and named == lacking
     }
   }
 }
@@ -307,7 +310,7 @@ test "a server's buffers go where the model puts them" {
   }
 
   root = fallback(stack(:bytes(4096), name: "stack"), pools, "root")
-  var run = Run.of(build(root, 1 << 18), root), rng = random.new(1)
+  var run = Run.of(build(root, 1 << 18, id: 1), root), rng = random.new(1)
   for _ in 0..3000 {
     run.allocate(if rng.below(5) < 4 { 1 + rng.below(128) } else { 129 + rng.below(3872) })
     if run.held.size > 100 {
@@ -321,7 +324,7 @@ test "a server's buffers go where the model puts them" {
 test "a server's scratch blocks go where the model puts them" {
   spill = guard(stack(:bytes(1 << 16), name: "spill"), name: "guarded")
   root = fallback(stack(:bytes(1 << 14), name: "first"), spill, "root")
-  var run = Run.of(build(root, 1 << 17), root), rng = random.new(2)
+  var run = Run.of(build(root, 1 << 17, id: 1), root), rng = random.new(2)
   for _ in 0..5 {
     (mark, last_id) = (run.allocator.mark(), run.next_id)
     for _ in 0..200 { run.allocate(1 + rng.below(512)) }
