@@ -108,6 +108,33 @@ test "a stack or a pool keeps its own alignment beside a part that has a lower o
   expect must_allocate(edit allocator, 24).offset % 8 == 0
 }
 
+test "a guard can't take away a stack's given alignment, though the tree needs less" {
+  small = pool(24, :bytes(240))
+  lines = stack(:share(1), alignment: 64, name: "lines")
+  needs = Needs { alignment: 8 }
+  expect build(split(24, small, guard(lines)), 4096, needs, id: 1) fails :misaligned("lines", 16)
+
+  var allocator = build(split(24, small, guard(lines, 64)), 4096, needs, id: 1)
+  expect allocator.promises.alignment == 8
+  expect [100, 100].map(size => must_allocate(edit allocator, size).offset) == [64, 320]
+}
+
+test "nested guards keep a stack's alignment if their widths add up to a multiple of it" {
+  var allocator = build(guard(guard(stack(:share(1), alignment: 64), 16), 48), 4096, id: 1)
+  expect allocator.promises.alignment == 64
+  expect must_allocate(edit allocator, 1).offset == 64
+}
+
+test "a guard may lower a stack's default alignment, but not a 16 that was given" {
+  needs = Needs { alignment: 8 }
+  var allocator = build(guard(stack(:share(1)), 8), 4096, needs, id: 1)
+  expect allocator.promises.alignment == 8
+  expect must_allocate(edit allocator, 1).offset == 8
+
+  given = stack(:share(1), alignment: 16)
+  expect build(guard(given, 8), 4096, needs, id: 1) fails :misaligned("stack #2", 8)
+}
+
 test "a write to any guard byte is caught, and the block stays allocated" {
   width = each(1, 7, 8, 13, 16, 24)
   inner = each(stack(:share(1)), pool(64, :share(1)))
