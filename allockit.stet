@@ -46,7 +46,7 @@ pub fn build(root: Part, region_size: Size, needs: Needs = Needs {}, id: u32) ->
 // bookkeeping, which max_blocks can limit.
 pub fn stack(
   room: Room,
-  alignment: Size = 16,
+  alignment: Size? = none,
   max_blocks: Size = Size.largest(),
   name: Str = "",
 ) -> Part {

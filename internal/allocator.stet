@@ -10,7 +10,7 @@ import ./guard { are_intact, differ_only_in_guards, find_damage, write_guards }
 import ./layout { Placed, fit_in_region }
 import ./misfit { Misfit }
 import ./outline { Node }
-import ./paths { are_leaves_of, are_nodes_of, walk_finds_first_leaf }
+import ./paths { TreePath, are_leaves_of, are_nodes_of, follow, walk_finds_first_leaf }
 import ./plan { Needs, Plan, Promises }
 import ./requests { Request, reaching_falls_by_those_served }
 import ./span { Serial, Span, footprint }

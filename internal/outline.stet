@@ -38,17 +38,19 @@ pub spec fn Node.agrees_with(self, leaves: [Leaf], high: Int) -> Bool {
     and (@sizes.high == high or any leaf in leaves { leaf.sizes.low == @sizes.high + 1 })
 }
 
-// A stack or a pool. The guards above it add `padding` bytes to each side of a block.
+// A stack or a pool. The guards above it add `padding` bytes to each side of a block, and
+// never take away an alignment that the user gave.
 pub data Leaf { name: Text, source: Source, room: Room, sizes: Sizes, padding: Size }
   where sizes.low >= 0 and match source {
-    :stack(stack) => stack.alignment.is_power_of_two()
+    :stack(stack) => stack.alignment_or_default().is_power_of_two()
+      and (stack.alignment is not some(given) or padding % given == 0)
     :pool(block_size) => block_size > 0
   }
 
 // The unit that the leaf's room is used in.
 pub fn Leaf.grain(self) -> Size {
   match @source {
-    :stack(stack) => stack.alignment
+    :stack(stack) => stack.alignment_or_default()
     :pool(block_size) => block_size
   }
 }
@@ -206,7 +208,7 @@ fn Outline.add(edit self, part: Part, depth: Size, sizes: Sizes, padding: Size) 
 fn check_source(name: Str, source: Source) fails Misfit {
   match source {
     :stack(stack) => {
-      if not stack.alignment.is_power_of_two() { fail :bad_alignment(name) }
+      if not stack.alignment_or_default().is_power_of_two() { fail :bad_alignment(name) }
       if stack.max_blocks == 0 { fail :zero_size(name) }
     }
     :pool(block_size) => if block_size == 0 { fail :zero_size(name) }

@@ -30,6 +30,16 @@ pub proof fn block_has_its_suppliers_alignment(allocator: Allocator, block: Bloc
   }
 }
 
+// Whatever guards are above a stack, its blocks have the alignment that's in the user's own tree.
+pub proof fn block_has_the_given_alignment(allocator: Allocator, block: Block) {
+  require allocator.holds(block)
+
+  spec source = follow(allocator.root, TreePath {}, block.supplier).source
+  claim if source is :stack(stack) and stack.alignment is some(given) { block.offset % given == 0 }
+
+  block_has_its_suppliers_alignment(allocator, block)
+}
+
 pub proof fn blocks_are_apart(allocator: Allocator, a: Block, b: Block) {
   require allocator.holds(a), allocator.holds(b), a != b
   claim allocator.are_apart(a, b)

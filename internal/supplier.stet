@@ -35,7 +35,8 @@ pub fn Supplier.new(take placed: Placed) -> Supplier {
   padding = placed.leaf.padding
   match placed.leaf.source {
     :stack(source) => {
-      stack = Stack.new(placed.start, placed.end, source.alignment, source.max_blocks, padding)
+      alignment = source.alignment_or_default()
+      stack = Stack.new(placed.start, placed.end, alignment, source.max_blocks, padding)
       Supplier { pool: Pool.new(0, 0, 0), stack, placed }
     }
     :pool(size) => {
@@ -155,7 +156,7 @@ spec fn Supplier.keeps_to_its_room(self) -> Bool {
       and @stack.end_offset == @placed.end + @placed.leaf.padding
       and @stack.room == room
       and @stack.padding == @placed.leaf.padding
-      and @stack.alignment == source.alignment
+      and @stack.alignment == source.alignment_or_default()
       and @stack.max_spans == source.max_blocks
     :pool(size) => @stack.room == 0
       and @pool.first_offset == @placed.start + @placed.leaf.padding

@@ -15,7 +15,11 @@ pub type Shape =
 
 // The two kinds of part that have bytes of their own.
 pub type Source = stack(StackSource) | pool(Size)
-pub data StackSource { alignment: Size, max_blocks: Size }
+
+// The alignment is none if the user gave none.
+pub data StackSource { alignment: Size?, max_blocks: Size }
+
+pub fn StackSource.alignment_or_default(self) -> Size { @alignment else 16 }
 
 pub type Kind = stack | pool | split | fallback | guard
 
@@ -42,7 +46,8 @@ pub type Operation =
 // the guards above it shift it by `shift` bytes.
 pub spec fn Part.can_align(self, alignment: Int, shift: Int) -> Bool {
   alignment > 0 and match @shape {
-    :supply(:stack(stack), _) => stack.alignment % alignment == 0 and shift % alignment == 0
+    :supply(:stack(stack), _) =>
+      stack.alignment_or_default() % alignment == 0 and shift % alignment == 0
     :supply(:pool(block_size), _) => block_size % alignment == 0 and shift % alignment == 0
     :split(_, a, b) | :fallback(a, b) =>
       a.can_align(alignment, shift) and b.can_align(alignment, shift)

@@ -31,10 +31,13 @@ fn Scale.region_size(self, edit rng: Rng) -> Size {
 fn Scale.tree(self, edit rng: Rng, name: Str = "r") -> Part {
   room = @room(edit rng)
   match if name.size > 3 { rng.below(2) } else { rng.below(6) } {
-    0 => stack(room, pick(edit rng, [1, 8, 16, 32]), pick(edit rng, [2, 999, 999]), name)
+    0 => {
+      alignment: Size? = if rng.below(3) == 0 { none } else { pick(edit rng, [1, 8, 16, 32]) }
+      stack(room, alignment, pick(edit rng, [2, 999, 999]), name)
+    }
     1 => pool(pick(edit rng, @sizes), room, name)
     2 => split(pick(edit rng, @sizes), @tree(edit rng, "{name}0"), @tree(edit rng, "{name}1"), name)
-    3 => guard(@tree(edit rng, "{name}0"), pick(edit rng, [1, 4, 8, 16]), name)
+    3 => guard(@tree(edit rng, "{name}0"), pick(edit rng, [1, 4, 8, 16, 32]), name)
     else => fallback(@tree(edit rng, "{name}0"), @tree(edit rng, "{name}1"), name)
   }
 }
@@ -51,14 +54,16 @@ fn largest_size_if_sound(model: Model) -> Int? {
   if has_gap or model.leaf_names().any(name => not used.has(name)) { none } else { largest }
 }
 
-test "a tree is accepted exactly when it fits, and has no gap and no idle leaf" (seed: Int) {
+test "a tree is accepted exactly when it fits, is aligned, and has no gap or idle leaf" (
+  seed: Int,
+) {
   var rng = random.new(seed)
   for scale in [small, large] {
     (root, region_size) = (scale.tree(edit rng), scale.region_size(edit rng))
     largest = some(Int(build(root, region_size, id: 1).promises.max_size)) catch _ { none }
     expect largest == match Model.of(root, region_size) {
-      some(model) => largest_size_if_sound(model)
-      none => none
+      some(model) if model.misaligned_stacks().is_empty() => largest_size_if_sound(model)
+      else => none
     }
   }
 }
@@ -71,6 +76,11 @@ test "a sound tree promises all that it can, and is accepted for just the needs 
     (root, region_size) = (small.tree(edit rng), small.region_size(edit rng))
     model = Model.of(root, region_size) else continue
     max_size = largest_size_if_sound(model) else continue
+    if model.misaligned_stacks().first() is some(first) {
+      expect build(root, region_size, id: 1) fails :misaligned(name, best) and (name, best) == first
+      continue
+    }
+
     operations = Operation.all.filter(operation => model.offers(operation))
     alignment = model.alignment()
 

@@ -7,8 +7,8 @@ type Rule = stack(Int, Int) | pool(Int) | split(Int) | fallback | guard(Int)
 // A stack keeps a freed entry until those above it are freed too.
 type Entry { id: Int, start: Int, footprint: Int, is_freed: Bool = false }
 
-// Where a block went. It has `padding` guard bytes on each side, and `alignment` is what the
-// README's table says of its supplier inside those guards.
+// Where a block went. It has `padding` guard bytes on each side, and `alignment` is the one that
+// its stack was given, or else what the README's table says of its supplier inside those guards.
 pub data Spot { supplier: Text, offset: Int, padding: Int, alignment: Int }
 
 pub type Model {
@@ -18,6 +18,7 @@ pub type Model {
   start: Int = 0,
   room: Int = 0,
   share: Int? = none,  // It's none for a fixed room.
+  given_alignment: Int? = none,
   entries: List<Entry> = [],
   vacant: List<Int> = [],  // The starts of a pool's freed blocks, in the order they were freed.
   allocations: Int = 0,
@@ -68,6 +69,16 @@ pub fn Model.alignment(self, shift: Int = 0) -> Int {
   }
 }
 
+// The stacks whose guards leave them less alignment than they were given, and what's left.
+pub fn Model.misaligned_stacks(self, shift: Int = 0) -> List<(Text, Int)> {
+  if @given_alignment is some(given) and @alignment(shift) < given {
+    return [(@name, @alignment(shift))]
+  }
+
+  width = if @rule is :guard(own) { own } else { 0 }
+  @children.flat_map(child => child.misaligned_stacks(shift + width))
+}
+
 pub fn Model.offers(self, operation: Operation) -> Bool {
   match @rule {
     :stack(_, _) => operation == :rewind
@@ -98,13 +109,14 @@ fn Model.unplaced(part: Part) -> Model {
   match part.shape {
     :supply(source, room) => {
       rule: Rule = match source {
-        :stack(stack) => :stack(stack.alignment, stack.max_blocks)
+        :stack(stack) => :stack(stack.alignment else 16, stack.max_blocks)
         :pool(block_size) => :pool(block_size)
       }
 
+      given_alignment: Int? = if source is :stack(stack) { stack.alignment } else { none }
       match room {
-        :bytes(bytes) => Model { name, rule, room: bytes }
-        :share(share) => Model { name, rule, share: Int(share) }
+        :bytes(bytes) => Model { name, rule, given_alignment, room: bytes }
+        :share(share) => Model { name, rule, given_alignment, share: Int(share) }
       }
     }
     :split(threshold, small, large) => Model {
@@ -155,7 +167,8 @@ fn Model.push(edit self, id: Int, footprint: Int, padding: Int) -> Spot? {
   start = @vacant.pop() else (@start + used)
   @entries.push(Entry { id, start, footprint })
   @high_water = max(@high_water, used + footprint)
-  Spot { supplier: @name, offset: start + padding, padding, alignment: @alignment(padding) }
+  alignment = @given_alignment else @alignment(padding)
+  Spot { supplier: @name, offset: start + padding, padding, alignment }
 }
 
 pub fn Model.free(edit self, id: Int) {
