@@ -1,7 +1,6 @@
 # Notes
 
 ## Open questions about the spec
-- **Should a guard be allowed to lower a stack's declared alignment?** Today `guard(stack(room, alignment: 64))` is accepted, and promises 16, the guard's width. It's rejected only if `Needs` asks for more. It could always be rejected, but then a narrow guard couldn't go on a default stack.
 - **Should a reset check guards?** Today it doesn't, so that it can recover from an overrun, and a program that only ever resets is never told of one. It could free everything and then report the damage.
 - **What is a "free list"?** Here it is the spec's pool: blocks of one size, with the vacant ones on a list. There's no part that splits and merges blocks of any size.
 - **Which "operations" can differ between trees?** Every tree can allocate, free and reset. Three more are promised only when all of its blocks have them: `reuse_at_once`, `rewind` and `detect_overruns`.
@@ -13,7 +12,7 @@
 1. No two blocks that I hold share a byte, and each lies in the room of the part that supplied it.
 2. A block that I free returns to the part that supplied it, and no other part changes.
 3. A fallback is tried only after its first choice refuses, and I'm refused only when every part that could serve me refuses.
-4. Every block has the alignment that I declared. A tree that can't deliver that is rejected before any allocation is made. A stack or a pool keeps its own alignment, whatever parts are beside it.
+4. Every block has the alignment that I declared. A tree that can't deliver that is rejected before any allocation is made. A stack or a pool keeps its own alignment, whatever parts are beside it. Every block from a stack has the alignment that I gave that stack, whatever guards are above it, or the tree is rejected in the same way.
 5. Freeing a block twice, or using it after it's freed, is refused and harms no other block.
 6. A guarded block whose guard bytes were changed is never freed as if it were sound, except by a reset.
 7. The usage counts say what really happened, for every part.

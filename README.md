@@ -30,13 +30,15 @@ demo/main.stet goes on to catch a double free, an overrun and a misaligned tree.
 
 | Part | What it does | Its alignment |
 |-|-|-|
-| `stack(room, alignment = 16)` | Hands out any size, one block above another. A freed block's space comes back once those above it are freed too. | As given |
+| `stack(room, alignment = none)` | Hands out any size, one block above another. A freed block's space comes back once those above it are freed too. | As given, or else 16 |
 | `pool(block_size, room)` | Keeps equal blocks on a free list, and serves any size that fits in one. | The largest power of two that divides `block_size` |
 | `split(threshold, small, large)` | Sends sizes up to and including `threshold` to `small`, and the rest to `large`. | The lower of the two |
 | `fallback(first, second)` | Asks `second` only when `first` refuses. | The lower of the two |
 | `guard(inner, width = 16)` | Puts `width` guard bytes on each side of a block. The parts inside see a request that's larger by twice `width`. | `inner`'s, lowered until it divides the width. Nested widths add up. |
 
-Each part also takes a `name`, for reports and errors. A room is `:bytes(n)`, or `:share(n)` of what the fixed rooms leave. Alignment is of a block's offset in the region, and not of a machine address. A stack or a pool keeps its own alignment even if another part lowers the whole tree's, though a guard above it can lower it.
+Each part also takes a `name`, for reports and errors. A room is `:bytes(n)`, or `:share(n)` of what the fixed rooms leave. Alignment is of a block's offset in the region, and not of a machine address. A stack or a pool keeps its own alignment even if another part lowers the whole tree's.
+
+A guard can lower the alignment of a pool, or of a stack that's given none. If you give a stack an alignment, even 16, the widths of the guards above it must add up to a multiple of that. Otherwise `build` rejects the tree as misaligned, however little the needs ask for, and names the stack and the alignment that it would have had.
 
 ## Needs and promises
 
@@ -115,7 +117,7 @@ These hold for every tree, after any calls.
 - **Building.** `build` rejects any tree that has a stack, a pool or guards that can't deliver the declared alignment, and promises a multiple of it. It promises just the operations that the table above gives, and never less than the declared operations or `max_size`. The rooms lie inside the region, don't overlap and never move.
 - **Who serves a request.** `allocate` uses the part that a walk of your tree would (`Part.walk` in internal/tree.stet). So a fallback serves a request only if its first choice can't, and a request is refused only if no part that it could reach can serve it.
 - **When a part refuses.** A pool refuses only if the size and its guards don't fit in a block, or all its blocks are held. A stack refuses only if they don't fit above its highest held block, or it has `max_blocks` blocks, counting freed ones below that.
-- **Where a block is.** A new block has the size that was asked for, and `supplier_of` gives the name of the part that supplied it, if you named that part. Every held block has the promised alignment, and also the one that its own stack or pool has inside any guards. With its guards, it lies in that part's room, and shares no byte with another held block or its guards. `bytes` gives just its own bytes.
+- **Where a block is.** A new block has the size that was asked for, and `supplier_of` gives the name of the part that supplied it, if you named that part. Every held block has the promised alignment, and also the one that its own stack or pool has inside any guards. If you gave its stack an alignment, it has that one, whatever the guards. With its guards, it lies in that part's room, and shares no byte with another held block or its guards. `bytes` gives just its own bytes.
 - **Guards.** `allocate` writes the whole of a block's guards, at any width, and no other byte.
 - **Freeing.** `free` and `check` succeed exactly when the block is held and its guards are intact. After a `free`, the part that supplied the block has one fewer, and no other stack, pool, block or byte changes. A block that has been freed is never held again.
 - **Ids.** A block or a mark carries the id that its allocator was given. One with a different id is never held or rewound to.
@@ -136,7 +138,7 @@ They're about calls that return, and don't show that a call ends or that `build`
 
 Random trees and calls are compared with a plain allocator that walks the tree (tests/). The trees have fixed rooms and shares, and sizes on both sides of 4,096, where the table changes from a lookup to a search. Small copies of bench/server.stet's two loads are compared too.
 
-That's the only check that `build` accepts just the trees that fit, meet their needs and have no gap or idle part, that each room has the size and the place that it should, that `max_size` is right, that no higher alignment could be promised, that a pool reuses the block that was freed last, that an overrun names the right byte, and that each part has the right name, kind and depth in the usage.
+That's the only check that `build` accepts just the trees that fit, meet their needs, keep their given alignments and have no gap or idle part, that each room has the size and the place that it should, that `max_size` is right, that no higher alignment could be promised, that a pool reuses the block that was freed last, that an overrun names the right byte, and that each part has the right name, kind and depth in the usage.
 
 Examples test which `Misfit` or `Fault` is given, and the text of `report`.
 

@@ -44,6 +44,9 @@ pub fn build(root: Part, region_size: Size, needs: Needs = Needs {}, id: u32) ->
 // Hands out blocks of any size, one above another. A freed block's space comes back once all the
 // blocks above it are freed too. Each block that the stack could hold needs 24 bytes of
 // bookkeeping, which max_blocks can limit.
+//
+// If it's given an alignment, the widths of the guards above it must add up to a multiple of that.
+// Otherwise its alignment is 16, which a guard may lower.
 pub fn stack(
   room: Room,
   alignment: Size? = none,
@@ -72,6 +75,7 @@ pub fn fallback(take first: Part, take second: Part, name: Str = "") -> Part {
 // Puts `width` guard bytes on each side of every block from `inner`, and checks them when the block
 // is freed. The parts inside see a request that's larger by twice the width. The block starts
 // `width` bytes in, so a width that isn't a multiple of an alignment loses that alignment.
+// `build` rejects the tree if that's an alignment that a stack was given.
 pub fn guard(take inner: Part, width: Size = 16, name: Str = "") -> Part {
   Part { name, shape: :guard(width, inner) }
 }

@@ -170,7 +170,7 @@ fn Outline.add(edit self, part: Part, depth: Size, sizes: Sizes, padding: Size) 
 
   match part.shape {
     :supply(source, room) => {
-      check_source(name, source)
+      check_source(name, source, padding)
       @leaves.push(Leaf { name, source, room, sizes, padding })
     }
     :split(threshold, small, large) => {
@@ -205,11 +205,14 @@ fn Outline.add(edit self, part: Part, depth: Size, sizes: Sizes, padding: Size) 
   prove @nodes[index].agrees_with(@leaves, sizes.high)
 }
 
-fn check_source(name: Str, source: Source) fails Misfit {
+fn check_source(name: Str, source: Source, padding: Size) fails Misfit {
   match source {
     :stack(stack) => {
       if not stack.alignment_or_default().is_power_of_two() { fail :bad_alignment(name) }
       if stack.max_blocks == 0 { fail :zero_size(name) }
+      if stack.alignment is some(given) and padding % given != 0 {
+        fail :misaligned(name, 1 << padding.trailing_zeros())
+      }
     }
     :pool(block_size) => if block_size == 0 { fail :zero_size(name) }
   }
