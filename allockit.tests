@@ -248,8 +248,42 @@ test "a reset recovers a block whose guard is damaged" {
   block = must_allocate(edit allocator, 8)
   allocator.region()[block.offset + 8] = 0
   expect allocator.free(block) fails :overrun(_)
-  allocator.reset()
+  expect allocator.reset() fails :overrun(24)
   allocator.free(must_allocate(edit allocator, 8))
+}
+
+test "a reset reports the lowest damaged guard byte, and still frees every block" {
+  var allocator = build(guard(stack(:share(1), name: "scratch")), 4096, id: 1)
+  blocks = [10, 10].map(size => must_allocate(edit allocator, size))
+  expect blocks.map(block => block.offset) == [16, 64]
+  for at in [74, 26] { allocator.region()[at] = 0 }
+  before = copy allocator.region()
+
+  expect allocator.reset() fails :overrun(26)
+  expect blocks.all(block => not allocator.holds(block)) and allocator.region() == before
+  expect allocator.usage_of("scratch") is some(used) and used.allocations == 2 and used.frees == 2
+  expect allocator.reset() succeeds
+  expect must_allocate(edit allocator, 10).offset == 16
+}
+
+test "a reset ignores the old guards of a block that was freed" {
+  var allocator = build(guard(each(stack(:share(1)), pool(48, :share(1)))), 4096, id: 1)
+  blocks = [10, 10].map(size => must_allocate(edit allocator, size))
+  expect blocks.map(block => block.offset) == [16, 64]
+  allocator.free(blocks[0])
+  allocator.region()[26] = 0
+  expect allocator.reset() succeeds
+}
+
+test "a reset reports the damage that's lowest in the region, and not the first in the tree" {
+  root = split(24, guard(pool(40, :bytes(80)), 8), guard(stack(:bytes(256))))
+  var allocator = build(root, 4096, Needs { alignment: 8 }, id: 1)
+  expect [24, 30].map(size => must_allocate(edit allocator, size).offset) == [264, 16]
+
+  is_stack_damaged = each(false, true)
+  allocator.region()[288] = 0
+  if is_stack_damaged { allocator.region()[46] = 0 }
+  expect allocator.reset() fails :overrun(at) and at == if is_stack_damaged { 46 } else { 288 }
 }
 
 test "every part has its counts" {

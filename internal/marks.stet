@@ -84,7 +84,7 @@ fn Allocator.find_damage_after(self, mark: Mark) -> Size? {
 
 // Frees every block, in any tree. It doesn't check guards, so it's the way to recover from an
 // overrun.
-pub fn Allocator.reset(edit self) {
+pub fn Allocator.reset(edit self) fails Fault {
   claim never allocates
   claim every block: Block { not @holds(block) }
   claim @memory == old @memory
