@@ -87,6 +87,12 @@ pub unique type Allocator {
     every block: Block { not (old self).is_stale(block) or @is_stale(block) }
   }
   claim every method except [allocate, bytes, region] { @table.history == old @table.history }
+  // No call frees a block with damaged guards without saying so.
+  claim every method except [bytes, region] {
+    if succeeds {
+      every block: Block { not (old self).is_damaged(block) or @holds(block) }
+    }
+  }
 
 pub fn build(root: Part, region_size: Size, needs: Needs, id: u32) -> Allocator fails Misfit {
   claim if not root.can_align(needs.alignment, 0) { fails }

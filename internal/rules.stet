@@ -108,6 +108,10 @@ spec fn Allocator.has_sound_guards(self, block: Block) -> Bool {
   are_intact(@memory, block.offset, block.size, @padding_of(block))
 }
 
+spec fn Allocator.is_damaged(self, block: Block) -> Bool {
+  @holds(block) and not @has_sound_guards(block)
+}
+
 // A block that has been freed. Its serial is used up, so it can't be handed out again.
 spec fn Allocator.is_stale(self, block: Block) -> Bool {
   block.serial <= @last_serial and not @holds(block)

@@ -220,6 +220,17 @@ fn Run.mark_or_rewind(edit self, edit rng: Rng) {
   @forget_after(last_id)
 }
 
+fn Run.reset(edit self) {
+  if @held.flat_map(held => @damage(held)).min() is some(lowest) {
+    expect @allocator.reset() fails :overrun(offset) and offset == lowest
+  } else {
+    expect @allocator.reset() succeeds
+  }
+
+  @forget_after(0)
+  @model.forget_order()
+}
+
 fn Run.forget_after(edit self, last_id: Int) {
   for gone in @held.filter(held => held.id > last_id) {
     expect not @allocator.holds(gone.block)
@@ -237,11 +248,7 @@ fn Run.step(edit self, scale: Scale, edit rng: Rng) {
     10..=13 => if not @held.is_empty() { @free(rng.below(@held.size)) }
     14..=17 => if not @held.is_empty() { @free(@held.size - 1) }
     18 => @mark_or_rewind(edit rng)
-    19 => if rng.below(5) == 0 {
-      @allocator.reset()
-      @forget_after(0)
-      @model.forget_order()
-    }
+    19 => if rng.below(5) == 0 { @reset() }
     20..=21 => @overrun(edit rng)
     22..=23 => if rng.choice(@model.limits()) is some(limit) { @allocate(limit + rng.below(2)) }
     else => if rng.choice(@freed) is some(stale) { expect @allocator.free(stale) fails :not_held }
@@ -270,6 +277,34 @@ test "every request goes where a walk of the tree would send it, and is counted 
 
 test "a size that's searched for goes where a walk would send it too" (seed: Int) {
   compare_with_model(large, seed)
+}
+
+// The writes hit the guards of several blocks, some of which have been freed.
+test "a reset reports the lowest guard byte of a held block that stray writes changed" (seed: Int) {
+  var rng = random.new(seed)
+  var run = Run.new(small, edit rng)
+  while not run.allocator.usage().any(used => used.kind == :guard) {
+    run = Run.new(small, edit rng)
+  }
+
+  for _ in 0..20 {
+    for _ in 0..rng.below(12) {
+      run.allocate(rng.below(run.allocator.promises.max_size + 1) / 2)
+    }
+
+    guards = run.held.flat_map(held => held.guards())
+    for _ in 0..rng.below(3) {
+      if not run.held.is_empty() { run.free(rng.below(run.held.size)) }
+    }
+
+    for _ in 0..rng.below(4) {
+      run.write(rng.choice(guards) else rng.below(run.image.size), 0)
+    }
+
+    run.reset()
+    run.compare()
+    expect run.allocator.region() == run.image
+  }
 }
 
 test "with the same id, another allocator's block is held only if it's the very same" (seed: Int) {
