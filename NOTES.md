@@ -1,12 +1,7 @@
 # Notes
 
 ## Open questions about the spec
-- **Should a reset check guards?** Today it doesn't, so that it can recover from an overrun, and a program that only ever resets is never told of one. It could free everything and then report the damage.
-- **What is a "free list"?** Here it is the spec's pool: blocks of one size, with the vacant ones on a list. There's no part that splits and merges blocks of any size.
-- **Which "operations" can differ between trees?** Every tree can allocate, free and reset. Three more are promised only when all of its blocks have them: `reuse_at_once`, `rewind` and `detect_overruns`.
-- **What does a stack do when a block is freed out of order?** It accepts the block, and reuses the space once all the blocks above it are freed too. Refusing would be no use behind a fallback, where the caller doesn't choose the part.
-- **What is alignment measured from?** From the region's first byte, since Stet doesn't show addresses.
-- **Does the bookkeeping belong in the region?** It's kept beside it, so that a stray write in the region can't mislead the allocator.
+None.
 
 ## Rules that must always hold
 1. No two blocks that I hold share a byte, and each lies in the room of the part that supplied it.
@@ -14,11 +9,13 @@
 3. A fallback is tried only after its first choice refuses, and I'm refused only when every part that could serve me refuses.
 4. Every block has the alignment that I declared. A tree that can't deliver that is rejected before any allocation is made. A stack or a pool keeps its own alignment, whatever parts are beside it. Every block from a stack has the alignment that I gave that stack, whatever guards are above it, or the tree is rejected in the same way.
 5. Freeing a block twice, or using it after it's freed, is refused and harms no other block.
-6. A guarded block whose guard bytes were changed is never freed as if it were sound, except by a reset.
+6. No call frees a block with damaged guards without telling me, and no block is held after a reset.
 7. The usage counts say what really happened, for every part.
 8. An allocator refuses every block and mark from one with a different id, and nothing in either changes. I can't build one without giving it an id.
 
 ## Other rules
+- The spec's "free list" is a pool. No part splits and merges blocks of any size.
+- Every tree can allocate, free and reset. Only the three operations in README.md's table differ between trees.
 - A room is rounded down to whole blocks, or to a stack's alignment. What a share loses that way goes to the shares after it, and what the last one loses is unused.
 - The rooms lie side by side from the region's first byte, with the highest alignment first. Those with the same alignment are in the order that they were written.
 - A part with no name is called by its kind and its position in the tree, as in "pool #4". Two parts can't have the same name.
@@ -28,4 +25,5 @@
 - A block whose guards are damaged stays allocated, and makes a rewind over it fail, until the bytes are put back or the allocator is reset.
 - Guard bytes are 0xfd. A stray write of that value, or one that jumps over the guard, isn't caught.
 - A mark never goes stale. A rewind frees whatever was allocated since it and is still held.
-- A reset keeps the usage counts, and counts the blocks that it drops as frees.
+- A reset keeps the usage counts, and counts the blocks that it drops as frees, even when it reports an overrun.
+- A reset checks every guarded block that's held, even in a tree that doesn't promise `detect_overruns`. It ignores the old guards of blocks that were already freed.

@@ -63,7 +63,7 @@ A guard can lower the alignment of a pool, or of a stack that's given none. If y
 | `region()` | The whole region, for code that works with offsets. A write here can overrun a block. |
 | `supplier_of(block)` | The name of the stack or the pool that supplied the block. |
 | `mark()`, `rewind(mark)` | Free every block that was allocated since the mark. |
-| `reset()` | Frees every block, without checking guards. |
+| `reset()` | Frees every block, and changes no byte. If one of them had a damaged guard, it then fails with `:overrun` and the lowest offset of any such guard byte. It's the only call that changes something when it fails. |
 | `usage()`, `usage_of(name)`, `report()` | Each part's allocations, refusals, frees, live blocks and bytes, high water and capacity. |
 
 ## Ids
@@ -106,6 +106,8 @@ bench/main.stet gave these best times for an allocation and its free, with rando
 | Five pools, with guards of 8 bytes | 16 ns |
 | Stet's own heap, which also clears the bytes, with 1,024 and with a million | 16 and 23 ns |
 
+A reset visits each stack and pool once. In those that have guards it also checks the held blocks, in a time that grows with the blocks handed out since the last reset, and not with the region's size.
+
 A stack that's the tree's first part is asked before any lookup, and guards of the default width are the quickest to write and check.
 
 bench/server.stet times two larger loads, including the work of drawing their sizes. A server's buffers, with 100,000 live in a stack and nine pools, take about 45 ns a request and 70 MB. Over half of that time is spent waiting for memory, mostly when a long-lived block is read and freed. Scratch blocks, in two stacks that are rewound after every 200, take about 7 ns.
@@ -121,7 +123,8 @@ These hold for every tree, after any calls.
 - **Guards.** `allocate` writes the whole of a block's guards, at any width, and no other byte.
 - **Freeing.** `free` and `check` succeed exactly when the block is held and its guards are intact. After a `free`, the part that supplied the block has one fewer, and no other stack, pool, block or byte changes. A block that has been freed is never held again.
 - **Ids.** A block or a mark carries the id that its allocator was given. One with a different id is never held or rewound to.
-- **Rewinding.** `rewind` succeeds exactly when it's promised, the mark has this allocator's id, and the held blocks from after the mark have intact guards. It frees those blocks, and keeps all the others. A `free` or a `rewind` that fails changes nothing, and no block is held after a `reset`.
+- **Rewinding.** `rewind` succeeds exactly when it's promised, the mark has this allocator's id, and the held blocks from after the mark have intact guards. It frees those blocks, and keeps all the others. A `free` or a `rewind` that fails changes nothing.
+- **Resetting.** No block is held after a `reset`, and no byte changes. It fails, with an overrun, exactly when a block that was held had a damaged guard. So no call frees such a block without saying so.
 - **Usage.** Each part's allocations and refusals count the requests that reached it and that it did or didn't serve. Its live blocks and bytes are those that it holds, and its frees are the rest of its allocations. Its high water adds up the most that each of its stacks and pools has used, and its capacity adds up their rooms.
 - `allocate`, `free`, `rewind` and `reset` never use the heap.
 - No index is out of range and no sum overflows, apart from what's listed below. The line `must only panic explicitly` in demo/main.stet asks for that proof.
@@ -138,7 +141,7 @@ They're about calls that return, and don't show that a call ends or that `build`
 
 Random trees and calls are compared with a plain allocator that walks the tree (tests/). The trees have fixed rooms and shares, and sizes on both sides of 4,096, where the table changes from a lookup to a search. Small copies of bench/server.stet's two loads are compared too.
 
-That's the only check that `build` accepts just the trees that fit, meet their needs, keep their given alignments and have no gap or idle part, that each room has the size and the place that it should, that `max_size` is right, that no higher alignment could be promised, that a pool reuses the block that was freed last, that an overrun names the right byte, and that each part has the right name, kind and depth in the usage.
+That's the only check that `build` accepts just the trees that fit, meet their needs, keep their given alignments and have no gap or idle part, that each room has the size and the place that it should, that `max_size` is right, that no higher alignment could be promised, that a pool reuses the block that was freed last, that an overrun names the right byte, which for a reset is the lowest, and that each part has the right name, kind and depth in the usage.
 
 Examples test which `Misfit` or `Fault` is given, and the text of `report`.
 

@@ -17,6 +17,15 @@ fn message_tree(guard_width: Size) -> Part {
 }
 
 fn keep(edit allocator: Allocator, message: Str) -> Block {
+  // These show that main's stray write is still inside the region.
+  claim allocator.region().size == (old allocator).region().size
+  claim allocator.promises.alignment == old allocator.promises.alignment
+  claim if succeeds {
+    result.size == message.size
+      and result.offset % allocator.promises.alignment == 0
+      and result.offset + result.size <= allocator.region().size
+  }
+
   block = allocator.allocate(message.size) else fail OutOfMemory { size: message.size }
   allocator.bytes(block).copy_from(message)
   Console.print("{allocator.supplier_of(block)} has \"{message}\" at offset {block.offset}")

@@ -4,6 +4,7 @@
 // `pub`, every program that imports the package would have to prove it again.
 part marks, rules, usage
 
+import hint
 import unicode
 import ./dispatch { Table }
 import ./guard { are_intact, differ_only_in_guards, find_damage, write_guards }
@@ -33,7 +34,7 @@ pub type Block {
 
 Block is Equal
 
-// A call that fails with one of these changes nothing.
+// A call that fails with one of these changes nothing, except for a reset.
 pub type Fault =
   // The block was freed already, or came from another allocator.
   | not_held
@@ -60,6 +61,7 @@ pub unique type Allocator {
   nodes: List<Node>,
   table: Table,
   suppliers: List<Supplier>,
+  has_guards: Bool,  // It spares a reset the search for damage in a tree that has none.
   last_serial: Int = 0,
   root: ProofOnly<Part>,
   places: ProofOnly<List<Placed>>,
@@ -67,6 +69,7 @@ pub unique type Allocator {
   claim @last_serial == @table.history.size
   claim every supplier in @suppliers { supplier.last_serial <= @last_serial }
   claim @table.is_for(@suppliers)
+  claim @has_guards or every placed in @places { placed.leaf.padding == 0 }
   claim are_sound_rooms(@places, @memory.size, @promises.alignment)
   claim are_leaves_of(@root, @places.map(placed => placed.leaf))
   claim are_nodes_of(@root, @nodes, @places.map(placed => placed.leaf))
@@ -135,6 +138,7 @@ pub fn build(root: Part, region_size: Size, needs: Needs, id: u32) -> Allocator 
     nodes: checked.nodes,
     table,
     suppliers,
+    has_guards: checked.places.any(placed => placed.leaf.padding > 0),
     root: proof_only(root),
     places: proof_only(checked.places),
   }

@@ -82,14 +82,66 @@ fn Allocator.find_damage_after(self, mark: Mark) -> Size? {
   none
 }
 
-// Frees every block, in any tree. It doesn't check guards, so it's the way to recover from an
-// overrun.
+// Frees every block, in any tree, even if it fails. It fails if one of them had a damaged guard,
+// with the lowest offset of any such guard byte.
 pub fn Allocator.reset(edit self) fails Fault {
   claim never allocates
   claim every block: Block { not @holds(block) }
   claim @memory == old @memory
+  claim if (old self).has_damage() { fails :overrun(_) } else { succeeds }
 
-  for edit supplier in @suppliers { supplier.reset() }
+  damage = if @has_guards { @find_lowest_damage() } else { none }
+  for leaf, edit supplier in @suppliers {
+    invariant every done in 0..leaf { @suppliers[done].slots_in_use() == 0 }
+
+    supplier.reset()
+  }
+
+  if damage is some(offset) { fail :overrun(offset) }
+}
+
+// The rooms aren't in the order of the suppliers, so each has to be searched.
+fn Allocator.find_lowest_damage(self) -> Size? {
+  claim (result is not none) == @has_damage()
+
+  hint.no_inline()  // Inlined, it would slow the reset of a tree that has no guards.
+  var lowest: Size? = none
+  for leaf in 0..@suppliers.size {
+    invariant lowest is none or @has_damage()
+    invariant every block: Block {
+      if lowest is none and block.supplier < leaf { not @is_damaged(block) }
+    }
+
+    if @find_damage_in(leaf) is some(offset) { lowest = min(offset, lowest else offset) }
+  }
+
+  lowest
+}
+
+// Returns the lowest damaged guard byte of one supplier's blocks.
+fn Allocator.find_damage_in(self, leaf: Size) -> Size? {
+  proved require leaf < @suppliers.size
+  claim result is none or @has_damage()
+  claim every block: Block {
+    if result is none and block.supplier == leaf { not @is_damaged(block) }
+  }
+
+  supplier = @suppliers[leaf]
+  if supplier.padding() == 0 { return none }
+  for slot in 0..supplier.slots_in_use() {
+    invariant every block: Block {
+      if block.supplier == leaf and block.slot < slot { not @is_damaged(block) }
+    }
+
+    span = supplier.span_in(slot) else continue
+    proof span_is_in_room(supplier, span)
+    if find_damage(@memory, span, supplier.padding()) is some(offset) {
+      prove @is_damaged(Block.of(span, u32(leaf), @id))
+      return offset
+    }
+  }
+
+  none
 }
 
 spec fn Block.is_after(self, mark: Mark) -> Bool { @serial > mark.last_serial }

@@ -11,7 +11,7 @@ pub type Pool {
   slots: List<Slot>,
   // The slots from here on are vacant without being on the free list, so a new pool needn't link
   // them.
-  first_unused: Size = 0,
+  pub readonly first_unused: Size = 0,
   // The head of the free list. The number of slots marks its end.
   first_freed: Size,
   most_used_before_reset: Size = 0,
@@ -78,6 +78,15 @@ pub inline fn Pool.holds(self, span: Span) -> Bool {
   span.slot < @first_unused
     and @slots[span.slot] == Slot { serial: span.serial, size_or_next: span.size }
     and span.offset == @first_offset + span.slot * @block_size
+}
+
+// The span that's held in a slot, if any is.
+pub fn Pool.span_in(self, slot: Size) -> Span? {
+  claim every span: Span { (span == result) == (span.slot == slot and @holds(span)) }
+
+  if not @has_slot(slot) or @slots[slot].serial <= 0 { return none }
+  Slot { serial, size_or_next } = @slots[slot]
+  Span { slot, serial, offset: @first_offset + slot * @block_size, size: size_or_next }
 }
 
 internal inline fn Pool.free(edit self, span: Span) {

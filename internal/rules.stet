@@ -112,6 +112,10 @@ spec fn Allocator.is_damaged(self, block: Block) -> Bool {
   @holds(block) and not @has_sound_guards(block)
 }
 
+spec fn Allocator.has_damage(self) -> Bool {
+  any block: Block { @is_damaged(block) }
+}
+
 // A block that has been freed. Its serial is used up, so it can't be handed out again.
 spec fn Allocator.is_stale(self, block: Block) -> Bool {
   block.serial <= @last_serial and not @holds(block)

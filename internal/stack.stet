@@ -17,7 +17,7 @@ pub type Stack {
   spare: Size,
   // The first `depth` frames are in use, and the last of those is never a freed one.
   frames: List<Frame>,
-  depth: Size = 0,
+  pub readonly depth: Size = 0,
   // This is only brought up to date as the stack shrinks, which saves work in each allocation.
   least_spare: Size,
   pub readonly max_spans: ProofOnly<Size>,
@@ -105,6 +105,15 @@ internal inline fn Stack.allocate(edit self, size: Size, serial: Serial) -> Span
 pub inline fn Stack.holds(self, span: Span) -> Bool {
   span.slot < @depth
     and @frames[span.slot] == Frame { serial: span.serial, offset: span.offset, size: span.size }
+}
+
+// The span that's held in a slot, if any is.
+pub fn Stack.span_in(self, slot: Size) -> Span? {
+  claim every span: Span { (span == result) == (span.slot == slot and @holds(span)) }
+
+  if slot >= @depth or @frames[slot].serial <= 0 { return none }
+  Frame { serial, offset, size } = @frames[slot]
+  Span { slot, serial, offset, size }
 }
 
 internal inline fn Stack.free(edit self, span: Span) {

@@ -27,8 +27,8 @@ pub type Supplier {
     @placed == old @placed and @most_used() == max((old self).most_used(), @used())
   }
 
-pub fn Supplier.new(take placed: Placed) -> Supplier {
-  require placed.end + placed.leaf.padding <= Size.largest()
+internal fn Supplier.new(take placed: Placed) -> Supplier {
+  proved require placed.end + placed.leaf.padding <= Size.largest()
   claim result.placed == placed and result.last_serial == 0 and result.most_used() == 0
   claim result.live_blocks == 0 and every span: Span { not result.holds(span) }
 
@@ -78,6 +78,16 @@ pub inline fn Supplier.holds(self, span: Span) -> Bool {
   if @pool.has_slot(span.slot) { @pool.holds(span) } else { @stack.holds(span) }
 }
 
+// Every held span is in a slot below this. It's at most the number handed out since the last reset.
+pub fn Supplier.slots_in_use(self) -> Size { max(@pool.first_unused, @stack.depth) }
+
+// A higher slot's span is higher in the region.
+pub fn Supplier.span_in(self, slot: Size) -> Span? {
+  claim every span: Span { (span == result) == (span.slot == slot and @holds(span)) }
+
+  if @pool.has_slot(slot) { @pool.span_in(slot) } else { @stack.span_in(slot) }
+}
+
 internal inline fn Supplier.free(edit self, span: Span) {
   proved require @holds(span)
   claim every other: Span { @holds(other) == (other != span and (old self).holds(other)) }
@@ -99,7 +109,7 @@ internal fn Supplier.rewind(edit self, serial: Int) {
 }
 
 pub fn Supplier.reset(edit self) {
-  claim every span: Span { not @holds(span) }
+  claim @slots_in_use() == 0 and every span: Span { not @holds(span) }
 
   @pool.reset()
   @stack.reset()
