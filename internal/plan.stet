@@ -90,9 +90,15 @@ fn check_needs(leaves: [Leaf], needs: Needs) fails Misfit {
     }
   }
 
-  for leaf in leaves {
+  for index, leaf in leaves {
+    invariant every done in leaves[..index] {
+      every operation in needs.operations { done.offers(operation) }
+    }
+
     if not leaf.delivers(needs.alignment) { fail :misaligned(leaf.name, best_alignment([leaf], 1)) }
-    for operation in needs.operations {
+    for at, operation in needs.operations {
+      invariant every checked in needs.operations[..at] { leaf.offers(checked) }
+
       if not leaf.offers(operation) { fail :missing_operation(leaf.name, operation) }
     }
   }
