@@ -1,5 +1,5 @@
 // Runs trees and regions far larger than the other tests do.
-import allockit { Block, Needs, Part, build, fallback, guard, pool, split, stack }
+import allockit { Block, Fault, Needs, Part, build, fallback, guard, pool, split, stack }
 
 fn ensure(condition: Bool, what: Str) {
   if not condition { panic("expected that {what}") }
@@ -25,6 +25,23 @@ fn a_million_blocks() {
   }
 }
 
+// If a reset's time grew with the region, or with the blocks before the last reset, the second loop
+// would take many minutes.
+fn resets_of_a_million_guarded_blocks(inner: Part) {
+  var allocator = build(guard(inner), 48_000_000, id: 1), last = 0
+  while allocator.allocate(16) is some(block) { last = block.offset }
+  ensure(allocator.usage()[0].live_blocks == 1_000_000, "every byte of the region is used")
+  allocator.region()[last + 31] = 0
+  var reported: Fault? = none
+  allocator.reset() catch fault { reported = fault }
+  ensure(reported == :overrun(47_999_999), "damage to the region's last byte is reported")
+
+  for _ in 0..1_000_000 {
+    ensure(allocator.allocate(16)?.offset == 16, "each reset frees every block")
+    allocator.reset()
+  }
+}
+
 // Every pool serves the smallest sizes, so this is the shape with the largest table.
 fn a_chain_of_2000_fallbacks() {
   var root = pool(16 * 2000, :bytes(16 * 2000), "2000")
@@ -46,5 +63,7 @@ fn a_chain_of_2000_fallbacks() {
 fn main() {
   offsets_beyond_4_gib()
   a_million_blocks()
+  resets_of_a_million_guarded_blocks(stack(:share(1)))
+  resets_of_a_million_guarded_blocks(pool(48, :share(1)))
   a_chain_of_2000_fallbacks()
 }
