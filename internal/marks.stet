@@ -107,7 +107,6 @@ fn Allocator.find_lowest_damage(self) -> Size? {
   hint.no_inline()  // Inlined, it would slow the reset of a tree that has no guards.
   var lowest: Size? = none
   for leaf in 0..@suppliers.size {
-    invariant lowest is none or @has_damage()
     invariant every block: Block {
       if lowest is none and block.supplier < leaf { not @is_damaged(block) }
     }

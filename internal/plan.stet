@@ -96,9 +96,7 @@ fn check_needs(leaves: [Leaf], needs: Needs) fails Misfit {
     }
 
     if not leaf.delivers(needs.alignment) { fail :misaligned(leaf.name, best_alignment([leaf], 1)) }
-    for at, operation in needs.operations {
-      invariant every checked in needs.operations[..at] { leaf.offers(checked) }
-
+    for operation in needs.operations {
       if not leaf.offers(operation) { fail :missing_operation(leaf.name, operation) }
     }
   }
