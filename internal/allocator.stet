@@ -4,7 +4,6 @@
 // `pub`, every program that imports the package would have to prove it again.
 part marks, rules, usage
 
-import hint
 import unicode
 import ./dispatch { Table }
 import ./guard { are_intact, differ_only_in_guards, find_damage, write_guards }

@@ -104,7 +104,6 @@ pub fn Allocator.reset(edit self) fails Fault {
 fn Allocator.find_lowest_damage(self) -> Size? {
   claim (result is not none) == @has_damage()
 
-  hint.no_inline()  // Inlined, it would slow the reset of a tree that has no guards.
   var lowest: Size? = none
   for leaf in 0..@suppliers.size {
     invariant every block: Block {

@@ -111,8 +111,7 @@ internal fn Supplier.rewind(edit self, serial: Int) {
 pub fn Supplier.reset(edit self) {
   claim @slots_in_use() == 0 and every span: Span { not @holds(span) }
 
-  @pool.reset()
-  @stack.reset()
+  if @pool.has_slot(0) { @pool.reset() } else { @stack.reset() }
   @live_blocks = 0
   @live_bytes = 0
 }
