@@ -7,21 +7,25 @@ None.
 1. No two blocks that I hold share a byte, and each lies in the room of the part that supplied it.
 2. A block that I free returns to the part that supplied it, and no other part changes.
 3. A fallback is tried only after its first choice refuses, and I'm refused only when every part that could serve me refuses.
-4. Every block has the alignment that I declared. A tree that can't deliver that is rejected before any allocation is made. A stack or a pool keeps its own alignment, whatever parts are beside it. Every block from a stack has the alignment that I gave that stack, whatever guards are above it, or the tree is rejected in the same way.
+4. Every block has the alignment that I declared. A tree that can't deliver that is rejected before any allocation is made. A stack, a pool or a heap keeps its own alignment, whatever parts are beside it. Every block from a stack or a heap has the alignment that I gave that part, whatever guards are above it, or the tree is rejected in the same way.
 5. Freeing a block twice, or using it after it's freed, is refused and harms no other block.
 6. No call frees a block with damaged guards without telling me, and no block is held after a reset.
 7. The usage counts say what really happened, for every part.
 8. An allocator refuses every block and mark from one with a different id, and nothing in either changes. I can't build one without giving it an id.
+9. Each byte of a heap's room is taken by exactly one held block or lies in exactly one gap. So once I've freed all its blocks, in any order, it's one gap again.
+10. A heap that's under its limit never refuses a request that fits in one of its gaps.
 
 ## Other rules
-- The spec's "free list" is a pool. No part splits and merges blocks of any size.
+- The spec's "free list" is a pool or a heap.
 - Every tree can allocate, free and reset. Only the three operations in README.md's table differ between trees.
-- A room is rounded down to whole blocks, or to a stack's alignment. What a share loses that way goes to the shares after it, and what the last one loses is unused.
+- A room is rounded down to whole blocks, or to a stack's or a heap's alignment. What a share loses that way goes to the shares after it, and what the last one loses is unused.
 - The rooms lie side by side from the region's first byte, with the highest alignment first. Those with the same alignment are in the order that they were written.
 - A part with no name is called by its kind and its position in the tree, as in "pool #4". Two parts can't have the same name.
 - A request for 0 bytes gets a block with an offset of its own, so it uses up space too.
 - The region starts as zeros, and a block's bytes aren't cleared when it's allocated or freed.
 - A pool reuses the block that was freed last.
+- A heap's free bytes count its gaps in full, so a request needs room in one for its guards and its rounding too.
+- Only a heap's own name gives its gaps. The name of a guard, a splitter or a fallback above it gives nothing.
 - A block whose guards are damaged stays allocated, and makes a rewind over it fail, until the bytes are put back or the allocator is reset.
 - Guard bytes are 0xfd. A stray write of that value, or one that jumps over the guard, isn't caught.
 - A mark never goes stale. A rewind frees whatever was allocated since it and is still held.
