@@ -14,6 +14,7 @@ pub type Kind = tree.Kind
 pub type Shape = tree.Shape
 pub type Source = tree.Source
 pub type StackSource = tree.StackSource
+pub type HeapSource = tree.HeapSource
 pub type Misfit = misfit.Misfit
 pub type Needs = plan.Needs
 pub type Promises = plan.Promises
@@ -62,6 +63,18 @@ pub fn pool(block_size: Size, room: Room, name: Str = "") -> Part {
   Part { name, shape: :supply(:pool(block_size), room) }
 }
 
+// A free list that splits and merges, for blocks of any size that are freed in any order. It uses
+// the smallest gap that fits, and the lowest of those. Each block that the heap could hold needs 72
+// bytes of bookkeeping, which max_blocks can limit. Its alignment follows a stack's rules.
+pub fn heap(
+  room: Room,
+  alignment: Size? = none,
+  max_blocks: Size = Size.largest(),
+  name: Str = "",
+) -> Part {
+  Part { name, shape: :supply(:heap(HeapSource { alignment, max_blocks }), room) }
+}
+
 // Sends sizes up to and including the threshold to `small`, and the rest to `large`.
 pub fn split(threshold: Size, take small: Part, take large: Part, name: Str = "") -> Part {
   Part { name, shape: :split(threshold, small, large) }
@@ -75,7 +88,7 @@ pub fn fallback(take first: Part, take second: Part, name: Str = "") -> Part {
 // Puts `width` guard bytes on each side of every block from `inner`, and checks them when the block
 // is freed. The parts inside see a request that's larger by twice the width. The block starts
 // `width` bytes in, so a width that isn't a multiple of an alignment loses that alignment.
-// `build` rejects the tree if that's an alignment that a stack was given.
+// `build` rejects the tree if that's an alignment that a stack or a heap was given.
 pub fn guard(take inner: Part, width: Size = 16, name: Str = "") -> Part {
   Part { name, shape: :guard(width, inner) }
 }

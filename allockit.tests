@@ -137,7 +137,7 @@ test "a guard may lower a stack's default alignment, but not a 16 that was given
 
 test "a write to any guard byte is caught, and the block stays allocated" {
   width = each(1, 7, 8, 13, 16, 24)
-  inner = each(stack(:share(1)), pool(64, :share(1)))
+  inner = each(stack(:share(1)), pool(64, :share(1)), heap(:share(1)))
   var allocator = build(guard(inner, width), 256, id: 1)
   block = must_allocate(edit allocator, each(0, 5))
   allocator.bytes(block).fill(0)
@@ -267,7 +267,8 @@ test "a reset reports the lowest damaged guard byte, and still frees every block
 }
 
 test "a reset ignores the old guards of a block that was freed" {
-  var allocator = build(guard(each(stack(:share(1)), pool(48, :share(1)))), 4096, id: 1)
+  var allocator =
+    build(guard(each(stack(:share(1)), pool(48, :share(1)), heap(:share(1)))), 4096, id: 1)
   blocks = [10, 10].map(size => must_allocate(edit allocator, size))
   expect blocks.map(block => block.offset) == [16, 64]
   allocator.free(blocks[0])
@@ -284,6 +285,16 @@ test "a reset reports the damage that's lowest in the region, and not the first 
   allocator.region()[288] = 0
   if is_stack_damaged { allocator.region()[46] = 0 }
   expect allocator.reset() fails :overrun(at) and at == if is_stack_damaged { 46 } else { 288 }
+}
+
+test "a reset reports a heap's lowest damage, whatever order its blocks were recorded in" {
+  var allocator = build(guard(heap(:share(1))), 256, id: 1)
+  first = must_allocate(edit allocator, 10)
+  _ = must_allocate(edit allocator, 10)
+  allocator.free(first)
+  expect [40, 10].map(size => must_allocate(edit allocator, size).offset) == [112, 16]
+  for at in [152, 74, 26] { allocator.region()[at] = 0 }
+  expect allocator.reset() fails :overrun(26)
 }
 
 test "every part has its counts" {

@@ -299,7 +299,7 @@ pub inline fn Allocator.bytes(self, block: Block) -> edit [u8] fails Fault {
 // which is what guards are for. The bookkeeping is elsewhere, so no write can damage that.
 pub fn Allocator.region(self) -> edit [u8] { @memory[..] }
 
-// The name of the stack or the pool that supplied a block.
+// The name of the stack, the pool or the heap that supplied a block.
 pub fn Allocator.supplier_of(self, block: Block) -> Str fails Fault {
   claim succeeds == @holds(block)
   claim if succeeds { result == @places[block.supplier].leaf.name }

@@ -9,7 +9,7 @@ pub data Placed { leaf: Leaf, start: Size, end: Size }
 // The sizes that reach the leaf, and that it could serve if it were empty.
 pub fn Placed.sizes(self) -> Sizes {
   largest = match @leaf.source {
-    :stack(_) => @end - @start
+    :stack(_) | :heap(_) => @end - @start
     :pool(block_size) => block_size
   }
 

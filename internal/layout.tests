@@ -1,4 +1,4 @@
-import ../allockit { Part, fallback, pool, split, stack }
+import ../allockit { Part, fallback, heap, pool, split, stack }
 import ./outline { Outline }
 
 fn rooms(root: Part, region_size: Size) -> List<(Int, Int)> {
@@ -42,4 +42,12 @@ test "a leaf that's too small for every size it's sent is rejected" {
   small = pool(64, :share(1))
   expect rooms(split(64, small, pool(64, :share(1))), 1000) fails :never_used("pool #3")
   expect rooms(split(64, small, stack(:bytes(64))), 1000) fails :never_used("stack #3")
+}
+
+test "a heap's room is rounded, placed and checked as a stack's is" {
+  root = fallback(heap(:bytes(70)), heap(:share(1), alignment: 32))
+  expect rooms(root, 200) == [(128, 192), (0, 128)]
+  expect rooms(root, 63) fails :region_too_small("heap #2")
+  expect rooms(root, 95) fails :no_room("heap #3")
+  expect rooms(split(64, pool(64, :share(1)), heap(:bytes(64))), 1000) fails :never_used("heap #3")
 }

@@ -38,19 +38,19 @@ pub spec fn Node.agrees_with(self, leaves: [Leaf], high: Int) -> Bool {
     and (@sizes.high == high or any leaf in leaves { leaf.sizes.low == @sizes.high + 1 })
 }
 
-// A stack or a pool. The guards above it add `padding` bytes to each side of a block, and
+// A stack, a pool or a heap. The guards above it add `padding` bytes to each side of a block, and
 // never take away an alignment that the user gave.
 pub data Leaf { name: Text, source: Source, room: Room, sizes: Sizes, padding: Size }
   where sizes.low >= 0 and match source {
-    :stack(stack) => stack.alignment_or_default().is_power_of_two()
-      and (stack.alignment is not some(given) or padding % given == 0)
+    :stack(own) | :heap(own) => own.alignment_or_default().is_power_of_two()
+      and (own.alignment is not some(given) or padding % given == 0)
     :pool(block_size) => block_size > 0
   }
 
 // The unit that the leaf's room is used in.
 pub fn Leaf.grain(self) -> Size {
   match @source {
-    :stack(stack) => stack.alignment_or_default()
+    :stack(own) | :heap(own) => own.alignment_or_default()
     :pool(block_size) => block_size
   }
 }
@@ -82,7 +82,7 @@ pub spec fn all_deliver(leaves: [Leaf], alignment: Int) -> Bool {
 
 pub fn Leaf.offers(self, operation: Operation) -> Bool {
   match operation {
-    :reuse_at_once => @source is :pool(_)
+    :reuse_at_once => @source is :pool(_) | :heap(_)
     :rewind => @source is :stack(_)
     :detect_overruns => @padding > 0
   }
@@ -207,10 +207,10 @@ fn Outline.add(edit self, part: Part, depth: Size, sizes: Sizes, padding: Size) 
 
 fn check_source(name: Str, source: Source, padding: Size) fails Misfit {
   match source {
-    :stack(stack) => {
-      if not stack.alignment_or_default().is_power_of_two() { fail :bad_alignment(name) }
-      if stack.max_blocks == 0 { fail :zero_size(name) }
-      if stack.alignment is some(given) and padding % given != 0 {
+    :stack(own) | :heap(own) => {
+      if not own.alignment_or_default().is_power_of_two() { fail :bad_alignment(name) }
+      if own.max_blocks == 0 { fail :zero_size(name) }
+      if own.alignment is some(given) and padding % given != 0 {
         fail :misaligned(name, 1 << padding.trailing_zeros())
       }
     }

@@ -1,4 +1,4 @@
-import ../allockit { fallback, pool, split, stack }
+import ../allockit { fallback, guard, heap, pool, split, stack }
 
 const any_size = Size.largest()
 
@@ -32,4 +32,11 @@ test "a part's own numbers are checked" {
   expect Outline.of(stack(:share(1), alignment: each(0, 3, 24))) fails :bad_alignment("stack #1")
   expect Outline.of(stack(:share(1), max_blocks: 0)) fails :zero_size("stack #1")
   expect Outline.of(pool(0, :share(1))) fails :zero_size("pool #1")
+}
+
+test "a heap's numbers are checked as a stack's are" {
+  expect Outline.of(heap(:share(1), alignment: each(0, 3, 24))) fails :bad_alignment("heap #1")
+  expect Outline.of(heap(:share(1), max_blocks: 0)) fails :zero_size("heap #1")
+  expect Outline.of(guard(heap(:share(1), alignment: 16), 8)) fails :misaligned("heap #2", 8)
+  expect Outline.of(guard(heap(:share(1)), 8)) succeeds
 }

@@ -78,7 +78,7 @@ proof fn unused_holds_no_block(allocator: Allocator, block: Block) {
   }
 }
 
-// Whether each stack and pool would accept a request, if it were asked.
+// Whether each stack, pool and heap would accept a request, if it were asked.
 spec fn Allocator.rooms_for(self, size: Size) -> [Bool] {
   @suppliers.map(supplier => supplier.has_room_for(size))
 }

@@ -102,6 +102,8 @@ internal inline fn Stack.allocate(edit self, size: Size, serial: Serial) -> Span
   span
 }
 
+pub inline fn Stack.has_slot(self, slot: Size) -> Bool { slot < @depth }
+
 pub inline fn Stack.holds(self, span: Span) -> Bool {
   span.slot < @depth
     and @frames[span.slot] == Frame { serial: span.serial, offset: span.offset, size: span.size }

@@ -1,16 +1,20 @@
 // A leaf at run time.
+import ./gap_index { Run }
+import ./heap { Heap }
 import ./layout { Placed }
 import ./pool { Pool, pool_holds_no_more_than_it_uses }
 import ./span { Serial, Span, footprint }
 import ./stack { Stack, stack_holds_no_more_than_it_uses }
 
-// A leaf has both a pool and a stack, and the one that it doesn't use has no room. That one holds
-// nothing and refuses everything, so no call needs a separate test of which kind the leaf is.
+// A leaf has both a pool and a stack, and one that it doesn't use has no room. That one holds
+// nothing and refuses everything, so no call needs a separate test of which kind the leaf is. A
+// heap is tried after both and is kept in a box, so that the other leaves don't pay for it.
 pub type Supplier {
   pool: Pool,
   pub readonly live_blocks: Int = 0,
   pub readonly live_bytes: Int = 0,
   pub readonly stack: Stack,
+  pub readonly heap: Box<Heap>? = none,
   pub readonly placed: Placed,
   pub readonly last_serial: ProofOnly<Int> = proof_only(0),
 }
@@ -43,6 +47,11 @@ internal fn Supplier.new(take placed: Placed) -> Supplier {
       pool = Pool.new(placed.start + padding, size, (placed.end - placed.start) / size)
       Supplier { pool, stack: Stack.new(0, 0, 1, 0), placed }
     }
+    :heap(source) => {
+      room = Run { start: placed.start, end: placed.end }
+      heap = Heap.new(room, source.alignment_or_default(), source.max_blocks, padding)
+      Supplier { pool: Pool.new(0, 0, 0), stack: Stack.new(0, 0, 1, 0), heap: Box.of(heap), placed }
+    }
   }
 }
 
@@ -63,7 +72,12 @@ internal inline fn Supplier.allocate(
   }
 
   from_pool = if is_front { none } else { @pool.allocate(size, serial) }
-  span = try (from_pool else @stack.allocate(size, serial))
+  span = from_pool else @stack.allocate(size, serial) else {
+    if is_front { return none }
+    edit heap = @heap else return none
+    try heap.allocate(size, serial)
+  }
+
   proof pool_holds_no_more_than_it_uses(@pool)
   proof stack_holds_no_more_than_it_uses(@stack)
   prove @pool.held_count() * @pool.block_size <= Size.largest()
@@ -75,17 +89,26 @@ internal inline fn Supplier.allocate(
 }
 
 pub inline fn Supplier.holds(self, span: Span) -> Bool {
-  if @pool.has_slot(span.slot) { @pool.holds(span) } else { @stack.holds(span) }
+  if @pool.has_slot(span.slot) { return @pool.holds(span) }
+  if @stack.has_slot(span.slot) { return @stack.holds(span) }
+  @heap is some(heap) and heap.holds(span)
 }
 
-// Every held span is in a slot below this. It's at most the number handed out since the last reset.
-pub fn Supplier.slots_in_use(self) -> Size { max(@pool.first_unused, @stack.depth) }
+// Every held span is in a slot below this. It grows only with those handed out since the last
+// reset.
+pub fn Supplier.slots_in_use(self) -> Size {
+  @heap?.first_unused else max(@pool.first_unused, @stack.depth)
+}
 
-// A higher slot's span is higher in the region.
+// Whether a higher slot's span is always higher in the region.
+pub fn Supplier.has_slots_in_order(self) -> Bool { @heap is none }
+
 pub fn Supplier.span_in(self, slot: Size) -> Span? {
   claim every span: Span { (span == result) == (span.slot == slot and @holds(span)) }
 
-  if @pool.has_slot(slot) { @pool.span_in(slot) } else { @stack.span_in(slot) }
+  if @pool.has_slot(slot) { return @pool.span_in(slot) }
+  if @stack.has_slot(slot) { return @stack.span_in(slot) }
+  (try @heap).span_in(slot)
 }
 
 internal inline fn Supplier.free(edit self, span: Span) {
@@ -93,7 +116,14 @@ internal inline fn Supplier.free(edit self, span: Span) {
   claim every other: Span { @holds(other) == (other != span and (old self).holds(other)) }
   claim @live_blocks == old @live_blocks - 1 and @live_bytes == old @live_bytes - span.size
 
-  if @pool.has_slot(span.slot) { @pool.free(span) } else { @stack.free(span) }
+  if @pool.has_slot(span.slot) {
+    @pool.free(span)
+  } else if @stack.has_slot(span.slot) {
+    @stack.free(span)
+  } else if edit @heap is some(heap) {
+    heap.free(span)
+  }
+
   @live_blocks -= 1
   @live_bytes -= span.size
 }
@@ -111,7 +141,16 @@ internal fn Supplier.rewind(edit self, serial: Int) {
 pub fn Supplier.reset(edit self) {
   claim @slots_in_use() == 0 and every span: Span { not @holds(span) }
 
-  if @pool.has_slot(0) { @pool.reset() } else { @stack.reset() }
+  if @pool.has_slot(0) {
+    @pool.reset()
+  } else if @stack.has_slot(0) {
+    @stack.reset()
+  } else if edit @heap is some(heap) {
+    heap.reset()
+  } else {
+    return
+  }
+
   @live_blocks = 0
   @live_bytes = 0
 }
@@ -119,7 +158,7 @@ pub fn Supplier.reset(edit self) {
 pub fn Supplier.high_water(self) -> Size {
   claim result == @most_used()
 
-  @pool.high_water() + @stack.high_water()
+  @heap?.high_water else (@pool.high_water() + @stack.high_water())
 }
 
 pub spec fn Supplier.is_stack(self) -> Bool { @placed.leaf.source is :stack(_) }
@@ -172,6 +211,7 @@ spec fn Supplier.keeps_to_its_room(self) -> Bool {
       and @pool.block_size == size
       and size > 0
       and @pool.block_count() == room / size
+    :heap(_) => true
   }
 }
 

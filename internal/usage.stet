@@ -12,7 +12,7 @@ pub data Usage {
   frees: Int,     // This includes the blocks that a rewind or a reset freed.
   live_blocks: Int,
   live_bytes: Int,  // As they were asked for, without rounding or guard bytes.
-  high_water: Int,  // The most of its room that each stack and pool has used at once, added up.
+  high_water: Int,  // The most of its room that each stack, pool and heap has used at once, in all.
   capacity: Int,
 }
 

@@ -1,7 +1,7 @@
 // Runs random trees and random calls through both the package and the model.
 import allockit {
-  Allocator, Block, Mark, Needs, Operation, Part, Promises, Room, build, fallback, guard, pool,
-  split, stack,
+  Allocator, Block, Mark, Needs, Operation, Part, Promises, Room, build, fallback, guard, heap,
+  pool, split, stack,
 }
 import random { Rng }
 import ./model { Model, Spot }
@@ -30,14 +30,14 @@ fn Scale.region_size(self, edit rng: Rng) -> Size {
 // The name is the path from the root.
 fn Scale.tree(self, edit rng: Rng, name: Str = "r") -> Part {
   room = @room(edit rng)
-  match if name.size > 3 { rng.below(2) } else { rng.below(6) } {
-    0 => {
-      alignment: Size? = if rng.below(3) == 0 { none } else { pick(edit rng, [1, 8, 16, 32]) }
-      stack(room, alignment, pick(edit rng, [2, 999, 999]), name)
-    }
+  alignment: Size? = if rng.below(3) == 0 { none } else { pick(edit rng, [1, 8, 16, 32]) }
+  match if name.size > 3 { rng.below(3) } else { rng.below(9) } {
+    0 => stack(room, alignment, pick(edit rng, [2, 999, 999]), name)
     1 => pool(pick(edit rng, @sizes), room, name)
-    2 => split(pick(edit rng, @sizes), @tree(edit rng, "{name}0"), @tree(edit rng, "{name}1"), name)
-    3 => guard(@tree(edit rng, "{name}0"), pick(edit rng, [1, 4, 8, 16, 32]), name)
+    2 => heap(room, alignment, pick(edit rng, [2, 999, 999]), name)
+    3..=4 =>
+      split(pick(edit rng, @sizes), @tree(edit rng, "{name}0"), @tree(edit rng, "{name}1"), name)
+    5..=6 => guard(@tree(edit rng, "{name}0"), pick(edit rng, [1, 4, 8, 16, 32]), name)
     else => fallback(@tree(edit rng, "{name}0"), @tree(edit rng, "{name}1"), name)
   }
 }
@@ -62,7 +62,7 @@ test "a tree is accepted exactly when it fits, is aligned, and has no gap or idl
     (root, region_size) = (scale.tree(edit rng), scale.region_size(edit rng))
     largest = some(Int(build(root, region_size, id: 1).promises.max_size)) catch _ { none }
     expect largest == match Model.of(root, region_size) {
-      some(model) if model.misaligned_stacks().is_empty() => largest_size_if_sound(model)
+      some(model) if model.misaligned_parts().is_empty() => largest_size_if_sound(model)
       else => none
     }
   }
@@ -76,7 +76,7 @@ test "a sound tree promises all that it can, and is accepted for just the needs 
     (root, region_size) = (small.tree(edit rng), small.region_size(edit rng))
     model = Model.of(root, region_size) else continue
     max_size = largest_size_if_sound(model) else continue
-    if model.misaligned_stacks().first() is some(first) {
+    if model.misaligned_parts().first() is some(first) {
       expect build(root, region_size, id: 1) fails :misaligned(name, best) and (name, best) == first
       continue
     }
@@ -126,7 +126,7 @@ fn Run.new(scale: Scale, edit rng: Rng, id: u32 = 1) -> Run {
     allocator = build(root, scale.region_size(edit rng), needs, id) catch _ { continue }
     expect allocator.promises.alignment % needs.alignment == 0
 
-    // Few random trees have several stacks and no pool, so some runs wait for one.
+    // Few random trees have several stacks and nothing else, so some runs wait for one.
     can_rewind = allocator.promises.operations.has(:rewind)
     if needs_rewind and (not can_rewind or root.shape is :supply(_, _)) { continue }
     return Run.of(allocator, root)
@@ -343,6 +343,26 @@ test "with another id, every block and mark is refused, and nothing changes" (se
   }
 
   expect run.allocator.region() == run.image and twin.allocator.region() == twin.image
+}
+
+// The random trees' heaps hold few blocks. This one has dozens, among gaps that often tie.
+test "a busy heap's blocks go where the model puts them" (seed: Int) {
+  var rng = random.new(seed)
+  inner = heap(:share(1), max_blocks: pick(edit rng, [40, 999]), name: "heap")
+  root = if rng.below(2) == 0 { inner } else { guard(inner, 4, "guarded") }
+  var run = Run.of(build(root, 3000, id: 1), root)
+  for _ in 0..2 {
+    for _ in 0..12 {
+      for _ in 0..rng.below(24) { run.allocate(rng.below(80)) }
+      run.overrun(edit rng)
+      for _ in 0..rng.below(run.held.size / 2 + 1) { run.free(rng.below(run.held.size)) }
+      run.compare()
+    }
+
+    run.reset()
+  }
+
+  expect run.allocator.region() == run.image
 }
 
 // These two are bench/server.stet's loads, in smaller regions and with fewer requests.

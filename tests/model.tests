@@ -2,13 +2,15 @@
 // request and where, counts that, and shares no code with the package.
 import allockit { Kind, Operation, Part, Usage }
 
-type Rule = stack(Int, Int) | pool(Int) | split(Int) | fallback | guard(Int)
+type Rule = stack(Int, Int) | pool(Int) | heap(Int, Int) | split(Int) | fallback | guard(Int)
 
 // A stack keeps a freed entry until those above it are freed too.
 type Entry { id: Int, start: Int, footprint: Int, is_freed: Bool = false }
 
+type Gap { start: Int, size: Int }
+
 // Where a block went. It has `padding` guard bytes on each side, and `alignment` is the one that
-// its stack was given, or else what the README's table says of its supplier inside those guards.
+// its supplier was given, or else what the README's table says of that part inside those guards.
 pub data Spot { supplier: Text, offset: Int, padding: Int, alignment: Int }
 
 pub type Model {
@@ -55,7 +57,7 @@ fn Model.share_out(edit self, edit spare: Int, edit shares: Int) {
 // The bytes that are this part's own, and not its children's.
 fn Model.capacity(self) -> Int {
   match @rule {
-    :stack(grain, _) | :pool(grain) => @room.round_down(grain)
+    :stack(grain, _) | :pool(grain) | :heap(grain, _) => @room.round_down(grain)
     else => 0
   }
 }
@@ -63,26 +65,26 @@ fn Model.capacity(self) -> Int {
 // The alignment of this part's blocks, if the guards above it shift them by some bytes.
 pub fn Model.alignment(self, shift: Int = 0) -> Int {
   match @rule {
-    :stack(grain, _) | :pool(grain) => 1 << (grain | shift).trailing_zeros()
+    :stack(grain, _) | :pool(grain) | :heap(grain, _) => 1 << (grain | shift).trailing_zeros()
     :split(_) | :fallback => min(@children[0].alignment(shift), @children[1].alignment(shift))
     :guard(width) => @children[0].alignment(shift + width)
   }
 }
 
-// The stacks whose guards leave them less alignment than they were given, and what's left.
-pub fn Model.misaligned_stacks(self, shift: Int = 0) -> List<(Text, Int)> {
+// The parts whose guards leave them less alignment than they were given, and what's left.
+pub fn Model.misaligned_parts(self, shift: Int = 0) -> List<(Text, Int)> {
   if @given_alignment is some(given) and @alignment(shift) < given {
     return [(@name, @alignment(shift))]
   }
 
   width = if @rule is :guard(own) { own } else { 0 }
-  @children.flat_map(child => child.misaligned_stacks(shift + width))
+  @children.flat_map(child => child.misaligned_parts(shift + width))
 }
 
 pub fn Model.offers(self, operation: Operation) -> Bool {
   match @rule {
     :stack(_, _) => operation == :rewind
-    :pool(_) => operation == :reuse_at_once
+    :pool(_) | :heap(_, _) => operation == :reuse_at_once
     :guard(_) if operation == :detect_overruns => true
     else => @children.all(child => child.offers(operation))
   }
@@ -111,9 +113,10 @@ fn Model.unplaced(part: Part) -> Model {
       rule: Rule = match source {
         :stack(stack) => :stack(stack.alignment else 16, stack.max_blocks)
         :pool(block_size) => :pool(block_size)
+        :heap(heap) => :heap(heap.alignment else 16, heap.max_blocks)
       }
 
-      given_alignment: Int? = if source is :stack(stack) { stack.alignment } else { none }
+      given_alignment: Int? = if source is :stack(own) | :heap(own) { own.alignment } else { none }
       match room {
         :bytes(bytes) => Model { name, rule, given_alignment, room: bytes }
         :share(share) => Model { name, rule, given_alignment, share: Int(share) }
@@ -154,6 +157,11 @@ fn Model.serve(edit self, id: Int, size: Int, asked: Int) -> Spot? {
       none
     }
     :pool(block_size) => if size <= block_size { @push(id, block_size, extra / 2) } else { none }
+    :heap(alignment, max_blocks) => if @entries.size < max_blocks {
+      @fit(id, max(size, 1).round_up(alignment), extra / 2)
+    } else {
+      none
+    }
     :split(threshold) => @children[if size <= threshold { 0 } else { 1 }].allocate(id, asked, extra)
     :fallback =>
       @children[0].allocate(id, asked, extra) else @children[1].allocate(id, asked, extra)
@@ -165,10 +173,33 @@ fn Model.push(edit self, id: Int, footprint: Int, padding: Int) -> Spot? {
   used = @entries.sum(entry => entry.footprint)
   if used + footprint > @room { return none }
   start = @vacant.pop() else (@start + used)
-  @entries.push(Entry { id, start, footprint })
-  @high_water = max(@high_water, used + footprint)
+  @record(Entry { id, start, footprint }, padding)
+}
+
+// Takes the low end of the smallest gap that fits, and of the lowest if several tie.
+fn Model.fit(edit self, id: Int, footprint: Int, padding: Int) -> Spot? {
+  fitting = @gaps().filter(gap => gap.size >= footprint)
+  start = (try fitting.min_by(gap => (gap.size, gap.start))).start
+  @record(Entry { id, start, footprint }, padding)
+}
+
+// The longest runs of a heap's room that no held block takes.
+fn Model.gaps(self) -> List<Gap> {
+  var gaps = List<Gap>(), start = @start
+  for entry in @entries.sorted_by(entry => entry.start) {
+    gaps.push(Gap { start, size: entry.start - start })
+    start = entry.start + entry.footprint
+  }
+
+  gaps.push(Gap { start, size: @start + @capacity() - start })
+  gaps.filter(gap => gap.size > 0)
+}
+
+fn Model.record(edit self, new: Entry, padding: Int) -> Spot {
+  @entries.push(new)
+  @high_water = max(@high_water, @entries.sum(entry => entry.footprint))
   alignment = @given_alignment else @alignment(padding)
-  Spot { supplier: @name, offset: start + padding, padding, alignment }
+  Spot { supplier: @name, offset: new.start + padding, padding, alignment }
 }
 
 pub fn Model.free(edit self, id: Int) {
@@ -182,6 +213,7 @@ pub fn Model.free(edit self, id: Int) {
     @vacant.push(@entries.remove(at).start)
   }
 
+  if @rule is :heap(_, _) { @entries.retain(entry => not entry.is_freed) }
   while @entries.last()?.is_freed == true { _ = @entries.pop() }
 }
 
@@ -191,10 +223,14 @@ pub fn Model.forget_order(edit self) {
   for edit child in @children { child.forget_order() }
 }
 
-// The stacks and pools that would serve a size, if they were empty and all before them were full.
+// The leaves that would serve a size, if they were empty and all before them were full.
 pub fn Model.could_serve(self, size: Int) -> List<Text> {
   match @rule {
-    :stack(alignment, _) => if max(size, 1).round_up(alignment) <= @room { [@name] } else { [] }
+    :stack(alignment, _) | :heap(alignment, _) => if max(size, 1).round_up(alignment) <= @room {
+      [@name]
+    } else {
+      []
+    }
     :pool(block_size) => if size <= block_size <= @room { [@name] } else { [] }
     :split(threshold) => @children[if size <= threshold { 0 } else { 1 }].could_serve(size)
     :fallback => @children.flat_map(child => child.could_serve(size))
@@ -206,7 +242,7 @@ pub fn Model.could_serve(self, size: Int) -> List<Text> {
 pub fn Model.limits(self) -> List<Int> {
   inner = @children.flat_map(child => child.limits())
   match @rule {
-    :stack(_, _) => [@capacity()]
+    :stack(_, _) | :heap(_, _) => [@capacity()]
     :pool(block_size) => [block_size]
     :split(threshold) => inner + [threshold]
     :fallback => inner
@@ -224,6 +260,7 @@ pub fn Model.usage(self, depth: Size = 0) -> List<Usage> {
   (kind, capacity): (Kind, Int) = match @rule {
     :stack(alignment, _) => (:stack, @room.round_down(alignment))
     :pool(block_size) => (:pool, @room.round_down(block_size))
+    :heap(alignment, _) => (:heap, @room.round_down(alignment))
     :split(_) => (:split, 0)
     :fallback => (:fallback, 0)
     :guard(_) => (:guard, 0)
