@@ -23,6 +23,7 @@ pub type Block = built.Block
 pub type Fault = built.Fault
 pub type Mark = built.Mark
 pub type Usage = built.Usage
+pub type Gaps = built.Gaps
 
 // Checks the tree, and gives it a region of zeros. Give each of a program's allocators its own id,
 // since two that share one may take each other's blocks and marks for their own.

@@ -92,6 +92,24 @@ spec fn Allocator.is_usage_of(self, node: Node, used: Usage) -> Bool {
     and used.capacity == leaves.sum(leaf => leaf.placed.end - leaf.placed.start)
 }
 
+// A gap is a longest run of a heap's room that no held block takes, with its guards and rounding.
+pub data Gaps {
+  free_bytes: Int,
+  count: Int,
+  largest: Int,  // The size of the largest gap, or 0 if there's none.
+}
+
+// Tells a heap that's full from one that's fragmented. It's none unless the name is a heap's.
+pub fn Allocator.gaps_of(self, name: Str) -> Gaps? {
+  supplier = try @suppliers.first_where(leaf => leaf.placed.leaf.name == name)
+  heap = try supplier.heap
+  Gaps {
+    free_bytes: heap.tiling.room.size() - heap.used,
+    count: heap.tiling.gaps.count,
+    largest: heap.tiling.gaps.largest_size(),
+  }
+}
+
 // The usage as a table for people to read, with a line for each part.
 pub fn Allocator.report(self) -> Text {
   var rows: List<List<Text>> = [

@@ -257,7 +257,9 @@ fn Run.step(edit self, scale: Scale, edit rng: Rng) {
 
 fn Run.compare(self) {
   expect @held.all(held => @allocator.holds(held.block))
-  expect @allocator.usage() == @model.usage()
+  usage = @allocator.usage()
+  expect usage == @model.usage()
+  expect usage.all(used => @allocator.gaps_of(used.name) == @model.gaps_of(used.name))
 }
 
 fn compare_with_model(scale: Scale, seed: Int) {

@@ -1,6 +1,6 @@
 // A slow and plain allocator, which walks the tree for every request. It decides who serves a
 // request and where, counts that, and shares no code with the package.
-import allockit { Kind, Operation, Part, Usage }
+import allockit { Gaps, Kind, Operation, Part, Usage }
 
 type Rule = stack(Int, Int) | pool(Int) | heap(Int, Int) | split(Int) | fallback | guard(Int)
 
@@ -193,6 +193,16 @@ fn Model.gaps(self) -> List<Gap> {
 
   gaps.push(Gap { start, size: @start + @capacity() - start })
   gaps.filter(gap => gap.size > 0)
+}
+
+pub fn Model.gaps_of(self, name: Str) -> Gaps? {
+  if @name != name {
+    return @children.filter_map(child => child.gaps_of(name)).first()
+  }
+
+  if @rule is not :heap(_, _) { return none }
+  sizes = @gaps().map(gap => gap.size)
+  Gaps { free_bytes: sizes.sum(), count: sizes.size, largest: sizes.max() else 0 }
 }
 
 fn Model.record(edit self, new: Entry, padding: Int) -> Spot {
