@@ -1,5 +1,6 @@
 // Hands out spans of any size, which may be freed in any order.
 import ./gap_index { Run }
+import ./guard { find_damage }
 import ./span { Serial, Span }
 import ./tiling { Tiling }
 
@@ -13,7 +14,7 @@ pub type Heap {
   pub readonly tiling: Tiling,
   slots: List<Slot>,
   // The slots from here on are vacant without being on the free list.
-  pub readonly first_unused: Size = 1,
+  first_unused: Size = 1,
   first_freed: Size = 0,
   // The bytes that the held spans take, with their guards and rounding.
   pub readonly used: Size = 0,
@@ -45,7 +46,7 @@ internal fn Heap.allocate(edit self, size: Size, serial: Serial) -> Span? {
 pub fn Heap.holds(self, span: Span) -> Bool { @span_in(span.slot) == span }
 
 // The span that's held in a slot, if any is.
-pub fn Heap.span_in(self, slot: Size) -> Span? {
+fn Heap.span_in(self, slot: Size) -> Span? {
   if slot >= @first_unused or @slots[slot].serial <= 0 { return none }
   Slot { serial, size_or_next } = @slots[slot]
   Span { slot, serial, offset: @offset_at(@tiling.start_of(slot)), size: size_or_next }
@@ -65,6 +66,19 @@ pub fn Heap.reset(edit self) {
   @first_unused = 1
   @first_freed = 0
   @used = 0
+}
+
+// The slots aren't in the order of their spans, so each has to be checked.
+internal fn Heap.find_lowest_damage(self, memory: [u8]) -> Size? {
+  var lowest: Size? = none
+  for slot in 0..@first_unused {
+    span = @span_in(slot) else continue
+    if find_damage(memory, span, @padding) is some(offset) {
+      lowest = min(offset, lowest else offset)
+    }
+  }
+
+  lowest
 }
 
 fn Heap.offset_at(self, start: Size) -> Size {

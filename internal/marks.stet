@@ -126,22 +126,21 @@ fn Allocator.find_damage_in(self, leaf: Size) -> Size? {
 
   supplier = @suppliers[leaf]
   if supplier.padding() == 0 { return none }
-  var lowest: Size? = none
+  if supplier.heap is some(heap) { return heap.find_lowest_damage(@memory) }
   for slot in 0..supplier.slots_in_use() {
     invariant every block: Block {
-      if lowest is none and block.supplier == leaf and block.slot < slot { not @is_damaged(block) }
+      if block.supplier == leaf and block.slot < slot { not @is_damaged(block) }
     }
 
     span = supplier.span_in(slot) else continue
     proof span_is_in_room(supplier, span)
     if find_damage(@memory, span, supplier.padding()) is some(offset) {
       prove @is_damaged(Block.of(span, u32(leaf), @id))
-      if supplier.has_slots_in_order() { return offset }
-      lowest = min(offset, lowest else offset)
+      return offset
     }
   }
 
-  lowest
+  none
 }
 
 spec fn Block.is_after(self, mark: Mark) -> Bool { @serial > mark.last_serial }

@@ -94,21 +94,16 @@ pub inline fn Supplier.holds(self, span: Span) -> Bool {
   @heap is some(heap) and heap.holds(span)
 }
 
-// Every held span is in a slot below this. It grows only with those handed out since the last
-// reset.
-pub fn Supplier.slots_in_use(self) -> Size {
-  @heap?.first_unused else max(@pool.first_unused, @stack.depth)
-}
+// Every held span of a pool or a stack is in a slot below this. It's at most the number handed out
+// since the last reset.
+pub fn Supplier.slots_in_use(self) -> Size { max(@pool.first_unused, @stack.depth) }
 
-// Whether a higher slot's span is always higher in the region.
-pub fn Supplier.has_slots_in_order(self) -> Bool { @heap is none }
-
+// A higher slot's span is higher in the region. That isn't so in a heap, which this leaves out.
 pub fn Supplier.span_in(self, slot: Size) -> Span? {
-  claim every span: Span { (span == result) == (span.slot == slot and @holds(span)) }
+  claim @heap is not none
+    or every span: Span { (span == result) == (span.slot == slot and @holds(span)) }
 
-  if @pool.has_slot(slot) { return @pool.span_in(slot) }
-  if @stack.has_slot(slot) { return @stack.span_in(slot) }
-  (try @heap).span_in(slot)
+  if @pool.has_slot(slot) { @pool.span_in(slot) } else { @stack.span_in(slot) }
 }
 
 internal inline fn Supplier.free(edit self, span: Span) {
