@@ -12,7 +12,7 @@ stet add "$package" local/allockit
 cat > src/main.stet <<'END'
 must only panic explicitly
 
-import local/allockit { build, guard, stack }
+import local/allockit { build, guard, heap, stack }
 
 fn main() {
   var allocator = build(guard(stack(:share(1))), 4096, id: 1)
@@ -27,6 +27,9 @@ fn main() {
   allocator.rewind(mark)
   allocator.reset()
   Console.print(allocator.report())
+
+  other = build(heap(:share(1), name: "heap"), 4096, id: 2)
+  if other.gaps_of("heap") is some(gaps) { Console.print("{gaps.largest}") }
 }
 END
 stet prove > report.txt 2>&1 || { cat report.txt; exit 1; }

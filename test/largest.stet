@@ -1,5 +1,6 @@
 // Runs trees and regions far larger than the other tests do.
-import allockit { Block, Fault, Needs, Part, build, fallback, guard, pool, split, stack }
+import allockit { Block, Fault, Gaps, Needs, Part, build, fallback, guard, heap, pool, stack }
+import random
 
 fn ensure(condition: Bool, what: Str) {
   if not condition { panic("expected that {what}") }
@@ -23,6 +24,39 @@ fn a_million_blocks() {
     ensure(blocks.size == 1_000_000, "every byte of the region is used")
     for block in blocks { allocator.free(block) }
   }
+}
+
+fn a_heap_beyond_4_gib() {
+  var allocator = build(heap(:share(1), max_blocks: 8), 5 << 30, id: 1)
+  first = allocator.allocate(4 << 30) else panic("refused")
+  ensure(allocator.allocate(100)?.offset == 4 << 30, "the second block is at 4 GiB")
+  allocator.free(first)
+  gaps = Gaps { free_bytes: (5 << 30) - 112, count: 2, largest: 4 << 30 }
+  ensure(allocator.gaps_of("heap #1") == gaps, "the first block's gap is the largest")
+}
+
+// If a request or a free looked at every gap, this would take many minutes. So it would for the
+// frees that come in order, if the index of the gaps weren't balanced.
+fn a_heap_with_half_a_million_gaps(is_shuffled: Bool) {
+  var allocator = build(heap(:share(1)), 32_000_000, id: 1), rng = random.new(1)
+  blocks = List.filled_by(1_000_000, _ => allocator.allocate(16) else panic("refused"))
+  var doomed = blocks.filter(block => block.offset % 32 == 0)
+  if is_shuffled { rng.shuffle(edit doomed) }
+  for block in doomed { allocator.free(block) }
+  ensure(allocator.gaps_of("heap #1")?.count == 500_001, "each freed block leaves a gap")
+
+  for n in 0..500_000 {
+    ensure(
+      allocator.allocate(32)?.offset == 16_000_000 + 32 * n,
+      "32 bytes go above the small gaps",
+    )
+  }
+
+  for n in 0..500_000 {
+    ensure(allocator.allocate(16)?.offset == 32 * n, "the small gaps fill from the lowest")
+  }
+
+  ensure(allocator.gaps_of("heap #1")?.count == 0, "no gap is left")
 }
 
 // If a reset's time grew with the region, or with the blocks before the last reset, the second loop
@@ -63,7 +97,11 @@ fn a_chain_of_2000_fallbacks() {
 fn main() {
   offsets_beyond_4_gib()
   a_million_blocks()
+  a_heap_beyond_4_gib()
+  a_heap_with_half_a_million_gaps(is_shuffled: true)
+  a_heap_with_half_a_million_gaps(is_shuffled: false)
   resets_of_a_million_guarded_blocks(stack(:share(1)))
   resets_of_a_million_guarded_blocks(pool(48, :share(1)))
+  resets_of_a_million_guarded_blocks(heap(:share(1)))
   a_chain_of_2000_fallbacks()
 }
