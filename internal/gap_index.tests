@@ -4,7 +4,7 @@ import random
 fn GapIndex.listed(self, at: Size) -> List<Run> {
   node = @nodes.get(at) else return []
   (left, right) = (height_of(@nodes, node.left), height_of(@nodes, node.right))
-  expect node.height == 1 + max(left, right) and (left - right).abs() <= 1
+  expect node.height == 1 + max(left, right) and (Int(left) - right).abs() <= 1
   @listed(node.left) + [node.gap] + @listed(node.right)
 }
 
