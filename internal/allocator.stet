@@ -6,6 +6,7 @@ part marks, rules, usage
 
 import unicode
 import ./dispatch { Table }
+import ./gap_index { Run }
 import ./guard { are_intact, differ_only_in_guards, find_damage, write_guards }
 import ./layout { Placed, fit_in_region }
 import ./misfit { Misfit }
@@ -15,8 +16,8 @@ import ./plan { Needs, Plan, Promises }
 import ./requests { Request, reaching_falls_by_those_served }
 import ./span { Serial, Span, footprint }
 import ./supplier {
-  Supplier, adds_no_other, counts_fit_in_room, keeps_only_older, span_is_aligned, span_is_in_room,
-  spans_are_apart, unused_holds_no_span,
+  Supplier, added_span_fits_best, adds_no_other, room_implies_size, counts_fit_in_room,
+  keeps_only_older, span_is_aligned, span_is_in_room, spans_are_apart, unused_holds_no_span,
 }
 import ./tree { Kind, Operation, Part }
 
@@ -208,6 +209,9 @@ pub inline fn Allocator.allocate(edit self, size: Size) -> Block? {
     identical(@suppliers, old @suppliers) and @memory == old @memory
   }
 
+  // A heap gives it the low end of the smallest gap that fits, and of the lowest if several tie.
+  claim if result is some(block) { (old @suppliers)[block.supplier].fits_best(block.span()) }
+
   // Its guards are whole, and they're the only bytes that are written.
   claim if result is some(block) {
     @has_sound_guards(block)
@@ -220,9 +224,10 @@ pub inline fn Allocator.allocate(edit self, size: Size) -> Block? {
     if result is some(block) and (old self).holds(other) { @are_apart(block, other) }
   }
 
-  proof walk_finds_first_leaf(@root, @places.map(placed => placed.leaf), size, @rooms_for(size))
+  proof walk_finds_first_server(self, size)
   @last_serial += 1
   (leaf, span) = try @table.dispatch(edit @suppliers, size, @last_serial)
+  proof added_span_fits_best((old @suppliers)[leaf], @suppliers[leaf], span)
   padding = @suppliers[leaf].padding()
   proof span_is_in_room(@suppliers[leaf], span)
   if padding > 0 { write_guards(edit @memory, span, padding) }

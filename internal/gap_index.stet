@@ -135,6 +135,7 @@ pub fn Run.is_before(self, other: Run) -> Bool {
 }
 
 // Each function from here on that changes the subtree at a node returns that subtree's new top.
+// allow(deep-input): it goes no deeper than the tree, which is balanced.
 fn insert(edit nodes: [Node], at: Size, slot: Size, gap: Run, ranks: ProofOnly<Ranks>) -> Size {
   proved require is_tree(nodes, at, ranks) and ranks.has(gap)
   proved require slot < nodes.size and nodes[slot].gap.size() <= 0
@@ -158,6 +159,7 @@ fn insert(edit nodes: [Node], at: Size, slot: Size, gap: Run, ranks: ProofOnly<R
 }
 
 // Leaves the slot's node unused.
+// allow(deep-input): it goes no deeper than the tree, which is balanced.
 fn remove(edit nodes: [Node], at: Size, slot: Size, ranks: ProofOnly<Ranks>) -> Size {
   proved require is_tree(nodes, at, ranks) and slot < nodes.size and ranks.has(nodes[slot].gap)
   claim is_tree(nodes, result, ranks) and sets_only(old nodes, nodes, ranks, slot, unused.gap)
@@ -317,7 +319,7 @@ inline fn link(
   claim sets_only(old nodes, nodes, ranks, slot, gap)
   claim height_of(nodes, slot) == 1 + max(height_of(old nodes, left), height_of(old nodes, right))
 
-  height = u8.of(1 + max(height_of(nodes, left), height_of(nodes, right)))
+  height = u8.of(1 + Int(max(height_of(nodes, left), height_of(nodes, right))))
     else panic("a balanced tree has under 256 levels")
   node_at(edit nodes, slot) = Node { gap, left, right, height }
   proof stays_a_tree(old nodes, nodes, left, ranks.below(gap))
@@ -400,6 +402,28 @@ spec fn have_same_nodes(before: [Node], ranks: Ranks, after: [Node], new_ranks: 
       and (not ranks.has(before[slot].gap) or after[slot] == before[slot])
   }
 }
+
+// Each search or change goes down one path, so it takes a time that's logarithmic in the gaps.
+pub proof fn height_is_logarithmic(index: GapIndex) {
+  claim 1 << (height_of(index.nodes, index.root) / 2) <= 1 + index.count
+
+  tall_tree_has_many_gaps(index.nodes, index.root, all_ranks())
+}
+
+proof fn tall_tree_has_many_gaps(nodes: [Node], at: Size, ranks: Ranks) {
+  require is_tree(nodes, at, ranks)
+  claim 1 << (height_of(nodes, at) / 2) <= 1 + gaps_with(nodes, ranks)
+  decreases height_of(nodes, at)
+
+  if nodes.get(at) is some(node) {
+    tall_tree_has_many_gaps(nodes, node.left, ranks.below(node.gap))
+    tall_tree_has_many_gaps(nodes, node.right, ranks.above(node.gap))
+    prove gaps_with(nodes, ranks.below(node.gap)) + gaps_with(nodes, ranks.above(node.gap))
+      < gaps_with(nodes, ranks)
+  }
+}
+
+spec fn gaps_with(nodes: [Node], ranks: Ranks) -> Int { nodes.count(node => ranks.has(node.gap)) }
 
 proof fn stays_a_tree(before: [Node], after: [Node], at: Size, ranks: Ranks) {
   require is_tree(before, at, ranks), have_same_nodes(before, ranks, after, ranks)

@@ -1,8 +1,11 @@
 // Hands out spans of any size, which may be freed in any order.
 import ./gap_index { Run }
-import ./guard { find_damage }
-import ./span { Serial, Span }
-import ./tiling { Tiling }
+import ./guard { are_intact, find_damage }
+import ./span { Serial, Span, footprint }
+import ./tiling {
+  Tiling, an_empty_room_is_one_gap, free_bytes_are_in_a_gap, nothing, runs_are_apart,
+  runs_fit_in_room,
+}
 
 // A vacant slot has a serial of 0, and holds the next slot on the free list in place of a size.
 type Slot { serial: Int, size_or_next: Size }
@@ -19,59 +22,141 @@ pub type Heap {
   // The bytes that the held spans take, with their guards and rounding.
   pub readonly used: Size = 0,
   pub readonly high_water: Size = 0,
+  pub readonly max_spans: ProofOnly<Size>,
+  // The slots on the free list, with its head last.
+  freed: ProofOnly<List<Size>> = proof_only([]),
 } where first_unused <= slots.size and alignment.is_power_of_two()
+  claim @slots.size == 1 + min(@max_spans, @tiling.room.size() / @takes(0))
+  claim @tiling.runs.size == @slots.size and @first_unused > 0 and @slots[0].serial == 0
+  // The tiling's runs are just those that the held spans take.
+  claim every slot, run in @tiling.runs {
+    if @is_held(slot) {
+      run.size() == @takes(@slots[slot].size_or_next)
+        and (run.start - @tiling.room.start) % @alignment == 0
+    } else {
+      run == nothing
+    }
+  }
+  claim @used == @tiling.runs.sum(run => run.size()) and @used <= @high_water <= @tiling.room.size()
+  // The free list has each vacant slot once, and no other.
+  claim every slot in @freed { 0 < slot < @first_unused and @slots[slot].serial == 0 }
+  claim every j in 0..@freed.size {
+    every i in 0..j { @freed[i] != @freed[j] }
+  }
+  claim 1 + @freed.size + @held_count() == @first_unused
+  // The links agree with it.
+  claim @first_freed == (@freed.last() else 0)
+  claim every i, slot in @freed {
+    @slots[slot].size_or_next == if i == 0 { 0 } else { @freed[i - 1] }
+  }
 
 // The heap holds at most max_spans spans at a time, and leaves `padding` bytes on each side of one.
 internal fn Heap.new(room: Run, alignment: Size, max_spans: Size, padding: Size = 0) -> Heap {
   require alignment.is_power_of_two(), room.start < room.end
+  claim result.tiling.room == room and result.alignment == alignment
+  claim result.padding == padding and result.max_spans == max_spans
+  claim result.is_unused() and result.high_water == 0
 
   most_spans = min(max_spans, room.size() / bytes_taken(0, padding, alignment))
   slots = List.filled(1 + most_spans, Slot { serial: 0, size_or_next: 0 })
-  Heap { alignment, padding, tiling: Tiling.new(room, slots.size), slots }
+  tiling = Tiling.new(room, slots.size)
+  Heap { alignment, padding, tiling, slots, max_spans: proof_only(max_spans) }
 }
 
 internal fn Heap.allocate(edit self, size: Size, serial: Serial) -> Span? {
+  claim @has_room_of(old self)
+  claim (result is not none) == (old self).has_room_for(size)
+  claim if result is none { identical(self, old self) }
+  claim if result is some(span) {
+    span.size == size and span.serial == serial and @holds(span) and not (old self).holds(span)
+  }
+
+  claim if result is some(span) { (old self).fits_best(span) }
+  claim every other: Span { other == result or @holds(other) == (old self).holds(other) }
+  claim if result is not none { @held_count() == (old self).held_count() + 1 }
+  claim if result is not none { @held_bytes() == (old self).held_bytes() + size }
+  claim @high_water == max(old @high_water, @used)
+
+  proof slots_suffice(self, size)
   slot = if @first_freed > 0 { @first_freed } else { @first_unused }
   if slot >= @slots.size { return none }
   taken = try Size.of(bytes_taken(size, @padding, @alignment))
   start = try @tiling.take_run(slot, taken)
+  proof gap_is_aligned(old self, start)
+  proof runs_fit_in_room(@tiling)
 
-  if slot == @first_freed { @first_freed = @slots[slot].size_or_next } else { @first_unused += 1 }
+  if slot == @first_freed {
+    @first_freed = @slots[slot].size_or_next
+    @freed = proof_only(@freed[..@freed.size - 1])
+  } else {
+    @first_unused += 1
+  }
+
   @slots[slot] = Slot { serial, size_or_next: size }
   @used = Size.of(@used + taken) else panic("a heap's spans fit in its room")
   @high_water = max(@high_water, @used)
+  prove every other in 0..@slots.size {
+    other == slot
+      or (@slots[other] == (old @slots)[other] and @tiling.runs[other] == (old @tiling.runs)[other])
+  }
+
   Span { slot, serial, offset: @offset_at(start), size }
 }
 
-pub fn Heap.holds(self, span: Span) -> Bool { @span_in(span.slot) == span }
+pub fn Heap.holds(self, span: Span) -> Bool {
+  span.slot < @first_unused
+    and @slots[span.slot] == Slot { serial: span.serial, size_or_next: span.size }
+    and span.offset == @tiling.start_of(span.slot) + @padding
+}
 
 // The span that's held in a slot, if any is.
 fn Heap.span_in(self, slot: Size) -> Span? {
+  claim every span: Span { (span == result) == (span.slot == slot and @holds(span)) }
+
   if slot >= @first_unused or @slots[slot].serial <= 0 { return none }
   Slot { serial, size_or_next } = @slots[slot]
   Span { slot, serial, offset: @offset_at(@tiling.start_of(slot)), size: size_or_next }
 }
 
 internal fn Heap.free(edit self, span: Span) {
+  proved require @holds(span)
+  claim @has_room_of(old self) and @high_water == old @high_water
+  claim every other: Span { @holds(other) == (other != span and (old self).holds(other)) }
+  claim @held_count() == (old self).held_count() - 1
+  claim @held_bytes() == (old self).held_bytes() - span.size
+
   if span.slot >= @slots.size { panic("a span that's held has a slot") }
   @tiling.give_back(span.slot)
   @slots[span.slot] = Slot { serial: 0, size_or_next: @first_freed }
   @first_freed = span.slot
+  @freed = proof_only(@freed + [span.slot])
   @used = Size.of(@used - bytes_taken(span.size, @padding, @alignment))
     else panic("a span that's held is counted as used")
 }
 
 pub fn Heap.reset(edit self) {
+  claim @has_room_of(old self) and @high_water == old @high_water and @is_unused()
+
   @tiling.reset()
   @first_unused = 1
   @first_freed = 0
+  @freed = proof_only([])
   @used = 0
 }
 
 // The slots aren't in the order of their spans, so each has to be checked.
 internal fn Heap.find_lowest_damage(self, memory: [u8]) -> Size? {
+  proved require @tiling.room.end <= memory.size
+  claim (result is none) == every span: Span {
+    not @holds(span) or are_intact(memory, span.offset, span.size, @padding)
+  }
+
   var lowest: Size? = none
   for slot in 0..@first_unused {
+    invariant (lowest is none) == every span: Span {
+      span.slot >= slot or not @holds(span) or are_intact(memory, span.offset, span.size, @padding)
+    }
+
     span = @span_in(slot) else continue
     if find_damage(memory, span, @padding) is some(offset) {
       lowest = min(offset, lowest else offset)
@@ -88,6 +173,150 @@ fn Heap.offset_at(self, start: Size) -> Size {
 // An empty span still takes up space, so that no two spans start at the same byte.
 fn bytes_taken(size: Size, padding: Size, alignment: Size) -> Int {
   require alignment.is_power_of_two()
+  claim result == rounded_footprint(size, padding, alignment)
 
   (max(size + 2 * padding, 1) + alignment - 1) & ~(alignment - 1)
+}
+
+spec fn rounded_footprint(size: Size, padding: Size, alignment: Size) -> Int {
+  opaque
+
+  require alignment > 0
+  claim result % alignment == 0 and 0 <= result - footprint(size, padding) < alignment
+
+  (footprint(size, padding) + alignment - 1) / alignment * alignment
+}
+
+// The bytes of the room that a span of this size takes.
+pub spec fn Heap.takes(self, size: Size) -> Int { rounded_footprint(size, @padding, @alignment) }
+
+pub spec fn Heap.is_unused(self) -> Bool { @first_unused == 1 }
+pub spec fn Heap.held_count(self) -> Int { @slots[..@first_unused].count(slot => slot.serial > 0) }
+
+pub spec fn Heap.held_bytes(self) -> Int {
+  @slots[..@first_unused].sum(slot => if slot.serial > 0 { slot.size_or_next } else { 0 })
+}
+
+pub spec fn Heap.has_room_for(self, size: Size) -> Bool {
+  @held_count() < @max_spans and @tiling.has_gap_for(@takes(size))
+}
+
+pub spec fn Heap.fits_best(self, span: Span) -> Bool {
+  opaque
+  @tiling.is_best_fit(span.offset - @padding, @takes(span.size))
+}
+
+pub spec fn Heap.has_room_of(self, other: Heap) -> Bool {
+  @tiling.room == other.tiling.room
+    and @alignment == other.alignment
+    and @padding == other.padding
+    and @max_spans == other.max_spans
+}
+
+// The bytes that a span takes, with its guards and rounding.
+pub spec fn Heap.is_run_of(self, run: Run, span: Span) -> Bool {
+  run.start == span.offset - @padding and run.size() == @takes(span.size)
+}
+
+// Whether these bytes are in the room, and no held span takes any of them.
+pub spec fn Heap.is_free(self, bytes: Run) -> Bool {
+  @tiling.room.start <= bytes.start < bytes.end <= @tiling.room.end and every span: Span {
+    not @holds(span)
+      or span.offset - @padding + @takes(span.size) <= bytes.start
+      or bytes.end <= span.offset - @padding
+  }
+}
+
+spec fn Heap.is_held(self, slot: Int) -> Bool {
+  0 <= slot < @first_unused and @slots[slot].serial > 0
+}
+
+// What the tiling proves of its runs is so true of the held spans.
+pub proof fn runs_are_the_held_spans(heap: Heap, slot: Size) {
+  require slot < heap.tiling.runs.size
+
+  spec run = heap.tiling.runs[slot]
+  claim if heap.span_in(slot) is some(span) { heap.is_run_of(run, span) } else { run == nothing }
+}
+
+// `allocate` claims that it serves just the requests that it has room for.
+pub proof fn free_bytes_that_fit_are_never_refused(heap: Heap, bytes: Run, size: Size) {
+  require heap.is_free(bytes), heap.takes(size) <= bytes.size(), heap.held_count() < heap.max_spans
+  claim heap.has_room_for(size)
+
+  prove every slot, run in heap.tiling.runs {
+    run == nothing or run.end <= bytes.start or bytes.end <= run.start
+  } by {
+    runs_are_the_held_spans(heap, slot)
+  }
+
+  free_bytes_are_in_a_gap(heap.tiling, bytes)
+}
+
+pub proof fn an_empty_heap_is_one_gap(heap: Heap) {
+  require heap.held_count() == 0
+  claim heap.tiling.gaps.count == 1 and heap.tiling.gaps.all().has(heap.tiling.room)
+
+  prove every slot in 0..heap.slots.size { not heap.is_held(slot) }
+
+  an_empty_room_is_one_gap(heap.tiling)
+}
+
+pub proof fn heap_span_is_placed(heap: Heap, span: Span) {
+  require heap.holds(span)
+
+  spec start = span.offset - heap.padding
+  claim heap.tiling.room.start <= start
+    and start + footprint(span.size, heap.padding) <= heap.tiling.room.end
+  claim (start - heap.tiling.room.start) % heap.alignment == 0
+}
+
+pub proof fn heap_spans_are_apart(heap: Heap, a: Span, b: Span) {
+  require heap.holds(a), heap.holds(b), a != b
+  claim a.offset + footprint(a.size, heap.padding) <= b.offset
+    or b.offset + footprint(b.size, heap.padding) <= a.offset
+
+  runs_are_apart(heap.tiling, a.slot, b.slot)
+}
+
+proof fn gap_is_aligned(heap: Heap, start: Int) {
+  require heap.tiling.is_above_a_run(start)
+  claim (start - heap.tiling.room.start) % heap.alignment == 0
+
+  prove every run in heap.tiling.runs {
+    run == nothing or (run.end - heap.tiling.room.start) % heap.alignment == 0
+  }
+}
+
+// A heap runs out of slots before it runs out of room only if max_spans limits them.
+proof fn slots_suffice(heap: Heap, size: Size) {
+  claim if heap.has_room_for(size) { 1 + heap.held_count() < heap.slots.size }
+
+  fit_in_runs(heap, heap.first_unused)
+  takes_no_less_than_empty(heap, size)
+  prove heap.held_count() * heap.takes(0) <= heap.used
+  prove if heap.has_room_for(size) { heap.used + heap.takes(size) <= heap.tiling.room.size() }
+}
+
+proof fn takes_no_less_than_empty(heap: Heap, size: Size) {
+  claim heap.takes(0) <= heap.takes(size)
+}
+
+pub proof fn heap_holds_no_more_than_it_uses(heap: Heap) {
+  claim heap.held_count() <= heap.used and 0 <= heap.held_bytes() <= heap.used
+
+  fit_in_runs(heap, heap.first_unused)
+}
+
+proof fn fit_in_runs(heap: Heap, end: Int) {
+  require 0 <= end <= heap.first_unused
+
+  spec taken = heap.tiling.runs[..end].sum(run => run.size())
+  claim heap.slots[..end].count(slot => slot.serial > 0) * heap.takes(0) <= taken
+  claim heap.slots[..end].sum(slot => if slot.serial > 0 { slot.size_or_next } else { 0 }) <= taken
+
+  if end > 0 {
+    fit_in_runs(heap, end - 1)
+    takes_no_less_than_empty(heap, heap.slots[end - 1].size_or_next)
+  }
 }

@@ -92,7 +92,7 @@ pub fn Allocator.reset(edit self) fails Fault {
 
   damage = if @has_guards { @find_lowest_damage() } else { none }
   for leaf, edit supplier in @suppliers {
-    invariant every done in 0..leaf { @suppliers[done].slots_in_use() == 0 }
+    invariant every done in 0..leaf { @suppliers[done].is_unused() }
 
     supplier.reset()
   }
@@ -126,7 +126,18 @@ fn Allocator.find_damage_in(self, leaf: Size) -> Size? {
 
   supplier = @suppliers[leaf]
   if supplier.padding() == 0 { return none }
-  if supplier.heap is some(heap) { return heap.find_lowest_damage(@memory) }
+  if supplier.heap is some(heap) {
+    prove every span: Span {
+      if heap.holds(span) and not are_intact(@memory, span.offset, span.size, heap.padding) {
+        @has_damage()
+      }
+    } by {
+      prove @is_damaged(Block.of(span, u32(leaf), @id))
+    }
+
+    return heap.find_lowest_damage(@memory)
+  }
+
   for slot in 0..supplier.slots_in_use() {
     invariant every block: Block {
       if block.supplier == leaf and block.slot < slot { not @is_damaged(block) }

@@ -30,12 +30,15 @@ pub proof fn block_has_its_suppliers_alignment(allocator: Allocator, block: Bloc
   }
 }
 
-// Whatever guards are above a stack, its blocks have the alignment that's in the user's own tree.
+// Whatever guards are above a stack or a heap, its blocks have the alignment that's in the user's
+// own tree.
 pub proof fn block_has_the_given_alignment(allocator: Allocator, block: Block) {
   require allocator.holds(block)
 
   spec source = follow(allocator.root, TreePath {}, block.supplier).source
-  claim if source is :stack(stack) and stack.alignment is some(given) { block.offset % given == 0 }
+  claim if source is :stack(own) | :heap(own) and own.alignment is some(given) {
+    block.offset % given == 0
+  }
 
   block_has_its_suppliers_alignment(allocator, block)
 }
@@ -67,6 +70,20 @@ pub proof fn only_a_held_block_has_bytes(allocator: Allocator, block: Block) {
 pub proof fn other_ids_are_refused(allocator: Allocator, block: Block, mark: Mark) {
   claim if block.owner != allocator.id { not allocator.holds(block) }
   claim if mark.owner != allocator.id { not allocator.can_rewind_to(mark) }
+}
+
+proof fn walk_finds_first_server(allocator: Allocator, size: Size) {
+  claim allocator.root.walk(size, allocator.rooms_for(size), 0)
+    == allocator.suppliers.find_where(supplier => supplier.can_serve(size))
+
+  spec leaves = allocator.places.map(placed => placed.leaf)
+  prove every leaf, supplier in allocator.suppliers {
+    supplier.can_serve(size) == (leaves[leaf].sizes.has(size) and allocator.rooms_for(size)[leaf])
+  } by {
+    room_implies_size(supplier, size)
+  }
+
+  walk_finds_first_leaf(allocator.root, leaves, size, allocator.rooms_for(size))
 }
 
 proof fn unused_holds_no_block(allocator: Allocator, block: Block) {

@@ -1,8 +1,9 @@
 // A leaf at run time.
 import ./gap_index { Run }
-import ./heap { Heap }
+import ./heap { Heap, heap_holds_no_more_than_it_uses, heap_span_is_placed, heap_spans_are_apart }
 import ./layout { Placed }
 import ./pool { Pool, pool_holds_no_more_than_it_uses }
+import ./tiling { gaps_fit_in_room }
 import ./span { Serial, Span, footprint }
 import ./stack { Stack, stack_holds_no_more_than_it_uses }
 
@@ -19,8 +20,8 @@ pub type Supplier {
   pub readonly last_serial: ProofOnly<Int> = proof_only(0),
 }
   claim @keeps_to_its_room()
-  claim @live_blocks == @pool.held_count() + @stack.held_count()
-  claim @live_bytes == @pool.held_bytes() + @stack.held_bytes()
+  claim @live_blocks == @pool.held_count() + @stack.held_count() + (@heap?.held_count() else 0)
+  claim @live_bytes == @pool.held_bytes() + @stack.held_bytes() + (@heap?.held_bytes() else 0)
   claim @stack.newest() <= @last_serial
   claim every span: Span {
     if @holds(span) {
@@ -81,7 +82,9 @@ internal inline fn Supplier.allocate(
   proof pool_holds_no_more_than_it_uses(@pool)
   proof stack_holds_no_more_than_it_uses(@stack)
   prove @pool.held_count() * @pool.block_size <= Size.largest()
-  prove @live_bytes + size == @pool.held_bytes() + @stack.held_bytes()
+  proof if @heap is some(heap) { heap_holds_no_more_than_it_uses(heap.value) }
+  prove @live_bytes + size
+    == @pool.held_bytes() + @stack.held_bytes() + (@heap?.held_bytes() else 0)
   @live_blocks += 1
   @live_bytes += size
   @last_serial = proof_only(serial)
@@ -111,6 +114,7 @@ internal inline fn Supplier.free(edit self, span: Span) {
   claim every other: Span { @holds(other) == (other != span and (old self).holds(other)) }
   claim @live_blocks == old @live_blocks - 1 and @live_bytes == old @live_bytes - span.size
 
+  proof counts_fit_in_room(self)
   if @pool.has_slot(span.slot) {
     @pool.free(span)
   } else if @stack.has_slot(span.slot) {
@@ -134,7 +138,7 @@ internal fn Supplier.rewind(edit self, serial: Int) {
 }
 
 pub fn Supplier.reset(edit self) {
-  claim @slots_in_use() == 0 and every span: Span { not @holds(span) }
+  claim @is_unused() and every span: Span { not @holds(span) }
 
   if @pool.has_slot(0) {
     @pool.reset()
@@ -158,14 +162,21 @@ pub fn Supplier.high_water(self) -> Size {
 
 pub spec fn Supplier.is_stack(self) -> Bool { @placed.leaf.source is :stack(_) }
 
-// The bytes of its room that can't be handed out now, and the most that there have been.
-pub spec fn Supplier.used(self) -> Int { @pool.held_count() * @pool.block_size + @stack.used() }
-
-pub spec fn Supplier.most_used(self) -> Int {
-  @pool.most_held() * @pool.block_size + @stack.most_used()
+pub spec fn Supplier.is_unused(self) -> Bool {
+  @slots_in_use() == 0 and (@heap?.is_unused() else true)
 }
 
-pub spec fn Supplier.has_room_for(self, size: Int) -> Bool {
+// The bytes of its room that can't be handed out now, and the most that there have been.
+pub spec fn Supplier.used(self) -> Int {
+  @heap?.used else (@pool.held_count() * @pool.block_size + @stack.used())
+}
+
+pub spec fn Supplier.most_used(self) -> Int {
+  @heap?.high_water else (@pool.most_held() * @pool.block_size + @stack.most_used())
+}
+
+pub spec fn Supplier.has_room_for(self, size: Size) -> Bool {
+  if @heap is some(heap) { return heap.has_room_for(size) }
   if @is_stack() { return @stack.has_room_for(size) }
   footprint(size, @placed.leaf.padding) <= @pool.block_size and @live_blocks < @pool.block_count()
 }
@@ -174,11 +185,18 @@ pub spec fn Supplier.can_serve(self, size: Size) -> Bool {
   @placed.sizes().has(size) and @has_room_for(size)
 }
 
+// It's true of any span unless this is a heap.
+pub spec fn Supplier.fits_best(self, span: Span) -> Bool {
+  heap = @heap else return true
+  heap.fits_best(span)
+}
+
 // Whether it holds just what it did before, and this span too.
 pub spec fn Supplier.has_added(self, span: Span, before: Supplier) -> Bool {
   opaque
   not before.holds(span)
     and @placed == before.placed
+    and before.fits_best(span)
     and @last_serial == span.serial
     and @live_blocks == before.live_blocks + 1
     and @live_bytes == before.live_bytes + span.size
@@ -191,22 +209,31 @@ pub spec fn Supplier.has_rewound(self, serial: Int, before: Supplier) -> Bool {
   }
 }
 
-// The numbers that the pool and the stack keep for themselves are those of the leaf's room.
+// The numbers that the pool, the stack and any heap keep for themselves are those of the leaf's
+// room.
 spec fn Supplier.keeps_to_its_room(self) -> Bool {
   room = @placed.end - @placed.start
   match @placed.leaf.source {
     :stack(source) => @pool.block_count() == 0
+      and @heap is none
       and @stack.end_offset == @placed.end + @placed.leaf.padding
       and @stack.room == room
       and @stack.padding == @placed.leaf.padding
       and @stack.alignment == source.alignment_or_default()
       and @stack.max_spans == source.max_blocks
     :pool(size) => @stack.room == 0
+      and @heap is none
       and @pool.first_offset == @placed.start + @placed.leaf.padding
       and @pool.block_size == size
       and size > 0
       and @pool.block_count() == room / size
-    :heap(_) => true
+    :heap(source) => @pool.block_count() == 0
+      and @stack.room == 0
+      and @heap is some(heap)
+      and heap.tiling.room == Run { start: @placed.start, end: @placed.end }
+      and heap.padding == @placed.leaf.padding
+      and heap.alignment == source.alignment_or_default()
+      and heap.max_spans == source.max_blocks
   }
 }
 
@@ -216,12 +243,16 @@ pub proof fn span_is_in_room(supplier: Supplier, span: Span) {
   spec start = span.offset - supplier.padding()
   claim supplier.placed.start <= start
     and start + footprint(span.size, supplier.padding()) <= supplier.placed.end
+
+  if supplier.heap is some(heap) { heap_span_is_placed(heap.value, span) }
 }
 
 pub proof fn spans_are_apart(supplier: Supplier, a: Span, b: Span) {
   require supplier.holds(a), supplier.holds(b), a != b
   claim a.offset + footprint(a.size, supplier.padding()) <= b.offset
     or b.offset + footprint(b.size, supplier.padding()) <= a.offset
+
+  if supplier.heap is some(heap) { heap_spans_are_apart(heap.value, a, b) }
 }
 
 pub proof fn span_is_aligned(supplier: Supplier, span: Span, alignment: Size) {
@@ -229,6 +260,8 @@ pub proof fn span_is_aligned(supplier: Supplier, span: Span, alignment: Size) {
     supplier.placed.leaf.delivers(alignment),
     supplier.placed.start % alignment == 0
   claim span.offset % alignment == 0
+
+  if supplier.heap is some(heap) { heap_span_is_placed(heap.value, span) }
 }
 
 pub proof fn unused_holds_no_span(supplier: Supplier, span: Span) {
@@ -239,6 +272,18 @@ pub proof fn unused_holds_no_span(supplier: Supplier, span: Span) {
 pub proof fn adds_no_other(before: Supplier, after: Supplier, span: Span, other: Span) {
   require after.has_added(span, before)
   claim after.holds(other) == (other == span or before.holds(other))
+}
+
+pub proof fn added_span_fits_best(before: Supplier, after: Supplier, span: Span) {
+  require after.has_added(span, before)
+  claim before.fits_best(span)
+}
+
+pub proof fn room_implies_size(supplier: Supplier, size: Size) {
+  claim supplier.can_serve(size)
+    == (supplier.placed.leaf.sizes.has(size) and supplier.has_room_for(size))
+
+  if supplier.heap is some(heap) { gaps_fit_in_room(heap.tiling) }
 }
 
 pub proof fn keeps_only_older(before: Supplier, after: Supplier, serial: Int, span: Span) {
@@ -252,4 +297,5 @@ pub proof fn counts_fit_in_room(supplier: Supplier) {
 
   pool_holds_no_more_than_it_uses(supplier.pool)
   stack_holds_no_more_than_it_uses(supplier.stack)
+  if supplier.heap is some(heap) { heap_holds_no_more_than_it_uses(heap.value) }
 }

@@ -236,3 +236,13 @@ pub proof fn runs_are_apart(tiling: Tiling, a: Size, b: Size) {
   require a != b, a < tiling.runs.size, b < tiling.runs.size
   claim tiling.runs[a].end <= tiling.runs[b].start or tiling.runs[b].end <= tiling.runs[a].start
 }
+
+pub proof fn runs_fit_in_room(tiling: Tiling) {
+  claim tiling.runs.sum(run => run.size()) <= tiling.room.size()
+
+  prove every gap in tiling.gaps.all() { gap.size() >= 0 }
+}
+
+pub proof fn gaps_fit_in_room(tiling: Tiling) {
+  claim every gap in tiling.gaps.all() { gap.size() <= tiling.room.size() }
+}

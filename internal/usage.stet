@@ -101,6 +101,12 @@ pub data Gaps {
 
 // Tells a heap that's full from one that's fragmented. It's none unless the name is a heap's.
 pub fn Allocator.gaps_of(self, name: Str) -> Gaps? {
+  spec named = @suppliers.first_where(leaf => leaf.placed.leaf.name == name)
+  claim (result is not none) == (named?.placed.leaf.source is some(:heap(_)))
+  claim if result is some(found) {
+    named?.heap is some(heap) and found.sum_up(heap.tiling.gaps.all())
+  }
+
   supplier = try @suppliers.first_where(leaf => leaf.placed.leaf.name == name)
   heap = try supplier.heap
   Gaps {
@@ -108,6 +114,13 @@ pub fn Allocator.gaps_of(self, name: Str) -> Gaps? {
     count: heap.tiling.gaps.count,
     largest: heap.tiling.gaps.largest_size(),
   }
+}
+
+spec fn Gaps.sum_up(self, gaps: [Run]) -> Bool {
+  @free_bytes == gaps.sum(gap => gap.size())
+    and @count == gaps.count(gap => gap.size() > 0)
+    and (every gap in gaps { gap.size() <= @largest })
+    and (@largest == 0 or any gap in gaps { gap.size() == @largest })
 }
 
 // The usage as a table for people to read, with a line for each part.
