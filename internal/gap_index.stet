@@ -319,6 +319,8 @@ inline fn link(
   claim sets_only(old nodes, nodes, ranks, slot, gap)
   claim height_of(nodes, slot) == 1 + max(height_of(old nodes, left), height_of(old nodes, right))
 
+  proof height_fits(nodes, left, ranks.below(gap))
+  proof height_fits(nodes, right, ranks.above(gap))
   height = u8.of(1 + Int(max(height_of(nodes, left), height_of(nodes, right))))
     else panic("a balanced tree has under 256 levels")
   node_at(edit nodes, slot) = Node { gap, left, right, height }
@@ -408,6 +410,13 @@ pub proof fn height_is_logarithmic(index: GapIndex) {
   claim 1 << (height_of(index.nodes, index.root) / 2) <= 1 + index.count
 
   tall_tree_has_many_gaps(index.nodes, index.root, all_ranks())
+}
+
+proof fn height_fits(nodes: [Node], at: Size, ranks: Ranks) {
+  require is_tree(nodes, at, ranks), nodes.size <= Size.largest()
+  claim height_of(nodes, at) < 128
+
+  tall_tree_has_many_gaps(nodes, at, ranks)
 }
 
 proof fn tall_tree_has_many_gaps(nodes: [Node], at: Size, ranks: Ranks) {

@@ -27,6 +27,7 @@ pub type Heap {
   freed: ProofOnly<List<Size>> = proof_only([]),
 } where first_unused <= slots.size and alignment.is_power_of_two()
   claim @slots.size == 1 + min(@max_spans, @tiling.room.size() / @takes(0))
+  claim @tiling.room.end + @padding <= Size.largest()
   claim @tiling.runs.size == @slots.size and @first_unused > 0 and @slots[0].serial == 0
   // The tiling's runs are just those that the held spans take.
   claim every slot, run in @tiling.runs {
@@ -53,6 +54,7 @@ pub type Heap {
 // The heap holds at most max_spans spans at a time, and leaves `padding` bytes on each side of one.
 internal fn Heap.new(room: Run, alignment: Size, max_spans: Size, padding: Size = 0) -> Heap {
   require alignment.is_power_of_two(), room.start < room.end
+  proved require room.end + padding <= Size.largest()
   claim result.tiling.room == room and result.alignment == alignment
   claim result.padding == padding and result.max_spans == max_spans
   claim result.is_unused() and result.high_water == 0
@@ -64,6 +66,7 @@ internal fn Heap.new(room: Run, alignment: Size, max_spans: Size, padding: Size 
 }
 
 internal fn Heap.allocate(edit self, size: Size, serial: Serial) -> Span? {
+  claim never panics except ["deep recursion"]
   claim @has_room_of(old self)
   claim (result is not none) == (old self).has_room_for(size)
   claim if result is none { identical(self, old self) }
@@ -120,6 +123,7 @@ fn Heap.span_in(self, slot: Size) -> Span? {
 
 internal fn Heap.free(edit self, span: Span) {
   proved require @holds(span)
+  claim never panics except ["deep recursion"]
   claim @has_room_of(old self) and @high_water == old @high_water
   claim every other: Span { @holds(other) == (other != span and (old self).holds(other)) }
   claim @held_count() == (old self).held_count() - 1
@@ -127,6 +131,7 @@ internal fn Heap.free(edit self, span: Span) {
 
   if span.slot >= @slots.size { panic("a span that's held has a slot") }
   @tiling.give_back(span.slot)
+  proof runs_fit_in_room(@tiling)
   @slots[span.slot] = Slot { serial: 0, size_or_next: @first_freed }
   @first_freed = span.slot
   @freed = proof_only(@freed + [span.slot])
@@ -135,6 +140,7 @@ internal fn Heap.free(edit self, span: Span) {
 }
 
 pub fn Heap.reset(edit self) {
+  claim never panics except ["deep recursion"]
   claim @has_room_of(old self) and @high_water == old @high_water and @is_unused()
 
   @tiling.reset()
@@ -254,10 +260,12 @@ pub proof fn free_bytes_that_fit_are_never_refused(heap: Heap, bytes: Run, size:
 }
 
 pub proof fn an_empty_heap_is_one_gap(heap: Heap) {
-  require heap.held_count() == 0
+  require every span: Span { not heap.holds(span) }
   claim heap.tiling.gaps.count == 1 and heap.tiling.gaps.all().has(heap.tiling.room)
 
-  prove every slot in 0..heap.slots.size { not heap.is_held(slot) }
+  prove every slot, run in heap.tiling.runs { run == nothing } by {
+    runs_are_the_held_spans(heap, slot)
+  }
 
   an_empty_room_is_one_gap(heap.tiling)
 }

@@ -34,8 +34,8 @@ test "the high water is the most that was taken at once, and outlasts a reset" {
 }
 
 test "the largest size is refused without overflow" {
-  var heap = Heap.new(Run { start: 0, end: 1 << 56 }, each(1, 1 << 56), 1, padding: 1)
-  expect heap.allocate(1 << 56, 1) is none and heap.allocate((1 << 56) - 2, 1)?.offset == 1
+  var heap = Heap.new(Run { start: 0, end: 1 << 55 }, each(1, 1 << 55), 1, padding: 1)
+  expect heap.allocate(1 << 56, 1) is none and heap.allocate((1 << 55) - 2, 1)?.offset == 1
 }
 
 test "a heap has a slot for each of the empty spans that fit" {

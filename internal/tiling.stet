@@ -238,9 +238,10 @@ pub proof fn runs_are_apart(tiling: Tiling, a: Size, b: Size) {
 }
 
 pub proof fn runs_fit_in_room(tiling: Tiling) {
-  claim tiling.runs.sum(run => run.size()) <= tiling.room.size()
+  claim 0 <= tiling.runs.sum(run => run.size()) <= tiling.room.size()
 
   prove every gap in tiling.gaps.all() { gap.size() >= 0 }
+  prove every run in tiling.runs { run.size() >= 0 }
 }
 
 pub proof fn gaps_fit_in_room(tiling: Tiling) {
