@@ -16,7 +16,7 @@ import ./plan { Needs, Plan, Promises }
 import ./requests { Request, reaching_falls_by_those_served }
 import ./span { Serial, Span, footprint }
 import ./supplier {
-  Supplier, added_span_fits_best, adds_no_other, room_implies_size, counts_fit_in_room,
+  Supplier, added_span_fits_best, adds_no_other, counts_fit_in_room, has_room_only_for_its_sizes,
   keeps_only_older, span_is_aligned, span_is_in_room, spans_are_apart, unused_holds_no_span,
 }
 import ./tree { Kind, Operation, Part }

@@ -62,7 +62,6 @@ internal fn GapIndex.set(edit self, slot: Size, gap: Run) {
   }
 
   @first_unused = max(@first_unused, slot + 1)
-  prove @nodes.map(node => node.gap) == (old self).all().with_item_at(slot, gap)
 }
 
 pub fn GapIndex.clear(edit self) {
@@ -118,11 +117,9 @@ pub fn GapIndex.largest_size(self) -> Int {
   while @nodes.get(at) is some(node) {
     invariant is_tree(@nodes, at, ranks)
     invariant every each in @nodes { each.gap.size() <= size or ranks.has(each.gap) }
-    invariant size == 0 or (size > 0 and any gap in @all() { gap.size() == size })
     invariant size * rank_step <= ranks.low
 
     size = node.gap.size()
-    prove @all()[at].size() == size
     at = node.right
     spec ranks = ranks.above(node.gap)
   }
@@ -319,8 +316,7 @@ inline fn link(
   claim sets_only(old nodes, nodes, ranks, slot, gap)
   claim height_of(nodes, slot) == 1 + max(height_of(old nodes, left), height_of(old nodes, right))
 
-  proof height_fits(nodes, left, ranks.below(gap))
-  proof height_fits(nodes, right, ranks.above(gap))
+  proof height_fits(nodes, left, ranks.below(gap))  // The right one is at most one taller.
   height = u8.of(1 + Int(max(height_of(nodes, left), height_of(nodes, right))))
     else panic("a balanced tree has under 256 levels")
   node_at(edit nodes, slot) = Node { gap, left, right, height }
@@ -437,8 +433,6 @@ spec fn gaps_with(nodes: [Node], ranks: Ranks) -> Int { nodes.count(node => rank
 proof fn stays_a_tree(before: [Node], after: [Node], at: Size, ranks: Ranks) {
   require is_tree(before, at, ranks), have_same_nodes(before, ranks, after, ranks)
   claim is_tree(after, at, ranks) and height_of(after, at) == height_of(before, at)
-
-  moves_bounds(before, after, at, ranks, ranks)
 }
 
 proof fn moves_bounds(before: [Node], after: [Node], at: Size, ranks: Ranks, new_ranks: Ranks) {

@@ -3,8 +3,7 @@ import ./gap_index { Run }
 import ./guard { are_intact, find_damage }
 import ./span { Serial, Span, footprint }
 import ./tiling {
-  Tiling, an_empty_room_is_one_gap, free_bytes_are_in_a_gap, nothing, runs_are_apart,
-  runs_fit_in_room,
+  Tiling, an_empty_room_is_one_gap, free_bytes_are_in_a_gap, nothing, runs_fit_in_room,
 }
 
 // A vacant slot has a serial of 0, and holds the next slot on the free list in place of a size.
@@ -237,7 +236,7 @@ spec fn Heap.is_held(self, slot: Int) -> Bool {
   0 <= slot < @first_unused and @slots[slot].serial > 0
 }
 
-// What the tiling proves of its runs is so true of the held spans.
+// So all that the tiling proves of its runs is true of the held spans.
 pub proof fn runs_are_the_held_spans(heap: Heap, slot: Size) {
   require slot < heap.tiling.runs.size
 
@@ -283,17 +282,11 @@ pub proof fn heap_spans_are_apart(heap: Heap, a: Span, b: Span) {
   require heap.holds(a), heap.holds(b), a != b
   claim a.offset + footprint(a.size, heap.padding) <= b.offset
     or b.offset + footprint(b.size, heap.padding) <= a.offset
-
-  runs_are_apart(heap.tiling, a.slot, b.slot)
 }
 
 proof fn gap_is_aligned(heap: Heap, start: Int) {
   require heap.tiling.is_above_a_run(start)
   claim (start - heap.tiling.room.start) % heap.alignment == 0
-
-  prove every run in heap.tiling.runs {
-    run == nothing or (run.end - heap.tiling.room.start) % heap.alignment == 0
-  }
 }
 
 // A heap runs out of slots before it runs out of room only if max_spans limits them.
@@ -302,7 +295,6 @@ proof fn slots_suffice(heap: Heap, size: Size) {
 
   fit_in_runs(heap, heap.first_unused)
   takes_no_less_than_empty(heap, size)
-  prove heap.held_count() * heap.takes(0) <= heap.used
   prove if heap.has_room_for(size) { heap.used + heap.takes(size) <= heap.tiling.room.size() }
 }
 

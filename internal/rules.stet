@@ -80,7 +80,7 @@ proof fn walk_finds_first_server(allocator: Allocator, size: Size) {
   prove every leaf, supplier in allocator.suppliers {
     supplier.can_serve(size) == (leaves[leaf].sizes.has(size) and allocator.rooms_for(size)[leaf])
   } by {
-    room_implies_size(supplier, size)
+    has_room_only_for_its_sizes(supplier, size)
   }
 
   walk_finds_first_leaf(allocator.root, leaves, size, allocator.rooms_for(size))

@@ -3,7 +3,6 @@ import ./gap_index { Run }
 import ./heap { Heap, heap_holds_no_more_than_it_uses, heap_span_is_placed, heap_spans_are_apart }
 import ./layout { Placed }
 import ./pool { Pool, pool_holds_no_more_than_it_uses }
-import ./tiling { gaps_fit_in_room }
 import ./span { Serial, Span, footprint }
 import ./stack { Stack, stack_holds_no_more_than_it_uses }
 
@@ -132,6 +131,7 @@ internal fn Supplier.rewind(edit self, serial: Int) {
   proved require serial >= 0
   claim if @is_stack() { @has_rewound(serial, old self) }
 
+  proof counts_fit_in_room(self)  // The counts aren't negative, so they can't overflow below.
   (spans, bytes) = @stack.rewind(serial)
   @live_blocks -= spans
   @live_bytes -= bytes
@@ -279,11 +279,9 @@ pub proof fn added_span_fits_best(before: Supplier, after: Supplier, span: Span)
   claim before.fits_best(span)
 }
 
-pub proof fn room_implies_size(supplier: Supplier, size: Size) {
+pub proof fn has_room_only_for_its_sizes(supplier: Supplier, size: Size) {
   claim supplier.can_serve(size)
     == (supplier.placed.leaf.sizes.has(size) and supplier.has_room_for(size))
-
-  if supplier.heap is some(heap) { gaps_fit_in_room(heap.tiling) }
 }
 
 pub proof fn keeps_only_older(before: Supplier, after: Supplier, serial: Int, span: Span) {

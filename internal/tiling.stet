@@ -220,30 +220,14 @@ pub proof fn the_index_has_just_the_gaps(tiling: Tiling, bytes: Run) {
   if tiling.is_gap(bytes) {
     spec slot = tiling.slot_with(bytes.start, top)
     prove tiling.gaps.all()[slot] == bytes
-    prove every other in 0..tiling.ring.size { other == slot or tiling.gaps.all()[other] != bytes }
   }
 }
 
 pub proof fn an_empty_room_is_one_gap(tiling: Tiling) {
   require every run in tiling.runs { run == nothing }
   claim tiling.gaps.count == 1 and tiling.gaps.all().has(tiling.room)
-
-  prove tiling.gaps.all()[top] == tiling.room
-  prove every slot in 1..tiling.ring.size { tiling.gaps.all()[slot].size() == 0 }
-}
-
-pub proof fn runs_are_apart(tiling: Tiling, a: Size, b: Size) {
-  require a != b, a < tiling.runs.size, b < tiling.runs.size
-  claim tiling.runs[a].end <= tiling.runs[b].start or tiling.runs[b].end <= tiling.runs[a].start
 }
 
 pub proof fn runs_fit_in_room(tiling: Tiling) {
   claim 0 <= tiling.runs.sum(run => run.size()) <= tiling.room.size()
-
-  prove every gap in tiling.gaps.all() { gap.size() >= 0 }
-  prove every run in tiling.runs { run.size() >= 0 }
-}
-
-pub proof fn gaps_fit_in_room(tiling: Tiling) {
-  claim every gap in tiling.gaps.all() { gap.size() <= tiling.room.size() }
 }
