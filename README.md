@@ -32,13 +32,20 @@ demo/main.stet goes on to catch a double free, an overrun and a misaligned tree.
 |-|-|-|
 | `stack(room, alignment = none)` | Hands out any size, one block above another. A freed block's space comes back once those above it are freed too. | As given, or else 16 |
 | `pool(block_size, room)` | Keeps equal blocks on a free list, and serves any size that fits in one. | The largest power of two that divides `block_size` |
+| `heap(room, alignment = none)` | Hands out any size, from the low end of the smallest gap that fits, and of the lowest if several tie. A freed block's space joins the gaps on both sides at once. | As given, or else 16 |
 | `split(threshold, small, large)` | Sends sizes up to and including `threshold` to `small`, and the rest to `large`. | The lower of the two |
 | `fallback(first, second)` | Asks `second` only when `first` refuses. | The lower of the two |
 | `guard(inner, width = 16)` | Puts `width` guard bytes on each side of a block. The parts inside see a request that's larger by twice `width`. | `inner`'s, lowered until it divides the width. Nested widths add up. |
 
-Each part also takes a `name`, for reports and errors. A room is `:bytes(n)`, or `:share(n)` of what the fixed rooms leave. Alignment is of a block's offset in the region, and not of a machine address. A stack or a pool keeps its own alignment even if another part lowers the whole tree's.
+Each part also takes a `name`, for reports and errors. A room is `:bytes(n)`, or `:share(n)` of what the fixed rooms leave. Alignment is of a block's offset in the region, and not of a machine address. A stack, a pool or a heap keeps its own alignment even if another part lowers the whole tree's.
 
-A guard can lower the alignment of a pool, or of a stack that's given none. If you give a stack an alignment, even 16, the widths of the guards above it must add up to a multiple of that. Otherwise `build` rejects the tree as misaligned, however little the needs ask for, and names the stack and the alignment that it would have had.
+A guard can lower the alignment of a pool, or of a stack or a heap that's given none. If you give one an alignment, even 16, the widths of the guards above it must add up to a multiple of that. Otherwise `build` rejects the tree as misaligned, however little the needs ask for, and names that part and the alignment that it would have had.
+
+### A stack, a pool or a heap
+
+Choose a stack for blocks that are freed newest first, or all together by a rewind. Choose pools for blocks of a few sizes, if you know about how many of each there will be. Choose a heap when both the sizes and the lifetimes are mixed. There a stack is held up by its highest block, and pools waste what they round up and can't lend each other room. A heap takes about ten to twenty times as long as they do and has more bookkeeping, so it often pays to split the small, common sizes off to pools, as in `split(64, pool(64, :share(1)), heap(:share(3)))`.
+
+A block in a heap takes its size and its guards, rounded up to the heap's alignment, and at least one unit of that. A *gap* is a longest run of the heap's room that no held block takes. A heap refuses only if no gap fits, or it holds `max_blocks` blocks. Blocks never move, so it can refuse with bytes to spare, and `gaps_of` tells you why: it's full if `free_bytes` is too small for the request, and fragmented if only `largest` is. If neither is, it's at its limit.
 
 ## Needs and promises
 
@@ -47,8 +54,8 @@ A guard can lower the alignment of a pool, or of a stack that's given none. If y
 | Operation | What it promises | When |
 |-|-|-|
 | `:reuse_at_once` | A freed block's space can be used again at once, whatever the order. | The tree has no stack. |
-| `:rewind` | `mark` and `rewind` work. | The tree has no pool. |
-| `:detect_overruns` | Every block has guard bytes. | Each stack and pool is inside a guard. |
+| `:rewind` | `mark` and `rewind` work. | The tree has no pool and no heap. |
+| `:detect_overruns` | Every block has guard bytes. | Each stack, pool and heap is inside a guard. |
 
 `build` also rejects rooms that don't fit in the region, a part that could never be used, and a gap in the sizes, such as a splitter that sends 64 bytes to a pool of 32.
 
@@ -61,10 +68,11 @@ A guard can lower the alignment of a pool, or of a stack that's given none. If y
 | `check(block)`, `holds(block)` | Make `free`'s checks, or just the first of them, without freeing. |
 | `bytes(block)` | The block's bytes, to read or change in place. It fails if the block isn't held. |
 | `region()` | The whole region, for code that works with offsets. A write here can overrun a block. |
-| `supplier_of(block)` | The name of the stack or the pool that supplied the block. |
+| `supplier_of(block)` | The name of the stack, the pool or the heap that supplied the block. |
 | `mark()`, `rewind(mark)` | Free every block that was allocated since the mark. |
 | `reset()` | Frees every block, and changes no byte. If one of them had a damaged guard, it then fails with `:overrun` and the lowest offset of any such guard byte. It's the only call that changes something when it fails. |
 | `usage()`, `usage_of(name)`, `report()` | Each part's allocations, refusals, frees, live blocks and bytes, high water and capacity. |
+| `gaps_of(name)` | A heap's `Gaps`: its `free_bytes`, the `count` of its gaps and the size of the `largest`, which is 0 if it has none. It's none for any other name. |
 
 ## Ids
 
@@ -94,7 +102,7 @@ That lasts for 2^32 - 1 connections. A program that could have more should use a
 
 ## Costs
 
-The bookkeeping is beside the region, and is reserved by `build`. It's 16 bytes for each of a pool's blocks, and 24 for each block that a stack could hold. For a large stack, or one with a small alignment, limit that with `stack(room, max_blocks: n)`. A stack of 2 GiB with an alignment of 1 reserves 48 GiB otherwise, and `build` panics if the system refuses. The table can grow with the square of the number of parts, and takes about 32 MB for a chain of 2,000 fallbacks. So can the time that `build` and `usage` take, which together is about 0.1 s for 4,096 pools and 5 s for 32,768.
+The bookkeeping is beside the region, and is reserved by `build`. It's 16 bytes for each of a pool's blocks, 24 for each block that a stack could hold, and 72 for each that a heap could. That's four and a half times the room of a heap with an alignment of 16 and no guards, though only the pages that get used take up memory. For a large stack or heap, or one with a small alignment, limit it with `max_blocks: n`. A stack of 2 GiB with an alignment of 1 reserves 48 GiB otherwise, and `build` panics if the system refuses. The table can grow with the square of the number of parts, and takes about 32 MB for a chain of 2,000 fallbacks. So can the time that `build` and `usage` take, which together is about 0.1 s for 4,096 pools and 5 s for 32,768.
 
 bench/main.stet gave these best times for an allocation and its free, with random sizes up to 224 bytes, on a Xeon server.
 
@@ -106,7 +114,17 @@ bench/main.stet gave these best times for an allocation and its free, with rando
 | Five pools, with guards of 8 bytes | 16 ns |
 | Stet's own heap, which also clears the bytes, with 1,024 and with a million | 16 and 23 ns |
 
-A reset visits each stack and pool once. In those that have guards it also checks the held blocks, in a time that grows with the blocks handed out since the last reset, and not with the region's size.
+A heap keeps its gaps in a balanced tree, so a request or a free takes a time that grows with the logarithm of their number, which is at most one more than the number of blocks. bench/heap.stet has the same sizes, but frees the blocks in a random order. It gave these best times, on a slower Xeon.
+
+| Live blocks | The heap's gaps | A heap | Five pools |
+|-|-|-|-|
+| 16 | 7 | 210 ns | 21 ns |
+| 1,024 | 164 | 320 ns | 19 ns |
+| A million | 9,192 | 1,030 ns | 110 ns |
+
+With up to half a million gaps, a request or a free alone takes about 1 µs.
+
+A reset visits each stack, pool and heap once. It clears a heap's gaps, and checks the held blocks that have guards, in a time that grows with the blocks handed out since the last reset, and not with the region's size.
 
 A stack that's the tree's first part is asked before any lookup, and guards of the default width are the quickest to write and check.
 
@@ -116,33 +134,36 @@ bench/server.stet times two larger loads, including the work of drawing their si
 
 These hold for every tree, after any calls.
 
-- **Building.** `build` rejects any tree that has a stack, a pool or guards that can't deliver the declared alignment, and promises a multiple of it. It promises just the operations that the table above gives, and never less than the declared operations or `max_size`. The rooms lie inside the region, don't overlap and never move.
+- **Building.** `build` rejects any tree that has a stack, a pool, a heap or guards that can't deliver the declared alignment, and promises a multiple of it. It promises just the operations that the table above gives, and never less than the declared operations or `max_size`. The rooms lie inside the region, don't overlap and never move.
 - **Who serves a request.** `allocate` uses the part that a walk of your tree would (`Part.walk` in internal/tree.stet). So a fallback serves a request only if its first choice can't, and a request is refused only if no part that it could reach can serve it.
-- **When a part refuses.** A pool refuses only if the size and its guards don't fit in a block, or all its blocks are held. A stack refuses only if they don't fit above its highest held block, or it has `max_blocks` blocks, counting freed ones below that.
-- **Where a block is.** A new block has the size that was asked for, and `supplier_of` gives the name of the part that supplied it, if you named that part. Every held block has the promised alignment, and also the one that its own stack or pool has inside any guards. If you gave its stack an alignment, it has that one, whatever the guards. With its guards, it lies in that part's room, and shares no byte with another held block or its guards. `bytes` gives just its own bytes.
+- **When a part refuses.** A pool refuses only if the size and its guards don't fit in a block, or all its blocks are held. A stack refuses only if they don't fit above its highest held block, or it has `max_blocks` blocks, counting freed ones below that. A heap refuses only if they don't fit in any gap, or it holds `max_blocks` blocks.
+- **A heap's gaps.** Each byte of a heap's room is taken by exactly one held block or lies in exactly one gap, so a heap that holds no block is one gap. A new block starts at the low end of the smallest gap that fits, and of the lowest if several tie. `gaps_of` answers just for a heap's name, and gives the total, the number and the largest size of that heap's gaps. The tree of gaps stays balanced, with a height of at most 1 + 2 log₂(gaps + 1). A heap's bookkeeping never panics in a request, a free or a reset, unless the call stack runs out.
+- **Where a block is.** A new block has the size that was asked for, and `supplier_of` gives the name of the part that supplied it, if you named that part. Every held block has the promised alignment, and also the one that its own stack, pool or heap has inside any guards. If you gave that part an alignment, it has that one, whatever the guards. With its guards, it lies in that part's room, and shares no byte with another held block or its guards. `bytes` gives just its own bytes.
 - **Guards.** `allocate` writes the whole of a block's guards, at any width, and no other byte.
-- **Freeing.** `free` and `check` succeed exactly when the block is held and its guards are intact. After a `free`, the part that supplied the block has one fewer, and no other stack, pool, block or byte changes. A block that has been freed is never held again.
+- **Freeing.** `free` and `check` succeed exactly when the block is held and its guards are intact. After a `free`, the part that supplied the block has one fewer, and no other stack, pool, heap, block or byte changes. A block that has been freed is never held again.
 - **Ids.** A block or a mark carries the id that its allocator was given. One with a different id is never held or rewound to.
 - **Rewinding.** `rewind` succeeds exactly when it's promised, the mark has this allocator's id, and the held blocks from after the mark have intact guards. It frees those blocks, and keeps all the others. A `free` or a `rewind` that fails changes nothing.
 - **Resetting.** No block is held after a `reset`, and no byte changes. It fails, with an overrun, exactly when a block that was held had a damaged guard. So no call frees such a block without saying so.
-- **Usage.** Each part's allocations and refusals count the requests that reached it and that it did or didn't serve. Its live blocks and bytes are those that it holds, and its frees are the rest of its allocations. Its high water adds up the most that each of its stacks and pools has used, and its capacity adds up their rooms.
-- `allocate`, `free`, `rewind` and `reset` never use the heap.
+- **Usage.** Each part's allocations and refusals count the requests that reached it and that it did or didn't serve. Its live blocks and bytes are those that it holds, and its frees are the rest of its allocations. Its high water adds up the most that each of its stacks, pools and heaps has used, and its capacity adds up their rooms.
+- `allocate`, `free`, `rewind` and `reset` never ask the system for memory.
 - No index is out of range and no sum overflows, apart from what's listed below. The line `must only panic explicitly` in demo/main.stet asks for that proof.
 
 ## Where the proofs stop
 
 They're about calls that return, and don't show that a call ends or that `build` accepts a sound tree. These are checked at run time, and panic:
 
-- A count passes 2^63, or `build` runs out of memory or stack.
-- A tree has 2^31 stacks and pools, or its table has 2^32 routes.
+- A count passes 2^63, `build` runs out of memory, or a call runs out of stack.
+- A tree has 2^31 stacks, pools and heaps, or its table has 2^32 routes.
 - A held block or its guards are outside the region, the table lacks a route or its first leaf, or a share is more than the total. Only a bug here could cause those.
 
 ## What's only tested
 
-Random trees and calls are compared with a plain allocator that walks the tree (tests/). The trees have fixed rooms and shares, and sizes on both sides of 4,096, where the table changes from a lookup to a search. Small copies of bench/server.stet's two loads are compared too.
+Random trees and calls are compared with a plain allocator that walks the tree (tests/). The trees have fixed rooms and shares, and sizes on both sides of 4,096, where the table changes from a lookup to a search. Small copies of bench/server.stet's two loads are compared too, and so is a heap with dozens of blocks.
 
 That's the only check that `build` accepts just the trees that fit, meet their needs, keep their given alignments and have no gap or idle part, that each room has the size and the place that it should, that `max_size` is right, that no higher alignment could be promised, that a pool reuses the block that was freed last, that an overrun names the right byte, which for a reset is the lowest, and that each part has the right name, kind and depth in the usage.
 
 Examples test which `Misfit` or `Fault` is given, and the text of `report`.
+
+No claim is about time. test/largest.stet runs a heap with half a million gaps, and a million resets of a large region, which would take many minutes if their times grew faster than they should.
 
 test/no_id.sh checks that a program that gives no id doesn't compile. test/caller.sh checks that a program with `must only panic explicitly` is told of no unproved guard, and has none of these proofs to repeat. `stet add` still counts the guards that only the claims rule out.
