@@ -137,19 +137,21 @@ internal fn Supplier.rewind(edit self, serial: Int) {
   @live_bytes -= bytes
 }
 
-pub fn Supplier.reset(edit self) {
+// A heap has to be reset first, by reset_heap. That spares the other leaves a test.
+internal fn Supplier.reset(edit self) {
+  proved require @has_no_heap_in_use()
   claim @is_unused() and every span: Span { not @holds(span) }
 
-  if @pool.has_slot(0) {
-    @pool.reset()
-  } else if @stack.has_slot(0) {
-    @stack.reset()
-  } else if edit @heap is some(heap) {
-    heap.reset()
-  } else {
-    return
-  }
+  if @pool.has_slot(0) { @pool.reset() } else { @stack.reset() }
+  @live_blocks = 0
+  @live_bytes = 0
+}
 
+pub fn Supplier.reset_heap(edit self) {
+  claim @has_no_heap_in_use() and @last_serial == old @last_serial
+
+  edit heap = @heap else return
+  heap.reset()
   @live_blocks = 0
   @live_bytes = 0
 }
@@ -162,9 +164,8 @@ pub fn Supplier.high_water(self) -> Size {
 
 pub spec fn Supplier.is_stack(self) -> Bool { @placed.leaf.source is :stack(_) }
 
-pub spec fn Supplier.is_unused(self) -> Bool {
-  @slots_in_use() == 0 and (@heap?.is_unused() else true)
-}
+pub spec fn Supplier.is_unused(self) -> Bool { @slots_in_use() == 0 and @has_no_heap_in_use() }
+pub spec fn Supplier.has_no_heap_in_use(self) -> Bool { @heap?.is_unused() else true }
 
 // The bytes of its room that can't be handed out now, and the most that there have been.
 pub spec fn Supplier.used(self) -> Int {
