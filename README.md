@@ -124,7 +124,7 @@ A heap keeps its gaps in a balanced tree, so a request or a free takes a time th
 
 With up to half a million gaps, a request or a free alone takes about 1 µs.
 
-A reset visits each stack, pool and heap once. It clears a heap's gaps, and checks the held blocks that have guards, in a time that grows with the blocks handed out since the last reset, and not with the region's size.
+A reset visits each stack, pool and heap. It clears a heap's gaps, and checks the held blocks that have guards, in a time that grows with the blocks handed out since the last reset, and not with the region's size.
 
 A stack that's the tree's first part is asked before any lookup, and guards of the default width are the quickest to write and check.
 
@@ -136,7 +136,7 @@ These hold for every tree, after any calls.
 
 - **Building.** `build` rejects any tree that has a stack, a pool, a heap or guards that can't deliver the declared alignment, and promises a multiple of it. It promises just the operations that the table above gives, and never less than the declared operations or `max_size`. The rooms lie inside the region, don't overlap and never move.
 - **Who serves a request.** `allocate` uses the part that a walk of your tree would (`Part.walk` in internal/tree.stet). So a fallback serves a request only if its first choice can't, and a request is refused only if no part that it could reach can serve it.
-- **When a part refuses.** A pool refuses only if the size and its guards don't fit in a block, or all its blocks are held. A stack refuses only if they don't fit above its highest held block, or it has `max_blocks` blocks, counting freed ones below that. A heap refuses only if they don't fit in any gap, or it holds `max_blocks` blocks.
+- **When a part refuses.** A pool refuses only if the size and its guards don't fit in a block, or all its blocks are held. A stack refuses only if they don't fit above its highest held block, or it has `max_blocks` blocks, counting freed ones below that. A heap refuses only if they fit in no gap once they're rounded up to its alignment, or it holds `max_blocks` blocks.
 - **A heap's gaps.** Each byte of a heap's room is taken by exactly one held block or lies in exactly one gap, so a heap that holds no block is one gap. A new block starts at the low end of the smallest gap that fits, and of the lowest if several tie. `gaps_of` answers just for a heap's name, and gives the total, the number and the largest size of that heap's gaps. The tree of gaps stays balanced, with a height of at most 1 + 2 log₂(gaps + 1). A heap's bookkeeping never panics in a request, a free or a reset, unless the call stack runs out.
 - **Where a block is.** A new block has the size that was asked for, and `supplier_of` gives the name of the part that supplied it, if you named that part. Every held block has the promised alignment, and also the one that its own stack, pool or heap has inside any guards. If you gave that part an alignment, it has that one, whatever the guards. With its guards, it lies in that part's room, and shares no byte with another held block or its guards. `bytes` gives just its own bytes.
 - **Guards.** `allocate` writes the whole of a block's guards, at any width, and no other byte.
