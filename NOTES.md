@@ -1,7 +1,8 @@
 # Notes
 
 ## Open questions about the spec
-None.
+- Should a block with damaged guards shrink? The ticket doesn't say, but the new rear guard would hide the damage, against rule 6. So a smaller size fails as `free` does, and changes nothing. The same size still returns the same block, and leaves the damage to be found.
+- Should the `Block` from before a shrink still work? Its size would reach into bytes that were given back, against rule 1. So it's refused like a freed one, unless the size was the same.
 
 ## Rules that must always hold
 1. No two blocks that I hold share a byte, and each lies in the room of the part that supplied it.
@@ -14,15 +15,19 @@ None.
 8. An allocator refuses every block and mark from one with a different id, and nothing in either changes. I can't build one without giving it an id.
 9. Each byte of a heap's room is taken by exactly one held block or lies in exactly one gap. So once I've freed all its blocks, in any order, it's one gap again.
 10. A heap that's under its limit never refuses a request that fits in one of its gaps.
+11. Shrinking never moves a block, and changes neither the bytes that it keeps nor any other block.
+12. A shrunk block takes no more of a heap than a new block of that size would.
 
 ## Other rules
 - The spec's "free list" is a pool or a heap.
-- Every tree can allocate, free and reset. Only the three operations in README.md's table differ between trees.
+- Every tree can allocate, shrink, free and reset. Only the three operations in README.md's table differ between trees.
 - A room is rounded down to whole blocks, or to a stack's or a heap's alignment. What a share loses that way goes to the shares after it, and what the last one loses is unused.
 - The rooms lie side by side from the region's first byte, with the highest alignment first. Those with the same alignment are in the order that they were written.
 - A part with no name is called by its kind and its position in the tree, as in "pool #4". Two parts can't have the same name.
 - A request for 0 bytes gets a block with an offset of its own, so it uses up space too.
-- The region starts as zeros, and a block's bytes aren't cleared when it's allocated or freed.
+- The region starts as zeros, and a block's bytes aren't cleared when it's allocated, shrunk or freed.
+- A block that's shrunk to 0 bytes is still held, and takes what a request for 0 would.
+- A shrink of a block that isn't held fails for that reason, whatever the size. A larger size fails for that reason, whatever the guards.
 - A pool reuses the block that was freed last.
 - A heap's free bytes count its gaps in full, so a request needs room in one for its guards and its rounding too.
 - Only a heap's own name gives its gaps. The name of a guard, a splitter or a fallback above it gives nothing.
