@@ -9,6 +9,8 @@ pub data Span {
   size: Size,
 }
 
+pub fn Span.with_size(self, size: Size) -> Span { Span { ..self, size } }
+
 // The bytes that a span takes up with its guards. An empty one still takes one, so that no two
 // spans start at the same byte.
 pub spec fn footprint(size: Int, padding: Int) -> Int { max(padding + size + padding, 1) }

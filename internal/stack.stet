@@ -1,5 +1,5 @@
 // Hands out spans of any size, one above another. They may be freed in any order, but a span's
-// space only comes back once all those above it are freed too.
+// space only comes back once all those above it are freed too. So does the end of one that shrinks.
 import ./guard { are_intact, find_damage }
 import ./span { Serial, Span, footprint }
 
@@ -18,14 +18,20 @@ pub type Stack {
   // The first `depth` frames are in use, and the last of those is never a freed one.
   frames: List<Frame>,
   pub readonly depth: Size = 0,
-  // This is only brought up to date as the stack shrinks, which saves work in each allocation.
+  // This is only brought up to date as space comes back, which saves work in each allocation.
   least_spare: Size,
+  // A span that shrinks leaves a hole under the next frame. No frame from this slot up has one, so
+  // most frees needn't work out where the span below ends.
+  first_snug: Size = 0,
   pub readonly max_spans: ProofOnly<Size>,
 } where depth <= frames.size and spare <= end_offset and alignment.is_power_of_two()
   claim @spare <= @room <= @end_offset and @least_spare <= @room and @room % @alignment == 0
-  // Each span, and then the spare room, starts at the first aligned place above the span before it.
+  // Each span, and then the spare room, starts at an aligned place above the span before it.
   claim every slot in 0..@depth { @is_place_of(slot, @frames[slot].offset) }
   claim @is_place_of(@depth, @end_offset - @spare)
+  // It's the first such place, unless a span has shrunk under another.
+  claim @first_snug <= @depth and @is_snug(@depth, @end_offset - @spare)
+  claim every slot in @first_snug..@depth { @is_snug(slot, @frames[slot].offset) }
   claim @depth == 0 or @frames[@depth - 1].serial > 0
   claim every slot in 0..@depth {
     @frames[slot].serial >= 0 and @end_of(slot) <= @end_offset - @spare
@@ -81,6 +87,7 @@ internal inline fn Stack.allocate(edit self, size: Size, serial: Serial) -> Span
     span.size == size and span.serial == serial and @holds(span) and not (old self).holds(span)
   }
 
+  claim if result is some(span) { span.offset == @end_offset - old @spare }
   claim every other: Span { other == result or @holds(other) == (old self).holds(other) }
   claim if result is not none { @held_count() == (old self).held_count() + 1 }
   claim if result is not none { @held_bytes() == (old self).held_bytes() + size }
@@ -133,17 +140,39 @@ internal inline fn Stack.free(edit self, span: Span) {
 
   var depth: Size = span.slot
   while depth > 0 and @frames[depth - 1].serial == 0 { depth -= 1 }
-  @shrink_to(depth)
+  @drop_from(depth)
+}
+
+internal fn Stack.shrink(edit self, span: Span, size: Size) {
+  proved require @holds(span) and size <= span.size
+  claim @has_room_of(old self) and @most_used() == (old self).most_used()
+  claim every other: Span {
+    @holds(other) == (other == span.with_size(size) or (other != span and (old self).holds(other)))
+  }
+
+  claim @held_count() == (old self).held_count()
+  claim @held_bytes() == (old self).held_bytes() - (span.size - size)
+  claim @newest() == (old self).newest()
+
+  frame = Frame { serial: span.serial, offset: span.offset, size }
+  if span.slot + 1 < @depth {
+    @first_snug = max(@first_snug, span.slot + 2)
+  } else {
+    @least_spare = min(@least_spare, @spare)
+    @spare = spare_above(frame, @end_offset, @padding, @alignment)
+  }
+
+  @frames[span.slot] = frame
 }
 
 pub fn Stack.reset(edit self) {
   claim @has_room_of(old self) and @most_used() == (old self).most_used() and @is_empty()
 
-  @shrink_to(0)
+  @drop_from(0)
 }
 
-// Gives back the space of the frames from this one up.
-inline fn Stack.shrink_to(edit self, depth: Size) {
+// Drops the frames from this one up, and gives back all the space above those that are left.
+inline fn Stack.drop_from(edit self, depth: Size) {
   proved require depth <= @depth and (depth == 0 or @frames[depth - 1].serial > 0)
   claim @has_room_of(old self) and @most_used() == (old self).most_used()
   claim @depth == depth and @frames == old @frames
@@ -151,7 +180,19 @@ inline fn Stack.shrink_to(edit self, depth: Size) {
   if depth >= @depth { return }
   @least_spare = min(@least_spare, @spare)
   @spare = @end_offset - @frames[depth].offset
+  if depth < @first_snug {
+    @first_snug = depth
+    if depth > 0 {
+      @spare = spare_above(@frames[depth - 1], @end_offset, @padding, @alignment)
+    }
+  }
+
   @depth = depth
+}
+
+// How much of the room is above a frame.
+inline fn spare_above(frame: Frame, end_offset: Size, padding: Size, alignment: Size) -> Int {
+  (end_offset - frame.offset - max(frame.size + 2 * padding, 1)) & ~(alignment - 1)
 }
 
 pub fn Stack.high_water(self) -> Size {
@@ -215,7 +256,7 @@ internal fn Stack.rewind(edit self, serial: Int) -> (Int, Int) {
   }
 
   spans = @depth - depth - freed_already
-  @shrink_to(depth)
+  @drop_from(depth)
   (spans, bytes)
 }
 
@@ -265,11 +306,13 @@ spec fn Stack.is_place_of(self, slot: Int, offset: Int) -> Bool {
 
   @end_offset - @room <= offset
     and (@end_offset - offset) % @alignment == 0
-    and if slot == 0 {
-      offset == @end_offset - @room
-    } else {
-      0 <= offset - @end_of(slot - 1) < @alignment
-    }
+    and if slot == 0 { offset == @end_offset - @room } else { @end_of(slot - 1) <= offset }
+}
+
+spec fn Stack.is_snug(self, slot: Int, offset: Int) -> Bool {
+  require 0 <= slot <= @frames.size
+
+  slot == 0 or offset - @end_of(slot - 1) < @alignment
 }
 
 spec fn Stack.least_footprint(self) -> Int { footprint(0, @padding).round_up(@alignment) }

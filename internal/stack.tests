@@ -59,3 +59,24 @@ test "a stack has a frame for each of the empty spans that fit" {
   for serial in 1..=count { expect stack.allocate(0, serial) is not none }
   expect stack.spare == 0
 }
+
+test "the end of the highest span comes back at once, and the high water stays" {
+  var stack = Stack.new(32, 160, 16, 99, padding: 4)
+  span = must(stack.allocate(100, 1))
+  stack.shrink(span, 9)
+  expect stack.holds(span.with_size(9)) and not stack.holds(span)
+  expect stack.allocate(0, 2)?.offset == 68 and stack.high_water() == 112
+}
+
+test "the end of a lower span comes back once those above it are freed" {
+  var stack = Stack.new(0, 96, 16, 99)
+  bottom = must(stack.allocate(32, 1))
+  middle = must(stack.allocate(32, 2))
+  top = must(stack.allocate(32, 3))
+  stack.shrink(bottom, 0)
+  stack.free(middle)
+  expect stack.allocate(0, 4) is none
+
+  if each(false, true) { stack.free(top) } else { expect stack.rewind(1) == (1, 32) }
+  expect stack.allocate(80, 4)?.offset == 16
+}
