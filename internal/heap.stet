@@ -138,6 +138,26 @@ internal fn Heap.free(edit self, span: Span) {
     else panic("a span that's held is counted as used")
 }
 
+internal fn Heap.shrink(edit self, span: Span, size: Size) {
+  proved require @holds(span) and size <= span.size
+  claim never panics except ["deep recursion"]
+  claim @has_room_of(old self) and @high_water == old @high_water
+  claim every other: Span {
+    @holds(other) == (other == span.with_size(size) or (other != span and (old self).holds(other)))
+  }
+
+  claim @held_count() == (old self).held_count()
+  claim @held_bytes() == (old self).held_bytes() - (span.size - size)
+  claim @used == old @used - @takes(span.size) + @takes(size)
+
+  if span.slot >= @slots.size { panic("a span that's held has a slot") }
+  kept = Size.of(bytes_taken(size, @padding, @alignment)) else panic("a span fits in its room")
+  @tiling.shorten(span.slot, kept)
+  @slots[span.slot].size_or_next = size
+  @used = Size.of(@used - bytes_taken(span.size, @padding, @alignment) + kept)
+    else panic("a span that's held is counted as used")
+}
+
 pub fn Heap.reset(edit self) {
   claim never panics except ["deep recursion"]
   claim @has_room_of(old self) and @high_water == old @high_water and @is_unused()

@@ -33,6 +33,16 @@ test "the high water is the most that was taken at once, and outlasts a reset" {
   expect heap.used == 0 and heap.high_water == 64
 }
 
+test "a shrunk span takes what a new one of its size would" {
+  (size, taken) = each((0, 16), (8, 16), (9, 32), (89, 112), (100, 112))
+  var heap = Heap.new(Run { start: 32, end: 144 }, 16, 99, padding: 4)
+  span = must(heap.allocate(100, 1))
+  heap.shrink(span, size)
+  expect heap.holds(span.with_size(size)) and heap.holds(span) == (size == 100)
+  expect heap.used == taken and heap.tiling.gaps.largest_size() == 112 - taken
+  expect heap.high_water == 112
+}
+
 test "the largest size is refused without overflow" {
   var heap = Heap.new(Run { start: 0, end: 1 << 55 }, each(1, 1 << 55), 1, padding: 1)
   expect heap.allocate(1 << 56, 1) is none and heap.allocate((1 << 55) - 2, 1)?.offset == 1

@@ -93,6 +93,20 @@ internal fn Tiling.give_back(edit self, slot: Size) {
   @runs = proof_only(@runs.with_item_at(slot, nothing))
 }
 
+// Keeps the low end of a slot's run, and joins the rest to the gap above it.
+internal fn Tiling.shorten(edit self, slot: Size, size: Size) {
+  proved require slot < @runs.size and 0 < size <= @runs[slot].size()
+  claim @room == old @room and @runs.size == old @runs.size
+  claim @runs[slot].start == (old @runs)[slot].start and @runs[slot].size() == size
+  claim @runs == (old @runs).with_item_at(slot, @runs[slot])
+
+  start = @start_of(slot)
+  end = Size.of(start + size) else panic("a shorter run ends inside the longer one")
+  above = neighbors_of(@ring, slot).above
+  @gaps.set(above, Run { start: end, end: @gaps.at(above).end })
+  @runs = proof_only(@runs.with_item_at(slot, Run { start, end }))
+}
+
 pub fn Tiling.reset(edit self) {
   claim @room == old @room and @runs.size == old @runs.size
   claim every run in @runs { run == nothing }

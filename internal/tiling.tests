@@ -32,6 +32,16 @@ test "a run that's given back joins the gaps on both sides" {
   expect tiling.listed() == [(40, 50), (0, 30)]
 }
 
+test "the end of a run joins the gap above it, or becomes one" {
+  var tiling = Tiling.new(Run { start: 0, end: 50 }, 3)
+  expect tiling.take_run(1, 20) == 0 and tiling.take_run(2, 20) == 20
+  tiling.shorten(1, 20)
+  expect tiling.listed() == [(40, 50)]
+  tiling.shorten(1, 5)
+  tiling.shorten(2, 1)
+  expect tiling.listed() == [(21, 50), (5, 20)] and tiling.start_of(2) == 20
+}
+
 test "the room is one gap again, whatever order its runs come back in" (seed: Int) {
   var rng = random.new(seed), tiling = Tiling.new(Run { start: 8, end: 208 }, 21)
   var slots = List.filled_by(20, at => at + 1)
