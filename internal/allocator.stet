@@ -22,7 +22,7 @@ import ./supplier {
 import ./tree { Kind, Operation, Part }
 
 // Names some bytes of the region. It's a plain value, so it can be copied and stored anywhere. Each
-// use of it is checked, and none succeeds once it has been freed.
+// use of it is checked, and none succeeds once it has been freed, or replaced by a shrunk one.
 pub type Block {
   pub readonly offset: Size,
   pub readonly size: Size,
@@ -36,12 +36,14 @@ Block is Equal
 
 // A call that fails with one of these changes nothing, except for a reset.
 pub type Fault =
-  // The block was freed already, or came from another allocator.
+  // The block was freed already, was replaced by a shrunk one, or came from another allocator.
   | not_held
   // The guard byte at this offset in the region was changed.
   | overrun(Size)
   | not_promised(Operation)
   | foreign_mark
+  // A shrink was given a size that's larger than the block's.
+  | cannot_grow
 
 Fault is Shown {
   fn text(self) -> Text {
@@ -50,6 +52,7 @@ Fault is Shown {
       :overrun(offset) => "the guard byte at offset {offset} was overwritten"
       :not_promised(operation) => "this allocator doesn't promise {operation.name}"
       :foreign_mark => "the mark came from another allocator"
+      :cannot_grow => "a block can't be shrunk to a larger size"
     }
   }
 }
@@ -80,7 +83,7 @@ pub unique type Allocator {
   claim every operation in @promises.operations {
     every placed in @places { placed.leaf.offers(operation) }
   }
-  // The rooms never move, and a block that has been freed is never held again.
+  // The rooms never move, and a block that's no longer held is never held again.
   claim every method except [bytes, region] {
     identical(@root, old @root)
       and @places == old @places
@@ -90,6 +93,17 @@ pub unique type Allocator {
   }
   claim every method except [bytes, region] {
     every block: Block { not (old self).is_stale(block) or @is_stale(block) }
+  }
+  claim every method except [bytes, region] {
+    every block: Block {
+      not (old self).holds(block) or @holds(block) or @is_stale(block)
+    }
+  }
+  // Only a shrink hands out a block under a serial that has been used.
+  claim every method except [shrink, bytes, region] {
+    every block: Block {
+      block.serial > old @last_serial or (old self).holds(block) or not @holds(block)
+    }
   }
   claim every method except [allocate, bytes, region] { @table.history == old @table.history }
   // No call frees a block with damaged guards without saying so.
@@ -274,6 +288,75 @@ pub inline fn Allocator.free(edit self, block: Block) fails Fault {
   @suppliers[block.supplier].free(block.span())
 }
 
+// Gives back the end of a block, and returns the block that takes its place. The old one is no
+// longer held, unless the size is the same. One whose guards are damaged can't be made smaller,
+// since its new guard would hide the damage.
+pub fn Allocator.shrink(edit self, block: Block, size: Size) -> Block fails Fault {
+  claim never allocates
+  claim if not (old self).holds(block) {
+    fails :not_held
+  } else if size > block.size {
+    fails :cannot_grow
+  } else if size < block.size and (old self).is_damaged(block) {
+    fails :overrun(_)
+  } else {
+    succeeds
+  }
+
+  claim if fails or size == block.size { identical(self, old self) }
+
+  // It keeps its offset, its part and its age, and no other block comes or goes.
+  claim if succeeds { result == Block { ..block, size } }
+  claim if succeeds {
+    every other: Block {
+      @holds(other) == (other == result or (other != block and (old self).holds(other)))
+    }
+  }
+
+  claim @suppliers.size == old @suppliers.size and @memory.size == old @memory.size
+  claim every leaf, supplier in @suppliers {
+    leaf == block.supplier or identical(supplier, (old @suppliers)[leaf])
+  }
+
+  claim if succeeds {
+    @suppliers[block.supplier].counts_fell_by(block.size - size, (old @suppliers)[block.supplier])
+  }
+
+  // Its guards are whole, and the rear one has the only bytes that change.
+  claim if succeeds and size < block.size { @has_sound_guards(result) }
+  claim if succeeds {
+    every at, byte in @memory {
+      byte == (old @memory)[at] or 0 <= at - (block.offset + size) < @padding_of(block)
+    }
+  }
+
+  // So nothing that it keeps is touched, and nor is any other block, or that one's guards.
+  claim if succeeds { @has_same_bytes(old self, block.offset, block.offset + size) }
+  claim every other: Block {
+    if other != block and (old self).holds(other) {
+      @has_same_bytes(old self, @start_of(other), @end_of(other))
+    }
+  }
+
+  if not @holds(block) { fail :not_held }
+  if size > block.size { fail :cannot_grow }
+  if size == block.size { return block }
+  @check(block)
+
+  shrunk = block.with_size(size)
+  padding = @suppliers[block.supplier].padding()
+  proof block_is_in_its_room(self, block)
+  prove every other: Block {
+    if other != block and @holds(other) { @are_apart(block, other) }
+  } by {
+    blocks_are_apart(self, block, other)
+  }
+
+  @suppliers[block.supplier].shrink(block.span(), size)
+  if padding > 0 { write_guards(edit @memory, shrunk.span(), padding) }
+  shrunk
+}
+
 // Makes the checks that `free` does, without freeing the block.
 pub inline fn Allocator.check(self, block: Block) fails Fault {
   claim succeeds == (@holds(block) and @has_sound_guards(block))
@@ -286,7 +369,7 @@ pub inline fn Allocator.check(self, block: Block) fails Fault {
   }
 }
 
-// Whether this allocator has handed out the very same block, and it hasn't been freed.
+// Whether this allocator has handed out the very same block, and it hasn't been freed or shrunk.
 pub inline fn Allocator.holds(self, block: Block) -> Bool {
   block.owner == @id
     and @suppliers.get(block.supplier) is some(supplier)
@@ -326,6 +409,8 @@ fn Block.of(span: Span, supplier: u32, owner: u32) -> Block {
     owner,
   }
 }
+
+fn Block.with_size(self, size: Size) -> Block { Block { ..self, size } }
 
 fn Block.span(self) -> Span {
   Span { slot: @slot, serial: @serial, offset: @offset, size: @size }

@@ -101,6 +101,20 @@ internal inline fn Pool.free(edit self, span: Span) {
   @freed = proof_only(@freed + [span.slot])
 }
 
+// The span keeps its whole block.
+internal fn Pool.shrink(edit self, span: Span, size: Size) {
+  proved require @holds(span) and size <= span.size
+  claim @has_room_of(old self) and @most_held() == (old self).most_held()
+  claim every other: Span {
+    @holds(other) == (other == span.with_size(size) or (other != span and (old self).holds(other)))
+  }
+
+  claim @held_count() == (old self).held_count()
+  claim @held_bytes() == (old self).held_bytes() - (span.size - size)
+
+  @slots[span.slot].size_or_next = size
+}
+
 pub fn Pool.reset(edit self) {
   claim @has_room_of(old self) and @most_held() == (old self).most_held() and @is_unused()
 

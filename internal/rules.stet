@@ -133,9 +133,15 @@ spec fn Allocator.has_damage(self) -> Bool {
   any block: Block { @is_damaged(block) }
 }
 
-// A block that has been freed. Its serial is used up, so it can't be handed out again.
+spec fn Allocator.has_same_bytes(self, other: Allocator, start: Int, end: Int) -> Bool {
+  every at in start..end { @memory.get(at) == other.memory.get(at) }
+}
+
+// A block that has been freed or shrunk. Its serial is used up, so no request can give it again,
+// and it isn't held at a larger size, so no shrink can.
 spec fn Allocator.is_stale(self, block: Block) -> Bool {
-  block.serial <= @last_serial and not @holds(block)
+  block.serial <= @last_serial
+    and every size: Size { size < block.size or not @holds(block.with_size(size)) }
 }
 
 // Each room is inside the region, can give its blocks the alignment, and is apart from the others.

@@ -24,7 +24,7 @@ pub type Supplier {
   claim @stack.newest() <= @last_serial
   claim every span: Span {
     if @holds(span) {
-      span.serial <= @last_serial and @placed.sizes().has(span.size)
+      span.serial <= @last_serial and span.size <= @placed.sizes().high
     }
   }
   claim every method {
@@ -126,6 +126,26 @@ internal inline fn Supplier.free(edit self, span: Span) {
   @live_bytes -= span.size
 }
 
+internal fn Supplier.shrink(edit self, span: Span, size: Size) {
+  proved require @holds(span) and size <= span.size
+  claim every other: Span {
+    @holds(other) == (other == span.with_size(size) or (other != span and (old self).holds(other)))
+  }
+
+  claim @counts_fell_by(span.size - size, old self) and @last_serial == old @last_serial
+
+  proof counts_fit_in_room(self)
+  if @pool.has_slot(span.slot) {
+    @pool.shrink(span, size)
+  } else if @stack.has_slot(span.slot) {
+    @stack.shrink(span, size)
+  } else if edit @heap is some(heap) {
+    heap.shrink(span, size)
+  }
+
+  @live_bytes -= span.size - size
+}
+
 // Frees all of a stack's spans that are newer than a serial.
 internal fn Supplier.rewind(edit self, serial: Int) {
   proved require serial >= 0
@@ -208,6 +228,13 @@ pub spec fn Supplier.has_rewound(self, serial: Int, before: Supplier) -> Bool {
   @placed == before.placed and @last_serial == before.last_serial and every span: Span {
     @holds(span) == (span.serial <= serial and before.holds(span))
   }
+}
+
+// Whether it has this many fewer live bytes, and its other counts are as they were.
+pub spec fn Supplier.counts_fell_by(self, bytes: Int, before: Supplier) -> Bool {
+  @live_bytes == before.live_bytes - bytes
+    and @live_blocks == before.live_blocks
+    and @most_used() == before.most_used()
 }
 
 // The numbers that the pool, the stack and any heap keep for themselves are those of the leaf's
