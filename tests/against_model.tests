@@ -113,7 +113,7 @@ type Run {
   model: Model,
   image: List<u8>,  // What the region should hold.
   held: List<Held> = [],
-  freed: List<Block> = [],
+  freed: List<Block> = [],        // It also has the blocks from before each shrink.
   marks: List<(Mark, Int)> = [],  // Each has the last id before it.
   next_id: Int = 0,
 }
@@ -202,6 +202,39 @@ fn Run.free(edit self, index: Int) {
   @freed.push(block)
 }
 
+fn Run.shrink(edit self, index: Int, size: Size) {
+  Held { id, block, spot } = copy @held[index]
+  if size > block.size {
+    expect @allocator.shrink(block, size) fails :cannot_grow
+    return
+  }
+
+  if size == block.size {
+    expect @allocator.shrink(block, size) == block
+    return
+  }
+
+  for at in @damage(@held[index]) {
+    expect @allocator.shrink(block, size) fails :overrun(offset) and offset == at
+    @write(at, guard_byte)
+  }
+
+  shrunk = @allocator.shrink(block, size)
+  expect shrunk.offset == block.offset and shrunk.size == size
+  expect @allocator.supplier_of(shrunk) == spot.supplier and not @allocator.holds(block)
+  @model.shrink(id, size)
+  @image[block.offset + size..block.offset + size + spot.padding].fill(guard_byte)
+  @held[index].block = shrunk
+  @freed.push(block)
+}
+
+// The size is sometimes the same, or one too many.
+fn Run.shrink_any(edit self, edit rng: Rng) {
+  if @held.is_empty() { return }
+  index = rng.below(@held.size)
+  @shrink(index, rng.below(@held[index].block.size + 2))
+}
+
 fn Run.mark_or_rewind(edit self, edit rng: Rng) {
   if not @allocator.promises.operations.has(:rewind) { return }
   @marks.push((@allocator.mark(), @next_id))
@@ -242,7 +275,7 @@ fn Run.forget_after(edit self, last_id: Int) {
 }
 
 fn Run.step(edit self, scale: Scale, edit rng: Rng) {
-  match rng.below(26) {
+  match rng.below(31) {
     0..=4 => @allocate(pick(edit rng, scale.sizes) + rng.below(3) - 1)
     5..=9 => @allocate(rng.below(@allocator.promises.max_size + 2))
     10..=13 => if not @held.is_empty() { @free(rng.below(@held.size)) }
@@ -251,7 +284,11 @@ fn Run.step(edit self, scale: Scale, edit rng: Rng) {
     19 => if rng.below(5) == 0 { @reset() }
     20..=21 => @overrun(edit rng)
     22..=23 => if rng.choice(@model.limits()) is some(limit) { @allocate(limit + rng.below(2)) }
-    else => if rng.choice(@freed) is some(stale) { expect @allocator.free(stale) fails :not_held }
+    24..=28 => @shrink_any(edit rng)
+    else => if rng.choice(@freed) is some(stale) {
+      expect @allocator.shrink(stale, rng.below(stale.size + 2)) fails :not_held
+      expect @allocator.free(stale) fails :not_held
+    }
   }
 }
 
@@ -265,7 +302,7 @@ fn Run.compare(self) {
 fn compare_with_model(scale: Scale, seed: Int) {
   var rng = random.new(seed)
   var run = Run.new(scale, edit rng)
-  for _ in 0..150 {
+  for _ in 0..180 {
     run.step(scale, edit rng)
     run.compare()
   }
@@ -328,7 +365,7 @@ test "with another id, every block and mark is refused, and nothing changes" (se
   var rng = random.new(seed), twins_rng = random.new(seed)
   var run = Run.new(small, edit rng, id)
   var twin = Run.new(small, edit twins_rng, id ^ (u32(1) << each(0, 31)))
-  for _ in 0..40 {
+  for _ in 0..48 {
     run.step(small, edit rng)
     twin.step(small, edit twins_rng)
     for block in twin.held.map(held => held.block) + twin.freed {
@@ -336,6 +373,7 @@ test "with another id, every block and mark is refused, and nothing changes" (se
       expect run.allocator.check(block) fails :not_held
       expect run.allocator.bytes(block) fails :not_held
       expect run.allocator.supplier_of(block) fails :not_held
+      expect run.allocator.shrink(block, 0) fails :not_held
       expect run.allocator.free(block) fails :not_held
     }
 
@@ -357,11 +395,32 @@ test "a busy heap's blocks go where the model puts them" (seed: Int) {
     for _ in 0..12 {
       for _ in 0..rng.below(24) { run.allocate(rng.below(80)) }
       run.overrun(edit rng)
+      for _ in 0..rng.below(6) { run.shrink_any(edit rng) }
       for _ in 0..rng.below(run.held.size / 2 + 1) { run.free(rng.below(run.held.size)) }
       run.compare()
     }
 
     run.reset()
+  }
+
+  expect run.allocator.region() == run.image
+}
+
+// The random trees' stacks hold few blocks too. This one has holes under many of its own.
+test "a deep stack of shrunk blocks gives back what the model does" (seed: Int) {
+  var rng = random.new(seed)
+  inner = stack(:share(1), max_blocks: pick(edit rng, [12, 999]), name: "stack")
+  root = if rng.below(2) == 0 { inner } else { guard(inner, 4, "guarded") }
+  var run = Run.of(build(root, 2000, id: 1), root)
+  for _ in 0..30 {
+    for _ in 0..rng.below(8) { run.allocate(rng.below(120)) }
+    for _ in 0..rng.below(4) { run.shrink_any(edit rng) }
+    for _ in 0..rng.below(min(run.held.size, 6) + 1) {
+      run.free(if rng.below(2) == 0 { run.held.size - 1 } else { rng.below(run.held.size) })
+    }
+
+    if rng.below(4) == 0 { run.mark_or_rewind(edit rng) }
+    run.compare()
   }
 
   expect run.allocator.region() == run.image

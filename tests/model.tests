@@ -170,10 +170,18 @@ fn Model.serve(edit self, id: Int, size: Int, asked: Int) -> Spot? {
 }
 
 fn Model.push(edit self, id: Int, footprint: Int, padding: Int) -> Spot? {
-  used = @entries.sum(entry => entry.footprint)
-  if used + footprint > @room { return none }
-  start = @vacant.pop() else (@start + used)
+  if @used() + footprint > @room { return none }
+  start = @vacant.pop() else (@start + @used())
   @record(Entry { id, start, footprint }, padding)
+}
+
+// A stack uses all of its room up to the end of its highest entry.
+fn Model.used(self) -> Int {
+  if @rule is :stack(_, _) and @entries.last() is some(top) {
+    return top.start + top.footprint - @start
+  }
+
+  @entries.sum(entry => entry.footprint)
 }
 
 // Takes the low end of the smallest gap that fits, and of the lowest if several tie.
@@ -207,7 +215,7 @@ pub fn Model.gaps_of(self, name: Str) -> Gaps? {
 
 fn Model.record(edit self, new: Entry, padding: Int) -> Spot {
   @entries.push(new)
-  @high_water = max(@high_water, @entries.sum(entry => entry.footprint))
+  @high_water = max(@high_water, @used())
   alignment = @given_alignment else @alignment(padding)
   Spot { supplier: @name, offset: new.start + padding, padding, alignment }
 }
@@ -225,6 +233,22 @@ pub fn Model.free(edit self, id: Int) {
 
   if @rule is :heap(_, _) { @entries.retain(entry => not entry.is_freed) }
   while @entries.last()?.is_freed == true { _ = @entries.pop() }
+}
+
+// The block then takes what a request for the new size would, in the part that it's in.
+pub fn Model.shrink(edit self, id: Int, size: Int, guard_bytes: Int = 0) {
+  if not @asked_sizes.has(id) { return }
+  @asked_sizes[id] = size
+  width = if @rule is :guard(own) { own } else { 0 }
+  for edit child in @children { child.shrink(id, size, width + guard_bytes + width) }
+
+  if @rule is :stack(alignment, _) | :heap(alignment, _) {
+    for edit entry in @entries {
+      if entry.id == id {
+        entry.footprint = max(size + guard_bytes, 1).round_up(alignment)
+      }
+    }
+  }
 }
 
 // After a reset, a pool starts again from its first block.
