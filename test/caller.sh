@@ -21,7 +21,7 @@ fn main() {
     allocator.bytes(block).fill('x')
     allocator.check(block)
     Console.print(allocator.supplier_of(block))
-    allocator.free(block)
+    allocator.free(allocator.shrink(block, 0))
   }
 
   allocator.rewind(mark)

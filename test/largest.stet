@@ -76,6 +76,37 @@ fn resets_of_a_million_guarded_blocks(inner: Part) {
   }
 }
 
+// If a shrink's time grew with the block, or with the bytes that it gives back, this would take
+// many minutes.
+fn a_million_shrinks_of_a_5_gib_block(inner: Part) {
+  var allocator = build(guard(inner), 5 << 30, id: 1)
+  size = allocator.promises.max_size
+  for _ in 0..1_000_000 {
+    block = allocator.allocate(size) else panic("refused")
+    allocator.free(allocator.shrink(allocator.shrink(block, size - 1), 750))
+  }
+
+  used = allocator.usage()[0]
+  ensure(used.live_bytes == 0 and used.high_water == 5 << 30, "the block had the whole region")
+}
+
+// So it would if a shrink looked at the other blocks or gaps. The part is full and at its limit.
+fn shrinks_of_a_million_blocks(root: Part) {
+  var allocator = build(root, 48_000_000, id: 1)
+  var blocks = List.filled_by(1_000_000, _ => allocator.allocate(48) else panic("refused"))
+  for edit block in blocks { block = allocator.shrink(block, 1) }
+  ensure(allocator.usage()[0].live_bytes == 1_000_000, "each block has one byte left")
+  if allocator.gaps_of("heap #1") is some(gaps) {
+    ensure(
+      gaps == Gaps { free_bytes: 32_000_000, count: 1_000_000, largest: 32 },
+      "each left a gap",
+    )
+  }
+
+  for block in blocks[1..] { allocator.free(block) }
+  ensure(allocator.allocate(48_000_000 - 16)?.offset == 16, "the first block's end came back too")
+}
+
 // Every pool serves the smallest sizes, so this is the shape with the largest table.
 fn a_chain_of_2000_fallbacks() {
   var root = pool(16 * 2000, :bytes(16 * 2000), "2000")
@@ -103,5 +134,10 @@ fn main() {
   resets_of_a_million_guarded_blocks(stack(:share(1)))
   resets_of_a_million_guarded_blocks(pool(48, :share(1)))
   resets_of_a_million_guarded_blocks(heap(:share(1)))
+  a_million_shrinks_of_a_5_gib_block(stack(:share(1), max_blocks: 1))
+  a_million_shrinks_of_a_5_gib_block(pool(5 << 30, :share(1)))
+  a_million_shrinks_of_a_5_gib_block(heap(:share(1), max_blocks: 1))
+  shrinks_of_a_million_blocks(stack(:share(1), max_blocks: 1_000_000))
+  shrinks_of_a_million_blocks(heap(:share(1), max_blocks: 1_000_000))
   a_chain_of_2000_fallbacks()
 }
