@@ -151,8 +151,11 @@ internal fn Heap.shrink(edit self, span: Span, size: Size) {
   claim @used == old @used - @takes(span.size) + @takes(size)
 
   if span.slot >= @slots.size { panic("a span that's held has a slot") }
+  prove @takes(size) <= @takes(span.size)
+  prove @takes(span.size) == @tiling.runs[span.slot].size()
   kept = Size.of(bytes_taken(size, @padding, @alignment)) else panic("a span fits in its room")
   @tiling.shorten(span.slot, kept)
+  proof runs_fit_in_room(@tiling)
   @slots[span.slot].size_or_next = size
   @used = Size.of(@used - bytes_taken(span.size, @padding, @alignment) + kept)
     else panic("a span that's held is counted as used")
