@@ -345,7 +345,6 @@ pub fn Allocator.shrink(edit self, block: Block, size: Size) -> Block fails Faul
 
   shrunk = block.with_size(size)
   padding = @suppliers[block.supplier].padding()
-  proof block_is_in_its_room(self, block)
   prove every other: Block {
     if other != block and @holds(other) { @are_apart(block, other) }
   } by {
