@@ -65,6 +65,7 @@ A block in a heap takes its size and its guards, rounded up to the heap's alignm
 |-|-|
 | `allocate(size)` | Returns a `Block`, which has an `offset` and a `size`, or none if every part refuses. |
 | `free(block)` | Returns the block to its part. It fails with a `Fault` if the block isn't held or its guards are damaged. |
+| `shrink(block, size)` | Gives back the end of the block, and returns the block with the new size. Use that one from then on. See Shrinking, below. |
 | `check(block)`, `holds(block)` | Make `free`'s checks, or just the first of them, without freeing. |
 | `bytes(block)` | The block's bytes, to read or change in place. It fails if the block isn't held. |
 | `region()` | The whole region, for code that works with offsets. A write here can overrun a block. |
@@ -73,6 +74,36 @@ A block in a heap takes its size and its guards, rounded up to the heap's alignm
 | `reset()` | Frees every block, and changes no byte. If one of them had a damaged guard, it then fails with `:overrun` and the lowest offset of any such guard byte. It's the only call that changes something when it fails. |
 | `usage()`, `usage_of(name)`, `report()` | Each part's allocations, refusals, frees, live blocks and bytes, high water and capacity. |
 | `gaps_of(name)` | A heap's `Gaps`: its `free_bytes`, the `count` of its gaps and the size of the `largest`, which is 0 if it has none. It's none for any other name. |
+
+### Shrinking
+
+If you don't know a message's length until you've read it, ask for the most that it could be, and then give back the rest.
+
+```stet
+import local/allockit { build, heap }
+
+fn main() {
+  var allocator = build(heap(:share(1)), 1 << 20, id: 1)
+  buffer = allocator.allocate(16 << 10) else panic("the heap is full")
+  allocator.bytes(buffer)[..5].copy_from("hello")
+  message = allocator.shrink(buffer, 5)
+  Console.print(allocator.bytes(message).utf8_lossy())
+}
+```
+
+The new size can be anything from 0 up to the present one, in any tree, even if the part is full or at its limit on blocks. The block keeps its offset, its first bytes and its part, even if a splitter would send the new size elsewhere. If it has guards, the rear one is written at its new end. It then takes what a request for the new size would take in that part.
+
+| In | The rest |
+|-|-|
+| A heap | Is free at once, and joins any gap above it. |
+| A stack | Comes back at once if it's the highest held block, and otherwise once those above it are freed. |
+| A pool | Doesn't come back until the block is freed. |
+
+Live bytes fall by the difference, in its part and those above it, and no other usage count changes. For a rewind, the block is as old as it was before.
+
+The same size returns the same block, and changes nothing. After a shrink to a smaller size, **the old `Block` and any copies of it are no longer held,** and are refused just as a freed one is.
+
+A shrink that fails changes nothing. It fails with `:not_held` if the block isn't held, and with `:cannot_grow` if the size is larger than the block's. For a smaller size, it fails with `:overrun` if the block's guards are damaged, since the new guard would hide that.
 
 ## Ids
 
@@ -124,6 +155,8 @@ A heap keeps its gaps in a balanced tree, so a request or a free takes a time th
 
 With up to half a million gaps, a request or a free alone takes about 1 µs.
 
+A shrink takes about as long as a free, whatever the block's size. With 1,024 live blocks, it took about 8 ns in a stack or a pool and 140 ns in a heap, where the frees that followed took 6 and 400 ns.
+
 A reset visits each stack, pool and heap. It clears a heap's gaps, and checks the held blocks that have guards, in a time that grows with the blocks handed out since the last reset, and not with the region's size.
 
 A stack that's the tree's first part is asked before any lookup, and guards of the default width are the quickest to write and check.
@@ -137,15 +170,16 @@ These hold for every tree, after any calls.
 - **Building.** `build` rejects any tree that has a stack, a pool, a heap or guards that can't deliver the declared alignment, and promises a multiple of it. It promises just the operations that the table above gives, and never less than the declared operations or `max_size`. The rooms lie inside the region, don't overlap and never move.
 - **Who serves a request.** `allocate` uses the part that a walk of your tree would (`Part.walk` in internal/tree.stet). So a fallback serves a request only if its first choice can't, and a request is refused only if no part that it could reach can serve it.
 - **When a part refuses.** A pool refuses only if the size and its guards don't fit in a block, or all its blocks are held. A stack refuses only if they don't fit above its highest held block, or it has `max_blocks` blocks, counting freed ones below that. A heap refuses only if they fit in no gap once they're rounded up to its alignment, or it holds `max_blocks` blocks.
-- **A heap's gaps.** Each byte of a heap's room is taken by exactly one held block or lies in exactly one gap, so a heap that holds no block is one gap. A new block starts at the low end of the smallest gap that fits, and of the lowest if several tie. `gaps_of` answers just for a heap's name, and gives the total, the number and the largest size of that heap's gaps. The tree of gaps stays balanced, with a height of at most 1 + 2 log₂(gaps + 1). A heap's bookkeeping never panics in a request, a free or a reset, unless the call stack runs out.
+- **A heap's gaps.** Each byte of a heap's room is taken by exactly one held block or lies in exactly one gap, so a heap that holds no block is one gap. A new block starts at the low end of the smallest gap that fits, and of the lowest if several tie. `gaps_of` answers just for a heap's name, and gives the total, the number and the largest size of that heap's gaps. The tree of gaps stays balanced, with a height of at most 1 + 2 log₂(gaps + 1). A heap's bookkeeping never panics in a request, a shrink, a free or a reset, unless the call stack runs out.
 - **Where a block is.** A new block has the size that was asked for, and `supplier_of` gives the name of the part that supplied it, if you named that part. Every held block has the promised alignment, and also the one that its own stack, pool or heap has inside any guards. If you gave that part an alignment, it has that one, whatever the guards. With its guards, it lies in that part's room, and shares no byte with another held block or its guards. `bytes` gives just its own bytes.
 - **Guards.** `allocate` writes the whole of a block's guards, at any width, and no other byte.
 - **Freeing.** `free` and `check` succeed exactly when the block is held and its guards are intact. After a `free`, the part that supplied the block has one fewer, and no other stack, pool, heap, block or byte changes. A block that has been freed is never held again.
+- **Shrinking.** `shrink` succeeds exactly when the block is held, the size is no larger, and either the size is the same or the guards are intact. Otherwise it fails with the `Fault` given above, and changes nothing. The block that it returns differs only in its size, and takes the old one's place. If it's smaller, its guards are whole and the old one is never held again. Only the bytes of its new rear guard can change, so those that it keeps don't, and nor does any other block or its guards. Its part's live bytes fall by the difference, and no other count changes. Like any held block, it takes just its size and its guards of a heap, rounded up, and a stack's spare room starts at the first aligned place above its highest held block.
 - **Ids.** A block or a mark carries the id that its allocator was given. One with a different id is never held or rewound to.
 - **Rewinding.** `rewind` succeeds exactly when it's promised, the mark has this allocator's id, and the held blocks from after the mark have intact guards. It frees those blocks, and keeps all the others. A `free` or a `rewind` that fails changes nothing.
 - **Resetting.** No block is held after a `reset`, and no byte changes. It fails, with an overrun, exactly when a block that was held had a damaged guard. So no call frees such a block without saying so.
 - **Usage.** Each part's allocations and refusals count the requests that reached it and that it did or didn't serve. Its live blocks and bytes are those that it holds, and its frees are the rest of its allocations. Its high water adds up the most that each of its stacks, pools and heaps has used, and its capacity adds up their rooms.
-- `allocate`, `free`, `rewind` and `reset` never ask the system for memory.
+- `allocate`, `shrink`, `free`, `rewind` and `reset` never ask the system for memory.
 - No index is out of range and no sum overflows, apart from what's listed below. The line `must only panic explicitly` in demo/main.stet asks for that proof.
 
 ## Where the proofs stop
@@ -158,12 +192,12 @@ They're about calls that return, and don't show that a call ends or that `build`
 
 ## What's only tested
 
-Random trees and calls are compared with a plain allocator that walks the tree (tests/). The trees have fixed rooms and shares, and sizes on both sides of 4,096, where the table changes from a lookup to a search. Small copies of bench/server.stet's two loads are compared too, and so is a heap with dozens of blocks.
+Random trees and calls are compared with a plain allocator that walks the tree (tests/). The trees have fixed rooms and shares, and sizes on both sides of 4,096, where the table changes from a lookup to a search. Small copies of bench/server.stet's two loads are compared too, and so are a heap and a stack with dozens of blocks, some of them shrunk.
 
 That's the only check that `build` accepts just the trees that fit, meet their needs, keep their given alignments and have no gap or idle part, that each room has the size and the place that it should, that `max_size` is right, that no higher alignment could be promised, that a pool reuses the block that was freed last, that an overrun names the right byte, which for a reset is the lowest, and that each part has the right name, kind and depth in the usage.
 
 Examples test which `Misfit` or `Fault` is given, and the text of `report`.
 
-No claim is about time. test/largest.stet runs a heap with half a million gaps, and a million resets of a large region, which would take many minutes if their times grew faster than they should.
+No claim is about time. test/largest.stet runs a heap with half a million gaps, a million resets of a large region, and shrinks of a million blocks and of one of 5 GiB, which would take many minutes if their times grew faster than they should.
 
 test/no_id.sh checks that a program that gives no id doesn't compile. test/caller.sh checks that a program with `must only panic explicitly` is told of no unproved guard, and has none of these proofs to repeat. `stet add` still counts the guards that only the claims rule out.
