@@ -165,20 +165,22 @@ bench/server.stet times two larger loads, including the work of drawing their si
 
 ## What's proved
 
-These hold for every tree, after any calls.
+These hold for every tree, after any calls. The proofs begin once the tree is made, so it's only tested that `stack`, `pool`, `heap`, `split`, `fallback` and `guard` make the part that you asked for, with the right defaults, and that `build` passes on your tree, region size and id unchanged.
 
-- **Building.** `build` rejects any tree that has a stack, a pool, a heap or guards that can't deliver the declared alignment, and promises a multiple of it. It promises just the operations that the table above gives, and never less than the declared operations or `max_size`. The rooms lie inside the region, don't overlap and never move.
+- **Building.** `build` rejects any tree that has a stack, a pool, a heap or guards that can't deliver the declared alignment, and promises a multiple of it. It promises just the operations that the table above gives, and never less than the declared operations or `max_size`. That it can really serve every size up to `max_size` is only tested. The rooms lie inside the region, don't overlap and never move.
 - **Who serves a request.** `allocate` uses the part that a walk of your tree would (`Part.walk` in internal/tree.stet). So a fallback serves a request only if its first choice can't, and a request is refused only if no part that it could reach can serve it.
 - **When a part refuses.** A pool refuses only if the size and its guards don't fit in a block, or all its blocks are held. A stack refuses only if they don't fit above its highest held block, or it has `max_blocks` blocks, counting freed ones below that. A heap refuses only if they fit in no gap once they're rounded up to its alignment, or it holds `max_blocks` blocks.
-- **A heap's gaps.** Each byte of a heap's room is taken by exactly one held block or lies in exactly one gap, so a heap that holds no block is one gap. A new block starts at the low end of the smallest gap that fits, and of the lowest if several tie. `gaps_of` answers just for a heap's name, and gives the total, the number and the largest size of that heap's gaps. The tree of gaps stays balanced, with a height of at most 1 + 2 log₂(gaps + 1). A heap's bookkeeping never panics in a request, a shrink, a free or a reset, unless the call stack runs out.
-- **Where a block is.** A new block has the size that was asked for, and `supplier_of` gives the name of the part that supplied it, if you named that part. Every held block has the promised alignment, and also the one that its own stack, pool or heap has inside any guards. If you gave that part an alignment, it has that one, whatever the guards. With its guards, it lies in that part's room, and shares no byte with another held block or its guards. `bytes` gives just its own bytes.
+- **A heap's gaps.** Each byte of a heap's room is taken by exactly one held block or lies in exactly one gap, so a heap that holds no block is one gap. A new block starts at the low end of the smallest gap that fits, and of the lowest if several tie. `gaps_of` answers just for a heap's name, and gives the total, the number and the largest size of that heap's gaps. The tree of gaps stays balanced, with a height of at most 1 + 2 log₂(gaps + 1). Updating a heap's bookkeeping never panics, unless the call stack runs out.
+- **Where a block is.** A new block has the size that was asked for, and `supplier_of` gives the name of the part that supplied it, if you named that part. Every held block has the promised alignment. It also has the alignment of its own stack, pool or heap. Guards can lower that one, but not if you gave it. With its guards, a block lies in that part's room, and shares no byte with another held block or its guards. `bytes` gives just its own bytes.
 - **Guards.** `allocate` writes the whole of a block's guards, at any width, and no other byte.
-- **Freeing.** `free` and `check` succeed exactly when the block is held and its guards are intact. After a `free`, the part that supplied the block has one fewer, and no other stack, pool, heap, block or byte changes. A block that has been freed is never held again.
-- **Shrinking.** `shrink` succeeds exactly when the block is held, the size is no larger, and either the size is the same or the guards are intact. Otherwise it fails with the `Fault` given above, and changes nothing. The block that it returns differs only in its size, and takes the old one's place. If it's smaller, its guards are whole and the old one is never held again. Only the bytes of its new rear guard can change, so those that it keeps don't, and nor does any other block or its guards. Its part's live bytes fall by the difference, and no other count changes. Like any held block, it takes just its size and its guards of a heap, rounded up, and a stack's spare room starts at the first aligned place above its highest held block.
-- **Ids.** A block or a mark carries the id that its allocator was given. One with a different id is never held or rewound to.
+- **Freeing.** `free` and `check` succeed exactly when the block is held and its guards are intact. A `free` returns the block to the part that supplied it, and changes no other stack, pool, heap or block, and no byte. A block that has been freed is never held again.
+- **When a shrink fails.** It fails in just the three cases given under Shrinking, with the `Fault` given there, and changes nothing.
+- **A shrunk block.** It keeps its offset, its part and its age. If it's smaller, its guards are whole, and the old `Block` is never held again. Only the bytes of its new rear guard can change, so the bytes that it keeps, the other blocks and their guards are untouched.
+- **What a shrink gives back.** In a heap, the block takes just what a new one of that size would. A stack's spare room always starts at the first aligned place above its highest held block. Live bytes fall by the difference, in the block's part and those above it, and no other usage count changes.
+- **Ids.** A block or a mark carries its allocator's id. One with a different id is never held or rewound to.
 - **Rewinding.** `rewind` succeeds exactly when it's promised, the mark has this allocator's id, and the held blocks from after the mark have intact guards. It frees those blocks, and keeps all the others. A `free` or a `rewind` that fails changes nothing.
 - **Resetting.** No block is held after a `reset`, and no byte changes. It fails, with an overrun, exactly when a block that was held had a damaged guard. So no call frees such a block without saying so.
-- **Usage.** Each part's allocations and refusals count the requests that reached it and that it did or didn't serve. Its live blocks and bytes are those that it holds, and its frees are the rest of its allocations. Its high water adds up the most that each of its stacks, pools and heaps has used, and its capacity adds up their rooms.
+- **Usage.** A part's allocations are the requests that it served, and its refusals are the others that reached it. Its live blocks and bytes are those that it holds, and its frees are the rest of its allocations. Its high water adds up the most that each of its stacks, pools and heaps has used, and its capacity adds up their rooms.
 - `allocate`, `shrink`, `free`, `rewind` and `reset` never ask the system for memory.
 - No index is out of range and no sum overflows, apart from what's listed below. The line `must only panic explicitly` in demo/main.stet asks for that proof.
 
@@ -189,14 +191,21 @@ They're about calls that return, and don't show that a call ends or that `build`
 - A count passes 2^63, `build` runs out of memory, or a call runs out of stack.
 - A tree has 2^31 stacks, pools and heaps, or its table has 2^32 routes.
 - A held block or its guards are outside the region, the table lacks a route or its first leaf, or a share is more than the total. Only a bug here could cause those.
+- A heap's bookkeeping is out of range when `build` sets it up, or a reset searches it for damaged guards. That too would take a bug here.
 
 ## What's only tested
 
 Random trees and calls are compared with a plain allocator that walks the tree (tests/). The trees have fixed rooms and shares, and sizes on both sides of 4,096, where the table changes from a lookup to a search. Small copies of bench/server.stet's two loads are compared too, and so are a heap and a stack with dozens of blocks, some of them shrunk.
 
-That's the only check that `build` accepts just the trees that fit, meet their needs, keep their given alignments and have no gap or idle part, that each room has the size and the place that it should, that `max_size` is right, that no higher alignment could be promised, that a pool reuses the block that was freed last, that an overrun names the right byte, which for a reset is the lowest, and that each part has the right name, kind and depth in the usage.
+That's the only check of these:
 
-Examples test which `Misfit` or `Fault` is given, and the text of `report`.
+- `build` accepts just the trees that fit, meet their needs, keep their given alignments, and have no gap in the sizes and no part that's never used.
+- Each room has the size and the place that it should, `max_size` is right, and no higher alignment could be promised.
+- A pool reuses the block that was freed last.
+- An overrun names the right byte, which for a reset is the lowest.
+- Each part has the right name, kind and depth in the usage.
+
+Examples test which `Misfit` or `Fault` is given, that two parts can't share a name, and the text of `report`.
 
 No claim is about time. test/largest.stet runs a heap with half a million gaps, a million resets of a large region, and shrinks of a million blocks and of one of 5 GiB, which would take many minutes if their times grew faster than they should.
 
