@@ -1,6 +1,6 @@
 // Builds allocators, takes 16 bytes from each, and prints the peak resident memory in KiB. It needs
 // Linux. slow/memory.sh runs it.
-import allockit { Allocator, Part, build, heap, pool, stack }
+import allockit { Allocator, Part, build, fallback, heap, pool, stack }
 import io
 
 fn number(text: Str) -> Size {
@@ -23,14 +23,22 @@ fn peak_kib() -> Size {
   number(line.words().get(1) else panic("the peak has no number"))
 }
 
+// The program ends up with `alive` allocators. Each build after those replaces one of them.
 fn main() {
-  [kind, room, count] = Env.args() else panic("usage: idle KIND ROOM COUNT")
-  var allocators = List<Allocator>()
-  for id in 0..number(count) {
-    var allocator = build(leaf(kind), number(room), id: u32(id))
+  [kind, room, leaves, alive, builds] =
+    Env.args() else panic("usage: idle KIND ROOM LEAVES ALIVE BUILDS")
+  var root = leaf(kind), allocators = List<Allocator>()
+  for _ in 1..number(leaves) { root = fallback(root, leaf(kind)) }
+
+  for id in 0..number(builds) {
+    var allocator = build(root, number(leaves) * number(room), id: u32(id))
     block = allocator.allocate(16) else panic("refused")
     allocator.bytes(block).fill(1)
-    allocators.push(allocator)
+    if id < number(alive) {
+      allocators.push(allocator)
+    } else {
+      allocators[id % allocators.size] = allocator
+    }
   }
 
   Console.print("{peak_kib()} KiB for {allocators.size}")

@@ -15,6 +15,23 @@ check() {
   echo "$verdict: $* took $peak KiB, for a budget of $budget"
 }
 
-# Only the pages that get used take up memory, so this is plenty.
-for kind in heap stack pool limited-heap; do check 97656 $kind 1048576 1000; done
+# What README.md says to budget for one leaf, in bytes. Only the pages that get used take up memory,
+# so this is plenty.
+budget_for() { echo 65536; }
+
+for kind in heap stack pool limited-heap; do
+  check 97656 $kind 1048576 1 1000 1000
+
+  # The rooms lie on both sides of each size at which the runtime treats a list differently.
+  for room in 256 5000 33000 140000 1048576; do
+    each=$(budget_for $kind $room)
+    for count in 50 600; do
+      budget=$((1024 + count * each / 1024))
+      check $budget $kind $room 1 $count $count
+      check $budget $kind $room $count 1 1
+      check $((budget + each / 1024)) $kind $room 1 $count $((4 * count))
+    done
+  done
+done
+
 exit $status
