@@ -111,7 +111,7 @@ A shrink that fails changes nothing. It fails with `:not_held` if the block isn'
 
 Two that are given the same id may still confuse them. They accept all of each other's marks, and any block that both have handed out, as their first blocks often are. A `free` or a `rewind` on the wrong one then frees that one's own blocks, with no error.
 
-So a program that builds an allocator for each connection should take all its ids from one counter, kept by the code that accepts the connections. Don't use a socket's number or a place in a table, since those are used again while an old connection's blocks may still be around.
+So a program that builds an allocator for each connection should take all its ids from one counter, kept by the code that accepts the connections. Don't use a socket's number or a place in a table, since those are used again while an old connection's blocks may still be around. Before you choose that design, see [Memory](#memory): each allocator can take up several times its region, even while it's idle.
 
 ```stet
 import local/allockit { Allocator, build, stack }
@@ -133,7 +133,42 @@ That lasts for 2^32 - 1 connections. A program that could have more should use a
 
 ## Costs
 
-The bookkeeping is beside the region, and is reserved by `build`. It's 16 bytes for each of a pool's blocks, 24 for each block that a stack could hold, and 72 for each that a heap could. That's four and a half times the room of a heap with an alignment of 16 and no guards, though only the pages that get used take up memory. For a large stack or heap, or one with a small alignment, limit it with `max_blocks: n`. A stack of 2 GiB with an alignment of 1 reserves 48 GiB otherwise, and `build` panics if the system refuses. The table can grow with the square of the number of parts, and takes about 32 MB for a chain of 2,000 fallbacks. So can the time that `build` and `usage` take, which together is about 0.1 s for 4,096 pools and 5 s for 32,768.
+### Memory
+
+The bookkeeping is beside the region, and is reserved by `build`. It's 16 bytes for each of a pool's blocks, 24 for each block that a stack could hold, and 72 for each that a heap could. That's four and a half times the room of a heap with an alignment of 16 and no guards. For a large stack or heap, or one with a small alignment, limit it with `max_blocks: n`. A stack of 2 GiB with an alignment of 1 reserves 48 GiB otherwise, and `build` panics if the system refuses. The table can grow with the square of the number of parts, and takes about 32 MB for a chain of 2,000 fallbacks.
+
+**Unused bytes often take up memory too.** The region is one list of zeros, a stack's or a pool's bookkeeping is another, and a heap's is three, of 16, 16 and 40 bytes a block. Stet's runtime decides whether to clear a list at once, and on Linux it goes by the list's size:
+
+| A list of | Its unused bytes take up memory |
+|-|-|
+| Under 128 KiB | From the start |
+| 128 KiB to under 32 MiB | Once the program has 256 such lists, counting your own, or has dropped some |
+| 32 MiB or more | Never, apart from the rest of each page that's used |
+
+So 50 idle heaps of 1 MiB take 2 MB, but with four such lists each, 100 take 70 MB and 200 take 470 MB.
+
+**Budget all that an allocator reserves,** for each one that's alive at a time. That's its region and its bookkeeping, 2 KiB for each part, and up to 16 KiB for looking up sizes, besides the table of a long chain. The peaks that were measured were at most 5% over that. The rule is the same for one allocator with many parts. If a program has a thousand or more lists of about 1 MiB and never drops one, take 400 of them off the budget, since the runtime spares about that many.
+
+These are for 1,000 allocators, each with a region of 1 MiB and one block of 16 bytes.
+
+| The allocator | Budget for each | Budget if they come and go | They took | Budget if none is dropped | They took |
+|-|-|-|-|-|-|
+| A heap | 5,650 KiB | 5.4 GiB | 5.4 GiB | 4.9 GiB | 4.6 GiB |
+| A stack | 2,578 KiB | 2.5 GiB | 2.5 GiB | 2.0 GiB | 1.9 GiB |
+| A pool of 16 | 2,066 KiB | 2.0 GiB | 2.0 GiB | 1.6 GiB | 1.5 GiB |
+| A heap with `max_blocks: 1024` | 1,114 KiB | 1.1 GiB | 1.1 GiB | 0.67 GiB | 0.68 GiB |
+
+To lower that:
+
+- Give each stack and heap a `max_blocks`, as the last row does. A higher alignment, or larger blocks in a pool, means less bookkeeping too.
+- Make the region no larger than it needs to be. 1,000 heaps of 64 KiB take 0.36 GiB.
+- Share one large allocator, whose lists are 32 MiB or more. An idle heap of 1 GiB takes under 1 MB.
+
+In a program that uses tasks, such as a server, a list of 1 MiB or more is spared however many there are, and the 1,000 heaps that were kept took 38 MiB. Budget the whole there too, since the limits on a task's and the process's memory count all that's reserved.
+
+### Time
+
+The time that `build` and `usage` take can grow with the square of the number of parts, and together is about 0.1 s for 4,096 pools and 5 s for 32,768.
 
 bench/main.stet gave these best times for an allocation and its free, with random sizes up to 224 bytes, on a Xeon server.
 
@@ -208,5 +243,7 @@ That's the only check of these:
 Examples test which `Misfit` or `Fault` is given, that two parts can't share a name, and the text of `report`.
 
 No claim is about time. test/largest.stet runs a heap with half a million gaps, a million resets of a large region, and shrinks of a million blocks and of one of 5 GiB, which would take many minutes if their times grew faster than they should.
+
+Nor is any about how much memory is used. slow/memory.sh, which is run by hand, checks the budgets under Memory against the peaks of programs without tasks.
 
 test/no_id.sh checks that a program that gives no id doesn't compile. test/caller.sh checks that a program with `must only panic explicitly` is told of no unproved guard, and has none of these proofs to repeat. `stet add` still counts the guards that only the claims rule out.

@@ -11,7 +11,7 @@ const nowhere = Size.largest()
 
 type Node { gap: Run, left: Size, right: Size, height: u8 }
 
-// It's all zeros, so that the nodes that are never used cost no memory.
+// It's all zeros, so that the runtime can leave a large list of them untouched.
 const unused = Node { gap: Run { start: 0, end: 0 }, left: 0, right: 0, height: 0 }
 
 pub type GapIndex {

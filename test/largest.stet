@@ -6,7 +6,7 @@ fn ensure(condition: Bool, what: Str) {
   if not condition { panic("expected that {what}") }
 }
 
-// Pages that are never written cost no memory.
+// In a list this large, pages that are never written cost no memory.
 fn offsets_beyond_4_gib() {
   root = fallback(pool(1 << 30, :bytes(4 << 30)), guard(stack(:share(1), max_blocks: 8)))
   var allocator = build(root, (4 << 30) + 4096, Needs { alignment: 16 }, id: 1)
