@@ -150,3 +150,18 @@ test "an overrun is caught at the new end, and not at the old one" {
   expect allocator.free(block) fails :overrun(at) and at == block.offset + 16
   expect allocator.reset() fails :overrun(at) and at == block.offset + 16
 }
+
+test "the error for the block from before a shrink says that it may have been replaced" {
+  text = "the block was freed already, was replaced by a shrunk one, or came from another allocator"
+  var allocator = build(heap(:share(1)), 256, id: 1)
+  stale = must_allocate(edit allocator, 100)
+  shrunk = allocator.shrink(stale, 10)
+  expect allocator.free(stale) fails fault and fault == :not_held and "{fault}" == text
+  expect allocator.check(stale) fails fault and fault == :not_held and "{fault}" == text
+  expect allocator.shrink(stale, 5) fails fault and fault == :not_held and "{fault}" == text
+
+  used = must_count(allocator, "heap #1")
+  expect (used.live_blocks, used.live_bytes) == (1, 10)
+  allocator.free(shrunk)
+  expect allocator.free(shrunk) fails fault and fault == :not_held and "{fault}" == text
+}
