@@ -1,7 +1,7 @@
 // Runs random trees and random calls through both the package and the model.
 import allockit {
-  Allocator, Block, Mark, Needs, Operation, Part, Promises, Room, build, fallback, guard, heap,
-  pool, split, stack,
+  Allocator, Block, Fault, Mark, Needs, Operation, Part, Promises, Room, build, fallback, guard,
+  heap, pool, split, stack,
 }
 import random { Rng }
 import ./model { Model, Spot }
@@ -108,12 +108,15 @@ const guard_byte: u8 = 0xfd
 
 type Held { id: Int, block: Block, spot: Spot }
 
+// A block that's no longer held, and the words that say why.
+type Stale { block: Block, reason: Text }
+
 type Run {
   allocator: Allocator,
   model: Model,
   image: List<u8>,  // What the region should hold.
   held: List<Held> = [],
-  freed: List<Block> = [],        // It also has the blocks from before each shrink.
+  stale: List<Stale> = [],
   marks: List<(Mark, Int)> = [],  // Each has the last id before it.
   next_id: Int = 0,
 }
@@ -199,7 +202,7 @@ fn Run.free(edit self, index: Int) {
   expect @allocator.bytes(block).all(byte => byte == u8.wrap(id))
   @allocator.free(block)
   @model.free(id)
-  @freed.push(block)
+  @stale.push(Stale { block, reason: "freed already" })
 }
 
 fn Run.shrink(edit self, index: Int, size: Size) {
@@ -225,7 +228,7 @@ fn Run.shrink(edit self, index: Int, size: Size) {
   @model.shrink(id, size)
   @image[block.offset + size..block.offset + size + spot.padding].fill(guard_byte)
   @held[index].block = shrunk
-  @freed.push(block)
+  @stale.push(Stale { block, reason: "replaced by a shrunk one" })
 }
 
 // The size is sometimes the same, or one too many.
@@ -268,10 +271,24 @@ fn Run.forget_after(edit self, last_id: Int) {
   for gone in @held.filter(held => held.id > last_id) {
     expect not @allocator.holds(gone.block)
     @model.free(gone.id)
-    @freed.push(gone.block)
+    @stale.push(Stale { block: gone.block, reason: "freed already" })
   }
 
   @held.retain(held => held.id <= last_id)
+}
+
+// Every call refuses the block, with a text that has the true reason.
+fn Run.expect_refused(edit self, block: Block, shrunk_size: Size, reason: Str) {
+  expect not @allocator.holds(block)
+  expect @allocator.check(block) fails fault and is_not_held(fault, reason)
+  expect @allocator.bytes(block) fails fault and is_not_held(fault, reason)
+  expect @allocator.supplier_of(block) fails fault and is_not_held(fault, reason)
+  expect @allocator.shrink(block, shrunk_size) fails fault and is_not_held(fault, reason)
+  expect @allocator.free(block) fails fault and is_not_held(fault, reason)
+}
+
+fn is_not_held(fault: Fault, reason: Str) -> Bool {
+  fault == :not_held and "{fault}".contains(reason)
 }
 
 fn Run.step(edit self, scale: Scale, edit rng: Rng) {
@@ -285,9 +302,8 @@ fn Run.step(edit self, scale: Scale, edit rng: Rng) {
     20..=21 => @overrun(edit rng)
     22..=23 => if rng.choice(@model.limits()) is some(limit) { @allocate(limit + rng.below(2)) }
     24..=28 => @shrink_any(edit rng)
-    else => if rng.choice(@freed) is some(stale) {
-      expect @allocator.shrink(stale, rng.below(stale.size + 2)) fails :not_held
-      expect @allocator.free(stale) fails :not_held
+    else => if rng.choice(@stale) is some(stale) {
+      @expect_refused(stale.block, rng.below(stale.block.size + 2), stale.reason)
     }
   }
 }
@@ -368,13 +384,8 @@ test "with another id, every block and mark is refused, and nothing changes" (se
   for _ in 0..48 {
     run.step(small, edit rng)
     twin.step(small, edit twins_rng)
-    for block in twin.held.map(held => held.block) + twin.freed {
-      expect not run.allocator.holds(block)
-      expect run.allocator.check(block) fails :not_held
-      expect run.allocator.bytes(block) fails :not_held
-      expect run.allocator.supplier_of(block) fails :not_held
-      expect run.allocator.shrink(block, 0) fails :not_held
-      expect run.allocator.free(block) fails :not_held
+    for block in twin.held.map(held => held.block) + twin.stale.map(stale => stale.block) {
+      run.expect_refused(block, 0, "came from another allocator")
     }
 
     for (mark, _) in twin.marks { expect run.allocator.rewind(mark) fails :foreign_mark }
