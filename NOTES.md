@@ -1,8 +1,7 @@
 # Notes
 
 ## Open questions about the spec
-- Should a block with damaged guards shrink? The ticket doesn't say, but the new rear guard would hide the damage, against rule 6. So a smaller size fails as `free` does, and changes nothing. The same size still returns the same block, and leaves the damage to be found.
-- Should the `Block` from before a shrink still work? Its size would reach into bytes that were given back, against rule 1. So it's refused like a freed one, unless the size was the same.
+None.
 
 ## Rules that must always hold
 1. No two blocks that I hold share a byte, and each lies in the room of the part that supplied it.
@@ -28,6 +27,8 @@
 - A request for 0 bytes gets a block with an offset of its own, so it uses up space too.
 - The region starts as zeros, and a block's bytes aren't cleared when it's allocated, shrunk or freed.
 - A block that's shrunk to 0 bytes is still held, and takes what a request for 0 would.
+- A block with damaged guards can't be shrunk to a smaller size, since the new rear guard would hide the damage. That fails as `free` does, and changes nothing. The same size returns the same block, and leaves the damage to be found.
+- The `Block` from before a shrink is refused like a freed one, unless the size was the same. From every call, the text for a block that isn't held is "the block was freed already, was replaced by a shrunk one, or came from another allocator".
 - A shrink of a block that isn't held fails for that reason, whatever the size. A larger size fails for that reason, whatever the guards.
 - A pool reuses the block that was freed last.
 - A heap's free bytes count its gaps in full, so a request needs room in one for its guards and its rounding too.

@@ -48,7 +48,8 @@ pub type Fault =
 Fault is Shown {
   fn text(self) -> Text {
     match self {
-      :not_held => "the block was freed already, or came from another allocator"
+      :not_held =>
+        "the block was freed already, was replaced by a shrunk one, or came from another allocator"
       :overrun(offset) => "the guard byte at offset {offset} was overwritten"
       :not_promised(operation) => "this allocator doesn't promise {operation.name}"
       :foreign_mark => "the mark came from another allocator"
