@@ -214,6 +214,48 @@ test "a rewind over a damaged guard frees nothing" {
   expect blocks.map(block => allocator.holds(block)) == [true, true, true, false, true]
 }
 
+test "a rewind points at the block that overran, and not at the next one's guard" {
+  var allocator = build(guard(stack(:share(1))), 256, id: 1)
+  mark = allocator.mark()
+  blocks = [16, 16].map(size => must_allocate(edit allocator, size))
+  expect blocks.map(block => block.offset) == [16, 64]
+  allocator.region()[16..=55].fill(1)
+
+  expect allocator.rewind(mark) fails :overrun(32)
+  expect blocks.all(block => allocator.holds(block))
+  expect allocator.reset() fails :overrun(32)
+}
+
+test "a rewind reports the lowest damage since its mark, and none from before it" {
+  var allocator = build(guard(stack(:share(1))), 256, id: 1)
+  first = must_allocate(edit allocator, 16)
+  mark = allocator.mark()
+  expect first.offset == 16
+  expect [16, 16].map(size => must_allocate(edit allocator, size).offset) == [64, 112]
+  for at in [32, 80, 128] { allocator.region()[at] = 0 }
+
+  for at in [80, 128] {
+    expect allocator.rewind(mark) fails :overrun(offset) and offset == at
+    allocator.region()[at] = 0xfd
+  }
+
+  allocator.rewind(mark)
+  expect allocator.holds(first)
+  expect allocator.check(first) fails :overrun(32)
+}
+
+test "a rewind reports the damage that's lowest in the region, and not the first in the tree" {
+  stacks = split(80, stack(:bytes(128)), stack(:share(1), alignment: 32))
+  var allocator = build(guard(stacks, 32), 512, id: 1)
+  mark = allocator.mark()
+  expect [10, 40].map(size => must_allocate(edit allocator, size).offset) == [416, 32]
+  for at in [426, 72] { allocator.region()[at] = 0 }
+
+  expect allocator.rewind(mark) fails :overrun(72)
+  allocator.region()[72] = 0xfd
+  expect allocator.rewind(mark) fails :overrun(426)
+}
+
 test "a rewind needs a tree of stacks, and a mark of its own" {
   mark = two_guarded_stacks().mark()
   var mixed = stack_then_pools(), other = build(stack(:share(1)), 64, id: 7)
