@@ -17,6 +17,7 @@ None.
 11. Shrinking never moves a block, and changes neither the bytes that it keeps nor any other block.
 12. A shrunk block takes no more of a heap than a new block of that size would.
 13. What README.md says of memory and time is true of a program with many allocators, or many parts.
+14. A rewind that reports an overrun names the lowest damaged guard byte of the blocks that it would have freed.
 
 ## Other rules
 - The spec's "free list" is a pool or a heap.

@@ -7,7 +7,7 @@ part marks, rules, usage
 import unicode
 import ./dispatch { Table }
 import ./gap_index { Run }
-import ./guard { are_intact, differ_only_in_guards, find_damage, write_guards }
+import ./guard { are_intact, differ_only_in_guards, find_damage, is_damage, write_guards }
 import ./layout { Placed, fit_in_region }
 import ./misfit { Misfit }
 import ./outline { Node }

@@ -55,6 +55,12 @@ pub spec fn are_intact(memory: [u8], offset: Int, size: Int, padding: Int) -> Bo
     and every at in offset + size..offset + size + padding { memory.get(at) == guard_byte }
 }
 
+// Whether `at` is one of a span's guard bytes, and has been changed.
+pub spec fn is_damage(memory: [u8], span: Span, padding: Int, at: Int) -> Bool {
+  (0 < span.offset - at <= padding or 0 <= at - (span.offset + span.size) < padding)
+    and memory.get(at) != guard_byte
+}
+
 pub spec fn differ_only_in_guards(a: [u8], b: [u8], offset: Int, size: Int, padding: Int) -> Bool {
   a.size == b.size and every at in 0..a.size {
     a[at] == b[at] or offset - padding <= at < offset or 0 <= at - (offset + size) < padding

@@ -23,6 +23,8 @@ pub fn Allocator.rewind(edit self, mark: Mark) fails Fault {
   claim never allocates
   claim if fails { identical(self, old self) }
   claim succeeds == (old self).can_rewind_to(mark)
+  claim if fails and @promises.operations.has(:rewind) and mark.owner == @id { fails :overrun(_) }
+  claim if fails :overrun(offset) { (old self).is_lowest_damage_after(mark, offset) }
   claim @memory == old @memory
   claim if succeeds {
     every block: Block {
@@ -173,6 +175,19 @@ spec fn Allocator.is_intact_after(self, mark: Mark) -> Bool {
   every block: Block {
     if @holds(block) and block.is_after(mark) { @has_sound_guards(block) }
   }
+}
+
+// Whether this is a damaged guard byte of a block that a rewind would free.
+spec fn Allocator.is_damage_after(self, mark: Mark, at: Int) -> Bool {
+  any block: Block {
+    @holds(block)
+      and block.is_after(mark)
+      and is_damage(@memory, block.span(), @padding_of(block), at)
+  }
+}
+
+spec fn Allocator.is_lowest_damage_after(self, mark: Mark, offset: Int) -> Bool {
+  @is_damage_after(mark, offset) and every at in 0..offset { not @is_damage_after(mark, at) }
 }
 
 proof fn stack_is_intact(allocator: Allocator, mark: Mark, leaf: Size) {

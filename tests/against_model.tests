@@ -243,13 +243,10 @@ fn Run.mark_or_rewind(edit self, edit rng: Rng) {
   @marks.push((@allocator.mark(), @next_id))
   (mark, last_id) = @marks[rng.below(@marks.size)]
 
-  // Damage is reported a stack at a time, and from the newest block in each.
-  for name in @model.leaf_names() {
-    doomed = @held.filter(held => held.id > last_id and held.spot.supplier == name)
-    for at in doomed.reversed().flat_map(held => @damage(held)) {
-      expect @allocator.rewind(mark) fails :overrun(offset) and offset == at
-      @write(at, guard_byte)
-    }
+  doomed = @held.filter(held => held.id > last_id)
+  for at in doomed.flat_map(held => @damage(held)).sorted() {
+    expect @allocator.rewind(mark) fails :overrun(offset) and offset == at
+    @write(at, guard_byte)
   }
 
   @allocator.rewind(mark)
@@ -360,6 +357,29 @@ test "a reset reports the lowest guard byte of a held block that stray writes ch
     run.compare()
     expect run.allocator.region() == run.image
   }
+}
+
+// The stacks lie in any order, and the writes hit older blocks and freed ones too.
+test "a rewind reports the lowest damaged guard byte of the blocks that it would free" (seed: Int) {
+  var rng = random.new(seed)
+  stacks = ["a", "b", "c"].map(name => stack(:bytes(512), pick(edit rng, [8, 16, 32]), 6, name))
+  inner = fallback(stacks[0], split(80, stacks[1], stacks[2], "by size"), "stacks")
+  root = guard(inner, 32, "guarded")
+  var run = Run.of(build(root, 1536, id: 1), root)
+  for _ in 0..20 {
+    for _ in 0..rng.below(12) { run.allocate(rng.below(40)) }
+    for _ in 0..rng.below(3) { run.shrink_any(edit rng) }
+    guards = run.held.flat_map(held => held.guards())
+    for _ in 0..rng.below(3) {
+      if not run.held.is_empty() { run.free(rng.below(run.held.size)) }
+    }
+
+    for _ in 0..rng.below(6) { run.write(rng.choice(guards) else 0, 0) }
+    run.mark_or_rewind(edit rng)
+    run.compare()
+  }
+
+  expect run.allocator.region() == run.image
 }
 
 test "with the same id, another allocator's block is held only if it's the very same" (seed: Int) {
