@@ -70,7 +70,7 @@ A block in a heap takes its size and its guards, rounded up to the heap's alignm
 | `bytes(block)` | The block's bytes, to read or change in place. It fails if the block isn't held. |
 | `region()` | The whole region, for code that works with offsets. A write here can overrun a block. |
 | `supplier_of(block)` | The name of the stack, the pool or the heap that supplied the block. |
-| `mark()`, `rewind(mark)` | Free every block that was allocated since the mark. |
+| `mark()`, `rewind(mark)` | Free every block that was allocated since the mark. If one of them has a damaged guard, none is freed, and `rewind` fails with `:overrun` and the lowest offset of any such guard byte, whichever stack it's in. |
 | `reset()` | Frees every block, and changes no byte. If one of them had a damaged guard, it then fails with `:overrun` and the lowest offset of any such guard byte. It's the only call that changes something when it fails. |
 | `usage()`, `usage_of(name)`, `report()` | Each part's allocations, refusals, frees, live blocks and bytes, high water and capacity. |
 | `gaps_of(name)` | A heap's `Gaps`: its `free_bytes`, the `count` of its gaps and the size of the `largest`, which is 0 if it has none. It's none for any other name. |
@@ -213,7 +213,7 @@ These hold for every tree, after any calls. The proofs begin once the tree is ma
 - **A shrunk block.** It keeps its offset, its part and its age. If it's smaller, its guards are whole, and the old `Block` is never held again. Only the bytes of its new rear guard can change, so the bytes that it keeps, the other blocks and their guards are untouched.
 - **What a shrink gives back.** In a heap, the block takes just what a new one of that size would. A stack's spare room always starts at the first aligned place above its highest held block. Live bytes fall by the difference, in the block's part and those above it, and no other usage count changes.
 - **Ids.** A block or a mark carries its allocator's id. One with a different id is never held or rewound to.
-- **Rewinding.** `rewind` succeeds exactly when it's promised, the mark has this allocator's id, and the held blocks from after the mark have intact guards. It frees those blocks, and keeps all the others. A `free` or a `rewind` that fails changes nothing.
+- **Rewinding.** `rewind` succeeds exactly when it's promised, the mark has this allocator's id, and the held blocks from after the mark have intact guards. It frees those blocks, and keeps all the others. If their guards are why it fails, it names the lowest damaged guard byte of those blocks. A `free` or a `rewind` that fails changes nothing.
 - **Resetting.** No block is held after a `reset`, and no byte changes. It fails, with an overrun, exactly when a block that was held had a damaged guard. So no call frees such a block without saying so.
 - **Usage.** A part's allocations are the requests that it served, and its refusals are the others that reached it. Its live blocks and bytes are those that it holds, and its frees are the rest of its allocations. Its high water adds up the most that each of its stacks, pools and heaps has used, and its capacity adds up their rooms.
 - `allocate`, `shrink`, `free`, `rewind` and `reset` never ask the system for memory.
@@ -237,7 +237,7 @@ That's the only check of these:
 - `build` accepts just the trees that fit, meet their needs, keep their given alignments, and have no gap in the sizes and no part that's never used.
 - Each room has the size and the place that it should, `max_size` is right, and no higher alignment could be promised.
 - A pool reuses the block that was freed last.
-- An overrun names the right byte, which for a reset is the lowest.
+- The overrun from a `free`, a `check`, a `shrink` or a `reset` names the lowest damaged guard byte.
 - Each part has the right name, kind and depth in the usage.
 
 Examples test which `Misfit` or `Fault` is given, that two parts can't share a name, and the text of `report`.

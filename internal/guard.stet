@@ -28,6 +28,7 @@ internal inline fn write_guards(edit memory: [u8], span: Span, padding: Size) {
 internal inline fn find_damage(memory: [u8], span: Span, padding: Size) -> Size? {
   proved require are_inside(memory, span.offset, span.size, padding)
   claim (result is none) == are_intact(memory, span.offset, span.size, padding)
+  claim if result is some(at) { is_first_damage(memory, span.offset, span.size, padding, at) }
 
   if padding == usual_padding {
     ensure_inside(memory.size, span)
@@ -56,9 +57,14 @@ pub spec fn are_intact(memory: [u8], offset: Int, size: Int, padding: Int) -> Bo
 }
 
 // Whether `at` is one of a span's guard bytes, and has been changed.
-pub spec fn is_damage(memory: [u8], span: Span, padding: Int, at: Int) -> Bool {
-  (0 < span.offset - at <= padding or 0 <= at - (span.offset + span.size) < padding)
+pub spec fn is_damage(memory: [u8], offset: Int, size: Int, padding: Int, at: Int) -> Bool {
+  (offset - padding <= at < offset or 0 <= at - (offset + size) < padding)
     and memory.get(at) != guard_byte
+}
+
+spec fn is_first_damage(memory: [u8], offset: Int, size: Int, padding: Int, at: Int) -> Bool {
+  is_damage(memory, offset, size, padding, at)
+    and every below in 0..at { not is_damage(memory, offset, size, padding, below) }
 }
 
 pub spec fn differ_only_in_guards(a: [u8], b: [u8], offset: Int, size: Int, padding: Int) -> Bool {
@@ -87,6 +93,7 @@ fn write_any_guards(edit memory: [u8], offset: Size, size: Size, padding: Size) 
 fn find_any_damage(memory: [u8], offset: Size, size: Size, padding: Size) -> Size? {
   proved require are_inside(memory, offset, size, padding)
   claim (result is none) == are_intact(memory, offset, size, padding)
+  claim if result is some(at) { is_first_damage(memory, offset, size, padding, at) }
 
   (before, after) = (offset - padding, offset + size)
   if first_changed(memory[before..offset]) is some(at) { return before + at }

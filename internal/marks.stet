@@ -18,7 +18,8 @@ pub fn Allocator.mark(self) -> Mark fails Fault {
   Mark { last_serial: @last_serial, owner: @id }
 }
 
-// Frees every block that was allocated since the mark. If one has a damaged guard, none is freed.
+// Frees every block that was allocated since the mark. If one has a damaged guard, none is freed,
+// and it fails with the lowest offset of any such guard byte.
 pub fn Allocator.rewind(edit self, mark: Mark) fails Fault {
   claim never allocates
   claim if fails { identical(self, old self) }
@@ -35,7 +36,8 @@ pub fn Allocator.rewind(edit self, mark: Mark) fails Fault {
   if not @promises.operations.has(:rewind) { fail :not_promised(:rewind) }
   if mark.owner != @id { fail :foreign_mark }
 
-  if @find_damage_after(mark) is some(offset) { fail :overrun(offset) }
+  // The search for the lowest byte is slower, so a rewind that succeeds is spared it.
+  if @has_damage_after(mark) and @find_damage_after(mark) is some(offset) { fail :overrun(offset) }
 
   for leaf, edit supplier in @suppliers {
     invariant every done in 0..leaf {
@@ -63,9 +65,9 @@ pub fn Allocator.rewind(edit self, mark: Mark) fails Fault {
   }
 }
 
-fn Allocator.find_damage_after(self, mark: Mark) -> Size? {
+fn Allocator.has_damage_after(self, mark: Mark) -> Bool {
   proved require @promises.operations.has(:rewind)
-  claim (result is none) == @is_intact_after(mark)
+  claim result or @is_intact_after(mark)
 
   for leaf, supplier in @suppliers {
     invariant every block: Block {
@@ -75,13 +77,42 @@ fn Allocator.find_damage_after(self, mark: Mark) -> Size? {
     }
 
     if supplier.padding() == 0 { continue }
+    if supplier.stack.has_damage_after(mark.last_serial, @memory) { return true }
+  }
+
+  false
+}
+
+// The rooms aren't in the order of the suppliers, so each has to be searched.
+fn Allocator.find_damage_after(self, mark: Mark) -> Size? {
+  proved require @promises.operations.has(:rewind)
+  claim (result is none) == @is_intact_after(mark)
+  claim if result is some(offset) { @is_lowest_damage_after(mark, offset) }
+
+  var lowest: Size? = none
+  for leaf, supplier in @suppliers {
+    invariant every block: Block {
+      if block.supplier < leaf and @holds(block) and block.is_after(mark) {
+        if lowest is some(found) {
+          every at in 0..found {
+            not is_damage(@memory, block.offset, block.size, @padding_of(block), at)
+          }
+        } else {
+          @has_sound_guards(block)
+        }
+      }
+    }
+
+    invariant if lowest is some(found) { @is_damage_after(mark, found) }
+
+    if supplier.padding() == 0 { continue }
     if supplier.stack.find_damage_after(mark.last_serial, @memory) is some(offset) {
-      proof stack_is_intact(self, mark, leaf)
-      return offset
+      proof stack_damage_is_a_blocks(self, mark, leaf, offset)
+      lowest = min(offset, lowest else offset)
     }
   }
 
-  none
+  lowest
 }
 
 // Frees every block, in any tree, even if it fails. It fails if one of them had a damaged guard,
@@ -182,7 +213,7 @@ spec fn Allocator.is_damage_after(self, mark: Mark, at: Int) -> Bool {
   any block: Block {
     @holds(block)
       and block.is_after(mark)
-      and is_damage(@memory, block.span(), @padding_of(block), at)
+      and is_damage(@memory, block.offset, block.size, @padding_of(block), at)
   }
 }
 
@@ -190,24 +221,28 @@ spec fn Allocator.is_lowest_damage_after(self, mark: Mark, offset: Int) -> Bool 
   @is_damage_after(mark, offset) and every at in 0..offset { not @is_damage_after(mark, at) }
 }
 
-proof fn stack_is_intact(allocator: Allocator, mark: Mark, leaf: Size) {
+proof fn stack_damage_is_a_blocks(allocator: Allocator, mark: Mark, leaf: Size, at: Int) {
   require leaf < allocator.suppliers.size, allocator.suppliers[leaf].is_stack()
 
   spec stack = allocator.suppliers[leaf].stack
-  claim if allocator.is_intact_after(mark) {
-    stack.is_intact_after(mark.last_serial, allocator.memory)
-  }
+
+  require stack.is_damage_after(mark.last_serial, allocator.memory, at)
+
+  claim allocator.is_damage_after(mark, at)
 
   prove every span: Span {
-    if allocator.is_intact_after(mark) and stack.holds(span) and span.serial > mark.last_serial {
-      are_intact(allocator.memory, span.offset, span.size, stack.padding)
+    if stack.holds(span)
+        and span.serial > mark.last_serial
+        and is_damage(allocator.memory, span.offset, span.size, stack.padding, at) {
+      allocator.is_damage_after(mark, at)
     }
   } by {
-    block_is_intact(allocator, mark, Block.of(span, u32(leaf), allocator.id))
+    block_has_damage(allocator, mark, Block.of(span, u32(leaf), allocator.id), at)
   }
 }
 
-proof fn block_is_intact(allocator: Allocator, mark: Mark, block: Block) {
-  require allocator.is_intact_after(mark), allocator.holds(block), block.is_after(mark)
-  claim allocator.has_sound_guards(block)
+proof fn block_has_damage(allocator: Allocator, mark: Mark, block: Block, at: Int) {
+  require allocator.holds(block), block.is_after(mark)
+  require is_damage(allocator.memory, block.offset, block.size, allocator.padding_of(block), at)
+  claim allocator.is_damage_after(mark, at)
 }

@@ -1,6 +1,6 @@
 // Hands out spans of any size, one above another. They may be freed in any order, but a span's
 // space only comes back once all those above it are freed too. So does the end of one that shrinks.
-import ./guard { are_intact, find_damage }
+import ./guard { are_intact, find_damage, is_damage }
 import ./span { Serial, Span, footprint }
 
 // The serial is 0 once the span is freed.
@@ -202,11 +202,11 @@ pub fn Stack.high_water(self) -> Size {
 }
 
 // Checks the guards of the spans that are newer than a serial, newest first.
-internal fn Stack.find_damage_after(self, serial: Int, memory: [u8]) -> Size? {
+internal fn Stack.has_damage_after(self, serial: Int, memory: [u8]) -> Bool {
   proved require serial >= 0
     and @padding <= @end_offset - @room
     and @end_offset - @padding <= memory.size
-  claim (result is none) == @is_intact_after(serial, memory)
+  claim result != @is_intact_after(serial, memory)
 
   for slot in reverse 0..@depth {
     invariant every above in slot..@depth {
@@ -218,13 +218,55 @@ internal fn Stack.find_damage_after(self, serial: Int, memory: [u8]) -> Size? {
     if frame.serial > serial {
       span = Span { slot, serial: frame.serial, offset: frame.offset, size: frame.size }
       prove @holds(span)
-      if find_damage(memory, span, @padding) is some(offset) { return offset }
+      if find_damage(memory, span, @padding) is not none { return true }
     } else if frame.serial != 0 {
       break
     }
   }
 
-  none
+  false
+}
+
+// Returns the lowest damaged guard byte of the spans that are newer than a serial.
+internal fn Stack.find_damage_after(self, serial: Int, memory: [u8]) -> Size? {
+  proved require serial >= 0
+    and @padding <= @end_offset - @room
+    and @end_offset - @padding <= memory.size
+  claim (result is none) == @is_intact_after(serial, memory)
+  claim if result is some(lowest) {
+    @is_damage_after(serial, memory, lowest)
+      and every at in 0..lowest { not @is_damage_after(serial, memory, at) }
+  }
+
+  var lowest: Size? = none
+  for slot in reverse 0..@depth {
+    invariant if lowest is some(found) {
+      @is_damage_after(serial, memory, found)
+        and (every below in 0..slot { @end_of(below) - @padding <= found })
+        and every above in slot..@depth {
+          frame = @frames[above]
+          frame.serial <= serial or every at in 0..found {
+            not is_damage(memory, frame.offset, frame.size, @padding, at)
+          }
+        }
+    } else {
+      every above in slot..@depth {
+        frame = @frames[above]
+        frame.serial <= serial or are_intact(memory, frame.offset, frame.size, @padding)
+      }
+    }
+
+    frame = @frames[slot]
+    if frame.serial > serial {
+      span = Span { slot, serial: frame.serial, offset: frame.offset, size: frame.size }
+      prove @holds(span)
+      if find_damage(memory, span, @padding) is some(offset) { lowest = offset }
+    } else if frame.serial != 0 {
+      break
+    }
+  }
+
+  lowest
 }
 
 // Frees all the spans that are newer than a serial, and returns their number and their total size.
@@ -278,6 +320,14 @@ pub spec fn Stack.is_intact_after(self, serial: Int, memory: [u8]) -> Bool {
     if @holds(span) and span.serial > serial {
       are_intact(memory, span.offset, span.size, @padding)
     }
+  }
+}
+
+pub spec fn Stack.is_damage_after(self, serial: Int, memory: [u8], at: Int) -> Bool {
+  any span: Span {
+    @holds(span)
+      and span.serial > serial
+      and is_damage(memory, span.offset, span.size, @padding, at)
   }
 }
 
