@@ -32,7 +32,6 @@ None.
 - The `Block` from before a shrink is refused like a freed one, unless the size was the same. From every call, the text for a block that isn't held is "the block was freed already, was replaced by a shrunk one, or came from another allocator".
 - A shrink of a block that isn't held fails for that reason, whatever the size. A larger size fails for that reason, whatever the guards.
 - A pool reuses the block that was freed last.
-- A heap's free bytes count its gaps in full, so a request needs room in one for its guards and its rounding too.
 - Only a heap's own name gives its gaps. The name of a guard, a splitter or a fallback above it gives nothing.
 - A block whose guards are damaged stays allocated, and makes a rewind over it fail, until the bytes are put back or the allocator is reset.
 - Guard bytes are 0xfd. A stray write of that value, or one that jumps over the guard, isn't caught.

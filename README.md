@@ -45,7 +45,18 @@ A guard can lower the alignment of a pool, or of a stack or a heap that's given 
 
 Choose a stack for blocks that are freed newest first, or all together by a rewind. Choose pools for blocks of a few sizes, if you know about how many of each there will be. Choose a heap when both the sizes and the lifetimes are mixed. There a stack is held up by its highest block, and pools waste what they round up and can't lend each other room. A heap takes about ten to twenty times as long as they do and has more bookkeeping, so it often pays to split the small, common sizes off to pools, as in `split(64, pool(64, :share(1)), heap(:share(3)))`.
 
-A block in a heap takes its size and its guards, rounded up to the heap's alignment, and at least one unit of that. A *gap* is a longest run of the heap's room that no held block takes. A heap refuses only if no gap fits, or it holds `max_blocks` blocks. Blocks never move, so it can refuse with bytes to spare, and `gaps_of` tells you why: it's full if `free_bytes` is too small for the request, and fragmented if only `largest` is. If neither is, it's at its limit.
+A block in a heap *takes* its size plus twice the width of each guard above the heap, rounded up to the heap's alignment, and at least one unit of that. The alignment here is the one that you gave, or else 16, even if a guard lowers its blocks'. A *gap* is a longest run of the heap's room that no held block takes. A heap refuses only if no gap fits, or it holds `max_blocks` blocks.
+
+Blocks never move, so a heap can refuse with bytes to spare. To tell why it refused, work out what the request would take, and use the first row that's true. `gaps_of` gives `free_bytes` and `largest`.
+
+| The request would take | The reason |
+|-|-|
+| More than the `capacity` in the heap's usage | The request is too large, even for the empty heap. |
+| More than `free_bytes` | The heap is full. |
+| More than `largest` | The heap is fragmented. |
+| No more than `largest` | The heap is at its limit of `max_blocks`. |
+
+In the first three cases it may be at its limit as well, but a higher one wouldn't help. For example, a request for 100 inside a guard of 16 takes 144, so a heap with 112 free bytes is full. A request for 0 with no guard takes 16.
 
 ## Needs and promises
 
@@ -239,6 +250,8 @@ That's the only check of these:
 - A pool reuses the block that was freed last.
 - The overrun from a `free`, a `check`, a `shrink` or a `reset` names the lowest damaged guard byte.
 - Each part has the right name, kind and depth in the usage.
+
+The rule for why a heap refused is tested on random heaps, by trying what would have helped (tests/refusals.tests).
 
 Examples test which `Misfit` or `Fault` is given, that two parts can't share a name, and the text of `report`.
 

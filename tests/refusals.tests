@@ -5,10 +5,13 @@ import random
 type Reason = too_large | full | fragmented | at_limit
 
 // This is the rule. If README.md's changes, so must this.
-fn reason_for(allocator: Allocator, size: Size) -> Reason {
+fn reason_for(allocator: Allocator, size: Size, widths: [Size], alignment: Size? = none) -> Reason {
+  takes = max(size + 2 * widths.sum(), 1).round_up(alignment else 16)
   gaps = allocator.gaps_of("heap") else panic("there's no heap")
-  if gaps.free_bytes < size { return :full }
-  if gaps.largest < size { :fragmented } else { :at_limit }
+  used = allocator.usage_of("heap") else panic("the heap has no usage")
+  if takes > used.capacity { return :too_large }
+  if takes > gaps.free_bytes { return :full }
+  if takes > gaps.largest { :fragmented } else { :at_limit }
 }
 
 fn must_allocate(edit allocator: Allocator, size: Size) -> Block {
@@ -23,7 +26,7 @@ test "a heap is full if the request fits in its free bytes, but not with its gua
   var allocator = guarded_heap()
   expect allocator.allocate(100) is not none and allocator.allocate(100) is none
   expect allocator.gaps_of("heap") is some(gaps) and (gaps.free_bytes, gaps.largest) == (112, 112)
-  expect reason_for(allocator, 100) == :full
+  expect reason_for(allocator, 100, [16]) == :full
 }
 
 test "a heap is fragmented if the request fits in a gap, but not with its guards" {
@@ -32,20 +35,20 @@ test "a heap is fragmented if the request fits in a gap, but not with its guards
   for at in [0, 2] { allocator.free(blocks[at]) }
   expect allocator.allocate(40) is none
   expect allocator.gaps_of("heap") is some(gaps) and (gaps.free_bytes, gaps.largest) == (128, 64)
-  expect reason_for(allocator, 40) == :fragmented
+  expect reason_for(allocator, 40, [16]) == :fragmented
 }
 
 test "a heap is at its limit if the request and its guards just fit in a gap" {
   var allocator = guarded_heap(max_blocks: 1)
   expect allocator.allocate(100) is not none and allocator.allocate(80) is none
-  expect reason_for(allocator, 80) == :at_limit
+  expect reason_for(allocator, 80, [16]) == :at_limit
 }
 
 test "a heap with no free bytes is full, even for a request for 0" {
   var allocator = build(heap(:share(1), name: "heap"), 256, id: 1)
   expect allocator.allocate(256) is not none and allocator.allocate(0) is none
   expect allocator.gaps_of("heap")?.free_bytes == 0
-  expect reason_for(allocator, 0) == :full
+  expect reason_for(allocator, 0, []) == :full
 }
 
 fn heap_inside(widths: [Size], alignment: Size?, max_blocks: Size) -> Part {
@@ -95,6 +98,6 @@ test "the rule gives the true reason for every refusal" (seed: Int) {
       truth = :full
     }
 
-    expect reason_for(allocator, size) == truth
+    expect reason_for(allocator, size, widths, alignment) == truth
   }
 }
