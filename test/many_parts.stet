@@ -1,5 +1,6 @@
 // Times the usage and the report of trees with thousands of parts.
-import allockit { Allocator, Part, build, fallback, pool }
+import allockit { Allocator, Part, build, fallback, heap, pool, split, stack }
+import random { Rng }
 
 fn ensure(condition: Bool, what: Str) {
   if not condition { panic("expected that {what}") }
@@ -52,7 +53,61 @@ fn a_chain_of_8192_pools() {
   ensure_takes_at_most(4s, "the usage of 8,192 pools", () => allocator.usage().size)
 }
 
+type Lean = left | right | balanced | drawn
+
+// The leaves are numbered from first to last, and each serves up to 16 times its number. Of every
+// 100 parts that join them, about `splits` are splitters.
+// allow(may-not-terminate): each call has fewer leaves, and there are only thousands.
+fn tree(first: Size, last: Size, lean: Lean, splits: Int, edit rng: Rng) -> Part {
+  if first == last {
+    room = 16 * first
+    return match rng.below(3) {
+      0 => pool(room, :bytes(room))
+      1 => stack(:bytes(room), max_blocks: 2)
+      else => heap(:bytes(room), max_blocks: 2)
+    }
+  }
+
+  middle = match lean {
+    :left => last - 1
+    :right => first
+    :balanced => (first + last) / 2
+    :drawn => first + rng.below(last - first)
+  }
+
+  low = tree(first, middle, lean, splits, edit rng)
+  high = tree(middle + 1, last, lean, splits, edit rng)
+  if rng.below(100) < splits { split(16 * middle, low, high) } else { fallback(low, high) }
+}
+
+fn a_tree_of_4096_leaves(lean: Lean, splits: Int) {
+  var rng = random.new(splits)
+  var allocator = build(tree(1, 4096, lean, splits, edit rng), 1 << 30, id: 1)
+  for _ in 0..10_000 { _ = allocator.allocate(rng.below(70_000)) }
+
+  what = "a {lean} tree with {splits}% splitters"
+  ensure_takes_at_most(1s, "the usage of {what}", () => allocator.usage().size)
+  ensure_takes_at_most(1s, "the report of {what}", () => allocator.report().size)
+  usage = allocator.usage()
+  for at in 0..usage.size by 37 {
+    ensure(allocator.usage_of(usage[at].name) == usage[at], "one part's usage is the same")
+  }
+}
+
+// This has the smallest table, but each part's counts still cover all the pools before it.
+fn a_chain_of_32768_equal_pools() {
+  var root = pool(16, :bytes(16))
+  for _ in 1..32_768 { root = fallback(root, pool(16, :bytes(16))) }
+  allocator = build(root, 1 << 20, id: 1)
+  ensure_takes_at_most(2s, "the usage of 32,768 equal pools", () => allocator.usage().size)
+}
+
 fn main() {
+  for lean in Lean.all {
+    for splits in [0, 1, 50, 100] { a_tree_of_4096_leaves(lean, splits) }
+  }
+
+  a_chain_of_32768_equal_pools()
   a_chain_of_4096_pools()
   a_chain_of_8192_pools()
 }
