@@ -36,5 +36,6 @@ None.
 - A block whose guards are damaged stays allocated, and makes a rewind over it fail, until the bytes are put back or the allocator is reset.
 - Guard bytes are 0xfd. A stray write of that value, or one that jumps over the guard, isn't caught.
 - A mark never goes stale. A rewind frees whatever was allocated since it and is still held.
+- The time for the usage and the report may grow with the square of the number of parts, or a logarithm more, but no faster, in any tree.
 - A reset keeps the usage counts, and counts the blocks that it drops as frees, even when it reports an overrun.
 - A reset checks every guarded block that's held, even in a tree that doesn't promise `detect_overruns`. It ignores the old guards of blocks that were already freed.

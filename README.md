@@ -146,7 +146,7 @@ That lasts for 2^32 - 1 connections. A program that could have more should use a
 
 ### Memory
 
-The bookkeeping is beside the region, and is reserved by `build`. It's 16 bytes for each of a pool's blocks, 24 for each block that a stack could hold, and 72 for each that a heap could. That's four and a half times the room of a heap with an alignment of 16 and no guards. For a large stack or heap, or one with a small alignment, limit it with `max_blocks: n`. A stack of 2 GiB with an alignment of 1 reserves 48 GiB otherwise, and `build` panics if the system refuses. The table can grow with the square of the number of parts, and takes about 32 MB for a chain of 2,000 fallbacks.
+The bookkeeping is beside the region, and is reserved by `build`. It's 16 bytes for each of a pool's blocks, 24 for each block that a stack could hold, and 72 for each that a heap could. That's four and a half times the room of a heap with an alignment of 16 and no guards. For a large stack or heap, or one with a small alignment, limit it with `max_blocks: n`. A stack of 2 GiB with an alignment of 1 reserves 48 GiB otherwise, and `build` panics if the system refuses. The table can grow with the square of the number of parts. For a chain of fallbacks among pools of different sizes, it takes about 25 MB for 2,000 pools, 100 MB for 4,096 and 400 MB for 8,192.
 
 **Unused bytes often take up memory too.** The region is one list of zeros, a stack's or a pool's bookkeeping is another, and a heap's is three, of 16, 16 and 40 bytes a block. Stet's runtime decides whether to clear a list at once, and on Linux it goes by the list's size:
 
@@ -179,7 +179,17 @@ In a program that uses tasks, such as a server, a list of 1 MiB or more is spare
 
 ### Time
 
-The time that `build` and `usage` take can grow with the square of the number of parts, and together is about 0.1 s for 4,096 pools and 5 s for 32,768.
+The time that `build`, `usage` and `report` take can grow with the square of the number of parts, in any tree. A chain of fallbacks among pools of different sizes is about the slowest shape, since it has the largest table.
+
+| A chain of | `build` | `usage` | `report` | The report's text |
+|-|-|-|-|-|
+| 1,024 pools of 16, 32, 48 and so on | 0.01 s | 0.01 s | 0.03 s | 4 MB |
+| 4,096 such pools | 0.05 s | 0.2 s | 0.4 s | 68 MB |
+| 8,192 such pools | 0.3 s | 0.8 s | 1.6 s | 270 MB |
+| 16,384 such pools | 2 s | 4 s | 7 s | 1.1 GB |
+| 32,768 equal pools | 0.05 s | 0.02 s | 12 s | 4.3 GB |
+
+The report is that long because each line is indented by its part's depth. `usage_of` and `gaps_of` search the parts by name, and `usage_of` took up to 10 ms in the chain of 4,096. A request visits each stack, pool or heap that serves its size and is too full, and a rewind visits every stack. The times below are for small trees.
 
 bench/main.stet gave these best times for an allocation and its free, with random sizes up to 224 bytes, on a Xeon server.
 
@@ -255,7 +265,7 @@ The rule for why a heap refused is tested on random heaps, by trying what would 
 
 Examples test which `Misfit` or `Fault` is given, that two parts can't share a name, and the text of `report`.
 
-No claim is about time. test/largest.stet runs a heap with half a million gaps, a million resets of a large region, and shrinks of a million blocks and of one of 5 GiB, which would take many minutes if their times grew faster than they should.
+No claim is about time. test/largest.stet runs a heap with half a million gaps, a million resets of a large region, and shrinks of a million blocks and of one of 5 GiB, which would take many minutes if their times grew faster than they should. test/many_parts.stet times the usage and the report of trees with thousands of parts, in many shapes.
 
 Nor is any about how much memory is used. slow/memory.sh, which is run by hand, checks the budgets under Memory against the peaks of programs without tasks.
 

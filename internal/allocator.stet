@@ -5,7 +5,7 @@
 part marks, rules, usage
 
 import unicode
-import ./dispatch { Table }
+import ./dispatch { Reach, Table }
 import ./gap_index { Run }
 import ./guard { are_intact, differ_only_in_guards, find_damage, is_damage, write_guards }
 import ./layout { Placed, fit_in_region }
@@ -13,7 +13,7 @@ import ./misfit { Misfit }
 import ./outline { Node }
 import ./paths { TreePath, are_leaves_of, are_nodes_of, follow, walk_finds_first_leaf }
 import ./plan { Needs, Plan, Promises }
-import ./requests { Request, reaching_falls_by_those_served }
+import ./requests { Request, reaching, reaching_falls_by_those_served }
 import ./span { Serial, Span, footprint }
 import ./supplier {
   Supplier, added_span_fits_best, adds_no_other, counts_fit_in_room, has_room_only_for_its_sizes,

@@ -21,7 +21,22 @@ pub fn Allocator.usage(self) -> List<Usage> {
   claim result.size == @nodes.size
   claim every index, used in result { @is_usage_of(@nodes[index], used) }
 
-  List.filled_by(@nodes.size, index => @usage_at(index))
+  // A part was asked by the requests that reached its first leaf, and refused those that passed its
+  // last.
+  firsts = @nodes.map(node => Reach { leaf: node.first_leaf, sizes: node.sizes })
+  ends = @nodes.map(node => Reach { leaf: node.end_leaf, sizes: node.sizes })
+  prove every index in 0..@nodes.size {
+    @table.can_count_reach(firsts[index]) and @table.can_count_reach(ends[index])
+  } by {
+    node_can_be_counted(self, @nodes[index])
+  }
+
+  reached = @table.requests_reaching_each(firsts + ends)
+  running = @running_totals()
+  List.filled_by(@nodes.size, index => {
+    totals = @totals_under(index, running)
+    @usage_from(index, reached[index], reached[@nodes.size + index], totals)
+  })
 }
 
 pub fn Allocator.usage_of(self, name: Str) -> Usage? {
@@ -40,40 +55,138 @@ fn Allocator.usage_at(self, index: Size) -> Usage {
   node = @nodes[index]
   prove node.agrees_with(@places.map(placed => placed.leaf), Size.largest())
   prove @table.can_count(node.sizes)
-  proof reaching_falls_by_those_served(
-    @table.history, @table.served, node.first_leaf, node.end_leaf, node.sizes,
-  )
   asked = @table.requests_reaching(node.first_leaf, node.sizes)
   refusals = @table.requests_reaching(node.end_leaf, node.sizes)
   leaves = @suppliers[node.first_leaf..node.end_leaf]
   prove @suppliers.map(leaf => leaf.placed) == @places
   prove @suppliers.sum(leaf => leaf.placed.end - leaf.placed.start) <= @memory.size
   prove leaves.sum(leaf => leaf.placed.end - leaf.placed.start) <= @memory.size
-  var live_blocks = 0, live_bytes = 0, high_water = 0, capacity = 0
+  var totals = Totals {}
   for at, leaf in leaves {
-    // No total can overflow, since the rooms add up to no more than the region.
-    invariant capacity == leaves[..at].sum(done => done.placed.end - done.placed.start)
-    invariant 0 <= live_blocks <= capacity, 0 <= live_bytes <= capacity, 0 <= high_water <= capacity
+    invariant totals.add_up(leaves[..at]) and totals.fit_in_rooms()
 
-    proof counts_fit_in_room(leaf)
-    live_blocks += leaf.live_blocks
-    live_bytes += leaf.live_bytes
-    high_water += leaf.high_water()
-    capacity += leaf.placed.end - leaf.placed.start
+    totals = totals.plus(leaf)
   }
 
+  @usage_from(index, asked, refusals, totals)
+}
+
+fn Allocator.usage_from(self, index: Size, asked: Int, refusals: Int, totals: Totals) -> Usage {
+  proved require index < @nodes.size
+  proved require asked == reaching(@table.history, @nodes[index].first_leaf, @nodes[index].sizes)
+  proved require refusals == reaching(@table.history, @nodes[index].end_leaf, @nodes[index].sizes)
+  proved require totals.add_up(@leaves_under(index)) and totals.live_blocks >= 0
+  claim @is_usage_of(@nodes[index], result)
+
+  node = @nodes[index]
+  prove node.agrees_with(@places.map(placed => placed.leaf), Size.largest())
+  proof reaching_falls_by_those_served(
+    @table.history, @table.served, node.first_leaf, node.end_leaf, node.sizes,
+  )
   Usage {
     name: node.name,
     kind: node.kind,
     depth: node.depth,
     allocations: asked - refusals,
     refusals,
-    frees: asked - refusals - live_blocks,
-    live_blocks,
-    live_bytes,
-    high_water,
-    capacity,
+    frees: asked - refusals - totals.live_blocks,
+    live_blocks: totals.live_blocks,
+    live_bytes: totals.live_bytes,
+    high_water: totals.high_water,
+    capacity: totals.capacity,
   }
+}
+
+// The counts that some leaves keep for themselves, added up.
+type Totals { live_blocks: Int = 0, live_bytes: Int = 0, high_water: Int = 0, capacity: Int = 0 }
+
+// Has the totals of the leaves before each one, and then those of all of them.
+fn Allocator.running_totals(self) -> List<Totals> {
+  claim are_running_totals(result, @suppliers)
+
+  prove @suppliers.map(leaf => leaf.placed) == @places
+  prove @suppliers.sum(leaf => leaf.placed.end - leaf.placed.start) <= @memory.size
+  var running: List<Totals> = [Totals {}]
+  for at, leaf in @suppliers {
+    invariant running.size == at + 1 and running[at].fit_in_rooms()
+    invariant every end, totals in running { totals.add_up(@suppliers[..end]) }
+    invariant every end in 0..running.size {
+      every first in 0..=end { running[first].is_at_most(running[end]) }
+    }
+
+    running.push(running[at].plus(leaf))
+  }
+
+  running
+}
+
+fn Totals.plus(self, leaf: Supplier) -> Totals {
+  // No total can overflow, since the rooms add up to no more than the region.
+  proved require @fit_in_rooms()
+    and @capacity + leaf.placed.end - leaf.placed.start <= Size.largest()
+  claim result.fit_in_rooms() and @is_at_most(result)
+
+  proof counts_fit_in_room(leaf)
+  Totals {
+    live_blocks: @live_blocks + leaf.live_blocks,
+    live_bytes: @live_bytes + leaf.live_bytes,
+    high_water: @high_water + leaf.high_water(),
+    capacity: @capacity + (leaf.placed.end - leaf.placed.start),
+  }
+}
+
+fn Allocator.totals_under(self, index: Size, running: [Totals]) -> Totals {
+  proved require index < @nodes.size and are_running_totals(running, @suppliers)
+  claim result.add_up(@leaves_under(index)) and result.live_blocks >= 0
+
+  node = @nodes[index]
+  prove node.agrees_with(@places.map(placed => placed.leaf), Size.largest())
+  (before, after) = (running[node.first_leaf], running[node.end_leaf])
+  prove before.is_at_most(after)
+  Totals {
+    live_blocks: after.live_blocks - before.live_blocks,
+    live_bytes: after.live_bytes - before.live_bytes,
+    high_water: after.high_water - before.high_water,
+    capacity: after.capacity - before.capacity,
+  }
+}
+
+spec fn Allocator.leaves_under(self, index: Int) -> [Supplier] {
+  @suppliers[@nodes[index].first_leaf..@nodes[index].end_leaf]
+}
+
+spec fn are_running_totals(running: [Totals], leaves: [Supplier]) -> Bool {
+  opaque
+  running.size == leaves.size + 1 and every end, totals in running {
+    totals.add_up(leaves[..end]) and every first in 0..=end { running[first].is_at_most(totals) }
+  }
+}
+
+spec fn Totals.is_at_most(self, other: Totals) -> Bool {
+  0 <= @live_blocks <= other.live_blocks
+    and 0 <= @live_bytes <= other.live_bytes
+    and 0 <= @high_water <= other.high_water
+    and 0 <= @capacity <= other.capacity
+}
+
+spec fn Totals.fit_in_rooms(self) -> Bool {
+  0 <= @live_blocks <= @capacity and 0 <= @live_bytes <= @capacity and 0 <= @high_water <= @capacity
+}
+
+spec fn Totals.add_up(self, leaves: [Supplier]) -> Bool {
+  @live_blocks == leaves.sum(leaf => leaf.live_blocks)
+    and @live_bytes == leaves.sum(leaf => leaf.live_bytes)
+    and @high_water == leaves.sum(leaf => leaf.most_used())
+    and @capacity == leaves.sum(leaf => leaf.placed.end - leaf.placed.start)
+}
+
+proof fn node_can_be_counted(allocator: Allocator, node: Node) {
+  require allocator.nodes.has(node)
+  claim allocator.table.can_count_reach(Reach { leaf: node.first_leaf, sizes: node.sizes })
+  claim allocator.table.can_count_reach(Reach { leaf: node.end_leaf, sizes: node.sizes })
+
+  prove node.agrees_with(allocator.places.map(placed => placed.leaf), Size.largest())
+  prove allocator.table.can_count(node.sizes)
 }
 
 // Each supplier claims that its live_blocks and live_bytes are those of the blocks that it holds.

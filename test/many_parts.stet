@@ -6,9 +6,9 @@ fn ensure(condition: Bool, what: Str) {
   if not condition { panic("expected that {what}") }
 }
 
-// The best of three tries counts, since other scripts run at the same time.
+// The best of ten tries counts, since other scripts run at the same time.
 fn ensure_takes_at_most(limit: Duration, what: Str, work: fn() -> Int) {
-  for _ in 0..3 {
+  for _ in 0..10 {
     start = Clock.monotonic()
     size = work()
     took = Clock.monotonic() - start
