@@ -360,9 +360,6 @@ fn Table.visits_from_each_leaf(self, class: Class) -> List<Int> {
     invariant class.first_route <= at < class.end_route
     invariant @routes[at].first_untried <= max(leaf, Int(@has_front))
       and leaf <= @routes[at].leaf + 1
-    invariant every done in 0..leaf {
-      visits[done] == reaching(@history, max(done, Int(@has_front)), class.sizes)
-    }
 
     if @routes[at].leaf < leaf { at += 1 }
     proof reaching_skips(

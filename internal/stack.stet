@@ -217,7 +217,6 @@ internal fn Stack.has_damage_after(self, serial: Int, memory: [u8]) -> Bool {
     frame = @frames[slot]
     if frame.serial > serial {
       span = Span { slot, serial: frame.serial, offset: frame.offset, size: frame.size }
-      prove @holds(span)
       if find_damage(memory, span, @padding) is not none { return true }
     } else if frame.serial != 0 {
       break

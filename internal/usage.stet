@@ -54,13 +54,11 @@ fn Allocator.usage_at(self, index: Size) -> Usage {
 
   node = @nodes[index]
   prove node.agrees_with(@places.map(placed => placed.leaf), Size.largest())
-  prove @table.can_count(node.sizes)
+  proof node_can_be_counted(self, node)
   asked = @table.requests_reaching(node.first_leaf, node.sizes)
   refusals = @table.requests_reaching(node.end_leaf, node.sizes)
   leaves = @suppliers[node.first_leaf..node.end_leaf]
-  prove @suppliers.map(leaf => leaf.placed) == @places
-  prove @suppliers.sum(leaf => leaf.placed.end - leaf.placed.start) <= @memory.size
-  prove leaves.sum(leaf => leaf.placed.end - leaf.placed.start) <= @memory.size
+  proof rooms_fit_in_region(self, node.first_leaf, node.end_leaf)
   var totals = Totals {}
   for at, leaf in leaves {
     invariant totals.add_up(leaves[..at]) and totals.fit_in_rooms()
@@ -104,8 +102,7 @@ type Totals { live_blocks: Int = 0, live_bytes: Int = 0, high_water: Int = 0, ca
 fn Allocator.running_totals(self) -> List<Totals> {
   claim are_running_totals(result, @suppliers)
 
-  prove @suppliers.map(leaf => leaf.placed) == @places
-  prove @suppliers.sum(leaf => leaf.placed.end - leaf.placed.start) <= @memory.size
+  proof rooms_fit_in_region(self, 0, @suppliers.size)
   var running: List<Totals> = [Totals {}]
   for at, leaf in @suppliers {
     invariant running.size == at + 1 and running[at].fit_in_rooms()
@@ -178,6 +175,16 @@ spec fn Totals.add_up(self, leaves: [Supplier]) -> Bool {
     and @live_bytes == leaves.sum(leaf => leaf.live_bytes)
     and @high_water == leaves.sum(leaf => leaf.most_used())
     and @capacity == leaves.sum(leaf => leaf.placed.end - leaf.placed.start)
+}
+
+proof fn rooms_fit_in_region(allocator: Allocator, first: Size, end: Size) {
+  require first <= end <= allocator.suppliers.size
+  claim allocator.suppliers[first..end].sum(leaf => leaf.placed.end - leaf.placed.start)
+    <= allocator.memory.size
+
+  prove allocator.suppliers.map(leaf => leaf.placed) == allocator.places
+  prove allocator.suppliers.sum(leaf => leaf.placed.end - leaf.placed.start)
+    <= allocator.memory.size
 }
 
 proof fn node_can_be_counted(allocator: Allocator, node: Node) {
