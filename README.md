@@ -154,7 +154,7 @@ The bookkeeping is beside the region, and is reserved by `build`. It's 16 bytes 
 |-|-|
 | Under 128 KiB | From the start |
 | 128 KiB to under 32 MiB | Once the program has 256 such lists, counting your own, or has dropped some |
-| 32 MiB or more | Never, apart from the rest of each page that's used |
+| 32 MiB or more | Never, apart from the rest of each page that's used, which can be a huge page of 2 MiB |
 
 So 50 idle heaps of 1 MiB take 2 MB, but with four such lists each, 100 take 70 MB and 200 take 470 MB.
 
