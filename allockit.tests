@@ -1,17 +1,9 @@
-fn must_allocate(edit allocator: Allocator, size: Size) -> Block {
-  allocator.allocate(size) else panic("the allocator refused {size} bytes")
-}
+import ./tests/helpers { must_allocate, must_allocate_each, offsets, stack_then_pools }
 
 // Allocates a block, and says where it came from.
 fn next_supplier(edit allocator: Allocator, size: Size) -> Text {
   block = allocator.allocate(size) else return "nobody"
   allocator.supplier_of(block)
-}
-
-// A stack of 64 bytes, which falls back to two blocks of 32 and one of 128.
-fn stack_then_pools() -> Allocator {
-  pools = split(32, pool(32, :bytes(64), name: "small"), pool(128, :share(1), name: "large"))
-  build(fallback(stack(:bytes(64), name: "stack"), pools), 256, Needs { alignment: 16 }, id: 1)
 }
 
 test "the pools are used only once the stack refuses" {
@@ -116,7 +108,7 @@ test "a guard can't take away a stack's given alignment, though the tree needs l
 
   var allocator = build(split(24, small, guard(lines, 64)), 4096, needs, id: 1)
   expect allocator.promises.alignment == 8
-  expect [100, 100].map(size => must_allocate(edit allocator, size).offset) == [64, 320]
+  expect offsets(must_allocate_each(edit allocator, [100, 100])) == [64, 320]
 }
 
 test "nested guards keep a stack's alignment if their widths add up to a multiple of it" {
@@ -166,7 +158,7 @@ test "guards are written afresh when a block is reused" {
 
 test "overwriting the whole region can't mislead the allocator" {
   var allocator = stack_then_pools()
-  blocks = [64, 32, 32, 128].map(size => must_allocate(edit allocator, size))
+  blocks = must_allocate_each(edit allocator, [64, 32, 32, 128])
   allocator.free(blocks[1])
   allocator.region().fill(0xff)
   expect allocator.free(blocks[1]) fails :not_held
@@ -183,7 +175,7 @@ test "a rewind frees the blocks since its mark, in every stack" {
   var allocator = two_guarded_stacks()
   kept = must_allocate(edit allocator, 16)
   mark = allocator.mark()
-  later = [16, 16, 16].map(size => must_allocate(edit allocator, size))
+  later = must_allocate_each(edit allocator, [16, 16, 16])
   expect later.map(block => allocator.supplier_of(block)) == ["near", "far", "far"]
 
   allocator.rewind(mark)
@@ -204,7 +196,7 @@ test "a mark still works after the blocks below it were freed" {
 test "a rewind over a damaged guard frees nothing" {
   var allocator = two_guarded_stacks()
   start = allocator.mark()
-  blocks = [16, 16, 16, 16, 16].map(size => must_allocate(edit allocator, size))
+  blocks = must_allocate_each(edit allocator, [16, 16, 16, 16, 16])
   after = allocator.mark()
   allocator.free(blocks[3])
   allocator.region()[blocks[2].offset + 16] = 0
@@ -217,8 +209,8 @@ test "a rewind over a damaged guard frees nothing" {
 test "a rewind points at the block that overran, and not at the next one's guard" {
   var allocator = build(guard(stack(:share(1))), 256, id: 1)
   mark = allocator.mark()
-  blocks = [16, 16].map(size => must_allocate(edit allocator, size))
-  expect blocks.map(block => block.offset) == [16, 64]
+  blocks = must_allocate_each(edit allocator, [16, 16])
+  expect offsets(blocks) == [16, 64]
   allocator.region()[16..=55].fill(1)
 
   expect allocator.rewind(mark) fails :overrun(32)
@@ -231,7 +223,7 @@ test "a rewind reports the lowest damage since its mark, and none from before it
   first = must_allocate(edit allocator, 16)
   mark = allocator.mark()
   expect first.offset == 16
-  expect [16, 16].map(size => must_allocate(edit allocator, size).offset) == [64, 112]
+  expect offsets(must_allocate_each(edit allocator, [16, 16])) == [64, 112]
   for at in [32, 80, 128] { allocator.region()[at] = 0 }
 
   for at in [80, 128] {
@@ -248,7 +240,7 @@ test "a rewind reports the damage that's lowest in the region, and not the first
   stacks = split(80, stack(:bytes(128)), stack(:share(1), alignment: 32))
   var allocator = build(guard(stacks, 32), 512, id: 1)
   mark = allocator.mark()
-  expect [10, 40].map(size => must_allocate(edit allocator, size).offset) == [416, 32]
+  expect offsets(must_allocate_each(edit allocator, [10, 40])) == [416, 32]
   for at in [426, 72] { allocator.region()[at] = 0 }
 
   expect allocator.rewind(mark) fails :overrun(72)
@@ -274,14 +266,14 @@ test "a rewind to another allocator's mark frees nothing" {
 
 test "a reset frees everything, and old blocks stay dead when their bytes are reused" {
   var allocator = stack_then_pools()
-  sizes = [64, 32, 32, 128]
-  before = sizes.map(size => must_allocate(edit allocator, size))
+  sizes: List<Size> = [64, 32, 32, 128]
+  before = must_allocate_each(edit allocator, sizes)
   allocator.free(before[1])
   allocator.reset()
   expect before.all(block => not allocator.holds(block))
 
-  after = sizes.map(size => must_allocate(edit allocator, size))
-  expect after.map(block => block.offset) == before.map(block => block.offset)
+  after = must_allocate_each(edit allocator, sizes)
+  expect offsets(after) == offsets(before)
   expect before.all(block => not allocator.holds(block))
 }
 
@@ -296,8 +288,8 @@ test "a reset recovers a block whose guard is damaged" {
 
 test "a reset reports the lowest damaged guard byte, and still frees every block" {
   var allocator = build(guard(stack(:share(1), name: "scratch")), 4096, id: 1)
-  blocks = [10, 10].map(size => must_allocate(edit allocator, size))
-  expect blocks.map(block => block.offset) == [16, 64]
+  blocks = must_allocate_each(edit allocator, [10, 10])
+  expect offsets(blocks) == [16, 64]
   for at in [74, 26] { allocator.region()[at] = 0 }
   before = copy allocator.region()
 
@@ -311,8 +303,8 @@ test "a reset reports the lowest damaged guard byte, and still frees every block
 test "a reset ignores the old guards of a block that was freed" {
   var allocator =
     build(guard(each(stack(:share(1)), pool(48, :share(1)), heap(:share(1)))), 4096, id: 1)
-  blocks = [10, 10].map(size => must_allocate(edit allocator, size))
-  expect blocks.map(block => block.offset) == [16, 64]
+  blocks = must_allocate_each(edit allocator, [10, 10])
+  expect offsets(blocks) == [16, 64]
   allocator.free(blocks[0])
   allocator.region()[26] = 0
   expect allocator.reset() succeeds
@@ -321,7 +313,7 @@ test "a reset ignores the old guards of a block that was freed" {
 test "a reset reports the damage that's lowest in the region, and not the first in the tree" {
   root = split(24, guard(pool(40, :bytes(80)), 8), guard(stack(:bytes(256))))
   var allocator = build(root, 4096, Needs { alignment: 8 }, id: 1)
-  expect [24, 30].map(size => must_allocate(edit allocator, size).offset) == [264, 16]
+  expect offsets(must_allocate_each(edit allocator, [24, 30])) == [264, 16]
 
   is_stack_damaged = each(false, true)
   allocator.region()[288] = 0
@@ -334,7 +326,7 @@ test "a reset reports a heap's lowest damage, whatever order its blocks were rec
   first = must_allocate(edit allocator, 10)
   _ = must_allocate(edit allocator, 10)
   allocator.free(first)
-  expect [40, 10].map(size => must_allocate(edit allocator, size).offset) == [112, 16]
+  expect offsets(must_allocate_each(edit allocator, [40, 10])) == [112, 16]
   for at in [152, 74, 26] { allocator.region()[at] = 0 }
   expect allocator.reset() fails :overrun(26)
 }

@@ -1,18 +1,12 @@
 // Times a heap beside pools. Each time is for an allocation together with its free.
-import allockit { Allocator, Block, Part, build, heap, pool, split }
+import allockit { Allocator, Block, Part, build, heap }
 import random { Rng }
+import ./helpers { five_pools, must_allocate }
 
 const rounds = 5_000_000
 
-// Pools of 16, 32, 64, 128 and 256 bytes.
-fn pools() -> Part {
-  var root = pool(256, :share(256))
-  for size in [u32(128), 64, 32, 16] { root = split(size, pool(size, :share(size)), root) }
-  root
-}
-
 fn new_block(edit allocator: Allocator, edit rng: Rng) -> Block {
-  allocator.allocate(1 + rng.below(224)) else panic("the benchmark ran out of room")
+  must_allocate(edit allocator, 1 + rng.below(224))
 }
 
 // The blocks are replaced in a random order, which leaves a heap far more gaps than a fixed one.
@@ -39,6 +33,6 @@ fn churn(title: Str, root: Part, live: Size) {
 fn main() {
   for live in [1 << 4, 1 << 10, 1 << 20] {
     churn("a heap", heap(:share(1)), live)
-    churn("five pools", pools(), live)
+    churn("five pools", five_pools(), live)
   }
 }

@@ -1,21 +1,11 @@
 // Times the allocator. Each line but the last is for an allocation together with its free.
-import allockit { Allocator, Block, Part, build, fallback, guard, pool, split, stack }
+import allockit { Part, build, fallback, guard, pool, stack }
 import random
+import ./helpers { five_pools, must_allocate }
 
 const rounds = 20_000_000
 const region_size = 1 << 30
 const size_count = 50_021  // Too many for a branch predictor to learn.
-
-// Pools of 16, 32, 64, 128 and 256 bytes.
-fn pools() -> Part {
-  var root = pool(256, :share(256))
-  for size in [u32(128), 64, 32, 16] { root = split(size, pool(size, :share(size)), root) }
-  root
-}
-
-fn must_allocate(edit allocator: Allocator, size: Size) -> Block {
-  allocator.allocate(size) else panic("the benchmark ran out of room")
-}
 
 fn report(title: Str, start: MonotonicTime, count: Int) {
   nanoseconds = (Clock.monotonic() - start).float_seconds() * 1e9 / F64(count)
@@ -76,15 +66,15 @@ fn main() {
   sizes: List<Size> = List.filled_by(size_count, _ => 1 + rng.below(224))
 
   churn("one pool, 1,024 live", pool(256, :share(1)), sizes, 1 << 10)
-  churn("five pools, 1,024 live", pools(), sizes, 1 << 10)
-  churn("five pools, 1,048,576 live", pools(), sizes, 1 << 20)
+  churn("five pools, 1,024 live", five_pools(), sizes, 1 << 10)
+  churn("five pools, 1,048,576 live", five_pools(), sizes, 1 << 20)
   churn(
     "a stack and then five pools, 1,024 live",
-    fallback(stack(:bytes(4096)), pools()),
+    fallback(stack(:bytes(4096)), five_pools()),
     sizes,
     1 << 10,
   )
-  churn("five guarded pools, 1,024 live", guard(pools(), 8), sizes, 1 << 10)
+  churn("five guarded pools, 1,024 live", guard(five_pools(), 8), sizes, 1 << 10)
   frames("a stack, rewound every 1,000 blocks", sizes)
   churn_heap("Stet's heap, 1,024 live", sizes, 1 << 10)
   churn_heap("Stet's heap, 1,048,576 live", sizes, 1 << 20)

@@ -1,4 +1,4 @@
-fn must(span: Span?) -> Span { span else panic("the heap refused") }
+import ./helpers { must }
 
 test "a span takes its size and its guards, rounded up to the alignment" {
   var heap = Heap.new(Run { start: 32, end: 128 }, 16, 99, padding: 4)

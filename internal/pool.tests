@@ -1,4 +1,4 @@
-fn must(span: Span?) -> Span { span else panic("the pool refused") }
+import ./helpers { must }
 
 test "a pool hands out each of its blocks, and then refuses" {
   var pool = Pool.new(100, 24, 3)

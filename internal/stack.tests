@@ -1,4 +1,4 @@
-fn must(span: Span?) -> Span { span else panic("the stack refused") }
+import ./helpers { must }
 
 test "spans are placed one above another, each rounded up to the alignment" {
   var stack = Stack.new(32, 96, 16, 99)

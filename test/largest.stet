@@ -1,10 +1,7 @@
 // Runs trees and regions far larger than the other tests do.
 import allockit { Block, Fault, Gaps, Needs, Part, build, fallback, guard, heap, pool, stack }
 import random
-
-fn ensure(condition: Bool, what: Str) {
-  if not condition { panic("expected that {what}") }
-}
+import ./ensure { ensure }
 
 // In a list this large, pages that are never written cost no memory.
 fn offsets_beyond_4_gib() {

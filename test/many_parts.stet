@@ -1,10 +1,7 @@
 // Times the usage and the report of trees with thousands of parts.
 import allockit { Allocator, Part, build, fallback, heap, pool, split, stack }
 import random { Rng }
-
-fn ensure(condition: Bool, what: Str) {
-  if not condition { panic("expected that {what}") }
-}
+import ./ensure { ensure }
 
 // The best of ten tries counts, since other scripts run at the same time.
 fn ensure_takes_at_most(limit: Duration, what: Str, work: fn() -> Int) {

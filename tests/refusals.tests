@@ -1,6 +1,7 @@
 // Checks README.md's rule for telling why a heap refused.
 import allockit { Allocator, Block, Part, build, guard, heap }
 import random
+import ./helpers { must_allocate, must_allocate_each, must_count }
 
 type Reason = too_large | full | fragmented | at_limit
 
@@ -8,14 +9,10 @@ type Reason = too_large | full | fragmented | at_limit
 fn reason_for(allocator: Allocator, size: Size, widths: [Size], alignment: Size? = none) -> Reason {
   takes = max(size + 2 * widths.sum(), 1).round_up(alignment else 16)
   gaps = allocator.gaps_of("heap") else panic("there's no heap")
-  used = allocator.usage_of("heap") else panic("the heap has no usage")
+  used = must_count(allocator, "heap")
   if takes > used.capacity { return :too_large }
   if takes > gaps.free_bytes { return :full }
   if takes > gaps.largest { :fragmented } else { :at_limit }
-}
-
-fn must_allocate(edit allocator: Allocator, size: Size) -> Block {
-  allocator.allocate(size) else panic("the allocator refused {size} bytes")
 }
 
 fn guarded_heap(max_blocks: Size = Size.largest()) -> Allocator {
@@ -31,7 +28,7 @@ test "a heap is full if the request fits in its free bytes, but not with its gua
 
 test "a heap is fragmented if the request fits in a gap, but not with its guards" {
   var allocator = guarded_heap()
-  blocks = [32, 32, 32, 32].map(size => must_allocate(edit allocator, size))
+  blocks = must_allocate_each(edit allocator, [32, 32, 32, 32])
   for at in [0, 2] { allocator.free(blocks[at]) }
   expect allocator.allocate(40) is none
   expect allocator.gaps_of("heap") is some(gaps) and (gaps.free_bytes, gaps.largest) == (128, 64)

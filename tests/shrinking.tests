@@ -1,15 +1,6 @@
 // What a user sees of a shrink. test/largest.stet has a million of them.
-import allockit { Allocator, Block, Gaps, Part, Usage, build, guard, heap, pool, split, stack }
-
-fn must_allocate(edit allocator: Allocator, size: Size) -> Block {
-  allocator.allocate(size) else panic("the allocator refused {size} bytes")
-}
-
-fn must_count(allocator: Allocator, name: Str) -> Usage {
-  allocator.usage_of(name) else panic("'{name}' has no usage")
-}
-
-fn gaps(free_bytes: Int, count: Int, largest: Int) -> Gaps { Gaps { free_bytes, count, largest } }
+import allockit { Part, build, guard, heap, pool, split, stack }
+import ./helpers { gaps, must_allocate, must_count }
 
 fn leaves() -> List<Part> { [stack(:share(1)), pool(128, :share(1)), heap(:share(1))] }
 
