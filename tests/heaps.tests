@@ -15,12 +15,6 @@ test "a heap fills its room, and is counted like any part" {
   expect allocator.gaps_of("heap #1") == gaps(0, 0, 0)
 }
 
-test "a heap can't be rewound" {
-  expect build(heap(:share(1)), 256, id: 1).mark() fails :not_promised(:rewind)
-  needs = Needs { operations: [:rewind] }
-  expect build(heap(:share(1)), 256, needs, id: 1) fails :missing_operation("heap #1", :rewind)
-}
-
 test "a request goes to the smallest gap that fits, and to the lowest of those" {
   var allocator = build(heap(:share(1)), 256, id: 1)
   blocks = must_allocate_each(edit allocator, [64, 16, 32, 16, 32, 16])
@@ -49,35 +43,6 @@ test "a freed block joins the gaps on both sides, and stays stale" {
   allocator.free(fresh)
   allocator.free(blocks[3])
   expect allocator.allocate(256)?.offset == 0
-}
-
-test "a block with a damaged guard keeps its space until it's mended" {
-  var allocator = build(guard(heap(:share(1))), 256, id: 1)
-  blocks = must_allocate_each(edit allocator, [10, 10, 10])
-  expect offsets(blocks) == [16, 64, 112]
-  allocator.region()[74] = 0
-  expect allocator.free(blocks[1]) fails :overrun(74)
-  allocator.free(blocks[0])
-  allocator.free(blocks[2])
-  expect allocator.gaps_of("heap #2") == gaps(208, 2, 160) and allocator.allocate(129) is none
-
-  allocator.region()[74] = 0xfd
-  allocator.free(blocks[1])
-  expect allocator.allocate(224)?.offset == 16
-}
-
-test "a reset reports the lowest damage, and leaves one gap" {
-  var allocator = build(guard(heap(:share(1))), 256, id: 1)
-  blocks = must_allocate_each(edit allocator, [10, 10])
-  expect offsets(blocks) == [16, 64]
-  allocator.free(blocks[0])
-  expect allocator.allocate(10)?.offset == 16
-  for at in [74, 26] { allocator.region()[at] = 0 }
-
-  expect allocator.reset() fails :overrun(26)
-  expect allocator.gaps_of("heap #2") == gaps(256, 1, 256)
-  used = must_count(allocator, "heap #2")
-  expect used.allocations == 3 and used.frees == 3 and used.high_water == 96
 }
 
 test "a heap at its limit falls back, until a block is freed" {

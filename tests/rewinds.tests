@@ -1,0 +1,107 @@
+// What a user sees of marks and rewinds.
+import allockit { Allocator, Needs, build, fallback, guard, heap, split, stack }
+import ./helpers { must_allocate, must_allocate_each, offsets, stack_then_pools }
+
+fn two_guarded_stacks() -> Allocator {
+  stacks = fallback(stack(:bytes(96), name: "near"), stack(:share(1), name: "far"))
+  build(guard(stacks), 1024, Needs { operations: [:rewind] }, id: 1)
+}
+
+test "a rewind frees the blocks since its mark, in every stack" {
+  var allocator = two_guarded_stacks()
+  kept = must_allocate(edit allocator, 16)
+  mark = allocator.mark()
+  later = must_allocate_each(edit allocator, [16, 16, 16])
+  expect later.map(block => allocator.supplier_of(block)) == ["near", "far", "far"]
+
+  allocator.rewind(mark)
+  expect allocator.holds(kept) and later.all(block => not allocator.holds(block))
+  expect must_allocate(edit allocator, 16).offset == later[0].offset
+}
+
+test "a mark still works after the blocks below it were freed" {
+  var allocator = two_guarded_stacks()
+  early = must_allocate(edit allocator, 16)
+  mark = allocator.mark()
+  allocator.free(early)
+  late = must_allocate(edit allocator, 16)
+  allocator.rewind(mark)
+  expect not allocator.holds(late)
+}
+
+test "a rewind over a damaged guard frees nothing" {
+  var allocator = two_guarded_stacks()
+  start = allocator.mark()
+  blocks = must_allocate_each(edit allocator, [16, 16, 16, 16, 16])
+  after = allocator.mark()
+  allocator.free(blocks[3])
+  allocator.region()[blocks[2].offset + 16] = 0
+
+  expect allocator.rewind(start) fails :overrun(offset) and offset == blocks[2].offset + 16
+  allocator.rewind(after)  // The damaged block isn't one that this would free.
+  expect blocks.map(block => allocator.holds(block)) == [true, true, true, false, true]
+}
+
+test "a rewind points at the block that overran, and not at the next one's guard" {
+  var allocator = build(guard(stack(:share(1))), 256, id: 1)
+  mark = allocator.mark()
+  blocks = must_allocate_each(edit allocator, [16, 16])
+  expect offsets(blocks) == [16, 64]
+  allocator.region()[16..=55].fill(1)
+
+  expect allocator.rewind(mark) fails :overrun(32)
+  expect blocks.all(block => allocator.holds(block))
+  expect allocator.reset() fails :overrun(32)
+}
+
+test "a rewind reports the lowest damage since its mark, and none from before it" {
+  var allocator = build(guard(stack(:share(1))), 256, id: 1)
+  first = must_allocate(edit allocator, 16)
+  mark = allocator.mark()
+  expect first.offset == 16
+  expect offsets(must_allocate_each(edit allocator, [16, 16])) == [64, 112]
+  for at in [32, 80, 128] { allocator.region()[at] = 0 }
+
+  for at in [80, 128] {
+    expect allocator.rewind(mark) fails :overrun(offset) and offset == at
+    allocator.region()[at] = 0xfd
+  }
+
+  allocator.rewind(mark)
+  expect allocator.holds(first)
+  expect allocator.check(first) fails :overrun(32)
+}
+
+test "a rewind reports the damage that's lowest in the region, and not the first in the tree" {
+  stacks = split(80, stack(:bytes(128)), stack(:share(1), alignment: 32))
+  var allocator = build(guard(stacks, 32), 512, id: 1)
+  mark = allocator.mark()
+  expect offsets(must_allocate_each(edit allocator, [10, 40])) == [416, 32]
+  for at in [426, 72] { allocator.region()[at] = 0 }
+
+  expect allocator.rewind(mark) fails :overrun(72)
+  allocator.region()[72] = 0xfd
+  expect allocator.rewind(mark) fails :overrun(426)
+}
+
+test "a rewind needs a tree of stacks, and a mark of its own" {
+  mark = two_guarded_stacks().mark()
+  var mixed = stack_then_pools(), other = build(stack(:share(1)), 64, id: 7)
+  expect mixed.mark() fails :not_promised(:rewind)
+  expect mixed.rewind(mark) fails :not_promised(:rewind)
+  expect other.rewind(mark) fails :foreign_mark
+}
+
+test "a rewind to another allocator's mark frees nothing" {
+  var first = build(stack(:share(1)), 4096, id: 1), second = build(stack(:share(1)), 4096, id: 2)
+  mark = first.mark()
+  block = must_allocate(edit second, 10)
+  expect second.rewind(mark) fails :foreign_mark
+  expect second.holds(block)
+}
+
+test "a heap can't be rewound" {
+  expect build(heap(:share(1)), 256, id: 1).mark() fails :not_promised(:rewind)
+  needs = Needs { operations: [:rewind] }
+  expect build(heap(:share(1)), 256, needs, id: 1) fails :missing_operation("heap #1", :rewind)
+}
