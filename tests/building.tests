@@ -1,6 +1,9 @@
 // Which trees `build` accepts, and the alignment that their blocks get.
-import allockit { Needs, build, guard, pool, split, stack }
+import allockit { Needs, Operation, Promises, build, guard, pool, split, stack }
+import random
 import ./helpers { must_allocate, must_allocate_each, offsets }
+import ./model { Model }
+import ./random_trees { large_scale, small_scale }
 
 test "a misaligned tree gives no allocator" {
   needs = Needs { alignment: 16 }
@@ -41,4 +44,66 @@ test "a guard may lower a stack's default alignment, but not a 16 that was given
 
   given = stack(:share(1), alignment: 16)
   expect build(guard(given, 8), 4096, needs, id: 1) fails :misaligned("stack #2", 8)
+}
+
+// Returns the largest size that the model serves, or none if it has a gap or an idle leaf. It tries
+// every small size, and those beside each limit.
+fn largest_size_if_sound(model: Model) -> Int? {
+  var sizes = List.filled_by(small_scale.max_room + 1, size => size)
+  for limit in model.limits() { sizes.extend([limit, limit + 1]) }
+
+  used = Set.of(sizes.flat_map(size => model.could_serve(size)))
+  largest = try sizes.filter(size => not model.could_serve(size).is_empty()).max()
+  has_gap = sizes.any(size => size < largest and model.could_serve(size).is_empty())
+  if has_gap or model.leaf_names().any(name => not used.has(name)) { none } else { largest }
+}
+
+test "a tree is accepted exactly when it fits, is aligned, and has no gap or idle leaf" (
+  seed: Int,
+) {
+  var rng = random.new(seed)
+  for scale in [small_scale, large_scale] {
+    (root, region_size) = (scale.tree(edit rng), scale.region_size(edit rng))
+    largest = some(Int(build(root, region_size, id: 1).promises.max_size)) catch _ { none }
+    expect largest == match Model.of(root, region_size) {
+      some(model) if model.misaligned_parts().is_empty() => largest_size_if_sound(model)
+      else => none
+    }
+  }
+}
+
+test "a sound tree promises all that it can, and is accepted for just the needs that it meets" (
+  seed: Int,
+) {
+  var rng = random.new(seed)
+  for _ in 0..20 {
+    (root, region_size) = (small_scale.tree(edit rng), small_scale.region_size(edit rng))
+    model = Model.of(root, region_size) else continue
+    max_size = largest_size_if_sound(model) else continue
+    if model.misaligned_parts().first() is some(first) {
+      expect build(root, region_size, id: 1) fails :misaligned(name, best) and (name, best) == first
+      continue
+    }
+
+    operations = Operation.all.filter(operation => model.offers(operation))
+    alignment = model.alignment()
+
+    most = Needs { alignment, max_size, operations }
+    for needs in [Needs {}, most] {
+      expect build(root, region_size, needs, id: 1).promises
+        == Promises { alignment, max_size, operations }
+    }
+
+    stricter = Needs { alignment: 2 * alignment }
+    expect build(root, region_size, stricter, id: 1) fails :misaligned(_, best)
+      and best == alignment
+    larger = Needs { max_size: max_size + 1 }
+    expect build(root, region_size, larger, id: 1) fails :unserved_size(size)
+      and size == max_size + 1
+    for lacking in Operation.all.filter(operation => not model.offers(operation)) {
+      needs = Needs { operations: operations + [lacking] }
+      expect build(root, region_size, needs, id: 1) fails :missing_operation(_, named)
+        and named == lacking
+    }
+  }
 }

@@ -1,6 +1,9 @@
-// What one allocator does with another's blocks.
+// What one allocator does with another's blocks and marks.
 import allockit { build, guard, pool, stack }
+import random
+import ./harness { Harness }
 import ./helpers { must_allocate, stack_then_pools }
+import ./random_trees { small_scale }
 
 test "a block from another allocator is refused" {
   var mine = build(pool(16, :share(1)), 64, id: 1), twin = build(pool(16, :share(1)), 64, id: 2)
@@ -27,4 +30,47 @@ test "an allocator doesn't free its own block when it's given another's at the s
   expect second.free(firsts) fails :not_held
   expect first.holds(firsts) and second.holds(seconds)
   expect must_allocate(edit second, 32).offset == 32
+}
+
+test "with the same id, another allocator's block is held only if it's the very same" (seed: Int) {
+  var rng = random.new(seed)
+  var harness = Harness.new(small_scale, edit rng), other = Harness.new(small_scale, edit rng)
+  for _ in 0..12 {
+    size = rng.below(9)
+    harness.allocate(size)
+    other.allocate(size + rng.below(2))
+  }
+
+  for foreign in other.held {
+    expect harness.allocator.holds(foreign.block)
+      == harness.held.any(held => held.block == foreign.block)
+  }
+}
+
+// Twins that get the same calls hand out blocks and marks that differ in nothing but the id.
+test "with another id, every block and mark is refused, and nothing changes" (seed: Int, id: u32) {
+  var rng = random.new(seed), twins_rng = random.new(seed)
+  var harness = Harness.new(small_scale, edit rng, id)
+  var twin = Harness.new(small_scale, edit twins_rng, id ^ (u32(1) << each(0, 31)))
+  for _ in 0..48 {
+    harness.step(small_scale, edit rng)
+    twin.step(small_scale, edit twins_rng)
+    for block in twin.held.map(held => held.block) + twin.stale.map(stale => stale.block) {
+      harness.expect_refused(block, 0, "came from another allocator")
+    }
+
+    for (mark, _) in twin.marks { expect harness.allocator.rewind(mark) fails :foreign_mark }
+    harness.compare()
+    twin.compare()
+  }
+
+  expect harness.allocator.region() == harness.image and twin.allocator.region() == twin.image
+}
+
+test "a rewind to another allocator's mark frees nothing" {
+  var first = build(stack(:share(1)), 4096, id: 1), second = build(stack(:share(1)), 4096, id: 2)
+  mark = first.mark()
+  block = must_allocate(edit second, 10)
+  expect second.rewind(mark) fails :foreign_mark
+  expect second.holds(block)
 }

@@ -1,6 +1,9 @@
 // What a user sees of a reset. test/largest.stet has a million of them.
 import allockit { Needs, build, guard, heap, pool, split, stack }
+import random
+import ./harness { Harness }
 import ./helpers { gaps, must_allocate, must_allocate_each, must_count, offsets, stack_then_pools }
+import ./random_trees { small_scale }
 
 test "a reset frees everything, and old blocks stay dead when their bytes are reused" {
   var allocator = stack_then_pools()
@@ -76,4 +79,32 @@ test "a reset reports a heap's lowest damage, whatever its blocks' order, and le
   used = must_count(allocator, "heap #2")
   expect used.allocations == 2 + sizes.size and used.frees == used.allocations
   expect used.high_water == high_water
+}
+
+// The writes hit the guards of several blocks, some of which have been freed.
+test "a reset reports the lowest guard byte of a held block that stray writes changed" (seed: Int) {
+  var rng = random.new(seed)
+  var harness = Harness.new(small_scale, edit rng)
+  while not harness.allocator.usage().any(used => used.kind == :guard) {
+    harness = Harness.new(small_scale, edit rng)
+  }
+
+  for _ in 0..20 {
+    for _ in 0..rng.below(12) {
+      harness.allocate(rng.below(harness.allocator.promises.max_size + 1) / 2)
+    }
+
+    guards = harness.held.flat_map(held => held.guards())
+    for _ in 0..rng.below(3) {
+      if not harness.held.is_empty() { harness.free(rng.below(harness.held.size)) }
+    }
+
+    for _ in 0..rng.below(4) {
+      harness.write(rng.choice(guards) else rng.below(harness.image.size), 0)
+    }
+
+    harness.reset()
+    harness.compare()
+    expect harness.allocator.region() == harness.image
+  }
 }

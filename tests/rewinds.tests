@@ -1,6 +1,9 @@
 // What a user sees of marks and rewinds.
 import allockit { Allocator, Needs, build, fallback, guard, heap, split, stack }
+import random
+import ./harness { Harness }
 import ./helpers { must_allocate, must_allocate_each, offsets, stack_then_pools }
+import ./random_trees { pick }
 
 fn two_guarded_stacks() -> Allocator {
   stacks = fallback(stack(:bytes(96), name: "near"), stack(:share(1), name: "far"))
@@ -92,16 +95,31 @@ test "a rewind needs a tree of stacks, and a mark of its own" {
   expect other.rewind(mark) fails :foreign_mark
 }
 
-test "a rewind to another allocator's mark frees nothing" {
-  var first = build(stack(:share(1)), 4096, id: 1), second = build(stack(:share(1)), 4096, id: 2)
-  mark = first.mark()
-  block = must_allocate(edit second, 10)
-  expect second.rewind(mark) fails :foreign_mark
-  expect second.holds(block)
-}
-
 test "a heap can't be rewound" {
   expect build(heap(:share(1)), 256, id: 1).mark() fails :not_promised(:rewind)
   needs = Needs { operations: [:rewind] }
   expect build(heap(:share(1)), 256, needs, id: 1) fails :missing_operation("heap #1", :rewind)
+}
+
+// The stacks lie in any order, and the writes hit older blocks and freed ones too.
+test "a rewind reports the lowest damaged guard byte of the blocks that it would free" (seed: Int) {
+  var rng = random.new(seed)
+  stacks = ["a", "b", "c"].map(name => stack(:bytes(512), pick(edit rng, [8, 16, 32]), 6, name))
+  inner = fallback(stacks[0], split(80, stacks[1], stacks[2], "by size"), "stacks")
+  root = guard(inner, 32, "guarded")
+  var harness = Harness.of(build(root, 1536, id: 1), root)
+  for _ in 0..20 {
+    for _ in 0..rng.below(12) { harness.allocate(rng.below(40)) }
+    for _ in 0..rng.below(3) { harness.shrink_any(edit rng) }
+    guards = harness.held.flat_map(held => held.guards())
+    for _ in 0..rng.below(3) {
+      if not harness.held.is_empty() { harness.free(rng.below(harness.held.size)) }
+    }
+
+    for _ in 0..rng.below(6) { harness.write(rng.choice(guards) else 0, 0) }
+    harness.mark_or_rewind(edit rng)
+    harness.compare()
+  }
+
+  expect harness.allocator.region() == harness.image
 }
