@@ -1,5 +1,5 @@
 // Which trees `build` accepts, and the alignment that their blocks get.
-import allockit { Needs, Operation, Promises, build, guard, pool, split, stack }
+import allockit { Needs, Operation, Part, Promises, build, fallback, guard, pool, split, stack }
 import random
 import ./helpers { must_allocate, must_allocate_each, offsets }
 import ./model { Model }
@@ -106,4 +106,30 @@ test "a sound tree promises all that it can, and is accepted for just the needs 
         and named == lacking
     }
   }
+}
+
+fn why_rejected(root: Part, needs: Needs = Needs {}) -> Text {
+  _ = build(root, 256, needs, id: 1) catch misfit { return "{misfit}" }
+  "it was accepted"
+}
+
+test "a tree whose parts don't fit is rejected with a text that names the part" {
+  twin = pool(16, :share(1), name: "a")
+  expect why_rejected(fallback(twin, twin)) == "two parts are named 'a'"
+  expect why_rejected(stack(:share(1), alignment: 3))
+    == "the alignment of 'stack #1' isn't a power of two"
+  expect why_rejected(pool(0, :share(1))) == "'pool #1' has a size of 0"
+  expect why_rejected(split(64, pool(64, :share(1)), pool(64, :share(1))))
+    == "'pool #3' can't serve any size that would be sent to it"
+  expect why_rejected(pool(16, :bytes(512))) == "the region runs out before 'pool #1' has its bytes"
+  expect why_rejected(pool(512, :share(1))) == "'pool #1' has no room for even one block"
+}
+
+test "a tree that doesn't meet its needs is rejected with a text that names the need" {
+  root = pool(16, :share(1))
+  expect why_rejected(root, Needs { alignment: 3 })
+    == "the declared alignment 3 isn't a power of two"
+  expect why_rejected(root, Needs { max_size: 17 })
+    == "no part could ever serve a request of size 17"
+  expect why_rejected(root, Needs { operations: [:rewind] }) == "'pool #1' doesn't offer rewind"
 }

@@ -1,5 +1,5 @@
 // What a user sees of guards. The files on rewinds, resets and shrinking cover those calls.
-import allockit { build, guard, heap, pool, stack }
+import allockit { build, guard, heap, pool, split, stack }
 import ./helpers { gaps, must_allocate, must_allocate_each, offsets }
 
 test "a write to any guard byte is caught, and the block stays allocated" {
@@ -44,4 +44,24 @@ test "a heap's block with a damaged guard keeps its space until it's mended" {
   allocator.region()[74] = 0xfd
   allocator.free(blocks[1])
   expect allocator.allocate(224)?.offset == 16
+}
+
+test "a write that jumps over the guards, or that writes their own value, isn't caught" {
+  var allocator = build(guard(heap(:share(1))), 256, id: 1)
+  blocks = must_allocate_each(edit allocator, [16, 16])
+  expect offsets(blocks) == [16, 64]
+  allocator.region()[64] = 1
+  allocator.region()[32] = 0xfd
+  for block in blocks { expect allocator.check(block) succeeds }
+  for block in blocks { expect allocator.free(block) succeeds }
+}
+
+test "a guard can leave a pool that serves only empty blocks" {
+  root = guard(split(32, pool(32, :share(1), name: "pool"), heap(:share(3), name: "heap")))
+  var allocator = build(root, 256, id: 1)
+  expect allocator.promises.max_size == 160
+  blocks = must_allocate_each(edit allocator, [1, 0, 0])
+  expect offsets(blocks) == [80, 16, 48]
+  expect blocks.map(block => allocator.supplier_of(block)) == ["heap", "pool", "pool"]
+  expect allocator.allocate(0) is none
 }

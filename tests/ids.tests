@@ -1,5 +1,5 @@
 // What one allocator does with another's blocks and marks.
-import allockit { build, guard, pool, stack }
+import allockit { build, guard, heap, pool, stack }
 import random
 import ./harness { Harness }
 import ./helpers { must_allocate, stack_then_pools }
@@ -30,6 +30,15 @@ test "an allocator doesn't free its own block when it's given another's at the s
   expect second.free(firsts) fails :not_held
   expect first.holds(firsts) and second.holds(seconds)
   expect must_allocate(edit second, 32).offset == 32
+}
+
+test "with the same id, a shrink through the wrong allocator gives away that one's own bytes" {
+  var first = build(heap(:share(1)), 256, id: 7), second = build(heap(:share(1)), 256, id: 7)
+  firsts = must_allocate(edit first, 100)
+  seconds = must_allocate(edit second, 100)
+  expect second.shrink(firsts, 0) succeeds
+  expect first.holds(firsts) and not second.holds(seconds)
+  expect must_allocate(edit second, 8).offset == 16
 }
 
 test "with the same id, another allocator's block is held only if it's the very same" (seed: Int) {

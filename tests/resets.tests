@@ -1,5 +1,5 @@
 // What a user sees of a reset. test/largest.stet has a million of them.
-import allockit { Needs, build, guard, heap, pool, split, stack }
+import allockit { Needs, build, fallback, guard, heap, pool, split, stack }
 import random
 import ./harness { Harness }
 import ./helpers { gaps, must_allocate, must_allocate_each, must_count, offsets, stack_then_pools }
@@ -79,6 +79,20 @@ test "a reset reports a heap's lowest damage, whatever its blocks' order, and le
   used = must_count(allocator, "heap #2")
   expect used.allocations == 2 + sizes.size and used.frees == used.allocations
   expect used.high_water == high_water
+}
+
+test "a reset reports the lowest damage in a stack, a pool and a heap, and empties them all" {
+  rest = fallback(pool(64, :bytes(128)), heap(:share(1), name: "heap"))
+  var allocator = build(guard(fallback(stack(:bytes(96)), rest)), 512, id: 1)
+  blocks = must_allocate_each(edit allocator, [16, 16, 16, 16, 16, 16])
+  expect offsets(blocks) == [144, 192, 16, 80, 240, 288]
+  damage: List<Int> = each([96, 208, 256], [208, 256], [256])
+  for at in damage { allocator.region()[at] = 0 }
+
+  expect allocator.reset() fails :overrun(offset) and offset == damage[0]
+  expect allocator.reset() succeeds
+  expect allocator.gaps_of("heap") == gaps(288, 1, 288)
+  expect must_allocate(edit allocator, 16).offset == 144
 }
 
 // The writes hit the guards of several blocks, some of which have been freed.

@@ -1,8 +1,8 @@
 // What a user sees of marks and rewinds.
-import allockit { Allocator, Needs, build, fallback, guard, heap, split, stack }
+import allockit { Allocator, Needs, build, fallback, guard, heap, pool, split, stack }
 import random
 import ./harness { Harness }
-import ./helpers { must_allocate, must_allocate_each, offsets, stack_then_pools }
+import ./helpers { must_allocate, must_allocate_each, must_count, offsets, stack_then_pools }
 import ./random_trees { pick }
 
 fn two_guarded_stacks() -> Allocator {
@@ -99,6 +99,34 @@ test "a heap can't be rewound" {
   expect build(heap(:share(1)), 256, id: 1).mark() fails :not_promised(:rewind)
   needs = Needs { operations: [:rewind] }
   expect build(heap(:share(1)), 256, needs, id: 1) fails :missing_operation("heap #1", :rewind)
+}
+
+test "a mark that can't be taken or used fails with a text that says why" {
+  expect build(pool(16, :share(1)), 256, id: 1).mark() fails fault
+    and "{fault}" == "this allocator doesn't promise rewind"
+
+  mark = build(stack(:share(1)), 256, id: 1).mark()
+  var other = build(stack(:share(1)), 256, id: 2)
+  expect other.rewind(mark) fails fault and "{fault}" == "the mark came from another allocator"
+}
+
+test "a mark outlasts a reset, and can be rewound to again" {
+  var allocator = build(stack(:share(1)), 256, id: 1)
+  _ = must_allocate(edit allocator, 16)
+  mark = allocator.mark()
+  _ = must_allocate(edit allocator, 16)
+  allocator.reset()
+
+  blocks = must_allocate_each(edit allocator, [16, 16])
+  expect offsets(blocks) == [0, 16]
+  allocator.rewind(mark)
+  expect blocks.all(block => not allocator.holds(block))
+
+  last = must_allocate(edit allocator, 16)
+  allocator.rewind(mark)
+  expect last.offset == 0 and not allocator.holds(last)
+  used = must_count(allocator, "stack #1")
+  expect (used.allocations, used.frees, used.high_water) == (5, 5, 32)
 }
 
 // The stacks lie in any order, and the writes hit older blocks and freed ones too.

@@ -156,3 +156,12 @@ test "the error for the block from before a shrink says that it may have been re
   allocator.free(shrunk)
   expect allocator.free(shrunk) fails fault and fault == :not_held and "{fault}" == text
 }
+
+test "the end that a shrink gives back isn't cleared" {
+  var allocator = build(heap(:share(1)), 256, id: 1)
+  block = must_allocate(edit allocator, 100)
+  allocator.bytes(block).fill('x')
+  _ = allocator.shrink(block, 5)
+  next = must_allocate(edit allocator, 8)
+  expect next.offset == 16 and allocator.bytes(next).utf8() == "xxxxxxxx"
+}
