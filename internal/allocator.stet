@@ -1,17 +1,28 @@
 // The allocator that a tree is built into.
 //
-// It's in this folder so that a helper with a `proved require` can be `internal`. If one were
-// `pub`, every program that imports the package would have to prove it again.
+// A `Part` is any piece of the user's tree, and a `FlatPart` is its entry once the tree is a list.
+// A part that has bytes of its own, which is a stack, a pool or a heap, goes through three stages:
+// - A `Leaf` is that part with the sizes that reach it and the width of the guards above it.
+// - A `Placed` is a leaf with the room that it was given in the region.
+// - A `Supplier` is a placed leaf at run time, with the record of what it has handed out.
+// The leaves are numbered in the order that they were written, and a leaf's number is also that of
+// its place and its supplier.
+//
+// A `Span` is some bytes that a supplier has handed out. A `Block` is what the user gets: that span
+// with the supplier's number and the allocator's id.
+//
+// This module is in this folder so that a helper with a `proved require` can be `internal`. If one
+// were `pub`, every program that imports the package would have to prove it again.
 part marks, rules, usage
 
 import unicode
+import ./byte_range { ByteRange }
 import ./dispatch { Reach, Table }
-import ./gap_index { Run }
 import ./guard { are_intact, differ_only_in_guards, find_damage, is_damage, write_guards }
 import ./layout { Placed, fit_in_region }
 import ./misfit { Misfit }
-import ./outline { Node }
-import ./paths { TreePath, are_leaves_of, are_nodes_of, follow, walk_finds_first_leaf }
+import ./outline { FlatPart }
+import ./paths { TreePath, are_leaves_of, are_parts_of, follow, walk_finds_first_leaf }
 import ./plan { Needs, Plan, Promises }
 import ./requests { Request, reaching, reaching_falls_by_those_served }
 import ./span { Serial, Span, footprint }
@@ -62,7 +73,7 @@ pub unique type Allocator {
   pub readonly promises: Promises,
   id: u32,
   memory: List<u8>,
-  nodes: List<Node>,
+  parts: List<FlatPart>,
   table: Table,
   suppliers: List<Supplier>,
   has_guards: Bool,  // It spares a reset the search for damage in a tree that has none.
@@ -78,7 +89,7 @@ pub unique type Allocator {
   claim @has_heaps or every placed in @places { placed.leaf.source is not :heap(_) }
   claim are_sound_rooms(@places, @memory.size, @promises.alignment)
   claim are_leaves_of(@root, @places.map(placed => placed.leaf))
-  claim are_nodes_of(@root, @nodes, @places.map(placed => placed.leaf))
+  claim are_parts_of(@root, @parts, @places.map(placed => placed.leaf))
   claim @suppliers.size == @places.size
   claim every leaf, supplier in @suppliers { supplier.placed == @places[leaf] }
   claim every operation in @promises.operations {
@@ -152,7 +163,7 @@ pub fn build(root: Part, region_size: Size, needs: Needs, id: u32) -> Allocator 
     promises: checked.promises,
     id,
     memory,
-    nodes: checked.nodes,
+    parts: checked.parts,
     table,
     suppliers,
     has_guards: checked.places.any(placed => placed.leaf.padding > 0),

@@ -236,7 +236,7 @@ internal inline fn Table.dispatch(
     route.visits += 1
     leaf = route.leaf
 
-    // These steps keep the search short for an importer, who has to repeat it.
+    // These steps keep the prover's search short.
     proof route_skips_only_refusers(old self, old suppliers, size, at)
     @history = proof_only(old @history + [Request { size, leaf }])
     proof visits_count_request(old self, @routes, size, start, at)

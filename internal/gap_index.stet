@@ -1,18 +1,14 @@
 // Keeps a heap's gaps in order of size and then of place, in an AVL tree. Its nodes are reserved at
 // the start, one for each slot, and a slot has at most one gap.
-
-// The bytes of the region from start up to end.
-pub data Run { start: Size, end: Size }
-
-pub fn Run.size(self) -> Int { @end - @start }
+import ./byte_range { ByteRange }
 
 // A link to no node. Any link past the last node would do, so a lookup's range test finds it.
 const nowhere = Size.largest()
 
-type Node { gap: Run, left: Size, right: Size, height: u8 }
+type Node { gap: ByteRange, left: Size, right: Size, height: u8 }
 
 // It's all zeros, so that the runtime can leave a large list of them untouched.
-const unused = Node { gap: Run { start: 0, end: 0 }, left: 0, right: 0, height: 0 }
+const unused = Node { gap: ByteRange { start: 0, end: 0 }, left: 0, right: 0, height: 0 }
 
 pub type GapIndex {
   nodes: List<Node>,
@@ -25,7 +21,7 @@ pub type GapIndex {
   claim @count == @all().count(gap => gap.size() > 0)
 
 // Each slot's gap.
-pub spec fn GapIndex.all(self) -> [Run] { @nodes.map(node => node.gap) }
+pub spec fn GapIndex.all(self) -> [ByteRange] { @nodes.map(node => node.gap) }
 
 pub fn GapIndex.new(slot_count: Size) -> GapIndex {
   claim result.all().size == slot_count and every gap in result.all() { gap.size() == 0 }
@@ -33,7 +29,7 @@ pub fn GapIndex.new(slot_count: Size) -> GapIndex {
   GapIndex { nodes: List.filled(slot_count, unused) }
 }
 
-internal fn GapIndex.at(self, slot: Size) -> Run {
+internal fn GapIndex.at(self, slot: Size) -> ByteRange {
   proved require slot < @all().size
   claim result == @all()[slot]
 
@@ -41,7 +37,7 @@ internal fn GapIndex.at(self, slot: Size) -> Run {
 }
 
 // Replaces a slot's gap. An empty one is kept, but stays out of the tree and the count.
-internal fn GapIndex.set(edit self, slot: Size, gap: Run) {
+internal fn GapIndex.set(edit self, slot: Size, gap: ByteRange) {
   proved require slot < @all().size
   proved require gap.size() <= 0 or every other, each in @all() { other == slot or each != gap }
   claim @all() == (old self).all().with_item_at(slot, gap)
@@ -78,18 +74,18 @@ internal fn GapIndex.best_fit(self, size: Size) -> Size? {
   proved require size > 0
   claim if result is some(slot) { slot < @all().size and @all()[slot].size() >= size }
   claim every gap in @all() {
-    gap.size() < size or (result is some(slot) and not gap.is_before(@all()[slot]))
+    gap.size() < size or (result is some(slot) and not is_before(gap, @all()[slot]))
   }
 
   var best: Size? = none, at = @root
   spec var ranks = all_ranks()
   while @nodes.get(at) is some(node) {
     invariant is_tree(@nodes, at, ranks)
-    invariant every each in @nodes { each.gap.size() < size or ranks.low < each.gap.rank() }
+    invariant every each in @nodes { each.gap.size() < size or ranks.low < rank_of(each.gap) }
     invariant if best is some(slot) {
       slot < @nodes.size
         and @nodes[slot].gap.size() >= size
-        and ranks.high == @nodes[slot].gap.rank()
+        and ranks.high == rank_of(@nodes[slot].gap)
     } else {
       ranks.high == all_ranks().high
     }
@@ -127,13 +123,19 @@ pub fn GapIndex.largest_size(self) -> Int {
   size
 }
 
-pub fn Run.is_before(self, other: Run) -> Bool {
-  @size() < other.size() or (@size() == other.size() and @start < other.start)
+fn is_before(a: ByteRange, b: ByteRange) -> Bool {
+  a.size() < b.size() or (a.size() == b.size() and a.start < b.start)
 }
 
 // Each function from here on that changes the subtree at a node returns that subtree's new top.
 // allow(deep-input): it goes no deeper than the tree, which is balanced.
-fn insert(edit nodes: [Node], at: Size, slot: Size, gap: Run, ranks: ProofOnly<Ranks>) -> Size {
+fn insert(
+  edit nodes: [Node],
+  at: Size,
+  slot: Size,
+  gap: ByteRange,
+  ranks: ProofOnly<Ranks>,
+) -> Size {
   proved require is_tree(nodes, at, ranks) and ranks.has(gap)
   proved require slot < nodes.size and nodes[slot].gap.size() <= 0
   proved require every node in nodes { node.gap != gap }
@@ -144,7 +146,7 @@ fn insert(edit nodes: [Node], at: Size, slot: Size, gap: Run, ranks: ProofOnly<R
 
   if at >= nodes.size { return link(edit nodes, nowhere, slot, gap, nowhere, ranks) }
   Node { gap: own, left, right, .. } = nodes[at]
-  if gap.is_before(own) {
+  if is_before(gap, own) {
     lower = insert(edit nodes, left, slot, gap, proof_only(ranks.below(own)))
     proof stays_a_tree(old nodes, nodes, right, ranks.above(own))
     join(edit nodes, lower, at, own, right, ranks)
@@ -165,7 +167,7 @@ fn remove(edit nodes: [Node], at: Size, slot: Size, ranks: ProofOnly<Ranks>) -> 
   decreases height_of(nodes, at)
 
   Node { gap: own, left, right, .. } = node_at(nodes, at)
-  if node_at(nodes, slot).gap.is_before(own) {
+  if is_before(node_at(nodes, slot).gap, own) {
     lower = remove(edit nodes, left, slot, proof_only(ranks.below(own)))
     proof stays_a_tree(old nodes, nodes, right, ranks.above(own))
     return join(edit nodes, lower, at, own, right, ranks)
@@ -197,7 +199,7 @@ fn first_under(nodes: [Node], top: Size, ranks: ProofOnly<Ranks>) -> Size {
   proved require is_tree(nodes, top, ranks) and top < nodes.size
   claim result < nodes.size and ranks.has(nodes[result].gap)
   claim every slot, node in nodes {
-    slot == result or not ranks.has(node.gap) or nodes[result].gap.rank() < node.gap.rank()
+    slot == result or not ranks.has(node.gap) or rank_of(nodes[result].gap) < rank_of(node.gap)
   }
 
   var at = top
@@ -219,7 +221,7 @@ inline fn join(
   edit nodes: [Node],
   left: Size,
   slot: Size,
-  gap: Run,
+  gap: ByteRange,
   right: Size,
   ranks: ProofOnly<Ranks>,
 ) -> Size {
@@ -246,7 +248,7 @@ fn rotate_right(
   edit nodes: [Node],
   left: Size,
   slot: Size,
-  gap: Run,
+  gap: ByteRange,
   right: Size,
   ranks: ProofOnly<Ranks>,
 ) -> Size {
@@ -276,7 +278,7 @@ fn rotate_left(
   edit nodes: [Node],
   left: Size,
   slot: Size,
-  gap: Run,
+  gap: ByteRange,
   right: Size,
   ranks: ProofOnly<Ranks>,
 ) -> Size {
@@ -306,7 +308,7 @@ inline fn link(
   edit nodes: [Node],
   left: Size,
   slot: Size,
-  gap: Run,
+  gap: ByteRange,
   right: Size,
   ranks: ProofOnly<Ranks>,
 ) -> Size {
@@ -339,16 +341,16 @@ inline fn node_at(nodes: [Node], at: Size) -> edit Node {
 const rank_step = 1 << 57
 
 // One number that orders the gaps as is_before does.
-spec fn Run.rank(self) -> Int { @size() * rank_step + @start }
+spec fn rank_of(gap: ByteRange) -> Int { gap.size() * rank_step + gap.start }
 
 // The ranks between low and high, without either. A subtree has just the gaps with some such ranks,
 // which is how the proofs tell its nodes from the others.
 spec data Ranks { low: Int, high: Int }
 
 spec fn all_ranks() -> Ranks { Ranks { low: 0, high: rank_step * rank_step } }
-spec fn Ranks.has(self, gap: Run) -> Bool { gap.size() > 0 and @low < gap.rank() < @high }
-spec fn Ranks.below(self, gap: Run) -> Ranks { Ranks { low: @low, high: gap.rank() } }
-spec fn Ranks.above(self, gap: Run) -> Ranks { Ranks { low: gap.rank(), high: @high } }
+spec fn Ranks.has(self, gap: ByteRange) -> Bool { gap.size() > 0 and @low < rank_of(gap) < @high }
+spec fn Ranks.below(self, gap: ByteRange) -> Ranks { Ranks { low: @low, high: rank_of(gap) } }
+spec fn Ranks.above(self, gap: ByteRange) -> Ranks { Ranks { low: rank_of(gap), high: @high } }
 
 // Whether the subtree at a node is in order, is balanced, and has every gap with these ranks.
 spec fn is_tree(nodes: [Node], at: Size, ranks: Ranks) -> Bool {
@@ -372,7 +374,7 @@ spec fn can_join(
   nodes: [Node],
   left: Size,
   slot: Size,
-  gap: Run,
+  gap: ByteRange,
   right: Size,
   ranks: Ranks,
 ) -> Bool {
@@ -385,7 +387,7 @@ spec fn can_join(
 }
 
 // One slot has been given a gap. The others keep theirs, and only one subtree's links have changed.
-spec fn sets_only(before: [Node], after: [Node], ranks: Ranks, slot: Size, gap: Run) -> Bool {
+spec fn sets_only(before: [Node], after: [Node], ranks: Ranks, slot: Size, gap: ByteRange) -> Bool {
   slot < before.size == after.size and after[slot].gap == gap and every other in 0..after.size {
     other == slot
       or (after[other].gap == before[other].gap

@@ -1,5 +1,5 @@
 // Hands out spans of any size, which may be freed in any order.
-import ./gap_index { Run }
+import ./byte_range { ByteRange }
 import ./guard { are_intact, find_damage }
 import ./span { Serial, Span, footprint }
 import ./tiling {
@@ -21,11 +21,11 @@ pub type Heap {
   // The bytes that the held spans take, with their guards and rounding.
   pub readonly used: Size = 0,
   pub readonly high_water: Size = 0,
-  pub readonly max_spans: ProofOnly<Size>,
+  pub readonly max_blocks: ProofOnly<Size>,
   // The slots on the free list, with its head last.
   freed: ProofOnly<List<Size>> = proof_only([]),
 } where first_unused <= slots.size and alignment.is_power_of_two()
-  claim @slots.size == 1 + min(@max_spans, @tiling.room.size() / @takes(0))
+  claim @slots.size == 1 + min(@max_blocks, @tiling.room.size() / @takes(0))
   claim @tiling.room.end + @padding <= Size.largest()
   claim @tiling.runs.size == @slots.size and @first_unused > 0 and @slots[0].serial == 0
   // The tiling's runs are just those that the held spans take.
@@ -50,18 +50,24 @@ pub type Heap {
     @slots[slot].size_or_next == if i == 0 { 0 } else { @freed[i - 1] }
   }
 
-// The heap holds at most max_spans spans at a time, and leaves `padding` bytes on each side of one.
-internal fn Heap.new(room: Run, alignment: Size, max_spans: Size, padding: Size = 0) -> Heap {
+// The heap holds at most max_blocks spans at a time, and leaves `padding` bytes on each side of
+// one.
+internal fn Heap.new(
+  room: ByteRange,
+  alignment: Size,
+  max_blocks: Size,
+  padding: Size = 0,
+) -> Heap {
   require alignment.is_power_of_two(), room.start < room.end
   proved require room.end + padding <= Size.largest()
   claim result.tiling.room == room and result.alignment == alignment
-  claim result.padding == padding and result.max_spans == max_spans
+  claim result.padding == padding and result.max_blocks == max_blocks
   claim result.is_unused() and result.high_water == 0
 
-  most_spans = min(max_spans, room.size() / bytes_taken(0, padding, alignment))
-  slots = List.filled(1 + most_spans, Slot { serial: 0, size_or_next: 0 })
+  most_blocks = min(max_blocks, room.size() / bytes_taken(0, padding, alignment))
+  slots = List.filled(1 + most_blocks, Slot { serial: 0, size_or_next: 0 })
   tiling = Tiling.new(room, slots.size)
-  Heap { alignment, padding, tiling, slots, max_spans: proof_only(max_spans) }
+  Heap { alignment, padding, tiling, slots, max_blocks: proof_only(max_blocks) }
 }
 
 internal fn Heap.allocate(edit self, size: Size, serial: Serial) -> Span? {
@@ -226,7 +232,7 @@ pub spec fn Heap.held_bytes(self) -> Int {
 }
 
 pub spec fn Heap.has_room_for(self, size: Size) -> Bool {
-  @held_count() < @max_spans and @tiling.has_gap_for(@takes(size))
+  @held_count() < @max_blocks and @tiling.has_gap_for(@takes(size))
 }
 
 pub spec fn Heap.fits_best(self, span: Span) -> Bool {
@@ -238,16 +244,16 @@ pub spec fn Heap.has_room_of(self, other: Heap) -> Bool {
   @tiling.room == other.tiling.room
     and @alignment == other.alignment
     and @padding == other.padding
-    and @max_spans == other.max_spans
+    and @max_blocks == other.max_blocks
 }
 
 // The bytes that a span takes, with its guards and rounding.
-pub spec fn Heap.is_run_of(self, run: Run, span: Span) -> Bool {
+pub spec fn Heap.is_run_of(self, run: ByteRange, span: Span) -> Bool {
   run.start == span.offset - @padding and run.size() == @takes(span.size)
 }
 
 // Whether these bytes are in the room, and no held span takes any of them.
-pub spec fn Heap.is_free(self, bytes: Run) -> Bool {
+pub spec fn Heap.is_free(self, bytes: ByteRange) -> Bool {
   @tiling.room.start <= bytes.start < bytes.end <= @tiling.room.end and every span: Span {
     not @holds(span)
       or span.offset - @padding + @takes(span.size) <= bytes.start
@@ -268,8 +274,8 @@ pub proof fn runs_are_the_held_spans(heap: Heap, slot: Size) {
 }
 
 // `allocate` claims that it serves just the requests that it has room for.
-pub proof fn free_bytes_that_fit_are_never_refused(heap: Heap, bytes: Run, size: Size) {
-  require heap.is_free(bytes), heap.takes(size) <= bytes.size(), heap.held_count() < heap.max_spans
+pub proof fn free_bytes_that_fit_are_never_refused(heap: Heap, bytes: ByteRange, size: Size) {
+  require heap.is_free(bytes), heap.takes(size) <= bytes.size(), heap.held_count() < heap.max_blocks
   claim heap.has_room_for(size)
 
   prove every slot, run in heap.tiling.runs {
@@ -312,7 +318,7 @@ proof fn gap_is_aligned(heap: Heap, start: Int) {
   claim (start - heap.tiling.room.start) % heap.alignment == 0
 }
 
-// A heap runs out of slots before it runs out of room only if max_spans limits them.
+// A heap runs out of slots before it runs out of room only if max_blocks limits them.
 proof fn slots_suffice(heap: Heap, size: Size) {
   claim if heap.has_room_for(size) { 1 + heap.held_count() < heap.slots.size }
 

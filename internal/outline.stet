@@ -1,7 +1,7 @@
 // Flattens a tree into lists. There's only one path from the root to each part, so all that the
 // parts above it do comes down to a range of sizes and a number of guard bytes.
 import ./misfit { Misfit }
-import ./paths { TreePath, are_leaves_of, are_nodes_of, extent_of, extents, follow }
+import ./paths { TreePath, are_leaves_of, are_parts_of, extent_of, extents, follow }
 import ./tree { Kind, Operation, Part, Room, Source }
 
 // The request sizes from low to high, including both. They never count guard bytes.
@@ -19,8 +19,9 @@ pub fn Sizes.above(self, limit: Int) -> Sizes {
   Sizes { low: max(@low, limit + 1), high: @high }
 }
 
-// Any part. The leaves under it are those from first_leaf up to end_leaf.
-pub data Node {
+// Any part of the tree, as an entry in a list. The leaves under it are those from first_leaf up to
+// end_leaf.
+pub data FlatPart {
   name: Text,
   kind: Kind,
   depth: Size,
@@ -31,7 +32,7 @@ pub data Node {
 
 // A part's sizes include its leaves', and start where the first one's do. They end at `high`, or
 // just before some leaf's start.
-pub spec fn Node.agrees_with(self, leaves: [Leaf], high: Int) -> Bool {
+pub spec fn FlatPart.agrees_with(self, leaves: [Leaf], high: Int) -> Bool {
   @first_leaf < @end_leaf <= leaves.size
     and (every leaf in @first_leaf..@end_leaf { @sizes.covers(leaves[leaf].sizes) })
     and leaves[@first_leaf].sizes.low == @sizes.low
@@ -93,7 +94,7 @@ pub spec fn all_offer(leaves: [Leaf], operation: Operation) -> Bool {
 }
 
 // Both lists are in the order that the tree was written, which is the order to try the leaves in.
-pub data Outline { nodes: List<Node> = [], leaves: List<Leaf> = [] }
+pub data Outline { parts: List<FlatPart> = [], leaves: List<Leaf> = [] }
 
 pub fn Outline.of(root: Part) -> Outline fails Misfit {
   claim if succeeds {
@@ -109,7 +110,7 @@ pub fn Outline.of(root: Part) -> Outline fails Misfit {
   }
 
   claim if succeeds { are_leaves_of(root, result.leaves) }
-  claim if succeeds { are_nodes_of(root, result.nodes, result.leaves) }
+  claim if succeeds { are_parts_of(root, result.parts, result.leaves) }
 
   claim if succeeds { result.leaves.size > 0 and result.leaves[0].sizes.low == 0 }
 
@@ -117,16 +118,16 @@ pub fn Outline.of(root: Part) -> Outline fails Misfit {
   outline.add(root, 0, Sizes { low: 0, high: Size.largest() }, 0)
 
   var names = Set<Text>()
-  for node in outline.nodes {
-    if names.has(node.name) { fail :duplicate_name(node.name) }
-    names.add(node.name)
+  for part in outline.parts {
+    if names.has(part.name) { fail :duplicate_name(part.name) }
+    names.add(part.name)
   }
 
   outline
 }
 
 fn Outline.add(edit self, part: Part, depth: Size, sizes: Sizes, padding: Size) fails Misfit {
-  proved require depth <= @nodes.size and sizes.low >= 0
+  proved require depth <= @parts.size and sizes.low >= 0
   claim if sizes.is_empty() { fails }
   claim if succeeds {
     every alignment: Int {
@@ -153,20 +154,27 @@ fn Outline.add(edit self, part: Part, depth: Size, sizes: Sizes, padding: Size) 
   }
 
   claim if succeeds {
-    (old @nodes).is_prefix_of(@nodes)
+    (old @parts).is_prefix_of(@parts)
       and @leaves[path.first].sizes.low == sizes.low
-      and every at in old @nodes.size..@nodes.size { @nodes[at].agrees_with(@leaves, sizes.high) }
+      and every at in old @parts.size..@parts.size { @parts[at].agrees_with(@leaves, sizes.high) }
   }
 
   claim if succeeds {
-    @nodes[old @nodes.size..].map(node => extent_of(node)) == extents(part, path)
+    @parts[old @parts.size..].map(each => extent_of(each)) == extents(part, path)
   }
 
-  index = @nodes.size
+  index = @parts.size
   kind = part.kind()
   name = if part.name.is_empty() { "{kind.name} #{index + 1}" } else { part.name }
   if sizes.is_empty() { fail :never_used(name) }
-  @nodes.push(Node { name, kind, depth, sizes, first_leaf: @leaves.size, end_leaf: @leaves.size })
+  @parts.push(FlatPart {
+    name,
+    kind,
+    depth,
+    sizes,
+    first_leaf: @leaves.size,
+    end_leaf: @leaves.size,
+  })
 
   match part.shape {
     :supply(source, room) => {
@@ -178,20 +186,20 @@ fn Outline.add(edit self, part: Part, depth: Size, sizes: Sizes, padding: Size) 
       spec half = self
       @add(large, depth + 1, sizes.above(threshold - 2 * padding), padding)
       prove sizes.low <= threshold - 2 * padding < sizes.high
-      prove every at in index + 1..half.nodes.size {
-        @nodes[at].agrees_with(@leaves, sizes.high)
+      prove every at in index + 1..half.parts.size {
+        @parts[at].agrees_with(@leaves, sizes.high)
       } by {
-        still_agrees(half.nodes[at], half.leaves, @leaves, threshold - 2 * padding, sizes.high)
+        still_agrees(half.parts[at], half.leaves, @leaves, threshold - 2 * padding, sizes.high)
       }
     }
     :fallback(first, second) => {
       @add(first, depth + 1, sizes, padding)
       spec half = self
       @add(second, depth + 1, sizes, padding)
-      prove every at in index + 1..half.nodes.size {
-        @nodes[at].agrees_with(@leaves, sizes.high)
+      prove every at in index + 1..half.parts.size {
+        @parts[at].agrees_with(@leaves, sizes.high)
       } by {
-        still_agrees(half.nodes[at], half.leaves, @leaves, sizes.high, sizes.high)
+        still_agrees(half.parts[at], half.leaves, @leaves, sizes.high, sizes.high)
       }
     }
     :guard(width, inner) => {
@@ -200,9 +208,9 @@ fn Outline.add(edit self, part: Part, depth: Size, sizes: Sizes, padding: Size) 
     }
   }
 
-  prove every at in index + 1..@nodes.size { @nodes[at].agrees_with(@leaves, sizes.high) }
-  @nodes[index].end_leaf = @leaves.size
-  prove @nodes[index].agrees_with(@leaves, sizes.high)
+  prove every at in index + 1..@parts.size { @parts[at].agrees_with(@leaves, sizes.high) }
+  @parts[index].end_leaf = @leaves.size
+  prove @parts[index].agrees_with(@leaves, sizes.high)
 }
 
 fn check_source(name: Str, source: Source, padding: Size) fails Misfit {
@@ -218,8 +226,8 @@ fn check_source(name: Str, source: Source, padding: Size) fails Misfit {
   }
 }
 
-proof fn still_agrees(node: Node, before: [Leaf], after: [Leaf], old_high: Int, high: Int) {
-  require node.agrees_with(before, old_high), before.is_prefix_of(after), before.size < after.size
+proof fn still_agrees(part: FlatPart, before: [Leaf], after: [Leaf], old_high: Int, high: Int) {
+  require part.agrees_with(before, old_high), before.is_prefix_of(after), before.size < after.size
   require old_high == high or after[before.size].sizes.low == old_high + 1
-  claim node.agrees_with(after, high)
+  claim part.agrees_with(after, high)
 }

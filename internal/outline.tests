@@ -6,7 +6,7 @@ test "a tree is flattened in the order it was written, with the sizes that reach
   pools = split(32, pool(32, :share(1)), pool(256, :share(1), name: "large"))
   outline = Outline.of(fallback(stack(:bytes(64)), pools))
 
-  expect outline.nodes.map(node => (node.name, node.depth, node.first_leaf, node.end_leaf)) == [
+  expect outline.parts.map(part => (part.name, part.depth, part.first_leaf, part.end_leaf)) == [
     ("fallback #1", 0, 0, 3),
     ("stack #2", 1, 0, 1),
     ("split #3", 1, 1, 3),

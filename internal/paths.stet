@@ -1,6 +1,6 @@
 // Shows that trying a tree's leaves in order, each with its range of sizes, is the same as walking
 // the tree. Nothing here is compiled.
-import ./outline { Leaf, Node }
+import ./outline { FlatPart, Leaf }
 import ./tree { Part, Room, Source }
 
 // What the parts above a part come down to. The sizes from low to high reach it, with `padding`
@@ -65,12 +65,12 @@ pub spec fn are_leaves_of(root: Part, leaves: [Leaf]) -> Bool {
 // The sizes that reach a part, and the leaves under it.
 pub spec data Extent { low: Int, high: Int, first_leaf: Int, end_leaf: Int }
 
-pub spec fn extent_of(node: Node) -> Extent {
+pub spec fn extent_of(part: FlatPart) -> Extent {
   Extent {
-    low: node.sizes.low,
-    high: node.sizes.high,
-    first_leaf: node.first_leaf,
-    end_leaf: node.end_leaf,
+    low: part.sizes.low,
+    high: part.sizes.high,
+    first_leaf: part.first_leaf,
+    end_leaf: part.end_leaf,
   }
 }
 
@@ -93,10 +93,10 @@ pub spec fn extents(part: Part, path: TreePath) -> [Extent] {
   }
 }
 
-pub spec fn are_nodes_of(root: Part, nodes: [Node], leaves: [Leaf]) -> Bool {
+pub spec fn are_parts_of(root: Part, parts: [FlatPart], leaves: [Leaf]) -> Bool {
   opaque
-  nodes.map(node => extent_of(node)) == extents(root, TreePath {})
-    and every node in nodes { node.agrees_with(leaves, Size.largest()) }
+  parts.map(part => extent_of(part)) == extents(root, TreePath {})
+    and every part in parts { part.agrees_with(leaves, Size.largest()) }
 }
 
 pub proof fn walk_finds_first_leaf(root: Part, leaves: [Leaf], size: Size, has_room: [Bool]) {

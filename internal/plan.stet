@@ -1,8 +1,8 @@
 // Checks that a tree's parts fit together, and works out what the whole can promise.
 import ./layout { Placed, divide, fit_in_region }
 import ./misfit { Misfit }
-import ./outline { Leaf, Node, Outline, all_deliver }
-import ./paths { are_leaves_of, are_nodes_of }
+import ./outline { FlatPart, Leaf, Outline, all_deliver }
+import ./paths { are_leaves_of, are_parts_of }
 import ./tree { Operation, Part }
 
 // What the user declares. A tree that can't promise all of it is rejected.
@@ -16,7 +16,7 @@ pub data Promises {
   operations: List<Operation>,
 }
 
-pub data Plan { nodes: List<Node>, places: List<Placed>, promises: Promises }
+pub data Plan { parts: List<FlatPart>, places: List<Placed>, promises: Promises }
 
 pub fn Plan.of(root: Part, region_size: Size, needs: Needs) -> Plan fails Misfit {
   claim if succeeds { root.can_align(needs.alignment, 0) }
@@ -57,7 +57,7 @@ pub fn Plan.of(root: Part, region_size: Size, needs: Needs) -> Plan fails Misfit
   }
 
   claim if succeeds {
-    are_nodes_of(root, result.nodes, result.places.map(placed => placed.leaf))
+    are_parts_of(root, result.parts, result.places.map(placed => placed.leaf))
   }
 
   claim if succeeds {
@@ -79,7 +79,7 @@ pub fn Plan.of(root: Part, region_size: Size, needs: Needs) -> Plan fails Misfit
   alignment = best_alignment(outline.leaves, needs.alignment)
   prove root.can_align(alignment, 0)
   operations = Operation.all.filter(operation => outline.leaves.all(leaf => leaf.offers(operation)))
-  Plan { nodes: outline.nodes, places, promises: Promises { alignment, max_size, operations } }
+  Plan { parts: outline.parts, places, promises: Promises { alignment, max_size, operations } }
 }
 
 fn check_needs(leaves: [Leaf], needs: Needs) fails Misfit {

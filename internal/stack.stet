@@ -23,7 +23,7 @@ pub type Stack {
   // A span that shrinks leaves a hole under the next frame. No frame from this slot up has one, so
   // most frees needn't work out where the span below ends.
   first_snug: Size = 0,
-  pub readonly max_spans: ProofOnly<Size>,
+  pub readonly max_blocks: ProofOnly<Size>,
 } where depth <= frames.size and spare <= end_offset and alignment.is_power_of_two()
   claim @spare <= @room <= @end_offset and @least_spare <= @room and @room % @alignment == 0
   // Each span, and then the spare room, starts at an aligned place above the span before it.
@@ -43,15 +43,15 @@ pub type Stack {
         and (@frames[upper].serial == 0 or @frames[lower].serial < @frames[upper].serial)
     }
   }
-  claim @frames.size == min(@max_spans, @room / @least_footprint())
+  claim @frames.size == min(@max_blocks, @room / @least_footprint())
 
-// The stack has the bytes from start up to end, and can record max_spans spans at a time. It leaves
-// `padding` bytes on each side of a span.
+// The stack has the bytes from start up to end, and can record max_blocks spans at a time. It
+// leaves `padding` bytes on each side of a span.
 internal fn Stack.new(
   start: Size,
   end: Size,
   alignment: Size,
-  max_spans: Size,
+  max_blocks: Size,
   padding: Size = 0,
 ) -> Stack {
   require alignment.is_power_of_two(), start <= end, (end - start) % alignment == 0
@@ -59,13 +59,13 @@ internal fn Stack.new(
   claim result.end_offset == end + padding and result.room == end - start
   claim result.alignment == alignment
     and result.padding == padding
-    and result.max_spans == max_spans
+    and result.max_blocks == max_blocks
   claim result.is_empty() and result.most_used() == 0
 
   room = end - start
   least_footprint = max(2 * padding, 1).round_up(alignment)
   frames =
-    List.filled(min(max_spans, room / least_footprint), Frame { serial: 0, offset: 0, size: 0 })
+    List.filled(min(max_blocks, room / least_footprint), Frame { serial: 0, offset: 0, size: 0 })
   Stack {
     end_offset: end + padding,
     room,
@@ -74,7 +74,7 @@ internal fn Stack.new(
     spare: room,
     frames,
     least_spare: room,
-    max_spans: proof_only(max_spans),
+    max_blocks: proof_only(max_blocks),
   }
 }
 
@@ -311,7 +311,7 @@ pub spec fn Stack.held_bytes(self) -> Int {
 }
 
 pub spec fn Stack.has_room_for(self, size: Int) -> Bool {
-  footprint(size, @padding) <= @spare and @depth < @max_spans
+  footprint(size, @padding) <= @spare and @depth < @max_blocks
 }
 
 pub spec fn Stack.is_intact_after(self, serial: Int, memory: [u8]) -> Bool {
@@ -340,7 +340,7 @@ pub spec fn Stack.has_room_of(self, other: Stack) -> Bool {
     and @room == other.room
     and @alignment == other.alignment
     and @padding == other.padding
-    and @max_spans == other.max_spans
+    and @max_blocks == other.max_blocks
 }
 
 // The offset that a span would have if it started where this frame's ends.
@@ -366,9 +366,9 @@ spec fn Stack.is_snug(self, slot: Int, offset: Int) -> Bool {
 
 spec fn Stack.least_footprint(self) -> Int { footprint(0, @padding).round_up(@alignment) }
 
-// A stack runs out of frames before it runs out of room only if max_spans limits them.
+// A stack runs out of frames before it runs out of room only if max_blocks limits them.
 proof fn frames_suffice(stack: Stack) {
-  claim if footprint(0, stack.padding) <= stack.spare and stack.depth < stack.max_spans {
+  claim if footprint(0, stack.padding) <= stack.spare and stack.depth < stack.max_blocks {
     stack.depth < stack.frames.size
   }
 

@@ -1,5 +1,5 @@
 // A leaf at run time.
-import ./gap_index { Run }
+import ./byte_range { ByteRange }
 import ./heap { Heap, heap_holds_no_more_than_it_uses, heap_span_is_placed, heap_spans_are_apart }
 import ./layout { Placed }
 import ./pool { Pool, pool_holds_no_more_than_it_uses }
@@ -48,7 +48,7 @@ internal fn Supplier.new(take placed: Placed) -> Supplier {
       Supplier { pool, stack: Stack.new(0, 0, 1, 0), placed }
     }
     :heap(source) => {
-      room = Run { start: placed.start, end: placed.end }
+      room = ByteRange { start: placed.start, end: placed.end }
       heap = Heap.new(room, source.alignment_or_default(), source.max_blocks, padding)
       Supplier { pool: Pool.new(0, 0, 0), stack: Stack.new(0, 0, 1, 0), heap: Box.of(heap), placed }
     }
@@ -248,7 +248,7 @@ spec fn Supplier.keeps_to_its_room(self) -> Bool {
       and @stack.room == room
       and @stack.padding == @placed.leaf.padding
       and @stack.alignment == source.alignment_or_default()
-      and @stack.max_spans == source.max_blocks
+      and @stack.max_blocks == source.max_blocks
     :pool(size) => @stack.room == 0
       and @heap is none
       and @pool.first_offset == @placed.start + @placed.leaf.padding
@@ -258,10 +258,10 @@ spec fn Supplier.keeps_to_its_room(self) -> Bool {
     :heap(source) => @pool.block_count() == 0
       and @stack.room == 0
       and @heap is some(heap)
-      and heap.tiling.room == Run { start: @placed.start, end: @placed.end }
+      and heap.tiling.room == ByteRange { start: @placed.start, end: @placed.end }
       and heap.padding == @placed.leaf.padding
       and heap.alignment == source.alignment_or_default()
-      and heap.max_spans == source.max_blocks
+      and heap.max_blocks == source.max_blocks
   }
 }
 

@@ -1,23 +1,24 @@
-// Cuts a heap's room into the runs that are taken and the gaps between them.
+// Cuts a heap's room into runs, which are the bytes that its spans take, and the gaps between them.
 //
-// Each taken run is in a slot, and the slots are linked in a ring in the order of their runs. A
+// Each run is in a slot, and the slots are linked in a ring in the order of their runs. A
 // slot also has the gap just below its run, which may be empty. So a run starts where its own gap
 // ends, and ends where the next slot's gap starts.
-import ./gap_index { GapIndex, Run }
+import ./byte_range { ByteRange }
+import ./gap_index { GapIndex }
 
 // This slot closes the ring. It has the gap at the top of the room, and no run.
 const top = 0
 
-pub const nothing = Run { start: 0, end: 0 }
+pub const nothing = ByteRange { start: 0, end: 0 }
 
 type Neighbors { below: Size, above: Size }
 
 pub type Tiling {
-  pub readonly room: Run,
+  pub readonly room: ByteRange,
   pub readonly gaps: GapIndex,
   ring: List<Neighbors>,
   // Each slot's run, which is `nothing` if the slot is vacant.
-  pub readonly runs: ProofOnly<List<Run>>,
+  pub readonly runs: ProofOnly<List<ByteRange>>,
 }
   claim @room.size() > 0 and @ring.size > 0 and @ring.size == @runs.size == @gaps.all().size
   claim @runs[top] == nothing
@@ -39,7 +40,7 @@ pub type Tiling {
   claim @runs.sum(run => run.size()) + @gaps.all().sum(gap => gap.size()) == @room.size()
 
 // The runs go in the slots from 1 up to slot_count.
-internal fn Tiling.new(room: Run, slot_count: Size) -> Tiling {
+internal fn Tiling.new(room: ByteRange, slot_count: Size) -> Tiling {
   proved require room.size() > 0 and slot_count > 0
   claim result.room == room and result.runs.size == slot_count
   claim every run in result.runs { run == nothing }
@@ -73,9 +74,9 @@ internal fn Tiling.take_run(edit self, slot: Size, size: Size) -> Size? {
   neighbors_of(edit @ring, slot) = Neighbors { below, above }
   neighbors_of(edit @ring, below).above = slot
   neighbors_of(edit @ring, above).below = slot
-  @gaps.set(slot, Run { start: gap.start, end: gap.start })
-  @gaps.set(above, Run { start: end, end: gap.end })
-  @runs = proof_only(@runs.with_item_at(slot, Run { start: gap.start, end }))
+  @gaps.set(slot, ByteRange { start: gap.start, end: gap.start })
+  @gaps.set(above, ByteRange { start: end, end: gap.end })
+  @runs = proof_only(@runs.with_item_at(slot, ByteRange { start: gap.start, end }))
   gap.start
 }
 
@@ -85,7 +86,7 @@ internal fn Tiling.give_back(edit self, slot: Size) {
   claim @room == old @room and @runs == (old @runs).with_item_at(slot, nothing)
 
   Neighbors { below, above } = neighbors_of(@ring, slot)
-  joined = Run { start: @gaps.at(slot).start, end: @gaps.at(above).end }
+  joined = ByteRange { start: @gaps.at(slot).start, end: @gaps.at(above).end }
   neighbors_of(edit @ring, below).above = above
   neighbors_of(edit @ring, above).below = below
   @gaps.set(slot, nothing)
@@ -103,8 +104,8 @@ internal fn Tiling.shorten(edit self, slot: Size, size: Size) {
   start = @start_of(slot)
   end = Size.of(start + size) else panic("a shorter run ends inside the longer one")
   above = neighbors_of(@ring, slot).above
-  @gaps.set(above, Run { start: end, end: @gaps.at(above).end })
-  @runs = proof_only(@runs.with_item_at(slot, Run { start, end }))
+  @gaps.set(above, ByteRange { start: end, end: @gaps.at(above).end })
+  @runs = proof_only(@runs.with_item_at(slot, ByteRange { start, end }))
 }
 
 pub fn Tiling.reset(edit self) {
@@ -130,14 +131,14 @@ inline fn neighbors_of(ring: [Neighbors], slot: Size) -> edit Neighbors {
 }
 
 // Whether these bytes are in the room, and no run takes any of them.
-pub spec fn Tiling.is_free(self, bytes: Run) -> Bool {
+pub spec fn Tiling.is_free(self, bytes: ByteRange) -> Bool {
   @room.start <= bytes.start < bytes.end <= @room.end and every run in @runs {
     run == nothing or run.end <= bytes.start or bytes.end <= run.start
   }
 }
 
 // A gap is free, and can't be made any longer.
-pub spec fn Tiling.is_gap(self, bytes: Run) -> Bool {
+pub spec fn Tiling.is_gap(self, bytes: ByteRange) -> Bool {
   @is_free(bytes) and @is_above_a_run(bytes.start) and @is_below_a_run(bytes.end)
 }
 
@@ -165,8 +166,8 @@ pub spec fn Tiling.is_best_fit(self, start: Int, size: Int) -> Bool {
   }
 }
 
-spec fn Tiling.gap(self, slot: Int) -> Run { @gaps.all().get(slot) else nothing }
-spec fn Tiling.run(self, slot: Int) -> Run { @runs.get(slot) else nothing }
+spec fn Tiling.gap(self, slot: Int) -> ByteRange { @gaps.all().get(slot) else nothing }
+spec fn Tiling.run(self, slot: Int) -> ByteRange { @runs.get(slot) else nothing }
 
 spec fn Tiling.is_in_ring(self, slot: Int) -> Bool { slot == top or @run(slot).size() > 0 }
 
@@ -214,7 +215,7 @@ pub proof fn each_byte_is_in_one_run_or_gap(tiling: Tiling, byte: Int) {
   }
 }
 
-pub proof fn free_bytes_are_in_a_gap(tiling: Tiling, bytes: Run) {
+pub proof fn free_bytes_are_in_a_gap(tiling: Tiling, bytes: ByteRange) {
   require tiling.is_free(bytes)
   claim any gap in tiling.gaps.all() { gap.start <= bytes.start and bytes.end <= gap.end }
 
@@ -223,7 +224,7 @@ pub proof fn free_bytes_are_in_a_gap(tiling: Tiling, bytes: Run) {
 }
 
 // The index has each gap once, and nothing else that isn't empty.
-pub proof fn the_index_has_just_the_gaps(tiling: Tiling, bytes: Run) {
+pub proof fn the_index_has_just_the_gaps(tiling: Tiling, bytes: ByteRange) {
   require bytes.size() > 0
   claim tiling.gaps.all().count(gap => gap == bytes) == Int(tiling.is_gap(bytes))
 

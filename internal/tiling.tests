@@ -12,7 +12,7 @@ fn Tiling.listed(self) -> List<(Int, Int)> {
 }
 
 test "a run comes from the low end of a gap, and the rest stays a gap" {
-  var tiling = Tiling.new(Run { start: 100, end: 200 }, 4)
+  var tiling = Tiling.new(ByteRange { start: 100, end: 200 }, 4)
   expect tiling.take_run(1, 30) == 100 and tiling.take_run(2, 69) == 130
   expect tiling.listed() == [(199, 200)] and tiling.start_of(2) == 130
   expect tiling.take_run(3, 2) is none and tiling.take_run(3, 1) == 199
@@ -23,7 +23,7 @@ test "a run comes from the low end of a gap, and the rest stays a gap" {
 }
 
 test "a run that's given back joins the gaps on both sides" {
-  var tiling = Tiling.new(Run { start: 0, end: 50 }, 5)
+  var tiling = Tiling.new(ByteRange { start: 0, end: 50 }, 5)
   for slot in 1..5 { expect tiling.take_run(slot, 10) == 10 * (slot - 1) }
   tiling.give_back(1)
   tiling.give_back(3)
@@ -33,7 +33,7 @@ test "a run that's given back joins the gaps on both sides" {
 }
 
 test "the end of a run joins the gap above it, or becomes one" {
-  var tiling = Tiling.new(Run { start: 0, end: 50 }, 3)
+  var tiling = Tiling.new(ByteRange { start: 0, end: 50 }, 3)
   expect tiling.take_run(1, 20) == 0 and tiling.take_run(2, 20) == 20
   tiling.shorten(1, 20)
   expect tiling.listed() == [(40, 50)]
@@ -43,7 +43,7 @@ test "the end of a run joins the gap above it, or becomes one" {
 }
 
 test "the room is one gap again, whatever order its runs come back in" (seed: Int) {
-  var rng = random.new(seed), tiling = Tiling.new(Run { start: 8, end: 208 }, 21)
+  var rng = random.new(seed), tiling = Tiling.new(ByteRange { start: 8, end: 208 }, 21)
   var slots = List.filled_by(20, at => at + 1)
   for slot in slots { expect tiling.take_run(slot, 1 + rng.below(10)) is not none }
   rng.shuffle(edit slots)

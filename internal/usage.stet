@@ -18,47 +18,47 @@ pub data Usage {
 
 // Has an entry for every part, in the order that the tree was written.
 pub fn Allocator.usage(self) -> List<Usage> {
-  claim result.size == @nodes.size
-  claim every index, used in result { @is_usage_of(@nodes[index], used) }
+  claim result.size == @parts.size
+  claim every index, used in result { @is_usage_of(@parts[index], used) }
 
   // A part was asked by the requests that reached its first leaf, and refused those that passed its
   // last.
-  firsts = @nodes.map(node => Reach { leaf: node.first_leaf, sizes: node.sizes })
-  ends = @nodes.map(node => Reach { leaf: node.end_leaf, sizes: node.sizes })
-  prove every index in 0..@nodes.size {
+  firsts = @parts.map(part => Reach { leaf: part.first_leaf, sizes: part.sizes })
+  ends = @parts.map(part => Reach { leaf: part.end_leaf, sizes: part.sizes })
+  prove every index in 0..@parts.size {
     @table.can_count_reach(firsts[index]) and @table.can_count_reach(ends[index])
   } by {
-    node_can_be_counted(self, @nodes[index])
+    part_can_be_counted(self, @parts[index])
   }
 
   reached = @table.requests_reaching_each(firsts + ends)
   running = @running_totals()
-  List.filled_by(@nodes.size, index => {
+  List.filled_by(@parts.size, index => {
     totals = @totals_under(index, running)
-    @usage_from(index, reached[index], reached[@nodes.size + index], totals)
+    @usage_from(index, reached[index], reached[@parts.size + index], totals)
   })
 }
 
 pub fn Allocator.usage_of(self, name: Str) -> Usage? {
-  claim (result is not none) == any node in @nodes { node.name == name }
+  claim (result is not none) == any part in @parts { part.name == name }
   claim if result is some(used) {
-    any node in @nodes { node.name == name and @is_usage_of(node, used) }
+    any part in @parts { part.name == name and @is_usage_of(part, used) }
   }
 
-  @usage_at(try @nodes.find_where(node => node.name == name))
+  @usage_at(try @parts.find_where(part => part.name == name))
 }
 
 fn Allocator.usage_at(self, index: Size) -> Usage {
-  require index < @nodes.size
-  claim @is_usage_of(@nodes[index], result)
+  require index < @parts.size
+  claim @is_usage_of(@parts[index], result)
 
-  node = @nodes[index]
-  prove node.agrees_with(@places.map(placed => placed.leaf), Size.largest())
-  proof node_can_be_counted(self, node)
-  asked = @table.requests_reaching(node.first_leaf, node.sizes)
-  refusals = @table.requests_reaching(node.end_leaf, node.sizes)
-  leaves = @suppliers[node.first_leaf..node.end_leaf]
-  proof rooms_fit_in_region(self, node.first_leaf, node.end_leaf)
+  part = @parts[index]
+  prove part.agrees_with(@places.map(placed => placed.leaf), Size.largest())
+  proof part_can_be_counted(self, part)
+  asked = @table.requests_reaching(part.first_leaf, part.sizes)
+  refusals = @table.requests_reaching(part.end_leaf, part.sizes)
+  leaves = @suppliers[part.first_leaf..part.end_leaf]
+  proof rooms_fit_in_region(self, part.first_leaf, part.end_leaf)
   var totals = Totals {}
   for at, leaf in leaves {
     invariant totals.add_up(leaves[..at]) and totals.fit_in_rooms()
@@ -70,21 +70,21 @@ fn Allocator.usage_at(self, index: Size) -> Usage {
 }
 
 fn Allocator.usage_from(self, index: Size, asked: Int, refusals: Int, totals: Totals) -> Usage {
-  proved require index < @nodes.size
-  proved require asked == reaching(@table.history, @nodes[index].first_leaf, @nodes[index].sizes)
-  proved require refusals == reaching(@table.history, @nodes[index].end_leaf, @nodes[index].sizes)
+  proved require index < @parts.size
+  proved require asked == reaching(@table.history, @parts[index].first_leaf, @parts[index].sizes)
+  proved require refusals == reaching(@table.history, @parts[index].end_leaf, @parts[index].sizes)
   proved require totals.add_up(@leaves_under(index)) and totals.live_blocks >= 0
-  claim @is_usage_of(@nodes[index], result)
+  claim @is_usage_of(@parts[index], result)
 
-  node = @nodes[index]
-  prove node.agrees_with(@places.map(placed => placed.leaf), Size.largest())
+  part = @parts[index]
+  prove part.agrees_with(@places.map(placed => placed.leaf), Size.largest())
   proof reaching_falls_by_those_served(
-    @table.history, @table.served, node.first_leaf, node.end_leaf, node.sizes,
+    @table.history, @table.served, part.first_leaf, part.end_leaf, part.sizes,
   )
   Usage {
-    name: node.name,
-    kind: node.kind,
-    depth: node.depth,
+    name: part.name,
+    kind: part.kind,
+    depth: part.depth,
     allocations: asked - refusals,
     refusals,
     frees: asked - refusals - totals.live_blocks,
@@ -133,12 +133,12 @@ fn Totals.plus(self, leaf: Supplier) -> Totals {
 }
 
 fn Allocator.totals_under(self, index: Size, running: [Totals]) -> Totals {
-  proved require index < @nodes.size and are_running_totals(running, @suppliers)
+  proved require index < @parts.size and are_running_totals(running, @suppliers)
   claim result.add_up(@leaves_under(index)) and result.live_blocks >= 0
 
-  node = @nodes[index]
-  prove node.agrees_with(@places.map(placed => placed.leaf), Size.largest())
-  (before, after) = (running[node.first_leaf], running[node.end_leaf])
+  part = @parts[index]
+  prove part.agrees_with(@places.map(placed => placed.leaf), Size.largest())
+  (before, after) = (running[part.first_leaf], running[part.end_leaf])
   prove before.is_at_most(after)
   Totals {
     live_blocks: after.live_blocks - before.live_blocks,
@@ -149,7 +149,7 @@ fn Allocator.totals_under(self, index: Size, running: [Totals]) -> Totals {
 }
 
 spec fn Allocator.leaves_under(self, index: Int) -> [Supplier] {
-  @suppliers[@nodes[index].first_leaf..@nodes[index].end_leaf]
+  @suppliers[@parts[index].first_leaf..@parts[index].end_leaf]
 }
 
 spec fn are_running_totals(running: [Totals], leaves: [Supplier]) -> Bool {
@@ -187,24 +187,24 @@ proof fn rooms_fit_in_region(allocator: Allocator, first: Size, end: Size) {
     <= allocator.memory.size
 }
 
-proof fn node_can_be_counted(allocator: Allocator, node: Node) {
-  require allocator.nodes.has(node)
-  claim allocator.table.can_count_reach(Reach { leaf: node.first_leaf, sizes: node.sizes })
-  claim allocator.table.can_count_reach(Reach { leaf: node.end_leaf, sizes: node.sizes })
+proof fn part_can_be_counted(allocator: Allocator, part: FlatPart) {
+  require allocator.parts.has(part)
+  claim allocator.table.can_count_reach(Reach { leaf: part.first_leaf, sizes: part.sizes })
+  claim allocator.table.can_count_reach(Reach { leaf: part.end_leaf, sizes: part.sizes })
 
-  prove node.agrees_with(allocator.places.map(placed => placed.leaf), Size.largest())
-  prove allocator.table.can_count(node.sizes)
+  prove part.agrees_with(allocator.places.map(placed => placed.leaf), Size.largest())
+  prove allocator.table.can_count(part.sizes)
 }
 
 // Each supplier claims that its live_blocks and live_bytes are those of the blocks that it holds.
-spec fn Allocator.is_usage_of(self, node: Node, used: Usage) -> Bool {
-  (first, end) = (node.first_leaf, node.end_leaf)
+spec fn Allocator.is_usage_of(self, part: FlatPart, used: Usage) -> Bool {
+  (first, end) = (part.first_leaf, part.end_leaf)
   if not (first <= end <= @suppliers.size) { return false }
   leaves = @suppliers[first..end]
-  used.name == node.name
+  used.name == part.name
     and used.allocations == @table.history.count(request => first <= request.leaf < end)
     and used.refusals
-      == @table.history.count(request => node.sizes.has(request.size) and request.leaf >= end)
+      == @table.history.count(request => part.sizes.has(request.size) and request.leaf >= end)
     and used.frees == used.allocations - used.live_blocks
     and used.live_blocks == leaves.sum(leaf => leaf.live_blocks)
     and used.live_bytes == leaves.sum(leaf => leaf.live_bytes)
@@ -236,7 +236,7 @@ pub fn Allocator.gaps_of(self, name: Str) -> Gaps? {
   }
 }
 
-spec fn Gaps.sum_up(self, gaps: [Run]) -> Bool {
+spec fn Gaps.sum_up(self, gaps: [ByteRange]) -> Bool {
   @free_bytes == gaps.sum(gap => gap.size())
     and @count == gaps.count(gap => gap.size() > 0)
     and (every gap in gaps { gap.size() <= @largest })
