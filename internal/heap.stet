@@ -1,7 +1,7 @@
 // Hands out spans of any size, which may be freed in any order.
 import ./byte_range { ByteRange }
 import ./guard { are_intact, find_damage }
-import ./span { Serial, Span, footprint }
+import ./span { Serial, Span, bytes_taken, footprint, rounded_footprint }
 import ./tiling {
   Tiling, an_empty_room_is_one_gap, free_bytes_are_in_a_gap, nothing, runs_fit_in_room,
 }
@@ -202,23 +202,6 @@ internal fn Heap.find_lowest_damage(self, memory: [u8]) -> Size? {
 
 fn Heap.offset_at(self, start: Size) -> Size {
   Size.of(start + @padding) else panic("a span starts inside the region")
-}
-
-// An empty span still takes up space, so that no two spans start at the same byte.
-fn bytes_taken(size: Size, padding: Size, alignment: Size) -> Int {
-  require alignment.is_power_of_two()
-  claim result == rounded_footprint(size, padding, alignment)
-
-  (max(size + 2 * padding, 1) + alignment - 1) & ~(alignment - 1)
-}
-
-spec fn rounded_footprint(size: Size, padding: Size, alignment: Size) -> Int {
-  opaque
-
-  require alignment > 0
-  claim result % alignment == 0 and 0 <= result - footprint(size, padding) < alignment
-
-  (footprint(size, padding) + alignment - 1) / alignment * alignment
 }
 
 // The bytes of the room that a span of this size takes.

@@ -1,7 +1,7 @@
 // Hands out spans of any size, one above another. They may be freed in any order, but a span's
 // space only comes back once all those above it are freed too. So does the end of one that shrinks.
 import ./guard { are_intact, find_damage, is_damage }
-import ./span { Serial, Span, footprint }
+import ./span { Serial, Span, bytes_taken, footprint, padded_size }
 
 // The serial is 0 once the span is freed.
 type Frame { serial: Int, offset: Size, size: Size }
@@ -63,9 +63,8 @@ internal fn Stack.new(
   claim result.is_empty() and result.most_used() == 0
 
   room = end - start
-  least_footprint = max(2 * padding, 1).round_up(alignment)
-  frames =
-    List.filled(min(max_blocks, room / least_footprint), Frame { serial: 0, offset: 0, size: 0 })
+  most_blocks = min(max_blocks, room / bytes_taken(0, padding, alignment))
+  frames = List.filled(most_blocks, Frame { serial: 0, offset: 0, size: 0 })
   Stack {
     end_offset: end + padding,
     room,
@@ -98,8 +97,8 @@ internal inline fn Stack.allocate(edit self, size: Size, serial: Serial) -> Span
   // A full stack is asked again and again, so this quick test comes first.
   if size > @spare { return none }
 
-  // An empty span still takes up space, so that no two spans start at the same byte.
-  left = @spare - max(size + 2 * @padding, 1)
+  // This takes what bytes_taken gives, but it's quicker to round down the bytes that are left.
+  left = @spare - padded_size(size, @padding)
   if left < 0 or @depth >= @frames.size { return none }
 
   span = Span { slot: @depth, serial, offset: @end_offset - @spare, size }
@@ -192,7 +191,9 @@ inline fn Stack.drop_from(edit self, depth: Size) {
 
 // How much of the room is above a frame.
 inline fn spare_above(frame: Frame, end_offset: Size, padding: Size, alignment: Size) -> Int {
-  (end_offset - frame.offset - max(frame.size + 2 * padding, 1)) & ~(alignment - 1)
+  require alignment.is_power_of_two()
+
+  end_offset - frame.offset - bytes_taken(frame.size, padding, alignment)
 }
 
 pub fn Stack.high_water(self) -> Size {
