@@ -1,54 +1,36 @@
 // Hands out spans of any size, which may be freed in any order.
 import ./byte_range { ByteRange }
+import ./free_list { FreeList, Slot, held_bytes_of, held_count_of }
 import ./guard { are_intact, find_damage }
 import ./span { Serial, Span, bytes_taken, footprint, rounded_footprint }
 import ./tiling {
   Tiling, an_empty_room_is_one_gap, free_bytes_are_in_a_gap, nothing, runs_fit_in_room,
 }
 
-// A vacant slot has a serial of 0, and holds the next slot on the free list in place of a size.
-type Slot { serial: Int, size_or_next: Size }
-
-// Slot 0 is the tiling's own, so it never has a span, and marks the end of the free list.
+// A span has the same slot in the free list and in the tiling, which keeps slot 0 for itself.
 pub type Heap {
   pub readonly alignment: Size,
   pub readonly padding: Size,
   pub readonly tiling: Tiling,
-  slots: List<Slot>,
-  // The slots from here on are vacant without being on the free list.
-  first_unused: Size = 1,
-  first_freed: Size = 0,
+  pub readonly free_list: FreeList,
   // The bytes that the held spans take, with their guards and rounding.
   pub readonly used: Size = 0,
   pub readonly high_water: Size = 0,
   pub readonly max_blocks: ProofOnly<Size>,
-  // The slots on the free list, with its head last.
-  freed: ProofOnly<List<Size>> = proof_only([]),
-} where first_unused <= slots.size and alignment.is_power_of_two()
-  claim @slots.size == 1 + min(@max_blocks, @tiling.room.size() / @takes(0))
+} where alignment.is_power_of_two()
+  claim @free_list.slots.size == 1 + min(@max_blocks, @tiling.room.size() / @takes(0))
   claim @tiling.room.end + @padding <= Size.largest()
-  claim @tiling.runs.size == @slots.size and @first_unused > 0 and @slots[0].serial == 0
+  claim @tiling.runs.size == @free_list.slots.size and @free_list.first_slot == 1
   // The tiling's runs are just those that the held spans take.
   claim every slot, run in @tiling.runs {
-    if @is_held(slot) {
-      run.size() == @takes(@slots[slot].size_or_next)
+    if @free_list.is_held(slot) {
+      run.size() == @takes(@free_list.slots[slot].size_or_next)
         and (run.start - @tiling.room.start) % @alignment == 0
     } else {
       run == nothing
     }
   }
   claim @used == @tiling.runs.sum(run => run.size()) and @used <= @high_water <= @tiling.room.size()
-  // The free list has each vacant slot once, and no other.
-  claim every slot in @freed { 0 < slot < @first_unused and @slots[slot].serial == 0 }
-  claim every j in 0..@freed.size {
-    every i in 0..j { @freed[i] != @freed[j] }
-  }
-  claim 1 + @freed.size + @held_count() == @first_unused
-  // The links agree with it.
-  claim @first_freed == (@freed.last() else 0)
-  claim every i, slot in @freed {
-    @slots[slot].size_or_next == if i == 0 { 0 } else { @freed[i - 1] }
-  }
 
 // The heap holds at most max_blocks spans at a time, and leaves `padding` bytes on each side of
 // one.
@@ -65,9 +47,9 @@ internal fn Heap.new(
   claim result.is_unused() and result.high_water == 0
 
   most_blocks = min(max_blocks, room.size() / bytes_taken(0, padding, alignment))
-  slots = List.filled(1 + most_blocks, Slot { serial: 0, size_or_next: 0 })
-  tiling = Tiling.new(room, slots.size)
-  Heap { alignment, padding, tiling, slots, max_blocks: proof_only(max_blocks) }
+  free_list = FreeList.new(1 + most_blocks, first_slot: 1)
+  tiling = Tiling.new(room, free_list.slots.size)
+  Heap { alignment, padding, tiling, free_list, max_blocks: proof_only(max_blocks) }
 }
 
 internal fn Heap.allocate(edit self, size: Size, serial: Serial) -> Span? {
@@ -86,43 +68,34 @@ internal fn Heap.allocate(edit self, size: Size, serial: Serial) -> Span? {
   claim @high_water == max(old @high_water, @used)
 
   proof slots_suffice(self, size)
-  slot = if @first_freed > 0 { @first_freed } else { @first_unused }
-  if slot >= @slots.size { return none }
+  slot = try @free_list.next_vacant()
   taken = try Size.of(bytes_taken(size, @padding, @alignment))
   start = try @tiling.take_run(slot, taken)
   proof gap_is_aligned(old self, start)
   proof runs_fit_in_room(@tiling)
 
-  if slot == @first_freed {
-    @first_freed = @slots[slot].size_or_next
-    @freed = proof_only(@freed[..@freed.size - 1])
-  } else {
-    @first_unused += 1
-  }
-
-  @slots[slot] = Slot { serial, size_or_next: size }
+  @free_list.fill(slot, serial, size)
   @used = Size.of(@used + taken) else panic("a heap's spans fit in its room")
   @high_water = max(@high_water, @used)
-  prove every other in 0..@slots.size {
+  prove every other in 0..@free_list.slots.size {
     other == slot
-      or (@slots[other] == (old @slots)[other] and @tiling.runs[other] == (old @tiling.runs)[other])
+      or (@free_list.slots[other] == (old @free_list.slots)[other]
+        and @tiling.runs[other] == (old @tiling.runs)[other])
   }
 
   Span { slot, serial, offset: @offset_at(start), size }
 }
 
 pub fn Heap.holds(self, span: Span) -> Bool {
-  span.slot < @first_unused
-    and @slots[span.slot] == Slot { serial: span.serial, size_or_next: span.size }
-    and span.offset == @tiling.start_of(span.slot) + @padding
+  @free_list.has(span) and span.offset == @tiling.start_of(span.slot) + @padding
 }
 
 // The span that's held in a slot, if any is.
 fn Heap.span_in(self, slot: Size) -> Span? {
   claim every span: Span { (span == result) == (span.slot == slot and @holds(span)) }
 
-  if slot >= @first_unused or @slots[slot].serial <= 0 { return none }
-  Slot { serial, size_or_next } = @slots[slot]
+  if not @free_list.is_held(slot) { return none }
+  Slot { serial, size_or_next } = @free_list.slots[slot]
   Span { slot, serial, offset: @offset_at(@tiling.start_of(slot)), size: size_or_next }
 }
 
@@ -134,12 +107,10 @@ internal fn Heap.free(edit self, span: Span) {
   claim @held_count() == (old self).held_count() - 1
   claim @held_bytes() == (old self).held_bytes() - span.size
 
-  if span.slot >= @slots.size { panic("a span that's held has a slot") }
+  if span.slot >= @free_list.slots.size { panic("a span that's held has a slot") }
   @tiling.give_back(span.slot)
   proof runs_fit_in_room(@tiling)
-  @slots[span.slot] = Slot { serial: 0, size_or_next: @first_freed }
-  @first_freed = span.slot
-  @freed = proof_only(@freed + [span.slot])
+  @free_list.vacate(span)
   @used = Size.of(@used - bytes_taken(span.size, @padding, @alignment))
     else panic("a span that's held is counted as used")
 }
@@ -156,13 +127,13 @@ internal fn Heap.shrink(edit self, span: Span, size: Size) {
   claim @held_bytes() == (old self).held_bytes() - (span.size - size)
   claim @used == old @used - @takes(span.size) + @takes(size)
 
-  if span.slot >= @slots.size { panic("a span that's held has a slot") }
+  if span.slot >= @free_list.slots.size { panic("a span that's held has a slot") }
   prove @takes(size) <= @takes(span.size)
   prove @takes(span.size) == @tiling.runs[span.slot].size()
   kept = Size.of(bytes_taken(size, @padding, @alignment)) else panic("a span fits in its room")
   @tiling.shorten(span.slot, kept)
   proof runs_fit_in_room(@tiling)
-  @slots[span.slot].size_or_next = size
+  @free_list.resize(span, size)
   @used = Size.of(@used - bytes_taken(span.size, @padding, @alignment) + kept)
     else panic("a span that's held is counted as used")
 }
@@ -172,9 +143,7 @@ pub fn Heap.reset(edit self) {
   claim @has_room_of(old self) and @high_water == old @high_water and @is_unused()
 
   @tiling.reset()
-  @first_unused = 1
-  @first_freed = 0
-  @freed = proof_only([])
+  @free_list.reset()
   @used = 0
 }
 
@@ -186,7 +155,7 @@ internal fn Heap.find_lowest_damage(self, memory: [u8]) -> Size? {
   }
 
   var lowest: Size? = none
-  for slot in 0..@first_unused {
+  for slot in 0..@free_list.first_unused {
     invariant (lowest is none) == every span: Span {
       span.slot >= slot or not @holds(span) or are_intact(memory, span.offset, span.size, @padding)
     }
@@ -207,12 +176,9 @@ fn Heap.offset_at(self, start: Size) -> Size {
 // The bytes of the room that a span of this size takes.
 pub spec fn Heap.takes(self, size: Size) -> Int { rounded_footprint(size, @padding, @alignment) }
 
-pub spec fn Heap.is_unused(self) -> Bool { @first_unused == 1 }
-pub spec fn Heap.held_count(self) -> Int { @slots[..@first_unused].count(slot => slot.serial > 0) }
-
-pub spec fn Heap.held_bytes(self) -> Int {
-  @slots[..@first_unused].sum(slot => if slot.serial > 0 { slot.size_or_next } else { 0 })
-}
+pub spec fn Heap.is_unused(self) -> Bool { @free_list.is_unused() }
+pub spec fn Heap.held_count(self) -> Int { @free_list.held_count() }
+pub spec fn Heap.held_bytes(self) -> Int { @free_list.held_bytes() }
 
 pub spec fn Heap.has_room_for(self, size: Size) -> Bool {
   @held_count() < @max_blocks and @tiling.has_gap_for(@takes(size))
@@ -242,10 +208,6 @@ pub spec fn Heap.is_free(self, bytes: ByteRange) -> Bool {
       or span.offset - @padding + @takes(span.size) <= bytes.start
       or bytes.end <= span.offset - @padding
   }
-}
-
-spec fn Heap.is_held(self, slot: Int) -> Bool {
-  0 <= slot < @first_unused and @slots[slot].serial > 0
 }
 
 // So all that the tiling proves of its runs is true of the held spans.
@@ -303,9 +265,9 @@ proof fn gap_is_aligned(heap: Heap, start: Int) {
 
 // A heap runs out of slots before it runs out of room only if max_blocks limits them.
 proof fn slots_suffice(heap: Heap, size: Size) {
-  claim if heap.has_room_for(size) { 1 + heap.held_count() < heap.slots.size }
+  claim if heap.has_room_for(size) { 1 + heap.held_count() < heap.free_list.slots.size }
 
-  fit_in_runs(heap, heap.first_unused)
+  fit_in_runs(heap, heap.free_list.first_unused)
   takes_no_less_than_empty(heap, size)
   prove if heap.has_room_for(size) { heap.used + heap.takes(size) <= heap.tiling.room.size() }
 }
@@ -317,18 +279,18 @@ proof fn takes_no_less_than_empty(heap: Heap, size: Size) {
 pub proof fn heap_holds_no_more_than_it_uses(heap: Heap) {
   claim heap.held_count() <= heap.used and 0 <= heap.held_bytes() <= heap.used
 
-  fit_in_runs(heap, heap.first_unused)
+  fit_in_runs(heap, heap.free_list.first_unused)
 }
 
 proof fn fit_in_runs(heap: Heap, end: Int) {
-  require 0 <= end <= heap.first_unused
+  require 0 <= end <= heap.free_list.first_unused
 
   spec taken = heap.tiling.runs[..end].sum(run => run.size())
-  claim heap.slots[..end].count(slot => slot.serial > 0) * heap.takes(0) <= taken
-  claim heap.slots[..end].sum(slot => if slot.serial > 0 { slot.size_or_next } else { 0 }) <= taken
+  claim held_count_of(heap.free_list.slots[..end]) * heap.takes(0) <= taken
+  claim held_bytes_of(heap.free_list.slots[..end]) <= taken
 
   if end > 0 {
     fit_in_runs(heap, end - 1)
-    takes_no_less_than_empty(heap, heap.slots[end - 1].size_or_next)
+    takes_no_less_than_empty(heap, heap.free_list.slots[end - 1].size_or_next)
   }
 }

@@ -51,7 +51,7 @@ test "the largest size is refused without overflow" {
 test "a heap has a slot for each of the empty spans that fit" {
   (padding, count) = each((0, 12), (1, 12), (8, 12), (9, 6), (16, 6), (17, 4))
   var heap = Heap.new(ByteRange { start: 0, end: 192 }, 16, 99, padding)
-  expect heap.slots.size == 1 + count
+  expect heap.free_list.slots.size == 1 + count
   for serial in 1..=count { expect heap.allocate(0, serial) is not none }
   expect heap.used == 192
 }

@@ -98,7 +98,7 @@ pub inline fn Supplier.holds(self, span: Span) -> Bool {
 
 // Every held span of a pool or a stack is in a slot below this. It's at most the number handed out
 // since the last reset.
-pub fn Supplier.slots_in_use(self) -> Size { max(@pool.first_unused, @stack.depth) }
+pub fn Supplier.slots_in_use(self) -> Size { max(@pool.free_list.first_unused, @stack.depth) }
 
 // A higher slot's span is higher in the region. That isn't so in a heap, which this leaves out.
 pub fn Supplier.span_in(self, slot: Size) -> Span? {
