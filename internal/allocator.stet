@@ -77,7 +77,6 @@ pub unique type Allocator {
   table: Table,
   suppliers: List<Supplier>,
   has_guards: Bool,  // It spares a reset the search for damage in a tree that has none.
-  has_heaps: Bool,   // It does the same for the search for heaps.
   last_serial: Int = 0,
   root: ProofOnly<Part>,
   places: ProofOnly<List<Placed>>,
@@ -86,7 +85,6 @@ pub unique type Allocator {
   claim every supplier in @suppliers { supplier.last_serial <= @last_serial }
   claim @table.is_for(@suppliers)
   claim @has_guards or every placed in @places { placed.leaf.padding == 0 }
-  claim @has_heaps or every placed in @places { placed.leaf.source is not :heap(_) }
   claim are_sound_rooms(@places, @memory.size, @promises.alignment)
   claim are_leaves_of(@root, @places.map(placed => placed.leaf))
   claim are_parts_of(@root, @parts, @places.map(placed => placed.leaf))
@@ -167,7 +165,6 @@ pub fn build(root: Part, region_size: Size, needs: Needs, id: u32) -> Allocator 
     table,
     suppliers,
     has_guards: checked.places.any(placed => placed.leaf.padding > 0),
-    has_heaps: checked.places.any(placed => placed.leaf.source is :heap(_)),
     root: proof_only(root),
     places: proof_only(checked.places),
   }

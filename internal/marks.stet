@@ -124,17 +124,8 @@ pub fn Allocator.reset(edit self) fails Fault {
   claim if (old self).has_damage() { fails :overrun(_) } else { succeeds }
 
   damage = if @has_guards { @find_lowest_damage() } else { none }
-  if @has_heaps {
-    for leaf, edit supplier in @suppliers {
-      invariant every done in 0..leaf { @suppliers[done].has_no_heap_in_use() }
-
-      supplier.reset_heap()
-    }
-  }
-
   for leaf, edit supplier in @suppliers {
     invariant every done in 0..leaf { @suppliers[done].is_unused() }
-    invariant every each in @suppliers { each.has_no_heap_in_use() }
 
     supplier.reset()
   }

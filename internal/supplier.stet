@@ -1,4 +1,4 @@
-// A leaf at run time.
+// A placed leaf at run time: a pool, a stack or a heap, with the counts that all three need.
 import ./byte_range { ByteRange }
 import ./heap { Heap, heap_holds_no_more_than_it_uses, heap_span_is_placed, heap_spans_are_apart }
 import ./layout { Placed }
@@ -6,9 +6,13 @@ import ./pool { Pool, pool_holds_no_more_than_it_uses }
 import ./span { Serial, Span, footprint }
 import ./stack { Stack, stack_holds_no_more_than_it_uses }
 
-// A leaf has both a pool and a stack, and one that it doesn't use has no room. That one holds
-// nothing and refuses everything, so no call needs a separate test of which kind the leaf is. A
-// heap is tried after both and is kept in a box, so that the other leaves don't pay for it.
+// It has a pool, a stack and maybe a heap, and only the one that its leaf asks for has any room.
+// The others hold nothing, refuse everything and count 0. So a call never tests the leaf's kind. It
+// asks the pool, the stack and then the heap, until one has the slot or the room, or it adds up all
+// three.
+//
+// A variant would be plainer, but it made bench/server.stet's buffers about 15% slower. Here the
+// test that a slot is in range also tells the kind. The heap is boxed to keep the others small.
 pub type Supplier {
   pool: Pool,
   pub readonly live_blocks: Int = 0,
@@ -57,6 +61,8 @@ internal fn Supplier.new(take placed: Placed) -> Supplier {
 
 pub fn Supplier.padding(self) -> Size { @placed.leaf.padding }
 
+// `is_front` is true where the table asks its front, which is always a stack. Each caller passes a
+// literal, so the front's inlined copy has none of the pool's or the heap's code.
 internal inline fn Supplier.allocate(
   edit self,
   size: Size,
@@ -157,21 +163,19 @@ internal fn Supplier.rewind(edit self, serial: Int) {
   @live_bytes -= bytes
 }
 
-// A heap has to be reset first, by reset_heap. That spares the other leaves a test.
-internal fn Supplier.reset(edit self) {
-  proved require @has_no_heap_in_use()
+pub inline fn Supplier.reset(edit self) {
   claim @is_unused() and every span: Span { not @holds(span) }
 
-  if @pool.has_slot(0) { @pool.reset() } else { @stack.reset() }
-  @live_blocks = 0
-  @live_bytes = 0
-}
+  if @pool.has_slot(0) {
+    @pool.reset()
+  } else if @stack.has_slot(0) {
+    @stack.reset()
+  } else if edit @heap is some(heap) {
+    heap.reset()
+  } else {
+    return  // It's idle, so its counts need no change.
+  }
 
-pub fn Supplier.reset_heap(edit self) {
-  claim @has_no_heap_in_use() and @last_serial == old @last_serial
-
-  edit heap = @heap else return
-  heap.reset()
   @live_blocks = 0
   @live_bytes = 0
 }
@@ -179,27 +183,28 @@ pub fn Supplier.reset_heap(edit self) {
 pub fn Supplier.high_water(self) -> Size {
   claim result == @most_used()
 
-  @heap?.high_water else (@pool.high_water() + @stack.high_water())
+  @pool.high_water() + @stack.high_water() + (@heap?.high_water else 0)
 }
 
 pub spec fn Supplier.is_stack(self) -> Bool { @placed.leaf.source is :stack(_) }
 
-pub spec fn Supplier.is_unused(self) -> Bool { @slots_in_use() == 0 and @has_no_heap_in_use() }
-pub spec fn Supplier.has_no_heap_in_use(self) -> Bool { @heap?.is_unused() else true }
+pub spec fn Supplier.is_unused(self) -> Bool {
+  @pool.is_unused() and @stack.is_empty() and (@heap?.is_unused() else true)
+}
 
 // The bytes of its room that can't be handed out now, and the most that there have been.
 pub spec fn Supplier.used(self) -> Int {
-  @heap?.used else (@pool.held_count() * @pool.block_size + @stack.used())
+  @pool.held_count() * @pool.block_size + @stack.used() + (@heap?.used else 0)
 }
 
 pub spec fn Supplier.most_used(self) -> Int {
-  @heap?.high_water else (@pool.most_held() * @pool.block_size + @stack.most_used())
+  @pool.most_held() * @pool.block_size + @stack.most_used() + (@heap?.high_water else 0)
 }
 
 pub spec fn Supplier.has_room_for(self, size: Size) -> Bool {
-  if @heap is some(heap) { return heap.has_room_for(size) }
-  if @is_stack() { return @stack.has_room_for(size) }
-  footprint(size, @placed.leaf.padding) <= @pool.block_size and @live_blocks < @pool.block_count()
+  (footprint(size, @padding()) <= @pool.block_size and @pool.held_count() < @pool.block_count())
+    or @stack.has_room_for(size)
+    or (@heap?.has_room_for(size) else false)
 }
 
 pub spec fn Supplier.can_serve(self, size: Size) -> Bool {
@@ -207,10 +212,7 @@ pub spec fn Supplier.can_serve(self, size: Size) -> Bool {
 }
 
 // It's true of any span unless this is a heap.
-pub spec fn Supplier.fits_best(self, span: Span) -> Bool {
-  heap = @heap else return true
-  heap.fits_best(span)
-}
+pub spec fn Supplier.fits_best(self, span: Span) -> Bool { @heap?.fits_best(span) else true }
 
 // Whether it holds just what it did before, and this span too.
 pub spec fn Supplier.has_added(self, span: Span, before: Supplier) -> Bool {
