@@ -13,7 +13,7 @@
 //
 // This module is in this folder so that a helper with a `proved require` can be `internal`. If one
 // were `pub`, every program that imports the package would have to prove it again.
-part marks, rules, usage
+part bulk_free, damage, rules, usage
 
 import unicode
 import ./byte_range { ByteRange }
@@ -76,7 +76,7 @@ pub unique type Allocator {
   parts: List<FlatPart>,
   table: Table,
   suppliers: List<Supplier>,
-  has_guards: Bool,  // It spares a reset the search for damage in a tree that has none.
+  has_guards: Bool,  // Without guards, a rewind or a reset needn't search for damage.
   last_serial: Int = 0,
   root: ProofOnly<Part>,
   places: ProofOnly<List<Placed>>,
@@ -119,7 +119,9 @@ pub unique type Allocator {
   // No call frees a block with damaged guards without saying so.
   claim every method except [bytes, region] {
     if succeeds {
-      every block: Block { not (old self).is_damaged(block) or @holds(block) }
+      every block: Block {
+        not (old self).holds(block) or (old self).has_intact_guards(block) or @holds(block)
+      }
     }
   }
 
@@ -240,7 +242,7 @@ pub inline fn Allocator.allocate(edit self, size: Size) -> Block? {
 
   // Its guards are whole, and they're the only bytes that are written.
   claim if result is some(block) {
-    @has_sound_guards(block)
+    @has_intact_guards(block)
       and differ_only_in_guards(old @memory, @memory, block.offset, size, @padding_of(block))
   }
 
@@ -277,7 +279,7 @@ pub inline fn Allocator.allocate(edit self, size: Size) -> Block? {
 // that it can be looked at.
 pub inline fn Allocator.free(edit self, block: Block) fails Fault {
   claim never allocates
-  claim succeeds == ((old self).holds(block) and (old self).has_sound_guards(block))
+  claim succeeds == ((old self).holds(block) and (old self).has_intact_guards(block))
   claim if fails { identical(self, old self) }
 
   // Its own supplier takes it back, and nothing happens to any other part or block.
@@ -306,7 +308,7 @@ pub fn Allocator.shrink(edit self, block: Block, size: Size) -> Block fails Faul
     fails :not_held
   } else if size > block.size {
     fails :cannot_grow
-  } else if size < block.size and (old self).is_damaged(block) {
+  } else if size < block.size and not (old self).has_intact_guards(block) {
     fails :overrun(_)
   } else {
     succeeds
@@ -332,7 +334,7 @@ pub fn Allocator.shrink(edit self, block: Block, size: Size) -> Block fails Faul
   }
 
   // Its guards are whole, and the rear one has the only bytes that change.
-  claim if succeeds and size < block.size { @has_sound_guards(result) }
+  claim if succeeds and size < block.size { @has_intact_guards(result) }
   claim if succeeds {
     every at, byte in @memory {
       byte == (old @memory)[at] or 0 <= at - (block.offset + size) < @padding_of(block)
@@ -367,7 +369,7 @@ pub fn Allocator.shrink(edit self, block: Block, size: Size) -> Block fails Faul
 
 // Makes the checks that `free` does, without freeing the block.
 pub inline fn Allocator.check(self, block: Block) fails Fault {
-  claim succeeds == (@holds(block) and @has_sound_guards(block))
+  claim succeeds == (@holds(block) and @has_intact_guards(block))
 
   if not @holds(block) { fail :not_held }
   padding = @suppliers[block.supplier].padding()

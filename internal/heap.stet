@@ -1,7 +1,6 @@
 // Hands out spans of any size, which may be freed in any order.
 import ./byte_range { ByteRange }
 import ./free_list { FreeList, Slot, held_bytes_of, held_count_of }
-import ./guard { are_intact, find_damage }
 import ./span { Serial, Span, bytes_taken, footprint, rounded_footprint }
 import ./tiling {
   Tiling, an_empty_room_is_one_gap, free_bytes_are_in_a_gap, nothing, runs_fit_in_room,
@@ -91,7 +90,7 @@ pub fn Heap.holds(self, span: Span) -> Bool {
 }
 
 // The span that's held in a slot, if any is.
-fn Heap.span_in(self, slot: Size) -> Span? {
+pub inline fn Heap.span_in(self, slot: Size) -> Span? {
   claim every span: Span { (span == result) == (span.slot == slot and @holds(span)) }
 
   if not @free_list.is_held(slot) { return none }
@@ -145,28 +144,6 @@ pub fn Heap.reset(edit self) {
   @tiling.reset()
   @free_list.reset()
   @used = 0
-}
-
-// The slots aren't in the order of their spans, so each has to be checked.
-internal fn Heap.find_lowest_damage(self, memory: [u8]) -> Size? {
-  proved require @tiling.room.end <= memory.size
-  claim (result is none) == every span: Span {
-    not @holds(span) or are_intact(memory, span.offset, span.size, @padding)
-  }
-
-  var lowest: Size? = none
-  for slot in 0..@free_list.first_unused {
-    invariant (lowest is none) == every span: Span {
-      span.slot >= slot or not @holds(span) or are_intact(memory, span.offset, span.size, @padding)
-    }
-
-    span = @span_in(slot) else continue
-    if find_damage(memory, span, @padding) is some(offset) {
-      lowest = min(offset, lowest else offset)
-    }
-  }
-
-  lowest
 }
 
 fn Heap.offset_at(self, start: Size) -> Size {

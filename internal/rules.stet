@@ -121,18 +121,6 @@ spec fn Allocator.padding_of(self, block: Block) -> Int {
   @suppliers[block.supplier].placed.leaf.padding
 }
 
-spec fn Allocator.has_sound_guards(self, block: Block) -> Bool {
-  are_intact(@memory, block.offset, block.size, @padding_of(block))
-}
-
-spec fn Allocator.is_damaged(self, block: Block) -> Bool {
-  @holds(block) and not @has_sound_guards(block)
-}
-
-spec fn Allocator.has_damage(self) -> Bool {
-  any block: Block { @is_damaged(block) }
-}
-
 spec fn Allocator.has_same_bytes(self, other: Allocator, start: Int, end: Int) -> Bool {
   every at in start..end { @memory.get(at) == other.memory.get(at) }
 }

@@ -1,6 +1,6 @@
 // Hands out spans of any size, one above another. They may be freed in any order, but a span's
 // space only comes back once all those above it are freed too. So does the end of one that shrinks.
-import ./guard { are_intact, find_damage, is_damage }
+import ./guard { find_damage, is_damage }
 import ./span { Serial, Span, bytes_taken, footprint, padded_size }
 
 // The serial is 0 once the span is freed.
@@ -202,57 +202,24 @@ pub fn Stack.high_water(self) -> Size {
   @room - min(@least_spare, @spare)
 }
 
-// Checks the guards of the spans that are newer than a serial, newest first.
-internal fn Stack.has_damage_after(self, serial: Int, memory: [u8]) -> Bool {
+// Returns the lowest damage to the spans that are newer than a serial, or else the memory's size.
+// It goes down from the top, and stops at the first older span.
+internal inline fn Stack.lowest_damage(self, serial: Int, memory: [u8]) -> Size {
   proved require serial >= 0
     and @padding <= @end_offset - @room
     and @end_offset - @padding <= memory.size
-  claim result != @is_intact_after(serial, memory)
+  claim result == memory.size or (result < memory.size and @is_damage_after(serial, memory, result))
+  claim every at in 0..result { not @is_damage_after(serial, memory, at) }
 
+  var lowest: Size = memory.size
   for slot in reverse 0..@depth {
+    invariant lowest == memory.size
+      or (lowest < memory.size and @is_damage_after(serial, memory, lowest))
+    invariant every below in 0..slot { @end_of(below) - @padding <= lowest }
     invariant every above in slot..@depth {
       frame = @frames[above]
-      frame.serial <= serial or are_intact(memory, frame.offset, frame.size, @padding)
-    }
-
-    frame = @frames[slot]
-    if frame.serial > serial {
-      span = Span { slot, serial: frame.serial, offset: frame.offset, size: frame.size }
-      if find_damage(memory, span, @padding) is not none { return true }
-    } else if frame.serial != 0 {
-      break
-    }
-  }
-
-  false
-}
-
-// Returns the lowest damaged guard byte of the spans that are newer than a serial.
-internal fn Stack.find_damage_after(self, serial: Int, memory: [u8]) -> Size? {
-  proved require serial >= 0
-    and @padding <= @end_offset - @room
-    and @end_offset - @padding <= memory.size
-  claim (result is none) == @is_intact_after(serial, memory)
-  claim if result is some(lowest) {
-    @is_damage_after(serial, memory, lowest)
-      and every at in 0..lowest { not @is_damage_after(serial, memory, at) }
-  }
-
-  var lowest: Size? = none
-  for slot in reverse 0..@depth {
-    invariant if lowest is some(found) {
-      @is_damage_after(serial, memory, found)
-        and (every below in 0..slot { @end_of(below) - @padding <= found })
-        and every above in slot..@depth {
-          frame = @frames[above]
-          frame.serial <= serial or every at in 0..found {
-            not is_damage(memory, frame.offset, frame.size, @padding, at)
-          }
-        }
-    } else {
-      every above in slot..@depth {
-        frame = @frames[above]
-        frame.serial <= serial or are_intact(memory, frame.offset, frame.size, @padding)
+      frame.serial <= serial or every at in 0..lowest {
+        not is_damage(memory, frame.offset, frame.size, @padding, at)
       }
     }
 
@@ -313,14 +280,6 @@ pub spec fn Stack.held_bytes(self) -> Int {
 
 pub spec fn Stack.has_room_for(self, size: Int) -> Bool {
   footprint(size, @padding) <= @spare and @depth < @max_blocks
-}
-
-pub spec fn Stack.is_intact_after(self, serial: Int, memory: [u8]) -> Bool {
-  every span: Span {
-    if @holds(span) and span.serial > serial {
-      are_intact(memory, span.offset, span.size, @padding)
-    }
-  }
 }
 
 pub spec fn Stack.is_damage_after(self, serial: Int, memory: [u8], at: Int) -> Bool {

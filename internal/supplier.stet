@@ -1,5 +1,6 @@
 // A placed leaf at run time: a pool, a stack or a heap, with the counts that all three need.
 import ./byte_range { ByteRange }
+import ./guard { are_inside, is_damage, lowest_damage_in }
 import ./heap { Heap, heap_holds_no_more_than_it_uses, heap_span_is_placed, heap_spans_are_apart }
 import ./layout { Placed }
 import ./pool { Pool, pool_holds_no_more_than_it_uses }
@@ -17,7 +18,7 @@ pub type Supplier {
   pool: Pool,
   pub readonly live_blocks: Int = 0,
   pub readonly live_bytes: Int = 0,
-  pub readonly stack: Stack,
+  stack: Stack,
   pub readonly heap: Box<Heap>? = none,
   pub readonly placed: Placed,
   pub readonly last_serial: ProofOnly<Int> = proof_only(0),
@@ -102,16 +103,40 @@ pub inline fn Supplier.holds(self, span: Span) -> Bool {
   @heap is some(heap) and heap.holds(span)
 }
 
-// Every held span of a pool or a stack is in a slot below this. It's at most the number handed out
-// since the last reset.
-pub fn Supplier.slots_in_use(self) -> Size { max(@pool.free_list.first_unused, @stack.depth) }
+// Returns the lowest damage to its spans, or else the memory's size. A stack can be asked about
+// just those after a serial.
+internal inline fn Supplier.lowest_damage(self, after: Int?, memory: [u8]) -> Size {
+  spec serial = after else 0
+  proved require @placed.end <= memory.size and serial >= 0 and (after is none or @is_stack())
+  claim result == memory.size or (result < memory.size and @is_damage_after(serial, memory, result))
+  claim every at in 0..result { not @is_damage_after(serial, memory, at) }
 
-// A higher slot's span is higher in the region. That isn't so in a heap, which this leaves out.
-pub fn Supplier.span_in(self, slot: Size) -> Span? {
-  claim @heap is not none
-    or every span: Span { (span == result) == (span.slot == slot and @holds(span)) }
+  // A search of all its slots would be slow to reach a stack's few newest spans.
+  if after is some(newest_kept) { return @stack.lowest_damage(newest_kept, memory) }
 
-  if @pool.has_slot(slot) { @pool.span_in(slot) } else { @stack.span_in(slot) }
+  prove every span: Span {
+    not @holds(span) or are_inside(memory, span.offset, span.size, @padding())
+  } by {
+    if @holds(span) { span_is_in_room(self, span) }
+  }
+
+  padding = @padding()
+  if @pool.has_slot(0) {
+    return lowest_damage_in(
+      memory,
+      padding,
+      @pool.free_list.first_unused,
+      :rising,
+      slot => @pool.span_in(slot),
+    )
+  }
+
+  if @stack.has_slot(0) {
+    return lowest_damage_in(memory, padding, @stack.depth, :rising, slot => @stack.span_in(slot))
+  }
+
+  heap = @heap else return memory.size
+  lowest_damage_in(memory, padding, heap.free_list.first_unused, :mixed, slot => heap.span_in(slot))
 }
 
 internal inline fn Supplier.free(edit self, span: Span) {
@@ -213,6 +238,14 @@ pub spec fn Supplier.can_serve(self, size: Size) -> Bool {
 
 // It's true of any span unless this is a heap.
 pub spec fn Supplier.fits_best(self, span: Span) -> Bool { @heap?.fits_best(span) else true }
+
+pub spec fn Supplier.is_damage_after(self, serial: Int, memory: [u8], at: Int) -> Bool {
+  any span: Span {
+    @holds(span)
+      and span.serial > serial
+      and is_damage(memory, span.offset, span.size, @padding(), at)
+  }
+}
 
 // Whether it holds just what it did before, and this span too.
 pub spec fn Supplier.has_added(self, span: Span, before: Supplier) -> Bool {
