@@ -4,6 +4,8 @@
 //
 // The first leaf can be a front, which is asked before the lookup and has no routes. That suits a
 // stack at the head of a tree, which either serves most requests or is quick to refuse them.
+part table_building, table_counting
+
 import ./outline { Sizes }
 import ./requests {
   Request, are_served, reaching, reaching_adds_class, reaching_first_leaf, reaching_skips,
@@ -50,129 +52,6 @@ pub type Table {
   claim are_served(@history, @served)
   claim @front_answers == if @has_front { @history.count(request => request.leaf == 0) } else { 0 }
   claim have_counted(@routes, @history)
-
-// `served` has the sizes that each leaf serves.
-pub fn Table.new(served: [Sizes], has_front: Bool = false) -> Table {
-  require every sizes in served { 0 <= sizes.low <= sizes.high <= Size.largest() }
-  require not has_front or (served.size > 0 and served[0].low == 0)
-  claim result.served == served and result.has_front == has_front and result.history.is_empty()
-
-  starts = class_starts(served)
-  var classes = List<Class>(), routes = List<Route>()
-  for index in 0..starts.size {
-    classes.push(add_routes(edit routes, served, Int(has_front), class_at(starts, index)))
-  }
-
-  Table {
-    direct: direct_lookup(classes),
-    classes,
-    routes,
-    front_limit: if has_front { served[0].high + 1 } else { 0 },
-    served: proof_only(served),
-    has_front: proof_only(has_front),
-  }
-}
-
-fn class_starts(served: [Sizes]) -> List<Size> {
-  proved require every sizes in served { 0 <= sizes.low <= sizes.high <= Size.largest() }
-  claim result.size > 0 and result[0] == 0
-  claim every later in 0..result.size {
-    every earlier in 0..later { result[earlier] < result[later] }
-  }
-
-  claim every sizes in served { has_edges(result, sizes) }
-
-  var starts: List<Size> = [0]
-  for sizes in served {
-    starts.push(sizes.low)
-    if sizes.high < Size.largest() { starts.push(sizes.high + 1) }
-  }
-
-  starts.sort()
-  starts.dedup()
-  starts
-}
-
-fn class_at(starts: [Size], index: Size) -> Sizes {
-  require index < starts.size
-
-  Sizes {
-    low: starts[index],
-    high: if index + 1 < starts.size { starts[index + 1] - 1 } else { Size.largest() },
-  }
-}
-
-// Adds a class's run of routes, to the leaves from first_leaf on.
-fn add_routes(edit routes: List<Route>, served: [Sizes], first_leaf: Size, sizes: Sizes) -> Class {
-  proved require first_leaf <= served.size and are_linked(routes, served)
-  proved require every each in served { each.covers(sizes) or each.misses(sizes) }
-  proved require are_in_order(routes) and every route in routes { route.sizes.high < sizes.low }
-  claim (old routes).is_prefix_of(routes) and are_linked(routes, served) and are_in_order(routes)
-  claim every at in old routes.size..routes.size {
-    routes[at].visits == 0 and routes[at].sizes == sizes and routes[at].first_untried >= first_leaf
-  }
-
-  claim result.sizes == sizes and result.is_run_of(routes, first_leaf, served.size)
-
-  first_route = routes.size
-  var untried: Size = first_leaf
-  while untried <= served.size {
-    invariant untried
-      == if routes.size == first_route { first_leaf } else { routes[routes.size - 1].leaf + 1 }
-    invariant every at in first_route..routes.size {
-      routes[at].sizes == sizes
-        and routes[at].visits == 0
-        and first_leaf <= routes[at].first_untried
-        and routes[at].leaf < untried
-        and routes[at].skips_to_next_server(served)
-        and routes[at].first_untried
-          == if at == first_route { first_leaf } else { routes[at - 1].leaf + 1 }
-    }
-
-    leaf = next_server(served, untried, sizes)
-    routes.push(Route {
-      leaf: u32.of(leaf) else panic("a tree has under 2^32 leaves"),
-      sizes: proof_only(sizes),
-      first_untried: proof_only(untried),
-    })
-
-    untried = leaf + 1
-  }
-
-  Class { sizes, first_route, end_route: routes.size }
-}
-
-// Returns the number of leaves if there's none.
-fn next_server(served: [Sizes], from: Size, sizes: Sizes) -> Size {
-  require from <= served.size
-  claim from <= result <= served.size and (result == served.size or served[result].covers(sizes))
-  claim every leaf in from..result { not served[leaf].covers(sizes) }
-
-  for leaf in from..served.size {
-    if served[leaf].covers(sizes) { return leaf }
-  }
-
-  served.size
-}
-
-// It leaves out the last class, which has no end and is usually the sizes that nothing serves.
-fn direct_lookup(classes: [Class]) -> List<u32> {
-  proved require cover_every_size(classes)
-  claim every size, at in result {
-    any class in classes { class.sizes.has(size) and class.first_route == at }
-  }
-
-  var direct = List<u32>()
-  for index in 0..classes.size - 1 {
-    invariant direct.size >= min(classes[index].sizes.low, largest_direct_size + 1)
-
-    class = classes[index]
-    first_route = u32.of(class.first_route) else panic("a table has under 2^32 routes")
-    direct.grow_to(min(class.sizes.high, largest_direct_size) + 1, first_route)
-  }
-
-  direct
-}
 
 fn search(classes: [Class], size: Size) -> Size {
   proved require cover_every_size(classes)
@@ -246,156 +125,6 @@ internal inline fn Table.dispatch(
   }
 }
 
-// Counts the requests of some sizes that no leaf before this one served.
-internal fn Table.requests_reaching(self, leaf: Size, sizes: Sizes) -> Int {
-  proved require leaf <= @served.size and @can_count(sizes)
-  proved require @history.size <= Int.max_value()
-  proved require leaf > 0 or not @has_front or sizes.covers(@served[0])
-  claim result == reaching(@history, leaf, sizes)
-
-  spec routed = max(leaf, Int(@has_front))
-  from_front = if leaf == 0 { @front_answers } else { 0 }
-
-  // The front's answers reach no route, so they're counted apart.
-  proof if leaf < routed { reaching_first_leaf(@history, @served, sizes) }
-  var total = 0
-  for index, class in @classes {
-    invariant total == reaching(
-      @history,
-      routed,
-      sizes.up_to(if index == 0 { -1 } else { @classes[index - 1].sizes.high }),
-    )
-
-    // A class is wholly inside the sizes or wholly outside them.
-    proof reaching_adds_class(@history, routed, sizes, class.sizes)
-    if sizes.covers(class.sizes) { total += @visits_from(class, leaf) }
-  }
-
-  from_front + total
-}
-
-// The visits to a class's first route that isn't to an earlier leaf than this one.
-fn Table.visits_from(self, class: Class, leaf: Size) -> Int {
-  proved require leaf <= @served.size and class.is_run_of(@routes, Int(@has_front), @served.size)
-  claim result == reaching(@history, max(leaf, Int(@has_front)), class.sizes)
-
-  at = class.first_route
-    + @routes[class.first_route..class.end_route].partition_point(route => route.leaf < leaf)
-  proof reaching_skips(
-    @history,
-    @served,
-    @routes[at].first_untried,
-    max(leaf, Int(@has_front)),
-    class.sizes,
-  )
-  @routes[at].visits
-}
-
-// The arguments of one call of requests_reaching.
-pub data Reach { leaf: Size, sizes: Sizes }
-
-// Makes many such counts in one pass over the routes. A large table doesn't fit in the cache, so a
-// search of it for each count would spend nearly all its time waiting for memory.
-internal fn Table.requests_reaching_each(self, reaches: [Reach]) -> List<Int> {
-  proved require every reach in reaches { @can_count_reach(reach) }
-  proved require @history.size <= Int.max_value()
-  claim result.size == reaches.size
-  claim every at, reach in reaches { result[at] == reaching(@history, reach.leaf, reach.sizes) }
-
-  var totals = List.filled(reaches.size, 0)
-  for index, class in @classes {
-    invariant totals.size == reaches.size and every at, reach in reaches {
-      totals[at]
-        == @routed_up_to(reach, if index == 0 { -1 } else { @classes[index - 1].sizes.high })
-    }
-
-    @add_visits(class, reaches, edit totals)
-  }
-
-  // The front's answers reach no route, so they're counted apart.
-  List.filled_by(reaches.size, at => {
-    proof if reaches[at].leaf < Int(@has_front) {
-      reaching_first_leaf(@history, @served, reaches[at].sizes)
-    }
-
-    totals[at] + if reaches[at].leaf == 0 { @front_answers } else { 0 }
-  })
-}
-
-fn Table.add_visits(self, class: Class, reaches: [Reach], edit totals: [Int]) {
-  proved require class.is_run_of(@routes, Int(@has_front), @served.size)
-  proved require 0 <= class.sizes.low <= class.sizes.high and @history.size <= Int.max_value()
-  proved require totals.size == reaches.size and every at, reach in reaches {
-    reach.leaf <= @served.size
-      and (reach.sizes.covers(class.sizes) or reach.sizes.misses(class.sizes))
-      and totals[at] == @routed_up_to(reach, class.sizes.low - 1)
-  }
-
-  claim every at, reach in reaches { totals[at] == @routed_up_to(reach, class.sizes.high) }
-
-  visits = @visits_from_each_leaf(class)
-  for at, reach in reaches {
-    invariant every done in 0..at {
-      totals[done] == @routed_up_to(reaches[done], class.sizes.high)
-    }
-
-    invariant every later in at..reaches.size { totals[later] == (old totals)[later] }
-
-    proof reaching_adds_class(@history, max(reach.leaf, Int(@has_front)), reach.sizes, class.sizes)
-    if reach.sizes.covers(class.sizes) { totals[at] += visits[reach.leaf] }
-  }
-}
-
-// Has what visits_from gives for each leaf, and for the number of leaves.
-fn Table.visits_from_each_leaf(self, class: Class) -> List<Int> {
-  proved require class.is_run_of(@routes, Int(@has_front), @served.size)
-  claim result.size == @served.size + 1
-  claim every leaf, count in result {
-    count == reaching(@history, max(leaf, Int(@has_front)), class.sizes)
-  }
-
-  leaf_count = Int(@routes[class.end_route - 1].leaf)
-  var visits = List.filled(leaf_count + 1, 0), at = class.first_route
-  for leaf in 0..visits.size {
-    invariant class.first_route <= at < class.end_route
-    invariant @routes[at].first_untried <= max(leaf, Int(@has_front))
-      and leaf <= @routes[at].leaf + 1
-
-    if @routes[at].leaf < leaf { at += 1 }
-    proof reaching_skips(
-      @history,
-      @served,
-      @routes[at].first_untried,
-      max(leaf, Int(@has_front)),
-      class.sizes,
-    )
-    visits[leaf] = @routes[at].visits
-  }
-
-  visits
-}
-
-// How many of the requests for a reach's sizes, up to `high`, came to its leaf by a route.
-spec fn Table.routed_up_to(self, reach: Reach, high: Int) -> Int {
-  reaching(@history, max(reach.leaf, Int(@has_front)), Sizes {
-    low: reach.sizes.low,
-    high: min(reach.sizes.high, high),
-  })
-}
-
-// Such sizes begin and end where classes do.
-pub spec fn Table.can_count(self, sizes: Sizes) -> Bool {
-  (any served in @served { served.low == sizes.low })
-    and (sizes.high == Size.largest() or any served in @served { served.low == sizes.high + 1 })
-}
-
-pub spec fn Table.can_count_reach(self, reach: Reach) -> Bool {
-  opaque
-  reach.leaf <= @served.size
-    and @can_count(reach.sizes)
-    and (reach.leaf > 0 or not @has_front or reach.sizes.covers(@served[0]))
-}
-
 pub spec fn Table.is_for(self, suppliers: [Supplier]) -> Bool {
   @served.size == suppliers.size
     and (every leaf, supplier in suppliers { supplier.placed.sizes() == @served[leaf] })
@@ -439,10 +168,6 @@ spec fn cover_every_size(classes: [Class]) -> Bool {
     and (every class in classes { 0 <= class.sizes.low <= class.sizes.high })
     and classes[classes.size - 1].sizes.high == Size.largest()
     and every at in 1..classes.size { classes[at].sizes.low == classes[at - 1].sizes.high + 1 }
-}
-
-spec fn has_edges(starts: [Int], sizes: Sizes) -> Bool {
-  starts.has(sizes.low) and (sizes.high >= Size.largest() or starts.has(sizes.high + 1))
 }
 
 spec fn is_edge(classes: [Class], size: Int) -> Bool {
