@@ -17,14 +17,16 @@ part bulk_free, damage, rules, usage
 
 import unicode
 import ./byte_range { ByteRange }
-import ./dispatch { Reach, Table }
+import ./dispatch { Table }
 import ./guard { are_intact, differ_only_in_guards, find_damage, is_damage, write_guards }
 import ./layout { Placed, fit_in_region }
 import ./misfit { Misfit }
-import ./outline { FlatPart }
-import ./paths { TreePath, are_leaves_of, are_parts_of, follow, walk_finds_first_leaf }
+import ./outline { FlatPart, are_in_leaf_order }
+import ./paths {
+  TreePath, are_leaves_of, are_parts_of, follow, parts_are_in_leaf_order, walk_finds_first_leaf,
+}
 import ./plan { Needs, Plan, Promises }
-import ./requests { Request, reaching, reaching_falls_by_those_served }
+import ./requests { Request, reaching, reaching_falls_by_those_served, served_by }
 import ./span { Serial, Span, footprint }
 import ./supplier {
   Supplier, added_span_fits_best, adds_no_other, counts_fit_in_room, has_room_only_for_its_sizes,
@@ -84,6 +86,7 @@ pub unique type Allocator {
   claim @last_serial == @table.history.size
   claim every supplier in @suppliers { supplier.last_serial <= @last_serial }
   claim @table.is_for(@suppliers)
+  claim have_counted_allocations(@suppliers, @table.history)
   claim @has_guards or every placed in @places { placed.leaf.padding == 0 }
   claim are_sound_rooms(@places, @memory.size, @promises.alignment)
   claim are_leaves_of(@root, @places.map(placed => placed.leaf))
@@ -182,7 +185,7 @@ fn suppliers_for(places: [Placed]) -> List<Supplier> {
   proved require every placed in places { placed.end + placed.leaf.padding <= Size.largest() }
   claim result.size == places.size
   claim every leaf, supplier in result {
-    supplier.placed == places[leaf] and supplier.last_serial == 0
+    supplier.placed == places[leaf] and supplier.last_serial == 0 and supplier.allocations == 0
   }
 
   claim every supplier in result {
@@ -256,6 +259,7 @@ pub inline fn Allocator.allocate(edit self, size: Size) -> Block? {
   @last_serial += 1
   (leaf, span) = try @table.dispatch(edit @suppliers, size, @last_serial)
   proof added_span_fits_best((old @suppliers)[leaf], @suppliers[leaf], span)
+  proof allocation_is_counted(old @suppliers, @suppliers, old @table.history, size, leaf, span)
   padding = @suppliers[leaf].padding()
   proof span_is_in_room(@suppliers[leaf], span)
   if padding > 0 { write_guards(edit @memory, span, padding) }
@@ -285,7 +289,8 @@ pub inline fn Allocator.free(edit self, block: Block) fails Fault {
   // Its own supplier takes it back, and nothing happens to any other part or block.
   claim if succeeds {
     @is_stale(block)
-      and @suppliers[block.supplier].live_blocks == old @suppliers[block.supplier].live_blocks - 1
+      and @suppliers[block.supplier].live_blocks()
+        == (old @suppliers)[block.supplier].live_blocks() - 1
   }
 
   claim @suppliers.size == old @suppliers.size and @memory == old @memory

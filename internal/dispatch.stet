@@ -6,9 +6,10 @@
 // stack at the head of a tree, which either serves most requests or is quick to refuse them.
 part table_building, table_counting
 
-import ./outline { Sizes }
+import ./outline { FlatPart, Sizes, are_in_leaf_order }
 import ./requests {
   Request, are_served, reaching, reaching_adds_class, reaching_first_leaf, reaching_skips,
+  served_by,
 }
 import ./span { Serial, Span }
 import ./supplier { Supplier }
@@ -32,7 +33,6 @@ pub type Table {
   direct: List<u32>,
   routes: List<Route>,
   front_limit: Int,  // The front serves the sizes below this. It's 0 if there's no front.
-  front_answers: Int = 0,
   pub readonly served: ProofOnly<List<Sizes>>,
   pub readonly has_front: ProofOnly<Bool>,
   pub readonly history: ProofOnly<List<Request>> = proof_only([]),
@@ -50,7 +50,6 @@ pub type Table {
   claim every sizes in @served { is_edge(@classes, sizes.low) }
   // The counts are those of the requests so far.
   claim are_served(@history, @served)
-  claim @front_answers == if @has_front { @history.count(request => request.leaf == 0) } else { 0 }
   claim have_counted(@routes, @history)
 
 fn search(classes: [Class], size: Size) -> Size {
@@ -96,7 +95,6 @@ internal inline fn Table.dispatch(
   if size < @front_limit {
     edit front = suppliers.get(0) else panic("a front is the first leaf")
     if front.allocate(size, serial, is_front: true) is some(span) {
-      @front_answers += 1
       @history = proof_only(@history + [Request { size, leaf: 0 }])
       proof front_visits_no_route(old self, size)
       return (0, span)

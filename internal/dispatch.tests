@@ -17,7 +17,7 @@ fn answers(served: [Sizes], size: Size, has_front: Bool = false) -> List<Int> {
   loop {
     (leaf, _) = table.dispatch(edit suppliers, size, leaves.size + 1) else return leaves
     leaves.push(leaf)
-    expect suppliers.sum(supplier => supplier.live_blocks) == leaves.size
+    expect suppliers.sum(supplier => supplier.live_blocks()) == leaves.size
   }
 }
 

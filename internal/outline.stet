@@ -39,6 +39,12 @@ pub spec fn FlatPart.agrees_with(self, leaves: [Leaf], high: Int) -> Bool {
     and (@sizes.high == high or any leaf in leaves { leaf.sizes.low == @sizes.high + 1 })
 }
 
+pub spec fn are_in_leaf_order(parts: [FlatPart]) -> Bool {
+  every later in 0..parts.size {
+    every earlier in 0..later { parts[earlier].first_leaf <= parts[later].first_leaf }
+  }
+}
+
 // A stack, a pool or a heap. The guards above it add `padding` bytes to each side of a block, and
 // never take away an alignment that the user gave.
 pub data Leaf { name: Text, source: Source, room: Room, sizes: Sizes, padding: Size }

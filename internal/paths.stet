@@ -1,6 +1,6 @@
 // Shows that trying a tree's leaves in order, each with its range of sizes, is the same as walking
 // the tree. Nothing here is compiled.
-import ./outline { FlatPart, Leaf }
+import ./outline { FlatPart, Leaf, are_in_leaf_order }
 import ./tree { Part, Room, Source }
 
 // What the parts above a part come down to. The sizes from low to high reach it, with `padding`
@@ -97,6 +97,34 @@ pub spec fn are_parts_of(root: Part, parts: [FlatPart], leaves: [Leaf]) -> Bool 
   opaque
   parts.map(part => extent_of(part)) == extents(root, TreePath {})
     and every part in parts { part.agrees_with(leaves, Size.largest()) }
+}
+
+pub proof fn parts_are_in_leaf_order(root: Part, parts: [FlatPart], leaves: [Leaf]) {
+  require are_parts_of(root, parts, leaves)
+  claim are_in_leaf_order(parts)
+
+  extents_are_in_leaf_order(root, TreePath {})
+  prove every at, part in parts { part.first_leaf == extents(root, TreePath {})[at].first_leaf }
+}
+
+proof fn extents_are_in_leaf_order(part: Part, path: TreePath) {
+  spec all = extents(part, path)
+  claim every extent in all { path.first <= extent.first_leaf < path.past(part).first }
+  claim every later in 0..all.size {
+    every earlier in 0..later { all[earlier].first_leaf <= all[later].first_leaf }
+  }
+
+  if part.shape is :split(threshold, small, large) {
+    extents_are_in_leaf_order(small, path.up_to(threshold))
+    extents_are_in_leaf_order(large, path.past(small).above(threshold))
+  }
+
+  if part.shape is :fallback(first, second) {
+    extents_are_in_leaf_order(first, path)
+    extents_are_in_leaf_order(second, path.past(first))
+  }
+
+  if part.shape is :guard(width, inner) { extents_are_in_leaf_order(inner, path.guarded(width)) }
 }
 
 pub proof fn walk_finds_first_leaf(root: Part, leaves: [Leaf], size: Size, has_room: [Bool]) {

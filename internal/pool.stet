@@ -89,7 +89,7 @@ pub fn Pool.reset(edit self) {
 
 // An unused slot is taken only when the free list is empty, so their count is the most that were
 // held at once.
-pub fn Pool.high_water(self) -> Size {
+pub fn Pool.high_water(self) -> Int {
   claim result == @most_held() * @block_size
 
   max(@most_used_before_reset, @free_list.first_unused) * @block_size

@@ -13,6 +13,11 @@ pub spec fn reaching(requests: [Request], leaf: Int, sizes: Sizes) -> Int {
   requests.count(request => sizes.has(request.size) and request.leaf >= leaf)
 }
 
+// Counts the requests that the leaves from first up to end served.
+pub spec fn served_by(requests: [Request], first: Int, end: Int) -> Int {
+  requests.count(request => first <= request.leaf < end)
+}
+
 // Each request went to a leaf that serves its size, or was refused.
 pub spec fn are_served(requests: [Request], served: [Sizes]) -> Bool {
   every request in requests {

@@ -196,7 +196,7 @@ inline fn spare_above(frame: Frame, end_offset: Size, padding: Size, alignment: 
   end_offset - frame.offset - bytes_taken(frame.size, padding, alignment)
 }
 
-pub fn Stack.high_water(self) -> Size {
+pub fn Stack.high_water(self) -> Int {
   claim result == @most_used()
 
   @room - min(@least_spare, @spare)

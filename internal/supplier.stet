@@ -16,15 +16,16 @@ import ./stack { Stack, stack_holds_no_more_than_it_uses }
 // test that a slot is in range also tells the kind. The heap is boxed to keep the others small.
 pub type Supplier {
   pool: Pool,
-  pub readonly live_blocks: Int = 0,
+  pub readonly allocations: Int = 0,
+  pub readonly frees: Int = 0,
   pub readonly live_bytes: Int = 0,
   stack: Stack,
   pub readonly heap: Box<Heap>? = none,
   pub readonly placed: Placed,
   pub readonly last_serial: ProofOnly<Int> = proof_only(0),
 }
-  claim @keeps_to_its_room()
-  claim @live_blocks == @pool.held_count() + @stack.held_count() + (@heap?.held_count() else 0)
+  claim @keeps_to_its_room() and 0 <= @frees <= @allocations
+  claim @live_blocks() == @pool.held_count() + @stack.held_count() + (@heap?.held_count() else 0)
   claim @live_bytes == @pool.held_bytes() + @stack.held_bytes() + (@heap?.held_bytes() else 0)
   claim @stack.newest() <= @last_serial
   claim every span: Span {
@@ -35,11 +36,14 @@ pub type Supplier {
   claim every method {
     @placed == old @placed and @most_used() == max((old self).most_used(), @used())
   }
+  claim every method except [allocate] { @allocations == old @allocations }
 
 internal fn Supplier.new(take placed: Placed) -> Supplier {
   proved require placed.end + placed.leaf.padding <= Size.largest()
   claim result.placed == placed and result.last_serial == 0 and result.most_used() == 0
-  claim result.live_blocks == 0 and every span: Span { not result.holds(span) }
+  claim result.allocations == 0
+    and result.frees == 0
+    and every span: Span { not result.holds(span) }
 
   padding = placed.leaf.padding
   match placed.leaf.source {
@@ -61,6 +65,7 @@ internal fn Supplier.new(take placed: Placed) -> Supplier {
 }
 
 pub fn Supplier.padding(self) -> Size { @placed.leaf.padding }
+pub fn Supplier.live_blocks(self) -> Int { @allocations - @frees }
 
 // `is_front` is true where the table asks its front, which is always a stack. Each caller passes a
 // literal, so the front's inlined copy has none of the pool's or the heap's code.
@@ -91,7 +96,7 @@ internal inline fn Supplier.allocate(
   proof if @heap is some(heap) { heap_holds_no_more_than_it_uses(heap.value) }
   prove @live_bytes + size
     == @pool.held_bytes() + @stack.held_bytes() + (@heap?.held_bytes() else 0)
-  @live_blocks += 1
+  @allocations += 1
   @live_bytes += size
   @last_serial = proof_only(serial)
   span
@@ -142,7 +147,8 @@ internal inline fn Supplier.lowest_damage(self, after: Int?, memory: [u8]) -> Si
 internal inline fn Supplier.free(edit self, span: Span) {
   proved require @holds(span)
   claim every other: Span { @holds(other) == (other != span and (old self).holds(other)) }
-  claim @live_blocks == old @live_blocks - 1 and @live_bytes == old @live_bytes - span.size
+  claim @live_blocks() == (old self).live_blocks() - 1
+    and @live_bytes == old @live_bytes - span.size
 
   proof counts_fit_in_room(self)
   if @pool.has_slot(span.slot) {
@@ -153,7 +159,7 @@ internal inline fn Supplier.free(edit self, span: Span) {
     heap.free(span)
   }
 
-  @live_blocks -= 1
+  @frees += 1
   @live_bytes -= span.size
 }
 
@@ -184,12 +190,15 @@ internal fn Supplier.rewind(edit self, serial: Int) {
 
   proof counts_fit_in_room(self)  // The counts aren't negative, so they can't overflow below.
   (spans, bytes) = @stack.rewind(serial)
-  @live_blocks -= spans
+  @frees += spans
   @live_bytes -= bytes
 }
 
 pub inline fn Supplier.reset(edit self) {
   claim @is_unused() and every span: Span { not @holds(span) }
+
+  // A large tree is often mostly idle, so this test is kept short.
+  if @pool.free_list.first_unused + @stack.depth == 0 and @heap is none { return }
 
   if @pool.has_slot(0) {
     @pool.reset()
@@ -197,15 +206,13 @@ pub inline fn Supplier.reset(edit self) {
     @stack.reset()
   } else if edit @heap is some(heap) {
     heap.reset()
-  } else {
-    return  // It's idle, so its counts need no change.
   }
 
-  @live_blocks = 0
+  @frees = @allocations
   @live_bytes = 0
 }
 
-pub fn Supplier.high_water(self) -> Size {
+pub fn Supplier.high_water(self) -> Int {
   claim result == @most_used()
 
   @pool.high_water() + @stack.high_water() + (@heap?.high_water else 0)
@@ -254,7 +261,8 @@ pub spec fn Supplier.has_added(self, span: Span, before: Supplier) -> Bool {
     and @placed == before.placed
     and before.fits_best(span)
     and @last_serial == span.serial
-    and @live_blocks == before.live_blocks + 1
+    and @allocations == before.allocations + 1
+    and @frees == before.frees
     and @live_bytes == before.live_bytes + span.size
     and every other: Span { @holds(other) == (other == span or before.holds(other)) }
 }
@@ -268,7 +276,8 @@ pub spec fn Supplier.has_rewound(self, serial: Int, before: Supplier) -> Bool {
 // Whether it has this many fewer live bytes, and its other counts are as they were.
 pub spec fn Supplier.counts_fell_by(self, bytes: Int, before: Supplier) -> Bool {
   @live_bytes == before.live_bytes - bytes
-    and @live_blocks == before.live_blocks
+    and @allocations == before.allocations
+    and @frees == before.frees
     and @most_used() == before.most_used()
 }
 
@@ -353,7 +362,8 @@ pub proof fn keeps_only_older(before: Supplier, after: Supplier, serial: Int, sp
 }
 
 pub proof fn counts_fit_in_room(supplier: Supplier) {
-  claim 0 <= supplier.live_blocks <= supplier.used() and 0 <= supplier.live_bytes <= supplier.used()
+  claim 0 <= supplier.live_blocks() <= supplier.used()
+    and 0 <= supplier.live_bytes <= supplier.used()
   claim supplier.used() <= supplier.most_used() <= supplier.placed.end - supplier.placed.start
 
   pool_holds_no_more_than_it_uses(supplier.pool)

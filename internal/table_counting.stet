@@ -1,152 +1,112 @@
 // Works out how many requests reached a part, from the visits to the table's routes.
 part of dispatch
 
-// Counts the requests of some sizes that no leaf before this one served.
-internal fn Table.requests_reaching(self, leaf: Size, sizes: Sizes) -> Int {
-  proved require leaf <= @served.size and @can_count(sizes)
-  proved require @history.size <= Int.max_value()
-  proved require leaf > 0 or not @has_front or sizes.covers(@served[0])
-  claim result == reaching(@history, leaf, sizes)
-
-  spec routed = max(leaf, Int(@has_front))
-  from_front = if leaf == 0 { @front_answers } else { 0 }
-
-  // The front's answers reach no route, so they're counted apart.
-  proof if leaf < routed { reaching_first_leaf(@history, @served, sizes) }
-  var total = 0
-  for index, class in @classes {
-    invariant total == reaching(
-      @history,
-      routed,
-      sizes.up_to(if index == 0 { -1 } else { @classes[index - 1].sizes.high }),
-    )
-
-    // A class is wholly inside the sizes or wholly outside them.
-    proof reaching_adds_class(@history, routed, sizes, class.sizes)
-    if sizes.covers(class.sizes) { total += @visits_from(class, leaf) }
+// Sets each part's count, in one pass over the table. A large table doesn't fit in the cache, so a
+// pass for each part would spend nearly all its time waiting for memory. The requests that the
+// first leaf served have to be passed in, since they reach no route if it's a front.
+internal inline fn Table.count_reaching(
+  self,
+  parts: [FlatPart],
+  served_first: Int,
+  edit counts: [Int],
+) {
+  proved require are_in_leaf_order(parts) and every part in parts { @can_count(part) }
+  proved require served_first == served_by(@history, 0, 1) and @history.size <= Int.max_value()
+  proved require counts.size == parts.size and every count in counts { count == 0 }
+  claim every at, part in parts {
+    counts[at] == reaching(@history, part.first_leaf, part.sizes)
   }
 
-  from_front + total
-}
-
-// The visits to a class's first route that isn't to an earlier leaf than this one.
-fn Table.visits_from(self, class: Class, leaf: Size) -> Int {
-  proved require leaf <= @served.size and class.is_run_of(@routes, Int(@has_front), @served.size)
-  claim result == reaching(@history, max(leaf, Int(@has_front)), class.sizes)
-
-  at = class.first_route
-    + @routes[class.first_route..class.end_route].partition_point(route => route.leaf < leaf)
-  proof reaching_skips(
-    @history,
-    @served,
-    @routes[at].first_untried,
-    max(leaf, Int(@has_front)),
-    class.sizes,
-  )
-  @routes[at].visits
-}
-
-// The arguments of one call of requests_reaching.
-pub data Reach { leaf: Size, sizes: Sizes }
-
-// Makes many such counts in one pass over the routes. A large table doesn't fit in the cache, so a
-// search of it for each count would spend nearly all its time waiting for memory.
-internal fn Table.requests_reaching_each(self, reaches: [Reach]) -> List<Int> {
-  proved require every reach in reaches { @can_count_reach(reach) }
-  proved require @history.size <= Int.max_value()
-  claim result.size == reaches.size
-  claim every at, reach in reaches { result[at] == reaching(@history, reach.leaf, reach.sizes) }
-
-  var totals = List.filled(reaches.size, 0)
   for index, class in @classes {
-    invariant totals.size == reaches.size and every at, reach in reaches {
-      totals[at]
-        == @routed_up_to(reach, if index == 0 { -1 } else { @classes[index - 1].sizes.high })
+    invariant every at, part in parts {
+      counts[at]
+        == @routed_up_to(part, if index == 0 { -1 } else { @classes[index - 1].sizes.high })
     }
 
-    @add_visits(class, reaches, edit totals)
+    @add_visits(class, parts, edit counts)
   }
 
-  // The front's answers reach no route, so they're counted apart.
-  List.filled_by(reaches.size, at => {
-    proof if reaches[at].leaf < Int(@has_front) {
-      reaching_first_leaf(@history, @served, reaches[at].sizes)
+  for at, part in parts {
+    invariant every done in 0..at {
+      counts[done] == reaching(@history, parts[done].first_leaf, parts[done].sizes)
     }
 
-    totals[at] + if reaches[at].leaf == 0 { @front_answers } else { 0 }
-  })
+    invariant every later in at..parts.size {
+      counts[later] == @routed_up_to(parts[later], Size.largest())
+    }
+
+    if part.first_leaf == 0 and @front_limit > 0 {
+      proof reaching_first_leaf(@history, @served, part.sizes)
+      counts[at] += served_first
+    }
+  }
 }
 
-fn Table.add_visits(self, class: Class, reaches: [Reach], edit totals: [Int]) {
+// Adds one class's requests to the counts. It's wholly inside a part's sizes, or wholly outside.
+inline fn Table.add_visits(self, class: Class, parts: [FlatPart], edit counts: [Int]) {
   proved require class.is_run_of(@routes, Int(@has_front), @served.size)
   proved require 0 <= class.sizes.low <= class.sizes.high and @history.size <= Int.max_value()
-  proved require totals.size == reaches.size and every at, reach in reaches {
-    reach.leaf <= @served.size
-      and (reach.sizes.covers(class.sizes) or reach.sizes.misses(class.sizes))
-      and totals[at] == @routed_up_to(reach, class.sizes.low - 1)
+  proved require are_in_leaf_order(parts) and counts.size == parts.size
+  proved require every at, part in parts {
+    part.first_leaf <= @served.size
+      and (part.sizes.covers(class.sizes) or part.sizes.misses(class.sizes))
+      and counts[at] == @routed_up_to(part, class.sizes.low - 1)
   }
 
-  claim every at, reach in reaches { totals[at] == @routed_up_to(reach, class.sizes.high) }
+  claim every at, part in parts { counts[at] == @routed_up_to(part, class.sizes.high) }
 
-  visits = @visits_from_each_leaf(class)
-  for at, reach in reaches {
-    invariant every done in 0..at {
-      totals[done] == @routed_up_to(reaches[done], class.sizes.high)
+  var route = class.first_route
+  for at, part in parts {
+    invariant class.first_route <= route < class.end_route
+    invariant every done in 0..at { counts[done] == @routed_up_to(parts[done], class.sizes.high) }
+    invariant every later in at..parts.size {
+      counts[later] == (old counts)[later]
+        and @routes[route].first_untried <= @first_routed_leaf(parts[later])
     }
 
-    invariant every later in at..reaches.size { totals[later] == (old totals)[later] }
-
-    proof reaching_adds_class(@history, max(reach.leaf, Int(@has_front)), reach.sizes, class.sizes)
-    if reach.sizes.covers(class.sizes) { totals[at] += visits[reach.leaf] }
+    spec leaf = @first_routed_leaf(part)
+    proof reaching_adds_class(@history, leaf, part.sizes, class.sizes)
+    if not part.sizes.covers(class.sizes) { continue }
+    route = @skip_routes(class, route, part.first_leaf)
+    proof reaching_skips(@history, @served, @routes[route].first_untried, leaf, class.sizes)
+    counts[at] += @routes[route].visits
   }
 }
 
-// Has what visits_from gives for each leaf, and for the number of leaves.
-fn Table.visits_from_each_leaf(self, class: Class) -> List<Int> {
+// Moves on from one of a class's routes, past those that lead to a leaf before this one.
+inline fn Table.skip_routes(self, class: Class, from: Size, leaf: Size) -> Size {
   proved require class.is_run_of(@routes, Int(@has_front), @served.size)
-  claim result.size == @served.size + 1
-  claim every leaf, count in result {
-    count == reaching(@history, max(leaf, Int(@has_front)), class.sizes)
-  }
+  proved require class.first_route <= from < class.end_route and leaf <= @served.size
+  claim from <= result < class.end_route and leaf <= @routes[result].leaf
+  claim result == from or @routes[result].first_untried <= leaf
 
-  leaf_count = Int(@routes[class.end_route - 1].leaf)
-  var visits = List.filled(leaf_count + 1, 0), at = class.first_route
-  for leaf in 0..visits.size {
-    invariant class.first_route <= at < class.end_route
-    invariant @routes[at].first_untried <= max(leaf, Int(@has_front))
-      and leaf <= @routes[at].leaf + 1
-
-    if @routes[at].leaf < leaf { at += 1 }
-    proof reaching_skips(
-      @history,
-      @served,
-      @routes[at].first_untried,
-      max(leaf, Int(@has_front)),
-      class.sizes,
-    )
-    visits[leaf] = @routes[at].visits
-  }
-
-  visits
+  // When every part is counted, each one's route is the last part's or the next.
+  if @routes[from].leaf >= leaf { return from }
+  if @routes[from + 1].leaf >= leaf { return from + 1 }
+  from + @routes[from..class.end_route].partition_point(route => route.leaf < leaf)
 }
 
-// How many of the requests for a reach's sizes, up to `high`, came to its leaf by a route.
-spec fn Table.routed_up_to(self, reach: Reach, high: Int) -> Int {
-  reaching(@history, max(reach.leaf, Int(@has_front)), Sizes {
-    low: reach.sizes.low,
-    high: min(reach.sizes.high, high),
+spec fn Table.first_routed_leaf(self, part: FlatPart) -> Int {
+  max(part.first_leaf, Int(@has_front))
+}
+
+// How many of the requests for a part's sizes, up to `high`, came to it by a route.
+spec fn Table.routed_up_to(self, part: FlatPart, high: Int) -> Int {
+  reaching(@history, @first_routed_leaf(part), Sizes {
+    low: part.sizes.low,
+    high: min(part.sizes.high, high),
   })
+}
+
+pub spec fn Table.can_count(self, part: FlatPart) -> Bool {
+  opaque
+  part.first_leaf < @served.size
+    and @has_class_edges(part.sizes)
+    and (part.first_leaf > 0 or part.sizes.covers(@served[0]))
 }
 
 // Such sizes begin and end where classes do.
-pub spec fn Table.can_count(self, sizes: Sizes) -> Bool {
+pub spec fn Table.has_class_edges(self, sizes: Sizes) -> Bool {
   (any served in @served { served.low == sizes.low })
     and (sizes.high == Size.largest() or any served in @served { served.low == sizes.high + 1 })
-}
-
-pub spec fn Table.can_count_reach(self, reach: Reach) -> Bool {
-  opaque
-  reach.leaf <= @served.size
-    and @can_count(reach.sizes)
-    and (reach.leaf > 0 or not @has_front or reach.sizes.covers(@served[0]))
 }

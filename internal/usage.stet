@@ -21,21 +21,13 @@ pub fn Allocator.usage(self) -> List<Usage> {
   claim result.size == @parts.size
   claim every index, used in result { @is_usage_of(@parts[index], used) }
 
-  // A part was asked by the requests that reached its first leaf, and refused those that passed its
-  // last.
-  firsts = @parts.map(part => Reach { leaf: part.first_leaf, sizes: part.sizes })
-  ends = @parts.map(part => Reach { leaf: part.end_leaf, sizes: part.sizes })
-  prove every index in 0..@parts.size {
-    @table.can_count_reach(firsts[index]) and @table.can_count_reach(ends[index])
-  } by {
-    part_can_be_counted(self, @parts[index])
-  }
+  var asked = List.filled(@parts.size, 0)
+  @count_asked(0, edit asked)
 
-  reached = @table.requests_reaching_each(firsts + ends)
+  // Adding up each part's own leaves would be slow in a deep tree.
   running = @running_totals()
   List.filled_by(@parts.size, index => {
-    totals = @totals_under(index, running)
-    @usage_from(index, reached[index], reached[@parts.size + index], totals)
+    @usage_from(index, asked[index], @look_up_totals(index, running))
   })
 }
 
@@ -45,39 +37,37 @@ pub fn Allocator.usage_of(self, name: Str) -> Usage? {
     any part in @parts { part.name == name and @is_usage_of(part, used) }
   }
 
-  @usage_at(try @parts.find_where(part => part.name == name))
+  index = try @parts.find_where(part => part.name == name)
+  var asked = [0]
+  @count_asked(index, edit asked)
+
+  // This uses no list, since making the ones that `usage` does would more than double its time.
+  @usage_from(index, asked[0], @add_up_leaves(index))
 }
 
-fn Allocator.usage_at(self, index: Size) -> Usage {
-  require index < @parts.size
-  claim @is_usage_of(@parts[index], result)
-
-  part = @parts[index]
-  prove part.agrees_with(@places.map(placed => placed.leaf), Size.largest())
-  proof part_can_be_counted(self, part)
-  asked = @table.requests_reaching(part.first_leaf, part.sizes)
-  refusals = @table.requests_reaching(part.end_leaf, part.sizes)
-  leaves = @suppliers[part.first_leaf..part.end_leaf]
-  proof rooms_fit_in_region(self, part.first_leaf, part.end_leaf)
-  var totals = Totals {}
-  for at, leaf in leaves {
-    invariant totals.add_up(leaves[..at]) and totals.fit_in_rooms()
-
-    totals = totals.plus(leaf)
+// Counts the requests that reached each of some parts, from this one on.
+inline fn Allocator.count_asked(self, first: Size, edit asked: [Int]) {
+  proved require first + asked.size <= @parts.size and every count in asked { count == 0 }
+  claim every at, count in asked {
+    count == reaching(@table.history, @parts[first + at].first_leaf, @parts[first + at].sizes)
   }
 
-  @usage_from(index, asked, refusals, totals)
+  parts = @parts[first..first + asked.size]
+  proof parts_are_in_leaf_order(@root, @parts, @places.map(placed => placed.leaf))
+  prove every part in parts { @table.can_count(part) } by { part_can_be_counted(self, part) }
+  @table.count_reaching(parts, @suppliers[0].allocations, edit asked)
 }
 
-fn Allocator.usage_from(self, index: Size, asked: Int, refusals: Int, totals: Totals) -> Usage {
+// A part refused the requests that reached it, and that none of its leaves served.
+fn Allocator.usage_from(self, index: Size, asked: Int, totals: Totals) -> Usage {
   proved require index < @parts.size
   proved require asked == reaching(@table.history, @parts[index].first_leaf, @parts[index].sizes)
-  proved require refusals == reaching(@table.history, @parts[index].end_leaf, @parts[index].sizes)
-  proved require totals.add_up(@leaves_under(index)) and totals.live_blocks >= 0
+  proved require totals.add_up(@leaves_under(index)) and totals.frees >= 0
   claim @is_usage_of(@parts[index], result)
 
   part = @parts[index]
   prove part.agrees_with(@places.map(placed => placed.leaf), Size.largest())
+  proof allocations_add_up(self, part.first_leaf, part.end_leaf)
   proof reaching_falls_by_those_served(
     @table.history, @table.served, part.first_leaf, part.end_leaf, part.sizes,
   )
@@ -85,10 +75,10 @@ fn Allocator.usage_from(self, index: Size, asked: Int, refusals: Int, totals: To
     name: part.name,
     kind: part.kind,
     depth: part.depth,
-    allocations: asked - refusals,
-    refusals,
-    frees: asked - refusals - totals.live_blocks,
-    live_blocks: totals.live_blocks,
+    allocations: totals.allocations,
+    refusals: asked - totals.allocations,
+    frees: totals.frees,
+    live_blocks: totals.allocations - totals.frees,
     live_bytes: totals.live_bytes,
     high_water: totals.high_water,
     capacity: totals.capacity,
@@ -96,7 +86,32 @@ fn Allocator.usage_from(self, index: Size, asked: Int, refusals: Int, totals: To
 }
 
 // The counts that some leaves keep for themselves, added up.
-type Totals { live_blocks: Int = 0, live_bytes: Int = 0, high_water: Int = 0, capacity: Int = 0 }
+type Totals {
+  allocations: Int = 0,
+  frees: Int = 0,
+  live_bytes: Int = 0,
+  high_water: Int = 0,
+  capacity: Int = 0,
+}
+
+fn Allocator.add_up_leaves(self, index: Size) -> Totals {
+  proved require index < @parts.size
+  claim result.add_up(@leaves_under(index)) and result.frees >= 0
+
+  part = @parts[index]
+  prove part.agrees_with(@places.map(placed => placed.leaf), Size.largest())
+  leaves = @suppliers[part.first_leaf..part.end_leaf]
+  proof rooms_fit_in_region(self, part.first_leaf, part.end_leaf)
+  proof allocations_add_up(self, part.first_leaf, part.end_leaf)
+  var totals = Totals {}
+  for at, leaf in leaves {
+    invariant totals.add_up(leaves[..at]) and totals.are_in_range()
+
+    totals = totals.plus(leaf)
+  }
+
+  totals
+}
 
 // Has the totals of the leaves before each one, and then those of all of them.
 fn Allocator.running_totals(self) -> List<Totals> {
@@ -105,10 +120,14 @@ fn Allocator.running_totals(self) -> List<Totals> {
   proof rooms_fit_in_region(self, 0, @suppliers.size)
   var running: List<Totals> = [Totals {}]
   for at, leaf in @suppliers {
-    invariant running.size == at + 1 and running[at].fit_in_rooms()
+    invariant running.size == at + 1 and running[at].are_in_range()
     invariant every end, totals in running { totals.add_up(@suppliers[..end]) }
     invariant every end in 0..running.size {
       every first in 0..=end { running[first].is_at_most(running[end]) }
+    }
+
+    prove @suppliers[..at + 1].sum(each => each.allocations) <= @table.history.size by {
+      allocations_add_up(self, 0, at + 1)
     }
 
     running.push(running[at].plus(leaf))
@@ -117,31 +136,34 @@ fn Allocator.running_totals(self) -> List<Totals> {
   running
 }
 
-fn Totals.plus(self, leaf: Supplier) -> Totals {
-  // No total can overflow, since the rooms add up to no more than the region.
-  proved require @fit_in_rooms()
+inline fn Totals.plus(self, leaf: Supplier) -> Totals {
+  // No total can overflow, since the rooms fit in the region, and the requests were counted once.
+  proved require @are_in_range()
     and @capacity + leaf.placed.end - leaf.placed.start <= Size.largest()
-  claim result.fit_in_rooms() and @is_at_most(result)
+    and @allocations + leaf.allocations <= Int.max_value()
+  claim result.are_in_range() and @is_at_most(result)
 
   proof counts_fit_in_room(leaf)
   Totals {
-    live_blocks: @live_blocks + leaf.live_blocks,
+    allocations: @allocations + leaf.allocations,
+    frees: @frees + leaf.frees,
     live_bytes: @live_bytes + leaf.live_bytes,
     high_water: @high_water + leaf.high_water(),
     capacity: @capacity + (leaf.placed.end - leaf.placed.start),
   }
 }
 
-fn Allocator.totals_under(self, index: Size, running: [Totals]) -> Totals {
+fn Allocator.look_up_totals(self, index: Size, running: [Totals]) -> Totals {
   proved require index < @parts.size and are_running_totals(running, @suppliers)
-  claim result.add_up(@leaves_under(index)) and result.live_blocks >= 0
+  claim result.add_up(@leaves_under(index)) and result.frees >= 0
 
   part = @parts[index]
   prove part.agrees_with(@places.map(placed => placed.leaf), Size.largest())
   (before, after) = (running[part.first_leaf], running[part.end_leaf])
   prove before.is_at_most(after)
   Totals {
-    live_blocks: after.live_blocks - before.live_blocks,
+    allocations: after.allocations - before.allocations,
+    frees: after.frees - before.frees,
     live_bytes: after.live_bytes - before.live_bytes,
     high_water: after.high_water - before.high_water,
     capacity: after.capacity - before.capacity,
@@ -160,18 +182,20 @@ spec fn are_running_totals(running: [Totals], leaves: [Supplier]) -> Bool {
 }
 
 spec fn Totals.is_at_most(self, other: Totals) -> Bool {
-  0 <= @live_blocks <= other.live_blocks
+  0 <= @allocations <= other.allocations
+    and 0 <= @frees <= other.frees
     and 0 <= @live_bytes <= other.live_bytes
     and 0 <= @high_water <= other.high_water
     and 0 <= @capacity <= other.capacity
 }
 
-spec fn Totals.fit_in_rooms(self) -> Bool {
-  0 <= @live_blocks <= @capacity and 0 <= @live_bytes <= @capacity and 0 <= @high_water <= @capacity
+spec fn Totals.are_in_range(self) -> Bool {
+  0 <= @frees <= @allocations and 0 <= @live_bytes <= @capacity and 0 <= @high_water <= @capacity
 }
 
 spec fn Totals.add_up(self, leaves: [Supplier]) -> Bool {
-  @live_blocks == leaves.sum(leaf => leaf.live_blocks)
+  @allocations == leaves.sum(leaf => leaf.allocations)
+    and @allocations - @frees == leaves.sum(leaf => leaf.live_blocks())
     and @live_bytes == leaves.sum(leaf => leaf.live_bytes)
     and @high_water == leaves.sum(leaf => leaf.most_used())
     and @capacity == leaves.sum(leaf => leaf.placed.end - leaf.placed.start)
@@ -187,13 +211,38 @@ proof fn rooms_fit_in_region(allocator: Allocator, first: Size, end: Size) {
     <= allocator.memory.size
 }
 
+spec fn have_counted_allocations(suppliers: [Supplier], history: [Request]) -> Bool {
+  every leaf, supplier in suppliers { supplier.allocations == served_by(history, leaf, leaf + 1) }
+}
+
+proof fn allocation_is_counted(
+  before: [Supplier],
+  after: [Supplier],
+  history: [Request],
+  size: Size,
+  leaf: Size,
+  span: Span,
+) {
+  require have_counted_allocations(before, history), leaf < before.size == after.size
+  require after[leaf].has_added(span, before[leaf])
+  require every other, supplier in after { other == leaf or identical(supplier, before[other]) }
+  claim have_counted_allocations(after, history + [Request { size, leaf }])
+}
+
+proof fn allocations_add_up(allocator: Allocator, first: Size, end: Size) {
+  require first <= end <= allocator.suppliers.size
+  claim allocator.suppliers[first..end].sum(leaf => leaf.allocations)
+    == served_by(allocator.table.history, first, end)
+
+  if first < end { allocations_add_up(allocator, first, end - 1) }
+}
+
 proof fn part_can_be_counted(allocator: Allocator, part: FlatPart) {
   require allocator.parts.has(part)
-  claim allocator.table.can_count_reach(Reach { leaf: part.first_leaf, sizes: part.sizes })
-  claim allocator.table.can_count_reach(Reach { leaf: part.end_leaf, sizes: part.sizes })
+  claim allocator.table.can_count(part)
 
   prove part.agrees_with(allocator.places.map(placed => placed.leaf), Size.largest())
-  prove allocator.table.can_count(part.sizes)
+  prove allocator.table.has_class_edges(part.sizes)
 }
 
 // Each supplier claims that its live_blocks and live_bytes are those of the blocks that it holds.
@@ -206,7 +255,7 @@ spec fn Allocator.is_usage_of(self, part: FlatPart, used: Usage) -> Bool {
     and used.refusals
       == @table.history.count(request => part.sizes.has(request.size) and request.leaf >= end)
     and used.frees == used.allocations - used.live_blocks
-    and used.live_blocks == leaves.sum(leaf => leaf.live_blocks)
+    and used.live_blocks == leaves.sum(leaf => leaf.live_blocks())
     and used.live_bytes == leaves.sum(leaf => leaf.live_bytes)
     and used.high_water == leaves.sum(leaf => leaf.most_used())
     and used.capacity == leaves.sum(leaf => leaf.placed.end - leaf.placed.start)

@@ -209,5 +209,6 @@ pub fn Harness.compare(self) {
   expect @held.all(held => @allocator.holds(held.block))
   usage = @allocator.usage()
   expect usage == @model.usage()
+  expect usage.all(used => @allocator.usage_of(used.name) == used)
   expect usage.all(used => @allocator.gaps_of(used.name) == @model.gaps_of(used.name))
 }
