@@ -104,7 +104,6 @@ pub proof fn parts_are_in_leaf_order(root: Part, parts: [FlatPart], leaves: [Lea
   claim are_in_leaf_order(parts)
 
   extents_are_in_leaf_order(root, TreePath {})
-  prove every at, part in parts { part.first_leaf == extents(root, TreePath {})[at].first_leaf }
 }
 
 proof fn extents_are_in_leaf_order(part: Part, path: TreePath) {

@@ -213,9 +213,10 @@ internal inline fn Stack.lowest_damage(self, serial: Int, memory: [u8]) -> Size 
 
   var lowest: Size = memory.size
   for slot in reverse 0..@depth {
+    // The frames that are left lie below any damage so far, so what they have is lower still.
+    invariant every below in 0..slot { @end_of(below) - @padding <= lowest }
     invariant lowest == memory.size
       or (lowest < memory.size and @is_damage_after(serial, memory, lowest))
-    invariant every below in 0..slot { @end_of(below) - @padding <= lowest }
     invariant every above in slot..@depth {
       frame = @frames[above]
       frame.serial <= serial or every at in 0..lowest {
@@ -226,7 +227,6 @@ internal inline fn Stack.lowest_damage(self, serial: Int, memory: [u8]) -> Size 
     frame = @frames[slot]
     if frame.serial > serial {
       span = Span { slot, serial: frame.serial, offset: frame.offset, size: frame.size }
-      prove @holds(span)
       if find_damage(memory, span, @padding) is some(offset) { lowest = offset }
     } else if frame.serial != 0 {
       break

@@ -126,8 +126,9 @@ fn Allocator.running_totals(self) -> List<Totals> {
       every first in 0..=end { running[first].is_at_most(running[end]) }
     }
 
-    prove @suppliers[..at + 1].sum(each => each.allocations) <= @table.history.size by {
-      allocations_add_up(self, 0, at + 1)
+    // This step spares the prover a long search.
+    prove running[at].allocations + leaf.allocations <= @table.history.size by {
+      allocations_add_up(self, 0, at)
     }
 
     running.push(running[at].plus(leaf))
