@@ -26,8 +26,8 @@ fn churn(title: Str, root: Part, sizes: [Size], live: Size) {
   report(title, start, rounds)
 }
 
-// The same work on Stet's own heap, which also has to clear the bytes.
-fn churn_heap(title: Str, sizes: [Size], live: Size) {
+// The same work with a new list for each block, whose bytes Stet's runtime also has to clear.
+fn churn_lists(title: Str, sizes: [Size], live: Size) {
   var blocks = List.filled_by(live, i => List.filled(sizes[i % sizes.size], u8(0)))
   start = Clock.monotonic()
   for round in 0..rounds {
@@ -76,7 +76,7 @@ fn main() {
   )
   churn("five guarded pools, 1,024 live", guard(five_pools(), 8), sizes, 1 << 10)
   frames("a stack, rewound every 1,000 blocks", sizes)
-  churn_heap("Stet's heap, 1,024 live", sizes, 1 << 10)
-  churn_heap("Stet's heap, 1,048,576 live", sizes, 1 << 20)
+  churn_lists("plain lists, 1,024 live", sizes, 1 << 10)
+  churn_lists("plain lists, 1,048,576 live", sizes, 1 << 20)
   short_lives("a 4 KiB allocator, built and used 8 times", sizes)
 }
