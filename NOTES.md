@@ -19,14 +19,11 @@ None.
 ## Other rules
 - A room is rounded down to whole blocks, or to a stack's or a heap's alignment. What a share loses that way goes to the shares after it, and what the last one loses is unused.
 - The rooms lie side by side from the region's first byte, with the highest alignment first. Those with the same alignment are in the order that they were written.
-- A part with no name is called by its kind and its position in the tree, as in "pool #4". Two parts can't have the same name.
+- A part with no name is called by its kind and its position in the tree, as in "pool #4".
 - A request for 0 bytes gets a block with an offset of its own, so it uses up space too. So does a block that's shrunk to 0 bytes, which is still held.
-- The region starts as zeros, and a block's bytes aren't cleared when it's allocated, shrunk or freed.
+- The region starts as zeros.
 - From every call, the text for a block that isn't held is "the block was freed already, was replaced by a shrunk one, or came from another allocator".
-- A shrink of a block that isn't held fails for that reason, whatever the size. A larger size fails for that reason, whatever the guards.
-- A pool reuses the block that was freed last.
 - A block whose guards are damaged stays allocated until the bytes are put back or the allocator is reset.
-- Guard bytes are 0xfd. A stray write of that value, or one that jumps over the guard, isn't caught.
-- A mark never goes stale, even after a reset. A rewind frees whatever was allocated since it and is still held.
+- A mark never goes stale, even after a reset. It can be rewound to any number of times.
 - A reset keeps the usage counts, and counts the blocks that it drops as frees, even when it reports an overrun.
 - A reset checks every guarded block that's held, even in a tree that doesn't promise `detect_overruns`. It ignores the old guards of blocks that were already freed.

@@ -1,8 +1,10 @@
 # allockit
 
-A kit that combines stacks, free lists, size splitters, fallbacks and guard wrappers into one checked allocator over a single byte region. You describe the allocator as a tree. `build` checks that the parts fit together, divides the region among them, works out what the whole can promise, and flattens the tree into a table.
+allockit is a Stet package for programs that hand out blocks from a byte region of their own, such as a server's buffers. You describe an allocator as a tree of parts: stacks, free lists, size splitters, fallbacks and guards. `build` checks that the parts fit together, divides the region among them, and returns one allocator. That allocator refuses double frees, catches overruns into guards, and counts what every part does.
 
-Add it to a project with `stet add PATH_TO_THIS_FOLDER local/allockit`.
+## An example
+
+Add the package to a project with `stet add PATH_TO_THIS_FOLDER local/allockit`, put this in src/main.stet, and run `stet run`.
 
 ```stet
 import local/allockit { Needs, build, fallback, guard, pool, split, stack }
@@ -14,38 +16,113 @@ fn main() {
   tree = fallback(stack(:bytes(64), name: "scratch"), split(32, small, large))
   var allocator = build(tree, 4096, Needs { alignment: 16, max_size: 200 }, id: 1)
 
-  if allocator.allocate(100) is some(block) {
-    allocator.bytes(block).fill('x')
-    Console.print("{allocator.supplier_of(block)} supplied offset {block.offset}")
-    allocator.free(block)
-  }
-
-  Console.print(allocator.report())
+  block = allocator.allocate(100) else panic("every part refused")
+  allocator.bytes(block).fill('x')
+  Console.print("{allocator.supplier_of(block)} supplied offset {block.offset}")
+  allocator.free(block)
+  Console.print(allocator.report().trim_end())
 }
 ```
 
-demo/main.stet goes on to catch a double free, an overrun and a misaligned tree. Build it with `stet build demo/main.stet -o tmp/demo`, and run `tmp/demo`.
+The stack is too small for 100 bytes, so the request goes on to the large pool.
+
+```text
+large supplied offset 16
+part          allocations  refusals  frees  live  live bytes  high water  capacity
+fallback #1             1         0      1     0           0         256     3,872
+  scratch               0         1      0     0           0           0        64
+  split #3              1         0      1     0           0         256     3,808
+    small               0         0      0     0           0           0       992
+    guard #5            1         0      1     0           0         256     2,816
+      large             1         0      1     0           0         256     2,816
+```
+
+In this folder, `stet run demo/main.stet` also catches a double free, an overrun and a misaligned tree.
+
+## What's proved
+
+These hold for every tree, after any calls. They're about calls that return, and don't show that a call ends.
+
+- **Building.** `build` rejects a tree that can't deliver the declared alignment. It promises just the operations that the tree has, and never less than you declared. The parts' rooms lie inside the region, don't overlap and never move.
+- **Who serves a request.** `allocate` uses the part that a walk of your tree would. So a fallback is used only if its first choice refuses, and a request is refused only if every part that it could reach does.
+- **When a part refuses.** A pool refuses only if the size and its guards don't fit in a block, or all its blocks are held. A stack refuses only if they don't fit above its highest held block, or it has `max_blocks` blocks, counting freed ones below that. A heap refuses only if they fit in no gap once they're rounded up, or it holds `max_blocks` blocks.
+- **Where a block is.** It has the size that you asked for and the promised alignment. It has its own part's alignment too, which guards can lower only if you didn't give it. With its guards, it lies in that part's room and shares no byte with another held block. `bytes` gives just its bytes, `supplier_of` gives the name that you gave its part, and `allocate` writes its guards and nothing else.
+- **Freeing.** `free` and `check` succeed exactly when the block is held and its guards are intact. A freed block returns to the part that supplied it, and is never held again. No other part, block or byte changes.
+- **Shrinking.** A shrink does what [Shrinking](#shrinking) says, fails only in the cases given there, and changes no byte but those of the new rear guard.
+- **Rewinding and resetting.** A rewind frees just the blocks since its mark, and a reset frees them all. A rewind is refused if it isn't promised or the mark has another id. Otherwise each fails exactly when one of those blocks has a damaged guard, and names the lowest such byte. Only a reset changes anything when it fails.
+- **Ids.** A block or a mark with another allocator's id is always refused.
+- **A heap's gaps.** Each byte of a heap is taken by exactly one held block or lies in exactly one gap. A new block goes in the smallest gap that fits, and the lowest of those. `gaps_of` is right, and the index of the gaps stays balanced.
+- **Usage.** Every part's allocations, refusals, frees, live blocks and bytes, high water and capacity are right.
+- **Memory and panics.** `allocate`, `shrink`, `free`, `rewind` and `reset` never ask the system for memory. No index is out of range and no sum overflows, apart from the checks below.
+
+A few things are checked at run time, and panic. A count may pass 2^63, `build` may run out of memory, a call may run out of stack, or a tree may have 2^31 stacks, pools and heaps or a table of 2^32 routes. The package also checks some of its own bookkeeping, which only a bug here could fail.
+
+## What's only tested
+
+Random trees and calls are compared with a plain allocator that walks the tree (tests/model.tests). That and the examples in the tests are the only checks of these:
+
+- The functions that make parts give them the right numbers and defaults, and `build` passes on your tree, region size and id unchanged.
+- `build` accepts every sound tree, and rejects one with a gap in its sizes, an unused part or a repeated name. It gives the right `Misfit`.
+- Each room has the right size and place, every size up to `max_size` can be served, and no higher alignment could be promised.
+- A pool reuses the block that was freed last.
+- The overrun from `free`, `check` or `shrink` names the lowest damaged guard byte.
+- Each part's name, kind and depth in the usage are right, and so is the text of each error and of the report.
+- The rule for [why a heap refused](#why-a-heap-refused) gives the true reason.
+
+Times and memory use are only measured.
+
+## Limits
+
+- **A shared id misleads `free`, `shrink` and `rewind`.** Two allocators with the same id accept all of each other's marks, and any block that both have handed out, as their first blocks often are. A call on the wrong one then frees or shrinks that one's own blocks, with no error.
+- **Guards don't catch every stray write.** One that jumps over the guards isn't caught, and nor is one that writes 0xfd, which is what guard bytes hold.
+- **Neither a shrink nor a free clears any bytes,** and nor does any other call. A new block may hold what an earlier one left there.
+- **A guard can leave a pool that serves only empty blocks.** `build` accepts `guard(split(32, pool(32, :share(1)), heap(:share(3))))`, but the guards fill the pool's 32 bytes, so a request for even 1 byte goes to the heap.
+- **The ends that shrinks give back only serve requests that fit in them.** A heap of 1 MiB was asked for 16 KiB at a time, each block was shrunk to about 750 bytes, and they were freed in a random order. It levelled off at about 270 blocks, with 80% of it free.
+
+## Running the tests and proofs
+
+Run these in this folder. A change has to pass the last two.
+
+| Command | What it does |
+|-|-|
+| `stet test` | It runs the tests, in a few seconds. |
+| `stet prove --thorough` | It proves the claims, in a minute or two. |
+| `stet test --thorough --scripts` | It tries more random inputs, and runs the scripts in test/. They cover the largest inputs, time limits, the example above, and that a program which imports the package has none of its proofs to repeat. |
+
+`sh slow/memory.sh` checks the memory budget by hand, and needs Linux and 6 GB. tests/ has a file for each subject. To read the code, start with the comment at the top of internal/allocator.stet.
 
 ## Parts
 
 | Part | What it does | Its alignment |
 |-|-|-|
-| `stack(room, alignment = none)` | Hands out any size, one block above another. A freed block's space comes back once those above it are freed too. | As given, or else 16 |
-| `pool(block_size, room)` | Keeps equal blocks on a free list, and serves any size that fits in one. | The largest power of two that divides `block_size` |
-| `heap(room, alignment = none)` | Hands out any size, from the low end of the smallest gap that fits, and of the lowest if several tie. A freed block's space joins the gaps on both sides at once. | As given, or else 16 |
-| `split(threshold, small, large)` | Sends sizes up to and including `threshold` to `small`, and the rest to `large`. | The lower of the two |
-| `fallback(first, second)` | Asks `second` only when `first` refuses. | The lower of the two |
-| `guard(inner, width = 16)` | Puts `width` guard bytes on each side of a block. The parts inside see a request that's larger by twice `width`. | `inner`'s, lowered until it divides the width. Nested widths add up. |
+| `stack(room, alignment, max_blocks)` | It hands out any size, one block above another. A freed block's space comes back once those above it are freed too. | As given, or else 16 |
+| `pool(block_size, room)` | It's a free list of equal blocks, and serves any size that fits in one. | The largest power of two that divides `block_size` |
+| `heap(room, alignment, max_blocks)` | It's a free list that hands out any size, from the low end of a gap. A freed block joins the gaps on both sides at once. | As given, or else 16 |
+| `split(threshold, small, large)` | It sends sizes up to and including `threshold` to `small`, and the rest to `large`. | The lower of the two |
+| `fallback(first, second)` | It asks `second` only when `first` refuses. | The lower of the two |
+| `guard(inner, width = 16)` | It puts `width` guard bytes on each side of a block, so the parts inside see a larger request. | `inner`'s, lowered until it divides the width. Nested widths add up. |
 
-Each part also takes a `name`, for reports and errors. A room is `:bytes(n)`, or `:share(n)` of what the fixed rooms leave. Alignment is of a block's offset in the region, and not of a machine address. A stack, a pool or a heap keeps its own alignment even if another part lowers the whole tree's.
+A room is `:bytes(n)`, or `:share(n)` of what the fixed rooms leave. `alignment` and `max_blocks` are optional, and so is a `name` for any part, which reports and errors use.
 
-A guard can lower the alignment of a pool, or of a stack or a heap that's given none. If you give one an alignment, even 16, the widths of the guards above it must add up to a multiple of that. Otherwise `build` rejects the tree as misaligned, however little the needs ask for, and names that part and the alignment that it would have had.
+Alignment is of a block's offset in the region, and not of a machine address. If you give a stack or a heap an alignment, even 16, the widths of the guards above it must add up to a multiple of that. Otherwise `build` rejects the tree, and names that part and the alignment that it would have had.
 
-### A stack, a pool or a heap
+Choose a stack for blocks that are freed newest first or all together, pools for blocks of a few sizes, and a heap when both the sizes and the lifetimes are mixed. A heap is much slower, so it often pays to split the small sizes off, as in `split(64, pool(64, :share(1)), heap(:share(3)))`.
 
-Choose a stack for blocks that are freed newest first, or all together by a rewind. Choose pools for blocks of a few sizes, if you know about how many of each there will be. Choose a heap when both the sizes and the lifetimes are mixed. There a stack is held up by its highest block, and pools waste what they round up and can't lend each other room. A heap takes about ten to twenty times as long as they do and has more bookkeeping, so it often pays to split the small, common sizes off to pools, as in `split(64, pool(64, :share(1)), heap(:share(3)))`.
+### Needs and promises
 
-A block in a heap *takes* its size plus twice the width of each guard above the heap, rounded up to the heap's alignment, and at least one unit of that. The alignment here is the one that you gave, or else 16, even if a guard lowers its blocks'. A *gap* is a longest run of the heap's room that no held block takes. A heap refuses only if no gap fits, or it holds `max_blocks` blocks.
+`allocator.promises` has the tree's `alignment`, `max_size` and `operations`. `Needs` has the same three fields, and `build` fails with a `Misfit` if the tree promises less. It also rejects rooms that don't fit in the region, a part that could never be used, and a gap in the sizes, such as a splitter that sends 64 bytes to a pool of 32.
+
+Every tree can allocate, shrink, free and reset. Only these operations differ.
+
+| Operation | What it promises | When |
+|-|-|-|
+| `:reuse_at_once` | A freed block's space can be used again at once, whatever the order. | The tree has no stack. |
+| `:rewind` | `mark` and `rewind` work. | The tree has no pool and no heap. |
+| `:detect_overruns` | Every block has guard bytes. | Each stack, pool and heap is inside a guard. |
+
+### Why a heap refused
+
+A block in a heap *takes* its size plus twice the width of each guard above the heap, rounded up to the heap's alignment, and at least one unit of that. The alignment here is the one that you gave, or else 16, even if a guard lowers its blocks'. A *gap* is a longest run of the heap's room that no held block takes.
 
 Blocks never move, so a heap can refuse with bytes to spare. To tell why it refused, work out what the request would take, and use the first row that's true. `gaps_of` gives `free_bytes` and `largest`.
 
@@ -58,93 +135,39 @@ Blocks never move, so a heap can refuse with bytes to spare. To tell why it refu
 
 In the first three cases it may be at its limit as well, but a higher one wouldn't help. For example, a request for 100 inside a guard of 16 takes 144, so a heap with 112 free bytes is full. A request for 0 with no guard takes 16.
 
-## Needs and promises
-
-`allocator.promises` has the tree's `alignment`, `max_size` and `operations`. `Needs` has the same three fields, and `build` fails with a `Misfit` if the tree promises less.
-
-| Operation | What it promises | When |
-|-|-|-|
-| `:reuse_at_once` | A freed block's space can be used again at once, whatever the order. | The tree has no stack. |
-| `:rewind` | `mark` and `rewind` work. | The tree has no pool and no heap. |
-| `:detect_overruns` | Every block has guard bytes. | Each stack, pool and heap is inside a guard. |
-
-`build` also rejects rooms that don't fit in the region, a part that could never be used, and a gap in the sizes, such as a splitter that sends 64 bytes to a pool of 32.
-
 ## Calls
+
+A block is *held* from when it's allocated until it's freed or replaced by a shrunk one. A call that can't use a block or a mark fails with a `Fault`.
 
 | Call | What it does |
 |-|-|
-| `allocate(size)` | Returns a `Block`, which has an `offset` and a `size`, or none if every part refuses. |
-| `free(block)` | Returns the block to its part. It fails with a `Fault` if the block isn't held or its guards are damaged. |
-| `shrink(block, size)` | Gives back the end of the block, and returns the block with the new size. Use that one from then on. See Shrinking, below. |
-| `check(block)`, `holds(block)` | Make `free`'s checks, or just the first of them, without freeing. |
-| `bytes(block)` | The block's bytes, to read or change in place. It fails if the block isn't held. |
-| `region()` | The whole region, for code that works with offsets. A write here can overrun a block. |
-| `supplier_of(block)` | The name of the stack, the pool or the heap that supplied the block. |
-| `mark()`, `rewind(mark)` | Free every block that was allocated since the mark. If one of them has a damaged guard, none is freed, and `rewind` fails with `:overrun` and the lowest offset of any such guard byte, whichever stack it's in. |
-| `reset()` | Frees every block, and changes no byte. If one of them had a damaged guard, it then fails with `:overrun` and the lowest offset of any such guard byte. It's the only call that changes something when it fails. |
-| `usage()`, `usage_of(name)`, `report()` | Each part's allocations, refusals, frees, live blocks and bytes, high water and capacity. |
-| `gaps_of(name)` | A heap's `Gaps`: its `free_bytes`, the `count` of its gaps and the size of the `largest`, which is 0 if it has none. It's none for any other name. |
+| `allocate(size)` | It returns a `Block`, which has an `offset` and a `size`, or none if every part refuses. |
+| `free(block)` | It returns the block to its part, and fails if the block isn't held or its guards are damaged. |
+| `shrink(block, size)` | It gives back the end of the block, and returns the block to use from then on. |
+| `check(block)`, `holds(block)` | These make `free`'s checks, or just the first of them, without freeing. |
+| `bytes(block)` | It lends the block's bytes, to read or change in place. |
+| `region()` | It lends the whole region. A write here can overrun a block. |
+| `supplier_of(block)` | It names the stack, the pool or the heap that supplied the block. |
+| `mark()`, `rewind(mark)` | A rewind frees every block since the mark. If one has a damaged guard, it frees none and fails with `:overrun`. |
+| `reset()` | It frees every block, and then fails with `:overrun` if one had a damaged guard. |
+| `usage()`, `usage_of(name)`, `report()` | These give the counts of every part, of one part, or as a table. |
+| `gaps_of(name)` | It gives a heap's `free_bytes`, the `count` of its gaps and the size of the `largest`, or 0 if it has none. Any name but a heap's own gives none. |
 
 ### Shrinking
 
-If you don't know a message's length until you've read it, ask for the most that it could be, and then give back the rest.
+If you don't know a message's length until you've read it, ask for the most that it could be, and then give back the rest. The new size can be anything from 0 up to the present one, even if the part is full or at its limit on blocks.
 
-```stet
-import local/allockit { build, heap }
+The block keeps its offset, its first bytes, its part and, for a rewind, its age. Its rear guard is written at its new end. Live bytes fall by the difference, and no other usage count changes. A heap gets the rest back at once, and a stack does once no held block is above it. A pool doesn't until the block is freed.
 
-fn main() {
-  var allocator = build(heap(:share(1)), 1 << 20, id: 1)
-  buffer = allocator.allocate(16 << 10) else panic("the heap is full")
-  allocator.bytes(buffer)[..5].copy_from("hello")
-  message = allocator.shrink(buffer, 5)
-  Console.print(allocator.bytes(message).utf8_lossy())
-}
-```
+The same size returns the same block, and changes nothing. After a shrink to a smaller size, **the old `Block` and any copies of it are refused,** just as a freed one is.
 
-The new size can be anything from 0 up to the present one, in any tree, even if the part is full or at its limit on blocks. The block keeps its offset, its first bytes and its part, even if a splitter would send the new size elsewhere. If it has guards, the rear one is written at its new end. It then takes what a request for the new size would take in that part.
+A shrink fails with `:not_held` if the block isn't held, or else with `:cannot_grow` if the size is larger. For a smaller size, it fails with `:overrun` if the block's guards are damaged, since the new guard would hide that.
 
-| In | The rest |
-|-|-|
-| A heap | Is free at once, and joins any gap above it. |
-| A stack | Comes back at once if it's the highest held block, and otherwise once those above it are freed. |
-| A pool | Doesn't come back until the block is freed. |
+### Ids
 
-Live bytes fall by the difference, in its part and those above it, and no other usage count changes. For a rewind, the block is as old as it was before.
+`build` requires an `id`, which is a `u32`, and each allocator needs its own. If you build one for each connection, take the ids from a single counter. Don't use a socket's number or a place in a table, since those are used again while an old connection's blocks may still be around. An id is safe to use again only once its allocator, blocks and marks are all gone.
 
-The same size returns the same block, and changes nothing. After a shrink to a smaller size, **the old `Block` and any copies of it are no longer held,** and are refused just as a freed one is.
-
-A shrink that fails changes nothing. It fails with `:not_held` if the block isn't held, and with `:cannot_grow` if the size is larger than the block's. For a smaller size, it fails with `:overrun` if the block's guards are damaged, since the new guard would hide that.
-
-## Ids
-
-`build` requires an `id`, which is a `u32`. An allocator refuses every block and mark from one with a different id.
-
-Two that are given the same id may still confuse them. They accept all of each other's marks, and any block that both have handed out, as their first blocks often are. A `free` or a `rewind` on the wrong one then frees that one's own blocks, with no error.
-
-So a program that builds an allocator for each connection should take all its ids from one counter, kept by the code that accepts the connections. Don't use a socket's number or a place in a table, since those are used again while an old connection's blocks may still be around. Before you choose that design, see [Memory](#memory): each allocator can take up several times its region, even while it's idle.
-
-```stet
-import local/allockit { Allocator, build, stack }
-
-// It's unique because a copy would repeat the ids.
-unique type Ids { last: u32 = 0 }
-
-fn Ids.next(edit self) -> u32 {
-  @last = @last.checked_add(1) else panic("every allocator id has been used")
-  @last
-}
-
-fn allocator_for_connection(edit ids: Ids) -> Allocator {
-  build(stack(:share(1)), 4096, id: ids.next())
-}
-```
-
-That lasts for 2^32 - 1 connections. A program that could have more should use an id again only once the allocator that had it, and all its blocks and marks, are gone.
-
-## Costs
-
-### Memory
+## Memory
 
 The bookkeeping is beside the region, and is reserved by `build`. It's 16 bytes for each of a pool's blocks, 24 for each block that a stack could hold, and 72 for each that a heap could. That's four and a half times the room of a heap with an alignment of 16 and no guards. For a large stack or heap, or one with a small alignment, limit it with `max_blocks: n`. A stack of 2 GiB with an alignment of 1 reserves 48 GiB otherwise, and `build` panics if the system refuses. The table can grow with the square of the number of parts. For a chain of fallbacks among pools of different sizes, it takes about 25 MB for 2,000 pools, 100 MB for 4,096 and 400 MB for 8,192.
 
@@ -177,96 +200,30 @@ To lower that:
 
 In a program that uses tasks, such as a server, a list of 1 MiB or more is spared however many there are, and the 1,000 heaps that were kept took 38 MiB. Budget the whole there too, since the limits on a task's and the process's memory count all that's reserved.
 
-### Time
+## Time
 
-The time that `build`, `usage` and `report` take can grow with the square of the number of parts, in any tree. A chain of fallbacks among pools of different sizes is about the slowest shape, since it has the largest table.
+All these are best times on one machine, a Xeon server with four cores. Each is for an allocation and its free, with random sizes up to 224 bytes. To time your own machine, build a file in bench/ with `stet build`, and run it.
+
+| Allocator | The blocks are freed | 1,024 live blocks | A million |
+|-|-|-|-|
+| Five pools | Oldest first | 10 ns | 20 ns |
+| A stack and then five pools | Oldest first | 10 ns | |
+| Five pools, with guards of 8 bytes | Oldest first | 13 ns | |
+| No allockit, but a new `List` of zeros for each block | Oldest first | 14 ns | 20 ns |
+| Five pools | In a random order | 12 ns | 120 ns |
+| A heap | In a random order | 220 ns | 870 ns |
+
+- A request visits each stack, pool or heap that serves its size and is too full. A stack that's the tree's first part is the quickest to reach, and guards of the default width are the quickest to check.
+- A heap's time grows with the logarithm of the number of its gaps. With half a million, a request or a free takes under 1 µs.
+- A shrink takes about 6 ns in a stack or a pool and 90 ns in a heap, with 1,024 live blocks. The block's size doesn't matter.
+- A rewind or a reset visits every stack, pool and heap. A reset's time grows with the blocks since the last one, and not with the region.
+- In bench/server.stet, a server's buffers take 34 ns a request with 100,000 live, and its scratch blocks take 7 ns.
+
+The time for `build`, `usage` and `report` can grow with the square of the number of parts. A chain of fallbacks among pools of different sizes is about the slowest shape. Its report is long because each line is indented by its part's depth.
 
 | A chain of | `build` | `usage` | `report` | The report's text |
 |-|-|-|-|-|
-| 1,024 pools of 16, 32, 48 and so on | 0.01 s | 0.01 s | 0.03 s | 4 MB |
-| 4,096 such pools | 0.05 s | 0.2 s | 0.4 s | 68 MB |
-| 8,192 such pools | 0.3 s | 0.8 s | 1.6 s | 270 MB |
-| 16,384 such pools | 2 s | 4 s | 7 s | 1.1 GB |
-| 32,768 equal pools | 0.05 s | 0.02 s | 12 s | 4.3 GB |
-
-The report is that long because each line is indented by its part's depth. `usage_of` and `gaps_of` search the parts by name, and `usage_of` took up to 10 ms in the chain of 4,096. A request visits each stack, pool or heap that serves its size and is too full, and a rewind visits every stack. The times below are for small trees.
-
-bench/main.stet gave these best times for an allocation and its free, with random sizes up to 224 bytes, on a Xeon server.
-
-| Allocator | Time |
-|-|-|
-| Five pools, with 1,024 live blocks | 11 ns |
-| Five pools, with a million | 18 ns |
-| A stack and then five pools | 11 ns |
-| Five pools, with guards of 8 bytes | 16 ns |
-| Stet's own heap, which also clears the bytes, with 1,024 and with a million | 16 and 23 ns |
-
-A heap keeps its gaps in a balanced tree, so a request or a free takes a time that grows with the logarithm of their number, which is at most one more than the number of blocks. bench/heap.stet has the same sizes, but frees the blocks in a random order. It gave these best times, on a slower Xeon.
-
-| Live blocks | The heap's gaps | A heap | Five pools |
-|-|-|-|-|
-| 16 | 7 | 210 ns | 21 ns |
-| 1,024 | 164 | 320 ns | 19 ns |
-| A million | 9,192 | 1,030 ns | 110 ns |
-
-With up to half a million gaps, a request or a free alone takes about 1 µs.
-
-A shrink takes about as long as a free, whatever the block's size. With 1,024 live blocks, it took about 8 ns in a stack or a pool and 140 ns in a heap, where the frees that followed took 6 and 400 ns.
-
-A reset visits each stack, pool and heap. It clears a heap's gaps, and checks the held blocks that have guards, in a time that grows with the blocks handed out since the last reset, and not with the region's size.
-
-A stack that's the tree's first part is asked before any lookup, and guards of the default width are the quickest to write and check.
-
-bench/server.stet times two larger loads, including the work of drawing their sizes. A server's buffers, with 100,000 live in a stack and nine pools, take about 45 ns a request and 70 MB. Over half of that time is spent waiting for memory, mostly when a long-lived block is read and freed. Scratch blocks, in two stacks that are rewound after every 200, take about 7 ns.
-
-## What's proved
-
-These hold for every tree, after any calls. The proofs begin once the tree is made, so it's only tested that `stack`, `pool`, `heap`, `split`, `fallback` and `guard` make the part that you asked for, with the right defaults, and that `build` passes on your tree, region size and id unchanged.
-
-- **Building.** `build` rejects any tree that has a stack, a pool, a heap or guards that can't deliver the declared alignment, and promises a multiple of it. It promises just the operations that the table above gives, and never less than the declared operations or `max_size`. That it can really serve every size up to `max_size` is only tested. The rooms lie inside the region, don't overlap and never move.
-- **Who serves a request.** `allocate` uses the part that a walk of your tree would (`Part.walk` in internal/tree.stet). So a fallback serves a request only if its first choice can't, and a request is refused only if no part that it could reach can serve it.
-- **When a part refuses.** A pool refuses only if the size and its guards don't fit in a block, or all its blocks are held. A stack refuses only if they don't fit above its highest held block, or it has `max_blocks` blocks, counting freed ones below that. A heap refuses only if they fit in no gap once they're rounded up to its alignment, or it holds `max_blocks` blocks.
-- **A heap's gaps.** Each byte of a heap's room is taken by exactly one held block or lies in exactly one gap, so a heap that holds no block is one gap. A new block starts at the low end of the smallest gap that fits, and of the lowest if several tie. `gaps_of` answers just for a heap's name, and gives the total, the number and the largest size of that heap's gaps. The tree of gaps stays balanced, with a height of at most 1 + 2 log₂(gaps + 1). Updating a heap's bookkeeping never panics, unless the call stack runs out.
-- **Where a block is.** A new block has the size that was asked for, and `supplier_of` gives the name of the part that supplied it, if you named that part. Every held block has the promised alignment. It also has the alignment of its own stack, pool or heap. Guards can lower that one, but not if you gave it. With its guards, a block lies in that part's room, and shares no byte with another held block or its guards. `bytes` gives just its own bytes.
-- **Guards.** `allocate` writes the whole of a block's guards, at any width, and no other byte.
-- **Freeing.** `free` and `check` succeed exactly when the block is held and its guards are intact. A `free` returns the block to the part that supplied it, and changes no other stack, pool, heap or block, and no byte. A block that has been freed is never held again.
-- **When a shrink fails.** It fails in just the three cases given under Shrinking, with the `Fault` given there, and changes nothing.
-- **A shrunk block.** It keeps its offset, its part and its age. If it's smaller, its guards are whole, and the old `Block` is never held again. Only the bytes of its new rear guard can change, so the bytes that it keeps, the other blocks and their guards are untouched.
-- **What a shrink gives back.** In a heap, the block takes just what a new one of that size would. A stack's spare room always starts at the first aligned place above its highest held block. Live bytes fall by the difference, in the block's part and those above it, and no other usage count changes.
-- **Ids.** A block or a mark carries its allocator's id. One with a different id is never held or rewound to.
-- **Rewinding.** `rewind` succeeds exactly when it's promised, the mark has this allocator's id, and the held blocks from after the mark have intact guards. It frees those blocks, and keeps all the others. If their guards are why it fails, it names the lowest damaged guard byte of those blocks. A `free` or a `rewind` that fails changes nothing.
-- **Resetting.** No block is held after a `reset`, and no byte changes. It fails, with an overrun, exactly when a block that was held had a damaged guard. So no call frees such a block without saying so.
-- **Usage.** A part's allocations are the requests that it served, and its refusals are the others that reached it. Its live blocks and bytes are those that it holds, and its frees are the rest of its allocations. Its high water adds up the most that each of its stacks, pools and heaps has used, and its capacity adds up their rooms.
-- `allocate`, `shrink`, `free`, `rewind` and `reset` never ask the system for memory.
-- No index is out of range and no sum overflows, apart from what's listed below. The line `must only panic explicitly` in demo/main.stet asks for that proof.
-
-## Where the proofs stop
-
-They're about calls that return, and don't show that a call ends or that `build` accepts a sound tree. These are checked at run time, and panic:
-
-- A count passes 2^63, `build` runs out of memory, or a call runs out of stack.
-- A tree has 2^31 stacks, pools and heaps, or its table has 2^32 routes.
-- A held block or its guards are outside the region, the table lacks a route or its first leaf, or a share is more than the total. Only a bug here could cause those.
-- A heap's bookkeeping is out of range when `build` sets it up, or a reset searches it for damaged guards. That too would take a bug here.
-
-## What's only tested
-
-Random trees and calls are compared with a plain allocator that walks the tree (tests/). The trees have fixed rooms and shares, and sizes on both sides of 4,096, where the table changes from a lookup to a search. Small copies of bench/server.stet's two loads are compared too, and so are a heap and a stack with dozens of blocks, some of them shrunk.
-
-That's the only check of these:
-
-- `build` accepts just the trees that fit, meet their needs, keep their given alignments, and have no gap in the sizes and no part that's never used.
-- Each room has the size and the place that it should, `max_size` is right, and no higher alignment could be promised.
-- A pool reuses the block that was freed last.
-- The overrun from a `free`, a `check`, a `shrink` or a `reset` names the lowest damaged guard byte.
-- Each part has the right name, kind and depth in the usage.
-
-The rule for why a heap refused is tested on random heaps, by trying what would have helped (tests/refusals.tests).
-
-Examples test which `Misfit` or `Fault` is given, that two parts can't share a name, and the text of `report`.
-
-No claim is about time. test/largest.stet runs a heap with half a million gaps, a million resets of a large region, and shrinks of a million blocks and of one of 5 GiB, which would take many minutes if their times grew faster than they should. test/many_parts.stet times the usage and the report of trees with thousands of parts, in many shapes.
-
-Nor is any about how much memory is used. slow/memory.sh, which is run by hand, checks the budgets under Memory against the peaks of programs without tasks.
-
-test/no_id.sh checks that a program that gives no id doesn't compile. test/caller.sh checks that a program with `must only panic explicitly` is told of no unproved guard, and has none of these proofs to repeat. `stet add` still counts the guards that only the claims rule out.
+| 1,024 pools of 16, 32, 48 and so on | 3 ms | 3 ms | 8 ms | 4 MB |
+| 4,096 such pools | 0.05 s | 0.04 s | 0.2 s | 68 MB |
+| 16,384 such pools | 0.4 s | 1.2 s | 2.3 s | 1.1 GB |
+| 32,768 equal pools | 0.01 s | 4 ms | 6 s | 4.3 GB |
