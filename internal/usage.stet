@@ -102,10 +102,15 @@ fn Allocator.add_up_leaves(self, index: Size) -> Totals {
   prove part.agrees_with(@places.map(placed => placed.leaf), Size.largest())
   leaves = @suppliers[part.first_leaf..part.end_leaf]
   proof rooms_fit_in_region(self, part.first_leaf, part.end_leaf)
-  proof allocations_add_up(self, part.first_leaf, part.end_leaf)
   var totals = Totals {}
   for at, leaf in leaves {
     invariant totals.add_up(leaves[..at]) and totals.are_in_range()
+
+    // This step spares the prover a long search.
+    prove totals.allocations + leaf.allocations <= @table.history.size by {
+      allocations_add_up(self, part.first_leaf, part.first_leaf + at)
+      prove leaves[..at] == @suppliers[part.first_leaf..part.first_leaf + at]
+    }
 
     totals = totals.plus(leaf)
   }
@@ -137,7 +142,7 @@ fn Allocator.running_totals(self) -> List<Totals> {
   running
 }
 
-inline fn Totals.plus(self, leaf: Supplier) -> Totals {
+fn Totals.plus(self, leaf: Supplier) -> Totals {
   // No total can overflow, since the rooms fit in the region, and the requests were counted once.
   proved require @are_in_range()
     and @capacity + leaf.placed.end - leaf.placed.start <= Size.largest()
