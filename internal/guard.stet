@@ -41,60 +41,6 @@ internal inline fn find_damage(memory: [u8], span: Span, padding: Size) -> Size?
   find_any_damage(memory, span.offset, span.size, padding)
 }
 
-// Whether a higher slot's span is always higher in the region, so that the first damage is the
-// lowest.
-pub type SlotOrder = rising | mixed
-
-// Returns the lowest damage to the spans in some slots, or else the memory's size. Each kind of
-// supplier gets its own inlined copy, since a test of the kind at each slot made a reset slower.
-internal inline fn lowest_damage_in(
-  memory: [u8],
-  padding: Size,
-  slot_count: Size,
-  order: SlotOrder,
-  span_in: pure fn(Size) -> Span?,
-) -> Size {
-  proved require every slot in 0..slot_count {
-    span_in(slot) is not some(span) or are_inside(memory, span.offset, span.size, padding)
-  }
-
-  proved require order == :mixed or every upper in 0..slot_count {
-    every lower in 0..upper {
-      if span_in(lower) is some(a) and span_in(upper) is some(b) {
-        a.offset + a.size + padding <= b.offset - padding
-      }
-    }
-  }
-
-  claim result == memory.size
-    or (result < memory.size and any slot in 0..slot_count {
-      span_in(slot) is some(span) and is_damage(memory, span.offset, span.size, padding, result)
-    })
-
-  claim every slot in 0..slot_count {
-    span_in(slot) is not some(span) or is_intact_below(memory, span, padding, result)
-  }
-
-  var lowest: Size = memory.size
-  for slot in 0..slot_count {
-    invariant lowest == memory.size
-      or (order == :mixed and lowest < memory.size and any done in 0..slot {
-        span_in(done) is some(span) and is_damage(memory, span.offset, span.size, padding, lowest)
-      })
-
-    invariant every done in 0..slot {
-      span_in(done) is not some(span) or is_intact_below(memory, span, padding, lowest)
-    }
-
-    span = span_in(slot) else continue
-    offset = find_damage(memory, span, padding) else continue
-    if order == :rising { return offset }
-    lowest = min(lowest, offset)
-  }
-
-  lowest
-}
-
 // The claims rule this out, but a caller's check doesn't read them, and would report the range.
 inline fn ensure_inside(region_size: Size, span: Span) {
   if span.offset < usual_padding or span.offset + span.size + usual_padding > region_size {
@@ -102,7 +48,7 @@ inline fn ensure_inside(region_size: Size, span: Span) {
   }
 }
 
-pub spec fn are_inside(memory: [u8], offset: Int, size: Int, padding: Int) -> Bool {
+spec fn are_inside(memory: [u8], offset: Int, size: Int, padding: Int) -> Bool {
   padding <= offset and offset + size + padding <= memory.size
 }
 
@@ -115,10 +61,6 @@ pub spec fn are_intact(memory: [u8], offset: Int, size: Int, padding: Int) -> Bo
 pub spec fn is_damage(memory: [u8], offset: Int, size: Int, padding: Int, at: Int) -> Bool {
   (offset - padding <= at < offset or 0 <= at - (offset + size) < padding)
     and memory.get(at) != guard_byte
-}
-
-pub spec fn is_intact_below(memory: [u8], span: Span, padding: Int, end: Int) -> Bool {
-  every at in 0..end { not is_damage(memory, span.offset, span.size, padding, at) }
 }
 
 spec fn is_first_damage(memory: [u8], offset: Int, size: Int, padding: Int, at: Int) -> Bool {

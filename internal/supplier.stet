@@ -1,11 +1,12 @@
 // A placed leaf at run time: a pool, a stack or a heap, with the counts that all three need.
 import ./byte_range { ByteRange }
-import ./guard { are_inside, is_damage, lowest_damage_in }
+import ./guard { find_damage, is_damage }
 import ./heap { Heap, heap_holds_no_more_than_it_uses, heap_span_is_placed, heap_spans_are_apart }
 import ./layout { Placed }
 import ./pool { Pool, pool_holds_no_more_than_it_uses }
 import ./span { Serial, Span, footprint }
 import ./stack { Stack, stack_holds_no_more_than_it_uses }
+import ./tree { Kind }
 
 // It has a pool, a stack and maybe a heap, and only the one that its leaf asks for has any room.
 // The others hold nothing, refuse everything and count 0. So a call never tests the leaf's kind. It
@@ -119,29 +120,60 @@ internal inline fn Supplier.lowest_damage(self, after: Int?, memory: [u8]) -> Si
   // A search of all its slots would be slow to reach a stack's few newest spans.
   if after is some(newest_kept) { return @stack.lowest_damage(newest_kept, memory) }
 
-  prove every span: Span {
-    not @holds(span) or are_inside(memory, span.offset, span.size, @padding())
-  } by {
-    if @holds(span) { span_is_in_room(self, span) }
-  }
+  if @pool.has_slot(0) { return @lowest_damage_in(:pool, memory) }
+  if @stack.has_slot(0) { return @lowest_damage_in(:stack, memory) }
+  if @heap is not none { @lowest_damage_in(:heap, memory) } else { memory.size }
+}
+
+// Searches every slot. Each caller passes its kind as a literal, and so gets a copy for just that
+// kind, since a test at each slot made a reset slower.
+inline fn Supplier.lowest_damage_in(self, kind: Kind, memory: [u8]) -> Size {
+  proved require @is_of(kind) and @placed.end <= memory.size
+  claim result == memory.size or (result < memory.size and @is_damage_after(0, memory, result))
+  claim every at in 0..result { not @is_damage_after(0, memory, at) }
 
   padding = @padding()
-  if @pool.has_slot(0) {
-    return lowest_damage_in(
-      memory,
-      padding,
-      @pool.free_list.first_unused,
-      :rising,
-      slot => @pool.span_in(slot),
-    )
+  var lowest: Size = memory.size
+  for slot in 0..@slots_in_use(kind) {
+    invariant lowest == memory.size
+      or (kind == :heap and lowest < memory.size and @is_damage_after(0, memory, lowest))
+    invariant every span: Span {
+      if span.slot < slot and @holds(span) {
+        every at in 0..lowest { not is_damage(memory, span.offset, span.size, padding, at) }
+      }
+    }
+
+    span = @span_in(kind, slot) else continue
+    proof span_is_in_room(self, span)
+    offset = find_damage(memory, span, padding) else continue
+
+    // A higher slot's span is higher in the region, except in a heap.
+    if kind != :heap { return offset }
+    lowest = min(lowest, offset)
   }
 
-  if @stack.has_slot(0) {
-    return lowest_damage_in(memory, padding, @stack.depth, :rising, slot => @stack.span_in(slot))
-  }
+  lowest
+}
 
-  heap = @heap else return memory.size
-  lowest_damage_in(memory, padding, heap.free_list.first_unused, :mixed, slot => heap.span_in(slot))
+// Every held span is in a slot below this, which grows only with the spans since the last reset.
+inline fn Supplier.slots_in_use(self, kind: Kind) -> Size {
+  match kind {
+    :pool => @pool.free_list.first_unused
+    :stack => @stack.depth
+    else => @heap?.free_list.first_unused else 0
+  }
+}
+
+// The span that's held in a slot, if any is.
+inline fn Supplier.span_in(self, kind: Kind, slot: Size) -> Span? {
+  proved require @is_of(kind)
+  claim every span: Span { (span == result) == (span.slot == slot and @holds(span)) }
+
+  match kind {
+    :pool => @pool.span_in(slot)
+    :stack => @stack.span_in(slot)
+    else => try @heap?.span_in(slot)
+  }
 }
 
 internal inline fn Supplier.free(edit self, span: Span) {
@@ -198,7 +230,7 @@ pub inline fn Supplier.reset(edit self) {
   claim @is_unused() and every span: Span { not @holds(span) }
 
   // A large tree is often mostly idle, so this test is kept short.
-  if @pool.free_list.first_unused + @stack.depth == 0 and @heap is none { return }
+  if @slots_in_use(:pool) + @slots_in_use(:stack) == 0 and @heap is none { return }
 
   if @pool.has_slot(0) {
     @pool.reset()
@@ -219,6 +251,14 @@ pub fn Supplier.high_water(self) -> Int {
 }
 
 pub spec fn Supplier.is_stack(self) -> Bool { @placed.leaf.source is :stack(_) }
+
+spec fn Supplier.is_of(self, kind: Kind) -> Bool {
+  match @placed.leaf.source {
+    :pool(_) => kind == :pool
+    :stack(_) => kind == :stack
+    :heap(_) => kind == :heap
+  }
+}
 
 pub spec fn Supplier.is_unused(self) -> Bool {
   @pool.is_unused() and @stack.is_empty() and (@heap?.is_unused() else true)
